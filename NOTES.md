@@ -1,0 +1,33 @@
+# Notes
+
+## Open questions about the spec
+- **Does an increase use a stitch?** The spec says only that it adds one, and knitters have both kinds. So `m1` and `yo` use none and make one, and `kfb` uses one and makes two.
+- **Is renaming a size a change to its instructions?** Here it is, and cancels that size's approval. Otherwise swapping two names would show a size as approved with another's numbers.
+- **Can a pattern have several pieces?** The spec has one starting count, so a back and a sleeve are two patterns.
+- **May designers read each other's work?** Here they may not, since it's unpublished.
+
+## Rules that must always hold
+1. A size is approved only if each of its rows uses exactly the stitches left by the row before it. The first row uses the stitches that were cast on.
+2. The app points to the first row that fails, in each size.
+3. Only a pattern's designer can change it, send it, take it back or delete it. Not even an admin can.
+4. A correction cancels approval for the sizes whose instructions changed, and for no others.
+5. Only an editor approves or returns a size, in their own name, and never on a pattern of their own.
+6. An editor never approves or returns instructions that have changed since they were on the screen.
+7. A designer sees only their own patterns. Editors also see those that have been sent to them, and nobody sees another's draft.
+8. Nobody rewrites a pattern's history, or adds to it in someone else's name.
+
+## Other rules
+- Anyone who joins is a designer. An admin makes people editors. Editors and admins can design too, and an admin is also an editor.
+- A size's instructions are its name, its cast-on, and the stitches and notes of the rows that it works. The title, the issue, the description and the rows' numbers aren't part of them.
+- A stitch or a repeat that's worked 0 times isn't in that size's instructions.
+- A size can skip a row, and its count then carries over. That has to be said outright: a row of zeros isn't skipped, and fails.
+- A size with no rows can't be approved.
+- The count isn't followed past a size's first mistake, since one wrong number would make later rows look wrong too.
+- A pattern that doesn't add up can still be saved and sent.
+- Undoing a correction doesn't bring an approval back.
+- Returning a size takes a note. Once its instructions change, it's back with the editors.
+- Any editor can replace an earlier decision on a size, including someone else's.
+- A pattern is ready when it has been sent and all its sizes are approved.
+- A pattern that's taken back is a draft again, and keeps its decisions. Only a draft can be deleted, and its history goes with it.
+- A new size starts with the row numbers of the size before it, or of the first size if it's put at the front.
+- A pattern has up to 12 sizes and 300 rows, and a row has up to 40 instructions. No number is over 9,999.
