@@ -1,11 +1,10 @@
 // The first screen, which lists the patterns.
 import ../../src/patterns
-import ./layout { Field, Layout }
+import ./layout { Field, Shell }
 
-view ChartScreen() at "/" in Layout {
+view ChartScreen() at "/" in Shell {
   live titles = await Server.patterns.titles()
 
-  <button on.click={Server.sign_out("/")}>"Sign out"</button>
   <ul class="list">
     for i, title in @titles key i { <li>{title}</li> }
   </ul>
