@@ -1,0 +1,62 @@
+// What a knitter follows to make one size, and the count of its stitches from row to row.
+import ./stitches { Stitch }
+
+pub const max_count = 9_999
+
+pub type Count = Int where 0 <= it <= max_count, "Enter a number from 0 to 9,999."
+
+// One stitch, worked several times running, as in k12.
+pub data Run { stitch: Stitch, count: Count }
+
+// As in [k2, p2] 8 times. A run that stands alone is a repeat of itself, once.
+pub data Repeat { runs: List<Run>, times: Count }
+
+// A row as one size works it. It has no number, since a row that's added for another size would
+// change that.
+pub data Line { repeats: List<Repeat>, note: Text = "" }
+
+// An approval is of exactly this value.
+pub data Instructions { size_name: Text, cast_on: Count, lines: List<Line> }
+
+// How many stitches the row works off the needle.
+pub fn Line.takes(self) -> Int {
+  @repeats.sum(repeat => repeat.times * repeat.runs.sum(run => run.count * run.stitch.takes))
+}
+
+// How many stitches the row leaves.
+pub fn Line.makes(self) -> Int {
+  @repeats.sum(repeat => repeat.times * repeat.runs.sum(run => run.count * run.stitch.makes))
+}
+
+// The line at `index` takes `needed` stitches, but there are `available`.
+pub data Mistake { index: Size, available: Int, needed: Int }
+
+// The brief's rule, for one line.
+pub spec fn Instructions.uses_what_is_left(self, index: Int) -> Bool {
+  @lines[index].takes() == (if index == 0 { @cast_on } else { @lines[index - 1].makes() })
+}
+
+pub fn Instructions.first_mistake(self) -> Mistake? {
+  claim (result is none) == (every i in 0..@lines.size { @uses_what_is_left(i) })
+  claim if result is some(mistake) {
+    mistake.index < @lines.size
+      and not @uses_what_is_left(mistake.index)
+      and (every i in 0..mistake.index { @uses_what_is_left(i) })
+  }
+
+  var available: Int = @cast_on
+  for index, line in @lines {
+    needed = line.takes()
+    if needed != available { return Mistake { index, available, needed } }
+    available = line.makes()
+  }
+
+  none
+}
+
+// Whether the size can be approved.
+pub fn Instructions.adds_up(self) -> Bool {
+  claim result == (@lines.size > 0 and every i in 0..@lines.size { @uses_what_is_left(i) })
+
+  not @lines.is_empty() and @first_mistake() is none
+}

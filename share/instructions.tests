@@ -1,0 +1,82 @@
+fn line(runs: [(Stitch, Count)], times: Count = 1) -> Line {
+  Line { repeats: [Repeat { runs: runs.map(((stitch, count)) => Run { stitch, count }), times }] }
+}
+
+fn from(cast_on: Count, lines: List<Line>) -> Instructions {
+  Instructions { size_name: "M", cast_on, lines }
+}
+
+test "a repeat multiplies what its stitches take and make" {
+  lace = line([(:k, 3), (:yo, 1), (:k2tog, 2), (:kfb, 1)], times: 4)
+  expect lace.takes() == 32 and lace.makes() == 32
+  crown = line([(:k, 6), (:ssk, 1)], times: 10)
+  expect crown.takes() == 80 and crown.makes() == 70
+}
+
+test "the first row has to use the stitches that were cast on" {
+  expect from(10, [line([(:k, 10)])]).adds_up()
+  expect from(10, [line([(:k, 9)])]).first_mistake()
+    == Mistake { index: 0, available: 10, needed: 9 }
+  expect from(10, [line([(:k, 11)])]).first_mistake()
+    == Mistake { index: 0, available: 10, needed: 11 }
+}
+
+test "only the first of two mistakes is reported" {
+  lines = [line([(:k2tog, 5)]), line([(:p, 10)]), line([(:k, 3)])]
+  expect from(10, lines).first_mistake() == Mistake { index: 1, available: 5, needed: 10 }
+}
+
+test "a size with no rows has no mistake, but doesn't add up" {
+  expect from(10, []).first_mistake() is none and not from(10, []).adds_up()
+}
+
+// Knits the lines a stitch at a time, and returns the first that runs out of stitches or leaves
+// some over. It shares no arithmetic with the code, and doesn't read the table of stitches.
+fn knit(cast_on: Int, lines: [Line]) -> Int? {
+  var left = cast_on
+  for index, row in lines {
+    var right = 0
+    for stitch in one_by_one(row) {
+      match stitch {
+        :k | :p | :sl => (left, right) = (left - 1, right + 1)
+        :m1 | :yo => right += 1
+        :kfb => (left, right) = (left - 1, right + 2)
+        :k2tog | :p2tog | :ssk => (left, right) = (left - 2, right + 1)
+      }
+    }
+
+    if left != 0 { return index }
+    left = right
+  }
+
+  none
+}
+
+fn one_by_one(row: Line) -> List<Stitch> {
+  var all = List<Stitch>()
+  for repeat in row.repeats {
+    for _ in 0..repeat.times {
+      for run in repeat.runs { all.grow_by(run.count, run.stitch) }
+    }
+  }
+
+  all
+}
+
+type Few = Int where 0 <= it <= 3
+
+// Random rows seldom add up, so most are filled out with plain knitting until they do.
+test "the count agrees with knitting each stitch" (rows: List<(List<(Stitch, Few)>, Few, Few)>) {
+  var lines = List<Line>(), on_needle = 60
+  for (runs, times, luck) in rows {
+    var row = line(runs.map(((stitch, count)) => (stitch, Count(count))), times)
+    if luck > 0 and Count.of(on_needle - row.takes()) is some(rest) {
+      row.repeats.append(line([(:k, rest)]).repeats)
+    }
+
+    on_needle = row.makes()
+    lines.push(row)
+  }
+
+  expect from(60, lines).first_mistake()?.index == knit(60, lines)
+}
