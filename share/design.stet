@@ -1,0 +1,115 @@
+// A pattern's instructions for all of its sizes. As in print, each row is written once, and has a
+// number for each size. A list of such numbers is in the order of the sizes.
+import unicode
+import ./instructions { Count, Instructions, Line, Repeat, Run, max_count }
+import ./stitches { Stitch }
+
+pub const max_sizes = 12
+pub const max_rows = 300
+pub const max_steps = 40
+
+// A form shows the message that follows each `where`.
+pub type SizeName = Text
+  where not it.is_blank() and it.char_count() <= 16, "Name the size in up to 16 characters."
+
+pub type CastOn = Int where 1 <= it <= max_count, "Cast on from 1 to 9,999 stitches."
+pub type RowNote = Text where it.char_count() <= 200, "Keep the note to 200 characters."
+
+// The id stays with a size when it's renamed or moved.
+pub data GarmentSize { key id: Int, name: SizeName, cast_on: CastOn }
+
+pub type Sizes = List<GarmentSize>
+  where 1 <= it.size <= max_sizes and are_distinct(it),
+    "Give the pattern from 1 to 12 sizes, each with a name of its own."
+
+fn are_distinct(sizes: [GarmentSize]) -> Bool {
+  Set.of(sizes.map(size => size.id)).size == sizes.size
+    and Set.of(sizes.map(size => unicode.name_key(size.name))).size == sizes.size
+}
+
+// As in k30 (34, 38).
+pub data Step { stitch: Stitch, counts: List<Count> }
+
+// Steps that are worked in order. With `times` they're a repeat, as in [k2, p2] 8 (9, 10) times.
+// The id only tells a row's parts apart while it's being edited.
+pub data Part { key id: Int, steps: List<Step>, times: List<Count>? = none }
+
+// A size for which `is_worked` is false skips the row.
+pub data Row { parts: List<Part>, is_worked: List<Bool>, note: RowNote = "" }
+  where has_fair_length(parts), "Give the row from 1 to 40 instructions."
+
+fn has_fair_length(parts: [Part]) -> Bool {
+  parts.all(part => not part.steps.is_empty())
+    and 1 <= parts.sum(part => part.steps.size) <= max_steps
+}
+
+// A row in its pattern. The id stays with it when its number changes.
+pub data PlacedRow { key id: Text, row: Row }
+
+pub data Design { sizes: Sizes, rows: List<PlacedRow> = [] }
+  where rows.size <= max_rows and rows.all(placed => placed.row.fits(sizes.size))
+
+// Whether each of the row's lists has an entry for every size, and no more.
+pub fn Row.fits(self, size_count: Size) -> Bool {
+  @is_worked.size == size_count and @parts.all(part => {
+    (part.times?.size else size_count) == size_count
+      and part.steps.all(step => step.counts.size == size_count)
+  })
+}
+
+pub fn Design.size_ids(self) -> List<Int> { @sizes.map(size => size.id) }
+
+pub fn Design.position_of(self, size_id: Int) -> Size? {
+  @sizes.find_where(size => size.id == size_id)
+}
+
+// Returns none if there's no such size.
+pub fn Design.instructions(self, size_id: Int) -> Instructions? {
+  @instructions_at(try @position_of(size_id))
+}
+
+pub fn Design.instructions_at(self, position: Size) -> Instructions {
+  size = @sizes[position]
+  lines = @rows.filter_map(placed => placed.row.line_at(position))
+  Instructions { size_name: size.name, cast_on: size.cast_on, lines }
+}
+
+// Returns none if the size skips this row.
+pub fn Row.line_at(self, position: Size) -> Line? {
+  if not @is_worked[position] { return none }
+  Line { repeats: @parts.flat_map(part => part.repeats_at(position)), note: @note }
+}
+
+// This leaves out what the size works 0 times, and the brackets round what it works once. So a
+// part that's added or repeated for another size makes no difference to this one.
+fn Part.repeats_at(self, position: Size) -> List<Repeat> {
+  times: Count = if @times is some(each_size) { each_size[position] } else { 1 }
+  runs = @steps
+    .map(step => Run { stitch: step.stitch, count: step.counts[position] })
+    .filter(run => run.count > 0)
+  if times == 0 or runs.is_empty() { return [] }
+  if times == 1 { runs.map(run => Repeat { runs: [run], times }) } else { [Repeat { runs, times }] }
+}
+
+// Each size keeps its numbers wherever it moves. A new one starts with those of the size before it.
+pub fn Design.with_sizes(self, sizes: Sizes) -> Design {
+  var sources = List<Size>()
+  for size in sizes {
+    sources.push(@position_of(size.id) else sources.last() else 0)
+  }
+
+  rows = @rows.map(placed => PlacedRow { id: placed.id, row: placed.row.rearranged(sources) })
+  Design { sizes, rows }
+}
+
+fn Row.rearranged(self, sources: [Size]) -> Row {
+  parts = @parts.map(part => Part {
+    id: part.id,
+    steps: part.steps.map(step => Step { stitch: step.stitch, counts: pick(step.counts, sources) }),
+    times: part.times.map(times => pick(times, sources)),
+  })
+
+  Row { parts, is_worked: pick(@is_worked, sources), note: @note }
+}
+
+fn pick<T: Copy>(values: [T], sources: [Size]) -> List<T> { sources.map(source => values[source]) }
