@@ -1,0 +1,46 @@
+// Writes instructions the way a knitting magazine prints them. reading.stet reads them back.
+import ./design { Part, Row, Step }
+import ./instructions { Count, Instructions, Line, Repeat }
+import ./stitches { Stitch }
+
+// Gives "30 (34, 38)", or just "30" if that's right for every size.
+pub fn numbers(counts: [Count]) -> Text {
+  first = counts.first() else return ""
+  if counts.all(count => count == first) { return "{first}" }
+  "{first} ({counts[1..].map(count => "{count}").join(", ")})"
+}
+
+fn how_often(counts: [Count]) -> Text {
+  match numbers(counts) {
+    "1" => "once"
+    "2" => "twice"
+    else => "{numbers(counts)} times"
+  }
+}
+
+fn stitch_text(stitch: Stitch, counts: [Count]) -> Text {
+  if stitch.effect is :plain { return "{stitch.name}{numbers(counts)}" }
+  if counts.all(count => count == 1) { stitch.name } else { "{stitch.name} {how_often(counts)}" }
+}
+
+// ## For all sizes
+
+pub fn part_text(part: Part) -> Text {
+  steps = part.steps.map(step => stitch_text(step.stitch, step.counts)).join(", ")
+  if part.times is some(times) { "[{steps}] {how_often(times)}" } else { steps }
+}
+
+pub fn row_text(row: Row) -> Text { row.parts.map(part_text).join(", ") }
+
+// ## For one size
+
+fn repeat_text(repeat: Repeat) -> Text {
+  runs = repeat.runs.map(run => stitch_text(run.stitch, [run.count])).join(", ")
+  if repeat.times == 1 { runs } else { "[{runs}] {how_often([repeat.times])}" }
+}
+
+pub fn line_text(line: Line) -> Text {
+  if line.repeats.is_empty() { "no stitches" } else { line.repeats.map(repeat_text).join(", ") }
+}
+
+pub fn stitches(count: Int) -> Text { count.with_noun("stitch", "stitches") }

@@ -1,0 +1,143 @@
+// Reads rows that a designer has typed or pasted, such as
+//
+//     Row 3: k1, ssk, k30 (34, 38), [yo, k2tog] 4 times. Note: Place a marker.
+//
+// It never guesses. Whatever it can't read is refused, with a reason that the designer can act on.
+import ./design { Part, Row, RowNote, Step, max_steps }
+import ./instructions { Count }
+import ./stitches { Stitch }
+
+pub data Unreadable { reason: Text }
+
+// Reads a row from each line that isn't blank.
+pub fn read_rows(text: Str, size_count: Size) -> List<Row> fails Unreadable {
+  var rows = List<Row>()
+  lines = text.lines()
+  for index, line in lines {
+    if line.is_blank() { continue }
+    row = read_row(line, size_count) catch problem {
+      place: Text = if lines.size > 1 { "Line {index + 1}: " } else { "" }
+      fail Unreadable { reason: "{place}{problem.reason}" }
+    }
+
+    rows.push(row)
+  }
+
+  rows
+}
+
+pub fn read_row(line: Str, size_count: Size) -> Row fails Unreadable {
+  (written, remark) = line.cut_text("Note:")
+  note = RowNote.of((remark else "").trim()) else refuse("Keep the note to 200 characters.")
+
+  // Text that's copied from a laid-out page often has no-break spaces.
+  var reader = Reader { rest: written.replace("\u{a0}", " ").lower_ascii().trim(), size_count }
+  reader.skip_label()
+  var parts: List<Part> = [reader.part(0)]
+  while reader.accept(",") { parts.push(reader.part(parts.size)) }
+  _ = reader.accept(".")
+  if not reader.rest.is_empty() { reader.expected("a comma") }
+  if parts.sum(part => part.steps.size) > max_steps {
+    refuse("A row can have up to {max_steps} instructions.")
+  }
+
+  Row { parts, is_worked: List.filled(size_count, true), note }
+}
+
+fn refuse(reason: Str) -> never fails Unreadable { fail Unreadable { reason } }
+
+// `rest` is what's still to be read, and never starts with a space.
+type Reader { rest: Text, size_count: Size }
+
+fn Reader.expected(self, what: Str) -> never fails Unreadable {
+  if @rest.is_empty() { refuse("Expected {what} at the end.") }
+  refuse("Expected {what} at “{@rest.first_bytes(16)}”.")
+}
+
+fn Reader.accept(edit self, word: Str) -> Bool {
+  after = Text((@rest.strip_prefix(word) else return false).trim())
+  @rest = after
+  true
+}
+
+fn Reader.is_at_digit(self) -> Bool { not @rest.is_empty() and @rest[0].is_digit() }
+
+// Drops "Row 3:" or "Rnd 3 (RS):", since the pattern numbers its own rows. A range such as
+// "Rows 3-8:" stays, and is refused, since it would otherwise be counted as one row.
+fn Reader.skip_label(edit self) {
+  var ahead = copy self
+  if not (ahead.accept("row") or ahead.accept("round") or ahead.accept("rnd")) { return }
+  _ = ahead.number() catch _ { return }
+  _ = ahead.accept("(rs)") or ahead.accept("(ws)")
+  if ahead.accept(":") { @rest = ahead.rest }
+}
+
+fn Reader.part(edit self, id: Int) -> Part {
+  closing: Str = if @accept("[") {
+    "]"
+  } else if @accept("(") {
+    ")"
+  } else {
+    return Part { id, steps: [@step()] }
+  }
+
+  var steps: List<Step> = [@step()]
+  while @accept(",") { steps.push(@step()) }
+  if not @accept(closing) { @expected("“{closing}”") }
+  times = @how_often() else @expected("how often to repeat, such as “8 times”,")
+  Part { id, steps, times }
+}
+
+fn Reader.step(edit self) -> Step {
+  // The longest name wins, so that k2tog isn't read as k2.
+  stitch = Stitch.all.filter(it => @is_at_name(it)).max_by(it => it.name.size)
+    else @expected("a stitch, such as k5, m1 or k2tog,")
+  _ = @accept(stitch.name)
+  counts = if stitch.effect is :plain { @numbers() } else { @how_often() else @in_every_size(1) }
+  Step { stitch, counts }
+}
+
+// Only a plain stitch has its count joined to it, so "m12" isn't m1 twice.
+fn Reader.is_at_name(self, stitch: Stitch) -> Bool {
+  after = @rest.strip_prefix(stitch.name) else return false
+  if after.is_empty() { return true }
+  after[0] is not 'a'..='z' and (stitch.effect is :plain or not after[0].is_digit())
+}
+
+// Reads "twice", "8 (9, 10) times" or "x8", if one of those comes next.
+fn Reader.how_often(edit self) -> List<Count>? {
+  if @accept("once") { return @in_every_size(1) }
+  if @accept("twice") { return @in_every_size(2) }
+  if @accept("x") or @accept("×") { return @numbers() }
+  if not @is_at_digit() { return none }
+  counts = @numbers()
+  _ = @accept("times")
+  counts
+}
+
+fn Reader.in_every_size(self, count: Count) -> List<Count> { List.filled(@size_count, count) }
+
+// Reads "30", which is for every size, or "30 (34, 38)".
+fn Reader.numbers(edit self) -> List<Count> {
+  first = @number()
+  if not @accept("(") { return @in_every_size(first) }
+  var counts: List<Count> = [first, @number()]
+  while @accept(",") { counts.push(@number()) }
+  if not @accept(")") { @expected("“)”") }
+  if counts.size != @size_count {
+    sizes = @size_count.with_noun("size", "sizes")
+    refuse("There are {counts.size} numbers in a list, but the pattern has {sizes}.")
+  }
+
+  counts
+}
+
+const digit = ascii_set("0123456789")
+
+fn Reader.number(edit self) -> Count {
+  if not @is_at_digit() { @expected("a number") }
+  digits = Text(@rest.first_bytes(@rest.bytes.skip(0, digit)))
+  _ = @accept(digits)
+  if digits.to_int() is some(number) and Count.of(number) is some(count) { return count }
+  refuse("No number can be over 9,999.")
+}

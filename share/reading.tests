@@ -1,0 +1,71 @@
+import ./notation
+
+fn tidied(line: Str) -> Text { notation.row_text(read_row(line, 3)) }
+
+fn reason_for(text: Str) -> Text {
+  _ = read_rows(text, 3) catch problem { return problem.reason }
+  "It was read."
+}
+
+test "the usual ways of writing a row are read" {
+  expect tidied("Row 3 (RS): K1,SSK , k 30(34,38), k2tog.") == "k1, ssk, k30 (34, 38), k2tog"
+  expect tidied("(k2, p2) x8") == "[k2, p2] 8 times"
+  expect tidied("Rnd 1: [k6, k2tog] 8 (9,\u{a0}10) times") == "[k6, k2tog] 8 (9, 10) times"
+  expect tidied("yo 2 times, m1 0 (1, 1) times, k5 (5, 5)") == "yo twice, m1 0 (1, 1) times, k5"
+}
+
+test "k2 and k2tog are told apart, and each size gets its own number" {
+  row = read_row("k2, k2tog, p4 (6, 8). Note: Place a marker.", 3)
+  expect [0, 1, 2].map(size => row.line_at(size)?.takes() else 0) == [8, 10, 12]
+  expect row.note == "Place a marker."
+}
+
+test "what can't be read is refused with a reason" {
+  expect reason_for("k30 (34)") == "There are 2 numbers in a list, but the pattern has 3 sizes."
+  expect reason_for("k4\n\nk to end") == "Line 3: Expected a number at “to end”."
+  expect reason_for("k4 p4") == "Expected a comma at “p4”."
+  expect reason_for("k3tog") == "Expected a comma at “tog”."
+  expect reason_for("m12") == "Expected a stitch, such as k5, m1 or k2tog, at “m12”."
+  expect reason_for("[k2, p2") == "Expected “]” at the end."
+  expect reason_for("[k2, p2]") == "Expected how often to repeat, such as “8 times”, at the end."
+  expect reason_for("Rows 3-8: k4").starts_with("Expected a stitch")
+  expect reason_for(each("k10000", "k99999999999999999999")) == "No number can be over 9,999."
+  expect reason_for("{"k1, ".repeat(39)}k1") == "It was read."
+  expect reason_for("{"k1, ".repeat(40)}k1") == "A row can have up to 40 instructions."
+}
+
+test "one size is written without the others' numbers" {
+  row = read_row("k0 (1, 2), [k2, p2] 1 (2, 3) times, ssk 0 (1, 3) times", 3)
+  expect [0, 1, 2].filter_map(size => row.line_at(size)).map(notation.line_text)
+    == ["k2, p2", "k1, [k2, p2] twice, ssk", "k2, [k2, p2] 3 times, ssk 3 times"]
+}
+
+type Pair = (Count, Count)
+
+fn step_of(stitch: Stitch, counts: Pair) -> Step { Step { stitch, counts: [counts.0, counts.1] } }
+
+test "a row that's written is read back the same" (drawn: List<(Stitch, Pair, Stitch, Pair?)>) {
+  var parts: List<Part> = [Part { id: 0, steps: [step_of(:k, (1, 1))] }]
+  for (stitch, counts, second, times) in drawn[..min(drawn.size, 19)] {
+    var part = Part { id: parts.size, steps: [step_of(stitch, counts)] }
+    if times is some((small, large)) {
+      part.steps.push(step_of(second, (1, 2)))
+      part.times = [small, large]
+    }
+
+    parts.push(part)
+  }
+
+  row = Row { parts, is_worked: [true, true] }
+  expect read_row(notation.row_text(row), 2) == row
+}
+
+const pieces: List<Text> = [
+  "k", "2", "tog", "m1", "(", ")", "[", "]", ",", " ", "x", "é", "times", "Row", ":", "Note:",
+]
+
+test "any text is either refused, or read as a row that fits" (picks: List<u8>) {
+  text = picks.map(pick => pieces[Int(pick) % pieces.size]).join("")
+  rows = read_rows(text, 2) catch _ { return }
+  expect rows.all(row => row.fits(2))
+}
