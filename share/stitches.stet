@@ -2,18 +2,18 @@
 
 pub type Effect = plain | increase | decrease
 
-// A case's name is its abbreviation in a pattern. `takes` is how many stitches it works off the left
-// needle, and `makes` is how many it puts on the right.
+// A case's name is its abbreviation in a pattern. `takes` is how many stitches it works off the
+// left needle, and `makes` is how many it puts on the right.
 pub table Stitch | effect: Effect | takes: Size | makes: Size | meaning: Str {
-  k     | :plain    | 1 | 1 | "knit"
-  p     | :plain    | 1 | 1 | "purl"
-  sl    | :plain    | 1 | 1 | "slip"
-  m1    | :increase | 0 | 1 | "make one"
-  yo    | :increase | 0 | 1 | "yarn over"
-  kfb   | :increase | 1 | 2 | "knit front and back"
-  k2tog | :decrease | 2 | 1 | "knit two together"
-  p2tog | :decrease | 2 | 1 | "purl two together"
-  ssk   | :decrease | 2 | 1 | "slip, slip, knit"
+  k              | :plain         | 1           | 1           | "knit"
+  p              | :plain         | 1           | 1           | "purl"
+  sl             | :plain         | 1           | 1           | "slip"
+  m1             | :increase      | 0           | 1           | "make one"
+  yo             | :increase      | 0           | 1           | "yarn over"
+  kfb            | :increase      | 1           | 2           | "knit front and back"
+  k2tog          | :decrease      | 2           | 1           | "knit two together"
+  p2tog          | :decrease      | 2           | 1           | "purl two together"
+  ssk            | :decrease      | 2           | 1           | "slip, slip, knit"
 }
 
 // An increase adds a stitch, and a decrease turns two into one.

@@ -1,4 +1,8 @@
-// A pattern as it's saved.
+// A pattern as it's saved, and what corrections and decisions do to its approvals.
+import calls
+import ../share/design { Design }
+import ../share/instructions { Instructions }
+import ../share/status { Counted, Standing, Status, Verdict }
 
 // A form shows the message that follows each `where`.
 pub type Title = Text
@@ -12,4 +16,93 @@ pub type Description = Text
 // None of this is knitted from, so changing it cancels no approval.
 pub data Details { title: Title, issue: Issue = "", description: Description = "" }
 
-pub data Pattern { details: Details }
+// What an editor said of one size, and the instructions that they said it of.
+pub data Decision {
+  verdict: Verdict,
+  note: Text,
+  editor_id: Text,
+  decided_at: Moment,
+  instructions: Instructions,
+}
+
+// An outdated decision is kept, so that the editor can see what has changed since.
+pub data Review { decision: Decision, is_outdated: Bool = false }
+
+pub data Pattern {
+  details: Details,
+  design: Design,
+  edited_at: Moment,
+  is_sent: Bool = false,
+  reviews: Map<Int, Review> = Map(),  // The latest for each size, by its id.
+}
+
+pub fn Pattern.standing(self, size_id: Int) -> Standing {
+  review = @reviews.get(size_id) else return :unreviewed
+  if review.is_outdated { :outdated } else { :stands(review.decision.verdict) }
+}
+
+pub fn Pattern.is_approved(self, size_id: Int) -> Bool {
+  claim result
+    == (@reviews.get(size_id) is some(review)
+      and not review.is_outdated
+      and review.decision.verdict is :approved)
+
+  @standing(size_id) is :stands(:approved)
+}
+
+pub fn Pattern.status_at(self, position: Size) -> Status {
+  claim (result is :approved) == @is_approved(@design.sizes[position].id)
+
+  instructions = @design.instructions_at(position)
+  counted: Counted = if instructions.adds_up() {
+    :adds_up
+  } else if instructions.lines.is_empty() {
+    :no_rows
+  } else {
+    :has_mistake
+  }
+
+  status.status_of(@standing(@design.sizes[position].id), counted, @is_sent)
+}
+
+// Returns the pattern with a new design. Every correction goes through here.
+pub fn Pattern.corrected(self, design: Design, now: Moment) -> Pattern {
+  claim result.design == design
+
+  // An approval survives if its size's instructions are the same, and only then.
+  claim every size_id: Int {
+    result.is_approved(size_id)
+      == (@is_approved(size_id)
+        and design.instructions(size_id) is some(instructions)
+        and @design.instructions(size_id) == instructions)
+  }
+
+  var reviews = Map<Int, Review>()
+  for size_id, review in @reviews {
+    instructions = design.instructions(size_id) else continue
+    has_changed = @design.instructions(size_id) != instructions
+    reviews[size_id] = Review { ..review, is_outdated: review.is_outdated or has_changed }
+  }
+
+  Pattern { ..self, design, reviews, edited_at: now }
+}
+
+// Records a decision, unless it approves a size that doesn't add up.
+pub fn Pattern.decide(edit self, size_id: Int, decision: Decision) {
+  require @design.instructions(size_id) == decision.instructions
+
+  claim succeeds == (decision.verdict is :returned or decision.instructions.adds_up())
+  claim if succeeds { @is_approved(size_id) == (decision.verdict is :approved) }
+
+  if decision.verdict is :approved and not decision.instructions.adds_up() {
+    why: Str = if decision.instructions.lines.is_empty() {
+      "it has no rows"
+    } else {
+      "its stitch count doesn't add up"
+    }
+
+    fail calls.invalid("Size {decision.instructions.size_name} can't be approved, since {why}.")
+  }
+
+  @reviews[size_id] = Review { decision }
+}

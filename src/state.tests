@@ -1,8 +1,8 @@
 // These tests break each rule in `State.rules` on purpose. The mutations never do, so nothing else
 // would notice if a rule were weakened or removed.
-import ./pattern { Details }
+import ./pattern { Details, hat }
 
-fn titled(title: Str) -> Pattern { Pattern { details: Details { title } } }
+fn titled(title: Str) -> Pattern { Pattern { ..hat(), details: Details { title } } }
 
 // Returns whether the rules let `user_id` make this edit, starting from a State in which Ann has
 // one pattern.

@@ -10,6 +10,9 @@ view ChartScreen() at "/" in Shell {
   </ul>
   <form on.submit={_ = await Server.patterns.create(form)}>
     <Field label="Title" name="title" required/>
+    <input type="hidden" name="sizes[0].id" value="1"/>
+    <Field label="Size" name="sizes[0].name" required/>
+    <Field label="Cast on" name="sizes[0].cast_on" required/>
     <button class="primary">"Start the pattern"</button>
   </form>
 }

@@ -1,0 +1,112 @@
+import ../share/design { GarmentSize, PlacedRow }
+import ../share/reading
+
+// The sizes S, M and L have the ids 0, 1 and 2.
+pub fn three_sizes() -> List<GarmentSize> {
+  [
+    GarmentSize { id: 0, name: "S", cast_on: 16 },
+    GarmentSize { id: 1, name: "M", cast_on: 20 },
+    GarmentSize { id: 2, name: "L", cast_on: 24 },
+  ]
+}
+
+// S goes from 16 stitches to 12, M from 20 to 15, and L from 24 to 18.
+pub const hat_rows: Str = """
+  [k2, p2] 4 (5, 6) times
+  [k2, k2tog] 4 (5, 6) times
+  k12 (15, 18)
+  """
+
+pub fn design_of(text: Str) -> Design {
+  var rows = List<PlacedRow>()
+  for index, row in reading.read_rows(text, 3) { rows.push(PlacedRow { id: "{index}", row }) }
+  Design { sizes: three_sizes(), rows }
+}
+
+pub fn hat(rows: Str = hat_rows) -> Pattern {
+  Pattern {
+    details: Details { title: "Hat" },
+    design: design_of(rows),
+    edited_at: Moment.epoch(),
+    is_sent: true,
+  }
+}
+
+pub fn decision_on(pattern: Pattern, size_id: Int, verdict: Verdict, by: Str = "eve") -> Decision {
+  instructions = pattern.design.instructions(size_id) else panic("no such size")
+  Decision { verdict, note: "", editor_id: by, decided_at: Moment.epoch(), instructions }
+}
+
+pub fn approved_hat() -> Pattern {
+  var pattern = hat()
+  for size_id in 0..3 {
+    pattern.decide(size_id, decision_on(pattern, size_id, :approved))
+  }
+
+  pattern
+}
+
+fn statuses(pattern: Pattern) -> List<Status> {
+  List.filled_by(pattern.design.sizes.size, position => pattern.status_at(position))
+}
+
+fn after(design: Design) -> List<Status> {
+  statuses(approved_hat().corrected(design, Moment.epoch()))
+}
+
+test "a size that doesn't add up can be returned, but not approved" {
+  var pattern = hat("k16 (21, 24)")
+  expect statuses(pattern) == [:waiting, :miscounted, :waiting]
+  expect pattern.decide(1, decision_on(pattern, 1, :approved)) fails e
+    and e.message == "Size M can't be approved, since its stitch count doesn't add up."
+  pattern.decide(1, decision_on(pattern, 1, :returned))
+  expect statuses(pattern) == [:waiting, :returned, :waiting]
+}
+
+test "a size with no rows can't be approved" {
+  var pattern = hat("")
+  expect pattern.decide(0, decision_on(pattern, 0, :approved)) fails e
+    and e.message == "Size S can't be approved, since it has no rows."
+}
+
+test "a correction cancels just the sizes that it changes" {
+  expect after(design_of(hat_rows)) == [:approved, :approved, :approved]
+  expect after(design_of(hat_rows.replace("15", "16"))) == [:approved, :miscounted, :approved]
+  expect after(design_of("{hat_rows}, m1 0 (0, 2) times")) == [:approved, :approved, :corrected]
+}
+
+test "a change that leaves the count alone still cancels" {
+  changed = each(hat_rows.replace("k2tog", "ssk"), "{hat_rows}. Note: Change color.")
+  expect after(design_of(changed)) == [:corrected, :corrected, :corrected]
+}
+
+test "a row that's added for one size leaves the others approved, though their rows renumber" {
+  var design = design_of("k24\n{hat_rows}")
+  design.rows[0].row.is_worked = [false, false, true]
+  expect after(design) == [:approved, :approved, :corrected]
+}
+
+test "a new cast-on or name cancels its size, and moving or removing sizes cancels none" {
+  [small, medium, large] = three_sizes() else panic("there are three")
+  design = design_of(hat_rows)
+  expect after(design.with_sizes([large, small])) == [:approved, :approved]
+  changed = [GarmentSize { ..small, cast_on: 17 }, GarmentSize { ..medium, name: "XL" }, large]
+  expect after(design.with_sizes(changed)) == [:miscounted, :corrected, :approved]
+}
+
+test "undoing a correction doesn't bring the approval back" {
+  broken = approved_hat().corrected(design_of(hat_rows.replace("15", "16")), Moment.epoch())
+  expect statuses(broken.corrected(design_of(hat_rows), Moment.epoch()))
+    == [:approved, :corrected, :approved]
+}
+
+type Third = Int where 0 <= it <= 2
+
+test "changing a size's number cancels that size and no other" (row: Third, size: Third, to: u8) {
+  var design = design_of(hat_rows)
+  is_same = design.rows[row].row.parts[0].steps[0].counts[size] == to
+  design.rows[row].row.parts[0].steps[0].counts[size] = to
+  for position, shown in after(design) {
+    expect (shown is :approved) == (is_same or position != size)
+  }
+}
