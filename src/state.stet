@@ -6,6 +6,7 @@ import server/saved_state
 import server/store
 import ./pattern { Pattern }
 import ./roles { Role }
+import ./rules
 
 pub type UserName = Text
   where not it.is_blank() and it.char_count() <= 100, "Enter a name of up to 100 characters."
@@ -52,8 +53,53 @@ pub State is saved_state.Stored {
       only_own_name or tx.role >= Role.editor.rank(),
     )
 
-    by_designer = patterns.all_old_rows(before.patterns, stored => stored.owner == tx.user_id)
-      and patterns.all_new_values(before.patterns, stored => stored.owner, id => id == tx.user_id)
-    tx.guard_rule("only a pattern's designer can change it", by_designer)
+    by_designer = patterns.all_changes(before.patterns, (_, old_row, new_row) => {
+      (some(earlier), some(later)) =
+        (old_row, new_row) else return old_row?.owner == tx.user_id or new_row?.owner == tx.user_id
+      earlier.owner == later.owner
+        and (earlier.owner == tx.user_id or rules.is_same_work(inside(earlier), inside(later)))
+    })
+
+    kept_designers = tx.keeps_rule("only a pattern's designer can change it", by_designer)
+    proved require kept_designers
+
+    by_editor = patterns.all_changes(before.patterns, (_, old_row, new_row) => {
+      later = new_row else return true
+      may_decide = tx.role >= Role.editor.rank() and later.owner != tx.user_id
+      editor_id: Str? = if may_decide { tx.user_id } else { none }
+      earlier: Pattern? = if old_row is some(stored) { inside(stored) } else { none }
+      rules.is_decided_by(editor_id, earlier, inside(later))
+    })
+
+    kept_editors = tx.keeps_rule("only an editor decides, and not on their own pattern", by_editor)
+    proved require kept_editors
+
+    cancels_exactly = patterns.all_changes(before.patterns, (_, old_row, new_row) => {
+      (some(earlier), some(later)) = (old_row, new_row) else return true
+      rules.cancels_just_changed_sizes(inside(earlier), inside(later))
+    })
+
+    kept_approvals =
+      tx.keeps_rule("a correction cancels just the sizes that it changes", cancels_exactly)
+    proved require kept_approvals
   }
+
+  // A new release also tests this on every saved pattern, with no old row, before it starts.
+  fn invariants(before: State, after: State, edit checks: saved_state.Checks) {
+    still_add_up = after.patterns.all_changes(before.patterns, (_, old_row, new_row) => {
+      later = new_row else return true
+      rules.approved_sizes_add_up(inside(later))
+        or (old_row is some(earlier) and not rules.approved_sizes_add_up(inside(earlier)))
+    })
+
+    kept_counts = checks.keeps_rule("an approved size adds up", still_add_up)
+    proved require kept_counts
+  }
+}
+
+// The rules have to read everyone's rows.
+fn inside<T>(stored: Private<T>) -> read T {
+  from stored
+
+  stored.read(private_rows.read_as(stored.owner)) else never
 }

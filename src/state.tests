@@ -1,29 +1,82 @@
 // These tests break each rule in `State.rules` on purpose. The mutations never do, so nothing else
 // would notice if a rule were weakened or removed.
-import ./pattern { Details, hat }
+import ./pattern { Details, Review, approved_hat, decision_on, design_of, hat, hat_rows }
 
-fn titled(title: Str) -> Pattern { Pattern { ..hat(), details: Details { title } } }
-
-// Returns whether the rules let `user_id` make this edit, starting from a State in which Ann has
-// one pattern.
-fn is_allowed(user_id: Str, role: Int = 0, make_edit: fn(edit State)) -> Bool {
+// Returns the rule that's broken if this user makes this edit, or "" if none is. Ann is the
+// designer of `start`.
+fn broken_by(user_id: Str, role: Role, start: Pattern, make_edit: fn(edit State)) -> Text {
   var before = State {}
-  before.patterns.insert("hat", Private("ann", titled("Hat")))
-  var after = copy before, tx = saved_state.fake_tx(user_id, Moment.epoch(), role)
+  before.patterns.insert("hat", Private("ann", start))
+  var after = copy before, tx = saved_state.fake_tx(user_id, Moment.epoch(), role.rank())
   make_edit(edit after)
   saved_state.run_rules(before, after, edit tx)
-  tx.broken_rule is none
+  if tx.broken_rule is some(rule) { "{rule.text()}" } else { "" }
+}
+
+fn broken_by_saving(user_id: Str, role: Role, start: Pattern, end: Pattern) -> Text {
+  broken_by(user_id, role, start, db => db.patterns.put("hat", Private("ann", end)))
+}
+
+// Approves size M, with none of `decide`'s checks.
+fn forced(pattern: Pattern, by: Str) -> Pattern {
+  var result = copy pattern
+  result.reviews[1] = Review { decision: decision_on(pattern, 1, :approved, by) }
+  result
 }
 
 test "only an editor can set someone else's name" {
-  expect is_allowed("ann", current => current.names.put("ann", "Ann"))
-  expect not is_allowed("bo", current => current.names.put("ann", "Ann"))
-  expect is_allowed("bo", Role.editor.rank(), current => current.names.put("ann", "Ann"))
+  expect broken_by("ann", :designer, hat(), db => db.names.put("ann", "Ann")) == ""
+  expect broken_by("bo", :designer, hat(), db => db.names.put("ann", "Ann")) != ""
+  expect broken_by("eve", :editor, hat(), db => db.names.put("ann", "Ann")) == ""
 }
 
 test "only a pattern's designer can change it" {
-  expect is_allowed("ann", current => current.patterns.put("hat", Private("ann", titled("Cap"))))
-  changed = Private(each("ann", "bo"), titled("Cap"))
-  expect not is_allowed("bo", current => current.patterns.put("hat", changed))
-  expect not is_allowed("bo", current => current.patterns.remove("hat"))
+  rule = "only a pattern's designer can change it"
+  changed = each(
+    hat("k16 (20, 24)"),
+    Pattern { ..hat(), details: Details { title: "Cap" } },
+    Pattern { ..hat(), is_sent: false },
+  )
+
+  expect broken_by_saving("ann", :designer, hat(), changed) == ""
+  role = each(Role.designer, Role.admin)
+  expect broken_by_saving("bo", role, hat(), changed) == rule
+  expect broken_by("bo", role, hat(), db => db.patterns.remove("hat")) == rule
+  expect broken_by("bo", role, hat(), db => db.patterns.put("hat", Private("bo", hat()))) == rule
+  expect broken_by("bo", role, hat(), db => db.patterns.put("new", Private("ann", hat()))) == rule
+}
+
+test "only an editor decides, in their own name, on someone else's pattern that has been sent" {
+  rule = "only an editor decides, and not on their own pattern"
+  expect broken_by_saving("eve", :editor, hat(), forced(hat(), "eve")) == ""
+  expect broken_by_saving("bo", :designer, hat(), forced(hat(), "bo")) == rule
+  expect broken_by_saving("ann", :admin, hat(), forced(hat(), "ann")) == rule
+  expect broken_by_saving("eve", :editor, hat(), forced(hat(), "fay")) == rule
+  draft = Pattern { ..hat(), is_sent: false }
+  expect broken_by_saving("eve", :editor, draft, forced(draft, "eve")) == rule
+}
+
+test "a designer can't bring back an approval that was canceled" {
+  var canceled = approved_hat()
+  canceled.reviews[1] = Review { decision: decision_on(canceled, 1, :approved), is_outdated: true }
+  expect broken_by_saving("ann", :designer, canceled, approved_hat())
+    == "only an editor decides, and not on their own pattern"
+}
+
+test "a correction cancels neither too few sizes nor too many" {
+  rule = "a correction cancels just the sizes that it changes"
+  (start, design) = (approved_hat(), design_of("{hat_rows}, m1 0 (0, 2) times"))
+  expect broken_by_saving("ann", :designer, start, start.corrected(design, Moment.epoch())) == ""
+  expect broken_by_saving("ann", :designer, start, Pattern { ..start, design }) == rule
+  expect broken_by_saving("ann", :designer, start, Pattern { ..start, design, reviews: Map() })
+    == rule
+}
+
+test "an approved size adds up" {
+  wrong = hat(each("k16 (21, 24)", ""))
+  expect broken_by_saving("eve", :editor, wrong, forced(wrong, "eve")) == "an approved size adds up"
+
+  // Nor can it be approved on the strength of other instructions, which do.
+  borrowed = Pattern { ..wrong, reviews: forced(hat(), "eve").reviews }
+  expect broken_by_saving("eve", :editor, wrong, borrowed) == "an approved size adds up"
 }

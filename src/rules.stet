@@ -1,0 +1,50 @@
+// The rules about how a saved pattern may change. `State.rules` holds every mutation to them. They
+// judge only the outcome, so they don't rely on the code that made it.
+import ./pattern { Pattern, Review }
+
+// Whether nothing but the reviews has changed.
+pub fn is_same_work(before: Pattern, after: Pattern) -> Bool {
+  before.details == after.details
+    and before.design == after.design
+    and before.edited_at == after.edited_at
+    and before.is_sent == after.is_sent
+}
+
+// Whether `review` is anything but the one that the size already had, which may since have become
+// outdated. So one that's brought back from being outdated counts as new.
+fn is_new_decision(before: Review?, review: Review) -> Bool {
+  earlier = before else return true
+  earlier.decision != review.decision or (earlier.is_outdated and not review.is_outdated)
+}
+
+// Whether each new decision is in the name of `editor_id`, which is none for someone who may not
+// decide on this pattern.
+pub fn is_decided_by(editor_id: Str?, before: Pattern?, after: Pattern) -> Bool {
+  after.reviews.all((size_id, review) => {
+    not is_new_decision(before?.reviews.get(size_id), review)
+      or (after.is_sent and editor_id == review.decision.editor_id)
+  })
+}
+
+// Whether each approval has lasted if its size's instructions are the same, and ended if they
+// aren't. This leaves out a size that has just been decided again.
+pub fn cancels_just_changed_sizes(before: Pattern, after: Pattern) -> Bool {
+  before.reviews.all((size_id, earlier) => {
+    if after.reviews.get(size_id) is some(review) and is_new_decision(earlier, review) {
+      return true
+    }
+
+    is_unchanged = after.design.instructions(size_id) is some(instructions)
+      and before.design.instructions(size_id) == instructions
+    after.is_approved(size_id) == (before.is_approved(size_id) and is_unchanged)
+  })
+}
+
+// Whether each approved size has the instructions that its editor saw, and those add up.
+pub fn approved_sizes_add_up(pattern: Pattern) -> Bool {
+  pattern.reviews.all((size_id, review) => {
+    not pattern.is_approved(size_id)
+      or (pattern.design.instructions(size_id) == review.decision.instructions
+        and review.decision.instructions.adds_up())
+  })
+}
