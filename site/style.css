@@ -25,3 +25,16 @@
 .sign-in-again > .row { order: -1 }
 .sign-in-again::backdrop { background: var(--background) }
 fieldset[name=code] { display: contents }
+
+/* A pattern's heading and forms */
+.pattern-header h1 { overflow-wrap: anywhere }
+.description { max-width: 48rem; white-space: pre-line; overflow-wrap: anywhere }
+.size-fields { display: grid; gap: .5rem; justify-items: start }
+.size-fields ul, .size-fields .captions { width: 100% }
+.size-fields li, .size-fields .captions {
+  display: grid; grid-template-columns: 2rem 1fr 1fr 2.25rem; gap: .5rem; align-items: start;
+  padding: 0; border: 0; background: none; box-shadow: none;
+}
+.size-fields input { width: 100% }
+.size-fields .captions { font-size: .85rem; color: var(--muted-foreground) }
+.size-fields .captions > :first-child { grid-column: 2 }

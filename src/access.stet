@@ -1,5 +1,6 @@
 // Who may see and do what. Queries and mutations get their rows from these functions, and don't
 // test the user themselves.
+import calls
 import server/backend { User }
 import server/private_rows { Private }
 import ./pattern { Pattern }
@@ -18,12 +19,37 @@ pub fn open(user: User, stored: Private<Pattern>) -> read Pattern? {
 }
 
 pub fn visible_patterns(db: State, user: User) -> List<Found> {
-  var visible = List<Found>()
-  for row in db.patterns.all_with_key(it => it.designer, user.id) {
-    stored = row.value()
-    pattern = open(user, stored) else continue
-    visible.push(Found { id: row.key(), designer_id: stored.owner, pattern })
-  }
+  ids = db.patterns.all_with_key(it => it.designer, user.id).keys()
+  ids.filter_map(id => find(db, user, id))
+}
 
-  visible
+fn find(db: State, user: User, id: Str) -> Found? {
+  stored = try db.patterns.get(id)
+  Found { id, designer_id: stored.owner, pattern: try open(user, stored) }
+}
+
+pub type Action = read | change
+
+// Returns why `user` may not do `action` to a pattern that they can see, or none if they may. The
+// screens ask this too, so that they offer only what the server would allow.
+pub fn refusal(user: User, found: Found, action: Action) -> Str? {
+  who_may(action, is_designer: found.designer_id == user.id)
+}
+
+// The first row that matches wins.
+table who_may(action: Action, is_designer: Bool) -> Str? {
+  :read   | _     => none
+  :change | true  => none
+  :change | false => "Only a pattern's designer can change it."
+}
+
+// A hidden pattern gets the same answer as one that doesn't exist.
+pub fn pattern(db: State, user: User, id: Str, action: Action) -> Found {
+  found = find(db, user, id) else fail calls.not_found("There's no such pattern.")
+  if refusal(user, found, action) is some(reason) { fail calls.forbidden(reason) }
+  found
+}
+
+pub fn Found.save(self, edit db: State, take changed: Pattern) {
+  db.patterns.put(@id, Private(@designer_id, changed))
 }

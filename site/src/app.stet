@@ -5,6 +5,8 @@ import site
 import ./layout { Lobby }
 import ./account_screen
 import ./chart_screen
+import ./pattern_forms
+import ./pattern_screen
 import ./people_screen
 import ./reset_screens
 import ./sign_in { SignInForm }
