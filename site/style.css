@@ -38,3 +38,28 @@ fieldset[name=code] { display: contents }
 .size-fields input { width: 100% }
 .size-fields .captions { font-size: .85rem; color: var(--muted-foreground) }
 .size-fields .captions > :first-child { grid-column: 2 }
+
+/* Rows and their counts */
+.notation { font-family: ui-monospace, "SF Mono", Menlo, Consolas, "Liberation Mono", monospace; font-size: .9rem }
+.row-note { display: block; color: var(--muted-foreground); font-style: italic; overflow-wrap: anywhere }
+.count { font-variant-numeric: tabular-nums; white-space: nowrap }
+.count .change { color: var(--primary-text); font-size: .75rem; margin-inline-end: .15rem }
+.count.unknown { color: var(--muted-foreground) }
+.count.failed {
+  padding: .15rem .45rem; border-radius: .35rem; font-size: .8rem;
+  background: var(--destructive); color: var(--background);
+}
+tr:has(.count.failed) { --row-background: color-mix(in oklab, var(--destructive) 8%, var(--background)) }
+.count-table td.wrap { width: 100%; min-width: 16rem }
+.count-table .count-cell { min-width: 4.25rem }
+.count-table [id] { scroll-margin-block: 8rem }
+@media screen { .count-table { max-height: 80vh } }
+
+.failures { display: grid; gap: .4rem; list-style: none }
+.failures li { display: flex; flex-wrap: wrap; align-items: center; gap: .25rem .6rem }
+.failures span { flex: 1 1 14rem }
+
+.typed-footer { align-items: start }
+.notation-help dl { display: grid; grid-template-columns: auto 1fr; gap: .2rem 1.25rem; margin-top: .75rem }
+.notation-help dt { font-weight: 600; color: var(--foreground) }
+.notation-help dd { margin: 0; color: var(--muted-foreground) }

@@ -1,9 +1,11 @@
+import calls { Seen }
 import server/access_test { Customer }
-import server/scenarios { anonymous }
+import server/scenarios { TestClient, anonymous }
 import server/two_worlds
 import ./account { joined, signed_in }
 import ./main { play }
 import ./people { invited }
+import ./rows { adding, rewriting, rows_of, written }
 
 // This fails if a user can see or change what's another's, or use what's only for staff. It finds
 // each export by itself, so keep it when you replace the example. If the app is meant to share
@@ -45,6 +47,7 @@ fn set_up_users(name: Str) -> Customer {
   expect signed_out.post("/_calls/sign_out", "").status() == 204
   ((clerk, _), (leaver, leaver_id)) =
     (invited("clerk-{name}", :editor), invited("left-{name}", :editor))
+  use_a_pattern(user, name)
   Customer {
     people: [user],
     staff: [copy admin, copy clerk],  // They may see every user's data.
@@ -52,4 +55,14 @@ fn set_up_users(name: Str) -> Customer {
     refused: [(signed_out, "/_calls/account/my_name"), (clerk, only_for_admins)],
     leavers: [(leaver, admin.new_call(Server.people.set_disabled(leaver_id, true)))],
   }
+}
+
+// The test can't make up calls whose arguments have to agree, so these show it how.
+fn use_a_pattern(designer: TestClient, name: Str) {
+  id = written(designer, title: "{name}'s hat")
+  rows = rows_of(designer, id)
+  designer.send(adding(id, "[k2, p2] twice", before: rows[0].id))
+  designer.send(Server.rows.move(id, rows[1].id, rows[0].id))
+  designer.send(Server.rows.delete(id, Seen.of(rows[2])))
+  _ = designer.send(rewriting(designer, id, 1, "k16 (20, 24)"))
 }

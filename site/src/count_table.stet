@@ -1,0 +1,106 @@
+// The pattern's rows, with the stitches that each leaves in every size.
+import fields
+import extra/data_table { Column, Query }
+import ../../share/design { Design, max_rows }
+import ../../share/notation
+import ../../share/tally { Cell, Tally }
+
+// The first entry is the cast-on, whose number is 0.
+pub data Entry { id: Text, number: Int, text: Text, note: Text = "" }
+
+pub Entry is fields.Fields
+
+// `actions` draws the buttons for the row that has the number it's given.
+pub view CountTable(design: Design, tallies: List<Tally>, has_actions: Bool, actions: view(Int)) {
+  live entries = entries_of(design)
+  live columns = columns_for(design, has_actions)
+  live table =
+    data_table.table(@entries, entry => entry.id, @columns, Query { page_size: max_rows + 1 })
+
+  <data_table.Table
+    table={@table}
+    label="Stitches left after each row"
+    cards={false}
+    class="count-table"
+  >
+    view cell(entry, field) {
+      match field {
+        "number" => if entry.number > 0 {
+          <span id="row-{entry.number}" class="muted">"{entry.number}"</span>
+        }
+        "text" => <Written text={entry.text} note={entry.note}/>
+        "actions" => if entry.number > 0 { actions(entry.number) }
+        else => if tallies.first_where(tally => "{tally.size.id}" == field) is some(tally) {
+          <CountAfter tally={tally} number={entry.number}/>
+        }
+      }
+    }
+  </data_table.Table>
+}
+
+fn entries_of(design: Design) -> List<Entry> {
+  cast_on = notation.numbers(design.sizes.map(size => size.cast_on))
+  var entries: List<Entry> = [Entry { id: "cast-on", number: 0, text: "Cast on {cast_on}" }]
+  for index, placed in design.rows {
+    text = notation.row_text(placed.row)
+    entries.push(Entry { id: placed.id, number: index + 1, text, note: placed.row.note })
+  }
+
+  entries
+}
+
+fn columns_for(design: Design, has_actions: Bool) -> List<Column> {
+  var columns: List<Column> = [
+    data_table.column("number", "Row", sortable: false),
+    data_table.column("text", "Instructions", sortable: false, cell_class: "wrap"),
+  ]
+
+  for size in design.sizes {
+    columns.push(
+      data_table.column(
+        "{size.id}",
+        size.name,
+        numeric: true,
+        cell_class: "count-cell",
+        has_data: false,
+      )
+    )
+  }
+
+  if has_actions {
+    columns.push(data_table.actions_column("Actions", width: 96))
+  }
+
+  columns
+}
+
+pub view Written(text: Str, note: Str) {
+  <span class="notation">{text}</span>
+  if not note.is_empty() { <small class="row-note">{note}</small> }
+}
+
+view CountAfter(tally: Tally, number: Int) {
+  if number == 0 {
+    <span class="count">"{tally.size.cast_on}"</span>
+  } else if tally.cells.get(number - 1) is some(cell) {
+    <CountCell cell={cell}/>
+  }
+}
+
+pub view CountCell(cell: Cell) {
+  match cell {
+    :worked(takes, makes) => <span class="count">
+      if makes > takes { <small class="change">"+{makes - takes} "</small> }
+      if makes < takes { <small class="change">"−{takes - makes} "</small> }
+      "{makes}"
+    </span>
+    :failed(available, needed) => <strong
+      class="count failed"
+      data-tip="Uses {needed} of {available}"
+    >
+      {tally.shortfall(available, needed)}
+    </strong>
+    :skipped => <span class="count unknown" data-tip="This size doesn't work this row">"skip"</span>
+    :not_reached => <span class="count unknown" data-tip="An earlier row fails">"?"</span>
+  }
+}

@@ -1,0 +1,73 @@
+// Adds rows that are typed or pasted in knitting notation.
+import calls
+import ../../share/notation
+import ../../share/reading
+import ../../share/stitches { Stitch }
+import ../../src/rows
+import ../../src/sheets { Sheet }
+
+pub view TypedRowsForm(sheet: Sheet) {
+  fn add(text: Str) {
+    new_rows = reading.read_rows(text, sheet.design.sizes.size) catch problem {
+      fail calls.invalid(problem.reason, field: "text")
+    }
+
+    if new_rows.is_empty() { fail calls.invalid("Type at least one row.", field: "text") }
+    await Server.rows.add(sheet.id, sheet.design.size_ids(), none, new_rows)
+  }
+
+  <form
+    class="card"
+    on.submit={
+      await add(form)
+      form.reset()
+    }
+  >
+    <div>
+      <label>
+        "Type or paste rows"
+        <textarea
+          name="text"
+          class="notation"
+          spellcheck="false"
+          autocapitalize="off"
+          placeholder={example(sheet.design.sizes.size)}
+        ></textarea>
+      </label>
+    </div>
+    <div class="row typed-footer">
+      <NotationHelp size_count={sheet.design.sizes.size}/>
+      <button class="end">"Add these rows"</button>
+    </div>
+  </form>
+}
+
+fn example(size_count: Size) -> Text {
+  "[k2, p2] {graded(8, size_count)} times\nk1, ssk, k{graded(26, size_count, step: 4)}, k2tog, k1"
+}
+
+// Makes up a number for each size.
+fn graded(first: Int, size_count: Size, step: Int = 1) -> Text {
+  notation.numbers(List.filled_by(size_count, position => first + step * position))
+}
+
+view NotationHelp(size_count: Size) {
+  <details class="notation-help">
+    <summary>"How to write a row"</summary>
+    <p>"Put each row on a line of its own, with commas between its instructions."</p>
+    <dl>
+      <dt>"k{graded(30, size_count, step: 4)}"</dt>
+      <dd>"a number for each size, or one number for them all"</dd>
+      <dt>"k2tog 3 times"</dt>
+      <dd>"an increase or a decrease, several times running"</dd>
+      <dt>"[k2, p2] 8 times"</dt>
+      <dd>"a repeat"</dd>
+      <dt>"k32. Note: Change color."</dt>
+      <dd>"a note for the knitter"</dd>
+      for stitch in Stitch.all {
+        <dt>{stitch.name}</dt>
+        <dd>"{stitch.meaning}: uses {stitch.takes} and leaves {stitch.makes}"</dd>
+      }
+    </dl>
+  </details>
+}

@@ -1,0 +1,97 @@
+// What a designer does to a pattern's rows. Rows go by their ids, since their numbers may have
+// changed since the page was drawn.
+import calls { Edit, Seen }
+import server/backend { Tx, User }
+import ../share/design { Design, PlacedRow, Row, max_rows }
+import ./access
+import ./patterns { correct }
+import ./state { State }
+
+// Adds rows above the one whose id is `before`, or else at the end. `size_ids` are the sizes that
+// their numbers were written for.
+export mutation add(
+  user: User,
+  edit db: State,
+  edit tx: Tx,
+  id: Text,
+  size_ids: List<Int>,
+  before: Text?,
+  new_rows: List<Row>,
+) {
+  found = access.pattern(db, user, id, :change)
+  design = found.pattern.design
+  check_sizes(design, size_ids, new_rows)
+  if design.rows.size + new_rows.size > max_rows {
+    fail calls.invalid("A pattern can have up to {max_rows} rows.")
+  }
+
+  at = place_before(design.rows, before)
+  var rows = copy design.rows
+  for offset, row in new_rows { rows.insert(at + offset, PlacedRow { id: tx.new_id(), row }) }
+  correct(edit db, edit tx, found, Design { ..design, rows })
+}
+
+export mutation change(
+  user: User,
+  edit db: State,
+  edit tx: Tx,
+  id: Text,
+  size_ids: List<Int>,
+  row_id: Text,
+  edited: Edit<Row>,
+) -> Row {
+  found = access.pattern(db, user, id, :change)
+  design = found.pattern.design
+  at = index_of(design.rows, row_id)
+  row = edited.over(design.rows[at].row)
+  check_sizes(design, size_ids, [row])
+  var rows = copy design.rows
+  rows[at].row = row
+  correct(edit db, edit tx, found, Design { ..design, rows })
+  row
+}
+
+export mutation move(
+  user: User,
+  edit db: State,
+  edit tx: Tx,
+  id: Text,
+  row_id: Text,
+  before: Text?,
+) {
+  found = access.pattern(db, user, id, :change)
+  if before == row_id { return }
+  var rows = copy found.pattern.design.rows
+  moved = rows.remove(index_of(rows, row_id))
+  rows.insert(place_before(rows, before), moved)
+  correct(edit db, edit tx, found, Design { ..found.pattern.design, rows })
+}
+
+export mutation delete(user: User, edit db: State, edit tx: Tx, id: Text, seen: Seen<PlacedRow>) {
+  found = access.pattern(db, user, id, :change)
+  var rows = copy found.pattern.design.rows
+  removed = rows.remove(index_of(rows, seen.value.id))
+  seen.check_unchanged(removed)
+  correct(edit db, edit tx, found, Design { ..found.pattern.design, rows })
+}
+
+// Numbers that were written for other sizes, or for the same ones in another order, would land in
+// the wrong columns.
+fn check_sizes(design: Design, size_ids: [Int], rows: [Row]) {
+  if design.size_ids() != size_ids {
+    fail calls.invalid("The pattern's sizes have changed. Check your numbers, and save again.")
+  }
+
+  if not rows.all(row => row.fits(design.sizes.size)) {
+    fail calls.invalid("Give a number for each of the pattern's sizes.")
+  }
+}
+
+fn index_of(rows: [PlacedRow], row_id: Str) -> Size {
+  rows.find_where(placed => placed.id == row_id)
+    else fail calls.not_found("That row has been deleted.")
+}
+
+fn place_before(rows: [PlacedRow], row_id: Text?) -> Size {
+  if row_id is some(next) { index_of(rows, next) } else { rows.size }
+}
