@@ -63,3 +63,27 @@ tr:has(.count.failed) { --row-background: color-mix(in oklab, var(--destructive)
 .notation-help dl { display: grid; grid-template-columns: auto 1fr; gap: .2rem 1.25rem; margin-top: .75rem }
 .notation-help dt { font-weight: 600; color: var(--foreground) }
 .notation-help dd { margin: 0; color: var(--muted-foreground) }
+
+/* The row builder. Each line has a lead, and then a slot for each size. */
+.row-buttons { display: flex; justify-content: end }
+.row-dialog { width: fit-content; max-width: calc(100vw - 2rem) }
+.row-dialog form > * { min-width: 0 }
+.builder { --handle: 2rem; display: grid; gap: .5rem; overflow-x: auto; padding: 3px }
+.builder .line { display: flex; align-items: center; gap: .4rem; padding-inline-start: var(--handle) }
+.builder .lead { flex: none; width: 14rem }
+.builder .slot { flex: none; width: 4.25rem; text-align: center; font-variant-numeric: tabular-nums }
+.builder .slot input:not([type=checkbox]), .builder select { width: 100% }
+.builder .slot input { text-align: center; padding-inline: .25rem }
+.builder .heading { align-items: end; color: var(--muted-foreground) }
+.builder .heading .slot { display: grid; grid-template-columns: 1fr; justify-items: center; gap: .25rem; color: var(--foreground); font-weight: 600; overflow-wrap: anywhere }
+.builder li { display: grid; grid-template-columns: var(--handle) auto; gap: 0; padding: 0; border: 0; background: none; box-shadow: none }
+.builder .part { --handle: 0rem; display: grid; gap: .35rem }
+.builder .repeat { padding-block: .4rem; border-radius: var(--radius); background: var(--muted); box-shadow: -.35rem 0 0 var(--muted), -.5rem 0 0 var(--primary) }
+.builder .adders { padding-inline-start: var(--handle); --gap: .4rem }
+.builder .totals { display: grid; gap: .25rem; padding-top: .75rem; border-top: 1px solid var(--border) }
+.builder .totals .line { align-items: baseline }
+.builder .totals .lead { color: var(--muted-foreground) }
+.builder .totals small { display: block; font-size: .7rem; color: inherit }
+/* A long row wraps, and doesn't widen the dialog. */
+.row-dialog .preview, .row-dialog .alert { contain: inline-size }
+.preview { padding: .6rem .75rem; border-radius: var(--radius); background: var(--muted) }

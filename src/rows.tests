@@ -1,5 +1,6 @@
 import calls { ExportCall }
 import tasks
+import test_tabs { css }
 import server/scenarios { TestClient }
 import ../share/notation
 import ../share/reading
@@ -7,6 +8,7 @@ import ./account { joined }
 import ./main { play }
 import ./pattern { hat_rows }
 import ./patterns { sheet_of, started }
+import ./sheets { counts_in }
 
 with scenarios
 
@@ -88,5 +90,85 @@ test "of two tabs that add the 300th row at once, one is told that the pattern i
     replies = tasks.map_index(2, _ => ann.post_call(adding(id, "p1")))
     expect replies.count(reply => reply.contains("A pattern can have up to 300 rows.")) == 1
     expect rows_of(ann, id).size == 300
+  })
+}
+
+// ## Through the page
+
+test "a designer builds a row, and sees it checked in each size as they go" with test_tabs {
+  play(() => {
+    ann = joined("ann")
+    id = started(ann)
+    tab = ann.open_tab("/patterns/{id}")
+    tab.click("Build a row")
+    expect tab.texts(css(".uses .slot")) == ["16 ✓", "20 ✓", "24 ✓"]
+
+    tab.click("Decrease")
+    tab.click("Increase")
+    tab.type("Size S, stitch 1", "2")
+    tab.click("Same in every size for stitch 1")
+    tab.click("Repeat")
+    tab.type("Stitch 4.2", "ssk")
+    tab.type("Size L, repeat 4", "4")
+    expect tab.texts(css(".on-needle .slot")) == ["16", "20", "24"]
+    expect tab.texts(css(".uses .slot")) == ["16 ✓", "16 4 left over", "28 4 short"]
+    expect tab.texts(css(".leaves .slot")) == ["12", "12", "20"]
+
+    tab.click("Plain stitches")
+    tab.click("Remove stitch 3")
+    tab.click("Worked in L")
+    tab.click("Add the row")
+    expect row_texts(ann, id) == ["k2, k2tog, [k2, ssk twice] 2 (2, 4) times, k0 (4, 0)"]
+    expect counts_in(tab) == ["16 | 20 | 24", "−5 11 | −5 15 | skip"]
+  })
+}
+
+test "a designer corrects a number, but not to a blank or one that's too big" with test_tabs {
+  play(() => {
+    ann = joined("ann")
+    tab = ann.open_tab("/patterns/{written(ann, "k2tog 8 (10, 12) times\nk8 (11, 12)")}")
+    tab.click("Edit row 2")
+    expect tab.texts(css(".uses .slot")) == ["8 ✓", "11 1 short", "12 ✓"]
+    tab.type("Size M, stitch 1", each("", "10000"))
+    tab.click("Save the row")
+    expect tab.count(css(".field-error")) == 1
+
+    tab.type("Size M, stitch 1", "10")
+    tab.click("Save the row")
+    expect counts_in(tab)[2] == "8 | 10 | 12" and tab.count(css(".failures")) == 0
+  })
+}
+
+test "a row's menu moves it, adds one above it and deletes it" with test_tabs {
+  play(() => {
+    ann = joined("ann")
+    id = written(ann, "k1\nk2\nk3")
+    tab = ann.open_tab("/patterns/{id}")
+    for (number, choice) in [(1, "Move down"), (3, "Move up"), (2, "Add a row above")] {
+      tab.click("More for row {number}")
+      tab.click(choice)
+    }
+
+    tab.click("Increase")
+    tab.click("Add the row")
+    expect row_texts(ann, id) == ["k2", "k2, m1", "k3", "k1"]
+    tab.click("More for row 3")
+    tab.click("Delete row")
+    tab.click("Delete")
+    expect row_texts(ann, id) == ["k2", "k2, m1", "k1"]
+  })
+}
+
+test "an open row follows its sizes when another tab reorders them" with test_tabs {
+  play(() => {
+    ann = joined("ann")
+    id = written(ann, "k16 (20, 24)")
+    tab = ann.open_tab("/patterns/{id}")
+    tab.click("Edit row 1")
+    tab.type("Size S, stitch 1", "15")
+    sizes = sheet_of(ann, id).design.sizes
+    _ = ann.send(Server.patterns.change_sizes(id, Edit.of(sizes, sizes[1..].reversed())))
+    scenarios.wait(15s)
+    expect tab.value("Size L, stitch 1") == "24" and tab.value("Size M, stitch 1") == "20"
   })
 }

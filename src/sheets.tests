@@ -20,7 +20,7 @@ test "the table follows each size's count, and points to its first failure" {
     tab = ann.open_tab("/patterns/{started(ann)}")
     expect counts_in(tab) == ["16 | 20 | 24"]
     tab.type(
-      "Type or paste rows",
+      "Or type or paste rows",
       "[k2, k2tog] 4 (5, 5) times\nk1, m1, k10 (15, 16), kfb\np14 (17, 20)",
     )
     tab.click("Add these rows")
@@ -30,7 +30,7 @@ test "the table follows each size's count, and points to its first failure" {
       "Size M. Row 2 uses 17 stitches, but row 1 leaves 15.",
       "Size L. Row 1 uses 20 stitches, but the cast-on leaves 24.",
     ]
-    expect tab.value("Type or paste rows") == ""
+    expect tab.value("Or type or paste rows") == ""
   })
 }
 
@@ -39,10 +39,10 @@ test "if one typed row can't be read, none is added and the typing stays" {
     ann = joined("ann")
     id = started(ann)
     tab = ann.open_tab("/patterns/{id}")
-    tab.type("Type or paste rows", "k16\nk16 (20)")
+    tab.type("Or type or paste rows", "k16\nk16 (20)")
     tab.click("Add these rows")
     expect tab.is_visible("Line 2: There are 2 numbers in a list, but the pattern has 3 sizes.")
-    expect tab.value("Type or paste rows") == "k16\nk16 (20)" and row_texts(ann, id).is_empty()
+    expect tab.value("Or type or paste rows") == "k16\nk16 (20)" and row_texts(ann, id).is_empty()
   })
 }
 
@@ -51,7 +51,7 @@ test "a typed row is added once, whatever the network does" {
     ann = joined("ann")
     id = started(ann)
     tab = ann.open_tab("/patterns/{id}")
-    tab.type("Type or paste rows", "k16")
+    tab.type("Or type or paste rows", "k16")
     tab.set_network(each(:lost_request(1), :lost_reply(1), :repeat(5s)))
     tab.click("Add these rows")
     scenarios.wait(45s)

@@ -10,8 +10,8 @@ pub data Entry { id: Text, number: Int, text: Text, note: Text = "" }
 
 pub Entry is fields.Fields
 
-// `actions` draws the buttons for the row that has the number it's given.
-pub view CountTable(design: Design, tallies: List<Tally>, has_actions: Bool, actions: view(Int)) {
+// `actions` draws the buttons for the row whose index it's given.
+pub view CountTable(design: Design, tallies: List<Tally>, has_actions: Bool, actions: view(Size)) {
   live entries = entries_of(design)
   live columns = columns_for(design, has_actions)
   live table =
@@ -29,7 +29,7 @@ pub view CountTable(design: Design, tallies: List<Tally>, has_actions: Bool, act
           <span id="row-{entry.number}" class="muted">"{entry.number}"</span>
         }
         "text" => <Written text={entry.text} note={entry.note}/>
-        "actions" => if entry.number > 0 { actions(entry.number) }
+        "actions" => if entry.number > 0 { actions(entry.number - 1) }
         else => if tallies.first_where(tally => "{tally.size.id}" == field) is some(tally) {
           <CountAfter tally={tally} number={entry.number}/>
         }

@@ -5,19 +5,32 @@ import ../../src/sheets { Sheet }
 import ./count_table { CountTable }
 import ./layout { Shell }
 import ./pattern_header { PatternHeader }
+import ./row_dialogs { Building, RowButtons, RowDialog }
 import ./typed_rows { TypedRowsForm }
 
 view PatternScreen(id: Text) at "/patterns/{id}" in Shell {
   live sheet = await Server.sheets.one(id)
   live tallies = tally.for_each_size(@sheet.design)
+  var building: Building? = none
 
   <title>{@sheet.details.title}</title>
   <PatternHeader sheet={@sheet}/>
   <Failures tallies={@tallies}/>
-  <CountTable design={@sheet.design} tallies={@tallies} has_actions={false}>
-    view actions(_) {}
+  <CountTable design={@sheet.design} tallies={@tallies} has_actions={@sheet.may_change}>
+    view actions(index) {
+      placed = @sheet.design.rows.get(index) else return
+      <RowButtons sheet={@sheet} index={index} placed={placed} on.build={@building = value}/>
+    }
   </CountTable>
-  if @sheet.may_change { <TypedRowsForm sheet={@sheet}/> }
+  if @sheet.may_change {
+    <div class="row">
+      <button on.click={@building = :new_row(none)}><Icon name={icons.plus}/>"Build a row"</button>
+    </div>
+    <TypedRowsForm sheet={@sheet}/>
+  }
+  if @building is some(building) {
+    <RowDialog sheet={@sheet} building={building} on.close={@building = none}/>
+  }
 }
 
 // Points to the first row that fails in each size.

@@ -25,7 +25,7 @@ pub view TypedRowsForm(sheet: Sheet) {
   >
     <div>
       <label>
-        "Type or paste rows"
+        "Or type or paste rows"
         <textarea
           name="text"
           class="notation"

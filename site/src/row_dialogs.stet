@@ -1,0 +1,141 @@
+// Adding, changing, moving and deleting a row.
+import calls
+import editing { Draft }
+import icons { Icon }
+import widgets/dialog
+import widgets/menus
+import ../../share/design { Design, Part, PlacedRow, Row, Step }
+import ../../share/tally
+import ../../src/rows
+import ../../src/sheets { Sheet }
+import ./layout { DialogButtons }
+import ./row_fields { RowFields, unused }
+
+// Which row is being built. A new one goes above the row with this id, or else at the end.
+pub type Building = new_row(Text?) | saved_row(Text)
+
+// The form starts again if the sizes change, since its columns would be the wrong ones.
+pub view RowDialog(sheet: Sheet, building: Building, on.close) {
+  live design = sheet.design
+
+  <dialog.AlertDialog class="row-dialog" aria-label="Build a row" on.close={on.close()}>
+    match building {
+      :new_row(before) => <NewRowForm
+        key={@design.size_ids()}
+        sheet={sheet}
+        before={before}
+        on.close={on.close()}
+      />
+      :saved_row(id) => if @design.rows.find_where(placed => placed.id == id) is some(index) {
+        <SavedRowForm
+          key={@design.size_ids()}
+          sheet={sheet}
+          index={index}
+          placed={@design.rows[index]}
+          on.close={on.close()}
+        />
+      } else {
+        <p>"That row has been deleted."</p>
+        <button on.click={on.close()}>"Close"</button>
+      }
+    }
+  </dialog.AlertDialog>
+}
+
+fn on_needle(design: Design, index: Size) -> List<Int> {
+  List.filled_by(design.sizes.size, position => tally.available_at(design, index, position))
+}
+
+fn index_above(design: Design, before: Text?) -> Size {
+  design.rows.find_where(placed => placed.id == before) else design.rows.size
+}
+
+// A new row starts by knitting every stitch, which adds up.
+fn plain_row(available: [Int]) -> Row {
+  part = Part { id: 0, steps: [Step { stitch: :k, counts: unused(none, available) }] }
+  Row { parts: [part], is_worked: List.filled(available.size, true) }
+}
+
+view NewRowForm(sheet: Sheet, before: Text?, on.close) {
+  live index = index_above(sheet.design, before)
+  live available = on_needle(sheet.design, @index)
+  var draft = Draft<Row>.blank().preset((edit new) => new.set(plain_row(@available)))
+
+  fn add(row: Row) {
+    await Server.rows.add(sheet.id, sheet.design.size_ids(), before, [row])
+  }
+
+  <form
+    edits={edit @draft}
+    key={before}
+    on.submit={
+      await add(form)
+      form.reset()
+      on.close()
+    }
+  >
+    <h2>"New row {@index + 1}"</h2>
+    <RowFields row={edit @draft} sizes={sheet.design.sizes} available={@available}/>
+    <DialogButtons save="Add the row" on.cancel={on.close()}/>
+  </form>
+}
+
+view SavedRowForm(sheet: Sheet, index: Size, placed: PlacedRow, on.close) {
+  var draft = Draft.of(placed.row)
+
+  <form
+    edits={edit @draft}
+    key={placed.id}
+    on.submit={
+      await Server.rows.change(sheet.id, sheet.design.size_ids(), placed.id, form)
+      on.close()
+    }
+  >
+    <h2>"Row {index + 1}"</h2>
+    <RowFields
+      row={edit @draft}
+      sizes={sheet.design.sizes}
+      available={on_needle(sheet.design, index)}
+    />
+    <DialogButtons save="Save the row" on.cancel={on.close()}/>
+  </form>
+}
+
+pub view RowButtons(sheet: Sheet, index: Size, placed: PlacedRow, on.build: Building) {
+  live decision = calls.deciding_on(placed)
+  live number = index + 1
+
+  fn move_above(other: Int) {
+    await Server.rows.move(sheet.id, placed.id, sheet.design.rows.get(other)?.id)
+  }
+
+  fn delete() {
+    if await dialog.confirm("Delete row {@number}?", accept: "Delete", is_destructive: true) {
+      await Server.rows.delete(sheet.id, @decision.seen)
+    }
+  }
+
+  <div class="row-buttons">
+    <button
+      class="ghost icon small"
+      aria-label="Edit row {@number}"
+      on.click={on.build(:saved_row(placed.id))}
+    >
+      <Icon name={icons.pencil}/>
+    </button>
+    <menus.Menu class="ghost icon small" aria-label="More for row {@number}">
+      view label() { <Icon name={icons.ellipsis}/> }
+      <menus.MenuItem on.click={on.build(:new_row(placed.id))}>"Add a row above"</menus.MenuItem>
+      <menus.MenuItem disabled={index == 0} on.click={await move_above(index - 1)}>
+        "Move up"
+      </menus.MenuItem>
+      <menus.MenuItem
+        disabled={@number == sheet.design.rows.size}
+        on.click={await move_above(index + 2)}
+      >
+        "Move down"
+      </menus.MenuItem>
+      <menus.MenuItem on.click={await delete()}>"Delete row"</menus.MenuItem>
+    </menus.Menu>
+  </div>
+}

@@ -1,0 +1,208 @@
+// The fields that build one row: a line for each stitch, and a column for each size. The count is
+// checked underneath as the numbers are typed.
+import editing { Draft }
+import icons { Icon }
+import extra/sortable { Sortable }
+import ../../share/design { GarmentSize, Part, Row, Step }
+import ../../share/instructions { Count }
+import ../../share/notation
+import ../../share/stitches { Stitch }
+import ../../share/tally
+import ./layout { Field }
+
+// `available` is what each size has on the needle before this row.
+pub view RowFields(edit row: Draft<Row>, sizes: List<GarmentSize>, available: List<Int>) {
+  live ids = @row.parts.map(part => part.id.value() else 0)
+
+  fn add_part(steps: List<Step>, times: List<Count>? = none) {
+    @row.parts.add().set(Part { id: Random.below(1 << 40), steps, times })
+  }
+
+  <div class="builder">
+    <div class="line heading">
+      <span class="lead">"Worked in size"</span>
+      for position, size in sizes {
+        <label class="slot">
+          <span>{size.name}</span>
+          <input
+            type="checkbox"
+            aria-label="Worked in {size.name}"
+            checked={edit @row.is_worked[position]}
+          />
+        </label>
+      }
+    </div>
+    <Sortable
+      items={@ids}
+      id={id => id}
+      name={id => "instruction {(@ids.find(id) else 0) + 1}"}
+      label="Instructions"
+      by_handle_only
+      on.move={
+        moved = @row.parts.remove(value.from.index)
+        @row.parts.insert(value.to.index, moved)
+      }
+    >
+      view row(id) {
+        i = @ids.find(id) else return
+        <PartFields
+          part={edit @row.parts[i]}
+          number={i + 1}
+          sizes={sizes}
+          on.remove={@row.parts.retain(part => part.id.value() != id)}
+        />
+      }
+    </Sortable>
+    <div class="row adders">
+      <Adder on.click={add_part([Step { stitch: :k, counts: unused(@row.value(), available) }])}>
+        "Plain stitches"
+      </Adder>
+      <Adder on.click={add_part([in_every_size(:m1, 1, sizes)])}>"Increase"</Adder>
+      <Adder on.click={add_part([in_every_size(:k2tog, 1, sizes)])}>"Decrease"</Adder>
+      <Adder
+        on.click={
+          rib: List<Step> = [in_every_size(:k, 2, sizes), in_every_size(:p, 2, sizes)]
+          add_part(rib, times: List.filled(sizes.size, 2))
+        }
+      >
+        "Repeat"
+      </Adder>
+    </div>
+    <Totals row={@row.value()} available={available}/>
+  </div>
+  if @row.value() is some(built) { <p class="notation preview">{notation.row_text(built)}</p> }
+  <Field label="Note for the knitter" value={edit @row.note}/>
+}
+
+fn in_every_size(stitch: Stitch, count: Count, sizes: [GarmentSize]) -> Step {
+  Step { stitch, counts: List.filled(sizes.size, count) }
+}
+
+// A suggestion for plain stitches that finish the row in each size, or 0 where none would.
+pub fn unused(row: Row?, available: [Int]) -> List<Count> {
+  List.filled_by(available.size, position => {
+    Count.of(available[position] - (row?.line_at(position)?.takes() else 0)) else 0
+  })
+}
+
+view Adder(children: view(), ...button) {
+  <button type="button" class="small" ...><Icon name={icons.plus}/>children()</button>
+}
+
+view PartFields(edit part: Draft<Part>, number: Int, sizes: List<GarmentSize>, on.remove) {
+  live is_repeat = @part.times.is_on()
+
+  <div class="part" class.repeat={@is_repeat}>
+    for i, _ in @part.steps key i {
+      name: Text = if @is_repeat { "{number}.{i + 1}" } else { "{number}" }
+      <div class="line">
+        <div class="lead">
+          <select aria-label="Stitch {name}" value={edit @part.steps[i].stitch}>
+            for stitch in Stitch.all {
+              <option value={stitch.name}>"{stitch.name} · {stitch.meaning}"</option>
+            }
+          </select>
+        </div>
+        for position, size in sizes {
+          <CountField
+            count={edit @part.steps[i].counts[position]}
+            label="Size {size.name}, stitch {name}"
+          />
+        }
+        <Spreader
+          name="stitch {name}"
+          counts={@part.steps[i].counts.map(count => count.value())}
+          on.spread={@part.steps[i].counts.set(value)}
+        />
+        <Remover
+          aria-label="Remove stitch {name}"
+          on.click={if @part.steps.size == 1 { on.remove() } else { _ = @part.steps.remove(i) }}
+        />
+      </div>
+    }
+    if @is_repeat {
+      <div class="line">
+        <div class="lead row">
+          <Adder
+            aria-label="Add a stitch to repeat {number}"
+            on.click={@part.steps.add().set(in_every_size(:k, 1, sizes))}
+          >
+            "Stitch"
+          </Adder>
+          <strong class="end">"Times"</strong>
+        </div>
+        for position, size in sizes {
+          <CountField count={edit @part.times[position]} label="Size {size.name}, repeat {number}"/>
+        }
+        <Spreader
+          name="repeat {number}"
+          counts={@part.times.map(count => count.value())}
+          on.spread={@part.times.set(value)}
+        />
+        <Remover aria-label="Remove repeat {number}" on.click={on.remove()}/>
+      </div>
+    }
+  </div>
+}
+
+view CountField(edit count: Draft<Count>, label: Str) {
+  <div class="slot">
+    <input aria-label={label} inputmode="numeric" value={edit @count} required/>
+  </div>
+}
+
+view Spreader(name: Str, counts: List<Count?>, on.spread: List<Count>) {
+  <button
+    type="button"
+    class="ghost icon"
+    aria-label="Same in every size for {name}"
+    data-tip="Use the first number in every size"
+    on.click={if counts[0] is some(first) { on.spread(List.filled(counts.size, first)) }}
+  >
+    <Icon name={icons.equal}/>
+  </button>
+}
+
+view Remover(...button) {
+  <button type="button" class="ghost icon" ...><Icon name={icons.x}/></button>
+}
+
+// `row` is none while one of its fields doesn't fit.
+view Totals(row: Row?, available: List<Int>) {
+  live lines = List.filled_by(available.size, position => row?.line_at(position))
+
+  <div class="totals">
+    <div class="line on-needle">
+      <span class="lead">"On the needle"</span>
+      for i, count in available key i { <span class="slot">"{count}"</span> }
+    </div>
+    <div class="line uses">
+      <span class="lead">"This row uses"</span>
+      for i, line in @lines key i {
+        <span class="slot">
+          if line is some(worked) {
+            <Usage available={available[i]} needed={worked.takes()}/>
+          } else {
+            "–"
+          }
+        </span>
+      }
+    </div>
+    <div class="line leaves">
+      <span class="lead">"And leaves"</span>
+      for i, line in @lines key i {
+        <span class="slot">
+          if line is some(worked) { "{worked.makes()}" } else { "–" }
+        </span>
+      }
+    </div>
+  </div>
+}
+
+view Usage(available: Int, needed: Int) {
+  if needed == available {
+    <strong class="success">"{needed} ✓"</strong>
+  } else {
+    <strong class="danger">"{needed} "<small>{tally.shortfall(available, needed)}</small></strong>
+  }
+}
