@@ -7,6 +7,7 @@ import ./patterns
 import ./people
 import ./reset
 import ./rows
+import ./sample
 import ./sheets
 import ./state { database }
 
@@ -24,6 +25,7 @@ pub fn add(edit router: backend.Router) {
   people.add_routes(edit router)
   reset.add_routes(edit router)
   rows.add_routes(edit router)
+  sample.add_routes(edit router)
   sheets.add_routes(edit router)
   backend.add_sign_out(edit router, database)
   router.background(() => account_mail.send_codes(database))
