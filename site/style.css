@@ -28,6 +28,7 @@ fieldset[name=code] { display: contents }
 
 /* A pattern's heading and forms */
 .pattern-header h1 { overflow-wrap: anywhere }
+.pattern-header hgroup p { display: flex; flex-wrap: wrap; align-items: center; gap: .6rem }
 .description { max-width: 48rem; white-space: pre-line; overflow-wrap: anywhere }
 .size-fields { display: grid; gap: .5rem; justify-items: start }
 .size-fields ul, .size-fields .captions { width: 100% }

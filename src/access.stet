@@ -4,6 +4,7 @@ import calls
 import server/backend { User }
 import server/private_rows { Private }
 import ./pattern { Pattern }
+import ./roles { Role }
 import ./state { State }
 
 // A pattern that someone may see.
@@ -13,14 +14,29 @@ pub data Found { id: Text, designer_id: Text, pattern: Pattern }
 pub fn open(user: User, stored: Private<Pattern>) -> read Pattern? {
   from stored
 
-  claim (result is not none) == (stored.owner == user.id)
+  claim if stored.owner == user.id { result is not none }
+  claim if result is some(shown) {
+    stored.owner == user.id or (user.role >= Role.editor.rank() and shown.is_sent)
+  }
 
-  stored.read(private_rows.read_as(user.id))
+  pattern = try stored.read(private_rows.read_as(stored.owner))
+  if stored.owner == user.id or (is_editor(user) and pattern.is_sent) { pattern } else { none }
 }
 
+fn is_editor(user: User) -> Bool { user.role >= Role.editor.rank() }
+
 pub fn visible_patterns(db: State, user: User) -> List<Found> {
-  ids = db.patterns.all_with_key(it => it.designer, user.id).keys()
-  ids.filter_map(id => find(db, user, id))
+  var ids = Set.of(db.patterns.all_with_key(it => it.designer, user.id).keys())
+  if is_editor(user) {
+    for id in db.patterns.all_with_key(it => it.is_sent, true).keys() { ids.add(id) }
+  }
+
+  var visible = List<Found>()
+  for id in ids {
+    if find(db, user, id) is some(found) { visible.push(found) }
+  }
+
+  visible
 }
 
 fn find(db: State, user: User, id: Str) -> Found? {
@@ -45,7 +61,8 @@ table who_may(action: Action, is_designer: Bool) -> Str? {
 
 // A hidden pattern gets the same answer as one that doesn't exist.
 pub fn pattern(db: State, user: User, id: Str, action: Action) -> Found {
-  found = find(db, user, id) else fail calls.not_found("There's no such pattern.")
+  found = find(db, user, id)
+    else fail calls.not_found("There's no such pattern, or it isn't open to you.")
   if refusal(user, found, action) is some(reason) { fail calls.forbidden(reason) }
   found
 }

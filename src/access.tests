@@ -4,8 +4,10 @@ import server/scenarios { TestClient, anonymous }
 import server/two_worlds
 import ./account { joined, signed_in }
 import ./main { play }
+import ./patterns { editor, sent }
 import ./people { invited }
 import ./rows { adding, rewriting, rows_of, written }
+import ./sample
 
 // This fails if a user can see or change what's another's, or use what's only for staff. It finds
 // each export by itself, so keep it when you replace the example. If the app is meant to share
@@ -30,6 +32,31 @@ test "only an editor can tell what a member's email address is" with scenarios {
       outsiders: [bo, anonymous()],
       () => admin.post_call(Server.people.invite("Ann", "ann@example.com", :designer)),
       () => admin.post_call(Server.people.invite("Ann", "amy@example.com", :designer)),
+    )
+  })
+}
+
+test "nobody else can tell that a designer has a draft, not even an admin" with scenarios {
+  set_time_limit(5m)
+  two_worlds.run(play, worlds => {
+    (ann, bo, eve) = (joined("ann"), joined("bo"), editor("eve"))
+    _ = worlds.secretly(
+      owner: ann,
+      outsiders: [bo, eve, signed_in("admin"), anonymous()],
+      () => ann.post_call(Server.sample.add()),
+    )
+  })
+}
+
+test "a designer can't tell what's in a pattern that another has sent" with scenarios {
+  set_time_limit(5m)
+  two_worlds.run(play, worlds => {
+    (ann, bo) = (joined("ann"), joined("bo"))
+    id = sent(ann)
+    _ = worlds.secretly(
+      owner: ann,
+      outsiders: [bo, anonymous()],
+      () => ann.post_call(adding(id, "p7")),
     )
   })
 }

@@ -1,5 +1,5 @@
 // What a designer does to a pattern as a whole.
-import calls { Edit }
+import calls { Edit, Seen }
 import server/backend { Tx, User }
 import server/private_rows { Private }
 import ../share/design { Design, Sizes }
@@ -46,6 +46,23 @@ export mutation change_sizes(
   sizes = change.over(found.pattern.design.sizes)
   correct(edit db, edit tx, found, found.pattern.design.with_sizes(sizes))
   sizes
+}
+
+// Sends a pattern to the editors, or takes it back as a draft.
+export mutation set_sent(user: User, edit db: State, id: Text, is_sent: Bool) {
+  found = access.pattern(db, user, id, :change)
+  found.save(edit db, Pattern { ..found.pattern, is_sent })
+}
+
+// `edited_at` keeps an old screen from deleting work that it hasn't shown.
+export mutation delete(user: User, edit db: State, id: Text, edited_at: Seen<Moment>) {
+  found = access.pattern(db, user, id, :change)
+  if found.pattern.is_sent {
+    fail calls.invalid("The editors have this pattern. Take it back before you delete it.")
+  }
+
+  edited_at.check_unchanged(found.pattern.edited_at)
+  db.patterns.remove(id)
 }
 
 // Saves a new design, which cancels the approval of each size that it changes.

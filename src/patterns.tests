@@ -1,8 +1,10 @@
 import test_tabs { css }
 import server/scenarios { TestClient }
-import ./account { joined }
+import ./account { joined, signed_in }
 import ./main { play }
-import ./pattern { three_sizes }
+import ./pattern { hat_rows, three_sizes }
+import ./people { invited }
+import ./rows { adding, rewriting, row_texts, rows_of, written }
 import ./sheets { Sheet }
 
 with scenarios
@@ -12,6 +14,15 @@ pub fn started(designer: TestClient, title: Str = "Hat") -> Text {
   new = NewPattern { details: Details { title }, sizes: three_sizes() }
   designer.send(Server.patterns.create(new))
 }
+
+// Writes a pattern and sends it to the editors.
+pub fn sent(designer: TestClient, rows: Str = hat_rows, title: Str = "Hat") -> Text {
+  id = written(designer, rows, title)
+  designer.send(Server.patterns.set_sent(id, true))
+  id
+}
+
+pub fn editor(name: Str) -> TestClient { invited(name, :editor).0 }
 
 pub fn sheet_of(reader: TestClient, id: Str) -> Sheet { reader.send(Server.sheets.one(id)) }
 
@@ -67,11 +78,74 @@ test "a designer changes the details, and adds and moves a size" with test_tabs 
   })
 }
 
-test "another designer can't see or change a pattern" {
+test "editors see a pattern from when it's sent until it's taken back" with test_tabs {
   play(() => {
-    (id, bo) = (started(joined("ann")), joined("bo"))
-    renaming = Edit.of(Details { title: "Hat" }, Details { title: "Mine" })
-    expect bo.send(Server.sheets.one(id)) fails e and e.kind is :not_found
-    expect bo.send(Server.patterns.change_details(id, renaming)) fails e and e.kind is :not_found
+    (ann, eve) = (joined("ann"), editor("eve"))
+    id = written(ann)
+    tab = ann.open_tab("/patterns/{id}")
+    expect eve.send(Server.sheets.one(id)) fails e and e.kind is :not_found
+
+    tab.click("Send to the editors")
+    eves = eve.open_tab("/patterns/{id}")
+    expect eves.is_visible("With editors")
+    expect not eves.is_visible(each("Edit row 1", "Build a row", "Sizes and cast-on", "More"))
+
+    tab.click("More")
+    tab.click("Take back as a draft")
+    scenarios.wait(15s)
+    expect eves.is_visible("There's no such pattern, or it isn't open to you.")
+  })
+}
+
+test "only a draft can be deleted, and not from a screen that's out of date" with test_tabs {
+  play(() => {
+    ann = joined("ann")
+    id = sent(ann)
+    deleting = Server.patterns.delete(id, Seen.of(sheet_of(ann, id).edited_at))
+    expect ann.send(deleting) fails e and e.message.contains("Take it back before you delete it.")
+
+    ann.send(Server.patterns.set_sent(id, false))
+    scenarios.wait(1s)
+    ann.send(adding(id, "k1"))
+    expect ann.send(deleting) fails e and e.code == "changed_elsewhere"
+
+    tab = ann.open_tab("/patterns/{id}")
+    tab.click("More")
+    tab.click("Delete pattern")
+    tab.click("Delete")
+    expect tab.address() == "/"
+    expect ann.send(Server.sheets.one(id)) fails e and e.kind is :not_found
+  })
+}
+
+test "nobody but its designer can change a pattern, whatever they call" {
+  play(() => {
+    ann = joined("ann")
+    id = sent(ann)
+    before = sheet_of(ann, id)
+    (sizes, row) = (before.design.sizes, before.design.rows[0])
+    renaming = Edit.of(before.details, Details { title: "Mine" })
+    refusals = [
+      (joined("bo"), "There's no such pattern"),
+      (editor("eve"), "Only a pattern's designer can change it."),
+      (signed_in("admin"), "Only a pattern's designer can change it."),
+    ]
+
+    for (other, reason) in refusals {
+      replies = [
+        other.post_call(Server.patterns.change_details(id, renaming)),
+        other.post_call(Server.patterns.change_sizes(id, Edit.of(sizes, sizes.reversed()))),
+        other.post_call(Server.patterns.set_sent(id, false)),
+        other.post_call(Server.patterns.delete(id, Seen.of(before.edited_at))),
+        other.post_call(adding(id, "k1")),
+        other.post_call(rewriting(ann, id, 1, "k1")),
+        other.post_call(Server.rows.move(id, row.id, none)),
+        other.post_call(Server.rows.delete(id, Seen.of(row))),
+      ]
+
+      expect replies.all(reply => reply.contains(reason))
+    }
+
+    expect sheet_of(ann, id) == before
   })
 }

@@ -2,7 +2,7 @@
 // same code that the server decides by.
 import server/backend { User }
 import ../share/design { Design }
-import ../share/status { Status }
+import ../share/status { Stage, Status }
 import ./access
 import ./account
 import ./pattern { Details, Pattern }
@@ -16,17 +16,22 @@ pub data Sheet {
   designer: Text,
   design: Design,
   sizes: List<SizeStatus>,
+  edited_at: Moment,
+  stage: Stage,
   may_change: Bool,
 }
 
 export query one(user: User, db: State, id: Text) -> Sheet {
   found = access.pattern(db, user, id, :read)
+  sizes = statuses(found.pattern)
   Sheet {
     id,
     details: found.pattern.details,
     designer: account.name_of(db, found.designer_id),
     design: found.pattern.design,
-    sizes: statuses(found.pattern),
+    sizes,
+    edited_at: found.pattern.edited_at,
+    stage: status.stage_of(sizes.map(size => size.status), found.pattern.is_sent),
     may_change: access.refusal(user, found, :change) is none,
   }
 }

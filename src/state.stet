@@ -20,10 +20,13 @@ pub type State {
 
 pub State is store.Tables
 
-pub data PatternIndexes { designer: store.Index<Text> }
+pub data PatternIndexes { designer: store.Index<Text>, is_sent: store.Index<Bool> }
 
 pub PatternIndexes is store.Indexes<Text, Private<Pattern>> {
-  fn add_keys(edit self, _id: Text, stored: Private<Pattern>) { @designer.add(stored.owner) }
+  fn add_keys(edit self, _id: Text, stored: Private<Pattern>) {
+    @designer.add(stored.owner)
+    @is_sent.add(stored.read_for_index(@is_sent).is_sent)
+  }
 }
 
 pub const database = saved_state.Database<State>.new()
