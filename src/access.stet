@@ -44,19 +44,27 @@ fn find(db: State, user: User, id: Str) -> Found? {
   Found { id, designer_id: stored.owner, pattern: try open(user, stored) }
 }
 
-pub type Action = read | change
+pub type Action = read | change | decide
 
 // Returns why `user` may not do `action` to a pattern that they can see, or none if they may. The
 // screens ask this too, so that they offer only what the server would allow.
 pub fn refusal(user: User, found: Found, action: Action) -> Str? {
-  who_may(action, is_designer: found.designer_id == user.id)
+  claim if action is :change { (result is none) == (found.designer_id == user.id) }
+  claim if action is :decide {
+    (result is none) == (user.role >= Role.editor.rank() and found.designer_id != user.id)
+  }
+
+  who_may(action, is_designer: found.designer_id == user.id, is_editor: is_editor(user))
 }
 
 // The first row that matches wins.
-table who_may(action: Action, is_designer: Bool) -> Str? {
-  :read   | _     => none
-  :change | true  => none
-  :change | false => "Only a pattern's designer can change it."
+table who_may(action: Action, is_designer: Bool, is_editor: Bool) -> Str? {
+  :read   | _     | _     => none
+  :change | true  | _     => none
+  :change | false | _     => "Only a pattern's designer can change it."
+  :decide | _     | false => "Only an editor can approve or return a size."
+  :decide | true  | true  => "Another editor has to check your own pattern."
+  :decide | false | true  => none
 }
 
 // A hidden pattern gets the same answer as one that doesn't exist.

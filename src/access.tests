@@ -6,6 +6,7 @@ import ./account { joined, signed_in }
 import ./main { play }
 import ./patterns { editor, sent }
 import ./people { invited }
+import ./reviews { deciding }
 import ./rows { adding, rewriting, rows_of, written }
 import ./sample
 
@@ -74,22 +75,24 @@ fn set_up_users(name: Str) -> Customer {
   expect signed_out.post("/_calls/sign_out", "").status() == 204
   ((clerk, _), (leaver, leaver_id)) =
     (invited("clerk-{name}", :editor), invited("left-{name}", :editor))
-  use_a_pattern(user, name)
+  use_a_pattern(user, clerk, name)
   Customer {
     people: [user],
     staff: [copy admin, copy clerk],  // They may see every user's data.
-    staff_only: ["/_calls/people/*"],
+    staff_only: ["/_calls/people/*", "/_calls/reviews/decide"],
     refused: [(signed_out, "/_calls/account/my_name"), (clerk, only_for_admins)],
     leavers: [(leaver, admin.new_call(Server.people.set_disabled(leaver_id, true)))],
   }
 }
 
 // The test can't make up calls whose arguments have to agree, so these show it how.
-fn use_a_pattern(designer: TestClient, name: Str) {
+fn use_a_pattern(designer: TestClient, reviewer: TestClient, name: Str) {
   id = written(designer, title: "{name}'s hat")
   rows = rows_of(designer, id)
   designer.send(adding(id, "[k2, p2] twice", before: rows[0].id))
   designer.send(Server.rows.move(id, rows[1].id, rows[0].id))
   designer.send(Server.rows.delete(id, Seen.of(rows[2])))
   _ = designer.send(rewriting(designer, id, 1, "k16 (20, 24)"))
+  designer.send(Server.patterns.set_sent(id, true))
+  reviewer.send(deciding(reviewer, id, 0, :returned, "Check row 2."))
 }

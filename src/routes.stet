@@ -6,6 +6,7 @@ import ./account_mail
 import ./patterns
 import ./people
 import ./reset
+import ./reviews
 import ./rows
 import ./sample
 import ./sheets
@@ -24,6 +25,7 @@ pub fn add(edit router: backend.Router) {
   patterns.add_routes(edit router)
   people.add_routes(edit router)
   reset.add_routes(edit router)
+  reviews.add_routes(edit router)
   rows.add_routes(edit router)
   sample.add_routes(edit router)
   sheets.add_routes(edit router)

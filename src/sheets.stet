@@ -2,13 +2,24 @@
 // same code that the server decides by.
 import server/backend { User }
 import ../share/design { Design }
-import ../share/status { Stage, Status }
+import ../share/instructions { Instructions }
+import ../share/status { Stage, Status, Verdict }
 import ./access
 import ./account
-import ./pattern { Details, Pattern }
+import ./pattern { Details, Pattern, Review }
 import ./state { State }
 
 pub data SizeStatus { key id: Int, name: Text, status: Status }
+
+// `outdated` has the instructions that were decided on, if they've been corrected since.
+pub data ShownReview {
+  size_id: Int,
+  verdict: Verdict,
+  note: Text,
+  editor: Text,
+  decided_at: Moment,
+  outdated: Instructions?,
+}
 
 pub data Sheet {
   id: Text,
@@ -16,9 +27,11 @@ pub data Sheet {
   designer: Text,
   design: Design,
   sizes: List<SizeStatus>,
+  reviews: List<ShownReview>,
   edited_at: Moment,
   stage: Stage,
   may_change: Bool,
+  may_decide: Bool,
 }
 
 export query one(user: User, db: State, id: Text) -> Sheet {
@@ -30,9 +43,23 @@ export query one(user: User, db: State, id: Text) -> Sheet {
     designer: account.name_of(db, found.designer_id),
     design: found.pattern.design,
     sizes,
+    reviews: found.pattern.reviews.map((size_id, review) => shown(db, size_id, review)),
     edited_at: found.pattern.edited_at,
     stage: status.stage_of(sizes.map(size => size.status), found.pattern.is_sent),
     may_change: access.refusal(user, found, :change) is none,
+    may_decide: access.refusal(user, found, :decide) is none,
+  }
+}
+
+fn shown(db: State, size_id: Int, review: Review) -> ShownReview {
+  decision = review.decision
+  ShownReview {
+    size_id,
+    verdict: decision.verdict,
+    note: decision.note,
+    editor: account.name_of(db, decision.editor_id),
+    decided_at: decision.decided_at,
+    outdated: if review.is_outdated { decision.instructions } else { none },
   }
 }
 

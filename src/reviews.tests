@@ -1,0 +1,166 @@
+import calls { Edit, ExportCall }
+import tasks
+import server/scenarios { TestClient, anonymous, kill, start, wait }
+import ../share/status { Status }
+import ./account { joined }
+import ./main { play }
+import ./pattern { Details }
+import ./patterns { editor, sent, sheet_of }
+import ./rows { adding, rewriting, rows_of }
+
+with scenarios
+
+// The call that decides on a size as `reader` sees it now.
+pub fn deciding(
+  reader: TestClient,
+  id: Str,
+  size_id: Int,
+  verdict: Verdict,
+  note: Str = "",
+) -> ExportCall<()> {
+  sheet = sheet_of(reader, id)
+  seen = SizeOnScreen {
+    size_id,
+    instructions: sheet.design.instructions(size_id) else panic("no such size"),
+    last_decided_at: sheet.reviews.first_where(review => review.size_id == size_id)?.decided_at,
+  }
+
+  Server.reviews.decide(id, Seen.of(seen), verdict, note)
+}
+
+pub fn approve(reviewer: TestClient, id: Str, size_ids: [Int] = [0, 1, 2]) {
+  for size_id in size_ids { reviewer.send(deciding(reviewer, id, size_id, :approved)) }
+}
+
+pub fn statuses_of(reader: TestClient, id: Str) -> List<Status> {
+  sheet_of(reader, id).sizes.map(size => size.status)
+}
+
+test "a size that fails is refused, returned, corrected and then approved" {
+  play(() => {
+    (ann, eve) = (joined("ann"), editor("eve"))
+    id = sent(ann, "k16 (21, 24)")
+    approve(eve, id, [0, 2])
+    expect eve.send(deciding(eve, id, 1, :approved)) fails e
+      and e.message.contains("doesn't add up")
+    expect eve.send(deciding(eve, id, 1, :returned, " ")) fails e and e.field == "note"
+    eve.send(deciding(eve, id, 1, :returned, "One too many."))
+    expect sheet_of(ann, id).stage is :with_designer
+
+    _ = ann.send(rewriting(ann, id, 1, "k16 (20, 24)"))
+    expect statuses_of(ann, id) == [:approved, :corrected, :approved]
+    approve(eve, id, [1])
+    kill()
+    start([])
+    expect sheet_of(ann, id).stage is :ready
+  })
+}
+
+test "each kind of correction cancels just the sizes that it changes" {
+  play(() => {
+    (ann, eve) = (joined("ann"), editor("eve"))
+    id = sent(ann, "k16 (20, 24)\nk16 (20, 24)\nk0 (0, 1), k16 (20, 23)")
+    approve(eve, id)
+
+    // Rows 2 and 3 only differ in L, so swapping them changes nothing in S or M.
+    ann.send(Server.rows.move(id, rows_of(ann, id)[1].id, none))
+    expect statuses_of(ann, id) == [:approved, :approved, :corrected]
+
+    var sizes = copy sheet_of(ann, id).design.sizes
+    before = copy sizes
+    sizes[0].cast_on = 18
+    _ = ann.send(Server.patterns.change_sizes(id, Edit.of(before, sizes)))
+    details = sheet_of(ann, id).details
+    _ = ann.send(Server.patterns.change_details(id, Edit.of(details, Details { title: "Cap" })))
+    expect statuses_of(ann, id) == [:miscounted, :approved, :corrected]
+
+    ann.send(Server.rows.delete(id, Seen.of(rows_of(ann, id)[0])))
+    expect statuses_of(ann, id) == [:miscounted, :corrected, :corrected]
+  })
+}
+
+test "a decision is refused if its own size has changed, but not if another has" {
+  play(() => {
+    (ann, eve) = (joined("ann"), editor("eve"))
+    id = sent(ann, "k16 (20, 24)")
+    (small, large) = (deciding(eve, id, 0, :approved), deciding(eve, id, 2, :approved))
+    _ = ann.send(rewriting(ann, id, 1, "k16 (20, 24), m1 0 (0, 1) times"))
+    eve.send(small)
+    expect eve.send(large) fails e and e.code == "changed_elsewhere"
+    expect statuses_of(ann, id) == [:approved, :waiting, :waiting]
+  })
+}
+
+test "a size that has been removed, or a pattern that has been taken back, can't be decided on" {
+  play(() => {
+    (ann, eve) = (joined("ann"), editor("eve"))
+    id = sent(ann)
+    (small, large) = (deciding(eve, id, 0, :approved), deciding(eve, id, 2, :approved))
+    sizes = sheet_of(ann, id).design.sizes
+    _ = ann.send(Server.patterns.change_sizes(id, Edit.of(sizes, sizes[..2])))
+    expect eve.send(large) fails e and e.message == "The designer has removed that size."
+    ann.send(Server.patterns.set_sent(id, false))
+    expect eve.send(small) fails e and e.kind is :not_found
+  })
+}
+
+test "only an editor decides, and not on a pattern of their own" {
+  play(() => {
+    (ann, eve) = (joined("ann"), editor("eve"))
+    anns = deciding(ann, sent(ann), 0, each(Verdict.approved, Verdict.returned), "Fine.")
+    expect ann.send(anns) fails e and e.message == "Only an editor can approve or return a size."
+    expect joined("bo").send(anns) fails e and e.kind is :not_found
+    expect anonymous().send(anns) fails e and e.kind is :signed_out
+    expect eve.send(deciding(eve, sent(eve), 0, :approved)) fails e
+      and e.message == "Another editor has to check your own pattern."
+  })
+}
+
+test "of two editors who decide at once, one is told of the other, and can then overrule them" {
+  play(() => {
+    (ann, editors) = (joined("ann"), [editor("eve"), editor("fay")])
+    simulate(only: [], () => {
+      id = sent(ann)
+      verdicts = [Verdict.approved, Verdict.returned]
+      decisions = verdicts.map(verdict => deciding(ann, id, 0, verdict, "See row 1."))
+      replies = tasks.map_index(2, i => editors[i].post_call(decisions[i]))
+      expect replies.count(reply => reply.status() == 200) == 1
+      loser =
+        replies.find_where(reply => reply.contains("changed_elsewhere")) else panic("none lost")
+      expect sheet_of(ann, id).reviews[0].verdict == verdicts[1 - loser]
+
+      editors[loser].send(deciding(ann, id, 0, verdicts[loser], "I disagree."))
+      expect sheet_of(ann, id).reviews[0].verdict == verdicts[loser]
+    })
+  })
+}
+
+test "an approval that races a correction never outlasts it" {
+  play(() => {
+    (ann, eve) = (joined("ann"), editor("eve"))
+    simulate(only: [], () => {
+      id = sent(ann)
+      (approving, correcting) = (deciding(eve, id, 0, :approved), adding(id, "p12 (15, 18)"))
+      _ = tasks.map_index(2, i => if i == 0 {
+        eve.post_call(approving)
+      } else {
+        ann.post_call(correcting)
+      })
+
+      expect statuses_of(ann, id)[0] is :waiting | :corrected
+    })
+  })
+}
+
+test "a correction and its cancellation are saved together, even if the server crashes" {
+  play(() => {
+    (ann, eve) = (joined("ann"), editor("eve"))
+    id = sent(ann, "k16 (20, 24)")
+    approve(eve, id)
+    correcting = rewriting(ann, id, 1, "k16 (21, 24)")
+    _ = simulate(() => ann.post_call(correcting))
+    is_corrected = rows_of(ann, id)[0].row.parts[0].steps[0].counts[1] == 21
+    medium: Status = if is_corrected { :miscounted } else { :approved }
+    expect statuses_of(ann, id) == [:approved, medium, :approved]
+  })
+}
