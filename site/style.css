@@ -44,7 +44,7 @@ fieldset[name=code] { display: contents }
 .notation { font-family: ui-monospace, "SF Mono", Menlo, Consolas, "Liberation Mono", monospace; font-size: .9rem }
 .row-note { display: block; color: var(--muted-foreground); font-style: italic; overflow-wrap: anywhere }
 .count { font-variant-numeric: tabular-nums; white-space: nowrap }
-.count .change { color: var(--primary-text); font-size: .75rem; margin-inline-end: .15rem }
+.count .change { display: inline; color: var(--primary-text); font-size: .75rem; margin-inline-end: .15rem }
 .count.unknown { color: var(--muted-foreground) }
 .count.failed {
   padding: .15rem .45rem; border-radius: .35rem; font-size: .8rem;
@@ -54,13 +54,14 @@ tr:has(.count.failed) { --row-background: color-mix(in oklab, var(--destructive)
 .count-table td.wrap { width: 100%; min-width: 16rem }
 .count-table .count-cell { min-width: 4.25rem }
 .count-table [id] { scroll-margin-block: 8rem }
-@media screen { .count-table { max-height: 80vh } }
 
 .failures { display: grid; gap: .4rem; list-style: none }
 .failures li { display: flex; flex-wrap: wrap; align-items: center; gap: .25rem .6rem }
 .failures span { flex: 1 1 14rem }
 
+.typed-rows { max-width: none }
 .typed-footer { align-items: start }
+.notation-help { border: 0 }
 .notation-help dl { display: grid; grid-template-columns: auto 1fr; gap: .2rem 1.25rem; margin-top: .75rem }
 .notation-help dt { font-weight: 600; color: var(--foreground) }
 .notation-help dd { margin: 0; color: var(--muted-foreground) }
@@ -87,4 +88,28 @@ tr:has(.count.failed) { --row-background: color-mix(in oklab, var(--destructive)
 .builder .totals small { display: block; font-size: .7rem; color: inherit }
 /* A long row wraps, and doesn't widen the dialog. */
 .row-dialog .preview, .row-dialog .alert { contain: inline-size }
-.preview { padding: .6rem .75rem; border-radius: var(--radius); background: var(--muted) }
+.preview { max-width: none; padding: .6rem .75rem; border-radius: var(--radius); background: var(--muted) }
+
+/* The sizes */
+.tiles { display: grid; grid-template-columns: repeat(auto-fill, minmax(8.25rem, 1fr)); gap: .6rem }
+.tile {
+  display: grid; justify-items: start; align-content: start; gap: .2rem; padding: .7rem .8rem;
+  border: 1px solid var(--border); border-radius: var(--radius); background: var(--card);
+  color: inherit; text-decoration: none;
+}
+.tile:hover { border-color: var(--primary) }
+.tile[aria-current] { border-color: var(--primary); box-shadow: 0 0 0 1px var(--primary) }
+.tile strong { font: 600 1.15rem var(--font-heading); overflow-wrap: anywhere }
+.tile small { color: var(--muted-foreground) }
+.tile .badge { margin-top: .2rem }
+.tile.all { align-content: center; background: none }
+
+.size-columns { display: grid; grid-template-columns: minmax(0, 1fr); gap: 2rem; align-items: start }
+@media screen and (min-width: 56rem) {
+  .size-columns { grid-template-columns: minmax(0, 1fr) 20rem }
+  .size-columns aside { position: sticky; top: 4.5rem }
+}
+.review-note { display: grid; gap: .3rem }
+.review-note time { color: var(--muted-foreground) }
+blockquote { margin: 0; color: inherit; white-space: pre-line; overflow-wrap: anywhere }
+@media print { .decision, .typed-rows, .row-buttons, .pattern-header .row { display: none } }

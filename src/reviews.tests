@@ -1,6 +1,8 @@
 import calls { Edit, ExportCall }
 import tasks
+import test_tabs { css }
 import server/scenarios { TestClient, anonymous, kill, start, wait }
+import ../share/design { Row }
 import ../share/status { Status }
 import ./account { joined }
 import ./main { play }
@@ -162,5 +164,73 @@ test "a correction and its cancellation are saved together, even if the server c
     is_corrected = rows_of(ann, id)[0].row.parts[0].steps[0].counts[1] == 21
     medium: Status = if is_corrected { :miscounted } else { :approved }
     expect statuses_of(ann, id) == [:approved, medium, :approved]
+  })
+}
+
+// ## Through the page
+
+test "a size's screen has only its own rows and numbers" with test_tabs {
+  play(() => {
+    ann = joined("ann")
+    id = sent(ann, "k1\n[k2, k2tog] 4 (5, 6) times\nk12 (15, 17), m1 0 (2, 0) times")
+    first = copy rows_of(ann, id)[0]
+    only_small = Row { ..first.row, is_worked: [true, false, false] }
+    _ = ann.send(Server.rows.change(id, [0, 1, 2], first.id, Edit.of(first.row, only_small)))
+
+    tab = ann.open_tab("/patterns/{id}")
+    expect tab.texts(css(".tile small"))
+      == ["0 of 3 approved", "Fails at row 1", "20 → 17 sts", "Fails at row 3"]
+    tab.click("Size M: To review")
+    expect tab.texts(css(".row-number")) == ["2", "3"]
+    expect tab.texts(css(".notation")) == ["Cast on 20", "[k2, k2tog] 5 times", "k15, m1 twice"]
+    expect tab.texts(css(".used")) == ["20", "15"]
+    expect tab.texts(css(".count")) == ["20", "−5 15", "+2 17"]
+    expect not tab.is_visible("Approve M")
+  })
+}
+
+test "an editor goes through the sizes, and the designer sees what they say" with test_tabs {
+  play(() => {
+    (ann, eve) = (joined("ann"), editor("eve"))
+    id = sent(ann, "k16 (21, 24)")
+    (anns, tab) = (ann.open_tab("/patterns/{id}"), eve.open_tab("/patterns/{id}/sizes/0"))
+    tab.click("Return S")
+    expect tab.is_visible("Tell the designer what to correct.")
+    tab.click("Approve S")
+    tab.click("Next to review: L")
+    tab.click("Approve L")
+    tab.click("Size M: Count fails")
+    expect tab.is_disabled("Approve M")
+    tab.click("Return M")
+
+    wait(15s)
+    expect anns.texts(css(".tile .badge")) == ["Approved", "Returned", "Approved"]
+    expect anns.is_visible("2 of 3 approved") and anns.is_visible("eve returned size M")
+    expect anns.texts(css("blockquote")) == ["Row 1 uses 21 stitches, but the cast-on leaves 20."]
+  })
+}
+
+test "Approve is stopped once if the size changes while it's on the screen" with test_tabs {
+  play(() => {
+    (ann, eve) = (joined("ann"), editor("eve"))
+    id = sent(ann, "k16 (20, 24)")
+    tab = eve.open_tab("/patterns/{id}/sizes/0")
+    _ = ann.send(rewriting(ann, id, 1, "p16 (20, 24)"))
+    wait(15s)
+    tab.click("Approve S")
+    expect tab.has_text(css("body"), "changed since") and statuses_of(ann, id)[0] is :waiting
+    tab.click("Approve S")
+    expect statuses_of(ann, id)[0] is :approved
+  })
+}
+
+test "an approval whose reply is lost isn't reported as a clash with itself" with test_tabs {
+  play(() => {
+    (ann, eve) = (joined("ann"), editor("eve"))
+    tab = eve.open_tab("/patterns/{sent(ann)}/sizes/0")
+    tab.set_network(:lost_reply(1))
+    tab.click("Approve S")
+    wait(45s)
+    expect tab.is_visible("eve approved size S") and not tab.has_text(css("body"), "changed since")
   })
 }

@@ -79,7 +79,7 @@ pub view Written(text: Str, note: Str) {
   if not note.is_empty() { <small class="row-note">{note}</small> }
 }
 
-view CountAfter(tally: Tally, number: Int) {
+pub view CountAfter(tally: Tally, number: Int) {
   if number == 0 {
     <span class="count">"{tally.size.cast_on}"</span>
   } else if tally.cells.get(number - 1) is some(cell) {
@@ -87,7 +87,7 @@ view CountAfter(tally: Tally, number: Int) {
   }
 }
 
-pub view CountCell(cell: Cell) {
+view CountCell(cell: Cell) {
   match cell {
     :worked(takes, makes) => <span class="count">
       if makes > takes { <small class="change">"+{makes - takes} "</small> }

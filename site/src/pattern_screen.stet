@@ -5,7 +5,9 @@ import ../../src/sheets { Sheet }
 import ./count_table { CountTable }
 import ./layout { Shell }
 import ./pattern_header { PatternHeader }
+import ./review_panel { ReviewNote }
 import ./row_dialogs { Building, RowButtons, RowDialog }
+import ./size_tiles { SizeTiles }
 import ./typed_rows { TypedRowsForm }
 
 view PatternScreen(id: Text) at "/patterns/{id}" in Shell {
@@ -15,6 +17,11 @@ view PatternScreen(id: Text) at "/patterns/{id}" in Shell {
 
   <title>{@sheet.details.title}</title>
   <PatternHeader sheet={@sheet}/>
+  <SizeTiles sheet={@sheet} tallies={@tallies}/>
+  for size in @sheet.sizes if size.status is :returned {
+    review = @sheet.reviews.first_where(it => it.size_id == size.id) else continue
+    <ReviewNote review={review} size_name={size.name}/>
+  }
   <Failures tallies={@tallies}/>
   <CountTable design={@sheet.design} tallies={@tallies} has_actions={@sheet.may_change}>
     view actions(index) {

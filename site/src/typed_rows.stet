@@ -17,7 +17,7 @@ pub view TypedRowsForm(sheet: Sheet) {
   }
 
   <form
-    class="card"
+    class="card typed-rows"
     on.submit={
       await add(form)
       form.reset()

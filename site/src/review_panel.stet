@@ -1,0 +1,72 @@
+// What an editor has said of a size, and the form in which they say it.
+import calls
+import icons { Icon }
+import widgets/relative_time { RelativeTime }
+import widgets/toasts
+import ../../share/instructions { Instructions }
+import ../../share/status { Verdict }
+import ../../src/reviews { Remark, SizeOnScreen }
+import ../../src/sheets { Sheet, ShownReview, SizeStatus }
+
+pub view ReviewNote(review: ShownReview, size_name: Str) {
+  live stands = review.outdated is none
+
+  <div
+    class="alert review-note"
+    class.success={@stands and review.verdict is :approved}
+    class.warning={@stands and review.verdict is :returned}
+  >
+    <p>
+      <strong>"{review.editor} {review.verdict.name} size {size_name}"</strong>
+      " "
+      <RelativeTime at={review.decided_at} is_past={true}/>
+    </p>
+    if not review.note.is_empty() { <blockquote>{review.note}</blockquote> }
+    if not @stands {
+      <p>
+        match review.verdict {
+          :approved => "Its instructions have changed since, which canceled that approval."
+          :returned => "Its instructions have been corrected since."
+        }
+      </p>
+    }
+  </div>
+}
+
+// `problem` says why the size can't be approved, and is offered as the note for returning it.
+pub view DecisionForm(sheet: Sheet, size: SizeStatus, instructions: Instructions, problem: Text?) {
+  live last_decided_at = sheet.reviews.first_where(it => it.size_id == size.id)?.decided_at
+  live decision = calls.deciding_on(SizeOnScreen { size_id: size.id, instructions, last_decided_at: @last_decided_at })
+  live next = sheet.sizes.first_where(other => other.id != size.id and other.status.needs_editor())
+
+  fn decide(verdict: Verdict, note: Remark) {
+    await Server.reviews.decide(sheet.id, @decision.seen, verdict, note)
+    toasts.show("Size {size.name} {verdict.name}.", kind: :success)
+  }
+
+  <form
+    class="card decision"
+    on.submit={
+      await decide(form)
+      form.reset()
+    }
+  >
+    <h2>"Your decision"</h2>
+    if problem is not none { <p class="muted">"It can't be approved until its count adds up."</p> }
+    <div>
+      <label>"Note for the designer" <textarea name="note" value={problem else ""}></textarea></label>
+    </div>
+    <div class="row">
+      if size.status is not :approved {
+        <button class="primary" name="verdict" value="approved" disabled={problem is not none}>
+          <Icon name={icons.check}/>
+          "Approve {size.name}"
+        </button>
+      }
+      <button name="verdict" value="returned"><Icon name={icons.undo_2}/>"Return {size.name}"</button>
+    </div>
+    if @next is some(next) {
+      <a href="/patterns/{sheet.id}/sizes/{next.id}">"Next to review: {next.name}"</a>
+    }
+  </form>
+}

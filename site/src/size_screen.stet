@@ -1,0 +1,53 @@
+// One size, written out with only its own numbers. This is where an editor decides on it.
+import icons { Icon }
+import ../../share/tally { Tally }
+import ../../src/sheets { Sheet }
+import ./layout { Shell }
+import ./pattern_header { PatternHeader }
+import ./review_panel { DecisionForm, ReviewNote }
+import ./size_table { SizeTable }
+import ./size_tiles { SizeTiles }
+
+view SizeScreen(id: Text, size_id: Int) at "/patterns/{id}/sizes/{size_id}" in Shell {
+  live sheet = await Server.sheets.one(id)
+  live tallies = tally.for_each_size(@sheet.design)
+
+  <title>{@sheet.details.title}</title>
+  <PatternHeader sheet={@sheet}/>
+  <SizeTiles sheet={@sheet} tallies={@tallies} current={size_id}/>
+  if @sheet.design.position_of(size_id) is some(position) {
+    <OneSize sheet={@sheet} position={position} tallies={@tallies}/>
+  } else {
+    <p class="empty">"This pattern no longer has that size."</p>
+  }
+}
+
+view OneSize(sheet: Sheet, position: Size, tallies: List<Tally>) {
+  live size = sheet.sizes[position]
+  live instructions = sheet.design.instructions_at(position)
+  live problem = problem_with(tallies[position])
+
+  <title>"{sheet.details.title}, size {@size.name}"</title>
+  <div class="size-columns">
+    <div class="stack">
+      <h2>"Size {@size.name}"</h2>
+      if sheet.reviews.first_where(it => it.size_id == @size.id) is some(review) {
+        <ReviewNote review={review} size_name={@size.name}/>
+      }
+      if @problem is some(sentence) {
+        <p class="alert danger problem"><Icon name={icons.triangle_alert}/>{sentence}</p>
+      }
+      <SizeTable design={sheet.design} position={position} tally={tallies[position]}/>
+    </div>
+    <aside class="stack">
+      if sheet.may_decide {
+        <DecisionForm sheet={sheet} size={@size} instructions={@instructions} problem={@problem}/>
+      }
+    </aside>
+  </div>
+}
+
+fn problem_with(tally: Tally) -> Text? {
+  if tally.cells.all(cell => cell is :skipped) { return "This size has no rows yet." }
+  tally.failure()?.sentence()
+}

@@ -1,0 +1,45 @@
+// The rows that one size works, with the stitches that each uses and leaves.
+import extra/data_table { Query }
+import fields
+import ../../share/design { Design, max_rows }
+import ../../share/notation
+import ../../share/tally { Tally }
+import ./count_table { CountAfter, Written }
+
+// The first is the cast-on, whose number is 0.
+pub data SizeRow { number: Int, text: Text, note: Text = "", uses: Int? = none }
+
+pub SizeRow is fields.Fields
+
+pub view SizeTable(design: Design, position: Size, tally: Tally) {
+  live rows = rows_of(design, position)
+  live columns = [
+    data_table.column("number", "Row", sortable: false),
+    data_table.column("text", "Instructions", sortable: false, cell_class: "wrap"),
+    data_table.column("uses", "Uses", sortable: false, cell_class: "uses-cell"),
+    data_table.column("leaves", "Leaves", numeric: true, cell_class: "count-cell", has_data: false),
+  ]
+
+  live table = data_table.table(@rows, row => "{row.number}", @columns, Query { page_size: max_rows + 1 })
+
+  <data_table.Table table={@table} label="This size's rows" cards={false} class="count-table">
+    view cell(row, field) {
+      match field {
+        "number" => if row.number > 0 { <span class="muted row-number">"{row.number}"</span> }
+        "text" => <Written text={row.text} note={row.note}/>
+        "uses" => if row.uses is some(uses) { <span class="muted used">"{uses}"</span> }
+        else => <CountAfter tally={tally} number={row.number}/>
+      }
+    }
+  </data_table.Table>
+}
+
+fn rows_of(design: Design, position: Size) -> List<SizeRow> {
+  var rows: List<SizeRow> = [SizeRow { number: 0, text: "Cast on {design.sizes[position].cast_on}" }]
+  for index, placed in design.rows {
+    line = placed.row.line_at(position) else continue
+    rows.push(SizeRow { number: index + 1, text: notation.line_text(line), note: line.note, uses: line.takes() })
+  }
+
+  rows
+}
