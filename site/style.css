@@ -113,3 +113,16 @@ tr:has(.count.failed) { --row-background: color-mix(in oklab, var(--destructive)
 .review-note time { color: var(--muted-foreground) }
 blockquote { margin: 0; color: inherit; white-space: pre-line; overflow-wrap: anywhere }
 @media print { .decision, .typed-rows, .row-buttons, .pattern-header .row { display: none } }
+
+/* The chart */
+.pattern-link { display: block; font: 600 1.05rem var(--font-heading); color: inherit; text-decoration: none; overflow-wrap: anywhere }
+.pattern-link:hover { text-decoration: underline }
+.swatches { display: flex; flex-wrap: wrap; gap: .3rem; padding-block: .25rem }
+.swatch {
+  display: grid; justify-items: center; align-content: center; gap: .1rem;
+  min-width: 2.9rem; height: 2.9rem; padding: 0 .4rem; border-radius: .4rem;
+  font-size: .78rem; font-weight: 600; text-decoration: none;
+}
+.swatch svg { width: 1rem; height: 1rem }
+.swatch:hover { box-shadow: 0 0 0 2px var(--primary) }
+.legend { --gap: .4rem }

@@ -11,10 +11,6 @@ pub type Details = pattern.Details
 
 pub data NewPattern { details: Details, sizes: Sizes }
 
-export query titles(user: User, db: State) -> List<Text> {
-  access.visible_patterns(db, user).map(found => Text(found.pattern.details.title))
-}
-
 export mutation create(user: User, edit db: State, edit tx: Tx, new: NewPattern) -> Text {
   id = tx.new_id()
   draft = Pattern { details: new.details, design: Design { sizes: new.sizes }, edited_at: tx.now }

@@ -36,7 +36,12 @@ pub view ReviewNote(review: ShownReview, size_name: Str) {
 // `problem` says why the size can't be approved, and is offered as the note for returning it.
 pub view DecisionForm(sheet: Sheet, size: SizeStatus, instructions: Instructions, problem: Text?) {
   live last_decided_at = sheet.reviews.first_where(it => it.size_id == size.id)?.decided_at
-  live decision = calls.deciding_on(SizeOnScreen { size_id: size.id, instructions, last_decided_at: @last_decided_at })
+  live decision = calls.deciding_on(SizeOnScreen {
+    size_id: size.id,
+    instructions,
+    last_decided_at: @last_decided_at,
+  })
+
   live next = sheet.sizes.first_where(other => other.id != size.id and other.status.needs_editor())
 
   fn decide(verdict: Verdict, note: Remark) {
@@ -52,9 +57,13 @@ pub view DecisionForm(sheet: Sheet, size: SizeStatus, instructions: Instructions
     }
   >
     <h2>"Your decision"</h2>
-    if problem is not none { <p class="muted">"It can't be approved until its count adds up."</p> }
+    if problem is not none {
+      <p class="muted">"It can't be approved until its count adds up."</p>
+    }
     <div>
-      <label>"Note for the designer" <textarea name="note" value={problem else ""}></textarea></label>
+      <label>
+        "Note for the designer" <textarea name="note" value={problem else ""}></textarea>
+      </label>
     </div>
     <div class="row">
       if size.status is not :approved {
@@ -63,7 +72,9 @@ pub view DecisionForm(sheet: Sheet, size: SizeStatus, instructions: Instructions
           "Approve {size.name}"
         </button>
       }
-      <button name="verdict" value="returned"><Icon name={icons.undo_2}/>"Return {size.name}"</button>
+      <button name="verdict" value="returned">
+        <Icon name={icons.undo_2}/>"Return {size.name}"
+      </button>
     </div>
     if @next is some(next) {
       <a href="/patterns/{sheet.id}/sizes/{next.id}">"Next to review: {next.name}"</a>

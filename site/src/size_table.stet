@@ -1,6 +1,6 @@
 // The rows that one size works, with the stitches that each uses and leaves.
-import extra/data_table { Query }
 import fields
+import extra/data_table { Query }
 import ../../share/design { Design, max_rows }
 import ../../share/notation
 import ../../share/tally { Tally }
@@ -20,7 +20,8 @@ pub view SizeTable(design: Design, position: Size, tally: Tally) {
     data_table.column("leaves", "Leaves", numeric: true, cell_class: "count-cell", has_data: false),
   ]
 
-  live table = data_table.table(@rows, row => "{row.number}", @columns, Query { page_size: max_rows + 1 })
+  live table =
+    data_table.table(@rows, row => "{row.number}", @columns, Query { page_size: max_rows + 1 })
 
   <data_table.Table table={@table} label="This size's rows" cards={false} class="count-table">
     view cell(row, field) {
@@ -35,10 +36,17 @@ pub view SizeTable(design: Design, position: Size, tally: Tally) {
 }
 
 fn rows_of(design: Design, position: Size) -> List<SizeRow> {
-  var rows: List<SizeRow> = [SizeRow { number: 0, text: "Cast on {design.sizes[position].cast_on}" }]
+  var rows: List<SizeRow> = [
+    SizeRow { number: 0, text: "Cast on {design.sizes[position].cast_on}" },
+  ]
   for index, placed in design.rows {
     line = placed.row.line_at(position) else continue
-    rows.push(SizeRow { number: index + 1, text: notation.line_text(line), note: line.note, uses: line.takes() })
+    rows.push(SizeRow {
+      number: index + 1,
+      text: notation.line_text(line),
+      note: line.note,
+      uses: line.takes(),
+    })
   }
 
   rows

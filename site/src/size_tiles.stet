@@ -9,7 +9,12 @@ pub view SizeTiles(sheet: Sheet, tallies: List<Tally>, current: Int? = none) {
   live approved = sheet.sizes.count(size => size.status is :approved)
 
   <nav class="tiles" aria-label="Sizes">
-    <a class="tile all" href="/patterns/{sheet.id}" aria-label="All sizes" aria-current={if current is none { "page" }}>
+    <a
+      class="tile all"
+      href="/patterns/{sheet.id}"
+      aria-label="All sizes"
+      aria-current={if current is none { "page" }}
+    >
       <strong>"All sizes"</strong>
       <small>"{@approved} of {sheet.sizes.size} approved"</small>
     </a>

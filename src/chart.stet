@@ -1,0 +1,33 @@
+// The chart of which sizes are ready, in every pattern that a user can see.
+import server/backend { User }
+import ../share/status { Stage }
+import ./access
+import ./account
+import ./sheets { SizeStatus }
+import ./state { State }
+
+pub data ChartRow {
+  key id: Text,
+  title: Text,
+  designer: Text,
+  issue: Text,
+  stage: Stage,
+  sizes: List<SizeStatus>,
+  edited_at: Moment,
+}
+
+export query rows(user: User, db: State) -> List<ChartRow> {
+  access.visible_patterns(db, user).map(found => {
+    pattern = found.pattern
+    sizes = sheets.statuses(pattern)
+    ChartRow {
+      id: found.id,
+      title: pattern.details.title,
+      designer: account.name_of(db, found.designer_id),
+      issue: pattern.details.issue.trim(),
+      stage: status.stage_of(sizes.map(size => size.status), pattern.is_sent),
+      sizes,
+      edited_at: pattern.edited_at,
+    }
+  })
+}
