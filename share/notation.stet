@@ -44,3 +44,13 @@ pub fn line_text(line: Line) -> Text {
 }
 
 pub fn stitches(count: Int) -> Text { count.with_noun("stitch", "stitches") }
+
+// Gives "size S", or "sizes S, M and L".
+pub fn sizes(names: [Text]) -> Text {
+  last = names.last() else return "no size"
+  if names.size == 1 {
+    "size {last}"
+  } else {
+    "sizes {names[..names.size - 1].join(", ")} and {last}"
+  }
+}

@@ -126,3 +126,8 @@ blockquote { margin: 0; color: inherit; white-space: pre-line; overflow-wrap: an
 .swatch svg { width: 1rem; height: 1rem }
 .swatch:hover { box-shadow: 0 0 0 2px var(--primary) }
 .legend { --gap: .4rem }
+
+/* The history */
+.history { display: grid; gap: 1rem; max-width: 48rem; margin: 0; padding: 0; list-style: none }
+.history li { display: grid; grid-template-columns: auto minmax(0, 1fr) auto; gap: .75rem; align-items: start }
+.history .deed, .history time { padding-block: .3rem }

@@ -3,6 +3,8 @@
 import calls
 import server/backend { User }
 import server/private_rows { Private }
+import server/store
+import ./events { Entry }
 import ./pattern { Pattern }
 import ./roles { Role }
 import ./state { State }
@@ -73,6 +75,21 @@ pub fn pattern(db: State, user: User, id: Str, action: Action) -> Found {
     else fail calls.not_found("There's no such pattern, or it isn't open to you.")
   if refusal(user, found, action) is some(reason) { fail calls.forbidden(reason) }
   found
+}
+
+// Whoever can see a pattern can see its history. Each entry comes with its id.
+pub fn history(
+  db: State,
+  user: User,
+  id: Str,
+  cursor: Str,
+  limit: Int,
+) -> store.Page<(Text, Entry)> {
+  claim if succeeds { find(db, user, id) is not none }
+
+  reader = private_rows.read_as(pattern(db, user, id, :read).designer_id)
+  newest_first = db.history.all().under(id).reversed()
+  newest_first.page<(Text, Entry)>(cursor, limit, (key, stored) => (key.1, try stored.read(reader)))
 }
 
 pub fn Found.save(self, edit db: State, take changed: Pattern) {

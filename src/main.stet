@@ -20,6 +20,7 @@ import ./state { database }
 // Only these can look inside a saved pattern.
 claim never uses private_rows.read_as except [
   access.open,
+  access.history,
   state.State.rules,
   state.State.invariants,
 ]

@@ -4,6 +4,8 @@ import server/backend { Tx, User }
 import server/private_rows { Private }
 import ../share/design { Design, Sizes }
 import ./access { Found }
+import ./events { Correction }
+import ./history
 import ./pattern { Pattern }
 import ./state { State }
 
@@ -45,9 +47,11 @@ export mutation change_sizes(
 }
 
 // Sends a pattern to the editors, or takes it back as a draft.
-export mutation set_sent(user: User, edit db: State, id: Text, is_sent: Bool) {
+export mutation set_sent(user: User, edit db: State, edit tx: Tx, id: Text, is_sent: Bool) {
   found = access.pattern(db, user, id, :change)
+  if is_sent == found.pattern.is_sent { return }
   found.save(edit db, Pattern { ..found.pattern, is_sent })
+  history.record(edit db, edit tx, found, if is_sent { :sent } else { :taken_back })
 }
 
 // `edited_at` keeps an old screen from deleting work that it hasn't shown.
@@ -59,10 +63,17 @@ export mutation delete(user: User, edit db: State, id: Text, edited_at: Seen<Mom
 
   edited_at.check_unchanged(found.pattern.edited_at)
   db.patterns.remove(id)
+  _ = db.history.remove_range(:under(id))
 }
 
 // Saves a new design, which cancels the approval of each size that it changes.
 pub fn correct(edit db: State, edit tx: Tx, found: Found, design: Design) {
   if design == found.pattern.design { return }
-  found.save(edit db, found.pattern.corrected(design, tx.now))
+  corrected = found.pattern.corrected(design, tx.now)
+  found.save(edit db, corrected)
+
+  // Work on a draft isn't history until an editor has decided on some of it.
+  if not found.pattern.is_sent and found.pattern.reviews.size == 0 { return }
+  correction = Correction.between(found.pattern, corrected) else return
+  history.record(edit db, edit tx, found, :corrected(correction))
 }

@@ -4,10 +4,12 @@ import server/backend { Tx, User }
 import ../share/instructions { Instructions }
 import ../share/status { Verdict }
 import ./access
+import ./events { Decided }
+import ./history
 import ./pattern { Decision }
 import ./state { State }
 
-pub type Remark = Text where it.char_count() <= 2_000, "Keep it to 2,000 characters."
+pub type Remark = events.Remark
 
 // All that a decision rests on. Other sizes aren't in it, so a correction to one of those doesn't
 // stop the editor. `last_decided_at` keeps them from overruling a colleague unawares.
@@ -42,4 +44,6 @@ export mutation decide(
   })
 
   found.save(edit db, decided)
+  event = Decided { size_name: instructions.size_name, verdict, note: note.trim() }
+  history.record(edit db, edit tx, found, :decided(event))
 }

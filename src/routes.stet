@@ -4,6 +4,7 @@ import server/http
 import ./account
 import ./account_mail
 import ./chart
+import ./history
 import ./patterns
 import ./people
 import ./reset
@@ -24,6 +25,7 @@ pub fn config() -> http.Config {
 pub fn add(edit router: backend.Router) {
   account.add_routes(edit router)
   chart.add_routes(edit router)
+  history.add_routes(edit router)
   patterns.add_routes(edit router)
   people.add_routes(edit router)
   reset.add_routes(edit router)

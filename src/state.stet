@@ -4,6 +4,7 @@ import server/members
 import server/private_rows { Private }
 import server/saved_state
 import server/store
+import ./events { Entry }
 import ./pattern { Pattern }
 import ./roles { Role }
 import ./rules
@@ -11,11 +12,14 @@ import ./rules
 pub type UserName = Text
   where not it.is_blank() and it.char_count() <= 100, "Enter a name of up to 100 characters."
 
-// A pattern is unpublished work, so it's private. Its owner is its designer.
+// A pattern is unpublished work, so it's private, as is its history. Their owner is its designer.
 pub type State {
   // By user id. Show these to others, and not email addresses.
   pub names: store.Table<Text, UserName> = store.Table(),
   pub patterns: store.Table<Text, Private<Pattern>, store.InMemory, PatternIndexes> = store.Table(),
+
+  // By the pattern's id and then the entry's, which sorts by time.
+  pub history: store.Table<(Text, Text), Private<Entry>> = store.Table(),
 }
 
 pub State is store.Tables
@@ -48,7 +52,7 @@ pub State is saved_state.Stored {
   // This runs after every change, whichever mutation, job or sign-up made it. If a rule is broken,
   // nothing is saved.
   fn rules(before: State, after: State, edit tx: saved_state.Tx) {
-    State { names, patterns } = after
+    State { names, patterns, history } = after
 
     only_own_name = names.all_changes(before.names, (member_id, _, _) => member_id == tx.user_id)
     tx.guard_rule(
@@ -85,6 +89,15 @@ pub State is saved_state.Stored {
     kept_approvals =
       tx.keeps_rule("a correction cancels just the sizes that it changes", cancels_exactly)
     proved require kept_approvals
+
+    // A history is only removed along with its pattern.
+    only_grows = history.all_changes(before.history, (key, old_entry, new_entry) => {
+      added = new_entry else return not patterns.has(key.0)
+      old_entry is none and inside(added).author_id == tx.user_id
+    })
+
+    kept_history = tx.keeps_rule("a history is only added to, in one's own name", only_grows)
+    proved require kept_history
   }
 
   // A new release also tests this on every saved pattern, with no old row, before it starts.

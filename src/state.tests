@@ -2,11 +2,16 @@
 // would notice if a rule were weakened or removed.
 import ./pattern { Details, Review, approved_hat, decision_on, design_of, hat, hat_rows }
 
+fn entry_by(author_id: Str) -> Private<Entry> {
+  Private("ann", Entry { author_id, at: Moment.epoch(), event: :sent })
+}
+
 // Returns the rule that's broken if this user makes this edit, or "" if none is. Ann is the
 // designer of `start`.
 fn broken_by(user_id: Str, role: Role, start: Pattern, make_edit: fn(edit State)) -> Text {
   var before = State {}
   before.patterns.insert("hat", Private("ann", start))
+  before.history.insert(("hat", "1"), entry_by("ann"))
   var after = copy before, tx = saved_state.fake_tx(user_id, Moment.epoch(), role.rank())
   make_edit(edit after)
   saved_state.run_rules(before, after, edit tx)
@@ -79,4 +84,14 @@ test "an approved size adds up" {
   // Nor can it be approved on the strength of other instructions, which do.
   borrowed = Pattern { ..wrong, reviews: forced(hat(), "eve").reviews }
   expect broken_by_saving("eve", :editor, wrong, borrowed) == "an approved size adds up"
+}
+
+test "a history is only added to, in one's own name" {
+  rule = "a history is only added to, in one's own name"
+  first: (Text, Text) = ("hat", "1")
+  second: (Text, Text) = ("hat", "2")
+  expect broken_by("eve", :editor, hat(), db => db.history.put(second, entry_by("eve"))) == ""
+  expect broken_by("eve", :editor, hat(), db => db.history.put(second, entry_by("ann"))) == rule
+  expect broken_by("eve", :editor, hat(), db => db.history.put(first, entry_by("eve"))) == rule
+  expect broken_by("ann", :designer, hat(), db => db.history.remove(first)) == rule
 }

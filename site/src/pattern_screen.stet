@@ -1,8 +1,10 @@
 // A pattern in all of its sizes.
 import icons { Icon }
+import widgets/tabs
 import ../../share/tally { Tally }
 import ../../src/sheets { Sheet }
 import ./count_table { CountTable }
+import ./history_panel { HistoryPanel }
 import ./layout { Shell }
 import ./pattern_header { PatternHeader }
 import ./review_panel { ReviewNote }
@@ -10,33 +12,57 @@ import ./row_dialogs { Building, RowButtons, RowDialog }
 import ./size_tiles { SizeTiles }
 import ./typed_rows { TypedRowsForm }
 
-view PatternScreen(id: Text) at "/patterns/{id}" in Shell {
+table Tab | label: Str {
+  rows    | "Rows and counts"
+  history | "History and comments"
+}
+
+view PatternScreen(id: Text, edit tab: Tab = :rows) at "/patterns/{id}" in Shell {
   live sheet = await Server.sheets.one(id)
   live tallies = tally.for_each_size(@sheet.design)
-  var building: Building? = none
 
   <title>{@sheet.details.title}</title>
   <PatternHeader sheet={@sheet}/>
   <SizeTiles sheet={@sheet} tallies={@tallies}/>
-  for size in @sheet.sizes if size.status is :returned {
-    review = @sheet.reviews.first_where(it => it.size_id == size.id) else continue
+  <tabs.Tabs
+    id="pattern"
+    aria-label="Pattern"
+    items={Tab.all}
+    selected={@tab}
+    on.select={@tab = value}
+  >
+    view label(choice) { "{choice.label}" }
+  </tabs.Tabs>
+  <tabs.Panel id="pattern" class="stack">
+    match @tab {
+      :rows => <RowsPanel sheet={@sheet} tallies={@tallies}/>
+      :history => <HistoryPanel id={id}/>
+    }
+  </tabs.Panel>
+}
+
+view RowsPanel(sheet: Sheet, tallies: List<Tally>) {
+  var building: Building? = none
+
+  for size in sheet.sizes if size.status is :returned {
+    review = sheet.reviews.first_where(it => it.size_id == size.id) else continue
     <ReviewNote review={review} size_name={size.name}/>
   }
-  <Failures tallies={@tallies}/>
-  <CountTable design={@sheet.design} tallies={@tallies} has_actions={@sheet.may_change}>
+  <Failures tallies={tallies}/>
+  <CountTable design={sheet.design} tallies={tallies} has_actions={sheet.may_change}>
     view actions(index) {
-      placed = @sheet.design.rows.get(index) else return
-      <RowButtons sheet={@sheet} index={index} placed={placed} on.build={@building = value}/>
+      placed = sheet.design.rows.get(index) else return
+      <RowButtons sheet={sheet} index={index} placed={placed} on.build={@building = value}/>
     }
   </CountTable>
-  if @sheet.may_change {
+  if sheet.may_change {
     <div class="row">
       <button on.click={@building = :new_row(none)}><Icon name={icons.plus}/>"Build a row"</button>
     </div>
-    <TypedRowsForm sheet={@sheet}/>
+    <TypedRowsForm sheet={sheet}/>
   }
   if @building is some(building) {
-    <RowDialog sheet={@sheet} building={building} on.close={@building = none}/>
+    <RowDialog sheet={sheet} building={building} on.close={@building = none}/>
   }
 }
 
