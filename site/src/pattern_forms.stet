@@ -7,6 +7,7 @@ import widgets/dialog
 import ../../share/design { Sizes, max_sizes }
 import ../../src/patterns { Details, NewPattern }
 import ../../src/sheets { Sheet }
+import ./changes { CancelWarning }
 import ./layout { DialogButtons, Field, Shell }
 
 view NewPatternScreen() at "/new" in Shell {
@@ -77,6 +78,10 @@ pub view SizesDialog(sheet: Sheet, on.close) {
         </p>
       </hgroup>
       <SizeFields sizes={edit @draft}/>
+      <CancelWarning
+        sheet={sheet}
+        design={@draft.value().map(sizes => sheet.design.with_sizes(sizes))}
+      />
       <DialogButtons save="Save sizes" on.cancel={on.close()}/>
     </form>
   </dialog.AlertDialog>

@@ -4,10 +4,11 @@ import editing { Draft }
 import icons { Icon }
 import widgets/dialog
 import widgets/menus
-import ../../share/design { Design, Part, PlacedRow, Row, Step }
+import ../../share/design { Design, Part, PlacedRow, Row, Step, max_rows }
 import ../../share/tally
 import ../../src/rows
 import ../../src/sheets { Sheet }
+import ./changes { CancelWarning, cost_of }
 import ./layout { DialogButtons }
 import ./row_fields { RowFields, unused }
 
@@ -50,6 +51,15 @@ fn index_above(design: Design, before: Text?) -> Size {
   design.rows.find_where(placed => placed.id == before) else design.rows.size
 }
 
+// The design as it would be with `row` in place of the rows from `start` up to `end`.
+fn with_row(design: Design, start: Size, end: Size, row: Row?) -> Design? {
+  var rows = copy design.rows
+  rows.remove_range(start, end)
+  rows.insert(start, PlacedRow { id: "", row: try row })
+  if rows.size > max_rows or not rows[start].row.fits(design.sizes.size) { return none }
+  Design { ..design, rows }
+}
+
 // A new row starts by knitting every stitch, which adds up.
 fn plain_row(available: [Int]) -> Row {
   part = Part { id: 0, steps: [Step { stitch: :k, counts: unused(none, available) }] }
@@ -76,6 +86,7 @@ view NewRowForm(sheet: Sheet, before: Text?, on.close) {
   >
     <h2>"New row {@index + 1}"</h2>
     <RowFields row={edit @draft} sizes={sheet.design.sizes} available={@available}/>
+    <CancelWarning sheet={sheet} design={with_row(sheet.design, @index, @index, @draft.value())}/>
     <DialogButtons save="Add the row" on.cancel={on.close()}/>
   </form>
 }
@@ -97,6 +108,7 @@ view SavedRowForm(sheet: Sheet, index: Size, placed: PlacedRow, on.close) {
       sizes={sheet.design.sizes}
       available={on_needle(sheet.design, index)}
     />
+    <CancelWarning sheet={sheet} design={with_row(sheet.design, index, index + 1, @draft.value())}/>
     <DialogButtons save="Save the row" on.cancel={on.close()}/>
   </form>
 }
@@ -105,12 +117,19 @@ pub view RowButtons(sheet: Sheet, index: Size, placed: PlacedRow, on.build: Buil
   live decision = calls.deciding_on(placed)
   live number = index + 1
 
-  fn move_above(other: Int) {
-    await Server.rows.move(sheet.id, placed.id, sheet.design.rows.get(other)?.id)
+  fn swap_with(neighbor: Size) {
+    var rows = copy sheet.design.rows
+    rows.swap(index, neighbor)
+    cost = cost_of(sheet, Design { ..sheet.design, rows })
+    if cost.is_empty() or await dialog.confirm("Move row {@number}?", cost, accept: "Move") {
+      await Server.rows.move(sheet.id, placed.id, rows.get(neighbor + 1)?.id)
+    }
   }
 
   fn delete() {
-    if await dialog.confirm("Delete row {@number}?", accept: "Delete", is_destructive: true) {
+    rows = sheet.design.rows.filter(other => other.id != placed.id)
+    cost = cost_of(sheet, Design { ..sheet.design, rows })
+    if await dialog.confirm("Delete row {@number}?", cost, accept: "Delete", is_destructive: true) {
       await Server.rows.delete(sheet.id, @decision.seen)
     }
   }
@@ -126,12 +145,12 @@ pub view RowButtons(sheet: Sheet, index: Size, placed: PlacedRow, on.build: Buil
     <menus.Menu class="ghost icon small" aria-label="More for row {@number}">
       view label() { <Icon name={icons.ellipsis}/> }
       <menus.MenuItem on.click={on.build(:new_row(placed.id))}>"Add a row above"</menus.MenuItem>
-      <menus.MenuItem disabled={index == 0} on.click={await move_above(index - 1)}>
+      <menus.MenuItem disabled={index == 0} on.click={await swap_with(index - 1)}>
         "Move up"
       </menus.MenuItem>
       <menus.MenuItem
         disabled={@number == sheet.design.rows.size}
-        on.click={await move_above(index + 2)}
+        on.click={await swap_with(index + 1)}
       >
         "Move down"
       </menus.MenuItem>

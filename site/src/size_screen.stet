@@ -2,6 +2,7 @@
 import icons { Icon }
 import ../../share/tally { Tally }
 import ../../src/sheets { Sheet }
+import ./changes { ChangesSince }
 import ./layout { Shell }
 import ./pattern_header { PatternHeader }
 import ./review_panel { DecisionForm, ReviewNote }
@@ -33,6 +34,7 @@ view OneSize(sheet: Sheet, position: Size, tallies: List<Tally>) {
       <h2>"Size {@size.name}"</h2>
       if sheet.reviews.first_where(it => it.size_id == @size.id) is some(review) {
         <ReviewNote review={review} size_name={@size.name}/>
+        if review.outdated is some(before) { <ChangesSince before={before} after={@instructions}/> }
       }
       if @problem is some(sentence) {
         <p class="alert danger problem"><Icon name={icons.triangle_alert}/>{sentence}</p>

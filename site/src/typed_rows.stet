@@ -35,6 +35,11 @@ pub view TypedRowsForm(sheet: Sheet) {
         ></textarea>
       </label>
     </div>
+    if sheet.sizes.any(size => size.status is :approved) {
+      <p class="muted">
+        "Typed rows are worked in every size, so adding one cancels every approval."
+      </p>
+    }
     <div class="row typed-footer">
       <NotationHelp size_count={sheet.design.sizes.size}/>
       <button class="end">"Add these rows"</button>
