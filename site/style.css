@@ -102,7 +102,15 @@ tr:has(.count.failed) { --row-background: color-mix(in oklab, var(--destructive)
 .tile strong { font: 600 1.15rem var(--font-heading); overflow-wrap: anywhere }
 .tile small { color: var(--muted-foreground) }
 .tile .badge { margin-top: .2rem }
+.tile:not(.all) { grid-template-columns: minmax(0, 1fr) 2.25rem }
+.tile small, .tile .badge { grid-column: 1 / -1 }
 .tile.all { align-content: center; background: none }
+
+.shape { width: 100%; height: auto }
+.shape .fabric { fill: var(--primary); opacity: .85 }
+.shape .failed-row { fill: var(--destructive) }
+.shape pattern path { fill: none; stroke: var(--card); stroke-width: 5; stroke-linecap: round; opacity: .45 }
+.shape-card { margin: 0 }
 
 .size-columns { display: grid; grid-template-columns: minmax(0, 1fr); gap: 2rem; align-items: start }
 @media screen and (min-width: 56rem) {

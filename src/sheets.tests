@@ -4,7 +4,7 @@ import server/scenarios
 import ./account { joined }
 import ./main { play }
 import ./patterns { started }
-import ./rows { row_texts }
+import ./rows { row_texts, written }
 
 with scenarios, test_tabs
 
@@ -56,5 +56,22 @@ test "a typed row is added once, whatever the network does" {
     tab.click("Add these rows")
     scenarios.wait(45s)
     expect row_texts(ann, id) == ["k16"]
+  })
+}
+
+// Row 2 fails in L, which has the most stitches, 24. Three levels share a height of 720.
+test "each size's shape is drawn to scale, up to the row that fails" {
+  play(() => {
+    ann = joined("ann")
+    id = written(ann, "k2tog 8 (10, 12) times\nk8 (10, 6)")
+    tab = ann.open_tab("/patterns/{id}/sizes/0")
+    expect tab.attribute(css(".shape-card .fabric"), "points")
+      == "167,720 167,480 334,480 334,240 334,240 334,0 666,0 666,240 666,240 666,480 833,480 833,720"
+    expect tab.is_visible("From 16 stitches at the bottom to 8 at the top.")
+
+    tab.click("Size L: Count fails")
+    expect tab.attribute(css(".shape-card .fabric"), "points")
+      == "0,720 0,480 250,480 250,240 750,240 750,480 1000,480 1000,720"
+    expect tab.attribute(css(".shape-card .failed-row"), "points") == "375,240 375,0 625,0 625,240"
   })
 }

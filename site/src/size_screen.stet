@@ -6,6 +6,7 @@ import ./changes { ChangesSince }
 import ./layout { Shell }
 import ./pattern_header { PatternHeader }
 import ./review_panel { DecisionForm, ReviewNote }
+import ./shape { ShapeCard }
 import ./size_table { SizeTable }
 import ./size_tiles { SizeTiles }
 
@@ -45,6 +46,7 @@ view OneSize(sheet: Sheet, position: Size, tallies: List<Tally>) {
       if sheet.may_decide {
         <DecisionForm sheet={sheet} size={@size} instructions={@instructions} problem={@problem}/>
       }
+      <ShapeCard tally={tallies[position]} all_sizes={tallies}/>
     </aside>
   </div>
 }

@@ -3,6 +3,7 @@ import icons { Icon }
 import ../../share/status { Status }
 import ../../share/tally { Tally }
 import ../../src/sheets { Sheet }
+import ./shape { Shape }
 
 // `current` is the id of the size that's open, if one is.
 pub view SizeTiles(sheet: Sheet, tallies: List<Tally>, current: Int? = none) {
@@ -27,6 +28,7 @@ pub view SizeTiles(sheet: Sheet, tallies: List<Tally>, current: Int? = none) {
         aria-current={if current == size.id { "page" }}
       >
         <strong>{size.name}</strong>
+        <Shape tally={tally} all_sizes={tallies}/>
         <small>{summary(tally)}</small>
         <StatusBadge status={size.status}/>
       </a>
