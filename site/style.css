@@ -53,6 +53,11 @@ fieldset[name=code] { display: contents }
 tr:has(.count.failed) { --row-background: color-mix(in oklab, var(--destructive) 8%, var(--background)) }
 .count-table td.wrap { width: 100%; min-width: 16rem }
 .count-table .count-cell { min-width: 4.25rem }
+/* Where the table needn't scroll sideways, the sizes' names stay in view as the page scrolls. */
+@media screen and (min-width: 72rem) {
+  .count-table.fits { overflow: visible }
+  .count-table.fits th { top: var(--look-bars) }
+}
 .count-table [id] { scroll-margin-block: 8rem }
 
 .failures { display: grid; gap: .4rem; list-style: none }
@@ -91,7 +96,7 @@ tr:has(.count.failed) { --row-background: color-mix(in oklab, var(--destructive)
 .preview { max-width: none; padding: .6rem .75rem; border-radius: var(--radius); background: var(--muted) }
 
 /* The sizes */
-.tiles { display: grid; grid-template-columns: repeat(auto-fill, minmax(8.25rem, 1fr)); gap: .6rem }
+.tiles { display: grid; grid-template-columns: repeat(auto-fit, minmax(8.25rem, 1fr)); gap: .6rem; margin-block: 1.5rem }
 .tile {
   display: grid; justify-items: start; align-content: start; gap: .2rem; padding: .7rem .8rem;
   border: 1px solid var(--border); border-radius: var(--radius); background: var(--card);
@@ -102,7 +107,7 @@ tr:has(.count.failed) { --row-background: color-mix(in oklab, var(--destructive)
 .tile strong { font: 600 1.15rem var(--font-heading); overflow-wrap: anywhere }
 .tile small { color: var(--muted-foreground) }
 .tile .badge { margin-top: .2rem }
-.tile:not(.all) { grid-template-columns: minmax(0, 1fr) 2.25rem }
+.tile:not(.all) { grid-template-columns: minmax(0, 1fr) 2.5rem }
 .tile small, .tile .badge { grid-column: 1 / -1 }
 .tile.all { align-content: center; background: none }
 
@@ -117,9 +122,10 @@ tr:has(.count.failed) { --row-background: color-mix(in oklab, var(--destructive)
   .size-columns { grid-template-columns: minmax(0, 1fr) 20rem }
   .size-columns aside { position: sticky; top: 4.5rem }
 }
+.problem { max-width: none }
 .review-note { display: grid; gap: .3rem }
 .review-note time { color: var(--muted-foreground) }
-blockquote { margin: 0; color: inherit; white-space: pre-line; overflow-wrap: anywhere }
+blockquote { margin: 0; padding: 0; border: 0; color: inherit; white-space: pre-line; overflow-wrap: anywhere }
 @media print { .decision, .typed-rows, .row-buttons, .pattern-header .row { display: none } }
 
 /* The chart */
@@ -133,9 +139,37 @@ blockquote { margin: 0; color: inherit; white-space: pre-line; overflow-wrap: an
 }
 .swatch svg { width: 1rem; height: 1rem }
 .swatch:hover { box-shadow: 0 0 0 2px var(--primary) }
+.stats { margin-bottom: 2rem }
 .legend { --gap: .4rem }
 
 /* The history */
-.history { display: grid; gap: 1rem; max-width: 48rem; margin: 0; padding: 0; list-style: none }
+.comment, .history { max-width: 48rem }
+.history { display: grid; gap: 1rem; margin: 1rem 0 0; padding: 0; list-style: none }
 .history li { display: grid; grid-template-columns: auto minmax(0, 1fr) auto; gap: .75rem; align-items: start }
-.history .deed, .history time { padding-block: .3rem }
+.history li p, .history blockquote { margin: 0 }
+.history .deed, .history time { padding-top: .35rem }
+
+/* Phones */
+@media (max-width: 40rem) {
+  .tiles { grid-template-columns: repeat(3, 1fr); gap: .4rem }
+  .tile { padding: .5rem }
+  .tile .badge svg { display: none }
+  .tile:not(.all) { grid-template-columns: minmax(0, 1fr) 1.75rem }
+
+  .chart .sizes-cell { order: 1; flex-basis: 100%; grid-column: 1 / -1 }
+
+  .count-table td.wrap, .count-table .count-cell { min-width: 0 }
+  .one-size :is(th, td) { padding-inline: .3rem; min-width: 0 }
+  .all-sizes tbody tr { display: flex; flex-wrap: wrap; position: relative; gap: .3rem 1rem }
+  .all-sizes td.wrap { flex: 1 1 100% }
+  .all-sizes .count-cell { flex: none; min-width: 3.2rem }
+  .all-sizes td.wrap::before { display: none }
+  .all-sizes .number-cell [id]::before { content: "Row " }
+
+  .row-dialog { width: 100%; max-width: calc(100vw - .5rem); padding-inline: .5rem }
+  .builder { --handle: 1.5rem }
+  .builder .line { gap: .2rem }
+  .builder .lead { width: 5.5rem; font-size: .8rem; --gap: .2rem }
+  .builder .slot { width: 2.75rem; font-size: .85rem }
+  .builder .adders { max-width: 88vw }
+}

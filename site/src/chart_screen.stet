@@ -72,7 +72,7 @@ view Chart(rows: List<ChartRow>, query: Query, on.query: Query) {
   live columns = [
     data_table.column("row.title", "Pattern", cell_class: "wrap", also_shows: ["row.designer"]),
     data_table.column("row.issue", "Issue", filter: true),
-    data_table.column("sizes", "Sizes", cell_class: "wrap", has_data: false),
+    data_table.column("sizes", "Sizes", cell_class: "wrap sizes-cell", has_data: false),
     data_table.column("row.stage", "Stage", options: @stages, searchable: false),
     data_table.column("row.edited_at", "Edited", cell_class: "wide-only", searchable: false),
   ]

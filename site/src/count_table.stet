@@ -20,8 +20,8 @@ pub view CountTable(design: Design, tallies: List<Tally>, has_actions: Bool, act
   <data_table.Table
     table={@table}
     label="Stitches left after each row"
-    cards={false}
-    class="count-table"
+    class="count-table all-sizes"
+    class.fits={design.sizes.size <= 8}
   >
     view cell(entry, field) {
       match field {
@@ -51,7 +51,7 @@ fn entries_of(design: Design) -> List<Entry> {
 
 fn columns_for(design: Design, has_actions: Bool) -> List<Column> {
   var columns: List<Column> = [
-    data_table.column("number", "Row", sortable: false),
+    data_table.column("number", "Row", sortable: false, cell_class: "number-cell"),
     data_table.column("text", "Instructions", sortable: false, cell_class: "wrap"),
   ]
 

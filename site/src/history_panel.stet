@@ -9,6 +9,7 @@ pub view HistoryPanel(id: Text) {
   live page = Server.history.page(id, @from)
 
   <form
+    class="comment"
     on.submit={
       await Server.history.comment(id, form)
       form.reset()

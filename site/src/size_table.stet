@@ -14,16 +14,16 @@ pub SizeRow is fields.Fields
 pub view SizeTable(design: Design, position: Size, tally: Tally) {
   live rows = rows_of(design, position)
   live columns = [
-    data_table.column("number", "Row", sortable: false),
+    data_table.column("number", "Row", sortable: false, cell_class: "number-cell"),
     data_table.column("text", "Instructions", sortable: false, cell_class: "wrap"),
-    data_table.column("uses", "Uses", sortable: false, cell_class: "uses-cell"),
+    data_table.column("uses", "Uses", sortable: false),
     data_table.column("leaves", "Leaves", numeric: true, cell_class: "count-cell", has_data: false),
   ]
 
   live table =
     data_table.table(@rows, row => "{row.number}", @columns, Query { page_size: max_rows + 1 })
 
-  <data_table.Table table={@table} label="This size's rows" cards={false} class="count-table">
+  <data_table.Table table={@table} label="This size's rows" cards={false} class="count-table one-size fits">
     view cell(row, field) {
       match field {
         "number" => if row.number > 0 { <span class="muted row-number">"{row.number}"</span> }
