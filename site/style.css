@@ -18,6 +18,7 @@
 .masthead strong { font: 600 2.25rem var(--font-heading) }
 .masthead p { color: var(--muted-foreground) }
 
+.sign-in button { width: 100%; justify-content: center }
 .sign-in { width: 100%; max-width: 24rem; margin-inline: auto }
 .signed-out { visibility: hidden }
 .sign-in-again { width: 26rem; border: 0; background: none; box-shadow: none }
@@ -161,13 +162,14 @@ blockquote { margin: 0; padding: 0; border: 0; color: inherit; white-space: pre-
   .count-table td.wrap, .count-table .count-cell { min-width: 0 }
   .one-size :is(th, td) { padding-inline: .3rem; min-width: 0 }
   .all-sizes tbody tr { display: flex; flex-wrap: wrap; position: relative; gap: .3rem 1rem }
+  .all-sizes :is(td.wrap, td.count-cell) { display: block; padding-inline: 0; text-align: start }
   .all-sizes td.wrap { flex: 1 1 100% }
-  .all-sizes .count-cell { flex: none; min-width: 3.2rem }
+  .all-sizes td.count-cell { flex: none; width: auto; min-width: 3.2rem }
+  .all-sizes td.count-cell::before { display: block; position: static; float: none; width: auto; margin: 0 }
   .all-sizes td.wrap::before { display: none }
   .all-sizes .number-cell [id]::before { content: "Row " }
 
   .row-dialog { width: 100%; max-width: calc(100vw - .5rem); padding-inline: .5rem }
-  .builder { --handle: 1.5rem }
   .builder .line { gap: .2rem }
   .builder .lead { width: 5.5rem; font-size: .8rem; --gap: .2rem }
   .builder .slot { width: 2.75rem; font-size: .85rem }

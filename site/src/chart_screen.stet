@@ -54,7 +54,7 @@ view NoPatterns() {
   }
 
   <div class="empty">
-    <Icon name={icons.volleyball}/>
+    <Icon name={icons.spool}/>
     <h2>"Nothing on the needles yet"</h2>
     <p>
       "Start a pattern of your own, or see how the checking works on a hat with one wrong number."

@@ -29,7 +29,7 @@ pub view VisitorLayout(children: view()) in Layout {<Lobby>children()</Lobby>}
 pub view Lobby(children: view()) {
   <main class="flow narrow lobby">
     <div class="masthead">
-      <Icon name={icons.volleyball}/>
+      <Icon name={icons.spool}/>
       <strong>"Stitch Check"</strong>
       <p>"Every stitch accounted for, in every size."</p>
     </div>
@@ -46,7 +46,7 @@ pub view Shell(children: view()) in Layout {
 
   <div class="shell">
     <header>
-      <a class="brand" href="/"><Icon name={icons.volleyball}/>"Stitch Check"</a>
+      <a class="brand" href="/"><Icon name={icons.spool}/>"Stitch Check"</a>
       <nav>
         <a href="/" aria-current={if router.segments().is_empty() { "page" }}>
           <Icon name={icons.layout_grid}/>
