@@ -31,9 +31,13 @@ pub fn Line.makes(self) -> Int {
 // The line at `index` takes `needed` stitches, but there are `available`.
 pub data Mistake { index: Size, available: Int, needed: Int }
 
+pub spec fn Instructions.left_before(self, index: Int) -> Int {
+  if index == 0 { @cast_on } else { @lines[index - 1].makes() }
+}
+
 // The brief's rule, for one line.
 pub spec fn Instructions.uses_what_is_left(self, index: Int) -> Bool {
-  @lines[index].takes() == (if index == 0 { @cast_on } else { @lines[index - 1].makes() })
+  @lines[index].takes() == @left_before(index)
 }
 
 pub fn Instructions.first_mistake(self) -> Mistake? {
@@ -42,6 +46,8 @@ pub fn Instructions.first_mistake(self) -> Mistake? {
     mistake.index < @lines.size
       and not @uses_what_is_left(mistake.index)
       and (every i in 0..mistake.index { @uses_what_is_left(i) })
+      and mistake.available == @left_before(mistake.index)
+      and mistake.needed == @lines[mistake.index].takes()
   }
 
   var available: Int = @cast_on

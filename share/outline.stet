@@ -17,7 +17,8 @@ pub fn Outline.new(tally: Tally, all_sizes: [Tally]) -> Outline {
   counts = tally.counts()
   Outline {
     bands: List.filled_by(counts.size, level => band(counts[level], widest, level, levels)),
-    failed: tally.failure().map(failure => band(min(failure.needed, widest), widest, counts.size, levels)),
+    failed: tally.failure()
+      .map(failure => band(min(failure.needed, widest), widest, counts.size, levels)),
   }
 }
 

@@ -77,6 +77,9 @@ pub fn shortfall(available: Int, needed: Int) -> Text {
 
 // What a row at `index` would have to use: whatever the size's last row above it leaves.
 pub fn available_at(design: Design, index: Size, position: Size) -> Int {
-  above = design.rows[..index].last_where(placed => placed.row.is_worked[position])
-  above?.row.line_at(position)?.makes() else design.sizes[position].cast_on
+  for above in reverse 0..index {
+    if design.rows[above].row.line_at(position) is some(line) { return line.makes() }
+  }
+
+  design.sizes[position].cast_on
 }

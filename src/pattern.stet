@@ -3,6 +3,7 @@ import calls
 import ../share/design { Design }
 import ../share/instructions { Instructions }
 import ../share/status { Counted, Standing, Status, Verdict }
+import ./rules
 
 // A form shows the message that follows each `where`.
 pub type Title = Text
@@ -76,6 +77,17 @@ pub fn Pattern.corrected(self, design: Design, now: Moment) -> Pattern {
         and design.instructions(size_id) is some(instructions)
         and @design.instructions(size_id) == instructions)
   }
+
+  // It neither makes up a decision nor brings one back.
+  claim every size_id, review in result.reviews {
+    @reviews.get(size_id) is some(earlier)
+      and review.decision == earlier.decision
+      and (review.is_outdated or not earlier.is_outdated)
+  }
+
+  // So saving the result keeps the store's rules.
+  claim rules.cancels_just_changed_sizes(self, result)
+  claim if rules.approved_sizes_add_up(self) { rules.approved_sizes_add_up(result) }
 
   var reviews = Map<Int, Review>()
   for size_id, review in @reviews {

@@ -14,9 +14,13 @@ pub type Details = pattern.Details
 pub data NewPattern { details: Details, sizes: Sizes }
 
 export mutation create(user: User, edit db: State, edit tx: Tx, new: NewPattern) -> Text {
+  start(edit db, edit tx, user, new.details, Design { sizes: new.sizes })
+}
+
+// Saves a new draft, and returns its id.
+pub fn start(edit db: State, edit tx: Tx, user: User, details: Details, design: Design) -> Text {
   id = tx.new_id()
-  draft = Pattern { details: new.details, design: Design { sizes: new.sizes }, edited_at: tx.now }
-  db.patterns.insert(id, Private(user.id, draft))
+  db.patterns.insert(id, Private(user.id, Pattern { details, design, edited_at: tx.now }))
   id
 }
 

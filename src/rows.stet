@@ -26,8 +26,7 @@ export mutation add(
   }
 
   at = place_before(design.rows, before)
-  var rows = copy design.rows
-  for offset, row in new_rows { rows.insert(at + offset, PlacedRow { id: tx.new_id(), row }) }
+  rows = design.rows[..at] + with_ids(tx.new_id(), new_rows) + design.rows[at..]
   correct(edit db, edit tx, found, Design { ..design, rows })
 }
 
@@ -73,6 +72,10 @@ export mutation delete(user: User, edit db: State, edit tx: Tx, id: Text, seen: 
   removed = rows.remove(index_of(rows, seen.value.id))
   seen.check_unchanged(removed)
   correct(edit db, edit tx, found, Design { ..found.pattern.design, rows })
+}
+
+pub fn with_ids(batch_id: Str, rows: [Row]) -> List<PlacedRow> {
+  List.filled_by(rows.size, index => PlacedRow { id: "{batch_id}-{index}", row: rows[index] })
 }
 
 // Numbers that were written for other sizes, or for the same ones in another order, would land in

@@ -34,8 +34,8 @@ pub fn cancels_just_changed_sizes(before: Pattern, after: Pattern) -> Bool {
       return true
     }
 
-    is_unchanged = after.design.instructions(size_id) is some(instructions)
-      and before.design.instructions(size_id) == instructions
+    instructions = before.design.instructions(size_id) else return true
+    is_unchanged = after.design.instructions(size_id) == instructions
     after.is_approved(size_id) == (before.is_approved(size_id) and is_unchanged)
   })
 }

@@ -1,10 +1,10 @@
 // A pattern for a newcomer to try the app with.
 import server/backend { Tx, User }
-import ../share/design { GarmentSize, Sizes }
+import ../share/design { Design, GarmentSize, Sizes }
 import ../share/reading
 import ./pattern { Details }
-import ./patterns { NewPattern }
-import ./rows
+import ./patterns
+import ./rows { with_ids }
 import ./state { State }
 
 const details = Details {
@@ -13,7 +13,7 @@ const details = Details {
   description: "An eyelet hat in DK wool, worked in the round on 4 mm needles. One size has a wrong number in it, for you to find and correct.",
 }
 
-const sizes: Sizes = [
+const sizes: List<GarmentSize> = [
   GarmentSize { id: 1, name: "Baby", cast_on: 72 },
   GarmentSize { id: 2, name: "Child", cast_on: 80 },
   GarmentSize { id: 3, name: "S", cast_on: 88 },
@@ -41,8 +41,13 @@ const written: Str = """
 
 // Gives the user a draft of their own, and returns its id.
 export mutation add(user: User, edit db: State, edit tx: Tx) -> Text {
-  id = patterns.create(user, edit db, edit tx, NewPattern { details, sizes })
-  sample_rows = reading.read_rows(written, sizes.size) catch _ { panic("the sample is readable") }
-  rows.add(user, edit db, edit tx, id, sizes.map(size => size.id), none, sample_rows)
-  id
+  patterns.start(edit db, edit tx, user, details, sample_design())
+}
+
+fn sample_design() -> Design {
+  parsed = reading.read_rows(written, sizes.size) catch _ { panic("the sample is readable") }
+  Design {
+    sizes: Sizes.of(sizes) else panic("the sample's sizes are distinct"),
+    rows: with_ids("sample", parsed),
+  }
 }

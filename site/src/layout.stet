@@ -24,7 +24,7 @@ pub view Layout(children: view()) {
 }
 
 // Goes around the screens that a visitor can reach.
-pub view VisitorLayout(children: view()) in Layout {<Lobby>children()</Lobby>}
+pub view VisitorLayout(children: view()) in Layout { <Lobby>children()</Lobby> }
 
 pub view Lobby(children: view()) {
   <main class="flow narrow lobby">

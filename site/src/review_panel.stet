@@ -49,6 +49,7 @@ pub view DecisionForm(sheet: Sheet, size: SizeStatus, instructions: Instructions
     toasts.show("Size {size.name} {verdict.name}.", kind: :success)
   }
 
+  // allow(unchecked-edit): the note only starts as a suggestion, and replaces nothing.
   <form
     class="card decision"
     on.submit={

@@ -104,6 +104,7 @@ view PartFields(edit part: Draft<Part>, number: Int, sizes: List<GarmentSize>, o
           </select>
         </div>
         for position, size in sizes {
+          // allow(old-index): the form starts again if the sizes move.
           <CountField
             count={edit @part.steps[i].counts[position]}
             label="Size {size.name}, stitch {name}"
@@ -132,6 +133,7 @@ view PartFields(edit part: Draft<Part>, number: Int, sizes: List<GarmentSize>, o
           <strong class="end">"Times"</strong>
         </div>
         for position, size in sizes {
+          // allow(old-index): the form starts again if the sizes move.
           <CountField count={edit @part.times[position]} label="Size {size.name}, repeat {number}"/>
         }
         <Spreader

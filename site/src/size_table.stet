@@ -23,7 +23,12 @@ pub view SizeTable(design: Design, position: Size, tally: Tally) {
   live table =
     data_table.table(@rows, row => "{row.number}", @columns, Query { page_size: max_rows + 1 })
 
-  <data_table.Table table={@table} label="This size's rows" cards={false} class="count-table one-size fits">
+  <data_table.Table
+    table={@table}
+    label="This size's rows"
+    cards={false}
+    class="count-table one-size fits"
+  >
     view cell(row, field) {
       match field {
         "number" => if row.number > 0 { <span class="muted row-number">"{row.number}"</span> }
