@@ -4,16 +4,17 @@ import extra/data_table { Column, Query }
 import ../../share/design { Design, max_rows }
 import ../../share/notation
 import ../../share/tally { Cell, Tally }
+import ../../src/sheets { Sheet }
+import ./row_dialogs { Building, RowButtons }
 
 // The first entry is the cast-on, whose number is 0.
 pub data Entry { id: Text, number: Int, text: Text, note: Text = "" }
 
 pub Entry is fields.Fields
 
-// `actions` draws the buttons for the row whose index it's given.
-pub view CountTable(design: Design, tallies: List<Tally>, has_actions: Bool, actions: view(Size)) {
-  live entries = entries_of(design)
-  live columns = columns_for(design, has_actions)
+pub view CountTable(sheet: Sheet, tallies: List<Tally>, on.build: Building) {
+  live entries = entries_of(sheet.design)
+  live columns = columns_for(sheet.design, has_actions: sheet.may_change)
   live table =
     data_table.table(@entries, entry => entry.id, @columns, Query { page_size: max_rows + 1 })
 
@@ -21,7 +22,7 @@ pub view CountTable(design: Design, tallies: List<Tally>, has_actions: Bool, act
     table={@table}
     label="Stitches left after each row"
     class="count-table all-sizes"
-    class.fits={design.sizes.size <= 8}
+    class.fits={sheet.sizes.size <= 8}
   >
     view cell(entry, field) {
       match field {
@@ -29,7 +30,15 @@ pub view CountTable(design: Design, tallies: List<Tally>, has_actions: Bool, act
           <span id="row-{entry.number}" class="muted">"{entry.number}"</span>
         }
         "text" => <Written text={entry.text} note={entry.note}/>
-        "actions" => if entry.number > 0 { actions(entry.number - 1) }
+        "actions" => if entry.number > 0
+            and sheet.design.rows.get(entry.number - 1) is some(placed) {
+          <RowButtons
+            sheet={sheet}
+            index={entry.number - 1}
+            placed={placed}
+            on.build={on.build(value)}
+          />
+        }
         else => if tallies.first_where(tally => "{tally.size.id}" == field) is some(tally) {
           <CountAfter tally={tally} number={entry.number}/>
         }

@@ -8,7 +8,7 @@ import ./history_panel { HistoryPanel }
 import ./layout { Shell }
 import ./pattern_header { PatternHeader }
 import ./review_panel { ReviewNote }
-import ./row_dialogs { Building, RowButtons, RowDialog }
+import ./row_dialogs { Building, RowDialog }
 import ./size_tiles { SizeTiles }
 import ./typed_rows { TypedRowsForm }
 
@@ -49,12 +49,7 @@ view RowsPanel(sheet: Sheet, tallies: List<Tally>) {
     <ReviewNote review={review} size_name={size.name}/>
   }
   <Failures tallies={tallies}/>
-  <CountTable design={sheet.design} tallies={tallies} has_actions={sheet.may_change}>
-    view actions(index) {
-      placed = sheet.design.rows.get(index) else return
-      <RowButtons sheet={sheet} index={index} placed={placed} on.build={@building = value}/>
-    }
-  </CountTable>
+  <CountTable sheet={sheet} tallies={tallies} on.build={@building = value}/>
   if sheet.may_change {
     <div class="row">
       <button on.click={@building = :new_row(none)}><Icon name={icons.plus}/>"Build a row"</button>
