@@ -27,6 +27,8 @@ export mutation add(
 
   at = place_before(design.rows, before)
   rows = design.rows[..at] + with_ids(tx.new_id(), new_rows) + design.rows[at..]
+
+  // allow(slow-guard): it's one pass over at most 300 rows.
   correct(edit db, edit tx, found, Design { ..design, rows })
 }
 

@@ -1,0 +1,106 @@
+#!/usr/bin/env python3
+"""Takes the largest pattern that's allowed through the built server, and then a large chart."""
+import http.cookiejar
+import json
+import os
+import re
+import subprocess
+import time
+import urllib.error
+import urllib.request
+import uuid
+
+SIZES, ROWS, STEPS = 12, 300, 40
+SIZE_IDS = list(range(SIZES))
+URL = os.environ["URL"]
+
+
+class Person:
+    def __init__(self):
+        cookies = urllib.request.HTTPCookieProcessor(http.cookiejar.CookieJar())
+        self.opener = urllib.request.build_opener(urllib.request.ProxyHandler({}), cookies)
+
+    def call(self, name, /, **arguments):
+        body = json.dumps(arguments, separators=(",", ":"), ensure_ascii=False).encode()
+        headers = {"content-type": "application/json", "origin": URL, "idempotency-key": str(uuid.uuid4())}
+        try:
+            with self.opener.open(urllib.request.Request(f"{URL}/_calls/{name}", body, headers), timeout=60) as reply:
+                return json.load(reply)
+        except urllib.error.HTTPError as refusal:
+            raise SystemExit(f"{name} got {refusal.code}: {refusal.read()[:300]}")
+
+
+def eventually(attempt):
+    for _ in range(300):
+        try:
+            if found := attempt():
+                return found
+        except OSError:
+            pass
+        time.sleep(0.1)
+    raise SystemExit("The server didn't answer.")
+
+
+def timed(label, work):
+    start = time.monotonic()
+    result = work()
+    print(f"{label}: {time.monotonic() - start:.2f} s")
+    return result
+
+
+def sign_in():
+    designer, editor = Person(), Person()
+    eventually(lambda: editor.opener.open(f"{URL}/healthz"))
+    editor.call("account/sign_in", email="admin@example.com", password="a-password")
+    ann = dict(name="Ann", email="ann@example.com", password="a-password")
+    designer.call("account/join", **ann)
+    code = eventually(lambda: re.search(r'mail: +([\w-]{6,})$', open("server.log").read(), re.M))
+    designer.call("account/join", code=code[1], **ann)
+    return designer, editor
+
+
+def send_pattern(designer, row_count, step_count, note):
+    """Each step is k200, so every row adds up."""
+    sizes = [dict(id=size, name=f"Size {size}", cast_on=200 * step_count) for size in SIZE_IDS]
+    pattern = designer.call("patterns/create", new=dict(details=dict(title="Blanket"), sizes=sizes))
+    parts = [dict(id=part, steps=[dict(stitch="k", counts=[200] * SIZES)]) for part in range(step_count)]
+    row = dict(parts=parts, is_worked=[True] * SIZES, note=note)
+    designer.call("rows/add", id=pattern, size_ids=SIZE_IDS, new_rows=[row] * row_count)
+    designer.call("patterns/set_sent", id=pattern, is_sent=True)
+    return pattern
+
+
+def check_largest_pattern(designer, editor):
+    note = "🧶" * 200
+    pattern = timed("paste", lambda: send_pattern(designer, ROWS, STEPS, note))
+    line = dict(repeats=[dict(runs=[dict(stitch="k", count=200)], times=1)] * STEPS, note=note)
+    for size in SIZE_IDS:
+        instructions = dict(size_name=f"Size {size}", cast_on=200 * STEPS, lines=[line] * ROWS)
+        seen = dict(size_id=size, instructions=instructions)
+        timed("approve", lambda: editor.call("reviews/decide", id=pattern, seen=seen, verdict="approved"))
+
+    last = timed("read", lambda: designer.call("sheets/one", id=pattern))["design"]["rows"][-1]
+    changed = json.loads(json.dumps(last["row"]))
+    changed["parts"][-1]["steps"][0]["counts"][-1] += 1
+    edited = dict(was=last["row"], now=changed)
+    timed("correct", lambda: designer.call("rows/change", id=pattern, size_ids=SIZE_IDS, row_id=last["id"], edited=edited))
+    statuses = [size["status"] for size in editor.call("sheets/one", id=pattern)["sizes"]]
+    assert statuses == ["approved"] * (SIZES - 1) + ["miscounted"], statuses
+
+
+def check_large_chart(designer, editor):
+    for _ in range(200):
+        send_pattern(designer, 100, 5, "")
+    assert len(timed("chart", lambda: editor.call("chart/rows"))) == 201
+
+
+settings = dict(os.environ, SMTP="log", ADMIN_EMAIL="admin@example.com", ADMIN_PASSWORD="a-password")
+with open("server.log", "w") as log:
+    server = subprocess.Popen([os.environ["PROGRAM"]], env=settings, stdout=log, stderr=log)
+try:
+    people = sign_in()
+    check_largest_pattern(*people)
+    check_large_chart(*people)
+finally:
+    server.terminate()
+    server.wait()
