@@ -193,7 +193,9 @@ test "an editor goes through the sizes, and the designer sees what they say" wit
   play(() => {
     (ann, eve) = (joined("ann"), editor("eve"))
     id = sent(ann, "k16 (21, 24)")
-    (anns, tab) = (ann.open_tab("/patterns/{id}"), eve.open_tab("/patterns/{id}/sizes/0"))
+    (anns, tab) = (ann.open_tab("/patterns/{id}"), eve.open_tab("/patterns/{id}"))
+    expect not anns.is_visible("Review size S") and not tab.is_visible("Correct size M")
+    tab.click("Review size S")
     tab.click("Return S")
     expect tab.is_visible("Tell the designer what to correct.")
     tab.click("Approve S")

@@ -9,7 +9,7 @@ test "the sample has one mistake, and adds up once that's corrected" with scenar
     tab.click("Try a sample")
     expect tab.texts(css(".failures span"))
       == ["Size M. Row 8 uses 84 stitches, but row 7 leaves 91."]
-    tab.click("Edit row 8")
+    tab.click("Correct size M")
     tab.type("Size M, repeat 1", "13")
     tab.click("Save the row")
     expect tab.count(css(".failures")) == 0

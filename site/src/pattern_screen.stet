@@ -22,7 +22,7 @@ view PatternScreen(id: Text, edit tab: Tab = :rows) at "/patterns/{id}" in Shell
   live tallies = tally.for_each_size(@sheet.design)
 
   <title>{@sheet.details.title}</title>
-  <PatternHeader sheet={@sheet}/>
+  <PatternHeader sheet={@sheet} offers_review={true}/>
   <SizeTiles sheet={@sheet} tallies={@tallies}/>
   <tabs.Tabs
     id="pattern"
@@ -48,7 +48,7 @@ view RowsPanel(sheet: Sheet, tallies: List<Tally>) {
     review = sheet.reviews.first_where(it => it.size_id == size.id) else continue
     <ReviewNote review={review} size_name={size.name}/>
   }
-  <Failures tallies={tallies}/>
+  <Failures sheet={sheet} tallies={tallies} on.build={@building = value}/>
   <CountTable sheet={sheet} tallies={tallies} on.build={@building = value}/>
   if sheet.may_change {
     <div class="row">
@@ -62,7 +62,7 @@ view RowsPanel(sheet: Sheet, tallies: List<Tally>) {
 }
 
 // Points to the first row that fails in each size.
-view Failures(tallies: List<Tally>) {
+view Failures(sheet: Sheet, tallies: List<Tally>, on.build: Building) {
   if tallies.any(it => it.failure() is not none) {
     <ul class="alert danger failures" aria-label="Rows that fail">
       for tally in tallies key tally.size.id {
@@ -71,6 +71,9 @@ view Failures(tallies: List<Tally>) {
           <Icon name={icons.triangle_alert}/>
           <span><strong>"Size {tally.size.name}. "</strong>{failure.sentence()}</span>
           <a href="#row-{failure.number}">"Go to row {failure.number}"</a>
+          if sheet.may_change and sheet.design.rows.get(failure.number - 1) is some(placed) {
+            <button class="small" aria-label="Correct size {tally.size.name}" on.click={on.build(:saved_row(placed.id))}>"Correct it"</button>
+          }
         </li>
       }
     </ul>
