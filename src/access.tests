@@ -1,10 +1,10 @@
-import calls { Seen }
+import calls { Edit, Seen }
 import server/access_test { Customer }
 import server/scenarios { TestClient, anonymous }
 import server/two_worlds
 import ./account { joined, signed_in }
 import ./main { play }
-import ./patterns { editor, sent }
+import ./patterns { editor, sent, sheet_of }
 import ./people { invited }
 import ./reviews { deciding }
 import ./rows { adding, rewriting, rows_of, written }
@@ -54,11 +54,17 @@ test "a designer can't tell what's in a pattern that another has sent" with scen
   two_worlds.run(play, worlds => {
     (ann, bo) = (joined("ann"), joined("bo"))
     id = sent(ann)
+    (seen, rewrite) = (sheet_of(ann, id), rewriting(ann, id, 1, "k1"))
     _ = worlds.secretly(
       owner: ann,
       outsiders: [bo, anonymous()],
       () => ann.post_call(adding(id, "p7")),
     )
+
+    sizes = seen.design.sizes
+    _ = bo.post_call(rewrite)
+    _ = bo.post_call(Server.patterns.change_sizes(id, Edit.of(sizes, sizes.reversed())))
+    _ = bo.post_call(Server.patterns.delete(id, Seen.of(seen.edited_at)))
   })
 }
 
@@ -89,7 +95,7 @@ fn set_up_users(name: Str) -> Customer {
 fn use_a_pattern(designer: TestClient, reviewer: TestClient, name: Str) {
   id = written(designer, title: "{name}'s hat")
   rows = rows_of(designer, id)
-  designer.send(adding(id, "[k2, p2] twice", before: rows[0].id))
+  designer.send(adding(id, "[k2, p2] twice, sl1, m1, yo, kfb, p2tog, ssk", before: rows[0].id))
   designer.send(Server.rows.move(id, rows[1].id, rows[0].id))
   designer.send(Server.rows.delete(id, Seen.of(rows[2])))
   _ = designer.send(rewriting(designer, id, 1, "k16 (20, 24)"))

@@ -63,3 +63,18 @@ test "an editor is shown what has changed in a size since it was approved" {
     expect tab.count(css(".changes")) == 0
   })
 }
+
+test "no screen breaks while a designer and an editor press things at random" {
+  set_time_limit(3m)
+  play(() => {
+    (ann, eve) = (joined("ann"), editor("eve"))
+    id = sent(ann)
+    approve(eve, id, [0])
+    (anns, eves) = (ann.open_tab("/patterns/{id}"), eve.open_tab("/patterns/{id}/sizes/1"))
+    if each(true, false) { anns.click("Edit row 2") }
+    for _ in 0..5 {
+      anns.run_random_steps(12)
+      eves.run_random_steps(4)
+    }
+  })
+}

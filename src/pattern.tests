@@ -1,5 +1,7 @@
 import ../share/design { GarmentSize, PlacedRow }
+import ../share/notation
 import ../share/reading
+import ../share/stitches { Stitch }
 
 // The sizes S, M and L have the ids 0, 1 and 2.
 pub fn three_sizes() -> List<GarmentSize> {
@@ -108,5 +110,36 @@ test "changing a size's number cancels that size and no other" (row: Third, size
   design.rows[row].row.parts[0].steps[0].counts[size] = to
   for position, shown in after(design) {
     expect (shown is :approved) == (is_same or position != size)
+  }
+}
+
+type Slip =
+  | renumber(Third, Third)
+  | skip(Third, Third)
+  | swap(Third, Third)
+  | restitch(Third, Stitch)
+
+// What a knitter would be handed for each size.
+fn printed(design: Design) -> List<Text> {
+  List.filled_by(3, size => design.instructions_at(size).lines.map(notation.line_text).join("\n"))
+}
+
+// This goes by the printed page, and not by how the code compares instructions.
+test "a size stays approved for as long as its printed rows never change" (slips: List<Slip>) {
+  var pattern = approved_hat(), is_untouched = [true, true, true]
+  for slip in slips {
+    var design = copy pattern.design
+    match slip {
+      :renumber(row, size) => design.rows[row].row.parts[0].steps[0].counts[size] += 1
+      :skip(row, size) => design.rows[row].row.is_worked[size] = false
+      :swap(row, other) => design.rows.swap(row, other)
+      :restitch(row, stitch) => design.rows[row].row.parts[0].steps[0].stitch = stitch
+    }
+
+    pattern = pattern.corrected(design, Moment.epoch())
+    for size in 0..3 {
+      if printed(design)[size] != printed(hat().design)[size] { is_untouched[size] = false }
+      expect pattern.is_approved(size) == is_untouched[size]
+    }
   }
 }

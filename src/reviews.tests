@@ -4,10 +4,11 @@ import test_tabs { css }
 import server/scenarios { TestClient, anonymous, kill, start, wait }
 import ../share/design { Row }
 import ../share/status { Status }
-import ./account { joined }
+import ./account { joined, signed_in }
 import ./main { play }
 import ./pattern { Details }
 import ./patterns { editor, sent, sheet_of }
+import ./people { invited }
 import ./rows { adding, rewriting, rows_of }
 
 with scenarios
@@ -167,6 +168,18 @@ test "a correction and its cancellation are saved together, even if the server c
   })
 }
 
+test "an editor who is demoted can no longer decide, but their approvals stand" {
+  play(() => {
+    (ann, (eve, eve_id)) = (joined("ann"), invited("eve", :editor))
+    id = sent(ann)
+    approve(eve, id, [0])
+    medium = deciding(eve, id, 1, :approved)
+    signed_in("admin").send(Server.people.set_role(eve_id, :designer))
+    expect eve.send(medium) fails e and e.kind is :not_found
+    expect statuses_of(ann, id) == [:approved, :waiting, :waiting]
+  })
+}
+
 // ## Through the page
 
 test "a size's screen has only its own rows and numbers" with test_tabs {
@@ -234,5 +247,21 @@ test "an approval whose reply is lost isn't reported as a clash with itself" wit
     tab.click("Approve S")
     wait(45s)
     expect tab.is_visible("eve approved size S") and not tab.has_text(css("body"), "changed since")
+  })
+}
+
+test "a size's screen stays with its size when others go, and says so when it goes" with test_tabs {
+  play(() => {
+    (ann, eve) = (joined("ann"), editor("eve"))
+    id = sent(ann)
+    (medium, large) =
+      (eve.open_tab("/patterns/{id}/sizes/1"), eve.open_tab("/patterns/{id}/sizes/2"))
+    sizes = sheet_of(ann, id).design.sizes
+    _ = ann.send(Server.patterns.change_sizes(id, Edit.of(sizes, sizes[2..])))
+    wait(15s)
+    expect medium.is_visible("This pattern no longer has that size.")
+    expect large.is_visible("Cast on 24")
+    large.click("Approve L")
+    expect sheet_of(ann, id).stage is :ready
   })
 }

@@ -31,7 +31,9 @@ pub view PatternHeader(sheet: Sheet, offers_review: Bool = false) {
 
 view ReviewLink(sheet: Sheet) {
   if sheet.sizes.first_where(size => size.status.needs_editor()) is some(size) {
-    <a class="button primary" href="/patterns/{sheet.id}/sizes/{size.id}">"Review size {size.name}"</a>
+    <a class="button primary" href="/patterns/{sheet.id}/sizes/{size.id}">
+      "Review size {size.name}"
+    </a>
   }
 }
 

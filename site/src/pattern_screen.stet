@@ -72,7 +72,13 @@ view Failures(sheet: Sheet, tallies: List<Tally>, on.build: Building) {
           <span><strong>"Size {tally.size.name}. "</strong>{failure.sentence()}</span>
           <a href="#row-{failure.number}">"Go to row {failure.number}"</a>
           if sheet.may_change and sheet.design.rows.get(failure.number - 1) is some(placed) {
-            <button class="small" aria-label="Correct size {tally.size.name}" on.click={on.build(:saved_row(placed.id))}>"Correct it"</button>
+            <button
+              class="small"
+              aria-label="Correct size {tally.size.name}"
+              on.click={on.build(:saved_row(placed.id))}
+            >
+              "Correct it"
+            </button>
           }
         </li>
       }
