@@ -78,6 +78,8 @@ tr:has(.count.failed) { --row-background: color-mix(in oklab, var(--destructive)
 .row-dialog form > * { min-width: 0 }
 .builder { --handle: 2rem; display: grid; gap: .5rem; overflow-x: auto; padding: 3px }
 .builder .line { display: flex; align-items: center; gap: .4rem; padding-inline-start: var(--handle) }
+.builder .line:has(.field-error) { align-items: start }
+.builder .field-error { font-size: .7rem; line-height: 1.2 }
 .builder .lead { flex: none; width: 14rem }
 .builder .slot { flex: none; width: 4.25rem; text-align: center; font-variant-numeric: tabular-nums }
 .builder .slot input:not([type=checkbox]), .builder select { width: 100% }
@@ -97,7 +99,7 @@ tr:has(.count.failed) { --row-background: color-mix(in oklab, var(--destructive)
 .preview { max-width: none; padding: .6rem .75rem; border-radius: var(--radius); background: var(--muted) }
 
 /* The sizes */
-.tiles { display: grid; grid-template-columns: repeat(auto-fit, minmax(8.25rem, 1fr)); gap: .6rem; margin-block: 1.5rem }
+.tiles { display: grid; grid-template-columns: repeat(auto-fill, minmax(8.25rem, 1fr)); gap: .6rem; margin-block: 1.5rem }
 .tile {
   display: grid; justify-items: start; align-content: start; gap: .2rem; padding: .7rem .8rem;
   border: 1px solid var(--border); border-radius: var(--radius); background: var(--card);

@@ -63,6 +63,7 @@ test "a designer can't tell what's in a pattern that another has sent" with scen
 
     sizes = seen.design.sizes
     _ = bo.post_call(rewrite)
+    _ = bo.post_call(Server.rows.delete(id, Seen.of(seen.design.rows[0])))
     _ = bo.post_call(Server.patterns.change_sizes(id, Edit.of(sizes, sizes.reversed())))
     _ = bo.post_call(Server.patterns.delete(id, Seen.of(seen.edited_at)))
   })

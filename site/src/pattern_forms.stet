@@ -74,7 +74,7 @@ pub view SizesDialog(sheet: Sheet, on.close) {
       <hgroup>
         <h2>"Sizes and cast-on"</h2>
         <p>
-          "A new size starts with the row numbers of the one above it. A removed size's are deleted."
+          "In each row, a new size copies the size above it. Removing a size deletes its numbers."
         </p>
       </hgroup>
       <SizeFields sizes={edit @draft}/>
