@@ -4,6 +4,7 @@
 - **Does an increase use a stitch?** The spec says only that it adds one, and knitters have both kinds. So `m1` and `yo` use none and make one, and `kfb` uses one and makes two.
 - **Is renaming a size a change to its instructions?** Here it is, and cancels that size's approval. Otherwise swapping two names would show a size as approved with another's numbers.
 - **Can a pattern have several pieces?** The spec has one starting count, so a back and a sleeve are two patterns.
+- **What becomes of a pattern whose designer has left?** Only they can change it, so it stays on the chart as it is.
 - **May designers read each other's work?** Here they may not, since it's unpublished.
 
 ## Rules that must always hold
@@ -29,5 +30,9 @@
 - Any editor can replace an earlier decision on a size, including someone else's.
 - A pattern is ready when it has been sent and all its sizes are approved.
 - A pattern that's taken back is a draft again, and keeps its decisions. Only a draft can be deleted, and its history goes with it.
-- A new size starts with the row numbers of the size before it, or of the first size if it's put at the front.
+- In each row, a new size copies the size before it, or the old first size if it's put at the front.
+- A row's note is only text. "Repeat for 4 cm" isn't counted, so a row that changes the count has to be written out each time.
+- Typed rows are added at the end, for every size. If one line can't be read, none is added.
+- Whoever can see a pattern can read its history and comment on it. Changes to a draft aren't recorded there unless it has decisions on it.
+- The chart's totals leave out drafts, and follow its search and filters.
 - A pattern has up to 12 sizes and 300 rows, and a row has up to 40 instructions. No number is over 9,999.
