@@ -30,7 +30,7 @@ These are proved of the functions that decide them.
 - Picking one size's instructions out of the pattern, and adding up what a row uses and leaves. The proofs above rest on both. The sums are compared with a model that knits a stitch at a time.
 - Reading and writing notation, and that a mutation saves what it was asked to.
 - That a decision is refused if its size has changed on the editor's screen, and what happens when people act at once, a reply is lost or the server crashes.
-- That replies give away nothing about someone else's pattern, and that the history records each event.
+- That replies give away nothing about someone else's pattern, and that the history records each event. That a deleted pattern leaves no history is checked on every change.
 - Everything on the page, including the row numbers, the counts, the chart and the drawings.
 
 test/largest.py takes the largest allowed pattern through the built server.

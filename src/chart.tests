@@ -81,3 +81,12 @@ test "an open chart follows other people's work, and lists an editor's own patte
     expect tab.texts(css(".stage")) == ["With editors", "With designer"]
   })
 }
+
+test "a pattern that's sent with no rows is all to correct" {
+  play(() => {
+    ann = joined("ann")
+    _ = sent(ann, "")
+    tab = ann.open_tab("/")
+    expect figures(tab) == ["0 of 1", "0 of 3", "0", "3"] and tab.is_visible("Hat, size S: No rows")
+  })
+}

@@ -65,3 +65,15 @@ test "a history is closed to whoever can't see its pattern" {
       == [:taken_back, :commented("Lovely."), :sent]
   })
 }
+
+test "an approval that's canceled while its pattern is taken back is still recorded" {
+  play(() => {
+    (ann, eve) = (joined("ann"), editor("eve"))
+    id = sent(ann, "k16 (20, 24)")
+    approve(eve, id)
+    ann.send(Server.patterns.set_sent(id, false))
+    _ = ann.send(rewriting(ann, id, 1, "k16 (20, 25)"))
+    expect ann.send(Server.history.page(id, "")).entries[0].event is :corrected(correction)
+      and correction.canceled == ["L"]
+  })
+}

@@ -209,6 +209,7 @@ test "an editor goes through the sizes, and the designer sees what they say" wit
     (anns, tab) = (ann.open_tab("/patterns/{id}"), eve.open_tab("/patterns/{id}"))
     expect not anns.is_visible("Review size S") and not tab.is_visible("Correct size M")
     tab.click("Review size S")
+    expect tab.is_visible("Next to review: L")
     tab.click("Return S")
     expect tab.is_visible("Tell the designer what to correct.")
     tab.click("Approve S")

@@ -98,6 +98,12 @@ pub State is saved_state.Stored {
 
     kept_history = tx.keeps_rule("a history is only added to, in one's own name", only_grows)
     proved require kept_history
+
+    nothing_left = patterns.all_changes(before.patterns, (id, _, new_row) => {
+      new_row is not none or history.count_under(id) == 0
+    })
+
+    tx.guard_rule("a deleted pattern leaves no history", nothing_left)
   }
 
   // A new release also tests this on every saved pattern, with no old row, before it starts.

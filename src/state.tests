@@ -95,3 +95,8 @@ test "a history is only added to, in one's own name" {
   expect broken_by("eve", :editor, hat(), db => db.history.put(first, entry_by("eve"))) == rule
   expect broken_by("ann", :designer, hat(), db => db.history.remove(first)) == rule
 }
+
+test "a deleted pattern leaves no history" {
+  expect broken_by("ann", :designer, hat(), db => db.patterns.remove("hat"))
+    == "a deleted pattern leaves no history"
+}
