@@ -106,6 +106,10 @@ pub fn Pattern.decide(edit self, size_id: Int, decision: Decision) {
   claim succeeds == (decision.verdict is :returned or decision.instructions.adds_up())
   claim if succeeds { @is_approved(size_id) == (decision.verdict is :approved) }
 
+  // So saving the result keeps the store's rules.
+  claim rules.cancels_just_changed_sizes(old self, self)
+  claim if rules.approved_sizes_add_up(old self) { rules.approved_sizes_add_up(self) }
+
   if decision.verdict is :approved and not decision.instructions.adds_up() {
     why: Str = if decision.instructions.lines.is_empty() {
       "it has no rows"
