@@ -1,4 +1,4 @@
-// A pattern as it's saved, and what corrections and decisions do to its approvals.
+// A pattern as it's saved, and what corrections and decisions do to its approvals and returns.
 import calls
 import ../share/design { Design }
 import ../share/instructions { Instructions }
@@ -51,8 +51,15 @@ pub fn Pattern.is_approved(self, size_id: Int) -> Bool {
   @standing(size_id) is :stands(:approved)
 }
 
+pub spec fn Pattern.is_returned(self, size_id: Int) -> Bool {
+  @reviews.get(size_id) is some(review)
+    and not review.is_outdated
+    and review.decision.verdict is :returned
+}
+
 pub fn Pattern.status_at(self, position: Size) -> Status {
   claim (result is :approved) == @is_approved(@design.sizes[position].id)
+  claim (result is :returned) == @is_returned(@design.sizes[position].id)
 
   instructions = @design.instructions_at(position)
   counted: Counted = if instructions.adds_up() {
@@ -69,11 +76,20 @@ pub fn Pattern.status_at(self, position: Size) -> Status {
 // Returns the pattern with a new design. Every correction goes through here.
 pub fn Pattern.corrected(self, design: Design, now: Moment) -> Pattern {
   claim result.design == design
+  claim result.details == @details and result.is_sent == @is_sent
 
   // An approval survives if its size's instructions are the same, and only then.
   claim every size_id: Int {
     result.is_approved(size_id)
       == (@is_approved(size_id)
+        and design.instructions(size_id) is some(instructions)
+        and @design.instructions(size_id) == instructions)
+  }
+
+  // So does a return, or the designer would lose sight of what they were asked to correct.
+  claim every size_id: Int {
+    result.is_returned(size_id)
+      == (@is_returned(size_id)
         and design.instructions(size_id) is some(instructions)
         and @design.instructions(size_id) == instructions)
   }

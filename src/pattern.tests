@@ -102,6 +102,31 @@ test "undoing a correction doesn't bring the approval back" {
     == [:approved, :corrected, :approved]
 }
 
+// S and L are returned, and M is approved.
+pub fn returned_hat() -> Pattern {
+  var pattern = approved_hat()
+  for size_id in [0, 2] {
+    pattern.decide(size_id, decision_on(pattern, size_id, :returned))
+  }
+
+  pattern
+}
+
+test "a returned size stays returned until its own instructions change" {
+  [small, medium, large] = three_sizes() else panic("there are three")
+  designs = [
+    design_of(hat_rows.replace("15", "16")),
+    design_of("{hat_rows}, m1 0 (0, 2) times"),
+    design_of(hat_rows).with_sizes([large, medium, small]),
+  ]
+
+  expect designs.map(design => statuses(returned_hat().corrected(design, Moment.epoch()))) == [
+    [:returned, :miscounted, :returned],
+    [:returned, :approved, :corrected],
+    [:returned, :approved, :returned],
+  ]
+}
+
 type Third = Int where 0 <= it <= 2
 
 test "changing a size's number cancels that size and no other" (row: Third, size: Third, to: u8) {

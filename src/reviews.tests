@@ -82,6 +82,23 @@ test "each kind of correction cancels just the sizes that it changes" {
   })
 }
 
+test "a return and its note outlast corrections to other sizes, and being taken back" {
+  play(() => {
+    (ann, eve) = (joined("ann"), editor("eve"))
+    id = sent(ann, "k16 (20, 24)")
+    for size_id in [0, 2] {
+      eve.send(deciding(eve, id, size_id, :returned, "Too tight."))
+    }
+
+    ann.send(Server.patterns.set_sent(id, false))
+    _ = ann.send(rewriting(ann, id, 1, "k16 (20, 24), m1 0 (2, 2) times"))
+    ann.send(Server.patterns.set_sent(id, true))
+    expect statuses_of(eve, id) == [:returned, :waiting, :corrected]
+    expect sheet_of(ann, id).reviews.map(it => (it.size_id, it.note, it.outdated is none))
+      == [(0, "Too tight.", true), (2, "Too tight.", false)]
+  })
+}
+
 test "a decision is refused if its own size has changed, but not if another has" {
   play(() => {
     (ann, eve) = (joined("ann"), editor("eve"))

@@ -1,5 +1,6 @@
 // The rules about how a saved pattern may change. `State.rules` holds every mutation to them. They
 // judge only the outcome, so they don't rely on the code that made it.
+import ../share/status { Verdict }
 import ./pattern { Pattern, Review }
 
 // Whether nothing but the reviews has changed.
@@ -26,8 +27,14 @@ pub fn is_decided_by(editor_id: Str?, before: Pattern?, after: Pattern) -> Bool 
   })
 }
 
-// Whether each approval has lasted if its size's instructions are the same, and ended if they
-// aren't. This leaves out a size that has just been decided again.
+// Gives none if the size has no decision, or an outdated one.
+fn standing_verdict(pattern: Pattern, size_id: Int) -> Verdict? {
+  review = try pattern.reviews.get(size_id)
+  if review.is_outdated { none } else { review.decision.verdict }
+}
+
+// Whether each approval and each return has lasted if its size's instructions are the same, and
+// ended if they aren't. This leaves out a size that has just been decided again.
 pub fn cancels_just_changed_sizes(before: Pattern, after: Pattern) -> Bool {
   before.reviews.all((size_id, earlier) => {
     if after.reviews.get(size_id) is some(review) and is_new_decision(earlier, review) {
@@ -35,8 +42,11 @@ pub fn cancels_just_changed_sizes(before: Pattern, after: Pattern) -> Bool {
     }
 
     instructions = before.design.instructions(size_id) else return true
-    is_unchanged = after.design.instructions(size_id) == instructions
-    after.is_approved(size_id) == (before.is_approved(size_id) and is_unchanged)
+    if after.design.instructions(size_id) == instructions {
+      standing_verdict(after, size_id) == standing_verdict(before, size_id)
+    } else {
+      standing_verdict(after, size_id) is none
+    }
   })
 }
 

@@ -1,6 +1,8 @@
 // These tests break each rule in `State.rules` on purpose. The mutations never do, so nothing else
 // would notice if a rule were weakened or removed.
-import ./pattern { Details, Review, approved_hat, decision_on, design_of, hat, hat_rows }
+import ./pattern {
+  Details, Review, approved_hat, decision_on, design_of, hat, hat_rows, returned_hat,
+}
 
 fn entry_by(author_id: Str) -> Private<Entry> {
   Private("ann", Entry { author_id, at: Moment.epoch(), event: :sent })
@@ -75,6 +77,23 @@ test "a correction cancels neither too few sizes nor too many" {
   expect broken_by_saving("ann", :designer, start, Pattern { ..start, design }) == rule
   expect broken_by_saving("ann", :designer, start, Pattern { ..start, design, reviews: Map() })
     == rule
+}
+
+test "a return is neither lost while its size is the same, nor kept once it has changed" {
+  rule = "a correction cancels just the sizes that it changes"
+  (start, design) = (returned_hat(), design_of("{hat_rows}, m1 0 (0, 2) times"))
+  corrected = start.corrected(design, Moment.epoch())
+  expect broken_by_saving("ann", :designer, start, corrected) == ""
+  expect broken_by_saving("ann", :designer, start, Pattern { ..start, design }) == rule
+
+  var lost = copy corrected
+  if each(true, false) {
+    lost.reviews[0].is_outdated = true
+  } else {
+    _ = lost.reviews.swap_remove(0)
+  }
+
+  expect broken_by_saving("ann", :designer, start, lost) == rule
 }
 
 test "an approved size adds up" {
