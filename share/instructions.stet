@@ -1,4 +1,6 @@
 // What a knitter follows to make one size, and the count of its stitches from row to row.
+part proofs/instructions
+
 import ./stitches { Stitch }
 
 pub const max_count = 9_999
@@ -18,13 +20,26 @@ pub data Line { repeats: List<Repeat>, note: Text = "" }
 // An approval is of exactly this value.
 pub data Instructions { size_name: Text, cast_on: Count, lines: List<Line> }
 
+// Each stitch that the knitter works, in order, so [k2, p1] twice is k, k, p, k, k, p.
+pub spec fn Line.stitches(self) -> [Stitch] { @repeats.flat_map(repeat => repeat.stitches()) }
+
+pub spec fn Repeat.stitches(self) -> [Stitch] {
+  @runs.flat_map(run => [run.stitch].repeat(run.count)).repeat(@times)
+}
+
 // How many stitches the row works off the needle.
 pub fn Line.takes(self) -> Int {
+  claim result == @stitches().sum(stitch => stitch.takes)
+
+  proof repeats_add_up(@repeats, stitch => stitch.takes)
   @repeats.sum(repeat => repeat.times * repeat.runs.sum(run => run.count * run.stitch.takes))
 }
 
 // How many stitches the row leaves.
 pub fn Line.makes(self) -> Int {
+  claim result == @stitches().sum(stitch => stitch.makes)
+
+  proof repeats_add_up(@repeats, stitch => stitch.makes)
   @repeats.sum(repeat => repeat.times * repeat.runs.sum(run => run.count * run.stitch.makes))
 }
 
