@@ -1,7 +1,10 @@
 // A pattern's instructions for all of its sizes. As in print, each row is written once, and has a
 // number for each size. A list of such numbers is in the order of the sizes.
+part proofs/design
+
 import unicode
 import ./instructions { Count, Instructions, Line, Repeat, Run, max_count }
+import ./printed
 import ./stitches { Stitch }
 
 pub const max_sizes = 12
@@ -69,6 +72,14 @@ pub fn Design.instructions(self, size_id: Int) -> Instructions? {
 }
 
 pub fn Design.instructions_at(self, position: Size) -> Instructions {
+  spec worked = printed.rows_for(self, position)
+  claim result.size_name == @sizes[position].name and result.cast_on == @sizes[position].cast_on
+  claim result.lines.size == worked.size
+  claim every i in 0..worked.size { printed.is_line_of(result.lines[i], worked[i].row, position) }
+  claim every i in 0..worked.size {
+    result.lines[i].stitches() == printed.row_stitches(worked[i].row, position)
+  }
+
   size = @sizes[position]
   lines = @rows.filter_map(placed => placed.row.line_at(position))
   Instructions { size_name: size.name, cast_on: size.cast_on, lines }
@@ -76,6 +87,16 @@ pub fn Design.instructions_at(self, position: Size) -> Instructions {
 
 // Returns none if the size skips this row.
 pub fn Row.line_at(self, position: Size) -> Line? {
+  claim (result is not none) == printed.is_worked_by(self, position)
+  claim if result is some(line) { printed.is_line_of(line, self, position) }
+
+  // No stitch is lost, added or moved, and nothing is there that the size works 0 times.
+  claim if result is some(line) {
+    line.stitches() == printed.row_stitches(self, position)
+      and every repeat in line.repeats { printed.has_no_zeros(repeat) }
+  }
+
+  proof parts_keep_their_stitches(@parts, position)
   if not @is_worked[position] { return none }
   Line { repeats: @parts.flat_map(part => part.repeats_at(position)), note: @note }
 }
@@ -83,10 +104,14 @@ pub fn Row.line_at(self, position: Size) -> Line? {
 // This leaves out what the size works 0 times, and the brackets round what it works once. So a
 // part that's added or repeated for another size makes no difference to this one.
 fn Part.repeats_at(self, position: Size) -> List<Repeat> {
+  claim result == printed.part_for(self, position)
+
   times: Count = if @times is some(each_size) { each_size[position] } else { 1 }
   runs = @steps
     .map(step => Run { stitch: step.stitch, count: step.counts[position] })
     .filter(run => run.count > 0)
+  prove times == printed.times_for(self, position)
+  prove runs == printed.runs_for(@steps, position)
   if times == 0 or runs.is_empty() { return [] }
   if times == 1 { runs.map(run => Repeat { runs: [run], times }) } else { [Repeat { runs, times }] }
 }

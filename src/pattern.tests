@@ -1,5 +1,5 @@
-import ../share/design { GarmentSize, PlacedRow }
-import ../share/notation
+import ../share/design { GarmentSize, Part, PlacedRow, Row, Step, max_steps }
+import ../share/instructions { Count }
 import ../share/reading
 import ../share/stitches { Stitch }
 
@@ -138,33 +138,101 @@ test "changing a size's number cancels that size and no other" (row: Third, size
   }
 }
 
-type Slip =
-  | renumber(Third, Third)
-  | skip(Third, Third)
-  | swap(Third, Third)
-  | restitch(Third, Stitch)
+test "a part that only one size works leaves the others approved" {
+  added = each("[k2, p2] 0 (0, 1) times", "[yo, k2tog] 0 (0, 2) times", "[k0 (0, 2)] twice")
+  expect after(design_of("{hat_rows}, {added}")) == [:approved, :approved, :miscounted]
+}
 
-// What a knitter would be handed for each size.
-fn printed(design: Design) -> List<Text> {
-  List.filled_by(3, size => design.instructions_at(size).lines.map(notation.line_text).join("\n"))
+// A number for each size, which is often 0 or 1, since those are printed differently.
+type Graded = (Third, Third, Third)
+
+fn graded(numbers: Graded) -> List<Count> { [numbers.0, numbers.1, numbers.2] }
+
+type Slip =
+  | renumber(row: Third, size: Third)
+  | skip(row: Third, size: Third)
+  | swap(row: Third, other: Third)
+  | restitch(row: Third, stitch: Stitch)
+  | add_part(row: Third, counts: Graded, times: Graded?)
+  | add_step(row: Third, counts: Graded)
+  | repeat(row: Third, size: Third, times: Third)
+  | annotate(row: Third)
+
+fn slipped(design: Design, slip: Slip) -> Design {
+  var rows = copy design.rows
+  match slip {
+    :renumber(row, size) => rows[row].row.parts[0].steps[0].counts[size] += 1
+    :skip(row, size) => rows[row].row.is_worked[size] = false
+    :swap(row, other) => rows.swap(row, other)
+    :restitch(row, stitch) => rows[row].row.parts[0].steps[0].stitch = stitch
+    :add_part(row, counts, times) => if has_room(rows[row].row) {
+      steps: List<Step> = [Step { stitch: :p, counts: graded(counts) }]
+      rows[row].row.parts.insert(0, Part { id: 0, steps, times: times.map(graded) })
+    }
+    :add_step(row, counts) => if has_room(rows[row].row) {
+      rows[row].row.parts[0].steps.push(Step { stitch: :yo, counts: graded(counts) })
+    }
+    :repeat(row, size, times) => {
+      var each_size: List<Count> = rows[row].row.parts[0].times else [1, 1, 1]
+      each_size[size] = times
+      rows[row].row.parts[0].times = each_size
+    }
+    :annotate(row) => rows[row].row.note = "Change color."
+  }
+
+  Design { ..design, rows }
+}
+
+fn has_room(row: Row) -> Bool { row.parts.sum(part => part.steps.size) < max_steps }
+
+// What a knitter of one size would be handed. This reads the pattern's own numbers, and calls none
+// of the code that picks out or writes a size's instructions.
+fn printed(design: Design, size: Size) -> List<Text> {
+  var page = List<Text>()
+  for placed in design.rows {
+    if not placed.row.is_worked[size] { continue }
+    var phrases = List<Text>()
+    for part in placed.row.parts {
+      var inside = List<Text>()
+      for step in part.steps {
+        if step.counts[size] != 0 { inside.push("{step.stitch.name} x{step.counts[size]}") }
+      }
+
+      times: Int = if part.times is some(each_size) { each_size[size] } else { 1 }
+      if times == 1 { phrases.extend(inside) }
+      if times > 1 and inside.size > 0 { phrases.push("[{inside.join(", ")}] x{times}") }
+    }
+
+    page.push("{phrases.join(", ")}. {placed.row.note}")
+  }
+
+  page
 }
 
 // This goes by the printed page, and not by how the code compares instructions.
-test "a size stays approved for as long as its printed rows never change" (slips: List<Slip>) {
-  var pattern = approved_hat(), is_untouched = [true, true, true]
+test "a decision stands for as long as its size's printed rows never change" (slips: List<Slip>) {
+  start = each(approved_hat(), returned_hat())
+  var pattern = copy start, is_untouched = [true, true, true]
   for slip in slips {
-    var design = copy pattern.design
-    match slip {
-      :renumber(row, size) => design.rows[row].row.parts[0].steps[0].counts[size] += 1
-      :skip(row, size) => design.rows[row].row.is_worked[size] = false
-      :swap(row, other) => design.rows.swap(row, other)
-      :restitch(row, stitch) => design.rows[row].row.parts[0].steps[0].stitch = stitch
+    pattern = pattern.corrected(slipped(pattern.design, slip), Moment.epoch())
+    for size in 0..3 {
+      if printed(pattern.design, size) != printed(start.design, size) { is_untouched[size] = false }
+      expected: Standing = if is_untouched[size] { start.standing(size) } else { :outdated }
+      expect pattern.standing(size) == expected
+    }
+  }
+}
+
+// After a few slips, no decision is left for the test above to watch.
+test "a size's instructions change just when its printed rows do" (slips: List<Slip>) {
+  var design = design_of(hat_rows)
+  for slip in slips {
+    next = slipped(design, slip)
+    for size in 0..3 {
+      expect (next.instructions(size) == design.instructions(size))
+        == (printed(next, size) == printed(design, size))
     }
 
-    pattern = pattern.corrected(design, Moment.epoch())
-    for size in 0..3 {
-      if printed(design)[size] != printed(hat().design)[size] { is_untouched[size] = false }
-      expect pattern.is_approved(size) == is_untouched[size]
-    }
+    design = next
   }
 }
