@@ -4,6 +4,7 @@ part proofs/design
 
 import unicode
 import ./instructions { Count, Instructions, Line, Repeat, Run, max_count }
+import ./other_sizes
 import ./printed
 import ./stitches { Stitch }
 
@@ -68,6 +69,11 @@ pub fn Design.position_of(self, size_id: Int) -> Size? {
 
 // Returns none if there's no such size.
 pub fn Design.instructions(self, size_id: Int) -> Instructions? {
+  claim (result is none) == (every size in @sizes { size.id != size_id })
+  claim every position in 0..@sizes.size {
+    if @sizes[position].id == size_id { result == @instructions_at(position) }
+  }
+
   @instructions_at(try @position_of(size_id))
 }
 
@@ -118,8 +124,20 @@ fn Part.repeats_at(self, position: Size) -> List<Repeat> {
 
 // Each size keeps its numbers wherever it moves. A new one starts with those of the size before it.
 pub fn Design.with_sizes(self, sizes: Sizes) -> Design {
+  claim result.sizes == sizes
+  claim every moved in 0..sizes.size {
+    if @position_of(sizes[moved].id) is some(position) {
+      other_sizes.designs_agree(self, position, result, moved)
+    }
+  }
+
   var sources = List<Size>()
-  for size in sizes {
+  for done, size in sizes {
+    invariant sources.size == done
+    invariant every i in 0..done {
+      if @position_of(sizes[i].id) is some(position) { sources[i] == position }
+    }
+
     sources.push(@position_of(size.id) else sources.last() else 0)
   }
 
@@ -128,6 +146,10 @@ pub fn Design.with_sizes(self, sizes: Sizes) -> Design {
 }
 
 fn Row.rearranged(self, sources: [Size]) -> Row {
+  claim every moved in 0..sources.size {
+    other_sizes.rows_agree(self, sources[moved], result, moved)
+  }
+
   parts = @parts.map(part => Part {
     id: part.id,
     steps: part.steps.map(step => Step { stitch: step.stitch, counts: pick(step.counts, sources) }),
