@@ -1,7 +1,7 @@
 // What a knitter follows to make one size, and the count of its stitches from row to row.
 part proofs/instructions
 
-import ./stitches { Stitch }
+import ./stitches { Stitch, made_by, taken_by }
 
 pub const max_count = 9_999
 
@@ -29,7 +29,7 @@ pub spec fn Repeat.stitches(self) -> [Stitch] {
 
 // How many stitches the row works off the needle.
 pub fn Line.takes(self) -> Int {
-  claim result == @stitches().sum(stitch => stitch.takes)
+  claim result == taken_by(@stitches())
 
   proof repeats_add_up(@repeats, stitch => stitch.takes)
   @repeats.sum(repeat => repeat.times * repeat.runs.sum(run => run.count * run.stitch.takes))
@@ -37,7 +37,7 @@ pub fn Line.takes(self) -> Int {
 
 // How many stitches the row leaves.
 pub fn Line.makes(self) -> Int {
-  claim result == @stitches().sum(stitch => stitch.makes)
+  claim result == made_by(@stitches())
 
   proof repeats_add_up(@repeats, stitch => stitch.makes)
   @repeats.sum(repeat => repeat.times * repeat.runs.sum(run => run.count * run.stitch.makes))
@@ -47,12 +47,12 @@ pub fn Line.makes(self) -> Int {
 pub data Mistake { index: Size, available: Int, needed: Int }
 
 pub spec fn Instructions.left_before(self, index: Int) -> Int {
-  if index == 0 { @cast_on } else { @lines[index - 1].makes() }
+  if index == 0 { @cast_on } else { made_by(@lines[index - 1].stitches()) }
 }
 
 // The brief's rule, for one line.
 pub spec fn Instructions.uses_what_is_left(self, index: Int) -> Bool {
-  @lines[index].takes() == @left_before(index)
+  taken_by(@lines[index].stitches()) == @left_before(index)
 }
 
 pub fn Instructions.first_mistake(self) -> Mistake? {
@@ -62,7 +62,7 @@ pub fn Instructions.first_mistake(self) -> Mistake? {
       and not @uses_what_is_left(mistake.index)
       and (every i in 0..mistake.index { @uses_what_is_left(i) })
       and mistake.available == @left_before(mistake.index)
-      and mistake.needed == @lines[mistake.index].takes()
+      and mistake.needed == taken_by(@lines[mistake.index].stitches())
   }
 
   var available: Int = @cast_on

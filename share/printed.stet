@@ -60,3 +60,36 @@ pub spec fn is_line_of(line: Line, row: Row, position: Size) -> Bool {
 pub spec fn has_no_zeros(repeat: Repeat) -> Bool {
   repeat.times > 0 and repeat.runs.size > 0 and every run in repeat.runs { run.count > 0 }
 }
+
+// ## The count, by the pattern's own rows
+
+pub spec fn uses(row: Row, position: Size) -> Int { stitches.taken_by(row_stitches(row, position)) }
+
+pub spec fn leaves(row: Row, position: Size) -> Int { stitches.made_by(row_stitches(row, position)) }
+
+// What's on the needle when this size comes to the row at `index`.
+pub spec fn on_needle(design: Design, position: Size, index: Int) -> Int {
+  require position < design.sizes.size, 0 <= index <= design.rows.size
+
+  if index == 0 { return design.sizes[position].cast_on }
+  above = design.rows[index - 1].row
+  if is_worked_by(above, position) {
+    leaves(above, position)
+  } else {
+    on_needle(design, position, index - 1)
+  }
+}
+
+// Whether the size skips the row at `index`, or else uses exactly the stitches that are left.
+pub spec fn row_fits(design: Design, position: Size, index: Int) -> Bool {
+  require position < design.sizes.size, 0 <= index < design.rows.size
+
+  row = design.rows[index].row
+  not is_worked_by(row, position) or uses(row, position) == on_needle(design, position, index)
+}
+
+pub spec fn fits_above(design: Design, position: Size, index: Int) -> Bool {
+  require position < design.sizes.size, 0 <= index <= design.rows.size
+
+  every above in 0..index { row_fits(design, position, above) }
+}

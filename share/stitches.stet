@@ -24,3 +24,7 @@ claim every stitch: Stitch {
     :decrease => stitch.takes == 2 and stitch.makes == 1
   }
 }
+
+// How many come off the needle, and how many are left, when these are worked one at a time.
+pub spec fn taken_by(worked: [Stitch]) -> Int { worked.sum(stitch => stitch.takes) }
+pub spec fn made_by(worked: [Stitch]) -> Int { worked.sum(stitch => stitch.makes) }

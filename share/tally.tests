@@ -34,3 +34,16 @@ test "a new row is checked against the last one that its size works" {
   expect available_at(sample(), 2, 1) == 10
   expect shortfall(9, 20) == "11 short" and shortfall(10, 9) == "1 left over"
 }
+
+// S skips rows 1, 3 and 4, so the row that fails is its second, and the pattern's fifth.
+test "a failure below skipped rows has the pattern's number, and names the row that was worked" {
+  var design = sample()
+  design.rows.swap(0, 1)
+  design.rows[2].row.is_worked[0] = false
+  design.rows[3].row.is_worked[0] = false
+  expect Tally(design, 0).failure()?.sentence() == "Row 5 uses 20 stitches, but row 2 leaves 9."
+
+  design.rows[1].row.is_worked[0] = false
+  expect Tally(design, 0).failure()?.sentence()
+    == "Row 5 uses 20 stitches, but the cast-on leaves 10."
+}
