@@ -12,6 +12,12 @@ import ./state { State }
 // A pattern that someone may see.
 pub data Found { id: Text, designer_id: Text, pattern: Pattern }
 
+// The pattern that's saved under `id`, whoever may see it. Only a claim can use this.
+pub spec fn saved(db: State, id: Text) -> Pattern? {
+  stored = try db.patterns.row(id)
+  stored.read(private_rows.read_as(stored.owner))
+}
+
 // Returns none if the pattern is hidden from this user.
 pub fn open(user: User, stored: Private<Pattern>) -> read Pattern? {
   from stored

@@ -13,7 +13,9 @@ import server/http
 import server/private_rows
 import server/saved_state
 import ./access
+import ./pattern
 import ./people
+import ./reviews
 import ./routes
 import ./state { database }
 
@@ -24,6 +26,9 @@ claim never uses private_rows.read_as except [
   state.State.rules,
   state.State.invariants,
 ]
+
+// Only this decides on a size, and it's proved to check what was on the editor's screen.
+claim never uses pattern.Pattern.decide except [reviews.decide]
 
 fn main() {
   system.private_file_modes()  // so that this machine's other users can't read what it saves

@@ -1,5 +1,6 @@
 // A pattern as it's saved, and what corrections and decisions do to its approvals and returns.
 import calls
+import server/store
 import ../share/design { Design }
 import ../share/instructions { Instructions }
 import ../share/status { Counted, Standing, Status, Verdict }
@@ -26,8 +27,11 @@ pub data Decision {
   instructions: Instructions,
 }
 
-// An outdated decision is kept, so that the editor can see what has changed since.
-pub data Review { decision: Decision, is_outdated: Bool = false }
+// An outdated decision is kept, so that the editor can see what has changed since. Only this
+// module can make a Review, so a mutation can't decide without `Pattern.decide`.
+pub type Review { pub readonly decision: Decision, pub readonly is_outdated: Bool = false }
+
+pub Review is store.Row
 
 pub data Pattern {
   details: Details,

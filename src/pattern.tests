@@ -39,6 +39,11 @@ pub fn decision_on(pattern: Pattern, size_id: Int, verdict: Verdict, by: Str = "
   Decision { verdict, note: "", editor_id: by, decided_at: Moment.epoch(), instructions }
 }
 
+// For the tests that break a rule on purpose.
+pub fn forged(decision: Decision, is_outdated: Bool = false) -> Review {
+  Review { decision, is_outdated }
+}
+
 pub fn approved_hat() -> Pattern {
   var pattern = hat()
   for size_id in 0..3 {

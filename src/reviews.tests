@@ -103,7 +103,8 @@ test "a decision is refused if its own size has changed, but not if another has"
   play(() => {
     (ann, eve) = (joined("ann"), editor("eve"))
     id = sent(ann, "k16 (20, 24)")
-    (small, large) = (deciding(eve, id, 0, :approved), deciding(eve, id, 2, :approved))
+    verdict = each(Verdict.approved, Verdict.returned)
+    (small, large) = (deciding(eve, id, 0, :approved), deciding(eve, id, 2, verdict, "Noted."))
     _ = ann.send(rewriting(ann, id, 1, "k16 (20, 24), m1 0 (0, 1) times"))
     eve.send(small)
     expect eve.send(large) fails e and e.code == "changed_elsewhere"

@@ -27,6 +27,16 @@ pub fn is_decided_by(editor_id: Str?, before: Pattern?, after: Pattern) -> Bool 
   })
 }
 
+// Whether each new return is of its size's present instructions. `approved_sizes_add_up` asks the
+// same of approvals.
+pub fn returns_are_current(before: Pattern?, after: Pattern) -> Bool {
+  after.reviews.all((size_id, review) => {
+    review.decision.verdict is not :returned
+      or not is_new_decision(before?.reviews.get(size_id), review)
+      or after.design.instructions(size_id) == review.decision.instructions
+  })
+}
+
 // Gives none if the size has no decision, or an outdated one.
 fn standing_verdict(pattern: Pattern, size_id: Int) -> Verdict? {
   review = try pattern.reviews.get(size_id)

@@ -90,6 +90,16 @@ pub State is saved_state.Stored {
       tx.keeps_rule("a correction cancels just the sizes that it changes", cancels_exactly)
     proved require kept_approvals
 
+    are_current = patterns.all_changes(before.patterns, (_, old_row, new_row) => {
+      later = new_row else return true
+      earlier: Pattern? = if old_row is some(stored) { inside(stored) } else { none }
+      rules.returns_are_current(earlier, inside(later))
+    })
+
+    kept_returns =
+      tx.keeps_rule("a size is only returned on the instructions that it has", are_current)
+    proved require kept_returns
+
     // A history is only removed along with its pattern.
     only_grows = history.all_changes(before.history, (key, old_entry, new_entry) => {
       added = new_entry else return not patterns.has(key.0)

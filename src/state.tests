@@ -1,7 +1,8 @@
 // These tests break each rule in `State.rules` on purpose. The mutations never do, so nothing else
 // would notice if a rule were weakened or removed.
+import ../share/status { Verdict }
 import ./pattern {
-  Details, Review, approved_hat, decision_on, design_of, hat, hat_rows, returned_hat,
+  Details, approved_hat, decision_on, design_of, forged, hat, hat_rows, returned_hat,
 }
 
 fn entry_by(author_id: Str) -> Private<Entry> {
@@ -24,10 +25,10 @@ fn broken_by_saving(user_id: Str, role: Role, start: Pattern, end: Pattern) -> T
   broken_by(user_id, role, start, db => db.patterns.put("hat", Private("ann", end)))
 }
 
-// Approves size M, with none of `decide`'s checks.
-fn forced(pattern: Pattern, by: Str) -> Pattern {
+// Decides on size M, with none of `decide`'s checks.
+fn forced(pattern: Pattern, by: Str, verdict: Verdict = :approved) -> Pattern {
   var result = copy pattern
-  result.reviews[1] = Review { decision: decision_on(pattern, 1, :approved, by) }
+  result.reviews[1] = forged(decision_on(pattern, 1, verdict, by))
   result
 }
 
@@ -65,7 +66,7 @@ test "only an editor decides, in their own name, on someone else's pattern that 
 
 test "a designer can't bring back an approval that was canceled" {
   var canceled = approved_hat()
-  canceled.reviews[1] = Review { decision: decision_on(canceled, 1, :approved), is_outdated: true }
+  canceled.reviews[1] = forged(decision_on(canceled, 1, :approved), is_outdated: true)
   expect broken_by_saving("ann", :designer, canceled, approved_hat())
     == "only an editor decides, and not on their own pattern"
 }
@@ -88,7 +89,7 @@ test "a return is neither lost while its size is the same, nor kept once it has 
 
   var lost = copy corrected
   if each(true, false) {
-    lost.reviews[0].is_outdated = true
+    lost.reviews[0] = forged(start.reviews[0].decision, is_outdated: true)
   } else {
     _ = lost.reviews.swap_remove(0)
   }
@@ -103,6 +104,14 @@ test "an approved size adds up" {
   // Nor can it be approved on the strength of other instructions, which do.
   borrowed = Pattern { ..wrong, reviews: forced(hat(), "eve").reviews }
   expect broken_by_saving("eve", :editor, wrong, borrowed) == "an approved size adds up"
+}
+
+test "a size isn't returned on instructions that it no longer has" {
+  (earlier, current) = (hat("k16 (21, 24)"), hat())
+  expect broken_by_saving("eve", :editor, current, forced(current, "eve", :returned)) == ""
+  stale = Pattern { ..current, reviews: forced(earlier, "eve", :returned).reviews }
+  expect broken_by_saving("eve", :editor, current, stale)
+    == "a size is only returned on the instructions that it has"
 }
 
 test "a history is only added to, in one's own name" {
