@@ -22,10 +22,9 @@ pub spec fn rows_agree(row: Row, position: Size, other: Row, moved: Size) -> Boo
 }
 
 pub spec fn designs_agree(design: Design, position: Size, other: Design, moved: Size) -> Bool {
-  design.rows.size == other.rows.size
-    and every i in 0..design.rows.size {
-      rows_agree(design.rows[i].row, position, other.rows[i].row, moved)
-    }
+  design.rows.size == other.rows.size and every i in 0..design.rows.size {
+    rows_agree(design.rows[i].row, position, other.rows[i].row, moved)
+  }
 }
 
 // So a size keeps its rows when another's numbers change, or another is added, moved or removed.
@@ -100,6 +99,7 @@ proof fn same_parts(parts: [Part], position: Size, others: [Part], moved: Size) 
 proof fn same_rows(rows: [PlacedRow], position: Size, others: [PlacedRow], moved: Size) {
   spec worked = rows.filter(placed => is_worked_by(placed.row, position))
   spec also_worked = others.filter(placed => is_worked_by(placed.row, moved))
+
   require rows.size == others.size
   require every i in 0..rows.size { rows_agree(rows[i].row, position, others[i].row, moved) }
 

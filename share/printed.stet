@@ -65,7 +65,9 @@ pub spec fn has_no_zeros(repeat: Repeat) -> Bool {
 
 pub spec fn uses(row: Row, position: Size) -> Int { stitches.taken_by(row_stitches(row, position)) }
 
-pub spec fn leaves(row: Row, position: Size) -> Int { stitches.made_by(row_stitches(row, position)) }
+pub spec fn leaves(row: Row, position: Size) -> Int {
+  stitches.made_by(row_stitches(row, position))
+}
 
 // What's on the needle when this size comes to the row at `index`.
 pub spec fn on_needle(design: Design, position: Size, index: Int) -> Int {

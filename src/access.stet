@@ -18,6 +18,16 @@ pub spec fn saved(db: State, id: Text) -> Pattern? {
   stored.read(private_rows.read_as(stored.owner))
 }
 
+// A designer sees their own patterns, and an editor also those that have been sent.
+pub spec fn may_see(db: State, user: User, id: Text) -> Bool {
+  db.patterns.row(id)?.owner == user.id
+    or (user.role >= Role.editor.rank() and saved(db, id)?.is_sent == true)
+}
+
+spec fn Found.is_saved_in(self, db: State) -> Bool {
+  db.patterns.row(@id)?.owner == @designer_id and identical(saved(db, @id), some(@pattern))
+}
+
 // Returns none if the pattern is hidden from this user.
 pub fn open(user: User, stored: Private<Pattern>) -> read Pattern? {
   from stored
@@ -34,13 +44,35 @@ pub fn open(user: User, stored: Private<Pattern>) -> read Pattern? {
 fn is_editor(user: User) -> Bool { user.role >= Role.editor.rank() }
 
 pub fn visible_patterns(db: State, user: User) -> List<Found> {
+  claim every found in result { may_see(db, user, found.id) and found.is_saved_in(db) }
+  claim every id: Text {
+    if may_see(db, user, id) {
+      any found in result { found.id == id }
+    }
+  }
+
   var ids = Set.of(db.patterns.all_with_key(it => it.designer, user.id).keys())
+  prove every id: Text { if db.patterns.row(id)?.owner == user.id { ids.has(id) } }
   if is_editor(user) {
-    for id in db.patterns.all_with_key(it => it.is_sent, true).keys() { ids.add(id) }
+    sent = db.patterns.all_with_key(it => it.is_sent, true).keys()
+    prove every id: Text { if saved(db, id)?.is_sent == true { sent.has(id) } }
+    for id in sent { ids.add(id) }
+  }
+
+  prove every id: Text {
+    if may_see(db, user, id) { ids.has(id) }
   }
 
   var visible = List<Found>()
   for id in ids {
+    invariant every done in ids {
+      if not _rest.has(done) and may_see(db, user, done) {
+        any found in visible { found.id == done }
+      }
+    }
+
+    invariant every found in visible { may_see(db, user, found.id) and found.is_saved_in(db) }
+
     if find(db, user, id) is some(found) { visible.push(found) }
   }
 
@@ -91,7 +123,7 @@ pub fn history(
   cursor: Str,
   limit: Int,
 ) -> store.Page<(Text, Entry)> {
-  claim if succeeds { find(db, user, id) is not none }
+  claim if succeeds { may_see(db, user, id) }
 
   reader = private_rows.read_as(pattern(db, user, id, :read).designer_id)
   newest_first = db.history.all().under(id).reversed()

@@ -17,6 +17,18 @@ pub data ChartRow {
 }
 
 export query rows(user: User, db: State) -> List<ChartRow> {
+  claim succeeds and every row in result {
+    access.may_see(db, user, row.id)
+      and access.saved(db, row.id) is some(pattern)
+      and sheets.shows_standing(row.sizes, row.stage, pattern)
+  }
+
+  claim succeeds and every id: Text {
+    if access.may_see(db, user, id) {
+      any row in result { row.id == id }
+    }
+  }
+
   access.visible_patterns(db, user).map(found => {
     pattern = found.pattern
     sizes = sheets.statuses(pattern)

@@ -15,6 +15,7 @@ import server/saved_state
 import ./access
 import ./pattern
 import ./people
+import ./privacy
 import ./reviews
 import ./routes
 import ./state { database }

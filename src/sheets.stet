@@ -34,7 +34,29 @@ pub data Sheet {
   may_decide: Bool,
 }
 
+// Whether each size is shown as approved or returned just while that decision stands, and the
+// pattern as ready just when it's sent and every size is approved.
+pub spec fn shows_standing(shown: [SizeStatus], stage: Stage, pattern: Pattern) -> Bool {
+  sizes = pattern.design.sizes
+  shown.size == sizes.size
+    and (every i in 0..sizes.size {
+      shown[i].id == sizes[i].id
+        and shown[i].name == sizes[i].name
+        and (shown[i].status is :approved) == pattern.is_approved(sizes[i].id)
+        and (shown[i].status is :returned) == pattern.is_returned(sizes[i].id)
+    })
+    and (stage is :ready)
+      == (pattern.is_sent and every size in sizes { pattern.is_approved(size.id) })
+}
+
 export query one(user: User, db: State, id: Text) -> Sheet {
+  claim succeeds == access.may_see(db, user, id)
+  claim if succeeds {
+    access.saved(db, id) is some(pattern)
+      and result.design == pattern.design
+      and shows_standing(result.sizes, result.stage, pattern)
+  }
+
   found = access.pattern(db, user, id, :read)
   sizes = statuses(found.pattern)
   Sheet {
