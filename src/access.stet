@@ -52,10 +52,16 @@ pub fn visible_patterns(db: State, user: User) -> List<Found> {
   }
 
   var ids = Set.of(db.patterns.all_with_key(it => it.designer, user.id).keys())
-  prove every id: Text { if db.patterns.row(id)?.owner == user.id { ids.has(id) } }
+  prove every id: Text {
+    if db.patterns.row(id)?.owner == user.id { ids.has(id) }
+  }
+
   if is_editor(user) {
     sent = db.patterns.all_with_key(it => it.is_sent, true).keys()
-    prove every id: Text { if saved(db, id)?.is_sent == true { sent.has(id) } }
+    prove every id: Text {
+      if saved(db, id)?.is_sent == true { sent.has(id) }
+    }
+
     for id in sent { ids.add(id) }
   }
 

@@ -13,6 +13,7 @@ import server/http
 import server/private_rows
 import server/saved_state
 import ./access
+import ./fair_decisions
 import ./pattern
 import ./people
 import ./privacy
@@ -28,7 +29,7 @@ claim never uses private_rows.read_as except [
   state.State.invariants,
 ]
 
-// Only this decides on a size, and it's proved to check what was on the editor's screen.
+// Only this decides on a size, and fair_decisions.stet proves that it goes by the editor's screen.
 claim never uses pattern.Pattern.decide except [reviews.decide]
 
 fn main() {

@@ -125,6 +125,11 @@ pub fn Pattern.decide(edit self, size_id: Int, decision: Decision) {
 
   claim succeeds == (decision.verdict is :returned or decision.instructions.adds_up())
   claim if succeeds { @is_approved(size_id) == (decision.verdict is :approved) }
+  claim if succeeds { identical(@reviews.get(size_id), some(Review { decision })) }
+  claim identical(self, Pattern { ..old self, reviews: @reviews })
+  claim every other: Int {
+    other == size_id or identical(@reviews.get(other), (old @reviews).get(other))
+  }
 
   // So saving the result keeps the store's rules.
   claim rules.cancels_just_changed_sizes(old self, self)

@@ -15,6 +15,7 @@ pub type Remark = events.Remark
 // stop the editor. `last_decided_at` keeps them from overruling a colleague unawares.
 pub data SizeOnScreen { size_id: Int, instructions: Instructions, last_decided_at: Moment? }
 
+// fair_decisions.stet proves when this is refused, and what it saves.
 export mutation decide(
   user: User,
   edit db: State,
@@ -24,33 +25,6 @@ export mutation decide(
   verdict: Verdict,
   note: Remark = "",
 ) {
-  // It's refused unless the size still has the instructions that were on the screen.
-  claim if succeeds {
-    access.saved(old db, id)?.design.instructions(seen.value.size_id) == seen.value.instructions
-  }
-
-  // Nor does it replace a decision that was made after the one on the screen.
-  claim if succeeds {
-    access.saved(old db, id)?.reviews.get(seen.value.size_id)?.decision.decided_at
-      == seen.value.last_decided_at
-  }
-
-  // What's saved is this verdict on those instructions, and no other size is decided.
-  claim if succeeds {
-    access.saved(old db, id) is some(before)
-      and access.saved(db, id) is some(after)
-      and after.design == before.design
-      and after.reviews.get(seen.value.size_id) is some(review)
-      and not review.is_outdated
-      and review.decision.verdict == verdict
-      and review.decision.instructions == seen.value.instructions
-      and every other: Int {
-        other == seen.value.size_id or after.reviews.get(other) == before.reviews.get(other)
-      }
-  }
-
-  claim db.patterns.differs_only_at(old db.patterns, id)
-
   found = access.pattern(db, user, id, :decide)
   size_id = seen.value.size_id
   instructions = found.pattern.design.instructions(size_id)

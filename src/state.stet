@@ -109,11 +109,34 @@ pub State is saved_state.Stored {
     kept_history = tx.keeps_rule("a history is only added to, in one's own name", only_grows)
     proved require kept_history
 
+    // An entry with another owner would be hidden from the history, and one with another time would
+    // mislead.
+    by_insider = history.all_changes(before.history, (key, _, new_entry) => {
+      added = new_entry else return true
+      stored = patterns.get(key.0) else return false
+      (stored.owner == tx.user_id or (tx.role >= Role.editor.rank() and inside(stored).is_sent))
+        and added.owner == stored.owner
+        and inside(added).at == tx.now
+    })
+
+    kept_entries =
+      tx.keeps_rule("an entry is added now, by someone who sees its pattern", by_insider)
+    proved require kept_entries
+
+    only_drafts = patterns.all_changes(before.patterns, (_, old_row, new_row) => {
+      (some(earlier), none) = (old_row, new_row) else return true
+      not inside(earlier).is_sent
+    })
+
+    kept_sent = tx.keeps_rule("only a draft is deleted", only_drafts)
+    proved require kept_sent
+
     nothing_left = patterns.all_changes(before.patterns, (id, _, new_row) => {
       new_row is not none or history.count_under(id) == 0
     })
 
-    tx.guard_rule("a deleted pattern leaves no history", nothing_left)
+    kept_nothing = tx.keeps_rule("a deleted pattern leaves no history", nothing_left)
+    proved require kept_nothing
   }
 
   // A new release also tests this on every saved pattern, with no old row, before it starts.

@@ -9,6 +9,8 @@ fn entry_by(author_id: Str) -> Private<Entry> {
   Private("ann", Entry { author_id, at: Moment.epoch(), event: :sent })
 }
 
+fn draft() -> Pattern { Pattern { ..hat(), is_sent: false } }
+
 // Returns the rule that's broken if this user makes this edit, or "" if none is. Ann is the
 // designer of `start`.
 fn broken_by(user_id: Str, role: Role, start: Pattern, make_edit: fn(edit State)) -> Text {
@@ -40,11 +42,8 @@ test "only an editor can set someone else's name" {
 
 test "only a pattern's designer can change it" {
   rule = "only a pattern's designer can change it"
-  changed = each(
-    hat("k16 (20, 24)"),
-    Pattern { ..hat(), details: Details { title: "Cap" } },
-    Pattern { ..hat(), is_sent: false },
-  )
+  changed =
+    each(hat("k16 (20, 24)"), Pattern { ..hat(), details: Details { title: "Cap" } }, draft())
 
   expect broken_by_saving("ann", :designer, hat(), changed) == ""
   role = each(Role.designer, Role.admin)
@@ -60,8 +59,7 @@ test "only an editor decides, in their own name, on someone else's pattern that 
   expect broken_by_saving("bo", :designer, hat(), forced(hat(), "bo")) == rule
   expect broken_by_saving("ann", :admin, hat(), forced(hat(), "ann")) == rule
   expect broken_by_saving("eve", :editor, hat(), forced(hat(), "fay")) == rule
-  draft = Pattern { ..hat(), is_sent: false }
-  expect broken_by_saving("eve", :editor, draft, forced(draft, "eve")) == rule
+  expect broken_by_saving("eve", :editor, draft(), forced(draft(), "eve")) == rule
 }
 
 test "a designer can't bring back an approval that was canceled" {
@@ -124,7 +122,30 @@ test "a history is only added to, in one's own name" {
   expect broken_by("ann", :designer, hat(), db => db.history.remove(first)) == rule
 }
 
+test "an entry is added now, by someone who sees its pattern, where its readers will find it" {
+  rule = "an entry is added now, by someone who sees its pattern"
+  (key, stray): ((Text, Text), (Text, Text)) = (("hat", "2"), ("cowl", "1"))
+  expect broken_by("ann", :designer, draft(), db => db.history.put(key, entry_by("ann"))) == ""
+  expect broken_by("eve", :admin, draft(), db => db.history.put(key, entry_by("eve"))) == rule
+  expect broken_by("bo", :designer, hat(), db => db.history.put(key, entry_by("bo"))) == rule
+  expect broken_by("ann", :designer, hat(), db => db.history.put(stray, entry_by("ann"))) == rule
+
+  entry = Entry { author_id: "eve", at: Moment.epoch(), event: :commented("Lovely.") }
+  misfiled = each(Private("eve", entry), Private("ann", Entry { ..entry, at: entry.at + 1h }))
+  expect broken_by("eve", :editor, hat(), db => db.history.put(key, misfiled)) == rule
+}
+
+fn delete_hat(edit db: State) {
+  db.patterns.remove("hat")
+  db.history.remove(("hat", "1"))
+}
+
+test "only a draft is deleted" {
+  expect broken_by("ann", :designer, draft(), delete_hat) == ""
+  expect broken_by("ann", :designer, hat(), delete_hat) == "only a draft is deleted"
+}
+
 test "a deleted pattern leaves no history" {
-  expect broken_by("ann", :designer, hat(), db => db.patterns.remove("hat"))
+  expect broken_by("ann", :designer, draft(), db => db.patterns.remove("hat"))
     == "a deleted pattern leaves no history"
 }

@@ -1,0 +1,89 @@
+// Proves what `reviews.decide` does. Nothing calls this. As claims of the mutation itself, these
+// would hide its body from the proofs of `State.rules`.
+import calls { Seen }
+import server/backend { Tx, User }
+import ../share/instructions { Instructions }
+import ../share/status { Verdict }
+import ./access
+import ./pattern { Pattern }
+import ./reviews { Remark, SizeOnScreen }
+import ./state { State }
+
+// Whether the size still has the instructions, and the last decision, that were on the screen.
+spec fn is_still(shown: SizeOnScreen, pattern: Pattern) -> Bool {
+  pattern.design.instructions(shown.size_id) returns _
+    and pattern.design.instructions(shown.size_id) == shown.instructions
+    and pattern.reviews.get(shown.size_id)?.decision.decided_at == shown.last_decided_at
+}
+
+spec fn adds_up(instructions: Instructions) -> Bool {
+  instructions.lines.size > 0
+    and every i in 0..instructions.lines.size { instructions.uses_what_is_left(i) }
+}
+
+// Whether this verdict now stands on what was shown, and no other size's has changed.
+spec fn is_recorded(
+  shown: SizeOnScreen,
+  verdict: Verdict,
+  before: Pattern,
+  after: Pattern,
+) -> Bool {
+  after.design == before.design
+    and after.reviews.get(shown.size_id) is some(review)
+    and not review.is_outdated
+    and review.decision.verdict == verdict
+    and review.decision.instructions == shown.instructions
+    and every other: Int {
+      other == shown.size_id or after.reviews.get(other) == before.reviews.get(other)
+    }
+}
+
+// Whether an editor is deciding on someone else's pattern that they may see, their screen is up to
+// date, and it's an approval that adds up or a return with a note.
+spec fn is_fair(db: State, user: User, id: Text, shown: SizeOnScreen, verdict: Verdict, note: Text) -> Bool {
+  access.may_see(db, user, id)
+    and db.patterns.row(id)?.owner != user.id
+    and access.saved(db, id) is some(pattern)
+    and is_still(shown, pattern)
+    and if verdict is :approved { adds_up(shown.instructions) } else { not note.is_blank() }
+}
+
+pub fn is_accepted_just_if_fair(
+  user: User,
+  edit db: State,
+  edit tx: Tx,
+  id: Text,
+  seen: Seen<SizeOnScreen>,
+  verdict: Verdict,
+  note: Remark,
+) -> ProofOnly<Bool> fails nothing {
+  claim result
+
+  spec was_fair = is_fair(db, user, id, seen.value, verdict, note)
+  reviews.decide(user, edit db, edit tx, id, seen, verdict, note) catch _ {
+    return proof_only(not was_fair)
+  }
+
+  proof_only(was_fair)
+}
+
+pub fn saves_what_was_seen(
+  user: User,
+  edit db: State,
+  edit tx: Tx,
+  id: Text,
+  seen: Seen<SizeOnScreen>,
+  verdict: Verdict,
+  note: Remark,
+) -> ProofOnly<Bool> fails nothing {
+  claim result
+
+  spec start = db
+  reviews.decide(user, edit db, edit tx, id, seen, verdict, note) catch _ { return proof_only(true) }
+  proof_only(
+    db.patterns.differs_only_at(start.patterns, id)
+      and access.saved(start, id) is some(before)
+      and access.saved(db, id) is some(after)
+      and is_recorded(seen.value, verdict, before, after)
+  )
+}
