@@ -1,14 +1,20 @@
 import calls { Edit, Seen }
+import json
 import server/access_test { Customer }
-import server/scenarios { TestClient, anonymous }
+import server/scenarios { TestClient, anonymous, checkpoint }
 import server/two_worlds
-import ./account { joined, signed_in }
+import ../share/design { Row }
+import ./account { joined, mailed_code, signed_in }
 import ./main { play }
+import ./pattern { Details }
 import ./patterns { editor, sent, sheet_of }
 import ./people { invited }
-import ./reviews { deciding }
+import ./reviews { SizeOnScreen, deciding }
 import ./rows { adding, rewriting, rows_of, written }
 import ./sample
+import ./sheets { Sheet }
+import ./history
+import ./reset
 
 // This fails if a user can see or change what's another's, or use what's only for staff. It finds
 // each export by itself, so keep it when you replace the example. If the app is meant to share
@@ -37,15 +43,51 @@ test "only an editor can tell what a member's email address is" with scenarios {
   })
 }
 
+// Makes each call that names a pattern, with arguments that would work for its designer or for an
+// editor. two_worlds can't make those up, since they have to agree with one another.
+fn probe(outsider: TestClient, sheet: Sheet) {
+  (id, sizes, first) = (sheet.id, sheet.design.sizes, sheet.design.rows[0])
+  (size_ids, row) = (sheet.design.size_ids(), Row { ..first.row, note: "Mine." })
+  shown = SizeOnScreen {
+    size_id: sizes[0].id,
+    instructions: sheet.design.instructions_at(0),
+    last_decided_at: sheet.reviews.first_where(it => it.size_id == sizes[0].id)?.decided_at,
+  }
+
+  replies = [
+    outsider.post_call(Server.sheets.one(id)),
+    outsider.post_call(Server.history.page(id, "")),
+    outsider.post_call(Server.history.comment(id, "Hello.")),
+    outsider.post_call(Server.reviews.decide(id, Seen.of(shown), :approved)),
+    outsider.post_call(Server.reviews.decide(id, Seen.of(shown), :returned, "No.")),
+    outsider.post_call(Server.rows.add(id, size_ids, first.id, [row])),
+    outsider.post_call(Server.rows.change(id, size_ids, first.id, Edit.of(first.row, row))),
+    outsider.post_call(Server.rows.move(id, first.id, none)),
+    outsider.post_call(Server.rows.delete(id, Seen.of(first))),
+    outsider.post_call(Server.patterns.change_details(id, Edit.of(sheet.details, sheet.details))),
+    outsider.post_call(Server.patterns.change_sizes(id, Edit.of(sizes, sizes.reversed()))),
+    outsider.post_call(Server.patterns.set_sent(id, true)),
+    outsider.post_call(Server.patterns.delete(id, Seen.of(sheet.edited_at))),
+  ]
+
+  expect replies.all(reply => reply.status() == 404 or reply.status() == 401)
+}
+
 test "nobody else can tell that a designer has a draft, not even an admin" with scenarios {
   set_time_limit(5m)
   two_worlds.run(play, worlds => {
-    (ann, bo, eve) = (joined("ann"), joined("bo"), editor("eve"))
-    _ = worlds.secretly(
+    (ann, bo, eve, admin) = (joined("ann"), joined("bo"), editor("eve"), signed_in("admin"))
+
+    // Every copy of the sample has the same sizes and rows.
+    sample = sheet_of(bo, bo.send(Server.sample.add()))
+    added = worlds.secretly(
       owner: ann,
-      outsiders: [bo, eve, signed_in("admin"), anonymous()],
+      outsiders: [bo, eve, admin, anonymous()],
       () => ann.post_call(Server.sample.add()),
     )
+
+    id = json.decode<Text>(added.body)
+    for outsider in [bo, eve, admin, anonymous()] { probe(outsider, Sheet { ..sample, id }) }
   })
 }
 
@@ -54,18 +96,47 @@ test "a designer can't tell what's in a pattern that another has sent" with scen
   two_worlds.run(play, worlds => {
     (ann, bo) = (joined("ann"), joined("bo"))
     id = sent(ann)
-    (seen, rewrite) = (sheet_of(ann, id), rewriting(ann, id, 1, "k1"))
+    seen = sheet_of(ann, id)
     _ = worlds.secretly(
       owner: ann,
       outsiders: [bo, anonymous()],
       () => ann.post_call(adding(id, "p7")),
     )
 
+    for outsider in [bo, anonymous()] { probe(outsider, seen) }
+
+    // This link is someone else's, since using it would sign Bo out.
+    (_, since) = (joined("cy"), checkpoint())
+    bo.send(Server.reset.send_link("cy@example.com"))
+    bo.send(Server.reset.set_password(mailed_code("cy", since), "another-password"))
+  })
+}
+
+type Afterward = rewritten | resized | retitled | commented | deleted
+
+// An editor knows this pattern's id, rows and history, so they can make calls that a stranger
+// couldn't. They mustn't be able to tell that it has been changed, or even deleted.
+test "an editor learns nothing more of a pattern once it's taken back" with scenarios {
+  set_time_limit(5m)
+  afterward = each(Afterward.rewritten, :resized, :retitled, :commented, :deleted)
+  two_worlds.run(play, worlds => {
+    (ann, eve) = (joined("ann"), editor("eve"))
+    id = sent(ann)
+    eve.send(deciding(eve, id, 0, :approved))
+    (seen, rewrite) = (sheet_of(eve, id), rewriting(eve, id, 1, "k1"))
     sizes = seen.design.sizes
-    _ = bo.post_call(rewrite)
-    _ = bo.post_call(Server.rows.delete(id, Seen.of(seen.design.rows[0])))
-    _ = bo.post_call(Server.patterns.change_sizes(id, Edit.of(sizes, sizes.reversed())))
-    _ = bo.post_call(Server.patterns.delete(id, Seen.of(seen.edited_at)))
+    ann.send(Server.patterns.set_sent(id, false))
+    _ = worlds.secretly(owner: ann, outsiders: [eve], () => match afterward {
+      :rewritten => ann.post_call(rewrite)
+      :resized => ann.post_call(Server.patterns.change_sizes(id, Edit.of(sizes, sizes[1..])))
+      :retitled => ann.post_call(Server.patterns.change_details(id, Edit.of(seen.details, Details {
+        title: "Cap",
+      })))
+      :commented => ann.post_call(Server.history.comment(id, "Start again."))
+      :deleted => ann.post_call(Server.patterns.delete(id, Seen.of(seen.edited_at)))
+    })
+
+    probe(eve, seen)
   })
 }
 
@@ -97,6 +168,8 @@ fn use_a_pattern(designer: TestClient, reviewer: TestClient, name: Str) {
   id = written(designer, title: "{name}'s hat")
   rows = rows_of(designer, id)
   designer.send(adding(id, "[k2, p2] twice, sl1, m1, yo, kfb, p2tog, ssk", before: rows[0].id))
+  skipped_by_some = Row { ..rows[0].row, is_worked: [false, true, false] }
+  designer.send(Server.rows.add(id, [0, 1, 2], none, [skipped_by_some]))
   designer.send(Server.rows.move(id, rows[1].id, rows[0].id))
   designer.send(Server.rows.delete(id, Seen.of(rows[2])))
   _ = designer.send(rewriting(designer, id, 1, "k16 (20, 24)"))
