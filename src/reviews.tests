@@ -162,13 +162,15 @@ test "an approval that races a correction never outlasts it" {
     simulate(only: [], () => {
       id = sent(ann)
       (approving, correcting) = (deciding(eve, id, 0, :approved), adding(id, "p12 (15, 18)"))
-      _ = tasks.map_index(2, i => if i == 0 {
+      replies = tasks.map_index(2, i => if i == 0 {
         eve.post_call(approving)
       } else {
         ann.post_call(correcting)
       })
 
-      expect statuses_of(ann, id)[0] is :waiting | :corrected
+      was_first = replies[0].status() == 200
+      expect replies[1].status() == 200 and (was_first or replies[0].contains("changed_elsewhere"))
+      expect statuses_of(ann, id)[0] == if was_first { Status.corrected } else { Status.waiting }
     })
   })
 }
