@@ -40,7 +40,14 @@ spec fn is_recorded(
 
 // Whether an editor is deciding on someone else's pattern that they may see, their screen is up to
 // date, and it's an approval that adds up or a return with a note.
-spec fn is_fair(db: State, user: User, id: Text, shown: SizeOnScreen, verdict: Verdict, note: Text) -> Bool {
+spec fn is_fair(
+  db: State,
+  user: User,
+  id: Text,
+  shown: SizeOnScreen,
+  verdict: Verdict,
+  note: Text,
+) -> Bool {
   access.may_see(db, user, id)
     and db.patterns.row(id)?.owner != user.id
     and access.saved(db, id) is some(pattern)
@@ -79,7 +86,10 @@ pub fn saves_what_was_seen(
   claim result
 
   spec start = db
-  reviews.decide(user, edit db, edit tx, id, seen, verdict, note) catch _ { return proof_only(true) }
+  reviews.decide(user, edit db, edit tx, id, seen, verdict, note) catch _ {
+    return proof_only(true)
+  }
+
   proof_only(
     db.patterns.differs_only_at(start.patterns, id)
       and access.saved(start, id) is some(before)

@@ -11,6 +11,9 @@ pub table Role.rank(self) -> Int {
   :admin    => 5
 }
 
+// The claims about editors go by rank. Someone who joins has rank 0, and mustn't count as one.
+claim Role.designer.rank() == 0 and 0 < Role.editor.rank() < Role.admin.rank()
+
 pub fn with_rank(rank: Int) -> Role {
   Role.all.filter(role => role.rank() <= rank).max_by(role => role.rank()) else :designer
 }
