@@ -11,10 +11,10 @@
 1. A size is approved only if each of its rows uses exactly the stitches left by the row before it. The first row uses the stitches that were cast on.
 2. The app points to the first row that fails, in each size.
 3. Only a pattern's designer can change it, send it, take it back or delete it. Not even an admin can.
-4. A correction cancels approval for the sizes whose instructions changed, and for no others.
+4. A correction cancels approval for the sizes whose instructions changed, and for no others. A returned size likewise stays returned until its own instructions change.
 5. Only an editor approves or returns a size, in their own name, and never on a pattern of their own.
 6. An editor never approves or returns instructions that have changed since they were on the screen.
-7. A designer sees only their own patterns. Editors also see those that have been sent to them, and nobody sees another's draft.
+7. A designer sees only their own patterns. Editors also see those that have been sent to them, and nobody sees another's draft. Once a pattern is taken back, editors learn nothing more of it until it's sent again.
 8. Nobody rewrites a pattern's history, or adds to it in someone else's name.
 
 ## Other rules
@@ -26,6 +26,7 @@
 - The count isn't followed past a size's first mistake, since one wrong number would make later rows look wrong too.
 - A pattern that doesn't add up can still be saved and sent.
 - Undoing a correction doesn't bring an approval back.
+- A size that's changed and then changed back can still be decided on from the screen that showed it before.
 - Returning a size takes a note. Once its instructions change, it's back with the editors.
 - Any editor can replace an earlier decision on a size, including someone else's.
 - A pattern is ready when it has been sent and all its sizes are approved.
@@ -33,6 +34,6 @@
 - In each row, a new size copies the size before it, or the old first size if it's put at the front.
 - A row's note is only text. "Repeat for 4 cm" isn't counted, so a row that changes the count has to be written out each time.
 - Typed rows are added at the end, for every size. If one line can't be read, none is added.
-- Whoever can see a pattern can read its history and comment on it. Changes to a draft aren't recorded there unless it has decisions on it.
+- Whoever can see a pattern can read its history and comment on it. Changes to a draft aren't recorded there unless it has decisions on it. When a pattern is sent again, editors can read what was recorded while it was taken back.
 - The chart's totals leave out drafts, and follow its search and filters.
 - A pattern has up to 12 sizes and 300 rows, and a row has up to 40 instructions. No number is over 9,999.

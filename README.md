@@ -13,30 +13,50 @@ Open http://127.0.0.1:8081. Anyone can join as a designer, with a code that's ma
     stet test --thorough --scripts     # runs all the tests, and the built server
 
 ## What's proved
-These are proved for every change that the server can make, and are checked again as each is saved (src/state.stet, src/rules.stet).
-- An approved size has at least one row, each row uses exactly the stitches left by the one before, and its instructions are the ones recorded with the approval.
-- A correction cancels the approval of each size whose instructions changed, and of no other.
-- Only a pattern's designer can change its details, sizes or rows, send it, take it back or delete it.
-- Only an editor can approve or return a size, in their own name, on someone else's pattern that has been sent.
-- A history entry is in the name of whoever added it. It's never edited, and only goes when its pattern does.
+The proofs cover calls that end without a panic, and take Stet's store and sign-in on trust.
 
-These are proved of the functions that decide them.
-- The mistake that's found in a size is its first, with the right two numbers, and none is found if every row fits.
-- The count never stands in the way of approving a size that adds up.
-- A size is called approved only while its approval stands, and a pattern ready only when it's sent and every size is approved.
-- A saved pattern or history opens only for its designer, or for an editor while the pattern is sent. The compiler checks that nothing else can look inside one, apart from the rules above.
+**For every change that the server can make** (src/state.stet, src/rules.stet). These are also checked as each change is saved. Of data that another release saved, only the first is checked, at the start.
+- An approved size has at least one row, each row uses exactly the stitches left by the one before, and its instructions are the ones recorded with the approval.
+- An approval or a return ends when its own size's instructions change. Otherwise it lasts, unless an editor replaces it or the pattern is deleted.
+- Only a pattern's designer can change its details, sizes or rows, send it, take it back or delete it. Only a draft is deleted.
+- Only an editor can approve or return a size, in their own name, on someone else's pattern that has been sent, and on the instructions that it has then.
+- A history entry has the name of whoever added it and the time that they did, and they could see its pattern. It's never edited, and goes just when its pattern does.
+
+**Of a size's instructions** (share/design.stet, share/other_sizes.stet). share/printed.stet says what they should be.
+- They're its name, its cast-on, and the rows that it works, in order and with their notes. No stitch is lost, added or moved, and nothing is there that it works 0 times.
+- Its rows stay the same when another size's numbers change, when other sizes are added, moved or removed, and when a row that it skips or a part that it doesn't work is added or removed.
+
+**Of the count** (share/instructions.stet, share/tally.stet).
+- What a row uses and leaves is the sum of its stitches, worked one at a time.
+- The failure that's worked out for a size is its first, by the pattern's own row numbers, even if it skips rows. It has the right two counts, and names the last row that the size worked. There's none if every row fits, and a size that has rows adds up just then.
+- Each cell that's worked out for the count table is right, and so is the count that a new row is checked against.
+
+**Of a decision** (src/fair_decisions.stet).
+- It's accepted just when an editor makes it on someone else's sent pattern, the size still has the instructions and the time of last decision that their page sent, and it's an approval that adds up or a return with a note.
+- It saves that verdict on those instructions, and changes no other size or pattern. The compiler checks that no other mutation calls `Pattern.decide`, and that only src/pattern.stet builds a review.
+
+**Of what's sent to a user** (src/access.stet, src/privacy.stet, src/sheets.stet, src/chart.stet).
+- A pattern opens, and is on the chart, just for its designer and, while it's sent, for editors. Its history opens for nobody else. The compiler checks that nothing else can look inside either, apart from the store's rules.
+- Anyone else who asks for a pattern or its history gets the same answer as if it didn't exist.
+- In the replies for a pattern and the chart, a size is approved or returned just while that decision stands, and a pattern is ready just when it's sent and every size is approved.
+
+## What's only checked as it runs
+- Only an editor can set someone else's name.
 
 ## What's only tested
-- Picking one size's instructions out of the pattern, and adding up what a row uses and leaves. The proofs above rest on both. The sums are compared with a model that knits a stitch at a time.
-- Reading and writing notation, and that a mutation saves what it was asked to.
-- That a decision is refused if its size has changed on the editor's screen, and what happens when people act at once, a reply is lost or the server crashes.
-- That replies give away nothing about someone else's pattern, and that the history records each event. That a deleted pattern leaves no history is checked on every change.
-- Everything on the page, including the row numbers, the counts, the chart and the drawings.
+- Everything that the page draws or sends. That includes putting the proved counts and row numbers in the right places, the wording of a failure, the drawings, and that a decision is sent with the instructions that were on the screen.
+- How many stitches each increase uses. It's proved to add one.
+- Reading and writing notation, and what a new size copies.
+- That a correction saves the rows that it was asked to, and the statuses other than approved and returned. src/model.tests compares those with a plain model, on the real server.
+- That the history records each event.
+- That a hidden pattern doesn't show in a mutation's reply or the chart's order. src/access.tests plays scenes with and without a draft, a change to someone else's pattern, and a change to one that was taken back. It doesn't compare how long replies take.
+- What happens when people act at once, a reply is lost or the server crashes.
+- Accounts, roles and mail.
 
 test/largest.py takes the largest allowed pattern through the built server.
 
 ## Where things are
-- share/ has the knitting, which the page and the server both use. Start at instructions.stet and design.stet.
+- share/ has the knitting, which the page and the server both use. Start at instructions.stet and design.stet. share/proofs/ has lemmas, which a reader can skip.
 - src/ is the server. pattern.stet has corrections and decisions, and access.stet says who may do what.
 - site/ is the page, which starts in site/src/app.stet.
 - NOTES.md has the rules, and the open questions about SPEC.md.
