@@ -13,14 +13,14 @@ pub fn is_same_work(before: Pattern, after: Pattern) -> Bool {
 
 // Whether `review` is anything but the one that the size already had, which may since have become
 // outdated. So one that's brought back from being outdated counts as new.
-fn is_new_decision(before: Review?, review: Review) -> Bool {
+fn is_new_decision(before: read Review?, review: Review) -> Bool {
   earlier = before else return true
   earlier.decision != review.decision or (earlier.is_outdated and not review.is_outdated)
 }
 
 // Whether each new decision is in the name of `editor_id`, which is none for someone who may not
 // decide on this pattern.
-pub fn is_decided_by(editor_id: Str?, before: Pattern?, after: Pattern) -> Bool {
+pub fn is_decided_by(editor_id: Str?, before: read Pattern?, after: Pattern) -> Bool {
   after.reviews.all((size_id, review) => {
     not is_new_decision(before?.reviews.get(size_id), review)
       or (after.is_sent and editor_id == review.decision.editor_id)
@@ -29,7 +29,7 @@ pub fn is_decided_by(editor_id: Str?, before: Pattern?, after: Pattern) -> Bool 
 
 // Whether each new return is of its size's present instructions. `approved_sizes_add_up` asks the
 // same of approvals.
-pub fn returns_are_current(before: Pattern?, after: Pattern) -> Bool {
+pub fn returns_are_current(before: read Pattern?, after: Pattern) -> Bool {
   after.reviews.all((size_id, review) => {
     review.decision.verdict is not :returned
       or not is_new_decision(before?.reviews.get(size_id), review)

@@ -74,7 +74,7 @@ pub State is saved_state.Stored {
       later = new_row else return true
       may_decide = tx.role >= Role.editor.rank() and later.owner != tx.user_id
       editor_id: Str? = if may_decide { tx.user_id } else { none }
-      earlier: Pattern? = if old_row is some(stored) { inside(stored) } else { none }
+      earlier: read Pattern? = if old_row is some(stored) { inside(stored) } else { none }
       rules.is_decided_by(editor_id, earlier, inside(later))
     })
 
@@ -92,7 +92,7 @@ pub State is saved_state.Stored {
 
     are_current = patterns.all_changes(before.patterns, (_, old_row, new_row) => {
       later = new_row else return true
-      earlier: Pattern? = if old_row is some(stored) { inside(stored) } else { none }
+      earlier: read Pattern? = if old_row is some(stored) { inside(stored) } else { none }
       rules.returns_are_current(earlier, inside(later))
     })
 
@@ -113,9 +113,10 @@ pub State is saved_state.Stored {
     // mislead.
     by_insider = history.all_changes(before.history, (key, _, new_entry) => {
       added = new_entry else return true
-      stored = patterns.get(key.0) else return false
-      (stored.owner == tx.user_id or (tx.role >= Role.editor.rank() and inside(stored).is_sent))
-        and added.owner == stored.owner
+      (owner, is_sent) =
+        patterns.read(key.0, it => (it.owner, inside(it).is_sent)) else return false
+      (owner == tx.user_id or (tx.role >= Role.editor.rank() and is_sent))
+        and added.owner == owner
         and inside(added).at == tx.now
     })
 
