@@ -69,12 +69,20 @@ pub fn Design.position_of(self, size_id: Int) -> Size? {
 
 // Returns none if there's no such size.
 pub fn Design.instructions(self, size_id: Int) -> Instructions? {
-  claim (result is none) == (every size in @sizes { size.id != size_id })
-  claim every position in 0..@sizes.size {
-    if @sizes[position].id == size_id { result == @instructions_at(position) }
-  }
+  claim never panics
 
   @instructions_at(try @position_of(size_id))
+}
+
+// As claims of `instructions`, these would swamp the proofs of the store's rules.
+pub proof fn id_finds_its_size(design: Design, size_id: Int) {
+  claim (design.instructions(size_id) is none)
+    == (every size in design.sizes { size.id != size_id })
+  claim every position in 0..design.sizes.size {
+    if design.sizes[position].id == size_id {
+      if design.instructions_at(position) returns found { design.instructions(size_id) == found }
+    }
+  }
 }
 
 pub fn Design.instructions_at(self, position: Size) -> Instructions {

@@ -15,6 +15,8 @@ pub spec fn times_for(part: Part, position: Size) -> Count {
 pub spec fn is_worked_by(row: Row, position: Size) -> Bool { row.is_worked.get(position) == true }
 
 pub spec fn rows_for(design: Design, position: Size) -> [PlacedRow] {
+  opaque
+
   design.rows.filter(placed => is_worked_by(placed.row, position))
 }
 
@@ -22,6 +24,8 @@ pub spec fn rows_for(design: Design, position: Size) -> [PlacedRow] {
 
 // Each stitch that a knitter of this size works, going straight from the pattern for all sizes.
 pub spec fn row_stitches(row: Row, position: Size) -> [Stitch] {
+  opaque
+
   row.parts.flat_map(part => part_stitches(part, position))
 }
 
@@ -54,6 +58,8 @@ pub spec fn row_for(row: Row, position: Size) -> [Repeat] {
 
 // Whether `line` is this row as it's printed for this size alone.
 pub spec fn is_line_of(line: Line, row: Row, position: Size) -> Bool {
+  opaque
+
   line.repeats == row_for(row, position) and line.note == row.note
 }
 

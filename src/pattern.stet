@@ -77,26 +77,24 @@ pub fn Pattern.status_at(self, position: Size) -> Status {
   status.status_of(@standing(@design.sizes[position].id), counted, @is_sent)
 }
 
+// Whether each approval and each return has survived if its size's instructions are the same, and
+// only then. If this weren't opaque, it would swamp the proofs of the store's rules.
+pub spec fn keeps_just_unchanged(before: Pattern, after: Pattern) -> Bool {
+  opaque
+
+  every size_id: Int {
+    is_unchanged = after.design.instructions(size_id) is some(instructions)
+      and before.design.instructions(size_id) == instructions
+    after.is_approved(size_id) == (before.is_approved(size_id) and is_unchanged)
+      and after.is_returned(size_id) == (before.is_returned(size_id) and is_unchanged)
+  }
+}
+
 // Returns the pattern with a new design. Every correction goes through here.
 pub fn Pattern.corrected(self, design: Design, now: Moment) -> Pattern {
   claim result.design == design
   claim result.details == @details and result.is_sent == @is_sent
-
-  // An approval survives if its size's instructions are the same, and only then.
-  claim every size_id: Int {
-    result.is_approved(size_id)
-      == (@is_approved(size_id)
-        and design.instructions(size_id) is some(instructions)
-        and @design.instructions(size_id) == instructions)
-  }
-
-  // So does a return, or the designer would lose sight of what they were asked to correct.
-  claim every size_id: Int {
-    result.is_returned(size_id)
-      == (@is_returned(size_id)
-        and design.instructions(size_id) is some(instructions)
-        and @design.instructions(size_id) == instructions)
-  }
+  claim keeps_just_unchanged(self, result)
 
   // It neither makes up a decision nor brings one back.
   claim every size_id, review in result.reviews {
