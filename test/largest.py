@@ -1,5 +1,5 @@
 #!/usr/bin/env python3
-"""Takes the largest pattern that's allowed through the built server, and then a large chart."""
+"""Takes the largest pattern that's allowed through the built server, and then large charts."""
 import http.cookiejar
 import json
 import os
@@ -70,14 +70,18 @@ def send_pattern(designer, row_count, step_count, note):
     return pattern
 
 
+def approve(editor, pattern, size, note):
+    """Approves one size of a pattern that has the most rows and steps."""
+    line = dict(repeats=[dict(runs=[dict(stitch="k", count=200)], times=1)] * STEPS, note=note)
+    instructions = dict(size_name=f"Size {size}", cast_on=200 * STEPS, lines=[line] * ROWS)
+    editor.call("reviews/decide", id=pattern, seen=dict(size_id=size, instructions=instructions), verdict="approved")
+
+
 def check_largest_pattern(designer, editor):
     note = "🧶" * 200
     pattern = timed("paste", lambda: send_pattern(designer, ROWS, STEPS, note))
-    line = dict(repeats=[dict(runs=[dict(stitch="k", count=200)], times=1)] * STEPS, note=note)
     for size in SIZE_IDS:
-        instructions = dict(size_name=f"Size {size}", cast_on=200 * STEPS, lines=[line] * ROWS)
-        seen = dict(size_id=size, instructions=instructions)
-        timed("approve", lambda: editor.call("reviews/decide", id=pattern, seen=seen, verdict="approved"))
+        timed("approve", lambda: approve(editor, pattern, size, note))
 
     last = timed("read", lambda: designer.call("sheets/one", id=pattern))["design"]["rows"][-1]
     changed = json.loads(json.dumps(last["row"]))
@@ -94,6 +98,16 @@ def check_large_chart(designer, editor):
     assert len(timed("chart", lambda: editor.call("chart/rows"))) == 201
 
 
+def check_back_catalog(designer, editor):
+    """Together, these patterns are larger than the 256 MiB that one request may use."""
+    for _ in range(125):
+        approve(editor, send_pattern(designer, ROWS, STEPS, ""), 0, "")
+    for reader in (editor, designer):
+        chart = timed("back catalog", lambda: reader.call("chart/rows"))
+        assert len(chart) == 326, len(chart)
+        assert sum(row["sizes"][0]["status"] == "approved" for row in chart) == 126
+
+
 settings = dict(os.environ, SMTP="log", ADMIN_EMAIL="admin@example.com", ADMIN_PASSWORD="a-password")
 with open("server.log", "w") as log:
     server = subprocess.Popen([os.environ["PROGRAM"]], env=settings, stdout=log, stderr=log)
@@ -101,6 +115,7 @@ try:
     people = sign_in()
     check_largest_pattern(*people)
     check_large_chart(*people)
+    check_back_catalog(*people)
 finally:
     server.terminate()
     server.wait()
