@@ -1,7 +1,13 @@
+import sim
+import tasks
 import test_tabs { BrowserTab, css }
+import server/backend { fake_user }
+import server/private_rows { Private }
 import server/scenarios { TestClient, wait }
+import ../share/status { Verdict }
 import ./account { joined }
 import ./main { play }
+import ./pattern { Pattern, decision_on, design_of, hat }
 import ./patterns { editor, sent }
 import ./reviews { approve, deciding }
 import ./rows { rewriting, written }
@@ -89,4 +95,58 @@ test "a pattern that's sent with no rows is all to correct" {
     tab = ann.open_tab("/")
     expect figures(tab) == ["0 of 1", "0 of 3", "0", "3"] and tab.is_visible("Hat, size S: No rows")
   })
+}
+
+// ## What it costs
+// A pattern stays on the chart for good, and the chart is worked out again after every save.
+
+// How far the editors have got with a pattern. None means that they haven't decided on a size.
+data Progress { verdicts: (Verdict?, Verdict?, Verdict?), is_corrected: Bool, is_sent: Bool }
+
+fn pattern_of(row_count: Size, progress: Progress) -> Pattern {
+  written = "k8, p8 (12, 16)\n".repeat(row_count)
+  var pattern = hat(written)
+  (small, medium, large) = progress.verdicts
+  for size_id, choice in [small, medium, large] {
+    verdict = choice else continue
+    pattern.decide(size_id, decision_on(pattern, size_id, verdict))
+  }
+
+  if progress.is_corrected {
+    pattern = pattern.corrected(design_of("p16 (20, 24)\n{written}"), Moment.epoch())
+  }
+
+  Pattern { ..pattern, is_sent: progress.is_sent }
+}
+
+fn catalog(pattern: Pattern, copies: Size) -> State {
+  var db = State {}
+  for id in 0..copies { db.patterns.insert("{id}", Private("ann", pattern)) }
+  db
+}
+
+test "the chart never needs room for more than a few patterns' rows" (progress: Progress) {
+  pattern = pattern_of(50, progress)
+  one_pattern = sim.bytes_allocated(() => { _ = catalog(pattern, 1) })
+  (db, ann) = (catalog(pattern, 40), fake_user("ann"))
+  limits = tasks.Limits { memory: 10 * one_pattern }
+  expect tasks.isolated(limits: limits, () => rows(ann, db).size) == 40
+}
+
+test "once every size is decided, a long pattern costs the chart no more than a short one" (
+  verdicts: (Verdict, Verdict, Verdict),
+  is_sent: Bool,
+) {
+  progress = Progress {
+    verdicts: (verdicts.0, verdicts.1, verdicts.2),
+    is_corrected: false,
+    is_sent,
+  }
+
+  costs = [20, 60].map(row_count => {
+    (db, ann) = (catalog(pattern_of(row_count, progress), 2), fake_user("ann"))
+    sim.bytes_allocated(() => { _ = rows(ann, db) })
+  })
+
+  expect costs[1] == costs[0]
 }
