@@ -17,14 +17,18 @@ pub table Status | label: Str    | tone: Literal {
   empty          | "No rows"     | "neutral"
 }
 
-pub table status_of(standing: Standing, counted: Counted, is_sent: Bool) -> Status {
-  :stands(:approved) | _            | _     => :approved
-  :stands(:returned) | _            | _     => :returned
-  _                  | :no_rows     | _     => :empty
-  _                  | :has_mistake | _     => :miscounted
-  _                  | _            | false => :adds_up
-  :outdated          | _            | _     => :corrected
-  :unreviewed        | _            | _     => :waiting
+pub table of_decided(verdict: Verdict) -> Status {
+  :approved => :approved
+  :returned => :returned
+}
+
+// For a size on which no verdict stands. `is_corrected` says that one did.
+pub table of_undecided(counted: Counted, is_sent: Bool, is_corrected: Bool) -> Status {
+  :no_rows     | _     | _     => :empty
+  :has_mistake | _     | _     => :miscounted
+  :adds_up     | false | _     => :adds_up
+  :adds_up     | true  | true  => :corrected
+  :adds_up     | true  | false => :waiting
 }
 
 pub fn Status.needs_editor(self) -> Bool { self is :waiting | :corrected }

@@ -24,10 +24,6 @@ pub spec fn may_see(db: State, user: User, id: Text) -> Bool {
     or (user.role >= Role.editor.rank() and saved(db, id)?.is_sent == true)
 }
 
-spec fn Found.is_saved_in(self, db: State) -> Bool {
-  db.patterns.row(@id)?.owner == @designer_id and identical(saved(db, @id), some(@pattern))
-}
-
 // Returns none if the pattern is hidden from this user.
 pub fn open(user: User, stored: Private<Pattern>) -> read Pattern? {
   from stored
@@ -43,46 +39,18 @@ pub fn open(user: User, stored: Private<Pattern>) -> read Pattern? {
 
 fn is_editor(user: User) -> Bool { user.role >= Role.editor.rank() }
 
-pub fn visible_patterns(db: State, user: User) -> List<Found> {
-  claim every found in result { may_see(db, user, found.id) and found.is_saved_in(db) }
-  claim every id: Text {
-    if may_see(db, user, id) {
-      any found in result { found.id == id }
-    }
-  }
+// This gives only ids, since copies of all those patterns wouldn't fit in a request's memory.
+pub fn visible_ids(db: State, user: User) -> List<Text> {
+  claim every id: Text { result.has(id) == may_see(db, user, id) }
 
-  var ids = Set.of(db.patterns.all_with_key(it => it.designer, user.id).keys())
-  prove every id: Text {
-    if db.patterns.row(id)?.owner == user.id { ids.has(id) }
-  }
+  own = db.patterns.all_with_key(it => it.designer, user.id).keys()
+  prove every id: Text { own.has(id) == (db.patterns.row(id)?.owner == user.id) }
+  if not is_editor(user) { return own }
 
-  if is_editor(user) {
-    sent = db.patterns.all_with_key(it => it.is_sent, true).keys()
-    prove every id: Text {
-      if saved(db, id)?.is_sent == true { sent.has(id) }
-    }
-
-    for id in sent { ids.add(id) }
-  }
-
-  prove every id: Text {
-    if may_see(db, user, id) { ids.has(id) }
-  }
-
-  var visible = List<Found>()
-  for id in ids {
-    invariant every done in ids {
-      if not _rest.has(done) and may_see(db, user, done) {
-        any found in visible { found.id == done }
-      }
-    }
-
-    invariant every found in visible { may_see(db, user, found.id) and found.is_saved_in(db) }
-
-    if find(db, user, id) is some(found) { visible.push(found) }
-  }
-
-  visible
+  sent = db.patterns.all_with_key(it => it.is_sent, true).keys()
+  prove every id: Text { sent.has(id) == (saved(db, id)?.is_sent == true) }
+  is_own = Set.of(own)
+  own + sent.filter(id => not is_own.has(id))
 }
 
 fn find(db: State, user: User, id: Str) -> Found? {

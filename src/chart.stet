@@ -3,6 +3,7 @@ import server/backend { User }
 import ../share/status { Stage }
 import ./access
 import ./account
+import ./pattern { Pattern }
 import ./sheets { SizeStatus }
 import ./state { State }
 
@@ -29,17 +30,23 @@ export query rows(user: User, db: State) -> List<ChartRow> {
     }
   }
 
-  access.visible_patterns(db, user).map(found => {
-    pattern = found.pattern
-    sizes = sheets.statuses(pattern)
-    ChartRow {
-      id: found.id,
-      title: pattern.details.title,
-      designer: account.name_of(db, found.designer_id),
-      issue: pattern.details.issue.trim(),
-      stage: status.stage_of(sizes.map(size => size.status), pattern.is_sent),
-      sizes,
-      edited_at: pattern.edited_at,
-    }
+  // `read` leaves each pattern where it is, since a copy would have all of its rows.
+  access.visible_ids(db, user).map(id => {
+    db.patterns.read(id, stored => {
+      row_for(db, id, stored.owner, access.open(user, stored) else never)
+    }) else never
   })
+}
+
+fn row_for(db: State, id: Str, designer_id: Str, pattern: Pattern) -> ChartRow {
+  sizes = sheets.statuses(pattern)
+  ChartRow {
+    id,
+    title: pattern.details.title,
+    designer: account.name_of(db, designer_id),
+    issue: pattern.details.issue.trim(),
+    stage: status.stage_of(sizes.map(size => size.status), pattern.is_sent),
+    sizes,
+    edited_at: pattern.edited_at,
+  }
 }

@@ -65,6 +65,10 @@ pub fn Pattern.status_at(self, position: Size) -> Status {
   claim (result is :approved) == @is_approved(@design.sizes[position].id)
   claim (result is :returned) == @is_returned(@design.sizes[position].id)
 
+  // Counting takes a pass over every row, and most sizes on the chart were decided long ago.
+  standing = @standing(@design.sizes[position].id)
+  if standing is :stands(verdict) { return status.of_decided(verdict) }
+
   instructions = @design.instructions_at(position)
   counted: Counted = if instructions.adds_up() {
     :adds_up
@@ -74,7 +78,7 @@ pub fn Pattern.status_at(self, position: Size) -> Status {
     :has_mistake
   }
 
-  status.status_of(@standing(@design.sizes[position].id), counted, @is_sent)
+  status.of_undecided(counted, @is_sent, is_corrected: standing is :outdated)
 }
 
 // Whether each approval and each return has survived if its size's instructions are the same, and
