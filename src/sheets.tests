@@ -1,9 +1,10 @@
 // These read back the counts that a pattern's screen shows.
+import calls { Edit }
 import test_tabs { BrowserTab, css }
 import server/scenarios
 import ./account { joined }
 import ./main { play }
-import ./patterns { started }
+import ./patterns { sheet_of, started }
 import ./rows { row_texts, written }
 
 with scenarios, test_tabs
@@ -73,5 +74,24 @@ test "each size's shape is drawn to scale, up to the row that fails" {
     expect tab.attribute(css(".shape-card .fabric"), "points")
       == "0,720 0,480 250,480 250,240 750,240 750,480 1000,480 1000,720"
     expect tab.attribute(css(".shape-card .failed-row"), "points") == "375,240 375,0 625,0 625,240"
+  })
+}
+
+test "rows that were typed before another tab reordered the sizes aren't added unawares" {
+  play(() => {
+    ann = joined("ann")
+    id = started(ann)
+    tab = ann.open_tab("/patterns/{id}")
+    tab.type("Or type or paste rows", "k16 (20, 24)")
+    sizes = sheet_of(ann, id).design.sizes
+    _ = ann.send(Server.patterns.change_sizes(id, Edit.of(sizes, sizes.reversed())))
+    scenarios.wait(15s)
+    tab.click("Add these rows")
+    expect row_texts(ann, id).is_empty()
+    expect tab.is_visible("The pattern's sizes have changed. Check your numbers, and save again.")
+
+    tab.type("Or type or paste rows", "k24 (20, 16)")
+    tab.click("Add these rows")
+    expect counts_in(tab) == ["24 | 20 | 16", "24 | 20 | 16"]
   })
 }
