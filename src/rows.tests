@@ -1,7 +1,8 @@
 import calls { ExportCall }
 import tasks
-import test_tabs { css }
+import test_tabs { BrowserTab, css }
 import server/scenarios { TestClient }
+import ../share/design { GarmentSize }
 import ../share/notation
 import ../share/reading
 import ./account { joined }
@@ -171,4 +172,52 @@ test "an open row follows its sizes when another tab reorders them" with test_ta
     scenarios.wait(15s)
     expect tab.value("Size L, stitch 1") == "24" and tab.value("Size M, stitch 1") == "20"
   })
+}
+
+// ## While another tab changes the pattern
+
+type Entering = typed | new_row | saved_row
+type Meanwhile = not_heard_yet | heard | heard_and_reloaded
+
+// The numbers are 100 in S, 101 in M and 102 in L, which is 100 more than each size's id.
+test "a number is only saved in the size that it was entered for" with test_tabs {
+  set_time_limit(3m)
+  entering = each(Entering.typed, :new_row, :saved_row)
+  meanwhile = each(Meanwhile.not_heard_yet, :heard, :heard_and_reloaded)
+  order: List<Int> = each([0, 1, 2], [0, 2, 1], [1, 2, 3], [1, 2])
+  play(() => {
+    ann = joined("ann")
+    id = written(ann, "k1")
+    tab = ann.open_tab("/patterns/{id}")
+    if entering is :typed {
+      tab.type("Or type or paste rows", "k100 (101, 102)")
+    } else {
+      tab.click(if entering is :new_row { "Build a row" } else { "Edit row 1" })
+      for i, name in ["S", "M", "L"] { tab.type("Size {name}, stitch 1", "{100 + i}") }
+    }
+
+    sizes = sheet_of(ann, id).design.sizes
+    choices = sizes + [GarmentSize { id: 3, name: "XL", cast_on: 28 }]
+    if meanwhile is :not_heard_yet {
+      tab.set_network(:late_request(5s))
+      press_save(tab)
+    }
+
+    _ = ann.send(Server.patterns.change_sizes(id, Edit.of(sizes, order.map(i => choices[i]))))
+    tab.set_network(:ok)
+    scenarios.wait(15s)
+    if meanwhile is :heard_and_reloaded { tab.reload() }
+    if meanwhile is not :not_heard_yet { press_save(tab) }
+
+    numbers = rows_of(ann, id).map(placed => placed.row.parts[0].steps[0].counts)
+    entered = numbers.filter(counts => counts.any(count => count >= 100))
+    expect entered.all(counts => counts.map(count => count - 100) == order)
+    if order == [0, 1, 2] and meanwhile is not :heard_and_reloaded { expect entered.size == 1 }
+  })
+}
+
+// Presses the open dialog's button, or else the one for typed rows.
+fn press_save(tab: BrowserTab) {
+  labels: List<Text> = ["Add the row", "Save the row"]
+  tab.click(labels.first_where(label => tab.is_visible(label)) else "Add these rows")
 }
