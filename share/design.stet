@@ -61,6 +61,10 @@ pub fn Row.fits(self, size_count: Size) -> Bool {
   })
 }
 
+// For a row whose numbers were written for other sizes than the pattern has now.
+pub const sizes_have_changed =
+  "The pattern's sizes have changed. Check your numbers, and save again."
+
 pub fn Design.size_ids(self) -> List<Int> { @sizes.map(size => size.id) }
 
 pub fn Design.position_of(self, size_id: Int) -> Size? {

@@ -60,8 +60,8 @@ fn probe(outsider: TestClient, sheet: Sheet) {
     outsider.post_call(Server.history.comment(id, "Hello.")),
     outsider.post_call(Server.reviews.decide(id, Seen.of(shown), :approved)),
     outsider.post_call(Server.reviews.decide(id, Seen.of(shown), :returned, "No.")),
-    outsider.post_call(Server.rows.add(id, size_ids, first.id, [row])),
-    outsider.post_call(Server.rows.change(id, size_ids, first.id, Edit.of(first.row, row))),
+    outsider.post_call(Server.rows.add(id, Seen.of(size_ids), first.id, [row])),
+    outsider.post_call(Server.rows.change(id, Seen.of(size_ids), first.id, Edit.of(first.row, row))),
     outsider.post_call(Server.rows.move(id, first.id, none)),
     outsider.post_call(Server.rows.delete(id, Seen.of(first))),
     outsider.post_call(Server.patterns.change_details(id, Edit.of(sheet.details, sheet.details))),
@@ -169,7 +169,7 @@ fn use_a_pattern(designer: TestClient, reviewer: TestClient, name: Str) {
   rows = rows_of(designer, id)
   designer.send(adding(id, "[k2, p2] twice, sl1, m1, yo, kfb, p2tog, ssk", before: rows[0].id))
   skipped_by_some = Row { ..rows[0].row, is_worked: [false, true, false] }
-  designer.send(Server.rows.add(id, [0, 1, 2], none, [skipped_by_some]))
+  designer.send(Server.rows.add(id, Seen.of([0, 1, 2]), none, [skipped_by_some]))
   designer.send(Server.rows.move(id, rows[1].id, rows[0].id))
   designer.send(Server.rows.delete(id, Seen.of(rows[2])))
   _ = designer.send(rewriting(designer, id, 1, "k16 (20, 24)"))

@@ -76,14 +76,14 @@ fn correct(edit model: Model, ann: TestClient, id: Str, correction: Correction) 
   match correction {
     :add(above, (small, medium, large)) => {
       model.rows.insert(min(above, saved.size), [small, medium, large])
-      ann.send(Server.rows.add(id, [0, 1, 2], saved.get(above)?.id, [
+      ann.send(Server.rows.add(id, Seen.of([0, 1, 2]), saved.get(above)?.id, [
         row_of([small, medium, large]),
       ]))
     }
     :rework(row, size, work) => if saved.get(row) is some(placed) {
       model.rows[row][size] = work
       edited = Edit.of(placed.row, row_of(model.rows[row]))
-      _ = ann.send(Server.rows.change(id, [0, 1, 2], placed.id, edited))
+      _ = ann.send(Server.rows.change(id, Seen.of([0, 1, 2]), placed.id, edited))
     }
     :move_to_end(row) => if saved.get(row) is some(placed) {
       model.rows.push(model.rows.remove(row))
@@ -106,7 +106,7 @@ test "the server agrees with a plain model" (actions: Actions) with scenarios {
     (ann, eve) = (joined("ann"), editor("eve"))
     var model = Model {}
     id = sent(ann, "")
-    ann.send(Server.rows.add(id, [0, 1, 2], none, model.rows.map(works => row_of(works))))
+    ann.send(Server.rows.add(id, Seen.of([0, 1, 2]), none, model.rows.map(works => row_of(works))))
     for action in actions {
       match action {
         :correct(correction) => correct(edit model, ann, id, correction)

@@ -208,7 +208,9 @@ test "a size's screen has only its own rows and numbers" with test_tabs {
     id = sent(ann, "k1\n[k2, k2tog] 4 (5, 6) times\nk12 (15, 17), m1 0 (2, 0) times")
     first = copy rows_of(ann, id)[0]
     only_small = Row { ..first.row, is_worked: [true, false, false] }
-    _ = ann.send(Server.rows.change(id, [0, 1, 2], first.id, Edit.of(first.row, only_small)))
+    _ = ann.send(
+      Server.rows.change(id, Seen.of([0, 1, 2]), first.id, Edit.of(first.row, only_small))
+    )
 
     tab = ann.open_tab("/patterns/{id}")
     expect tab.texts(css(".tile small"))

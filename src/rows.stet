@@ -2,7 +2,7 @@
 // changed since the page was drawn.
 import calls { Edit, Seen }
 import server/backend { Tx, User }
-import ../share/design { Design, PlacedRow, Row, max_rows }
+import ../share/design { Design, PlacedRow, Row, max_rows, sizes_have_changed }
 import ./access
 import ./patterns { correct }
 import ./state { State }
@@ -14,7 +14,7 @@ export mutation add(
   edit db: State,
   edit tx: Tx,
   id: Text,
-  size_ids: List<Int>,
+  size_ids: Seen<List<Int>>,
   before: Text?,
   new_rows: List<Row>,
 ) {
@@ -37,7 +37,7 @@ export mutation change(
   edit db: State,
   edit tx: Tx,
   id: Text,
-  size_ids: List<Int>,
+  size_ids: Seen<List<Int>>,
   row_id: Text,
   edited: Edit<Row>,
 ) -> Row {
@@ -82,11 +82,8 @@ pub fn with_ids(batch_id: Str, rows: [Row]) -> List<PlacedRow> {
 
 // Numbers that were written for other sizes, or for the same ones in another order, would land in
 // the wrong columns.
-fn check_sizes(design: Design, size_ids: [Int], rows: [Row]) {
-  if design.size_ids() != size_ids {
-    fail calls.invalid("The pattern's sizes have changed. Check your numbers, and save again.")
-  }
-
+fn check_sizes(design: Design, size_ids: Seen<List<Int>>, rows: [Row]) {
+  size_ids.check_unchanged(design.size_ids(), message: sizes_have_changed)
   if not rows.all(row => row.fits(design.sizes.size)) {
     fail calls.invalid("Give a number for each of the pattern's sizes.")
   }

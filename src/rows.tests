@@ -18,7 +18,7 @@ fn parsed(text: Str) -> List<Row> {
 }
 
 pub fn adding(id: Str, text: Str, before: Text? = none) -> ExportCall<()> {
-  Server.rows.add(id, [0, 1, 2], before, parsed(text))
+  Server.rows.add(id, Seen.of([0, 1, 2]), before, parsed(text))
 }
 
 // Starts a pattern that has these rows, and returns its id.
@@ -31,7 +31,7 @@ pub fn written(designer: TestClient, text: Str = hat_rows, title: Str = "Hat") -
 // The call that replaces the row with this number, as `reader` sees it now.
 pub fn rewriting(reader: TestClient, id: Str, number: Int, text: Str) -> ExportCall<Row> {
   placed = copy rows_of(reader, id)[number - 1]
-  Server.rows.change(id, [0, 1, 2], placed.id, Edit.of(placed.row, parsed(text)[0]))
+  Server.rows.change(id, Seen.of([0, 1, 2]), placed.id, Edit.of(placed.row, parsed(text)[0]))
 }
 
 pub fn rows_of(reader: TestClient, id: Str) -> List<PlacedRow> { sheet_of(reader, id).design.rows }
@@ -74,7 +74,7 @@ test "numbers that were written for other sizes are refused" {
   play(() => {
     ann = joined("ann")
     id = written(ann, "k1")
-    too_few = Server.rows.add(id, [0, 1, 2], none, reading.read_rows("k1", 2))
+    too_few = Server.rows.add(id, Seen.of([0, 1, 2]), none, reading.read_rows("k1", 2))
     expect ann.send(too_few) fails e and e.message.starts_with("Give a number for each")
 
     (late, sizes) = (rewriting(ann, id, 1, "k1 (2, 3)"), sheet_of(ann, id).design.sizes)

@@ -1,5 +1,5 @@
 // Adding, changing, moving and deleting a row.
-import calls
+import calls { Seen }
 import editing { Draft }
 import icons { Icon }
 import widgets/dialog
@@ -72,7 +72,7 @@ view NewRowForm(sheet: Sheet, before: Text?, on.close) {
   var draft = Draft<Row>.blank().preset((edit new) => new.set(plain_row(@available)))
 
   fn add(row: Row) {
-    await Server.rows.add(sheet.id, sheet.design.size_ids(), before, [row])
+    await Server.rows.add(sheet.id, Seen.of(sheet.design.size_ids()), before, [row])
   }
 
   <form
@@ -98,7 +98,7 @@ view SavedRowForm(sheet: Sheet, index: Size, placed: PlacedRow, on.close) {
     edits={edit @draft}
     key={placed.id}
     on.submit={
-      await Server.rows.change(sheet.id, sheet.design.size_ids(), placed.id, form)
+      await Server.rows.change(sheet.id, Seen.of(sheet.design.size_ids()), placed.id, form)
       on.close()
     }
   >

@@ -1,5 +1,6 @@
 // Adds rows that are typed or pasted in knitting notation.
 import calls
+import ../../share/design { sizes_have_changed }
 import ../../share/notation
 import ../../share/reading
 import ../../share/stitches { Stitch }
@@ -7,13 +8,19 @@ import ../../src/rows
 import ../../src/sheets { Sheet }
 
 pub view TypedRowsForm(sheet: Sheet) {
+  // The text stays when another tab changes the sizes, and its numbers may then be for the old ones.
+  live sizes = calls.deciding_on(sheet.design.size_ids())
+
   fn add(text: Str) {
     new_rows = reading.read_rows(text, sheet.design.sizes.size) catch problem {
       fail calls.invalid(problem.reason, field: "text")
     }
 
     if new_rows.is_empty() { fail calls.invalid("Type at least one row.", field: "text") }
-    await Server.rows.add(sheet.id, sheet.design.size_ids(), none, new_rows)
+    await Server.rows.add(sheet.id, @sizes.seen, none, new_rows) catch error {
+      if error.code == "changed_elsewhere" { fail calls.invalid(sizes_have_changed) }
+      fail error
+    }
   }
 
   <form
