@@ -95,3 +95,19 @@ test "rows that were typed before another tab reordered the sizes aren't added u
     expect counts_in(tab) == ["24 | 20 | 16", "24 | 20 | 16"]
   })
 }
+
+test "typed rows are still there after a look at the comments" {
+  play(() => {
+    ann = joined("ann")
+    id = started(ann)
+    tab = ann.open_tab("/patterns/{id}")
+    tab.type("Or type or paste rows", "k16 (20, 24)")
+    tab.click("History and comments")
+    expect not tab.is_visible("Add these rows")
+    tab.click("Rows and counts")
+    expect not tab.is_visible("Add the comment")
+    expect tab.value("Or type or paste rows") == "k16 (20, 24)"
+    tab.click("Add these rows")
+    expect row_texts(ann, id) == ["k16 (20, 24)"]
+  })
+}
