@@ -111,3 +111,26 @@ test "typed rows are still there after a look at the comments" {
     expect row_texts(ann, id) == ["k16 (20, 24)"]
   })
 }
+
+test "unsent text stays in its box through whatever else is done on the screen" {
+  (panel, box): (Str, Str) =
+    each(("Rows and counts", "Or type or paste rows"), ("History and comments", "Comment"))
+  presses: List<Text> = each(
+    ["History and comments", "Rows and counts"],
+    ["Rows and counts", "Build a row", "Add the row"],
+    ["Rows and counts", "More for row 1", "Delete row", "Delete"],
+    ["Sizes and cast-on", "Remove size 1", "Save sizes"],
+    ["More", "Edit details", "Save details"],
+    ["Send to the editors", "More", "Take back as a draft"],
+  )
+
+  play(() => {
+    ann = joined("ann")
+    tab = ann.open_tab("/patterns/{written(ann)}")
+    tab.click(panel)
+    tab.type(box, "k12\np12")
+    for label in presses { tab.click(label) }
+    tab.click(panel)
+    expect tab.value(box) == "k12\np12" and not tab.has_text(css("body"), "You had typed")
+  })
+}
