@@ -61,7 +61,9 @@ fn probe(outsider: TestClient, sheet: Sheet) {
     outsider.post_call(Server.reviews.decide(id, Seen.of(shown), :approved)),
     outsider.post_call(Server.reviews.decide(id, Seen.of(shown), :returned, "No.")),
     outsider.post_call(Server.rows.add(id, Seen.of(size_ids), first.id, [row])),
-    outsider.post_call(Server.rows.change(id, Seen.of(size_ids), first.id, Edit.of(first.row, row))),
+    outsider.post_call(
+      Server.rows.change(id, Seen.of(size_ids), first.id, Edit.of(first.row, row))
+    ),
     outsider.post_call(Server.rows.move(id, first.id, none)),
     outsider.post_call(Server.rows.delete(id, Seen.of(first))),
     outsider.post_call(Server.patterns.change_details(id, Edit.of(sheet.details, sheet.details))),

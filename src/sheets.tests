@@ -134,3 +134,32 @@ test "unsent text stays in its box through whatever else is done on the screen" 
     expect tab.value(box) == "k12\np12" and not tab.has_text(css("body"), "You had typed")
   })
 }
+
+test "a row that's being built can still be saved if Back changes the tab behind it" {
+  play(() => {
+    ann = joined("ann")
+    id = started(ann)
+    tab = ann.open_tab("/patterns/{id}?tab=history")
+    tab.click("All sizes")
+    tab.click("Build a row")
+    tab.back()
+    tab.click("Add the row")
+    expect row_texts(ann, id) == ["k16 (20, 24)"] and tab.is_visible("Add the comment")
+  })
+}
+
+test "typed rows are stopped once if the sizes changed while the comments were showing" {
+  play(() => {
+    ann = joined("ann")
+    id = started(ann)
+    tab = ann.open_tab("/patterns/{id}")
+    tab.type("Or type or paste rows", "k16 (20, 24)")
+    tab.click("History and comments")
+    sizes = sheet_of(ann, id).design.sizes
+    _ = ann.send(Server.patterns.change_sizes(id, Edit.of(sizes, sizes.reversed())))
+    scenarios.wait(15s)
+    tab.click("Rows and counts")
+    tab.click("Add these rows")
+    expect row_texts(ann, id).is_empty() and tab.has_text(css("body"), "sizes have changed")
+  })
+}

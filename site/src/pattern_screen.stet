@@ -20,6 +20,7 @@ table Tab | label: Str {
 view PatternScreen(id: Text, edit tab: Tab = :rows) at "/patterns/{id}" in Shell {
   live sheet = await Server.sheets.one(id)
   live tallies = tally.for_each_size(@sheet.design)
+  var building: Building? = none
 
   <title>{@sheet.details.title}</title>
   <PatternHeader sheet={@sheet} offers_review={true}/>
@@ -33,31 +34,33 @@ view PatternScreen(id: Text, edit tab: Tab = :rows) at "/patterns/{id}" in Shell
   >
     view label(choice) { "{choice.label}" }
   </tabs.Tabs>
-  <tabs.Panel id="pattern" class="stack">
-    match @tab {
-      :rows => <RowsPanel sheet={@sheet} tallies={@tallies}/>
-      :history => <HistoryPanel id={id}/>
-    }
+
+  // Both stay drawn, so that each keeps what has been typed in it.
+  <tabs.Panel id="pattern">
+    <div class="stack" hidden={@tab is not :rows}>
+      <RowsPanel sheet={@sheet} tallies={@tallies} on.build={@building = value}/>
+    </div>
+    <div class="stack" hidden={@tab is not :history}><HistoryPanel id={id}/></div>
   </tabs.Panel>
+
+  // Back can change the tab while this is open, and a hidden dialog would block the page.
+  if @building is some(building) {
+    <RowDialog sheet={@sheet} building={building} on.close={@building = none}/>
+  }
 }
 
-view RowsPanel(sheet: Sheet, tallies: List<Tally>) {
-  var building: Building? = none
-
+view RowsPanel(sheet: Sheet, tallies: List<Tally>, on.build: Building) {
   for size in sheet.sizes if size.status is :returned {
     review = sheet.reviews.first_where(it => it.size_id == size.id) else continue
     <ReviewNote review={review} size_name={size.name}/>
   }
-  <Failures sheet={sheet} tallies={tallies} on.build={@building = value}/>
-  <CountTable sheet={sheet} tallies={tallies} on.build={@building = value}/>
+  <Failures sheet={sheet} tallies={tallies} on.build={on.build(value)}/>
+  <CountTable sheet={sheet} tallies={tallies} on.build={on.build(value)}/>
   if sheet.may_change {
     <div class="row">
-      <button on.click={@building = :new_row(none)}><Icon name={icons.plus}/>"Build a row"</button>
+      <button on.click={on.build(:new_row(none))}><Icon name={icons.plus}/>"Build a row"</button>
     </div>
     <TypedRowsForm sheet={sheet}/>
-  }
-  if @building is some(building) {
-    <RowDialog sheet={sheet} building={building} on.close={@building = none}/>
   }
 }
 

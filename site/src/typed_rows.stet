@@ -8,7 +8,8 @@ import ../../src/rows
 import ../../src/sheets { Sheet }
 
 pub view TypedRowsForm(sheet: Sheet) {
-  // The text stays when another tab changes the sizes, and its numbers may then be for the old ones.
+  // The text stays when another tab changes the sizes, and its numbers may then be for the old
+  // ones.
   live sizes = calls.deciding_on(sheet.design.size_ids())
 
   fn add(text: Str) {
