@@ -221,3 +221,18 @@ fn press_save(tab: BrowserTab) {
   labels: List<Text> = ["Add the row", "Save the row"]
   tab.click(labels.first_where(label => tab.is_visible(label)) else "Add these rows")
 }
+
+test "a new row can still be added once the row that it was to go above is deleted" with test_tabs {
+  play(() => {
+    ann = joined("ann")
+    id = written(ann, "k1\nk2\nk3")
+    tab = ann.open_tab("/patterns/{id}")
+    tab.click("More for row 2")
+    tab.click("Add a row above")
+    tab.click("Increase")
+    ann.send(Server.rows.delete(id, Seen.of(rows_of(ann, id)[1])))
+    scenarios.wait(15s)
+    tab.click("Add the row")
+    expect row_texts(ann, id) == ["k1", "k1, m1", "k3"]
+  })
+}
