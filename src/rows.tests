@@ -236,3 +236,33 @@ test "a new row can still be added once the row that it was to go above is delet
     expect row_texts(ann, id) == ["k1", "k1, m1", "k3"]
   })
 }
+
+type Elsewhere = deleted | moved_to_end | added_above
+
+test "a new row goes where its heading says, whatever is done to the other rows" with test_tabs {
+  set_time_limit(3m)
+  (above, other) = (each(1..=3), each(0..3))
+  elsewhere = each(Elsewhere.deleted, :moved_to_end, :added_above)
+  play(() => {
+    ann = joined("ann")
+    id = written(ann, "k1\nk2\nk3")
+    tab = ann.open_tab("/patterns/{id}")
+    tab.click("More for row {above}")
+    tab.click("Add a row above")
+    tab.type("Note for the knitter", "New.")
+    (target, placed) = (copy rows_of(ann, id)[above - 1], copy rows_of(ann, id)[other])
+    ann.send(match elsewhere {
+      :deleted => Server.rows.delete(id, Seen.of(placed))
+      :moved_to_end => Server.rows.move(id, placed.id, none)
+      :added_above => adding(id, "p1", before: placed.id)
+    })
+
+    scenarios.wait(15s)
+    heading = tab.texts(css(".row-dialog h2"))
+    tab.click("Add the row")
+    saved = rows_of(ann, id)
+    at = saved.find_where(it => it.row.note == "New.") else panic("it wasn't added")
+    expect heading == ["New row {at + 1}"]
+    expect if saved.has(target) { saved[at + 1] == target } else { at + 1 == above }
+  })
+}
