@@ -33,6 +33,7 @@
 - A pattern that's taken back is a draft again, and keeps its decisions. Only a draft can be deleted, and its history goes with it.
 - In each row, a new size copies the size before it, or the old first size if it's put at the front.
 - A row's note is only text. "Repeat for 4 cm" isn't counted, so a row that changes the count has to be written out each time.
+- If another tab deletes the row that a new one is being built above, the new one takes its place.
 - Typed rows are added at the end, for every size. If one line can't be read, none is added. If another tab has added, moved or removed a size, the first press is stopped, so that the numbers can be checked.
 - Whoever can see a pattern can read its history and comment on it. Changes to a draft aren't recorded there unless it has decisions on it. When a pattern is sent again, editors can read what was recorded while it was taken back.
 - The chart's totals leave out drafts, and follow its search and filters.

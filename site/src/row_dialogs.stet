@@ -47,8 +47,9 @@ fn on_needle(design: Design, index: Size) -> List<Int> {
   List.filled_by(design.sizes.size, position => tally.available_at(design, index, position))
 }
 
-fn index_above(design: Design, before: Text?) -> Size {
-  design.rows.find_where(placed => placed.id == before) else design.rows.size
+// Where a new row goes. Returns none if the row that it was to go above has been deleted.
+fn index_above(design: Design, before: Text?) -> Size? {
+  if before is none { design.rows.size } else { design.rows.find_where(it => it.id == before) }
 }
 
 // The design as it would be with `row` in place of the rows from `start` up to `end`.
@@ -67,12 +68,15 @@ fn plain_row(available: [Int]) -> Row {
 }
 
 view NewRowForm(sheet: Sheet, before: Text?, on.close) {
-  live index = index_above(sheet.design, before)
+  // If another tab deletes the row below this one, this takes its place.
+  var opened_at = index_above(sheet.design, before) else sheet.design.rows.size
+  live index = index_above(sheet.design, before) else min(@opened_at, sheet.design.rows.size)
   live available = on_needle(sheet.design, @index)
   var draft = Draft<Row>.blank().preset((edit new) => new.set(plain_row(@available)))
 
   fn add(row: Row) {
-    await Server.rows.add(sheet.id, Seen.of(sheet.design.size_ids()), before, [row])
+    below = sheet.design.rows.get(@index)?.id
+    await Server.rows.add(sheet.id, Seen.of(sheet.design.size_ids()), below, [row])
   }
 
   <form
