@@ -98,6 +98,9 @@ pub fn history(
   limit: Int,
 ) -> store.Page<(Text, Entry)> {
   claim if succeeds { may_see(db, user, id) }
+  claim if succeeds {
+    every item in result.items { db.history.has((id, item.0)) }
+  }
 
   reader = private_rows.read_as(pattern(db, user, id, :read).designer_id)
   newest_first = db.history.all().under(id).reversed()

@@ -49,12 +49,28 @@ pub spec fn shows_standing(shown: [SizeStatus], stage: Stage, pattern: Pattern) 
       == (pattern.is_sent and every size in sizes { pattern.is_approved(size.id) })
 }
 
+// Whether each size's latest decision is shown, with its own verdict and note, and with the
+// instructions that it was made on just if it no longer stands.
+spec fn shows_decisions(shown: [ShownReview], pattern: Pattern) -> Bool {
+  (every size_id, _ in pattern.reviews {
+    any it in shown { it.size_id == size_id }
+  })
+    and every it in shown {
+      pattern.reviews.get(it.size_id) is some(review)
+        and it.verdict == review.decision.verdict
+        and it.note == review.decision.note
+        and (it.outdated is not none) == review.is_outdated
+        and (if it.outdated is some(earlier) { earlier == review.decision.instructions })
+    }
+}
+
 export query one(user: User, db: State, id: Text) -> Sheet {
   claim succeeds == access.may_see(db, user, id)
   claim if succeeds {
     access.saved(db, id) is some(pattern)
       and result.design == pattern.design
       and shows_standing(result.sizes, result.stage, pattern)
+      and shows_decisions(result.reviews, pattern)
   }
 
   found = access.pattern(db, user, id, :read)
