@@ -76,6 +76,8 @@ view NewRowForm(sheet: Sheet, before: Text?, on.close) {
 
   fn add(row: Row) {
     below = sheet.design.rows.get(@index)?.id
+
+    // allow(unchecked-edit): the form starts again if the sizes change.
     await Server.rows.add(sheet.id, Seen.of(sheet.design.size_ids()), below, [row])
   }
 
@@ -102,6 +104,7 @@ view SavedRowForm(sheet: Sheet, index: Size, placed: PlacedRow, on.close) {
     edits={edit @draft}
     key={placed.id}
     on.submit={
+      // allow(unchecked-edit): the form starts again if the sizes change.
       await Server.rows.change(sheet.id, Seen.of(sheet.design.size_ids()), placed.id, form)
       on.close()
     }
