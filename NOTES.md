@@ -4,7 +4,12 @@
 - **Does an increase use a stitch?** The spec says only that it adds one, and knitters have both kinds. So `m1` and `yo` use none and make one, and `kfb` uses one and makes two.
 - **Is renaming a size a change to its instructions?** Here it is, and cancels that size's approval. Otherwise swapping two names would show a size as approved with another's numbers.
 - **Can a pattern have several pieces?** The spec has one starting count, so a back and a sleeve are two patterns.
-- **What becomes of a pattern whose designer has left?** Only they can change it, so it stays on the chart as it is.
+- **Is the description part of the instructions?** Here it isn't, though it's where the needles and gauge go. A designer can change 4 mm needles to 6 mm, and the pattern stays ready with nothing in its history. Otherwise every size would lose its approval for a typo there.
+- **Are the rows' numbers part of them?** Here they aren't. A row that's added for L alone renumbers S's rows, and S stays approved, even if a note such as "Repeat rows 1-2" now names the wrong ones. An editor's note can go stale likewise. Otherwise that row would cancel every size's approval.
+- **Should a repeat of whole rows be counted?** Here it can only be a note, so a decrease row with "Repeat 5 times" adds up as if it were worked once. The alternative is a new kind of row.
+- **Should an editor be stopped after a pattern is taken back, corrected and sent again?** Here a screen that they left open starts afresh with the new rows, and Approve works at the first press. After any other correction to a size that awaits them, it's stopped once.
+- **Who may take a pattern off the chart?** Only its designer. So one whose designer has left stays, as does junk from anyone who joins, even once they're disabled. Nothing limits how many they send. The alternatives are to let editors archive a pattern, or to join by invitation only (share/joining.stet).
+- **May a designer withdraw a ready pattern?** Here they may take it back and delete it, with its approvals and history, and no editor is told.
 - **May designers read each other's work?** Here they may not, since it's unpublished.
 
 ## Rules that must always hold
@@ -36,5 +41,6 @@
 - If another tab deletes the row that a new one is being built above, the new one takes its place.
 - Typed rows are added at the end, for every size. If one line can't be read, none is added. If another tab has added, moved or removed a size, the first press is stopped, so that the numbers can be checked.
 - Whoever can see a pattern can read its history and comment on it. Changes to a draft aren't recorded there unless it has decisions on it. When a pattern is sent again, editors can read what was recorded while it was taken back.
-- The chart's totals leave out drafts, and follow its search and filters.
+- The chart's totals leave out drafts, and follow its search and filters. An issue is free text, so its filter lists "Spring" and "spring" apart.
+- What's typed on one of a pattern's tabs stays while the other is shown. Escape closes a dialog as Cancel does, without asking.
 - A pattern has up to 12 sizes and 300 rows, and a row has up to 40 instructions. No number is over 9,999.

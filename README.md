@@ -13,7 +13,7 @@ Open http://127.0.0.1:8081. Anyone can join as a designer, with a code that's ma
     stet test --thorough --scripts     # runs all the tests, and the built server
 
 ## What's proved
-The proofs cover calls that end without a panic, and take Stet's store and sign-in on trust.
+The proofs cover calls that end without a panic or running out of memory or time, and take Stet's store and sign-in on trust.
 
 **For every change that the server can make** (src/state.stet, src/rules.stet). These are also checked as each change is saved. Of data that another release saved, only the first is checked, at the start.
 - An approved size has at least one row, each row uses exactly the stitches left by the one before, and its instructions are the ones recorded with the approval.
@@ -36,24 +36,26 @@ The proofs cover calls that end without a panic, and take Stet's store and sign-
 - It saves that verdict on those instructions, and changes no other size or pattern. The compiler checks that no other mutation calls `Pattern.decide`, and that only src/pattern.stet builds a review.
 
 **Of what's sent to a user** (src/access.stet, src/privacy.stet, src/sheets.stet, src/chart.stet).
-- A pattern opens, and is on the chart, just for its designer and, while it's sent, for editors. Its history opens for nobody else. The compiler checks that nothing else can look inside either, apart from the store's rules.
+- A pattern opens, and is on the chart, just for its designer and, while it's sent, for editors. Its history opens for nobody else, and has only its own entries. The compiler checks that nothing else can look inside either, apart from the store's rules.
 - Anyone else who asks for a pattern or its history gets the same answer as if it didn't exist.
 - In the replies for a pattern and the chart, a size is approved or returned just while that decision stands, and a pattern is ready just when it's sent and every size is approved.
+- A pattern's reply has each size's latest verdict and note, and says whether a correction has ended it.
 
 ## What's only checked as it runs
 - Only an editor can set someone else's name.
 
 ## What's only tested
 - Everything that the page draws or sends. That includes putting the proved counts and row numbers in the right places, the wording of a failure, the drawings, and that a decision is sent with the instructions that were on the screen.
-- How many stitches each increase uses. It's proved to add one.
+- Which stitches are increases or decreases, and how many each increase uses. It's proved that an increase adds one, and that a decrease turns two into one.
 - Reading and writing notation, and what a new size copies.
 - That a correction saves the rows that it was asked to, and the statuses other than approved and returned. src/model.tests compares those with a plain model, on the real server.
-- That the history records each event.
+- That the history records each event, and that its pages leave none out.
+- What the chart costs. It never holds more than a few patterns' rows at once, and only counts the sizes on which no decision stands.
 - That a hidden pattern doesn't show in a mutation's reply or the chart's order. src/access.tests plays scenes with and without a draft, a change to someone else's pattern, and a change to one that was taken back. It doesn't compare how long replies take.
 - What happens when people act at once, a reply is lost or the server crashes.
 - Accounts, roles and mail.
 
-test/largest.py takes the largest allowed pattern through the built server.
+test/largest.py takes the largest allowed pattern through the built server, and then a chart with 125 more of them.
 
 ## Where things are
 - share/ has the knitting, which the page and the server both use. Start at instructions.stet and design.stet. share/proofs/ has lemmas, which a reader can skip.
