@@ -1,6 +1,6 @@
 # Stitch Check
 
-A knitting magazine's pattern checker. A designer enters the cast-on for each size and builds the rows, in a form or by pasting notation such as `[k6, k2tog] 10 (11, 12) times`. The app follows the stitch count in every size, and points to the first row that fails. Editors approve or return each size, and a chart shows which are ready. A correction cancels approval for just the sizes that it changes, and the editor is shown what changed.
+A knitting magazine's pattern checker. A designer enters the cast-on for each size and builds the rows, in a form or by pasting notation such as `[k6, k2tog] 10 (11, 12) times`. Numbers are typed without thousands commas, as in `k1000`, since a comma separates the sizes' numbers. The app follows the stitch count in every size, and points to the first row that fails. Editors approve or return each size, and a chart shows which are ready. A correction cancels approval for just the sizes that it changes, and the editor is shown what changed.
 
 ## Starting it
 It's written in Stet. The tests and `stet run --watch` need Node 22.15 or later, and the scripts in test/ also need Python 3.
@@ -61,7 +61,7 @@ test/largest.py takes the largest allowed pattern through the built server, and 
 - share/ has the knitting, which the page and the server both use. Start at instructions.stet and design.stet. share/proofs/ has lemmas, which a reader can skip.
 - src/ is the server. pattern.stet has corrections and decisions, and access.stet says who may do what.
 - site/ is the page, which starts in site/src/app.stet.
-- NOTES.md has the rules, and the open questions about SPEC.md.
+- NOTES.md has the rules, and any open question about SPEC.md.
 
 The page uses Stet's look, data_table, sortable, diff_view, dialog, menus, tabs, toasts, tooltips and icons. It leaves out a few parts that might have fit.
 - A pattern's rows move by a menu, since sortable doesn't suit a table.
