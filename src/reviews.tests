@@ -262,6 +262,28 @@ test "Approve is stopped once if the size changes while it's on the screen" with
   })
 }
 
+test "Approve or Return is stopped once if the size changed while it was taken back"
+    with test_tabs {
+  play(() => {
+    (ann, eve) = (joined("ann"), editor("eve"))
+    id = sent(ann, "k16 (20, 24)")
+    tab = eve.open_tab("/patterns/{id}/sizes/0")
+    ann.send(Server.patterns.set_sent(id, false))
+    wait(1m)
+    _ = ann.send(rewriting(ann, id, 1, "p16 (20, 24)"))
+    ann.send(Server.patterns.set_sent(id, true))
+    wait(15s)
+    expect tab.is_visible("p16")
+
+    (button, outcome) = each(("Approve S", Status.approved), ("Return S", Status.returned))
+    tab.type("Note for the designer", "Noted.")
+    tab.click(button)
+    expect statuses_of(ann, id)[0] is :waiting and tab.has_text(css("body"), "changed since")
+    tab.click(button)
+    expect statuses_of(ann, id)[0] == outcome
+  })
+}
+
 test "an approval whose reply is lost isn't reported as a clash with itself" with test_tabs {
   play(() => {
     (ann, eve) = (joined("ann"), editor("eve"))
