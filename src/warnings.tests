@@ -1,0 +1,125 @@
+// An editor is warned of a correction that came while their screen was open, whatever else did.
+import calls { Edit, Seen }
+import test_tabs { BrowserTab, css }
+import server/scenarios { TestClient, wait }
+import ../share/design { GarmentSize }
+import ../share/status { Status }
+import ../share/stitches { Stitch }
+import ./account { joined, signed_in }
+import ./main { play }
+import ./pattern { three_sizes }
+import ./patterns { editor, sent, sheet_of }
+import ./people { invited }
+import ./reviews { statuses_of }
+import ./rows { rewriting, rows_of }
+
+with scenarios, test_tabs
+
+const warning = "this has changed since you opened it"
+
+// Presses Approve S until it works, and expects to be stopped and warned this many times.
+fn expect_stops(stops: Int, tab: BrowserTab, ann: TestClient, id: Str) {
+  for _ in 0..stops {
+    tab.click("Approve S")
+    expect statuses_of(ann, id)[0] is :waiting and tab.has_text(css("body"), warning)
+  }
+
+  tab.click("Approve S")
+  expect statuses_of(ann, id)[0] is :approved and not tab.has_text(css("body"), warning)
+}
+
+fn set_sizes(ann: TestClient, id: Str, sizes: List<GarmentSize>) {
+  _ = ann.send(Server.patterns.change_sizes(id, Edit.of(sheet_of(ann, id).design.sizes, sizes)))
+}
+
+// Changes the first row's stitch, in whichever sizes the pattern has.
+fn set_stitch(ann: TestClient, id: Str, stitch: Stitch) {
+  (size_ids, placed) = (sheet_of(ann, id).design.size_ids(), copy rows_of(ann, id)[0])
+  var row = copy placed.row
+  row.parts[0].steps[0].stitch = stitch
+  _ = ann.send(Server.rows.change(id, Seen.of(size_ids), placed.id, Edit.of(placed.row, row)))
+  wait(15s)
+}
+
+// What can keep a size's instructions from an editor whose screen is open.
+type Gap = taken_back | size_removed | demoted | tab_hidden | offline
+
+// When the instructions change. `undone` is a change that's made and unmade within the gap.
+type Timing = not_at_all | undone | before | during | after | throughout
+
+test "a size that leaves the screen and comes back is stopped once, just if it has changed" {
+  set_time_limit(5m)
+  (gap, timing) = (each(Gap.all), each(Timing.all))
+  play(() => {
+    (ann, (eve, eve_id), admin) = (joined("ann"), invited("eve", :editor), signed_in("admin"))
+
+    // These are all alike, so S gets the same numbers back if it's removed and added again.
+    sizes = three_sizes().map(size => GarmentSize { ..size, cast_on: 16 })
+    id = sent(ann, "k16")
+    set_sizes(ann, id, sizes)
+    tab = eve.open_tab("/patterns/{id}/sizes/0")
+    if timing is :before | :throughout { set_stitch(ann, id, :p) }
+    for is_away in [true, false] {
+      match gap {
+        :taken_back => ann.send(Server.patterns.set_sent(id, not is_away))
+        :size_removed => set_sizes(ann, id, if is_away { sizes[1..] } else { sizes })
+        :demoted =>
+          admin.send(Server.people.set_role(eve_id, if is_away { :designer } else { :editor }))
+        :tab_hidden => if is_away { tab.hide() } else { tab.show() }
+        :offline => tab.set_network(if is_away { :offline } else { :ok })
+      }
+
+      wait(1m)
+      if is_away and timing is :during | :undone | :throughout { set_stitch(ann, id, :sl) }
+      if is_away and timing is :undone { set_stitch(ann, id, :k) }
+    }
+
+    if timing is :after | :throughout { set_stitch(ann, id, :p) }
+    expect_stops(if timing is :not_at_all | :undone { 0 } else { 1 }, tab, ann, id)
+  })
+}
+
+fn resend_with(ann: TestClient, id: Str, row: Str) {
+  ann.send(Server.patterns.set_sent(id, false))
+  wait(1m)
+  _ = ann.send(rewriting(ann, id, 1, row))
+  ann.send(Server.patterns.set_sent(id, true))
+  wait(15s)
+}
+
+test "sending a pattern again with a change to another size stops nothing" {
+  play(() => {
+    (ann, eve) = (joined("ann"), editor("eve"))
+    id = sent(ann, "k16 (20, 24)")
+    tab = eve.open_tab("/patterns/{id}/sizes/0")
+    resend_with(ann, id, "k16 (20, 24), m1 0 (0, 1) times")
+    expect_stops(0, tab, ann, id)
+  })
+}
+
+test "sending it yet again, unchanged, doesn't lose the warning" {
+  play(() => {
+    (ann, eve) = (joined("ann"), editor("eve"))
+    id = sent(ann, "k16 (20, 24)")
+    tab = eve.open_tab("/patterns/{id}/sizes/0")
+    for _ in 0..2 { resend_with(ann, id, "p16 (20, 24)") }
+    expect_stops(1, tab, ann, id)
+  })
+}
+
+type Reopening = reload | links | back
+
+test "an editor who has reopened the screen isn't stopped" {
+  play(() => {
+    (ann, eve) = (joined("ann"), editor("eve"))
+    id = sent(ann, "k16 (20, 24)")
+    tab = eve.open_tab("/patterns/{id}/sizes/0")
+    resend_with(ann, id, "p16 (20, 24)")
+    reopening = each(Reopening.all)
+    if reopening is :reload { tab.reload() } else { tab.click("Size M: To review") }
+    if reopening is :links { tab.click("Size S: To review") }
+    if reopening is :back { tab.back() }
+    wait(15s)
+    expect_stops(0, tab, ann, id)
+  })
+}
