@@ -73,6 +73,8 @@ fn probe(outsider: TestClient, sheet: Sheet) {
   ]
 
   expect replies.all(reply => reply.status() == 404 or reply.status() == 401)
+  lookup = outsider.post_call(Server.sheets.look_up(id))
+  expect lookup.status() == 401 or lookup.contains("There's no such pattern")
 }
 
 test "nobody else can tell that a designer has a draft, not even an admin" with scenarios {

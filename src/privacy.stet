@@ -29,6 +29,16 @@ pub fn hidden_pattern_changes_no_sheet(
   proof_only(not is_hidden or identical(before, after))
 }
 
+// The same goes for `look_up`, which has its refusal in its result.
+pub fn hidden_pattern_is_looked_up_like_none(db: State, user: User, id: Text) -> ProofOnly<Bool>
+    fails nothing {
+  claim result
+
+  here = outcome(() => sheets.look_up(user, db, id))
+  nowhere = outcome(() => sheets.look_up(user, State {}, id))
+  proof_only(access.may_see(db, user, id) or identical(here, nowhere))
+}
+
 // Its history is refused just as if there were no such pattern, whatever the cursor.
 pub fn hidden_history_is_like_none(db: State, user: User, id: Text, cursor: Text) -> ProofOnly<Bool>
     fails nothing {

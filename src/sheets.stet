@@ -1,5 +1,6 @@
 // All that a pattern's screens show. The page works out the stitch counts from the design, with the
 // same code that the server decides by.
+import calls { CallError }
 import server/backend { User }
 import ../share/design { Design }
 import ../share/instructions { Instructions }
@@ -64,14 +65,16 @@ spec fn shows_decisions(shown: [ShownReview], pattern: Pattern) -> Bool {
     }
 }
 
+spec fn shows(sheet: Sheet, db: State, id: Text) -> Bool {
+  access.saved(db, id) is some(pattern)
+    and sheet.design == pattern.design
+    and shows_standing(sheet.sizes, sheet.stage, pattern)
+    and shows_decisions(sheet.reviews, pattern)
+}
+
 export query one(user: User, db: State, id: Text) -> Sheet {
   claim succeeds == access.may_see(db, user, id)
-  claim if succeeds {
-    access.saved(db, id) is some(pattern)
-      and result.design == pattern.design
-      and shows_standing(result.sizes, result.stage, pattern)
-      and shows_decisions(result.reviews, pattern)
-  }
+  claim if succeeds { shows(result, db, id) }
 
   found = access.pattern(db, user, id, :read)
   sizes = statuses(found.pattern)
@@ -87,6 +90,17 @@ export query one(user: User, db: State, id: Text) -> Sheet {
     may_change: access.refusal(user, found, :change) is none,
     may_decide: access.refusal(user, found, :decide) is none,
   }
+}
+
+pub type Lookup = found(Sheet) | refused(reason: Text)
+
+// Gives what `one` does, with its refusal as a result. A screen that awaits this isn't replaced
+// when its pattern is taken back, so it remembers what it has shown.
+export query look_up(user: User, db: State, id: Text) -> Lookup {
+  claim (succeeds and result is :found(_)) == access.may_see(db, user, id)
+  claim if succeeds and result is :found(sheet) { shows(sheet, db, id) }
+
+  :found(one(user, db, id) catch CallError(refusal) { return :refused(refusal.message) })
 }
 
 fn shown(db: State, size_id: Int, review: Review) -> ShownReview {

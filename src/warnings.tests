@@ -15,7 +15,8 @@ import ./rows { rewriting, rows_of }
 
 with scenarios, test_tabs
 
-const warning = "this has changed since you opened it"
+// The page and the server each have a wording of their own for it, and both say this.
+const warning = "because this has changed since"
 
 // Presses Approve S until it works, and expects to be stopped and warned this many times.
 fn expect_stops(stops: Int, tab: BrowserTab, ann: TestClient, id: Str) {
@@ -41,8 +42,14 @@ fn set_stitch(ann: TestClient, id: Str, stitch: Stitch) {
   wait(15s)
 }
 
+fn sign_in_again(tab: BrowserTab) {
+  tab.type("Email", "eve@example.com")
+  tab.type("Password", "a-password")
+  tab.click("Sign in")
+}
+
 // What can keep a size's instructions from an editor whose screen is open.
-type Gap = taken_back | size_removed | demoted | tab_hidden | offline
+type Gap = taken_back | size_removed | demoted | signed_out | tab_hidden | offline
 
 // When the instructions change. `undone` is a change that's made and unmade within the gap.
 type Timing = not_at_all | undone | before | during | after | throughout
@@ -65,6 +72,10 @@ test "a size that leaves the screen and comes back is stopped once, just if it h
         :size_removed => set_sizes(ann, id, if is_away { sizes[1..] } else { sizes })
         :demoted =>
           admin.send(Server.people.set_role(eve_id, if is_away { :designer } else { :editor }))
+        :signed_out => {
+          admin.send(Server.people.set_disabled(eve_id, is_away))
+          if not is_away { sign_in_again(tab) }
+        }
         :tab_hidden => if is_away { tab.hide() } else { tab.show() }
         :offline => tab.set_network(if is_away { :offline } else { :ok })
       }
@@ -76,6 +87,11 @@ test "a size that leaves the screen and comes back is stopped once, just if it h
 
     if timing is :after | :throughout { set_stitch(ann, id, :p) }
     expect_stops(if timing is :not_at_all | :undone { 0 } else { 1 }, tab, ann, id)
+
+    // Their own decision isn't taken for a change.
+    tab.type("Note for the designer", "On second thought, no.")
+    tab.click("Return S")
+    expect statuses_of(ann, id)[0] is :returned
   })
 }
 
@@ -120,6 +136,22 @@ test "an editor who has reopened the screen isn't stopped" {
     if reopening is :links { tab.click("Size S: To review") }
     if reopening is :back { tab.back() }
     wait(15s)
+    expect_stops(0, tab, ann, id)
+  })
+}
+
+test "a size's screen says when its pattern isn't open, and stops nothing that it never showed" {
+  play(() => {
+    (ann, eve) = (joined("ann"), editor("eve"))
+    id = sent(ann, "k16 (20, 24)")
+    tab = eve.open_tab("/patterns/{id}/sizes/0")
+    ann.send(Server.patterns.set_sent(id, false))
+    wait(15s)
+    expect tab.is_visible("There's no such pattern, or it isn't open to you.")
+    expect not tab.has_text(css("body"), "k16") and not tab.title().contains("Hat")
+
+    tab.reload()
+    resend_with(ann, id, "p16 (20, 24)")
     expect_stops(0, tab, ann, id)
   })
 }

@@ -2,7 +2,7 @@
 // import that file here.
 import calls { CallError }
 import site
-import ./layout { Layout, Lobby }
+import ./layout { Layout, Lobby, Refusal }
 import ./account_screen
 import ./chart_screen
 import ./pattern_forms
@@ -23,8 +23,7 @@ view ErrorPage(error: CallError) at else in Layout {
     if error.kind is :signed_out and not Server.session_ended {
       <SignInForm/>
     } else {
-      <h1>{error.message}</h1>
-      <a href="/">"Go to the chart"</a>
+      <Refusal reason={error.message}/>
     }
   </Lobby>
 }

@@ -37,6 +37,12 @@ pub view Lobby(children: view()) {
   </main>
 }
 
+// Says why a screen can't be shown.
+pub view Refusal(reason: Str) {
+  <h1>{reason}</h1>
+  <a href="/">"Go to the chart"</a>
+}
+
 // Goes around the screens that need an account.
 pub view Shell(children: view()) in Layout {
   live name = await Server.account.my_name()

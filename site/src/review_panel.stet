@@ -1,12 +1,11 @@
 // What an editor has said of a size, and the form in which they say it.
-import calls
 import icons { Icon }
 import widgets/relative_time { RelativeTime }
 import widgets/toasts
-import ../../share/instructions { Instructions }
 import ../../share/status { Verdict }
-import ../../src/reviews { Remark, SizeOnScreen }
+import ../../src/reviews { Remark }
 import ../../src/sheets { Sheet, ShownReview, SizeStatus }
+import ./size_watch { watching }
 
 pub view ReviewNote(review: ShownReview, size_name: Str) {
   live stands = review.outdated is none
@@ -34,18 +33,11 @@ pub view ReviewNote(review: ShownReview, size_name: Str) {
 }
 
 // `problem` says why the size can't be approved, and is offered as the note for returning it.
-pub view DecisionForm(sheet: Sheet, size: SizeStatus, instructions: Instructions, problem: Text?) {
-  live last_decided_at = sheet.reviews.first_where(it => it.size_id == size.id)?.decided_at
-  live decision = calls.deciding_on(SizeOnScreen {
-    size_id: size.id,
-    instructions,
-    last_decided_at: @last_decided_at,
-  })
-
+pub view DecisionForm(sheet: Sheet, size: SizeStatus, watch: watching, problem: Text?) {
   live next = sheet.sizes.first_where(other => other.id != size.id and other.status.needs_editor())
 
   fn decide(verdict: Verdict, note: Remark) {
-    await Server.reviews.decide(sheet.id, @decision.seen, verdict, note)
+    await watch.decide(verdict, note)
     toasts.show("Size {size.name} {verdict.name}.", kind: :success)
   }
 

@@ -1,30 +1,50 @@
 // One size, written out with only its own numbers. This is where an editor decides on it.
 import icons { Icon }
 import ../../share/tally { Tally }
-import ../../src/sheets { Sheet }
+import ../../src/reviews { SizeOnScreen }
+import ../../src/sheets { Lookup, Sheet }
 import ./changes { ChangesSince }
-import ./layout { Shell }
+import ./layout { Lobby, Refusal, Shell }
 import ./pattern_header { PatternHeader }
 import ./review_panel { DecisionForm, ReviewNote }
 import ./shape { ShapeCard }
 import ./size_table { SizeTable }
 import ./size_tiles { SizeTiles }
+import ./size_watch { watching }
 
 view SizeScreen(id: Text, size_id: Int) at "/patterns/{id}/sizes/{size_id}" in Shell {
-  live sheet = await Server.sheets.one(id)
-  live tallies = tally.for_each_size(@sheet.design)
+  live lookup = await Server.sheets.look_up(id)
+  live watch = watching(id, on_screen(@lookup, size_id))
 
-  <title>{@sheet.details.title}</title>
-  <PatternHeader sheet={@sheet}/>
-  <SizeTiles sheet={@sheet} tallies={@tallies} current={size_id}/>
-  if @sheet.design.position_of(size_id) is some(position) {
-    <OneSize sheet={@sheet} position={position} tallies={@tallies}/>
+  match @lookup {
+    :found(sheet) => <OpenPattern sheet={sheet} size_id={size_id} watch={@watch}/>
+    :refused(reason) => <Lobby><Refusal reason={reason}/></Lobby>
+  }
+}
+
+fn on_screen(lookup: Lookup, size_id: Int) -> SizeOnScreen? {
+  :found(sheet) = lookup else return none
+  SizeOnScreen {
+    size_id,
+    instructions: try sheet.design.instructions(size_id),
+    last_decided_at: sheet.reviews.first_where(it => it.size_id == size_id)?.decided_at,
+  }
+}
+
+view OpenPattern(sheet: Sheet, size_id: Int, watch: watching) {
+  live tallies = tally.for_each_size(sheet.design)
+
+  <title>{sheet.details.title}</title>
+  <PatternHeader sheet={sheet}/>
+  <SizeTiles sheet={sheet} tallies={@tallies} current={size_id}/>
+  if sheet.design.position_of(size_id) is some(position) {
+    <OneSize sheet={sheet} position={position} tallies={@tallies} watch={watch}/>
   } else {
     <p class="empty">"This pattern no longer has that size."</p>
   }
 }
 
-view OneSize(sheet: Sheet, position: Size, tallies: List<Tally>) {
+view OneSize(sheet: Sheet, position: Size, tallies: List<Tally>, watch: watching) {
   live size = sheet.sizes[position]
   live instructions = sheet.design.instructions_at(position)
   live problem = problem_with(tallies[position])
@@ -44,7 +64,7 @@ view OneSize(sheet: Sheet, position: Size, tallies: List<Tally>) {
     </div>
     <aside class="stack">
       if sheet.may_decide {
-        <DecisionForm sheet={sheet} size={@size} instructions={@instructions} problem={@problem}/>
+        <DecisionForm sheet={sheet} size={@size} watch={watch} problem={@problem}/>
       }
       <ShapeCard tally={tallies[position]} all_sizes={tallies}/>
     </aside>
