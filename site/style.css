@@ -131,6 +131,13 @@ tr:has(.count.failed) { --row-background: color-mix(in oklab, var(--destructive)
 blockquote { margin: 0; padding: 0; border: 0; color: inherit; white-space: pre-line; overflow-wrap: anywhere }
 @media print { .decision, .typed-rows, .row-buttons, .pattern-header .row { display: none } }
 
+/* A text as it was, and as it is now */
+.text-change dl { display: grid; grid-template-columns: 2.25rem minmax(0, 1fr); gap: .15rem .5rem; align-items: baseline; margin: .15rem 0 0 }
+.text-change dt { color: var(--muted-foreground); font-size: .85rem; font-weight: normal }
+.text-change dd { margin: 0; white-space: pre-wrap; overflow-wrap: anywhere }
+.text-change del { background: color-mix(in oklab, var(--destructive) 16%, transparent) }
+.text-change ins { background: color-mix(in oklab, var(--success) 20%, transparent) }
+
 /* The chart */
 .pattern-link { display: block; font: 600 1.05rem var(--font-heading); color: inherit; text-decoration: none; overflow-wrap: anywhere }
 .pattern-link:hover { text-decoration: underline }
@@ -150,6 +157,7 @@ blockquote { margin: 0; padding: 0; border: 0; color: inherit; white-space: pre-
 .history { display: grid; gap: 1rem; margin: 1rem 0 0; padding: 0; list-style: none }
 .history li { display: grid; grid-template-columns: auto minmax(0, 1fr) auto; gap: .75rem; align-items: start }
 .history li p, .history blockquote { margin: 0 }
+.details-change { --gap: .5rem; margin-top: .35rem }
 .history .deed, .history time { padding-top: .35rem }
 
 /* Phones */

@@ -1,7 +1,7 @@
 // The entries of a pattern's history. They name sizes as they were called at the time.
 import ../share/design { GarmentSize }
 import ../share/status { Verdict }
-import ./pattern { Pattern }
+import ./pattern { Details, Pattern }
 
 pub type Remark = Text where it.char_count() <= 2_000, "Keep it to 2,000 characters."
 
@@ -11,7 +11,18 @@ pub data Correction { changed: List<Text>, removed: List<Text>, canceled: List<T
 
 pub data Decided { size_name: Text, verdict: Verdict, note: Text }
 
-pub type Event = sent | taken_back | corrected(Correction) | decided(Decided) | commented(Text)
+pub data Rewording { was: Text, now: Text }
+
+// A detail that stayed the same is none.
+pub data DetailsChange { title: Rewording?, issue: Rewording?, description: Rewording? }
+
+pub type Event =
+  | sent
+  | taken_back
+  | corrected(Correction)
+  | decided(Decided)
+  | commented(Text)
+  | changed_details(DetailsChange)
 
 pub data Entry { author_id: Text, at: Moment, event: Event }
 
@@ -28,3 +39,15 @@ pub fn Correction.between(before: Pattern, after: Pattern) -> Correction? {
 }
 
 fn names(sizes: [GarmentSize]) -> List<Text> { sizes.map(size => Text(size.name)) }
+
+pub fn DetailsChange.between(before: Details, after: Details) -> DetailsChange {
+  DetailsChange {
+    title: rewording(before.title, after.title),
+    issue: rewording(before.issue, after.issue),
+    description: rewording(before.description, after.description),
+  }
+}
+
+fn rewording(was: Str, now: Str) -> Rewording? {
+  if was == now { none } else { Rewording { was, now } }
+}

@@ -1,11 +1,12 @@
 import calls { Edit, Seen }
-import test_tabs { css }
-import server/scenarios { wait }
+import test_tabs { BrowserTab, css }
+import server/scenarios { TestClient, kill, start, wait }
 import ./account { joined }
 import ./main { play }
+import ./pattern { Details }
 import ./patterns { editor, sent, sheet_of }
-import ./reviews { approve, deciding }
-import ./rows { rewriting }
+import ./reviews { approve, deciding, statuses_of }
+import ./rows { rewriting, written }
 
 with scenarios
 
@@ -75,5 +76,76 @@ test "an approval that's canceled while its pattern is taken back is still recor
     _ = ann.send(rewriting(ann, id, 1, "k16 (20, 25)"))
     expect ann.send(Server.history.page(id, "")).entries[0].event is :corrected(correction)
       and correction.canceled == ["L"]
+  })
+}
+
+// ## Changes to the details
+
+fn set_details(designer: TestClient, id: Str, details: Details) {
+  change = Edit.of(sheet_of(designer, id).details, details)
+  _ = designer.send(Server.patterns.change_details(id, change))
+}
+
+fn events_of(reader: TestClient, id: Str) -> List<Event> {
+  reader.send(Server.history.page(id, "")).entries.map(entry => entry.event)
+}
+
+// Gives each detail that the history lists, and then the old and new text of each.
+fn details_shown(tab: BrowserTab) -> (List<Text>, List<Text>) {
+  (tab.texts(css(".text-change strong")), tab.texts(css(".text-change dd")))
+}
+
+test "one save makes one entry, with the details that it changed" with test_tabs {
+  play(() => {
+    (ann, eve) = (joined("ann"), editor("eve"))
+    id = written(ann)
+    set_details(ann, id, Details { title: "Hat", description: "4 mm needles" })
+    ann.send(Server.patterns.set_sent(id, true))
+    approve(eve, id)
+    tab = ann.open_tab("/patterns/{id}?tab=history")
+    for _ in 0..2 {
+      tab.click("More")
+      tab.click("Edit details")
+      tab.type("Issue", "Spring")
+      tab.type("Description", "6 mm needles")
+      tab.click("Save details")
+      expect tab.texts(css(".deed"))[..2] == ["ann changed the details", "eve approved size L"]
+    }
+
+    set_details(ann, id, sheet_of(ann, id).details)
+    expect events_of(eve, id).size == 5 and sheet_of(eve, id).stage is :ready
+    expect details_shown(tab)
+      == (["Issue", "Description"], ["nothing", "Spring", "4 mm needles", "6 mm needles"])
+  })
+}
+
+test "a draft's new title is recorded only once it has a decision on it" with test_tabs {
+  play(() => {
+    (ann, eve) = (joined("ann"), editor("eve"))
+    id = written(ann)
+    set_details(ann, id, Details { title: "Cap" })
+    ann.send(Server.patterns.set_sent(id, true))
+    expect events_of(eve, id) == [:sent]
+
+    approve(eve, id, [0])
+    ann.send(Server.patterns.set_sent(id, false))
+    set_details(ann, id, Details { title: "Beret" })
+    ann.send(Server.patterns.set_sent(id, true))
+    kill()
+    start([])
+    expect details_shown(eve.open_tab("/patterns/{id}?tab=history"))
+      == (["Title"], ["Cap", "Beret"])
+    expect statuses_of(eve, id)[0] is :approved
+  })
+}
+
+test "the longest description is recorded whole, before any decision too" with test_tabs {
+  play(() => {
+    ann = joined("ann")
+    (id, long) = (sent(ann), "wool ".repeat(199) + "socks")
+    set_details(ann, id, Details { title: "Hat", description: long })
+    set_details(ann, id, Details { title: "Hat" })
+    expect details_shown(ann.open_tab("/patterns/{id}?tab=history")).1
+      == [long, "nothing", "nothing", long]
   })
 }

@@ -4,7 +4,7 @@ import server/backend { Tx, User }
 import server/private_rows { Private }
 import ../share/design { Design, Sizes }
 import ./access { Found }
-import ./events { Correction }
+import ./events { Correction, DetailsChange }
 import ./history
 import ./pattern { Pattern }
 import ./state { State }
@@ -34,6 +34,11 @@ export mutation change_details(
   found = access.pattern(db, user, id, :change)
   details = change.over(found.pattern.details)
   found.save(edit db, Pattern { ..found.pattern, details, edited_at: tx.now })
+  if details != found.pattern.details and records_changes(found.pattern) {
+    changed = DetailsChange.between(found.pattern.details, details)
+    history.record(edit db, edit tx, found, :changed_details(changed))
+  }
+
   details
 }
 
@@ -75,9 +80,10 @@ pub fn correct(edit db: State, edit tx: Tx, found: Found, design: Design) {
   if design == found.pattern.design { return }
   corrected = found.pattern.corrected(design, tx.now)
   found.save(edit db, corrected)
-
-  // Work on a draft isn't history until an editor has decided on some of it.
-  if not found.pattern.is_sent and found.pattern.reviews.size == 0 { return }
+  if not records_changes(found.pattern) { return }
   correction = Correction.between(found.pattern, corrected) else return
   history.record(edit db, edit tx, found, :corrected(correction))
 }
+
+// Work on a draft isn't history until an editor has decided on some of it.
+fn records_changes(pattern: Pattern) -> Bool { pattern.is_sent or pattern.reviews.size > 0 }

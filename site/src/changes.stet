@@ -1,4 +1,5 @@
 // What a correction changes: shown to the designer before it's saved, and to the editor afterward.
+import diff
 import extra/diff_view
 import extra/prose_diff { Paragraph }
 import ../../share/design { Design }
@@ -49,4 +50,30 @@ fn paragraphs(instructions: Instructions) -> List<Paragraph> {
   }
 
   prose_diff.from_text(text)
+}
+
+// Shows the whole of a text as it was and as it is now, and marks the words that differ.
+pub view Change(heading: Str, was: Str, now: Str) {
+  <div class="text-change">
+    runs = diff.words(was, now)
+    <strong>{heading}</strong>
+    <dl>
+      <Version label="Was" runs={runs.filter(run => run.kind is not :added)}/>
+      <Version label="Now" runs={runs.filter(run => run.kind is not :removed)}/>
+    </dl>
+  </div>
+}
+
+view Version(label: Str, runs: [diff.Segment]) {
+  <dt>{label}</dt>
+  <dd>
+    if runs.is_empty() { <em class="muted">"nothing"</em> }
+    for i, run in runs key i {
+      match run.kind {
+        :removed => <del>{run.text}</del>
+        :added => <ins>{run.text}</ins>
+        else => "{run.text}"
+      }
+    }
+  </dd>
 }

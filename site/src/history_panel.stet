@@ -2,7 +2,9 @@
 import avatar { Avatar }
 import widgets/relative_time { RelativeTime }
 import ../../share/notation { sizes }
+import ../../src/events { Rewording }
 import ../../src/history { Event, ShownEntry }
+import ./changes { Change }
 
 pub view HistoryPanel(id: Text) {
   var from = ""
@@ -49,6 +51,11 @@ view HistoryEntry(entry: ShownEntry) {
         :corrected(correction) if not correction.canceled.is_empty() => <p class="warning">
           "That canceled the approval of {sizes(correction.canceled)}."
         </p>
+        :changed_details(change) => <div class="stack details-change">
+          <Detail label="Title" change={change.title}/>
+          <Detail label="Issue" change={change.issue}/>
+          <Detail label="Description" change={change.description}/>
+        </div>
         else => {}
       }
     </div>
@@ -56,11 +63,16 @@ view HistoryEntry(entry: ShownEntry) {
   </li>
 }
 
+view Detail(label: Str, change: Rewording?) {
+  if change is some(it) { <Change heading={label} was={it.was} now={it.now}/> }
+}
+
 fn deed(event: Event) -> Text {
   match event {
     :sent => "sent it to the editors"
     :taken_back => "took it back as a draft"
     :commented(_) => "commented"
+    :changed_details(_) => "changed the details"
     :decided(decided) => "{decided.verdict.name} size {decided.size_name}"
     :corrected(correction) => {
       var deeds = List<Text>()
