@@ -21,6 +21,7 @@ The proofs cover calls that end without a panic or running out of memory or time
 - Only a pattern's designer can change its details, sizes or rows, send it, take it back or delete it. Only a draft is deleted.
 - Only an editor can approve or return a size, in their own name, on someone else's pattern that has been sent, and on the instructions that it has then.
 - A history entry has the name of whoever added it and the time that they did, and they could see its pattern. It's never edited, and goes just when its pattern does.
+- While a pattern is sent or has a decision on it, each change to its title, issue or description adds an entry with the whole old and new text of just the details that changed.
 
 **Of a size's instructions** (share/design.stet, share/other_sizes.stet). share/printed.stet says what they should be.
 - They're its name, its cast-on, and the rows that it works, in order and with their notes. No stitch is lost, added or moved, and nothing is there that it works 0 times.
@@ -50,7 +51,7 @@ The proofs cover calls that end without a panic or running out of memory or time
 - Which stitches are increases or decreases, and how many each increase uses. It's proved that an increase adds one, and that a decrease turns two into one.
 - Reading and writing notation, and what a new size copies.
 - That a correction saves the rows that it was asked to, and the statuses other than approved and returned. src/model.tests compares those with a plain model, on the real server.
-- That the history records each event, and that its pages leave none out.
+- That the history records each other event, that it has one entry for a save of the details and none if nothing changed, and that its pages leave none out.
 - What the chart costs. It never holds more than a few patterns' rows at once, and only counts the sizes on which no decision stands.
 - That a hidden pattern doesn't show in a mutation's reply or the chart's order. src/access.tests plays scenes with and without a draft, a change to someone else's pattern, and a change to one that was taken back. It doesn't compare how long replies take.
 - What happens when people act at once, a reply is lost or the server crashes.

@@ -1,7 +1,8 @@
 // The rules about how a saved pattern may change. `State.rules` holds every mutation to them. They
 // judge only the outcome, so they don't rely on the code that made it.
 import ../share/status { Verdict }
-import ./pattern { Pattern, Review }
+import ./events { Event, Rewording }
+import ./pattern { Details, Pattern, Review }
 
 // Whether nothing but the reviews has changed.
 pub fn is_same_work(before: Pattern, after: Pattern) -> Bool {
@@ -67,4 +68,22 @@ pub fn approved_sizes_add_up(pattern: Pattern) -> Bool {
       or (pattern.design.instructions(size_id) == review.decision.instructions
         and review.decision.instructions.adds_up())
   })
+}
+
+// Whether the details have changed while the pattern was sent, or had a decision on it.
+pub fn needs_details_entry(before: Pattern, after: Pattern) -> Bool {
+  before.details != after.details and (before.is_sent or before.reviews.size != 0)
+}
+
+// Whether `event` has the whole old and new text of each detail that changed, and of no other.
+pub fn shows_details(event: Event, before: Details, after: Details) -> Bool {
+  event is :changed_details(change)
+    and shows_text(change.title, before.title, after.title)
+    and shows_text(change.issue, before.issue, after.issue)
+    and shows_text(change.description, before.description, after.description)
+}
+
+fn shows_text(shown: Rewording?, before: Str, after: Str) -> Bool {
+  rewording = shown else return before == after
+  before != after and rewording.was == before and rewording.now == after
 }

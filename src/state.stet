@@ -124,6 +124,21 @@ pub State is saved_state.Stored {
       tx.keeps_rule("an entry is added now, by someone who sees its pattern", by_insider)
     proved require kept_entries
 
+    // A change to the details has to add an entry, and any that it adds has to show that change.
+    details_recorded = patterns.all_changes(before.patterns, (id, old_row, new_row) => {
+      (some(earlier), some(later)) = (old_row, new_row) else return true
+      if not rules.needs_details_entry(inside(earlier), inside(later)) { return true }
+      (was, now) = (inside(earlier).details, inside(later).details)
+      history.count_under(id) > before.history.count_under(id)
+        and history.all_changes(before.history, (key, _, new_entry) => {
+          added = new_entry else return true
+          key.0 != id or rules.shows_details(inside(added).event, was, now)
+        })
+    })
+
+    kept_details = tx.keeps_rule("the history shows each change to the details", details_recorded)
+    proved require kept_details
+
     only_drafts = patterns.all_changes(before.patterns, (_, old_row, new_row) => {
       (some(earlier), none) = (old_row, new_row) else return true
       not inside(earlier).is_sent

@@ -1,6 +1,7 @@
 // These tests break each rule in `State.rules` on purpose. The mutations never do, so nothing else
 // would notice if a rule were weakened or removed.
 import ../share/status { Verdict }
+import ./events { DetailsChange, Event, Rewording }
 import ./pattern {
   Details, approved_hat, decision_on, design_of, forged, hat, hat_rows, returned_hat,
 }
@@ -10,6 +11,8 @@ fn entry_by(author_id: Str) -> Private<Entry> {
 }
 
 fn draft() -> Pattern { Pattern { ..hat(), is_sent: false } }
+
+fn as_cap(pattern: Pattern) -> Pattern { Pattern { ..pattern, details: Details { title: "Cap" } } }
 
 // Returns the rule that's broken if this user makes this edit, or "" if none is. Ann is the
 // designer of `start`.
@@ -42,12 +45,12 @@ test "only an editor can set someone else's name" {
 
 test "only a pattern's designer can change it" {
   rule = "only a pattern's designer can change it"
-  changed =
-    each(hat("k16 (20, 24)"), Pattern { ..hat(), details: Details { title: "Cap" } }, draft())
-
-  expect broken_by_saving("ann", :designer, hat(), changed) == ""
+  (start, changed) =
+    each((hat(), hat("k16 (20, 24)")), (draft(), as_cap(draft())), (hat(), draft()))
+  expect broken_by_saving("ann", :designer, start, changed) == ""
   role = each(Role.designer, Role.admin)
-  expect broken_by_saving("bo", role, hat(), changed) == rule
+  expect broken_by_saving("bo", role, start, changed) == rule
+  expect broken_by_saving("bo", role, hat(), as_cap(hat())) == rule
   expect broken_by("bo", role, hat(), db => db.patterns.remove("hat")) == rule
   expect broken_by("bo", role, hat(), db => db.patterns.put("hat", Private("bo", hat()))) == rule
   expect broken_by("bo", role, hat(), db => db.patterns.put("new", Private("ann", hat()))) == rule
@@ -133,6 +136,35 @@ test "an entry is added now, by someone who sees its pattern, where its readers 
   entry = Entry { author_id: "eve", at: Moment.epoch(), event: :commented("Lovely.") }
   misfiled = each(Private("eve", entry), Private("ann", Entry { ..entry, at: entry.at + 1h }))
   expect broken_by("eve", :editor, hat(), db => db.history.put(key, misfiled)) == rule
+}
+
+fn broken_by_retitling(start: Pattern, event: Event, filed_under: Text = "hat") -> Text {
+  broken_by("ann", :designer, start, db => {
+    db.patterns.put("hat", Private("ann", as_cap(start)))
+    db.patterns.put("cowl", Private("ann", draft()))
+    entry = Entry { author_id: "ann", at: Moment.epoch(), event }
+    db.history.put((filed_under, "2"), Private("ann", entry))
+  })
+}
+
+test "the history shows each change to the details, once a pattern is sent or decided on" {
+  rule = "the history shows each change to the details"
+  start = each(hat(), Pattern { ..approved_hat(), is_sent: false })
+  title = Rewording { was: "Hat", now: "Cap" }
+  right = DetailsChange { title, issue: none, description: none }
+  expect broken_by_retitling(start, :changed_details(right)) == ""
+  expect broken_by_saving("ann", :designer, start, as_cap(start)) == rule
+  expect broken_by_retitling(start, :changed_details(right), filed_under: "cowl") == rule
+  expect broken_by_retitling(start, :commented("Now a cap.")) == rule
+
+  wrong = each(
+    DetailsChange { ..right, title: none },
+    DetailsChange { ..right, title: Rewording { was: "Cap", now: "Hat" } },
+    DetailsChange { ..right, issue: Rewording { was: "", now: "" } },
+    DetailsChange { ..right, description: title },
+  )
+
+  expect broken_by_retitling(start, :changed_details(wrong)) == rule
 }
 
 fn delete_hat(edit db: State) {
