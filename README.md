@@ -44,6 +44,7 @@ The proofs cover calls that end without a panic or running out of memory or time
 
 ## What's only checked as it runs
 - Only an editor can set someone else's name.
+- The server keeps a list of who is disabled, and each change to it agrees with that person's account. The compiler checks that only one mutation disables or enables anyone. It's only tested that this mutation updates the list, and that each start brings it up to date.
 
 ## What's only tested
 - Everything that the page draws or sends. That includes putting the proved counts and row numbers in the right places, the wording of a failure, the drawings, and that a decision is sent with the instructions that were on the screen.

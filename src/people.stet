@@ -7,6 +7,7 @@
 import server/backend { After, Staff, Tx }
 import server/members
 import server/password_reset
+import server/rules
 import ./account
 import ./account { UserName }
 import ./account_mail
@@ -24,6 +25,19 @@ pub fn add_first_admin() {
     Role.admin.rank(),
     (draft, admin) => { draft.state.names.insert(admin.id, "Admin") },
   )
+}
+
+// An earlier release may have disabled or enabled people without keeping `State.disabled`.
+pub fn catch_up_on_disabled() {
+  database.change(rules.no_caller(), (db, tx) => {
+    tx.allow_when_full()
+    for member in tx.members.list().items { note_disabled(edit db, member.id, member.disabled) }
+  })
+}
+
+fn note_disabled(edit db: State, id: Str, is_disabled: Bool) {
+  if is_disabled == db.disabled.has(id) { return }
+  if is_disabled { db.disabled.insert(id, ()) } else { db.disabled.remove(id) }
 }
 
 pub data Person {
@@ -72,6 +86,7 @@ Invitation is backend.Change {
 export mutation withdraw(staff: Staff, edit db: State, edit tx: Tx, id: Text) {
   members.withdraw_invitation(edit tx, id, members.as_staff(staff), database)
   db.names.remove(id)
+  db.disabled.remove(id)
 }
 
 export mutation set_role(staff: Staff, edit _db: State, edit tx: Tx, id: Text, role: Role) {
@@ -82,7 +97,7 @@ export mutation set_role(staff: Staff, edit _db: State, edit tx: Tx, id: Text, r
 // For someone who has left. They're signed out and can't sign in, and their rows stay.
 export mutation set_disabled(
   staff: Staff,
-  edit _db: State,
+  edit db: State,
   edit tx: Tx,
   id: Text,
   is_disabled: Bool,
@@ -92,4 +107,6 @@ export mutation set_disabled(
   } else {
     members.enable(edit tx, id, members.as_staff(staff), database)
   }
+
+  note_disabled(edit db, id, is_disabled)
 }

@@ -1,10 +1,12 @@
 import test_tabs { open_tab }
+import server/saved_state
 import server/scenarios { TestClient, anonymous, checkpoint }
 import ./account { mailed_code, signed_in }
 import ./main { play }
 import ./people
 import ./reset
 import ./roles { Role }
+import ./state
 
 // Returns someone whom the admin has invited, and their account's id.
 pub fn invited(name: Str, role: Role = :designer) -> (TestClient, Text) {
@@ -57,4 +59,22 @@ test "an admin can disable another, even the first, but not themselves" with sce
     expect first.send(Server.people.list()) fails e and e.kind is :signed_out
     expect ann.send(Server.people.set_disabled(ann_id, true)) fails e and e.kind is :forbidden
   })
+}
+
+test "a start catches up on whom an earlier release has disabled or enabled" with scenarios {
+  with saved_state.Store = database.open(state.store_options) {
+    ids = ["ann", "bo"].map(name => database.change(rules.no_caller(), (_, tx) => {
+      members.add_account(edit tx, "{name}@example.com", members.no_password(), database).id
+    }))
+
+    for (left, stayed) in [(ids[0], ids[1]), (ids[1], ids[0])] {
+      database.change(rules.no_caller(), (_, tx) => {
+        members.disable(edit tx, left, members.allowed_by_app(), database)
+        members.enable(edit tx, stayed, members.allowed_by_app(), database)
+      })
+
+      catch_up_on_disabled()
+      expect database.state().disabled.all().keys() == [left]
+    }
+  }
 }

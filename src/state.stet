@@ -16,6 +16,10 @@ pub type UserName = Text
 pub type State {
   // By user id. Show these to others, and not email addresses.
   pub names: store.Table<Text, UserName> = store.Table(),
+
+  // The ids of those whose accounts are disabled. A query that takes the State can't read accounts,
+  // and one that doesn't is run every 2 seconds for each open page. people.stet keeps this copy.
+  pub disabled: store.Table<Text, ()> = store.Table(),
   pub patterns: store.Table<Text, Private<Pattern>, store.InMemory, PatternIndexes> = store.Table(),
 
   // By the pattern's id and then the entry's, which sorts by time.
@@ -52,13 +56,19 @@ pub State is saved_state.Stored {
   // This runs after every change, whichever mutation, job or sign-up made it. If a rule is broken,
   // nothing is saved.
   fn rules(before: State, after: State, edit tx: saved_state.Tx) {
-    State { names, patterns, history } = after
+    State { names, disabled, patterns, history } = after
 
     only_own_name = names.all_changes(before.names, (member_id, _, _) => member_id == tx.user_id)
     tx.guard_rule(
       "only an editor can set someone else's name",
       only_own_name or tx.role >= Role.editor.rank(),
     )
+
+    follows_accounts = disabled.all_changes(before.disabled, (member_id, _, new_row) => {
+      (new_row is not none) == (tx.members.get(member_id)?.disabled == true)
+    })
+
+    tx.guard_rule("the list of who is disabled follows their accounts", follows_accounts)
 
     by_designer = patterns.all_changes(before.patterns, (_, old_row, new_row) => {
       (some(earlier), some(later)) =

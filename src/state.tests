@@ -43,6 +43,11 @@ test "only an editor can set someone else's name" {
   expect broken_by("eve", :editor, hat(), db => db.names.put("ann", "Ann")) == ""
 }
 
+test "the list of who is disabled follows their accounts" {
+  expect broken_by("eve", :admin, hat(), db => db.disabled.put("ann", ()))
+    == "the list of who is disabled follows their accounts"
+}
+
 test "only a pattern's designer can change it" {
   rule = "only a pattern's designer can change it"
   (start, changed) =
