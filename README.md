@@ -7,7 +7,7 @@ It's written in Stet. The tests and `stet run --watch` need Node 22.15 or later,
 
     ADMIN_EMAIL=you@example.com ADMIN_PASSWORD=a-long-password stet run --watch
 
-Open http://127.0.0.1:8081. Anyone can join as a designer, with a code that's mailed to them, which `stet run` prints. "Try a sample" gives them a hat with one wrong number in it. The admin is an editor, and makes others editors under People. Editors can invite and disable designers, and admins can demote or disable each other.
+Open http://127.0.0.1:8081. Anyone can join as a designer, with a code that's mailed to them, which `stet run` prints. "Try a sample" gives them a hat with one wrong number in it. The admin is an editor, and makes others editors under People. Editors can invite and disable designers, and admins can demote or disable each other. Disabling someone takes their patterns off the chart, apart from the ready ones, and a box there shows them again.
 
     stet prove --thorough              # proves the claims
     stet test --thorough --scripts     # runs all the tests, and the built server
@@ -37,8 +37,9 @@ The proofs cover calls that end without a panic or running out of memory or time
 - It saves that verdict on those instructions, and changes no other size or pattern. The compiler checks that no other mutation calls `Pattern.decide`, and that only src/pattern.stet builds a review.
 
 **Of what's sent to a user** (src/access.stet, src/privacy.stet, src/sheets.stet, src/chart.stet).
-- A pattern opens, and is on the chart, just for its designer and, while it's sent, for editors. Its history opens for nobody else, and has only its own entries. The compiler checks that nothing else can look inside either, apart from the store's rules.
-- Anyone else who asks for a pattern or its history gets the same answer as if it didn't exist.
+- A pattern opens just for its designer and, while it's sent, for editors. Its history opens for nobody else, and has only its own entries. The compiler checks that nothing else can look inside either, apart from the store's rules.
+- The chart has just the patterns that open for its reader. Unless they ask for disabled designers' patterns too, it leaves out just those that aren't ready and whose designer is on the server's list of who is disabled. Keeping that list right isn't proved (see below).
+- Anyone who asks for a pattern or a history that isn't open to them gets the same answer as if it didn't exist.
 - In the replies for a pattern and the chart, a size is approved or returned just while that decision stands, and a pattern is ready just when it's sent and every size is approved.
 - A pattern's reply has each size's latest verdict and note, and says whether a correction has ended it.
 
@@ -53,7 +54,7 @@ The proofs cover calls that end without a panic or running out of memory or time
 - Reading and writing notation, and what a new size copies.
 - That a correction saves the rows that it was asked to, and the statuses other than approved and returned. src/model.tests compares those with a plain model, on the real server.
 - That the history records each other event, that it has one entry for a save of the details and none if nothing changed, and that its pages leave none out.
-- What the chart costs. It never holds more than a few patterns' rows at once, and only counts the sizes on which no decision stands.
+- What the chart costs. It never holds more than a few patterns' rows at once, and only counts the sizes on which no decision stands, in the patterns that it lists.
 - That a hidden pattern doesn't show in a mutation's reply or the chart's order. src/access.tests plays scenes with and without a draft, a change to someone else's pattern, and a change to one that was taken back. It doesn't compare how long replies take.
 - What happens when people act at once, a reply is lost or the server crashes.
 - Accounts, roles and mail.

@@ -17,23 +17,36 @@ pub data ChartRow {
   edited_at: Moment,
 }
 
-export query rows(user: User, db: State) -> List<ChartRow> {
+// Whether the pattern is left off unless it's asked for: its designer is disabled, and it isn't
+// ready.
+spec fn is_set_aside(db: State, id: Text) -> Bool {
+  db.patterns.row(id) is some(stored)
+    and db.disabled.has(stored.owner)
+    and access.saved(db, id) is some(pattern)
+    and not (pattern.is_sent
+      and every size in pattern.design.sizes { pattern.is_approved(size.id) })
+}
+
+export query rows(user: User, db: State, show_disabled: Bool = false) -> List<ChartRow> {
   claim succeeds and every row in result {
     access.may_see(db, user, row.id)
+      and (show_disabled or not is_set_aside(db, row.id))
       and access.saved(db, row.id) is some(pattern)
       and sheets.shows_standing(row.sizes, row.stage, pattern)
   }
 
   claim succeeds and every id: Text {
-    if access.may_see(db, user, id) {
+    if access.may_see(db, user, id) and (show_disabled or not is_set_aside(db, id)) {
       any row in result { row.id == id }
     }
   }
 
   // `read` leaves each pattern where it is, since a copy would have all of its rows.
-  access.visible_ids(db, user).map(id => {
+  access.visible_ids(db, user).filter_map(id => {
     db.patterns.read(id, stored => {
-      row_for(db, id, stored.owner, access.open(user, stored) else never)
+      pattern = access.open(user, stored) else never
+      is_listed = show_disabled or not db.disabled.has(stored.owner) or pattern.is_ready()
+      if is_listed { some(row_for(db, id, stored.owner, pattern)) } else { none }
     }) else never
   })
 }

@@ -3,12 +3,13 @@ import tasks
 import test_tabs { BrowserTab, css }
 import server/backend { fake_user }
 import server/private_rows { Private }
-import server/scenarios { TestClient, wait }
+import server/scenarios { TestClient, kill, start, wait }
 import ../share/status { Verdict }
 import ./account { joined }
 import ./main { play }
 import ./pattern { Pattern, decision_on, design_of, hat }
-import ./patterns { editor, sent }
+import ./patterns { editor, sent, sheet_of }
+import ./people { invited }
 import ./reviews { approve, deciding }
 import ./rows { rewriting, written }
 
@@ -97,6 +98,95 @@ test "a pattern that's sent with no rows is all to correct" {
   })
 }
 
+// ## Disabled designers
+
+const box = "Show disabled designers' patterns"
+
+fn titles(tab: BrowserTab) -> List<Text> { tab.texts(css(".pattern-link")) }
+
+test "a disabled designer's patterns leave the chart and its totals, unless they're ready" {
+  play(() => {
+    ((ann, ann_id), bo, eve) = (invited("ann"), joined("bo"), editor("eve"))
+    approve(eve, sent(ann, title: "Beret"))
+    cowl = sent(ann, title: "Cowl")
+    _ = sent(ann, "k1", title: "Junk")
+    _ = sent(bo, title: "Mitts")
+    (tab, before) = (eve.open_tab("/"), sheet_of(eve, cowl))
+    everything: List<Text> = ["1 of 4", "3 of 12", "6", "3"]
+    expect figures(tab) == everything and not tab.is_checked(box)
+
+    eve.send(Server.people.set_disabled(ann_id, true))
+    wait(15s)
+    expect titles(tab) == ["Mitts", "Beret"] and figures(tab) == ["1 of 2", "3 of 6", "3", "0"]
+    expect sheet_of(eve, cowl) == before
+
+    tab.click(box)
+    expect titles(tab) == ["Cowl", "Mitts", "Junk", "Beret"] and figures(tab) == everything
+    tab.click("Cowl")
+    tab.back()
+    expect tab.is_checked(box) and figures(tab) == everything
+    tab.click(box)
+    expect titles(tab) == ["Mitts", "Beret"]
+
+    eve.send(Server.people.set_disabled(ann_id, false))
+    wait(15s)
+    expect figures(tab) == everything and not tab.is_checked(box)
+  })
+}
+
+test "an empty chart offers the box, which shows no draft, and a hidden pattern can be approved" {
+  play(() => {
+    ((ann, ann_id), eve) = (invited("ann"), editor("eve"))
+    _ = sent(ann, title: "Cowl")
+    _ = written(ann, title: "Afghan")
+
+    // This one has every size approved, but it's a draft again.
+    withdrawn = sent(ann, title: "Beret")
+    approve(eve, withdrawn)
+    ann.send(Server.patterns.set_sent(withdrawn, false))
+    eve.send(Server.people.set_disabled(ann_id, true))
+    kill()
+    start([])
+
+    tab = eve.open_tab("/")
+    expect titles(tab) == []
+    tab.click(box)
+    expect titles(tab) == ["Cowl"]
+    tab.click("Cowl")
+    for name in ["S", "M", "L"] {
+      tab.click("Size {name}: To review")
+      tab.click("Approve {name}")
+    }
+
+    tab.click("Chart")
+    expect titles(tab) == ["Cowl"] and not tab.is_checked(box)
+  })
+}
+
+test "a designer isn't offered the box, and gains nothing by asking for it" {
+  play(() => {
+    ((ann, ann_id), bo) = (invited("ann"), joined("bo"))
+    _ = sent(ann, title: "Cowl")
+    _ = sent(bo, title: "Mitts")
+    editor("eve").send(Server.people.set_disabled(ann_id, true))
+    tab = bo.open_tab("/?show_disabled=true")
+    expect titles(tab) == ["Mitts"] and not tab.is_visible(box)
+  })
+}
+
+test "unticking the box on a later page shows what's left" {
+  play(() => {
+    ((ann, ann_id), eve) = (invited("ann"), editor("eve"))
+    for _ in 0..25 { _ = sent(ann, title: "Junk") }
+    _ = sent(eve, title: "Shawl")
+    eve.send(Server.people.set_disabled(ann_id, true))
+    tab = eve.open_tab("/?show_disabled=true&page=2")
+    expect titles(tab) == ["Shawl"]
+    tab.click(box)
+    expect titles(tab) == ["Shawl"] and figures(tab)[0] == "0 of 1"
+  })
+}
+
 // ## What it costs
 // A pattern stays on the chart for good, and the chart is worked out again after every save.
 
@@ -145,6 +235,21 @@ test "once every size is decided, a long pattern costs the chart no more than a 
 
   costs = [20, 60].map(row_count => {
     (db, ann) = (catalog(pattern_of(row_count, progress), 2), fake_user("ann"))
+    sim.bytes_allocated(() => { _ = rows(ann, db) })
+  })
+
+  expect costs[1] == costs[0]
+}
+
+test "a long pattern that's left off costs the chart no more than a short one" (
+  progress: Progress,
+) {
+  costs = [20, 60].map(row_count => {
+    var db = catalog(pattern_of(row_count, progress), 2)
+    db.disabled.insert("ann", ())
+
+    // A made-up user can't be an editor, and a designer's chart goes through the same code.
+    ann = fake_user("ann")
     sim.bytes_allocated(() => { _ = rows(ann, db) })
   })
 

@@ -61,6 +61,11 @@ pub spec fn Pattern.is_returned(self, size_id: Int) -> Bool {
     and review.decision.verdict is :returned
 }
 
+// This looks at no row, so it costs the same however long the pattern is.
+pub fn Pattern.is_ready(self) -> Bool {
+  @is_sent and @design.sizes.all(size => @is_approved(size.id))
+}
+
 pub fn Pattern.status_at(self, position: Size) -> Status {
   claim (result is :approved) == @is_approved(@design.sizes[position].id)
   claim (result is :returned) == @is_returned(@design.sizes[position].id)

@@ -5,20 +5,23 @@ import router
 import extra/data_table { DataTable, FilterOption, Query }
 import widgets/relative_time { RelativeTime }
 import ../../share/status { Stage, Status }
+import ../../src/account
 import ../../src/chart { ChartRow }
 import ../../src/sample
 import ./layout { Shell }
 import ./size_tiles { StatusBadge, StatusIcon }
 
-// The search, the filters and the order are in the address, so Back returns to the same rows.
+// The search, the filters, the box and the order are in the address, so Back returns to the same rows.
 view ChartScreen(
   edit search: Text = "",
   edit filter: Text = "",
   edit sort: Text = "",
   edit page: Int = 1,
   edit page_size: Int = 25,
+  edit show_disabled: Bool = false,
 ) at "/" in Shell {
-  live rows = await Server.chart.rows()
+  live rows = await Server.chart.rows(@show_disabled)
+  live role = await Server.account.my_role()
   live query = Query {
     search: @search,
     filter: @filter,
@@ -34,6 +37,12 @@ view ChartScreen(
     </hgroup>
     <a class="button primary" href="/new"><Icon name={icons.plus}/>"New pattern"</a>
   </header>
+  if @role is not :designer {
+    <label>
+      <input type="checkbox" checked={edit @show_disabled}/>
+      "Show disabled designers' patterns"
+    </label>
+  }
   if @rows.is_empty() {
     <NoPatterns/>
   } else {
