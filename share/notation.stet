@@ -43,6 +43,10 @@ pub fn line_text(line: Line) -> Text {
   if line.repeats.is_empty() { "no stitches" } else { line.repeats.map(repeat_text).join(", ") }
 }
 
+pub fn line_with_note(line: Line) -> Text {
+  if line.note.is_empty() { line_text(line) } else { "{line_text(line)}. Note: {line.note}" }
+}
+
 pub fn stitches(count: Int) -> Text { count.with_noun("stitch", "stitches") }
 
 // Gives "size S", or "sizes S, M and L".
