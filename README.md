@@ -1,6 +1,6 @@
 # Stitch Check
 
-A knitting magazine's pattern checker. A designer enters the cast-on for each size and builds the rows, in a form or by pasting notation such as `[k6, k2tog] 10 (11, 12) times`. Numbers are typed without thousands commas, as in `k1000`, since a comma separates the sizes' numbers. The app follows the stitch count in every size, and points to the first row that fails. Editors approve or return each size, and a chart shows which are ready. A correction cancels approval for just the sizes that it changes, and the editor is shown what changed.
+A knitting magazine's pattern checker. A designer enters the cast-on for each size and builds the rows, in a form or by pasting notation such as `[k6, k2tog] 10 (11, 12) times`. Numbers are typed without thousands commas, as in `k1000`, since a comma separates the sizes' numbers. The app follows the stitch count in every size, and points to the first row that fails. Editors approve or return each size, and a chart shows which are ready. A correction cancels approval for just the sizes that it changes, and the editor is shown which rows changed.
 
 ## Starting it
 It's written in Stet. The tests and `stet run --watch` need Node 22.15 or later, and the scripts in test/ also need Python 3.
@@ -51,6 +51,7 @@ The proofs cover calls that end without a panic or running out of memory or time
 - Everything that the page draws or sends. That includes putting the proved counts and row numbers in the right places, the wording of a failure, the drawings, and that a decision is sent with the instructions that were on the screen.
 - That an editor is stopped once if a size changes while its screen is open. src/warnings.tests tries that across each way in which the size can leave the screen, such as being taken back.
 - Which stitches are increases or decreases, and how many each increase uses. It's proved that an increase adds one, and that a decrease turns two into one.
+- Which rows are shown as changed, added or removed, and their numbers. share/row_changes.tests undoes the changes by those numbers, and compares them with a search for the fewest.
 - Reading and writing notation, and what a new size copies.
 - That a correction saves the rows that it was asked to, and the statuses other than approved and returned. src/model.tests compares those with a plain model, on the real server.
 - That the history records each other event, that it has one entry for a save of the details and none if nothing changed, and that its pages leave none out.
@@ -67,7 +68,8 @@ test/largest.py takes the largest allowed pattern through the built server, and 
 - site/ is the page, which starts in site/src/app.stet.
 - NOTES.md has the rules, and any open question about SPEC.md.
 
-The page uses Stet's look, data_table, sortable, diff_view, dialog, menus, tabs, toasts, tooltips and icons. It leaves out a few parts that might have fit.
+The page uses Stet's look, data_table, sortable, dialog, menus, tabs, toasts, tooltips and icons. It leaves out a few parts that might have fit.
+- Changes are drawn from the diff library's words and not by diff_view, which speaks of paragraphs or lines and can't say which row a removed one came after.
 - A pattern's rows move by a menu, since sortable doesn't suit a table.
 - The row builder is a form and not data_table's grid, since a row has nested repeats and is saved as a whole.
 - A stitch is picked with a plain select, since nine choices don't need a combobox.

@@ -42,7 +42,7 @@ fieldset[name=code] { display: contents }
 .size-fields .captions > :first-child { grid-column: 2 }
 
 /* Rows and their counts */
-.notation { font-family: ui-monospace, "SF Mono", Menlo, Consolas, "Liberation Mono", monospace; font-size: .9rem }
+.notation, .changes .text-change :is(dd, p) { font-family: ui-monospace, "SF Mono", Menlo, Consolas, "Liberation Mono", monospace; font-size: .9rem }
 .row-note { display: block; color: var(--muted-foreground); font-style: italic; overflow-wrap: anywhere }
 .count { font-variant-numeric: tabular-nums; white-space: nowrap }
 .count .change { display: inline; color: var(--primary-text); font-size: .75rem; margin-inline-end: .15rem }
@@ -134,7 +134,9 @@ blockquote { margin: 0; padding: 0; border: 0; color: inherit; white-space: pre-
 /* A text as it was, and as it is now */
 .text-change dl { display: grid; grid-template-columns: 2.25rem minmax(0, 1fr); gap: .15rem .5rem; align-items: baseline; margin: .15rem 0 0 }
 .text-change dt { color: var(--muted-foreground); font-size: .85rem; font-weight: normal }
-.text-change dd { margin: 0; white-space: pre-wrap; overflow-wrap: anywhere }
+.text-change :is(dd, p) { margin: 0; max-width: none; white-space: pre-wrap; overflow-wrap: anywhere }
+/* A line through a digit would make it hard to read. */
+.text-change :is(del, ins) { text-decoration: none }
 .text-change del { background: color-mix(in oklab, var(--destructive) 16%, transparent) }
 .text-change ins { background: color-mix(in oklab, var(--success) 20%, transparent) }
 

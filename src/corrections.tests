@@ -1,11 +1,13 @@
 // What the designer is told before a correction, and what the editor is shown after it.
-import test_tabs { css }
+import calls { Edit, Seen }
+import test_tabs { BrowserTab, css }
 import server/scenarios
+import ../share/design { Row }
 import ./account { joined }
 import ./main { play }
-import ./patterns { editor, sent }
+import ./patterns { editor, sent, sheet_of }
 import ./reviews { approve, statuses_of }
-import ./rows { rewriting }
+import ./rows { adding, rewriting, rows_of }
 
 with scenarios, test_tabs
 
@@ -61,6 +63,77 @@ test "an editor is shown what has changed in a size since it was approved" {
       and tab.texts(css(".changes ins")) == ["k17, kfb"]
     tab.click("Size M: Approved")
     expect tab.count(css(".changes")) == 0
+  })
+}
+
+// Gives what each change says, and then the texts that go with them.
+fn changes_shown(tab: BrowserTab) -> (List<Text>, List<Text>) {
+  (tab.texts(css(".changes strong")), tab.texts(css(".changes dd, .changes p")))
+}
+
+test "a changed row is shown with its number, and no other is marked" {
+  play(() => {
+    (ann, eve) = (joined("ann"), editor("eve"))
+    id = sent(ann, "k16 (20, 24)\np16 (20, 24)\n".repeat(30))
+    approve(eve, id)
+    _ = ann.send(rewriting(ann, id, 37, "k1, p14 (18, 22), k1"))
+    expect changes_shown(eve.open_tab("/patterns/{id}/sizes/0"))
+      == (["Row 37 was changed"], ["k16", "k1, p14, k1"])
+  })
+}
+
+test "added and removed rows go by today's numbers, and renumbered ones aren't shown" {
+  play(() => {
+    (ann, eve) = (joined("ann"), editor("eve"))
+    id = sent(ann, "k16 (20, 24)\np16 (20, 24)\n[k2, p2] 4 (5, 6) times\n[p1, k1] 8 (10, 12) times")
+    approve(eve, id)
+    ann.send(adding(id, "sl1, k23", before: rows_of(ann, id)[0].id))
+    (top, purls) = (copy rows_of(ann, id)[0], copy rows_of(ann, id)[2])
+    only_large = Edit.of(top.row, Row { ..top.row, is_worked: [false, false, true] })
+    _ = ann.send(Server.rows.change(id, Seen.of([0, 1, 2]), top.id, only_large))
+    ann.send(Server.rows.delete(id, Seen.of(purls)))
+
+    tab = eve.open_tab("/patterns/{id}/sizes/0")
+    expect changes_shown(tab) == (["A row was removed after row 2"], ["p16"])
+    expect tab.texts(css(".row-number")) == ["2", "3", "4"]
+    tab.click("Size L: Corrected")
+    expect changes_shown(tab)
+      == (["Row 1 was added", "A row was removed after row 2"], ["sl1, k23", "p24"])
+  })
+}
+
+test "a new name, cast-on or note is shown, and so is the loss of the first row" {
+  play(() => {
+    (ann, eve) = (joined("ann"), editor("eve"))
+    id = sent(ann, "p16 (20, 24)\n[k2, p2] 4 (5, 6) times. Note: Loosely.")
+    approve(eve, id)
+    _ = ann.send(rewriting(ann, id, 2, "[k2, p2] 4 (5, 6) times. Note: Tightly."))
+    ann.send(Server.rows.delete(id, Seen.of(rows_of(ann, id)[0])))
+    var sizes = copy sheet_of(ann, id).design.sizes
+    before = copy sizes
+    (sizes[0].name, sizes[0].cast_on) = ("XS", 12)
+    _ = ann.send(Server.patterns.change_sizes(id, Edit.of(before, sizes)))
+
+    (headings, texts) = changes_shown(eve.open_tab("/patterns/{id}/sizes/0"))
+    expect headings == [
+      "The size was renamed",
+      "The cast-on was changed",
+      "A row was removed after the cast-on",
+      "Row 1 was changed",
+    ]
+    expect texts[..5] == ["S", "XS", "16", "12", "p16"]
+    expect texts[5..] == ["[k2, p2] 4 times. Note: Loosely.", "[k2, p2] 4 times. Note: Tightly."]
+  })
+}
+
+test "a correction that's undone marks no row" {
+  play(() => {
+    (ann, eve) = (joined("ann"), editor("eve"))
+    id = sent(ann, "k16 (20, 24)")
+    approve(eve, id)
+    for row in ["p16 (20, 24)", "k16 (20, 24)"] { _ = ann.send(rewriting(ann, id, 1, row)) }
+    expect changes_shown(eve.open_tab("/patterns/{id}/sizes/0"))
+      == ([], ["The instructions were changed, and then changed back."])
   })
 }
 

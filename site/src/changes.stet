@@ -1,10 +1,9 @@
 // What a correction changes: shown to the designer before it's saved, and to the editor afterward.
 import diff
-import extra/diff_view
-import extra/prose_diff { Paragraph }
 import ../../share/design { Design }
 import ../../share/instructions { Instructions }
-import ../../share/notation
+import ../../share/notation { line_with_note }
+import ../../share/row_changes { RowChange }
 import ../../src/sheets { Sheet }
 
 // The approved sizes whose instructions would be different, or gone, in `design`.
@@ -30,26 +29,40 @@ pub view CancelWarning(sheet: Sheet, design: Design?) {
   }
 }
 
-pub view ChangesSince(before: Instructions, after: Instructions) {
+// `before` is what an editor decided on, for the size that's now at `position`.
+pub view ChangesSince(before: Instructions, design: Design, position: Size) {
+  live size = design.sizes[position]
+  live rows = row_changes.since(before.lines, design, position)
+
   <div class="card stack changes">
     <h3>"What has changed since"</h3>
-    if before == after {
+    if before == design.instructions_at(position) {
       <p class="muted">"The instructions were changed, and then changed back."</p>
-    } else {
-      <diff_view.Prose class="notation" before={paragraphs(before)} after={paragraphs(after)}/>
     }
+    if before.size_name != @size.name {
+      <Change heading="The size was renamed" was={before.size_name} now={@size.name}/>
+    }
+    if before.cast_on != @size.cast_on {
+      <Change heading="The cast-on was changed" was="{before.cast_on}" now="{@size.cast_on}"/>
+    }
+    for i, change in @rows key i { <ChangedRow change={change}/> }
   </div>
 }
 
-// The rows have no numbers here, or adding one would mark all those below it as changed.
-fn paragraphs(instructions: Instructions) -> List<Paragraph> {
-  var text = "Size {instructions.size_name}: cast on {instructions.cast_on}"
-  for line in instructions.lines {
-    text.add("\n{notation.line_text(line)}")
-    if not line.note.is_empty() { text.add(". Note: {line.note}") }
+view ChangedRow(change: RowChange) {
+  match change {
+    :changed(number, was, now) =>
+      <Change heading="Row {number} was changed" was={line_with_note(was)} now={line_with_note(now)}/>
+    :added(number, line) => <div class="text-change">
+      <strong>"Row {number} was added"</strong>
+      <p><ins>{line_with_note(line)}</ins></p>
+    </div>
+    :removed(after, line) => <div class="text-change">
+      place: Text = if after is some(number) { "row {number}" } else { "the cast-on" }
+      <strong>"A row was removed after {place}"</strong>
+      <p><del>{line_with_note(line)}</del></p>
+    </div>
   }
-
-  prose_diff.from_text(text)
 }
 
 // Shows the whole of a text as it was and as it is now, and marks the words that differ.
