@@ -10,7 +10,7 @@ import ./main { play }
 import ./pattern { three_sizes }
 import ./patterns { editor, sent, sheet_of }
 import ./people { invited }
-import ./reviews { statuses_of }
+import ./reviews { approve, statuses_of }
 import ./rows { rewriting, rows_of }
 
 with scenarios, test_tabs
@@ -120,6 +120,31 @@ test "sending it yet again, unchanged, doesn't lose the warning" {
     tab = eve.open_tab("/patterns/{id}/sizes/0")
     for _ in 0..2 { resend_with(ann, id, "p16 (20, 24)") }
     expect_stops(1, tab, ann, id)
+  })
+}
+
+// How the size stood when the editor opened it, which decides what buttons they had.
+type Opening = to_review | failing | approved
+
+test "a correction is stopped even if the buttons come back with other labels" {
+  (opening, name, verb) = (each(Opening.all), each("S", "XS"), each("Approve", "Return"))
+  play(() => {
+    (ann, eve) = (joined("ann"), editor("eve"))
+    id = sent(ann, if opening is :failing { "k15 (20, 24)" } else { "k16 (20, 24)" })
+    if opening is :approved { approve(eve, id, [0]) }
+    tab = eve.open_tab("/patterns/{id}/sizes/0")
+    ann.send(Server.patterns.set_sent(id, false))
+    wait(1m)
+    var sizes = three_sizes()
+    sizes[0].name = name
+    set_sizes(ann, id, sizes)
+    resend_with(ann, id, "p16 (20, 24)")
+
+    tab.type("Note for the designer", "Noted.")
+    tab.click("{verb} {name}")
+    expect statuses_of(ann, id)[0].needs_editor() and tab.has_text(css("body"), warning)
+    tab.click("{verb} {name}")
+    expect not statuses_of(ann, id)[0].needs_editor()
   })
 }
 
