@@ -15,8 +15,7 @@ import ./rows { rewriting, rows_of }
 
 with scenarios, test_tabs
 
-// The page and the server each have a wording of their own for it, and both say this.
-const warning = "because this has changed since"
+const warning = "That wasn't saved, because this has changed since you opened it."
 
 // Presses Approve S until it works, and expects to be stopped and warned this many times.
 fn expect_stops(stops: Int, tab: BrowserTab, ann: TestClient, id: Str) {
@@ -145,6 +144,23 @@ test "a correction is stopped even if the buttons come back with other labels" {
     expect statuses_of(ann, id)[0].needs_editor() and tab.has_text(css("body"), warning)
     tab.click("{verb} {name}")
     expect not statuses_of(ann, id)[0].needs_editor()
+  })
+}
+
+test "a size that was renamed in view is still stopped after it's taken back and sent unchanged" {
+  play(() => {
+    (ann, eve) = (joined("ann"), editor("eve"))
+    id = sent(ann, "k16 (20, 24)")
+    tab = eve.open_tab("/patterns/{id}/sizes/0")
+    var sizes = three_sizes()
+    sizes[0].name = "XS"
+    set_sizes(ann, id, sizes)
+    wait(15s)
+    resend_with(ann, id, "k16 (20, 24)")
+    for status in [Status.waiting, Status.approved] {
+      tab.click("Approve XS")
+      expect statuses_of(ann, id)[0] == status
+    }
   })
 }
 
