@@ -60,7 +60,7 @@ The proofs cover calls that end without a panic or running out of memory or time
 - What happens when people act at once, a reply is lost or the server crashes.
 - Accounts, roles and mail.
 
-test/largest.py takes the largest allowed pattern through the built server, and then a chart with 125 more of them.
+test/largest.py takes the largest allowed pattern through the built server, and then a chart with 125 more of them, before and after their designer is disabled.
 
 ## Where things are
 - share/ has the knitting, which the page and the server both use. Start at instructions.stet and design.stet. share/proofs/ has lemmas, which a reader can skip.

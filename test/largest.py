@@ -90,6 +90,19 @@ def check_largest_pattern(designer, editor):
     timed("correct", lambda: designer.call("rows/change", id=pattern, size_ids=SIZE_IDS, row_id=last["id"], edited=edited))
     statuses = [size["status"] for size in editor.call("sheets/one", id=pattern)["sizes"]]
     assert statuses == ["approved"] * (SIZES - 1) + ["miscounted"], statuses
+    found = timed("look up", lambda: editor.call("sheets/look_up", id=pattern))["found"]
+    assert len(found["design"]["rows"]) == ROWS
+    check_longest_details(designer, editor, pattern, found["details"])
+
+
+def check_longest_details(designer, editor, pattern, was):
+    """Fills a page of the history with changes to every detail."""
+    for letter in "🧶🐑" * 25:
+        now = dict(title=letter * 80, issue=letter * 40, description=letter * 1000)
+        was = designer.call("patterns/change_details", id=pattern, change=dict(was=was, now=now))
+    entries = timed("history", lambda: editor.call("history/page", id=pattern, **{"from": ""}))["entries"]
+    assert len(entries) == 50
+    assert entries[0]["event"]["changed_details"]["description"] == dict(was="🧶" * 1000, now="🐑" * 1000)
 
 
 def check_large_chart(designer, editor):
@@ -108,6 +121,14 @@ def check_back_catalog(designer, editor):
         assert sum(row["sizes"][0]["status"] == "approved" for row in chart) == 126
 
 
+def check_disabled_designer(editor):
+    """None of the designer's patterns is ready, so they're all left off."""
+    ann = next(person for person in editor.call("people/list") if person["name"] == "Ann")
+    editor.call("people/set_disabled", id=ann["id"], is_disabled=True)
+    assert timed("left off", lambda: editor.call("chart/rows")) == []
+    assert len(timed("brought back", lambda: editor.call("chart/rows", show_disabled=True))) == 326
+
+
 settings = dict(os.environ, SMTP="log", ADMIN_EMAIL="admin@example.com", ADMIN_PASSWORD="a-password")
 with open("server.log", "w") as log:
     server = subprocess.Popen([os.environ["PROGRAM"]], env=settings, stdout=log, stderr=log)
@@ -116,6 +137,7 @@ try:
     check_largest_pattern(*people)
     check_large_chart(*people)
     check_back_catalog(*people)
+    check_disabled_designer(people[1])
 finally:
     server.terminate()
     server.wait()
