@@ -51,8 +51,11 @@ pub view ChangesSince(before: Instructions, design: Design, position: Size) {
 
 view ChangedRow(change: RowChange) {
   match change {
-    :changed(number, was, now) =>
-      <Change heading="Row {number} was changed" was={line_with_note(was)} now={line_with_note(now)}/>
+    :changed(number, was, now) => <Change
+      heading="Row {number} was changed"
+      was={line_with_note(was)}
+      now={line_with_note(now)}
+    />
     :added(number, line) => <div class="text-change">
       <strong>"Row {number} was added"</strong>
       <p><ins>{line_with_note(line)}</ins></p>

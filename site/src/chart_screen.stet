@@ -11,7 +11,8 @@ import ../../src/sample
 import ./layout { Shell }
 import ./size_tiles { StatusBadge, StatusIcon }
 
-// The search, the filters, the box and the order are in the address, so Back returns to the same rows.
+// The search, the filters, the box and the order are in the address, so Back returns to the same
+// rows.
 view ChartScreen(
   edit search: Text = "",
   edit filter: Text = "",

@@ -54,7 +54,9 @@ view OneSize(sheet: Sheet, position: Size, tallies: List<Tally>, watch: watching
       <h2>"Size {@size.name}"</h2>
       if sheet.reviews.first_where(it => it.size_id == @size.id) is some(review) {
         <ReviewNote review={review} size_name={@size.name}/>
-        if review.outdated is some(before) { <ChangesSince before={before} design={sheet.design} position={position}/> }
+        if review.outdated is some(before) {
+          <ChangesSince before={before} design={sheet.design} position={position}/>
+        }
       }
       if @problem is some(sentence) {
         <p class="alert danger problem"><Icon name={icons.triangle_alert}/>{sentence}</p>
