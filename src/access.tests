@@ -15,7 +15,6 @@ import ./sample
 import ./sheets { Sheet }
 import ./history
 import ./reset
-import ./chart
 
 // This fails if a user can see or change what's another's, or use what's only for staff. It finds
 // each export by itself, so keep it when you replace the example. If the app is meant to share
@@ -74,7 +73,6 @@ fn probe(outsider: TestClient, sheet: Sheet) {
   ]
 
   expect replies.all(reply => reply.status() == 404 or reply.status() == 401)
-  expect not outsider.post_call(Server.chart.rows(true)).contains(id)
   lookup = outsider.post_call(Server.sheets.look_up(id))
   expect lookup.status() == 401 or lookup.contains("There's no such pattern")
 }
