@@ -27,7 +27,7 @@ None.
 - The count isn't followed past a size's first mistake, since one wrong number would make later rows look wrong too.
 - A pattern that doesn't add up can still be saved and sent.
 - Undoing a correction doesn't bring an approval back.
-- If a size's instructions change while an editor has its screen open, their next Approve or Return is stopped once, with a warning. That includes a change made while the pattern was taken back, or their session had ended. Reopening the screen stops nothing. If an approved size is corrected while it's in view, the Approve button that then first appears isn't stopped.
+- If a size's instructions change while an editor has its screen open, their next Approve or Return is stopped once, with a warning. That includes a change made while the pattern was taken back, or their session had ended. Reopening the screen stops nothing, and an untouched one is reloaded when its session ends, which counts as reopening it. If an approved size is corrected while it's in view, the Approve button that then first appears isn't stopped.
 - A size that's changed and then changed back can still be decided on from the screen that showed it before.
 - Returning a size takes a note. Once its instructions change, it's back with the editors.
 - "What has changed since" gives each changed or added row the number that it has today. A removed row goes by the row that it came after, or the cast-on. A row that was only renumbered isn't a change, and where identical rows leave it unclear which was added or removed, any of them may be named. It also shows a new name, cast-on or note.

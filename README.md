@@ -49,7 +49,7 @@ The proofs cover calls that end without a panic or running out of memory or time
 
 ## What's only tested
 - Everything that the page draws or sends. That includes putting the proved counts and row numbers in the right places, the wording of a failure, the drawings, and that a decision is sent with the instructions that were on the screen.
-- That an editor is stopped once if a size changes while its screen is open. src/warnings.tests tries that across each way in which the size can leave the screen, such as being taken back.
+- That an editor is stopped once if a size changes while its screen is open. src/warnings.tests also tries that when the pattern is taken back, the size is removed, or the editor is demoted, signed out or offline in between.
 - Which stitches are increases or decreases, and how many each increase uses. It's proved that an increase adds one, and that a decrease turns two into one.
 - Which rows are shown as changed, added or removed, and their numbers. share/row_changes.tests undoes the changes by those numbers, and compares them with a search for the fewest.
 - Reading and writing notation, and what a new size copies.

@@ -64,6 +64,9 @@ test "a size that leaves the screen and comes back is stopped once, just if it h
     id = sent(ann, "k16")
     set_sizes(ann, id, sizes)
     tab = eve.open_tab("/patterns/{id}/sizes/0")
+
+    // A page that nobody has touched is reloaded when its session ends, which reopens the screen.
+    if gap is :signed_out { tab.type("Note for the designer", "So far, so good.") }
     if timing is :before | :throughout { set_stitch(ann, id, :p) }
     for is_away in [true, false] {
       match gap {
