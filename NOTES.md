@@ -1,11 +1,12 @@
 # Notes
 
 ## Open questions about the spec
-None.
+- Should the limit of 9,999 stitches also fail a row that has no open part? For now it doesn't, since a saved pattern may have such a row, and has to keep its count and its approvals.
+- Should moving a repeat's first row up, or its last row down, move the whole repeat? For now that move is refused, so two repeats can't change places unless one is removed first.
 
 ## Rules that must always hold
-1. A size is approved only if each of its rows uses exactly the stitches left by the row before it. The first row uses the stitches that were cast on.
-2. The app points to the first row that fails, in each size.
+1. A size adds up just when, knitted out with every repeat, each row uses exactly the stitches left by the row before it and each stated count is true. The first row uses the stitches that were cast on. Only a size that adds up is approved.
+2. In each size, the failure that's shown is the first that a knitter would meet.
 3. Only a pattern's designer can change it, send it, take it back or delete it. Not even an admin can.
 4. A correction cancels approval for the sizes whose instructions changed, and for no others. A returned size likewise stays returned until its own instructions change.
 5. Only an editor approves or returns a size, in their own name, and never on a pattern of their own.
@@ -15,13 +16,25 @@ None.
 9. Taking a pattern back and resending it never gets a correction past an editor's warning.
 10. While a pattern is sent or has a decision on it, its history shows every change to its details.
 11. Hiding a pattern from the chart changes nothing in it, and shows nobody a draft.
+12. Repeats of rows never overlap or nest, and moving a row never takes it into or out of one.
+13. No size works over 2,000 rows, repeats included.
+14. Patterns that an earlier release saved keep their counts and approvals.
 
 ## Other rules
 - Anyone who joins is a designer. An admin makes people editors. Editors and admins can design too, and an admin is also an editor.
 - `m1` and `yo` use no stitch and make one. `kfb` uses one and makes two.
 - A pattern is one piece, so a back and a sleeve are two patterns.
-- A size's instructions are its name, its cast-on, and the stitches and notes of the rows that it works. The title, the issue, the description and the rows' numbers aren't part of them. So renaming a size cancels its approval, and renumbering its rows doesn't.
-- A stitch or a repeat that's worked 0 times isn't in that size's instructions.
+- A size's instructions are its name, its cast-on, the stitches, notes and stated counts of the rows that it works, and which of those it repeats and how often, with each repeat's note and stated count. Open parts count as written, so "k16" and "k to end" differ. The title, the issue, the description and the rows' numbers aren't part of them. So renaming a size cancels its approval, and renumbering its rows doesn't.
+- A stitch or a bracketed repeat whose number is 0 isn't in that size's instructions. An open part always is, and if all its stitches have the number 0, it uses no stitch and fails.
+- A repeat of rows isn't in the instructions, or on the screen, of a size that skips all its rows, or that works it 0 more times with no stated count. Nor then is its note.
+- An open part is worked until just its number of stitches remain, which may be 0 times. "To last 0 sts" is "to end", and "[k1] to end" is "k to end".
+- A row is checked in this order: each open part in turn (too few remain, it uses no stitch, it doesn't go in evenly), that the row uses what's left, that a row with an open part leaves at most 9,999, and its stated count.
+- "Knit" and "Purl" are read as a whole row, or before "to end" or "to last". "k2 to end" and "rep from * 3 times" are ambiguous, and are refused.
+- A row's stated count is checked the first time that it's worked, and a repeat's after the last, even with 0 more times. It has a number for every size, which is ignored in a size that skips the row, or all of the repeat's rows.
+- A typed repeat of rows needs the word "more", goes by the pattern's own row numbers and not by pasted labels, and ends at the row just above it. It's stopped if another tab has added, moved or deleted a row that the screen hasn't shown yet.
+- A row that's added between two of a repeat's rows joins it, and one that's added just above or below the repeat doesn't. Deleting a row shortens its repeat, and deleting the only row removes it. A repeat's rows move only within it, and other rows step over it whole.
+- A row that fails on a later time through shows its first count in the table, and the failure under that. The row builder checks a row's first time only.
+- The row builder counts on from the row above, even past a mistake. It shows "?" if that depends on an open part that can't be worked.
 - A size can skip a row, and its count then carries over. That has to be said outright: a row of zeros isn't skipped, and fails.
 - A size with no rows can't be approved.
 - The count isn't followed past a size's first mistake, since one wrong number would make later rows look wrong too.
@@ -35,10 +48,10 @@ None.
 - A pattern is ready when it has been sent and all its sizes are approved.
 - A pattern that's taken back is a draft again, and keeps its decisions. Only a draft can be deleted, and its history goes with it. A designer may take back and delete even a ready pattern.
 - In each row, a new size copies the size before it, or the old first size if it's put at the front.
-- A row's note is only text. A repeat that's written there, such as "Repeat 5 times", isn't counted, so a row that changes the count has to be written out each time.
+- A row's note is only text. A repeat that's written there, such as "Repeat 5 times", isn't counted.
 - If another tab deletes the row that a new one is being built above, the new one takes its place.
 - Numbers are typed without thousands commas.
-- Typed rows are added at the end, for every size. If one line can't be read, none is added. If another tab has added, moved or removed a size, the first press is stopped, so that the numbers can be checked.
+- Typed rows are added at the end, for every size. If one line is refused, none is added. If another tab has added, moved or removed a size, the first press is stopped, so that the numbers can be checked.
 - Whoever can see a pattern can read its history and comment on it. Changes to a draft aren't recorded there unless it has decisions on it. When a pattern is sent again, editors can read what was recorded while it was taken back.
 - A save that changes the title, issue or description makes one entry in the history, with the whole old and new text of each that changed. A save that changes nothing makes none.
 - While someone is disabled, their patterns are left off the editors' chart and out of its totals, unless they're ready. They still open by their address and can be decided on, and their length doesn't slow the chart.
