@@ -7,6 +7,7 @@ import ./instructions { Count, Instructions, Line, Repeat, Run, max_count }
 import ./other_sizes
 import ./printed
 import ./stitches { Stitch }
+import ./working
 
 pub const max_sizes = 12
 pub const max_rows = 300
@@ -35,8 +36,14 @@ fn are_distinct(sizes: [GarmentSize]) -> Bool {
 pub data Step { stitch: Stitch, counts: List<Count> }
 
 // Steps that are worked in order. With `times` they're a repeat, as in [k2, p2] 8 (9, 10) times.
-// The id only tells a row's parts apart while it's being edited.
-pub data Part { key id: Int, steps: List<Step>, times: List<Count>? = none }
+// With `until` they're an open part, which is worked until that many stitches remain, as in
+// [k2, p2] to last 3 sts. The id only tells a row's parts apart while it's being edited.
+pub data Part {
+  key id: Int,
+  steps: List<Step>,
+  times: List<Count>? = none,
+  until: List<Count>? = none,
+} where until is none or times is none
 
 // A size for which `is_worked` is false skips the row.
 pub data Row { parts: List<Part>, is_worked: List<Bool>, note: RowNote = "" }
@@ -57,6 +64,7 @@ pub data Design { sizes: Sizes, rows: List<PlacedRow> = [] }
 pub fn Row.fits(self, size_count: Size) -> Bool {
   @is_worked.size == size_count and @parts.all(part => {
     (part.times?.size else size_count) == size_count
+      and (part.until?.size else size_count) == size_count
       and part.steps.all(step => step.counts.size == size_count)
   })
 }
@@ -69,6 +77,15 @@ pub fn Design.size_ids(self) -> List<Int> { @sizes.map(size => size.id) }
 
 pub fn Design.position_of(self, size_id: Int) -> Size? {
   @sizes.find_where(size => size.id == size_id)
+}
+
+// The pattern as far as the row at `index`, without that row.
+pub fn Design.above(self, index: Size) -> Design {
+  require index <= @rows.size
+
+  claim result.sizes == @sizes and result.rows == @rows[..index]
+
+  Design { sizes: @sizes, rows: @rows[..index] }
 }
 
 // Returns none if there's no such size.
@@ -95,7 +112,7 @@ pub fn Design.instructions_at(self, position: Size) -> Instructions {
   claim result.lines.size == worked.size
   claim every i in 0..worked.size { printed.is_line_of(result.lines[i], worked[i].row, position) }
   claim every i in 0..worked.size {
-    result.lines[i].stitches() == printed.row_stitches(worked[i].row, position)
+    printed.has_stitches_of(result.lines[i], worked[i].row, position)
   }
 
   size = @sizes[position]
@@ -110,11 +127,17 @@ pub fn Row.line_at(self, position: Size) -> Line? {
 
   // No stitch is lost, added or moved, and nothing is there that the size works 0 times.
   claim if result is some(line) {
-    line.stitches() == printed.row_stitches(self, position)
+    printed.has_stitches_of(line, self, position)
       and every repeat in line.repeats { printed.has_no_zeros(repeat) }
   }
 
-  proof parts_keep_their_stitches(@parts, position)
+  prove every available: Int {
+    working.knitted(printed.row_for(self, position), available)
+      == printed.row_stitches(@parts, position, available)
+  } by {
+    parts_keep_their_stitches(@parts, position, available)
+  }
+
   if not @is_worked[position] { return none }
   Line { repeats: @parts.flat_map(part => part.repeats_at(position)), note: @note }
 }
@@ -130,6 +153,10 @@ fn Part.repeats_at(self, position: Size) -> List<Repeat> {
     .filter(run => run.count > 0)
   prove times == printed.times_for(self, position)
   prove runs == printed.runs_for(@steps, position)
+  if @until is some(each_size) {
+    return [Repeat { runs, times: 1, until: each_size[position] }]
+  }
+
   if times == 0 or runs.is_empty() { return [] }
   if times == 1 { runs.map(run => Repeat { runs: [run], times }) } else { [Repeat { runs, times }] }
 }
@@ -166,6 +193,7 @@ fn Row.rearranged(self, sources: [Size]) -> Row {
     id: part.id,
     steps: part.steps.map(step => Step { stitch: step.stitch, counts: pick(step.counts, sources) }),
     times: part.times.map(times => pick(times, sources)),
+    until: part.until.map(until => pick(until, sources)),
   })
 
   Row { parts, is_worked: pick(@is_worked, sources), note: @note }

@@ -31,7 +31,7 @@ test "each size gets its own numbers, without what it works 0 times" {
     == [Line { repeats: [Repeat { runs: [k2], times: 1 }, Repeat { runs: [p2], times: 1 }] }]
   expect ribbing().instructions_at(1).lines
     == [Line { repeats: [Repeat { runs: [k2, p2], times: 2 }] }]
-  expect ribbing().instructions_at(2).lines.map(line => line.takes()) == [10, 10]
+  expect ribbing().instructions_at(2).lines.map(line => working.Attempt(line, 10).takes) == [10, 10]
   expect ribbing().instructions_at(each(0, 1, 2)).adds_up()
   expect ribbing().instructions(4) is none
 }

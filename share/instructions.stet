@@ -1,7 +1,6 @@
 // What a knitter follows to make one size, and the count of its stitches from row to row.
-part proofs/instructions
-
-import ./stitches { Stitch, made_by, taken_by }
+import ./stitches { Stitch }
+import ./working { Fault }
 
 pub const max_count = 9_999
 
@@ -11,7 +10,8 @@ pub type Count = Int where 0 <= it <= max_count, "Enter a number from 0 to 9,999
 pub data Run { stitch: Stitch, count: Count }
 
 // As in [k2, p2] 8 times. A run that stands alone is a repeat of itself, once.
-pub data Repeat { runs: List<Run>, times: Count }
+// With `until` it's an open part, which is written once and worked until that many stitches remain.
+pub data Repeat { runs: List<Run>, times: Count, until: Count? = none }
 
 // A row as one size works it. It has no number, since a row that's added for another size would
 // change that.
@@ -20,64 +20,64 @@ pub data Line { repeats: List<Repeat>, note: Text = "" }
 // An approval is of exactly this value.
 pub data Instructions { size_name: Text, cast_on: Count, lines: List<Line> }
 
-// Each stitch that the knitter works, in order, so [k2, p1] twice is k, k, p, k, k, p.
-pub spec fn Line.stitches(self) -> [Stitch] { @repeats.flat_map(repeat => repeat.stitches()) }
+pub fn Line.is_open(self) -> Bool { @repeats.any(repeat => repeat.until is not none) }
 
-pub spec fn Repeat.stitches(self) -> [Stitch] {
-  @runs.flat_map(run => [run.stitch].repeat(run.count)).repeat(@times)
+// ## The rules
+
+// What's on the needle when the knitter comes to the line at `at`.
+pub spec fn Instructions.left_before(self, at: Int) -> Int {
+  if at <= 0 or at > @lines.size { return @cast_on }
+  working.leaves(@lines[at - 1].repeats, @left_before(at - 1))
 }
 
-// How many stitches the row works off the needle.
-pub fn Line.takes(self) -> Int {
-  claim result == taken_by(@stitches())
-
-  proof repeats_add_up(@repeats, stitch => stitch.takes)
-  @repeats.sum(repeat => repeat.times * repeat.runs.sum(run => run.count * run.stitch.takes))
+pub spec fn Instructions.goes_right(self, at: Int) -> Bool {
+  working.can_be_worked(@lines[at], @left_before(at))
 }
 
-// How many stitches the row leaves.
-pub fn Line.makes(self) -> Int {
-  claim result == made_by(@stitches())
-
-  proof repeats_add_up(@repeats, stitch => stitch.makes)
-  @repeats.sum(repeat => repeat.times * repeat.runs.sum(run => run.count * run.stitch.makes))
+pub spec fn Instructions.has_fault(self, at: Int, fault: Fault) -> Bool {
+  not @goes_right(at) and working.is_first_fault(fault, @lines[at], @left_before(at))
 }
 
-// The line at `index` takes `needed` stitches, but there are `available`.
-pub data Mistake { index: Size, available: Int, needed: Int }
-
-pub spec fn Instructions.left_before(self, index: Int) -> Int {
-  if index == 0 { @cast_on } else { made_by(@lines[index - 1].stitches()) }
+pub spec fn Instructions.reaches(self, at: Int) -> Bool {
+  every earlier in 0..at { @goes_right(earlier) }
 }
 
-// The brief's rule, for one line.
-pub spec fn Instructions.uses_what_is_left(self, index: Int) -> Bool {
-  taken_by(@lines[index].stitches()) == @left_before(index)
-}
+// ## The count
 
-pub fn Instructions.first_mistake(self) -> Mistake? {
-  claim (result is none) == (every i in 0..@lines.size { @uses_what_is_left(i) })
-  claim if result is some(mistake) {
-    mistake.index < @lines.size
-      and not @uses_what_is_left(mistake.index)
-      and (every i in 0..mistake.index { @uses_what_is_left(i) })
-      and mistake.available == @left_before(mistake.index)
-      and mistake.needed == taken_by(@lines[mistake.index].stitches())
+// `counts` has the cast-on, and then what's left after each line. It stops at the first that fails.
+pub data Knitting { counts: List<Int>, fault: Fault? }
+
+pub fn Instructions.knit(self) -> Knitting {
+  spec done = result.counts.size - 1
+  claim 0 <= done <= @lines.size and @reaches(done)
+  claim every at in 0..=done { result.counts[at] == @left_before(at) }
+  claim match result.fault {
+    some(fault) => done < @lines.size and @has_fault(done, fault)
+    none => done == @lines.size
   }
 
-  var available: Int = @cast_on
-  for index, line in @lines {
-    needed = line.takes()
-    if needed != available { return Mistake { index, available, needed } }
-    available = line.makes()
+  var counts: List<Int> = [@cast_on]
+  for at, line in @lines {
+    match working.work(line, counts[at]) {
+      :leaves(count) => counts.push(count)
+      :failed(fault) => return Knitting { counts, fault }
+    }
   }
 
-  none
+  Knitting { counts, fault: none }
 }
 
 // Whether the size can be approved.
 pub fn Instructions.adds_up(self) -> Bool {
-  claim result == (@lines.size > 0 and every i in 0..@lines.size { @uses_what_is_left(i) })
+  claim result == (@lines.size > 0 and @reaches(@lines.size))
 
-  not @lines.is_empty() and @first_mistake() is none
+  not @lines.is_empty() and @knit().fault is none
+}
+
+// What the last row leaves, even if there's a mistake above it. Returns none if that depends on an
+// open row that can't be worked.
+pub fn Instructions.carried_to_end(self) -> Int? {
+  var count: Int? = @cast_on
+  for line in @lines { count = working.carry(line, count) }
+  count
 }

@@ -1,3 +1,5 @@
+import ./working { Attempt }
+
 fn line(runs: [(Stitch, Count)], times: Count = 1) -> Line {
   Line { repeats: [Repeat { runs: runs.map(((stitch, count)) => Run { stitch, count }), times }] }
 }
@@ -7,27 +9,25 @@ fn from(cast_on: Count, lines: List<Line>) -> Instructions {
 }
 
 test "a repeat multiplies what its stitches take and make" {
-  lace = line([(:k, 3), (:yo, 1), (:k2tog, 2), (:kfb, 1)], times: 4)
-  expect lace.takes() == 32 and lace.makes() == 32
-  crown = line([(:k, 6), (:ssk, 1)], times: 10)
-  expect crown.takes() == 80 and crown.makes() == 70
+  lace = Attempt(line([(:k, 3), (:yo, 1), (:k2tog, 2), (:kfb, 1)], times: 4), 32)
+  expect lace.takes == 32 and lace.makes == 32
+  crown = Attempt(line([(:k, 6), (:ssk, 1)], times: 10), 80)
+  expect crown.takes == 80 and crown.makes == 70
 }
 
 test "the first row has to use the stitches that were cast on" {
   expect from(10, [line([(:k, 10)])]).adds_up()
-  expect from(10, [line([(:k, 9)])]).first_mistake()
-    == Mistake { index: 0, available: 10, needed: 9 }
-  expect from(10, [line([(:k, 11)])]).first_mistake()
-    == Mistake { index: 0, available: 10, needed: 11 }
+  expect from(10, [line([(:k, 9)])]).knit() == Knitting { counts: [10], fault: :miscounted(9) }
+  expect from(10, [line([(:k, 11)])]).knit() == Knitting { counts: [10], fault: :miscounted(11) }
 }
 
 test "only the first of two mistakes is reported" {
   lines = [line([(:k2tog, 5)]), line([(:p, 10)]), line([(:k, 3)])]
-  expect from(10, lines).first_mistake() == Mistake { index: 1, available: 5, needed: 10 }
+  expect from(10, lines).knit() == Knitting { counts: [10, 5], fault: :miscounted(10) }
 }
 
 test "a size with no rows has no mistake, but doesn't add up" {
-  expect from(10, []).first_mistake() is none and not from(10, []).adds_up()
+  expect from(10, []).knit().fault is none and not from(10, []).adds_up()
 }
 
 // Knits the lines a stitch at a time, and returns the first that runs out of stitches or leaves
@@ -70,13 +70,14 @@ test "the count agrees with knitting each stitch" (rows: List<(List<(Stitch, Few
   var lines = List<Line>(), on_needle = 60
   for (runs, times, luck) in rows {
     var row = line(runs.map(((stitch, count)) => (stitch, Count(count))), times)
-    if luck > 0 and Count.of(on_needle - row.takes()) is some(rest) {
+    if luck > 0 and Count.of(on_needle - Attempt(row, on_needle).takes) is some(rest) {
       row.repeats.append(line([(:k, rest)]).repeats)
     }
 
-    on_needle = row.makes()
+    on_needle = Attempt(row, on_needle).makes
     lines.push(row)
   }
 
-  expect from(60, lines).first_mistake()?.index == knit(60, lines)
+  knitting = from(60, lines).knit()
+  expect knitting.fault.map(_ => knitting.counts.size - 1) == knit(60, lines)
 }

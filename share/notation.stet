@@ -23,10 +23,24 @@ fn stitch_text(stitch: Stitch, counts: [Count]) -> Text {
   if counts.all(count => count == 1) { stitch.name } else { "{stitch.name} {how_often(counts)}" }
 }
 
+fn how_far(until: [Count]) -> Text {
+  match numbers(until) {
+    "0" => "to end"
+    "1" => "to last st"
+    else => "to last {numbers(until)} sts"
+  }
+}
+
 // ## For all sizes
 
 pub fn part_text(part: Part) -> Text {
   steps = part.steps.map(step => stitch_text(step.stitch, step.counts)).join(", ")
+  if part.until is some(until) {
+    is_one_stitch = part.steps is [step] and step.counts.all(count => count == 1)
+    if is_one_stitch { return "{part.steps[0].stitch.name} {how_far(until)}" }
+    return "[{steps}] {how_far(until)}"
+  }
+
   if part.times is some(times) { "[{steps}] {how_often(times)}" } else { steps }
 }
 
@@ -34,8 +48,16 @@ pub fn row_text(row: Row) -> Text { row.parts.map(part_text).join(", ") }
 
 // ## For one size
 
-fn repeat_text(repeat: Repeat) -> Text {
+pub fn repeat_text(repeat: Repeat) -> Text {
   runs = repeat.runs.map(run => stitch_text(run.stitch, [run.count])).join(", ")
+  if repeat.until is some(until) {
+    return match repeat.runs {
+      [] => "[no stitches] {how_far([until])}"
+      [run] if run.count == 1 => "{run.stitch.name} {how_far([until])}"
+      else => "[{runs}] {how_far([until])}"
+    }
+  }
+
   if repeat.times == 1 { runs } else { "[{runs}] {how_often([repeat.times])}" }
 }
 

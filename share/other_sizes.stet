@@ -1,12 +1,13 @@
 // Proves that work on one size leaves the others' instructions alone, so it cancels none of their
 // decisions. Nothing calls these.
 import ./design { Design, Part, PlacedRow, Row, Step }
-import ./printed { count_for, is_worked_by, times_for }
+import ./printed { count_for, is_worked_by, times_for, until_for }
 
 // Whether two parts have the same numbers for a size, which is at `position` in one and at `moved`
 // in the other.
 pub spec fn parts_agree(part: Part, position: Size, other: Part, moved: Size) -> Bool {
   times_for(part, position) == times_for(other, moved)
+    and until_for(part, position) == until_for(other, moved)
     and part.steps.size == other.steps.size
     and every i in 0..part.steps.size {
       part.steps[i].stitch == other.steps[i].stitch
@@ -52,10 +53,11 @@ pub proof fn skipped_row_is_ignored(design: Design, other: Design, at: Size, pos
   prove printed.rows_for(design, position) == printed.rows_for(other, position)
 }
 
-// `other` has one more part than `row`, at `at`, of which this size works no stitch.
+// `other` has one more part than `row`, at `at`. It isn't open, and this size works none of it.
 pub proof fn unworked_part_is_ignored(row: Row, other: Row, at: Size, position: Size) {
   require row.is_worked == other.is_worked, row.note == other.note, at < other.parts.size
   require row.parts == other.parts[..at] + other.parts[at + 1..]
+  require other.parts[at].until is none
   require times_for(other.parts[at], position) == 0
     or every step in other.parts[at].steps { count_for(step, position) == 0 }
 

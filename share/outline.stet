@@ -12,13 +12,15 @@ pub data Outline { bands: List<Band>, failed: Band? }
 
 // All the sizes are drawn to one scale, so that they can be compared.
 pub fn Outline.new(tally: Tally, all_sizes: [Tally]) -> Outline {
-  widest = all_sizes.flat_map(other => other.counts()).max() else tally.size.cast_on
+  widest = all_sizes.flat_map(other => other.counts).max() else tally.size.cast_on
   levels = 1 + tally.cells.count(cell => cell is not :skipped)
-  counts = tally.counts()
+  counts = tally.counts
   Outline {
     bands: List.filled_by(counts.size, level => band(counts[level], widest, level, levels)),
-    failed: tally.failure()
-      .map(failure => band(min(failure.needed, widest), widest, counts.size, levels)),
+    failed: tally.failure.map(failure => {
+      uses = if failure.fault is :miscounted(needed) { needed } else { failure.available }
+      band(min(uses, widest), widest, counts.size, levels)
+    }),
   }
 }
 

@@ -2,7 +2,8 @@
 // with these, so don't have either call the other's functions.
 import ./design { Design, Part, PlacedRow, Row, Step }
 import ./instructions { Count, Line, Repeat, Run }
-import ./stitches { Stitch }
+import ./stitches { Stitch, taken_by }
+import ./working
 
 pub spec fn count_for(step: Step, position: Size) -> Count { step.counts.get(position) else 0 }
 
@@ -10,6 +11,14 @@ pub spec fn count_for(step: Step, position: Size) -> Count { step.counts.get(pos
 pub spec fn times_for(part: Part, position: Size) -> Count {
   times = part.times else return 1
   times.get(position) else 0
+}
+
+// Gives none unless the part is open.
+pub spec fn until_for(part: Part, position: Size) -> Count? { number_for(part.until, position) }
+
+pub spec fn number_for(numbers: List<Count>?, position: Size) -> Count? {
+  each_size = try numbers
+  some(each_size.get(position) else 0)
 }
 
 pub spec fn is_worked_by(row: Row, position: Size) -> Bool { row.is_worked.get(position) == true }
@@ -20,19 +29,36 @@ pub spec fn rows_for(design: Design, position: Size) -> [PlacedRow] {
   design.rows.filter(placed => is_worked_by(placed.row, position))
 }
 
+// How many of the rows above `index` the size works.
+pub spec fn lines_above(design: Design, position: Size, index: Int) -> Int {
+  require 0 <= index <= design.rows.size
+
+  design.rows[..index].count(placed => is_worked_by(placed.row, position))
+}
+
 // ## What's knitted
 
 // Each stitch that a knitter of this size works, going straight from the pattern for all sizes.
-pub spec fn row_stitches(row: Row, position: Size) -> [Stitch] {
-  opaque
-
-  row.parts.flat_map(part => part_stitches(part, position))
+pub spec fn row_stitches(parts: [Part], position: Size, available: Int) -> [Stitch] {
+  last = parts.last() else return []
+  before = row_stitches(parts[..parts.size - 1], position, available)
+  before + part_stitches(last, position, available - taken_by(before))
 }
 
-pub spec fn part_stitches(part: Part, position: Size) -> [Stitch] {
-  part.steps
-    .flat_map(step => [step.stitch].repeat(count_for(step, position)))
-    .repeat(times_for(part, position))
+pub spec fn part_stitches(part: Part, position: Size, remaining: Int) -> [Stitch] {
+  once = part.steps.flat_map(step => [step.stitch].repeat(count_for(step, position)))
+  until = until_for(part, position) else return once.repeat(times_for(part, position))
+  if taken_by(once) <= 0 or remaining < until { return [] }
+  once.repeat((remaining - until) / taken_by(once))
+}
+
+// Whether `line` has the knitter work just this row's stitches, whatever is on the needle.
+pub spec fn has_stitches_of(line: Line, row: Row, position: Size) -> Bool {
+  opaque
+
+  every available: Int {
+    working.knitted(line.repeats, available) == row_stitches(row.parts, position, available)
+  }
 }
 
 // ## What's printed
@@ -45,6 +71,7 @@ pub spec fn runs_for(steps: [Step], position: Size) -> [Run] {
 
 pub spec fn part_for(part: Part, position: Size) -> [Repeat] {
   runs = runs_for(part.steps, position)
+  if until_for(part, position) is some(until) { return [Repeat { runs, times: 1, until }] }
   match times_for(part, position) {
     0 => []
     1 => runs.map(run => Repeat { runs: [run], times: 1 })
@@ -63,41 +90,9 @@ pub spec fn is_line_of(line: Line, row: Row, position: Size) -> Bool {
   line.repeats == row_for(row, position) and line.note == row.note
 }
 
+// An open part stays even if it has no stitches in this size, since that's a mistake.
 pub spec fn has_no_zeros(repeat: Repeat) -> Bool {
-  repeat.times > 0 and repeat.runs.size > 0 and every run in repeat.runs { run.count > 0 }
-}
-
-// ## The count, by the pattern's own rows
-
-pub spec fn uses(row: Row, position: Size) -> Int { stitches.taken_by(row_stitches(row, position)) }
-
-pub spec fn leaves(row: Row, position: Size) -> Int {
-  stitches.made_by(row_stitches(row, position))
-}
-
-// What's on the needle when this size comes to the row at `index`.
-pub spec fn on_needle(design: Design, position: Size, index: Int) -> Int {
-  require position < design.sizes.size, 0 <= index <= design.rows.size
-
-  if index == 0 { return design.sizes[position].cast_on }
-  above = design.rows[index - 1].row
-  if is_worked_by(above, position) {
-    leaves(above, position)
-  } else {
-    on_needle(design, position, index - 1)
-  }
-}
-
-// Whether the size skips the row at `index`, or else uses exactly the stitches that are left.
-pub spec fn row_fits(design: Design, position: Size, index: Int) -> Bool {
-  require position < design.sizes.size, 0 <= index < design.rows.size
-
-  row = design.rows[index].row
-  not is_worked_by(row, position) or uses(row, position) == on_needle(design, position, index)
-}
-
-pub spec fn fits_above(design: Design, position: Size, index: Int) -> Bool {
-  require position < design.sizes.size, 0 <= index <= design.rows.size
-
-  every above in 0..index { row_fits(design, position, above) }
+  repeat.times > 0
+    and (repeat.runs.size > 0 or repeat.until is not none)
+    and every run in repeat.runs { run.count > 0 }
 }

@@ -1,4 +1,5 @@
 import ./notation
+import ./working { Attempt }
 
 fn tidied(line: Str) -> Text { notation.row_text(read_row(line, 3)) }
 
@@ -16,7 +17,8 @@ test "the usual ways of writing a row are read" {
 
 test "k2 and k2tog are told apart, and each size gets its own number" {
   row = read_row("k2, k2tog, p4 (6, 8). Note: Place a marker.", 3)
-  expect [0, 1, 2].map(size => row.line_at(size)?.takes() else 0) == [8, 10, 12]
+  expect [0, 1, 2].filter_map(size => row.line_at(size)).map(line => Attempt(line, 0).takes)
+    == [8, 10, 12]
   expect row.note == "Place a marker."
 }
 

@@ -17,8 +17,7 @@ spec fn is_still(shown: SizeOnScreen, pattern: Pattern) -> Bool {
 }
 
 spec fn adds_up(instructions: Instructions) -> Bool {
-  instructions.lines.size > 0
-    and every i in 0..instructions.lines.size { instructions.uses_what_is_left(i) }
+  instructions.lines.size > 0 and instructions.reaches(instructions.lines.size)
 }
 
 // Whether this verdict now stands on what was shown, and no other size's has changed.

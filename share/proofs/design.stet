@@ -8,30 +8,29 @@ proof fn zeros_add_no_stitches(steps: [Step], position: Size) {
   if steps.size > 0 { zeros_add_no_stitches(steps[..steps.size - 1], position) }
 }
 
-proof fn brackets_add_no_stitches(runs: [Run]) {
-  claim runs.map(run => Repeat { runs: [run], times: 1 }).flat_map(repeat => repeat.stitches())
+proof fn brackets_add_no_stitches(runs: [Run], available: Int) {
+  claim working.knitted(runs.map(run => Repeat { runs: [run], times: 1 }), available)
     == runs.flat_map(run => [run.stitch].repeat(run.count))
 
-  if runs.size > 0 { brackets_add_no_stitches(runs[..runs.size - 1]) }
+  if runs.size > 0 { brackets_add_no_stitches(runs[..runs.size - 1], available) }
 }
 
-proof fn part_keeps_its_stitches(part: Part, position: Size) {
-  claim printed.part_for(part, position).flat_map(repeat => repeat.stitches())
-    == printed.part_stitches(part, position)
-  claim every repeat in printed.part_for(part, position) { printed.has_no_zeros(repeat) }
+proof fn part_keeps_its_stitches(part: Part, position: Size, available: Int) {
+  claim working.knitted(printed.part_for(part, position), available)
+    == printed.part_stitches(part, position, available)
 
   zeros_add_no_stitches(part.steps, position)
-  brackets_add_no_stitches(printed.runs_for(part.steps, position))
+  brackets_add_no_stitches(printed.runs_for(part.steps, position), available)
 }
 
-proof fn parts_keep_their_stitches(parts: [Part], position: Size) {
-  spec repeats = parts.flat_map(part => printed.part_for(part, position))
-  claim repeats.flat_map(repeat => repeat.stitches())
-    == parts.flat_map(part => printed.part_stitches(part, position))
-  claim every repeat in repeats { printed.has_no_zeros(repeat) }
+proof fn parts_keep_their_stitches(parts: [Part], position: Size, available: Int) {
+  claim working.knitted(parts.flat_map(part => printed.part_for(part, position)), available)
+    == printed.row_stitches(parts, position, available)
 
   if parts.last() is some(last) {
-    parts_keep_their_stitches(parts[..parts.size - 1], position)
-    part_keeps_its_stitches(last, position)
+    before = parts[..parts.size - 1]
+    parts_keep_their_stitches(before, position, available)
+    remaining = available - stitches.taken_by(printed.row_stitches(before, position, available))
+    part_keeps_its_stitches(last, position, remaining)
   }
 }

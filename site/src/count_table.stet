@@ -2,6 +2,7 @@
 import fields
 import extra/data_table { Column, Query }
 import ../../share/design { Design, max_rows }
+import ../../share/failures
 import ../../share/notation
 import ../../share/tally { Cell, Tally }
 import ../../src/sheets { Sheet }
@@ -103,11 +104,11 @@ view CountCell(cell: Cell) {
       if makes < takes { <small class="change">"−{takes - makes} "</small> }
       "{makes}"
     </span>
-    :failed(available, needed) => <strong
+    :failed(available, fault) => <strong
       class="count failed"
-      data-tip="Uses {needed} of {available}"
+      data-tip={if fault is :miscounted(needed) { "Uses {needed} of {available}" }}
     >
-      {tally.shortfall(available, needed)}
+      {failures.in_brief(fault, available)}
     </strong>
     :skipped => <span class="count unknown" data-tip="This size doesn't work this row">"skip"</span>
     :not_reached => <span class="count unknown" data-tip="An earlier row fails">"?"</span>

@@ -66,10 +66,10 @@ view RowsPanel(sheet: Sheet, tallies: List<Tally>, on.build: Building) {
 
 // Points to the first row that fails in each size.
 view Failures(sheet: Sheet, tallies: List<Tally>, on.build: Building) {
-  if tallies.any(it => it.failure() is not none) {
+  if tallies.any(it => it.failure is not none) {
     <ul class="alert danger failures" aria-label="Rows that fail">
       for tally in tallies key tally.size.id {
-        failure = tally.failure() else continue
+        failure = tally.failure else continue
         <li>
           <Icon name={icons.triangle_alert}/>
           <span><strong>"Size {tally.size.name}. "</strong>{failure.sentence()}</span>

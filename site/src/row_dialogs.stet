@@ -43,10 +43,6 @@ pub view RowDialog(sheet: Sheet, building: Building, on.close) {
   </dialog.AlertDialog>
 }
 
-fn on_needle(design: Design, index: Size) -> List<Int> {
-  List.filled_by(design.sizes.size, position => tally.available_at(design, index, position))
-}
-
 // Where a new row goes. Returns none if the row that it was to go above has been deleted.
 fn index_above(design: Design, before: Text?) -> Size? {
   if before is none { design.rows.size } else { design.rows.find_where(it => it.id == before) }
@@ -62,7 +58,7 @@ fn with_row(design: Design, start: Size, end: Size, row: Row?) -> Design? {
 }
 
 // A new row starts by knitting every stitch, which adds up.
-fn plain_row(available: [Int]) -> Row {
+fn plain_row(available: [Int?]) -> Row {
   part = Part { id: 0, steps: [Step { stitch: :k, counts: unused(none, available) }] }
   Row { parts: [part], is_worked: List.filled(available.size, true) }
 }
@@ -71,7 +67,7 @@ view NewRowForm(sheet: Sheet, before: Text?, on.close) {
   // If another tab deletes the row below this one, this takes its place.
   var opened_at = index_above(sheet.design, before) else sheet.design.rows.size
   live index = index_above(sheet.design, before) else min(@opened_at, sheet.design.rows.size)
-  live available = on_needle(sheet.design, @index)
+  live available = tally.available_at(sheet.design, @index)
   var draft = Draft<Row>.blank().preset((edit new) => new.set(plain_row(@available)))
 
   fn add(row: Row) {
@@ -113,7 +109,7 @@ view SavedRowForm(sheet: Sheet, index: Size, placed: PlacedRow, on.close) {
     <RowFields
       row={edit @draft}
       sizes={sheet.design.sizes}
-      available={on_needle(sheet.design, index)}
+      available={tally.available_at(sheet.design, index)}
     />
     <CancelWarning sheet={sheet} design={with_row(sheet.design, index, index + 1, @draft.value())}/>
     <DialogButtons save="Save the row" on.cancel={on.close()}/>

@@ -4,14 +4,15 @@ import editing { Draft }
 import icons { Icon }
 import extra/sortable { Sortable }
 import ../../share/design { GarmentSize, Part, Row, Step }
-import ../../share/instructions { Count }
+import ../../share/failures
+import ../../share/instructions { Count, Line }
 import ../../share/notation
 import ../../share/stitches { Stitch }
-import ../../share/tally
+import ../../share/working { Attempt, Outcome }
 import ./layout { Field }
 
-// `available` is what each size has on the needle before this row.
-pub view RowFields(edit row: Draft<Row>, sizes: List<GarmentSize>, available: List<Int>) {
+// `available` is what each size has on the needle before this row, where that's known.
+pub view RowFields(edit row: Draft<Row>, sizes: List<GarmentSize>, available: List<Int?>) {
   live ids = @row.parts.map(part => part.id.value() else 0)
 
   fn add_part(steps: List<Step>, times: List<Count>? = none) {
@@ -79,10 +80,15 @@ fn in_every_size(stitch: Stitch, count: Count, sizes: [GarmentSize]) -> Step {
 }
 
 // A suggestion for plain stitches that finish the row in each size, or 0 where none would.
-pub fn unused(row: Row?, available: [Int]) -> List<Count> {
+pub fn unused(row: Row?, available: [Int?]) -> List<Count> {
   List.filled_by(available.size, position => {
-    Count.of(available[position] - (row?.line_at(position)?.takes() else 0)) else 0
+    count = available[position] else return 0
+    Count.of(count - (attempt_at(row, available, position)?.takes else 0)) else 0
   })
+}
+
+fn attempt_at(row: Row?, available: [Int?], position: Size) -> Attempt? {
+  working.attempt_if_known(try row?.line_at(position), available[position])
 }
 
 view Adder(children: view(), ...button) {
@@ -169,42 +175,66 @@ view Remover(...button) {
   <button type="button" class="ghost icon" ...><Icon name={icons.x}/></button>
 }
 
+// How the row comes out in one size. Each is none where it can't be told.
+data Check { takes: Int? = none, makes: Int? = none, outcome: Outcome? = none }
+
+fn check(line: Line?, available: Int?) -> Check {
+  worked = line else return Check {}
+  outcome = available.map(count => working.work(worked, count))
+  attempt = working.attempt_if_known(worked, available)
+  if attempt?.stuck_at is not none { return Check { outcome } }
+  Check { takes: attempt?.takes, makes: attempt?.makes, outcome }
+}
+
 // `row` is none while one of its fields doesn't fit.
-view Totals(row: Row?, available: List<Int>) {
-  live lines = List.filled_by(available.size, position => row?.line_at(position))
+view Totals(row: Row?, available: List<Int?>) {
+  live checks = List.filled_by(available.size, i => check(row?.line_at(i), available[i]))
 
   <div class="totals">
     <div class="line on-needle">
       <span class="lead">"On the needle"</span>
-      for i, count in available key i { <span class="slot">"{count}"</span> }
+      for i, count in available key i {
+        <span class="slot">
+          if count is some(known) { "{known}" } else { "?" }
+        </span>
+      }
     </div>
     <div class="line uses">
       <span class="lead">"This row uses"</span>
-      for i, line in @lines key i {
+      for i, it in @checks key i {
         <span class="slot">
-          if line is some(worked) {
-            <Usage available={available[i]} needed={worked.takes()}/>
-          } else {
-            "–"
+          match (it.outcome, available[i]) {
+            (some(:failed(fault)), some(count)) if fault is :stuck(_, _) | :miscounted(_) => <Wrong
+              count={it.takes}
+              why={failures.in_brief(fault, count)}
+            />
+            (some(_), some(count)) => <strong class="success">"{count} ✓"</strong>
+            else => <Figure count={it.takes}/>
           }
         </span>
       }
     </div>
     <div class="line leaves">
       <span class="lead">"And leaves"</span>
-      for i, line in @lines key i {
+      for i, it in @checks key i {
         <span class="slot">
-          if line is some(worked) { "{worked.makes()}" } else { "–" }
+          match (it.outcome, available[i]) {
+            (some(:failed(fault)), some(count)) if it.takes == count => <Wrong
+              count={it.makes}
+              why={failures.in_brief(fault, count)}
+            />
+            else => <Figure count={it.makes}/>
+          }
         </span>
       }
     </div>
   </div>
 }
 
-view Usage(available: Int, needed: Int) {
-  if needed == available {
-    <strong class="success">"{needed} ✓"</strong>
-  } else {
-    <strong class="danger">"{needed} "<small>{tally.shortfall(available, needed)}</small></strong>
-  }
+view Figure(count: Int?) {
+  if count is some(known) { "{known}" } else { "–" }
+}
+
+view Wrong(count: Int?, why: Str) {
+  <strong class="danger"><Figure count={count}/>" "<small>{why}</small></strong>
 }

@@ -74,5 +74,5 @@ view OneSize(sheet: Sheet, position: Size, tallies: List<Tally>, watch: watching
 
 fn problem_with(tally: Tally) -> Text? {
   if tally.cells.all(cell => cell is :skipped) { return "This size has no rows yet." }
-  tally.failure()?.sentence()
+  tally.failure?.sentence()
 }

@@ -4,6 +4,7 @@ import extra/data_table { Query }
 import ../../share/design { Design, max_rows }
 import ../../share/notation
 import ../../share/tally { Tally }
+import ../../share/working
 import ./count_table { CountAfter, Written }
 
 // The first is the cast-on, whose number is 0.
@@ -12,7 +13,7 @@ pub data SizeRow { number: Int, text: Text, note: Text = "", uses: Int? = none }
 pub SizeRow is fields.Fields
 
 pub view SizeTable(design: Design, position: Size, tally: Tally) {
-  live rows = rows_of(design, position)
+  live rows = rows_of(design, position, tally)
   live columns = [
     data_table.column("number", "Row", sortable: false, cell_class: "number-cell"),
     data_table.column("text", "Instructions", sortable: false, cell_class: "wrap"),
@@ -40,17 +41,18 @@ pub view SizeTable(design: Design, position: Size, tally: Tally) {
   </data_table.Table>
 }
 
-fn rows_of(design: Design, position: Size) -> List<SizeRow> {
+fn rows_of(design: Design, position: Size, tally: Tally) -> List<SizeRow> {
   var rows: List<SizeRow> = [
     SizeRow { number: 0, text: "Cast on {design.sizes[position].cast_on}" },
   ]
   for index, placed in design.rows {
     line = placed.row.line_at(position) else continue
+    attempt = working.attempt_if_known(line, tally.cells[index].available())
     rows.push(SizeRow {
       number: index + 1,
       text: notation.line_text(line),
       note: line.note,
-      uses: line.takes(),
+      uses: if attempt?.stuck_at is none { attempt?.takes } else { none },
     })
   }
 

@@ -37,8 +37,8 @@ pub view SizeTiles(sheet: Sheet, tallies: List<Tally>, current: Int? = none) {
 }
 
 fn summary(tally: Tally) -> Text {
-  if tally.failure() is some(failure) { return "Fails at row {failure.number}" }
-  "{tally.size.cast_on} → {tally.counts().last() else tally.size.cast_on} sts"
+  if tally.failure is some(failure) { return "Fails at row {failure.number}" }
+  "{tally.size.cast_on} → {tally.counts.last() else tally.size.cast_on} sts"
 }
 
 pub view StatusBadge(status: Status) {

@@ -1,5 +1,5 @@
 // Why multiplying gives the same count as working each stitch in turn.
-part of instructions
+part of working
 
 proof fn repeating_multiplies(stitches: [Stitch], times: Int, weight: fn(Stitch) -> Int) {
   require times >= 0
@@ -16,20 +16,5 @@ proof fn runs_add_up(runs: [Run], weight: fn(Stitch) -> Int) {
   if runs.last() is some(last) {
     runs_add_up(runs[..runs.size - 1], weight)
     repeating_multiplies([last.stitch], last.count, weight)
-  }
-}
-
-proof fn repeats_add_up(repeats: [Repeat], weight: fn(Stitch) -> Int) {
-  claim repeats.flat_map(repeat => repeat.stitches()).sum(weight)
-    == repeats.sum(repeat => repeat.times * repeat.runs.sum(run => run.count * weight(run.stitch)))
-
-  if repeats.last() is some(last) {
-    repeats_add_up(repeats[..repeats.size - 1], weight)
-    runs_add_up(last.runs, weight)
-    repeating_multiplies(
-      last.runs.flat_map(run => [run.stitch].repeat(run.count)),
-      last.times,
-      weight,
-    )
   }
 }
