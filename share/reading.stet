@@ -33,8 +33,7 @@ pub fn read_row(line: Str, size_count: Size) -> Row fails Unreadable {
   // Text that's copied from a laid-out page often has no-break spaces.
   var reader = Reader { rest: written.replace("\u{a0}", " ").lower_ascii().trim(), size_count }
   reader.skip_label()
-  var parts: List<Part> = [reader.part(0)]
-  while reader.accept(",") { parts.push(reader.part(parts.size)) }
+  parts = reader.parts()
   _ = reader.accept(".")
   if not reader.rest.is_empty() { reader.expected("a comma") }
   if parts.sum(part => part.steps.size) > max_steps {
@@ -60,6 +59,16 @@ fn Reader.accept(edit self, word: Str) -> Bool {
   true
 }
 
+// Accepts any one of these, unless it's only the start of a longer word.
+fn Reader.accept_word(edit self, words: [Str]) -> Bool {
+  for word in words {
+    after = @rest.strip_prefix(word) else continue
+    if after.is_empty() or after[0] is not 'a'..='z' { return @accept(word) }
+  }
+
+  false
+}
+
 fn Reader.is_at_digit(self) -> Bool { not @rest.is_empty() and @rest[0].is_digit() }
 
 // Drops "Row 3:" or "Rnd 3 (RS):", since the pattern numbers its own rows. A range such as
@@ -72,27 +81,106 @@ fn Reader.skip_label(edit self) {
   if ahead.accept(":") { @rest = ahead.rest }
 }
 
-fn Reader.part(edit self, id: Int) -> Part {
-  closing: Str = if @accept("[") {
-    "]"
-  } else if @accept("(") {
-    ")"
-  } else {
-    return Part { id, steps: [@step()] }
+fn Reader.parts(edit self) -> List<Part> {
+  // "Knit" or "Purl" alone is that stitch to the end.
+  var ahead = copy self
+  if ahead.stitch_in_full() is some(stitch)
+      and (ahead.rest.is_empty() or ahead.rest.starts_with(".")) {
+    @rest = ahead.rest
+    return [@open_stitch(0, stitch, @in_every_size(0))]
   }
 
+  var parts: List<Part> = [@part(0)]
+  while @accept(",") { parts.push(@part(parts.size)) }
+  parts
+}
+
+fn Reader.part(edit self, id: Int) -> Part {
+  if @accept("[") { return @bracketed(id, "]") }
+  if @accept("(") { return @bracketed(id, ")") }
+  if @accept("*") { return @starred(id) }
+  if @stitch_in_full() is some(stitch) {
+    until = @how_far() else @expected(an_ending)
+    return @open_stitch(id, stitch, until)
+  }
+
+  stitch = @stitch()
+  if @how_far() is some(until) { return @open_stitch(id, stitch, until) }
+  step = @counted(stitch)
+  until = @how_far()
+
+  // "k2 to end" could be a slip for "k2tog to end", or for "k2, k to end".
+  if until is not none and step.counts.any(count => count != 1) {
+    refuse(
+      "Before “to”, leave out the number, as in “k to end”, or use brackets, as in “[k2] to end”."
+    )
+  }
+
+  Part { id, steps: [step], until }
+}
+
+const an_ending = "“to end” or “to last 3 sts”"
+
+fn Reader.open_stitch(self, id: Int, stitch: Stitch, until: List<Count>) -> Part {
+  Part { id, steps: [Step { stitch, counts: @in_every_size(1) }], until }
+}
+
+fn Reader.bracketed(edit self, id: Int, closing: Str) -> Part {
   var steps: List<Step> = [@step()]
   while @accept(",") { steps.push(@step()) }
   if not @accept(closing) { @expected("“{closing}”") }
+  if @how_far() is some(until) { return Part { id, steps, until } }
   times = @how_often() else @expected("how often to repeat, such as “8 times”,")
   Part { id, steps, times }
 }
 
-fn Reader.step(edit self) -> Step {
+// Reads the rest of "*p2, k2; rep from * to end". "Rep from * 3 times" could mean 3 or 4 in all.
+fn Reader.starred(edit self, id: Int) -> Part {
+  var steps: List<Step> = [@step()]
+  while @accept(",") and not @rest.starts_with("rep") { steps.push(@step()) }
+  _ = @accept(";")
+  if not (@accept_word(["repeat", "rep"]) and @accept("from") and @accept("*")) {
+    @expected("“rep from *”")
+  }
+
+  until = @how_far() else @expected(an_ending)
+  Part { id, steps, until }
+}
+
+// Reads "to end", "to last st" or "to last 3 (4, 5) sts", if one of those comes next.
+fn Reader.how_far(edit self) -> List<Count>? {
+  if not @accept_word(["to"]) { return none }
+  if @accept_word(["end"]) { return @in_every_size(0) }
+  if not @accept_word(["last"]) { @expected("“end” or “last”") }
+  if @accept_word(["st", "stitch"]) { return @in_every_size(1) }
+  @stitch_counts()
+}
+
+// Reads "3 (4, 5) sts".
+fn Reader.stitch_counts(edit self) -> List<Count> {
+  counts = @numbers()
+  if not @accept_word(["sts", "st", "stitches", "stitch"]) { @expected("“sts”") }
+  counts
+}
+
+fn Reader.stitch_in_full(edit self) -> Stitch? {
+  if @accept_word(["knit"]) { :k } else if @accept_word(["purl"]) { :p } else { none }
+}
+
+fn Reader.stitch(edit self) -> Stitch {
   // The longest name wins, so that k2tog isn't read as k2.
   stitch = Stitch.all.filter(it => @is_at_name(it)).max_by(it => it.name.size)
     else @expected("a stitch, such as k5, m1 or k2tog,")
   _ = @accept(stitch.name)
+  stitch
+}
+
+fn Reader.step(edit self) -> Step {
+  stitch = @stitch()
+  @counted(stitch)
+}
+
+fn Reader.counted(edit self, stitch: Stitch) -> Step {
   counts = if stitch.effect is :plain { @numbers() } else { @how_often() else @in_every_size(1) }
   Step { stitch, counts }
 }

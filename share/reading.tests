@@ -24,7 +24,7 @@ test "k2 and k2tog are told apart, and each size gets its own number" {
 
 test "what can't be read is refused with a reason" {
   expect reason_for("k30 (34)") == "There are 2 numbers in a list, but the pattern has 3 sizes."
-  expect reason_for("k4\n\nk to end") == "Line 3: Expected a number at “to end”."
+  expect reason_for("k4\n\nk across") == "Line 3: Expected a number at “across”."
   expect reason_for("k4 p4") == "Expected a comma at “p4”."
   expect reason_for("k3tog") == "Expected a comma at “tog”."
   expect reason_for("m12") == "Expected a stitch, such as k5, m1 or k2tog, at “m12”."
@@ -42,17 +42,45 @@ test "one size is written without the others' numbers" {
     == ["k2, p2", "k1, [k2, p2] twice, ssk", "k2, [k2, p2] 3 times, ssk 3 times"]
 }
 
+test "the usual ways of writing an open part are read" {
+  expect tidied(each("Knit", "Row 2 (WS): knit.", "Knit to end", "k1 to end", "[k1] to last 0 sts"))
+    == "k to end"
+  expect tidied("K1, ssk, k to last 3 (4, 5) sts, k2tog to last st, Purl to end")
+    == "k1, ssk, k to last 3 (4, 5) sts, k2tog to last st, p to end"
+  expect read_row(each("*p2, k2; rep from * to end", "* P2, K2, repeat from * to end."), 3)
+    == read_row("[p2, k2] to end", 3)
+  expect tidied("k1, *yo, k2tog; rep from * to last st, k1") == "k1, [yo, k2tog] to last st, k1"
+}
+
+test "an open part that's unclear is refused" {
+  expect reason_for("k2 to end").starts_with("Before “to”, leave out the number")
+  expect reason_for("k to marker") == "Expected “end” or “last” at “marker”."
+  expect reason_for("k to last sts") == "Expected a number at “sts”."
+  expect reason_for("k to last 3, k3") == "Expected “sts” at “, k3”."
+  expect reason_for("*k2, p2 to end") == "Expected “rep from *” at “to end”."
+  expect reason_for(each("*k2, p2; rep from * 3 times", "k1, knit", "Knit, p1"))
+    .starts_with("Expected “to end”")
+}
+
+test "one size's open parts are written with its own numbers" {
+  row = read_row("[k0 (1, 1), p0 (0, 2)] to last 0 (1, 2) sts", 3)
+  expect [0, 1, 2].filter_map(size => row.line_at(size)).map(notation.line_text)
+    == ["[no stitches] to end", "k to last st", "[k1, p2] to last 2 sts"]
+}
+
 type Pair = (Count, Count)
 
 fn step_of(stitch: Stitch, counts: Pair) -> Step { Step { stitch, counts: [counts.0, counts.1] } }
 
-test "a row that's written is read back the same" (drawn: List<(Stitch, Pair, Stitch, Pair?)>) {
+test "a row that's written is read back the same" (
+  drawn: List<(Stitch, Pair, Stitch, Pair?, Bool)>,
+) {
   var parts: List<Part> = [Part { id: 0, steps: [step_of(:k, (1, 1))] }]
-  for (stitch, counts, second, times) in drawn[..min(drawn.size, 19)] {
+  for (stitch, counts, second, times, is_open) in drawn[..min(drawn.size, 19)] {
     var part = Part { id: parts.size, steps: [step_of(stitch, counts)] }
     if times is some((small, large)) {
       part.steps.push(step_of(second, (1, 2)))
-      part.times = [small, large]
+      if is_open { part.until = [small, large] } else { part.times = [small, large] }
     }
 
     parts.push(part)
@@ -64,6 +92,7 @@ test "a row that's written is read back the same" (drawn: List<(Stitch, Pair, St
 
 const pieces: List<Text> = [
   "k", "2", "tog", "m1", "(", ")", "[", "]", ",", " ", "x", "é", "times", "Row", ":", "Note:",
+  " to ", "end", "last", "sts", "*", "; rep from *", "Knit",
 ]
 
 test "any text is either refused, or read as a row that fits" (picks: List<u8>) {

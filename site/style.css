@@ -44,6 +44,7 @@ fieldset[name=code] { display: contents }
 /* Rows and their counts */
 .notation, .changes .text-change :is(dd, p) { font-family: ui-monospace, "SF Mono", Menlo, Consolas, "Liberation Mono", monospace; font-size: .9rem }
 .row-note { display: block; color: var(--muted-foreground); font-style: italic; overflow-wrap: anywhere }
+.open-parts { display: block; color: var(--primary-text) }
 .count { font-variant-numeric: tabular-nums; white-space: nowrap }
 .count .change { display: inline; color: var(--primary-text); font-size: .75rem; margin-inline-end: .15rem }
 .count.unknown { color: var(--muted-foreground) }

@@ -2,13 +2,14 @@
 import fields
 import extra/data_table { Query }
 import ../../share/design { Design, max_rows }
+import ../../share/instructions { Line }
 import ../../share/notation
 import ../../share/tally { Tally }
 import ../../share/working
 import ./count_table { CountAfter, Written }
 
 // The first is the cast-on, whose number is 0.
-pub data SizeRow { number: Int, text: Text, note: Text = "", uses: Int? = none }
+pub data SizeRow { number: Int, text: Text, note: Text = "", uses: Int? = none, open_parts: Text = "" }
 
 pub SizeRow is fields.Fields
 
@@ -33,7 +34,10 @@ pub view SizeTable(design: Design, position: Size, tally: Tally) {
     view cell(row, field) {
       match field {
         "number" => if row.number > 0 { <span class="muted row-number">"{row.number}"</span> }
-        "text" => <Written text={row.text} note={row.note}/>
+        "text" => {
+          <Written text={row.text} note={row.note}/>
+          if not row.open_parts.is_empty() { <small class="open-parts">{row.open_parts}</small> }
+        }
         "uses" => if row.uses is some(uses) { <span class="muted used">"{uses}"</span> }
         else => <CountAfter tally={tally} number={row.number}/>
       }
@@ -53,8 +57,15 @@ fn rows_of(design: Design, position: Size, tally: Tally) -> List<SizeRow> {
       text: notation.line_text(line),
       note: line.note,
       uses: if attempt?.stuck_at is none { attempt?.takes } else { none },
+      open_parts: open_parts_of(line, attempt?.open_times else []),
     })
   }
 
   rows
+}
+
+// `times` is how often each of the line's open parts is worked, as far as that's known.
+fn open_parts_of(line: Line, times: [Int]) -> Text {
+  parts = line.repeats.filter(part => part.until is not none)
+  List.filled_by(times.size, i => "{notation.repeat_text(parts[i])}: {times[i].with_noun("time", "times")}").join("; ")
 }

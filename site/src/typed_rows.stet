@@ -75,6 +75,14 @@ view NotationHelp(size_count: Size) {
       <dd>"an increase or a decrease, several times running"</dd>
       <dt>"[k2, p2] 8 times"</dt>
       <dd>"a repeat"</dd>
+      <dt>"k to end"</dt>
+      <dd>"a stitch or a repeat, worked until none are left. It has to go in evenly"</dd>
+      <dt>"[k2, p2] to last 3 sts"</dt>
+      <dd>"the same, until just that many are left. “To last st” leaves one"</dd>
+      <dt>"*p2, k2; rep from * to end"</dt>
+      <dd>"another way to write [p2, k2] to end"</dd>
+      <dt>"Knit, or Purl"</dt>
+      <dd>"alone in a row, that stitch to the end"</dd>
       <dt>"k32. Note: Change color."</dt>
       <dd>"a note for the knitter"</dd>
       for stitch in Stitch.all {

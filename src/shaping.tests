@@ -1,0 +1,100 @@
+// Open parts, stated counts and repeats of rows, from what's typed to what the screens show.
+import calls { Edit }
+import test_tabs { BrowserTab, css }
+import server/scenarios { TestClient }
+import ./account { joined }
+import ./main { play }
+import ./patterns { editor, sent, sheet_of, started }
+import ./reviews { approve, statuses_of }
+import ./rows { rewriting }
+import ./sheets { counts_in }
+
+with scenarios, test_tabs
+
+fn cast_on(designer: TestClient, id: Str, counts: [Int]) {
+  before = copy sheet_of(designer, id).design.sizes
+  var sizes = copy before
+  for i, count in counts { sizes[i].cast_on = count }
+  _ = designer.send(Server.patterns.change_sizes(id, Edit.of(before, sizes)))
+}
+
+pub fn paste(tab: BrowserTab, text: Str) {
+  tab.type("Or type or paste rows", text)
+  tab.click("Add these rows")
+}
+
+// Starts a pattern and pastes its rows. Returns its id, and the designer's tab.
+pub fn pasted(designer: TestClient, cast_ons: [Int], text: Str) -> (Text, BrowserTab) {
+  id = started(designer)
+  cast_on(designer, id, cast_ons)
+  tab = designer.open_tab("/patterns/{id}")
+  paste(tab, text)
+  (id, tab)
+}
+
+fn failures_in(tab: BrowserTab) -> List<Text> { tab.texts(css(".failures span")) }
+
+// What each size's screen shows in the elements that match.
+pub fn on_each_size(reader: TestClient, id: Str, selector: Str) -> List<List<Text>> {
+  List.filled_by(3, size => reader.open_tab("/patterns/{id}/sizes/{size}").texts(css(selector)))
+}
+
+test "an open part fails where too few stitches remain, and may be worked 0 times" {
+  play(() => {
+    ann = joined("ann")
+    (id, tab) = pasted(ann, [5, 6, 7], "k1, ssk, k to last 3 sts, k2tog, k1")
+    expect counts_in(tab)[1] == "1 short | −2 4 | −2 5"
+    expect failures_in(tab)
+      == ["Size S. Row 1 can't work “k to last 3 sts”: only 2 stitches remain for the last 3."]
+    expect on_each_size(ann, id, ".open-parts, .used")
+      == [[], ["k to last 3 sts: 0 times", "6"], ["k to last 3 sts: 1 time", "7"]]
+  })
+}
+
+test "a row may have several open parts" {
+  play(() => {
+    ann = joined("ann")
+    (id, _) = pasted(ann, [5, 6, 7], "k to last 2 sts, p to end")
+    expect statuses_of(ann, id) == [:adds_up, :adds_up, :adds_up]
+    expect on_each_size(ann, id, ".open-parts")[2]
+      == ["k to last 2 sts: 5 times; p to end: 2 times"]
+  })
+}
+
+test "an open row that's wrong is saved, and its failure says why" {
+  (row, why): (Str, Str) = each(
+    ("k to last 3 sts, k2", "uses 4 stitches, but the cast-on leaves 5."),
+    ("yo to end, k to end", "can't work “yo to end”: it uses no stitch, with 5 remaining."),
+    (
+      "[k2, p2] to end",
+      "can't work “[k2, p2] to end”: a repeat of 4 goes into 5 stitches with 1 over.",
+    ),
+    (
+      "k8, p to end",
+      "can't work “p to end”: the row uses 8 stitches before it, but the cast-on leaves 5.",
+    ),
+    ("m1 9995 times, k to end", "would leave 10,000 stitches, which is over 9,999."),
+  )
+
+  play(() => {
+    ann = joined("ann")
+    (id, tab) = pasted(ann, [5, 6, 7], row)
+    expect statuses_of(ann, id) == [:miscounted, :miscounted, :miscounted]
+    expect failures_in(tab)[0] == "Size S. Row 1 {why}"
+  })
+}
+
+test "an open part is in a size's instructions as it's written" {
+  play(() => {
+    (ann, eve) = (joined("ann"), editor("eve"))
+    id = sent(ann, "k16 (20, 24)")
+    approve(eve, id)
+    _ = ann.send(rewriting(ann, id, 1, "k to end"))
+    expect statuses_of(ann, id) == [:corrected, :corrected, :corrected]
+    expect on_each_size(eve, id, ".changes dd")[0] == ["k16", "k to end"]
+
+    approve(eve, id)
+    _ = ann.send(rewriting(ann, id, 1, "[k1, p0 (0, 1)] to last 0 (0, 2) sts, k0 (0, 2)"))
+    expect statuses_of(ann, id) == [:approved, :approved, :corrected]
+  })
+}
