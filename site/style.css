@@ -90,6 +90,7 @@ tr:has(.count.failed) { --row-background: color-mix(in oklab, var(--destructive)
 .builder li { display: grid; grid-template-columns: var(--handle) auto; gap: 0; padding: 0; border: 0; background: none; box-shadow: none }
 .builder .part { --handle: 0rem; display: grid; gap: .35rem }
 .builder .repeat { padding-block: .4rem; border-radius: var(--radius); background: var(--muted); box-shadow: -.35rem 0 0 var(--muted), -.5rem 0 0 var(--primary) }
+.builder [aria-pressed=true] { background: var(--primary); color: var(--primary-foreground) }
 .builder .adders { padding-inline-start: var(--handle); --gap: .4rem }
 .builder .totals { display: grid; gap: .25rem; padding-top: .75rem; border-top: 1px solid var(--border) }
 .builder .totals .line { align-items: baseline }

@@ -171,7 +171,9 @@ fn set_up_users(name: Str) -> Customer {
 fn use_a_pattern(designer: TestClient, reviewer: TestClient, name: Str) {
   id = written(designer, title: "{name}'s hat")
   rows = rows_of(designer, id)
-  designer.send(adding(id, "[k2, p2] twice, sl1, m1, yo, kfb, p2tog, ssk to end", before: rows[0].id))
+  designer.send(
+    adding(id, "[k2, p2] twice, sl1, m1, yo, kfb, p2tog, ssk to end", before: rows[0].id)
+  )
   skipped_by_some = Row { ..rows[0].row, is_worked: [false, true, false] }
   designer.send(Server.rows.add(id, Seen.of([0, 1, 2]), none, [skipped_by_some]))
   designer.send(Server.rows.move(id, rows[1].id, rows[0].id))

@@ -140,6 +140,45 @@ test "a designer corrects a number, but not to a blank or one that's too big" wi
   })
 }
 
+test "a designer builds open parts, and sees them checked" with test_tabs {
+  play(() => {
+    ann = joined("ann")
+    id = started(ann)
+    tab = ann.open_tab("/patterns/{id}")
+    tab.click("Build a row")
+    tab.click("Work instruction 1 to end")
+    expect tab.texts(css(".preview")) == ["k to end"]
+
+    tab.click("Add a stitch to repeat 1")
+    tab.type("Stitch 1.2", "k2tog")
+    tab.type("Size S, left after 1", "1")
+    expect tab.texts(css(".uses .slot")) == ["15 1 left over", "– 2 over", "24 ✓"]
+    tab.type("Size M, left after 1", "2")
+    tab.click("To end")
+    expect tab.texts(css(".uses .slot")) == ["16 ✓", "20 ✓", "24 ✓"]
+    expect tab.texts(css(".leaves .slot")) == ["11", "14", "16"]
+    tab.click("Add the row")
+    expect row_texts(ann, id) == ["[k1, k2tog] to last 1 (2, 0) sts, k to end"]
+
+    tab.click("Edit row 1")
+    for number in [1, 2] { tab.click("Work instruction {number} to end") }
+    expect tab.texts(css(".preview")) == ["[k1, k2tog] twice, k1"]
+    tab.click("Work instruction 1 to end")
+    tab.click("Save the row")
+    expect row_texts(ann, id) == ["[k1, k2tog] to end, k1"]
+  })
+}
+
+test "a row isn't checked against an open row that can't be worked" with test_tabs {
+  play(() => {
+    ann = joined("ann")
+    tab = ann.open_tab("/patterns/{written(ann, "[k1, k2tog] to end\nPurl\nk16")}")
+    tab.click("Edit row 3")
+    expect tab.texts(css(".on-needle .slot")) == ["?", "?", "16"]
+    expect tab.texts(css(".uses .slot")) == ["16", "16", "16 ✓"]
+  })
+}
+
 test "a row's menu moves it, adds one above it and deletes it" with test_tabs {
   play(() => {
     ann = joined("ann")

@@ -15,8 +15,8 @@ import ./layout { Field }
 pub view RowFields(edit row: Draft<Row>, sizes: List<GarmentSize>, available: List<Int?>) {
   live ids = @row.parts.map(part => part.id.value() else 0)
 
-  fn add_part(steps: List<Step>, times: List<Count>? = none) {
-    @row.parts.add().set(Part { id: Random.below(1 << 40), steps, times })
+  fn add_part(steps: List<Step>, times: List<Count>? = none, until: List<Count>? = none) {
+    @row.parts.add().set(Part { id: Random.below(1 << 40), steps, times, until })
   }
 
   <div class="builder">
@@ -68,6 +68,9 @@ pub view RowFields(edit row: Draft<Row>, sizes: List<GarmentSize>, available: Li
       >
         "Repeat"
       </Adder>
+      <Adder on.click={add_part([in_every_size(:k, 1, sizes)], until: List.filled(sizes.size, 0))}>
+        "To end"
+      </Adder>
     </div>
     <Totals row={@row.value()} available={available}/>
   </div>
@@ -96,7 +99,20 @@ view Adder(children: view(), ...button) {
 }
 
 view PartFields(edit part: Draft<Part>, number: Int, sizes: List<GarmentSize>, on.remove) {
-  live is_repeat = @part.times.is_on()
+  live is_open = @part.until.is_on()
+  live is_repeat = @part.times.is_on() or @is_open
+
+  // So k16 becomes "k to end", and a repeat keeps its stitches.
+  fn open() {
+    if not @is_repeat { @part.steps[0].counts.set(List.filled(sizes.size, 1)) }
+    @part.times.switch(false)
+    @part.until.set(List.filled(sizes.size, 0))
+  }
+
+  fn close() {
+    @part.until.switch(false)
+    if @part.steps.size > 1 { @part.times.set(List.filled(sizes.size, 2)) }
+  }
 
   <div class="part" class.repeat={@is_repeat}>
     for i, _ in @part.steps key i {
@@ -125,6 +141,18 @@ view PartFields(edit part: Draft<Part>, number: Int, sizes: List<GarmentSize>, o
           aria-label="Remove stitch {name}"
           on.click={if @part.steps.size == 1 { on.remove() } else { _ = @part.steps.remove(i) }}
         />
+        if i == 0 {
+          <button
+            type="button"
+            class="ghost icon"
+            aria-label="Work instruction {number} to end"
+            aria-pressed={if @is_open { "true" } else { "false" }}
+            data-tip="Work to the end, or to the last few stitches"
+            on.click={if @is_open { close() } else { open() }}
+          >
+            <Icon name={icons.arrow_right_to_line}/>
+          </button>
+        }
       </div>
     }
     if @is_repeat {
@@ -136,21 +164,35 @@ view PartFields(edit part: Draft<Part>, number: Int, sizes: List<GarmentSize>, o
           >
             "Stitch"
           </Adder>
-          <strong class="end">"Times"</strong>
+          <strong class="end">
+            if @is_open { "To last" } else { "Times" }
+          </strong>
         </div>
-        for position, size in sizes {
-          // allow(old-index): the form starts again if the sizes move.
-          <CountField count={edit @part.times[position]} label="Size {size.name}, repeat {number}"/>
+        if @is_open {
+          <CountFields counts={edit @part.until} name="left after {number}" sizes={sizes}/>
+        } else {
+          <CountFields counts={edit @part.times} name="repeat {number}" sizes={sizes}/>
         }
-        <Spreader
-          name="repeat {number}"
-          counts={@part.times.map(count => count.value())}
-          on.spread={@part.times.set(value)}
-        />
         <Remover aria-label="Remove repeat {number}" on.click={on.remove()}/>
       </div>
     }
+    if @is_open {
+      <small class="muted">"It's worked until that many stitches are left. 0 is to the end."</small>
+    }
   </div>
+}
+
+// A number for each size. Only draw this while they're switched on.
+view CountFields(edit counts: Draft<List<Count>?>, name: Str, sizes: List<GarmentSize>) {
+  for position, size in sizes {
+    // allow(old-index): the form starts again if the sizes move.
+    <CountField count={edit @counts[position]} label="Size {size.name}, {name}"/>
+  }
+  <Spreader
+    name={name}
+    counts={@counts.map(count => count.value())}
+    on.spread={@counts.set(value)}
+  />
 }
 
 view CountField(edit count: Draft<Count>, label: Str) {

@@ -9,7 +9,13 @@ import ../../share/working
 import ./count_table { CountAfter, Written }
 
 // The first is the cast-on, whose number is 0.
-pub data SizeRow { number: Int, text: Text, note: Text = "", uses: Int? = none, open_parts: Text = "" }
+pub data SizeRow {
+  number: Int,
+  text: Text,
+  note: Text = "",
+  uses: Int? = none,
+  open_parts: Text = "",
+}
 
 pub SizeRow is fields.Fields
 
@@ -67,5 +73,10 @@ fn rows_of(design: Design, position: Size, tally: Tally) -> List<SizeRow> {
 // `times` is how often each of the line's open parts is worked, as far as that's known.
 fn open_parts_of(line: Line, times: [Int]) -> Text {
   parts = line.repeats.filter(part => part.until is not none)
-  List.filled_by(times.size, i => "{notation.repeat_text(parts[i])}: {times[i].with_noun("time", "times")}").join("; ")
+  List
+    .filled_by(
+      times.size,
+      i => "{notation.repeat_text(parts[i])}: {times[i].with_noun("time", "times")}",
+    )
+    .join("; ")
 }
