@@ -45,9 +45,14 @@ pub data Part {
   until: List<Count>? = none,
 } where until is none or times is none
 
-// A size for which `is_worked` is false skips the row.
-pub data Row { parts: List<Part>, is_worked: List<Bool>, note: RowNote = "" }
-  where has_fair_length(parts), "Give the row from 1 to 40 instructions."
+// A size for which `is_worked` is false skips the row. `stated` is how many stitches the pattern
+// says that it leaves.
+pub data Row {
+  parts: List<Part>,
+  is_worked: List<Bool>,
+  note: RowNote = "",
+  stated: List<Count>? = none,
+} where has_fair_length(parts), "Give the row from 1 to 40 instructions."
 
 fn has_fair_length(parts: [Part]) -> Bool {
   parts.all(part => not part.steps.is_empty())
@@ -62,11 +67,13 @@ pub data Design { sizes: Sizes, rows: List<PlacedRow> = [] }
 
 // Whether each of the row's lists has an entry for every size, and no more.
 pub fn Row.fits(self, size_count: Size) -> Bool {
-  @is_worked.size == size_count and @parts.all(part => {
-    (part.times?.size else size_count) == size_count
-      and (part.until?.size else size_count) == size_count
-      and part.steps.all(step => step.counts.size == size_count)
-  })
+  @is_worked.size == size_count
+    and (@stated?.size else size_count) == size_count
+    and @parts.all(part => {
+      (part.times?.size else size_count) == size_count
+        and (part.until?.size else size_count) == size_count
+        and part.steps.all(step => step.counts.size == size_count)
+    })
 }
 
 // For a row whose numbers were written for other sizes than the pattern has now.
@@ -139,7 +146,11 @@ pub fn Row.line_at(self, position: Size) -> Line? {
   }
 
   if not @is_worked[position] { return none }
-  Line { repeats: @parts.flat_map(part => part.repeats_at(position)), note: @note }
+  Line {
+    repeats: @parts.flat_map(part => part.repeats_at(position)),
+    note: @note,
+    stated: @stated.map(each_size => each_size[position]),
+  }
 }
 
 // This leaves out what the size works 0 times, and the brackets round what it works once. So a
@@ -196,7 +207,12 @@ fn Row.rearranged(self, sources: [Size]) -> Row {
     until: part.until.map(until => pick(until, sources)),
   })
 
-  Row { parts, is_worked: pick(@is_worked, sources), note: @note }
+  Row {
+    parts,
+    is_worked: pick(@is_worked, sources),
+    note: @note,
+    stated: @stated.map(stated => pick(stated, sources)),
+  }
 }
 
 fn pick<T: Copy>(values: [T], sources: [Size]) -> List<T> { sources.map(source => values[source]) }

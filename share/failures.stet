@@ -24,6 +24,8 @@ pub fn Failure.sentence(self) -> Text {
     :miscounted(needed) => "{subject} uses {stitches(needed)}, but {supply}."
     :too_many(makes) =>
       "{subject} would leave {stitches(makes)}, which is over {max_count.with_commas()}."
+    :misstated(makes, stated) =>
+      "{subject} leaves {stitches(makes)}, but the pattern says {stated.with_commas()}."
     :stuck(part, remaining) => {
       why: Text = match snag_of(part, remaining) {
         :too_few(_) if remaining < 0 =>
@@ -51,6 +53,7 @@ pub fn in_brief(fault: Fault, available: Int) -> Text {
   match fault {
     :miscounted(needed) => shortfall(available, needed)
     :too_many(_) => "over {max_count.with_commas()}"
+    :misstated(makes, stated) => "{makes}, not {stated}"
     :stuck(part, remaining) => match snag_of(part, remaining) {
       :too_few(until) => shortfall(remaining, until)
       :uses_no_stitch => "uses no stitch"

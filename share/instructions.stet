@@ -14,8 +14,8 @@ pub data Run { stitch: Stitch, count: Count }
 pub data Repeat { runs: List<Run>, times: Count, until: Count? = none }
 
 // A row as one size works it. It has no number, since a row that's added for another size would
-// change that.
-pub data Line { repeats: List<Repeat>, note: Text = "" }
+// change that. `stated` is how many stitches the pattern says that it leaves.
+pub data Line { repeats: List<Repeat>, note: Text = "", stated: Count? = none }
 
 // An approval is of exactly this value.
 pub data Instructions { size_name: Text, cast_on: Count, lines: List<Line> }
@@ -32,10 +32,16 @@ pub spec fn Instructions.left_before(self, at: Int) -> Int {
 
 pub spec fn Instructions.goes_right(self, at: Int) -> Bool {
   working.can_be_worked(@lines[at], @left_before(at))
+    and if @lines[at].stated is some(stated) { stated == @left_before(at + 1) }
 }
 
 pub spec fn Instructions.has_fault(self, at: Int, fault: Fault) -> Bool {
-  not @goes_right(at) and working.is_first_fault(fault, @lines[at], @left_before(at))
+  not @goes_right(at) and match fault {
+    :misstated(makes, stated) => working.can_be_worked(@lines[at], @left_before(at))
+      and makes == @left_before(at + 1)
+      and @lines[at].stated == stated
+    else => working.is_first_fault(fault, @lines[at], @left_before(at))
+  }
 }
 
 pub spec fn Instructions.reaches(self, at: Int) -> Bool {
@@ -58,7 +64,7 @@ pub fn Instructions.knit(self) -> Knitting {
 
   var counts: List<Int> = [@cast_on]
   for at, line in @lines {
-    match working.work(line, counts[at]) {
+    match working.work(line, counts[at]).checked(line.stated) {
       :leaves(count) => counts.push(count)
       :failed(fault) => return Knitting { counts, fault }
     }

@@ -31,6 +31,11 @@ fn how_far(until: [Count]) -> Text {
   }
 }
 
+fn stating(stated: List<Count>?) -> Text {
+  counts = numbers(stated else return "")
+  if counts == "1" { ". 1 st" } else { ". {counts} sts" }
+}
+
 // ## For all sizes
 
 pub fn part_text(part: Part) -> Text {
@@ -44,7 +49,7 @@ pub fn part_text(part: Part) -> Text {
   if part.times is some(times) { "[{steps}] {how_often(times)}" } else { steps }
 }
 
-pub fn row_text(row: Row) -> Text { row.parts.map(part_text).join(", ") }
+pub fn row_text(row: Row) -> Text { row.parts.map(part_text).join(", ") + stating(row.stated) }
 
 // ## For one size
 
@@ -62,7 +67,13 @@ pub fn repeat_text(repeat: Repeat) -> Text {
 }
 
 pub fn line_text(line: Line) -> Text {
-  if line.repeats.is_empty() { "no stitches" } else { line.repeats.map(repeat_text).join(", ") }
+  worked: Text = if line.repeats.is_empty() {
+    "no stitches"
+  } else {
+    line.repeats.map(repeat_text).join(", ")
+  }
+
+  worked + stating(line.stated.map(count => List.filled(1, count)))
 }
 
 pub fn line_with_note(line: Line) -> Text {

@@ -1,7 +1,7 @@
 // Proves that work on one size leaves the others' instructions alone, so it cancels none of their
 // decisions. Nothing calls these.
 import ./design { Design, Part, PlacedRow, Row, Step }
-import ./printed { count_for, is_worked_by, times_for, until_for }
+import ./printed { count_for, is_worked_by, number_for, times_for, until_for }
 
 // Whether two parts have the same numbers for a size, which is at `position` in one and at `moved`
 // in the other.
@@ -18,6 +18,7 @@ pub spec fn parts_agree(part: Part, position: Size, other: Part, moved: Size) ->
 pub spec fn rows_agree(row: Row, position: Size, other: Row, moved: Size) -> Bool {
   is_worked_by(row, position) == is_worked_by(other, moved)
     and row.note == other.note
+    and number_for(row.stated, position) == number_for(other.stated, moved)
     and row.parts.size == other.parts.size
     and every i in 0..row.parts.size { parts_agree(row.parts[i], position, other.parts[i], moved) }
 }
@@ -55,8 +56,8 @@ pub proof fn skipped_row_is_ignored(design: Design, other: Design, at: Size, pos
 
 // `other` has one more part than `row`, at `at`. It isn't open, and this size works none of it.
 pub proof fn unworked_part_is_ignored(row: Row, other: Row, at: Size, position: Size) {
-  require row.is_worked == other.is_worked, row.note == other.note, at < other.parts.size
-  require row.parts == other.parts[..at] + other.parts[at + 1..]
+  require row.is_worked == other.is_worked, row.note == other.note, row.stated == other.stated
+  require at < other.parts.size, row.parts == other.parts[..at] + other.parts[at + 1..]
   require other.parts[at].until is none
   require times_for(other.parts[at], position) == 0
     or every step in other.parts[at].steps { count_for(step, position) == 0 }
@@ -109,6 +110,7 @@ proof fn same_rows(rows: [PlacedRow], position: Size, others: [PlacedRow], moved
   claim every i in 0..worked.size {
     printed.row_for(worked[i].row, position) == printed.row_for(also_worked[i].row, moved)
       and worked[i].row.note == also_worked[i].row.note
+      and number_for(worked[i].row.stated, position) == number_for(also_worked[i].row.stated, moved)
   }
 
   if rows.size > 0 {

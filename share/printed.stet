@@ -87,7 +87,9 @@ pub spec fn row_for(row: Row, position: Size) -> [Repeat] {
 pub spec fn is_line_of(line: Line, row: Row, position: Size) -> Bool {
   opaque
 
-  line.repeats == row_for(row, position) and line.note == row.note
+  line.repeats == row_for(row, position)
+    and line.note == row.note
+    and line.stated == number_for(row.stated, position)
 }
 
 // An open part stays even if it has no stitches in this size, since that's a mistake.

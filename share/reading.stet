@@ -1,6 +1,6 @@
 // Reads rows that a designer has typed or pasted, such as
 //
-//     Row 3: k1, ssk, k30 (34, 38), [yo, k2tog] 4 times. Note: Place a marker.
+//     Row 3: k1, ssk, k30 (34, 38), [yo, k2tog] 4 times. 40 (44, 48) sts. Note: Place a marker.
 //
 // It never guesses. Whatever it can't read is refused, with a reason that the designer can act on.
 import ./design { Part, Row, RowNote, Step, max_steps }
@@ -34,13 +34,12 @@ pub fn read_row(line: Str, size_count: Size) -> Row fails Unreadable {
   var reader = Reader { rest: written.replace("\u{a0}", " ").lower_ascii().trim(), size_count }
   reader.skip_label()
   parts = reader.parts()
-  _ = reader.accept(".")
-  if not reader.rest.is_empty() { reader.expected("a comma") }
+  stated = reader.ending("a comma")
   if parts.sum(part => part.steps.size) > max_steps {
     refuse("A row can have up to {max_steps} instructions.")
   }
 
-  Row { parts, is_worked: List.filled(size_count, true), note }
+  Row { parts, is_worked: List.filled(size_count, true), note, stated }
 }
 
 fn refuse(reason: Str) -> never fails Unreadable { fail Unreadable { reason } }
@@ -154,6 +153,20 @@ fn Reader.how_far(edit self) -> List<Count>? {
   if not @accept_word(["last"]) { @expected("“end” or “last”") }
   if @accept_word(["st", "stitch"]) { return @in_every_size(1) }
   @stitch_counts()
+}
+
+// Reads to the end of the line, and gives the count that's stated after a full stop, if any.
+// `otherwise` is what else could have come next.
+fn Reader.ending(edit self, otherwise: Str) -> List<Count>? {
+  if not @accept(".") and not @rest.is_empty() { @expected(otherwise) }
+  if @rest.is_empty() { return none }
+  has_parentheses = @accept("(")
+  if not @is_at_digit() { @expected("a count, such as “78 sts”, or “Note:”") }
+  stated = @stitch_counts()
+  if has_parentheses and not (@accept(")") or @accept(".)")) { @expected("“)”") }
+  _ = @accept(".")
+  if not @rest.is_empty() { @expected("“Note:” or the end of the line") }
+  stated
 }
 
 // Reads "3 (4, 5) sts".

@@ -68,12 +68,28 @@ test "one size's open parts are written with its own numbers" {
     == ["[no stitches] to end", "k to last st", "[k1, p2] to last 2 sts"]
 }
 
+test "a stated count comes after a full stop and before a note, in parentheses or not" {
+  ending = each("78 (86, 94) sts", "78 (86, 94) sts.", "(78 (86, 94) sts)", "(78(86,94) stitches).")
+  expect read_row("Purl. {ending} Note: Turn.", 3)
+    == Row { ..read_row("p to end", 3), stated: [78, 86, 94], note: "Turn." }
+}
+
+test "a stated count that's unclear is refused" {
+  expect reason_for("k4 4 sts") == "Expected a comma at “4 sts”."
+  expect reason_for("k4. 4") == "Expected “sts” at the end."
+  expect reason_for("k4. (4 sts") == "Expected “)” at the end."
+  expect reason_for("k4. p4") == "Expected a count, such as “78 sts”, or “Note:” at “p4”."
+  expect reason_for("k4. 2 sts increased")
+    == "Expected “Note:” or the end of the line at “increased”."
+}
+
 type Pair = (Count, Count)
 
 fn step_of(stitch: Stitch, counts: Pair) -> Step { Step { stitch, counts: [counts.0, counts.1] } }
 
 test "a row that's written is read back the same" (
   drawn: List<(Stitch, Pair, Stitch, Pair?, Bool)>,
+  stated: Pair?,
 ) {
   var parts: List<Part> = [Part { id: 0, steps: [step_of(:k, (1, 1))] }]
   for (stitch, counts, second, times, is_open) in drawn[..min(drawn.size, 19)] {
@@ -86,13 +102,13 @@ test "a row that's written is read back the same" (
     parts.push(part)
   }
 
-  row = Row { parts, is_worked: [true, true] }
+  row = Row { parts, is_worked: [true, true], stated: stated.map(it => step_of(:k, it).counts) }
   expect read_row(notation.row_text(row), 2) == row
 }
 
 const pieces: List<Text> = [
   "k", "2", "tog", "m1", "(", ")", "[", "]", ",", " ", "x", "é", "times", "Row", ":", "Note:",
-  " to ", "end", "last", "sts", "*", "; rep from *", "Knit",
+  " to ", "end", "last", "sts", "*", "; rep from *", "Knit", ".",
 ]
 
 test "any text is either refused, or read as a row that fits" (picks: List<u8>) {

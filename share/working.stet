@@ -1,14 +1,15 @@
 // Works one row of one size, from the stitches that are on the needle.
 part proofs/working
 
-import ./instructions { Line, Repeat, Run, max_count }
+import ./instructions { Count, Line, Repeat, Run, max_count }
 import ./stitches { Stitch, made_by, taken_by }
 
-// Why a row can't be worked.
+// Why a size fails.
 pub type Fault =
   | stuck(part: Repeat, remaining: Int)  // This open part can't stop where it should.
   | miscounted(needed: Int)
   | too_many(makes: Int)
+  | misstated(makes: Int, stated: Int)
 
 pub type Outcome = leaves(Int) | failed(Fault)
 
@@ -63,7 +64,7 @@ pub spec fn can_be_worked(line: Line, available: Int) -> Bool {
     and (not line.is_open() or leaves(line.repeats, available) <= 9_999)
 }
 
-// Whether `fault` is the first thing that goes wrong in the row, with the right numbers.
+// Whether `fault` is the first thing that goes wrong in working the row, with the right numbers.
 pub spec fn is_first_fault(fault: Fault, line: Line, available: Int) -> Bool {
   opaque
 
@@ -80,6 +81,7 @@ pub spec fn is_first_fault(fault: Fault, line: Line, available: Int) -> Bool {
       and uses(parts, available) == available
       and makes == leaves(parts, available)
       and makes > 9_999
+    :misstated(_, _) => false
   }
 }
 
@@ -150,6 +152,15 @@ pub fn work(line: Line, available: Int) -> Outcome {
   // Other rows have never had this limit, and some may have been approved.
   if attempt.makes > max_count and line.is_open() { return :failed(:too_many(attempt.makes)) }
   :leaves(attempt.makes)
+}
+
+// Holds a row or a repeat to the count that's stated for it, if there is one.
+pub fn Outcome.checked(take self, stated: Count?) -> Outcome {
+  if self is :leaves(count) and stated is some(said) and said != count {
+    return :failed(:misstated(count, said))
+  }
+
+  self
 }
 
 // A row with no open part is worked the same way whatever is on the needle, so that needn't be

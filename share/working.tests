@@ -1,5 +1,3 @@
-import ./instructions { Count }
-
 fn fixed(stitch: Stitch, count: Count) -> Repeat {
   Repeat { runs: [Run { stitch, count }], times: 1 }
 }

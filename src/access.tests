@@ -172,7 +172,7 @@ fn use_a_pattern(designer: TestClient, reviewer: TestClient, name: Str) {
   id = written(designer, title: "{name}'s hat")
   rows = rows_of(designer, id)
   designer.send(
-    adding(id, "[k2, p2] twice, sl1, m1, yo, kfb, p2tog, ssk to end", before: rows[0].id)
+    adding(id, "[k2, p2] twice, sl1, m1, yo, kfb, p2tog, ssk to end. 9 sts", before: rows[0].id)
   )
   skipped_by_some = Row { ..rows[0].row, is_worked: [false, true, false] }
   designer.send(Server.rows.add(id, Seen.of([0, 1, 2]), none, [skipped_by_some]))

@@ -169,6 +169,23 @@ test "a designer builds open parts, and sees them checked" with test_tabs {
   })
 }
 
+test "a designer states a row's count, and takes it off again" with test_tabs {
+  play(() => {
+    ann = joined("ann")
+    id = written(ann, "k2tog to end")
+    tab = ann.open_tab("/patterns/{id}")
+    tab.click("Edit row 1")
+    tab.click("State the count")
+    tab.type("Size M, stated count", "11")
+    expect tab.texts(css(".leaves .slot")) == ["8", "10 not 11", "12"]
+    tab.click("Save the row")
+    expect row_texts(ann, id) == ["k2tog to end. 8 (11, 12) sts"]
+
+    for label in ["Edit row 1", "State the count", "Save the row"] { tab.click(label) }
+    expect row_texts(ann, id) == ["k2tog to end"]
+  })
+}
+
 test "a row isn't checked against an open row that can't be worked" with test_tabs {
   play(() => {
     ann = joined("ann")

@@ -5,7 +5,7 @@ import server/scenarios { TestClient }
 import ./account { joined }
 import ./main { play }
 import ./patterns { editor, sent, sheet_of, started }
-import ./reviews { approve, statuses_of }
+import ./reviews { approve, deciding, statuses_of }
 import ./rows { rewriting }
 import ./sheets { counts_in }
 
@@ -96,5 +96,57 @@ test "an open part is in a size's instructions as it's written" {
     approve(eve, id)
     _ = ann.send(rewriting(ann, id, 1, "[k1, p0 (0, 1)] to last 0 (0, 2) sts, k0 (0, 2)"))
     expect statuses_of(ann, id) == [:approved, :approved, :corrected]
+  })
+}
+
+// ## Stated counts
+
+const yoke: Str = """
+  Row 1 (RS): K1, ssk, k to last 3 sts, k2tog, k1. 78 (86, 94) sts.
+  Row 2: Purl.
+  Row 3: K2, *p2, k2; rep from * to end.
+  """
+
+pub fn make_ready(designer: TestClient, reviewer: TestClient, id: Str) {
+  designer.send(Server.patterns.set_sent(id, true))
+  approve(reviewer, id)
+  expect sheet_of(designer, id).stage is :ready
+  scenarios.wait(15s)
+}
+
+test "rows that are pasted as the magazine prints them add up" {
+  play(() => {
+    ann = joined("ann")
+    (id, tab) = pasted(ann, [80, 88, 96], yoke)
+    expect statuses_of(ann, id) == [:adds_up, :adds_up, :adds_up]
+    expect counts_in(tab)[3] == "78 | 86 | 94"
+    expect on_each_size(ann, id, ".open-parts") == [
+      ["k to last 3 sts: 74 times", "p to end: 78 times", "[p2, k2] to end: 19 times"],
+      ["k to last 3 sts: 82 times", "p to end: 86 times", "[p2, k2] to end: 21 times"],
+      ["k to last 3 sts: 90 times", "p to end: 94 times", "[p2, k2] to end: 23 times"],
+    ]
+  })
+}
+
+test "a size fails at a stated count that isn't its own, and the others stay approved" {
+  play(() => {
+    (ann, eve) = (joined("ann"), editor("eve"))
+    (id, tab) = pasted(ann, [80, 88, 96], yoke)
+    make_ready(ann, eve, id)
+    cast_on(ann, id, [80, 90, 96])
+    tab.reload()
+    expect failures_in(tab) == ["Size M. Row 1 leaves 88 stitches, but the pattern says 86."]
+    expect counts_in(tab)[1..3] == ["−2 78 | 88, not 86 | −2 94", "78 | ? | 94"]
+
+    tab.click("Correct size M")
+    tab.type("Size M, stated count", "88")
+    tab.click("Save the row")
+    expect failures_in(tab) == [
+      "Size M. Row 3 can't work “[p2, k2] to end”: a repeat of 4 goes into 86 stitches with 2 over.",
+    ]
+    expect eve.send(deciding(eve, id, 1, :approved)) fails e
+      and e.message.contains("doesn't add up")
+    expect statuses_of(ann, id) == [:approved, :miscounted, :approved]
+    expect on_each_size(eve, id, ".changes ins") == [[], ["90", "88"], []]
   })
 }

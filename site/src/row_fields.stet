@@ -73,6 +73,11 @@ pub view RowFields(edit row: Draft<Row>, sizes: List<GarmentSize>, available: Li
       </Adder>
     </div>
     <Totals row={@row.value()} available={available}/>
+    <StatedFields
+      stated={edit @row.stated}
+      sizes={sizes}
+      counted={List.filled_by(sizes.size, i => check(@row.value()?.line_at(i), available[i]).makes)}
+    />
   </div>
   if @row.value() is some(built) { <p class="notation preview">{notation.row_text(built)}</p> }
   <Field label="Note for the knitter" value={edit @row.note}/>
@@ -182,6 +187,31 @@ view PartFields(edit part: Draft<Part>, number: Int, sizes: List<GarmentSize>, o
   </div>
 }
 
+// A stated count starts as `counted`, which is what the app makes it, or 0 where that's unknown.
+pub view StatedFields(
+  edit stated: Draft<List<Count>?>,
+  sizes: List<GarmentSize>,
+  counted: List<Int?>,
+) {
+  <div class="line">
+    <label class="lead">
+      <input
+        type="checkbox"
+        checked={edit @stated}
+        on.change={
+          if checked {
+            @stated.set(counted.map(count => Count.of(count else 0) else 0))
+          }
+        }
+      />
+      "State the count"
+    </label>
+    if @stated.is_on() {
+      <CountFields counts={edit @stated} name="stated count" sizes={sizes}/>
+    }
+  </div>
+}
+
 // A number for each size. Only draw this while they're switched on.
 view CountFields(edit counts: Draft<List<Count>?>, name: Str, sizes: List<GarmentSize>) {
   for position, size in sizes {
@@ -222,7 +252,7 @@ data Check { takes: Int? = none, makes: Int? = none, outcome: Outcome? = none }
 
 fn check(line: Line?, available: Int?) -> Check {
   worked = line else return Check {}
-  outcome = available.map(count => working.work(worked, count))
+  outcome = available.map(count => working.work(worked, count).checked(worked.stated))
   attempt = working.attempt_if_known(worked, available)
   if attempt?.stuck_at is not none { return Check { outcome } }
   Check { takes: attempt?.takes, makes: attempt?.makes, outcome }
@@ -261,6 +291,10 @@ view Totals(row: Row?, available: List<Int?>) {
       for i, it in @checks key i {
         <span class="slot">
           match (it.outcome, available[i]) {
+            (some(:failed(:misstated(makes, stated))), _) => <Wrong
+              count={makes}
+              why="not {stated}"
+            />
             (some(:failed(fault)), some(count)) if it.takes == count => <Wrong
               count={it.makes}
               why={failures.in_brief(fault, count)}

@@ -83,6 +83,10 @@ view NotationHelp(size_count: Size) {
       <dd>"another way to write [p2, k2] to end"</dd>
       <dt>"Knit, or Purl"</dt>
       <dd>"alone in a row, that stitch to the end"</dd>
+      <dt>"k2tog to end. {graded(16, size_count, step: 2)} sts"</dt>
+      <dd>
+        "a stated count, after a full stop and before any note. A size with another count fails"
+      </dd>
       <dt>"k32. Note: Change color."</dt>
       <dd>"a note for the knitter"</dd>
       for stitch in Stitch.all {
