@@ -3,7 +3,7 @@
 part proofs/design
 
 import unicode
-import ./instructions { Count, Instructions, Line, Repeat, Run, max_count }
+import ./instructions { Count, Instructions, Line, LineRepeat, Repeat, Run, max_count }
 import ./other_sizes
 import ./printed
 import ./stitches { Stitch }
@@ -12,6 +12,7 @@ import ./working
 pub const max_sizes = 12
 pub const max_rows = 300
 pub const max_steps = 40
+pub const max_worked_rows = 2_000
 
 // A form shows the message that follows each `where`.
 pub type SizeName = Text
@@ -62,8 +63,48 @@ fn has_fair_length(parts: [Part]) -> Bool {
 // A row in its pattern. The id stays with it when its number changes.
 pub data PlacedRow { key id: Text, row: Row }
 
-pub data Design { sizes: Sizes, rows: List<PlacedRow> = [] }
-  where rows.size <= max_rows and rows.all(placed => placed.row.fits(sizes.size))
+// As in "Repeat these rows 14 (16, 18) more times. 70 (78, 86) sts".
+pub data RowRepeat { more: List<Count>, stated: List<Count>? = none, note: RowNote = "" }
+
+// A repeat of the pattern's rows from the index `start` up to `end`.
+pub data PlacedRepeat { key id: Text, start: Size, end: Size, repeat: RowRepeat }
+
+pub data Design { sizes: Sizes, rows: List<PlacedRow> = [], repeats: List<PlacedRepeat> = [] }
+  where rows.size <= max_rows
+    and rows.all(placed => placed.row.fits(sizes.size))
+    and (repeats.is_empty()
+      or (repeats_fit(repeats, rows.size, sizes.size)
+        and are_apart(repeats)
+        and rows_worked(rows, repeats, sizes.size).all(count => count <= max_worked_rows)))
+
+pub fn repeats_fit(repeats: [PlacedRepeat], row_count: Size, size_count: Size) -> Bool {
+  repeats.all(placed => {
+    placed.start < placed.end <= row_count
+      and placed.repeat.more.size == size_count
+      and (placed.repeat.stated?.size else size_count) == size_count
+  })
+}
+
+// Whether they're in order, and none overlaps another.
+fn are_apart(repeats: [PlacedRepeat]) -> Bool {
+  for i in 1..repeats.size {
+    if repeats[i - 1].end > repeats[i].start { return false }
+  }
+
+  true
+}
+
+// How many rows each size works in all.
+pub fn rows_worked(rows: [PlacedRow], repeats: [PlacedRepeat], size_count: Size) -> List<Int> {
+  List.filled_by(size_count, position => {
+    worked_among(rows, position)
+      + repeats.sum(it => it.repeat.more[position] * worked_among(rows[it.start..it.end], position))
+  })
+}
+
+pub fn worked_among(rows: [PlacedRow], position: Size) -> Size {
+  rows.count(placed => placed.row.is_worked[position])
+}
 
 // Whether each of the row's lists has an entry for every size, and no more.
 pub fn Row.fits(self, size_count: Size) -> Bool {
@@ -86,13 +127,40 @@ pub fn Design.position_of(self, size_id: Int) -> Size? {
   @sizes.find_where(size => size.id == size_id)
 }
 
-// The pattern as far as the row at `index`, without that row.
+// The pattern's number for each of the size's lines.
+pub fn Design.row_numbers(self, position: Size) -> List<Int> {
+  spec worked = printed.rows_for(self, position)
+  claim every line in 0..result.size {
+    1 <= result[line] <= @rows.size
+      and printed.is_worked_by(@rows[result[line] - 1].row, position)
+      and printed.lines_above(self, position, result[line] - 1) == line
+      and worked.get(line) == @rows[result[line] - 1]
+  }
+
+  var numbers = List<Int>()
+  for index, placed in @rows {
+    invariant numbers.size == printed.lines_above(self, position, index)
+
+    proof row_has_its_line(self, position, index)
+    if placed.row.is_worked[position] { numbers.push(index + 1) }
+  }
+
+  numbers
+}
+
+// The repeat that the row at `index` is in, if any.
+pub fn Design.repeat_around(self, index: Int) -> read PlacedRepeat? {
+  @repeats.first_where(placed => placed.start <= index < placed.end)
+}
+
+// All that's worked before the knitter first comes to the row at `index`.
 pub fn Design.above(self, index: Size) -> Design {
   require index <= @rows.size
 
   claim result.sizes == @sizes and result.rows == @rows[..index]
+  claim result.repeats == @repeats.filter(placed => placed.end <= index)
 
-  Design { sizes: @sizes, rows: @rows[..index] }
+  Design { sizes: @sizes, rows: @rows[..index], repeats: @repeats.filter(it => it.end <= index) }
 }
 
 // Returns none if there's no such size.
@@ -122,9 +190,25 @@ pub fn Design.instructions_at(self, position: Size) -> Instructions {
     printed.has_stitches_of(result.lines[i], worked[i].row, position)
   }
 
+  claim result.line_repeats == printed.repeats_for(self, position)
+
   size = @sizes[position]
   lines = @rows.filter_map(placed => placed.row.line_at(position))
-  Instructions { size_name: size.name, cast_on: size.cast_on, lines }
+  line_repeats = @repeats.filter_map(placed => @repeat_at(placed, position))
+  Instructions { size_name: size.name, cast_on: size.cast_on, lines, line_repeats }
+}
+
+// Returns none if the repeat asks nothing of this size, so that one which is added for another size
+// makes no difference to it.
+pub fn Design.repeat_at(self, placed: PlacedRepeat, position: Size) -> LineRepeat? {
+  claim result == printed.repeat_for(self, placed, position)
+
+  start = worked_among(@rows[..placed.start], position)
+  end = worked_among(@rows[..placed.end], position)
+  more = placed.repeat.more[position]
+  stated = placed.repeat.stated.map(each_size => each_size[position])
+  if start == end or (more == 0 and stated is none) { return none }
+  LineRepeat { start, end, more, stated, note: placed.repeat.note }
 }
 
 // Returns none if the size skips this row.
@@ -192,7 +276,17 @@ pub fn Design.with_sizes(self, sizes: Sizes) -> Design {
   }
 
   rows = @rows.map(placed => PlacedRow { id: placed.id, row: placed.row.rearranged(sources) })
-  Design { sizes, rows }
+  repeats =
+    @repeats.map(placed => PlacedRepeat { ..placed, repeat: placed.repeat.rearranged(sources) })
+  Design { sizes, rows, repeats }
+}
+
+fn RowRepeat.rearranged(self, sources: [Size]) -> RowRepeat {
+  RowRepeat {
+    more: pick(@more, sources),
+    stated: @stated.map(stated => pick(stated, sources)),
+    note: @note,
+  }
 }
 
 fn Row.rearranged(self, sources: [Size]) -> Row {

@@ -1,10 +1,23 @@
 // Puts a size's failure into words.
+import ./design { PlacedRepeat }
 import ./instructions { Repeat, max_count }
 import ./notation { stitches }
 import ./working { Fault }
 
-// Rows are numbered from 1. `previous` is the last one that the size worked, if any.
-pub data Failure { number: Int, previous: Int?, available: Int, fault: Fault }
+// Rows are numbered from 1. `time` is none for a row that the size works only once.
+pub type Place = row(number: Int, time: Int?) | repeat(PlacedRepeat)
+
+// `previous` is what the size worked last, if anything.
+pub data Failure { place: Place, previous: Place?, available: Int, fault: Fault }
+
+// Gives "row 3", "row 3 (3rd time)" or "the repeat of rows 1-6".
+pub fn Place.label(self) -> Text {
+  match self {
+    :row(number, none) => "row {number}"
+    :row(number, some(time)) => "row {number} ({notation.ordinal(time)} time)"
+    :repeat(placed) => "the repeat of {notation.rows_of(placed)}"
+  }
+}
 
 // Why an open part can't stop where it should.
 type Snag = too_few(until: Int) | uses_no_stitch | uneven(each_time: Int, span: Int)
@@ -17,8 +30,18 @@ fn snag_of(part: Repeat, remaining: Int) -> Snag {
 }
 
 pub fn Failure.sentence(self) -> Text {
-  subject: Text = "Row {@number}"
-  source: Text = if @previous is some(number) { "row {number}" } else { "the cast-on" }
+  subject: Text = match @place {
+    :row(number, none) => "Row {number}"
+    :row(number, some(time)) => "Row {number}, the {notation.ordinal(time)} time,"
+    :repeat(placed) => "The repeat of {notation.rows_of(placed)}"
+  }
+
+  source: Text = match @previous {
+    some(:row(number, _)) => "row {number}"
+    some(repeat) => repeat.label()
+    none => "the cast-on"
+  }
+
   supply: Text = "{source} leaves {@available.with_commas()}"
   match @fault {
     :miscounted(needed) => "{subject} uses {stitches(needed)}, but {supply}."

@@ -1,6 +1,6 @@
 // What a knitter follows to make one size, and the count of its stitches from row to row.
 import ./stitches { Stitch }
-import ./working { Fault }
+import ./working { Fault, Outcome }
 
 pub const max_count = 9_999
 
@@ -17,30 +17,76 @@ pub data Repeat { runs: List<Run>, times: Count, until: Count? = none }
 // change that. `stated` is how many stitches the pattern says that it leaves.
 pub data Line { repeats: List<Repeat>, note: Text = "", stated: Count? = none }
 
+// The lines from `start` up to `end` are worked `more` times after the first.
+pub data LineRepeat { start: Size, end: Size, more: Count, stated: Count? = none, note: Text = "" }
+
 // An approval is of exactly this value.
-pub data Instructions { size_name: Text, cast_on: Count, lines: List<Line> }
+pub data Instructions {
+  size_name: Text,
+  cast_on: Count,
+  lines: List<Line>,
+  line_repeats: List<LineRepeat> = [],
+}
 
 pub fn Line.is_open(self) -> Bool { @repeats.any(repeat => repeat.until is not none) }
 
+// What the knitter does next: works a line for the 1st, 2nd or a later time, or ends a repeat.
+pub type Turn = line(index: Int, time: Int) | repeat_end(LineRepeat)
+
 // ## The rules
 
-// What's on the needle when the knitter comes to the line at `at`.
+// Every turn, in order.
+pub spec fn Instructions.knitted_out(self) -> [Turn] {
+  opaque
+
+  range_list(0, @lines.size).flat_map(index => {
+    [Turn.line(index, 1)]
+      + @line_repeats.filter(it => it.end == index + 1).flat_map(it => it.knitted_out())
+  })
+}
+
+// The turns that follow the first time through its lines.
+pub spec fn LineRepeat.knitted_out(self) -> [Turn] {
+  range_list(2, @more + 2)
+      .flat_map(time => range_list(@start, @end).map(index => Turn.line(index, time)))
+    + [Turn.repeat_end(self)]
+}
+
+// The line that's worked in the turn at `at`, if one is.
+pub spec fn Instructions.line_in(self, at: Int) -> Line? {
+  some(:line(index, _)) = @knitted_out().get(at) else return none
+  @lines.get(index)
+}
+
+// A row's stated count is for its first time, and a repeat's is for after its last.
+pub spec fn Instructions.stated_after(self, at: Int) -> Count? {
+  match @knitted_out().get(at) {
+    some(:line(_, 1)) => @line_in(at)?.stated
+    some(:repeat_end(repeat)) => repeat.stated
+    else => none
+  }
+}
+
+// What's on the needle when the knitter comes to the turn at `at`.
 pub spec fn Instructions.left_before(self, at: Int) -> Int {
-  if at <= 0 or at > @lines.size { return @cast_on }
-  working.leaves(@lines[at - 1].repeats, @left_before(at - 1))
+  if at <= 0 { return @cast_on }
+  before = @left_before(at - 1)
+  if @line_in(at - 1) is some(line) { working.leaves(line.repeats, before) } else { before }
+}
+
+pub spec fn Instructions.uses_what_is_left(self, at: Int) -> Bool {
+  if @line_in(at) is some(line) { working.can_be_worked(line, @left_before(at)) }
 }
 
 pub spec fn Instructions.goes_right(self, at: Int) -> Bool {
-  working.can_be_worked(@lines[at], @left_before(at))
-    and if @lines[at].stated is some(stated) { stated == @left_before(at + 1) }
+  @uses_what_is_left(at) and if @stated_after(at) is some(stated) { stated == @left_before(at + 1) }
 }
 
 pub spec fn Instructions.has_fault(self, at: Int, fault: Fault) -> Bool {
   not @goes_right(at) and match fault {
-    :misstated(makes, stated) => working.can_be_worked(@lines[at], @left_before(at))
-      and makes == @left_before(at + 1)
-      and @lines[at].stated == stated
-    else => working.is_first_fault(fault, @lines[at], @left_before(at))
+    :misstated(makes, stated) =>
+      @uses_what_is_left(at) and makes == @left_before(at + 1) and @stated_after(at) == stated
+    else => @line_in(at) is some(line) and working.is_first_fault(fault, line, @left_before(at))
   }
 }
 
@@ -48,23 +94,71 @@ pub spec fn Instructions.reaches(self, at: Int) -> Bool {
   every earlier in 0..at { @goes_right(earlier) }
 }
 
+pub spec fn Instructions.reaches_the_end(self) -> Bool {
+  opaque
+
+  @reaches(@knitted_out().size)
+}
+
+// Like `left_before`, but it goes on past a mistake wherever there's a count to go on from.
+pub spec fn Instructions.carried_to(self, at: Int) -> Int? {
+  if at <= 0 { return @cast_on }
+  before = @carried_to(at - 1)
+  if @line_in(at - 1) is some(line) { working.carried(line, before) } else { before }
+}
+
 // ## The count
 
-// `counts` has the cast-on, and then what's left after each line. It stops at the first that fails.
-pub data Knitting { counts: List<Int>, fault: Fault? }
+pub fn Instructions.turns(self) -> List<Turn> {
+  claim result == @knitted_out()
 
-pub fn Instructions.knit(self) -> Knitting {
-  spec done = result.counts.size - 1
-  claim 0 <= done <= @lines.size and @reaches(done)
-  claim every at in 0..=done { result.counts[at] == @left_before(at) }
-  claim match result.fault {
-    some(fault) => done < @lines.size and @has_fault(done, fault)
-    none => done == @lines.size
+  var turns = List<Turn>()
+  for index in 0..@lines.size {
+    turns.push(:line(index, 1))
+    turns.append(@line_repeats.filter(it => it.end == index + 1).flat_map(it => it.turns()))
   }
 
+  turns
+}
+
+fn LineRepeat.turns(self) -> List<Turn> {
+  claim result == @knitted_out()
+
+  var turns = List<Turn>()
+  for time in 2..@more + 2 {
+    for index in @start..@end { turns.push(:line(index, time)) }
+  }
+
+  turns.push(:repeat_end(self))
+  turns
+}
+
+// `counts` has the cast-on, and then what's left after each turn. It stops at the first that fails.
+pub data Knitting { counts: List<Int>, fault: Fault? }
+
+pub spec fn Instructions.comes_to(self, knitting: Knitting) -> Bool {
+  done = knitting.counts.size - 1
+  0 <= done
+    and @reaches(done)
+    and (every at in 0..=done { knitting.counts[at] == @left_before(at) })
+    and match knitting.fault {
+      some(fault) => done < @knitted_out().size and @has_fault(done, fault)
+      none => done == @knitted_out().size
+    }
+}
+
+pub fn Instructions.knit(self) -> Knitting {
+  claim @comes_to(result)
+
   var counts: List<Int> = [@cast_on]
-  for at, line in @lines {
-    match working.work(line, counts[at]).checked(line.stated) {
+  for at, turn in @turns() {
+    outcome = match turn {
+      :line(index, 1) => working.work(@lines[index], counts[at]).checked(@lines[index].stated)
+      :line(index, _) => working.work(@lines[index], counts[at])
+      :repeat_end(repeat) => Outcome.leaves(counts[at]).checked(repeat.stated)
+    }
+
+    match outcome {
       :leaves(count) => counts.push(count)
       :failed(fault) => return Knitting { counts, fault }
     }
@@ -75,7 +169,7 @@ pub fn Instructions.knit(self) -> Knitting {
 
 // Whether the size can be approved.
 pub fn Instructions.adds_up(self) -> Bool {
-  claim result == (@lines.size > 0 and @reaches(@lines.size))
+  claim result == (@lines.size > 0 and @reaches_the_end())
 
   not @lines.is_empty() and @knit().fault is none
 }
@@ -83,7 +177,12 @@ pub fn Instructions.adds_up(self) -> Bool {
 // What the last row leaves, even if there's a mistake above it. Returns none if that depends on an
 // open row that can't be worked.
 pub fn Instructions.carried_to_end(self) -> Int? {
+  claim result == @carried_to(@knitted_out().size)
+
   var count: Int? = @cast_on
-  for line in @lines { count = working.carry(line, count) }
+  for turn in @turns() {
+    if turn is :line(index, _) { count = working.carry(@lines[index], count) }
+  }
+
   count
 }

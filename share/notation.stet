@@ -1,5 +1,5 @@
 // Writes instructions the way a knitting magazine prints them. reading.stet reads them back.
-import ./design { Part, Row, Step }
+import ./design { Part, PlacedRepeat, Row, Step }
 import ./instructions { Count, Instructions, Line, Repeat }
 import ./stitches { Stitch }
 
@@ -51,6 +51,13 @@ pub fn part_text(part: Part) -> Text {
 
 pub fn row_text(row: Row) -> Text { row.parts.map(part_text).join(", ") + stating(row.stated) }
 
+// Gives "row 3" or "rows 1-6".
+pub fn rows(first: Int, last: Int) -> Text {
+  if first == last { "row {first}" } else { "rows {first}-{last}" }
+}
+
+pub fn rows_of(placed: PlacedRepeat) -> Text { rows(placed.start + 1, placed.end) }
+
 // ## For one size
 
 pub fn repeat_text(repeat: Repeat) -> Text {
@@ -81,6 +88,16 @@ pub fn line_with_note(line: Line) -> Text {
 }
 
 pub fn stitches(count: Int) -> Text { count.with_noun("stitch", "stitches") }
+
+pub fn ordinal(number: Int) -> Text {
+  match (number / 10 % 10, number % 10) {
+    (1, _) => "{number}th"
+    (_, 1) => "{number}st"
+    (_, 2) => "{number}nd"
+    (_, 3) => "{number}rd"
+    else => "{number}th"
+  }
+}
 
 // Gives "size S", or "sizes S, M and L".
 pub fn sizes(names: [Text]) -> Text {

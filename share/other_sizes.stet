@@ -1,7 +1,7 @@
 // Proves that work on one size leaves the others' instructions alone, so it cancels none of their
 // decisions. Nothing calls these.
-import ./design { Design, Part, PlacedRow, Row, Step }
-import ./printed { count_for, is_worked_by, number_for, times_for, until_for }
+import ./design { Design, Part, PlacedRepeat, PlacedRow, Row, Step }
+import ./printed { count_for, is_worked_by, more_for, number_for, times_for, until_for }
 
 // Whether two parts have the same numbers for a size, which is at `position` in one and at `moved`
 // in the other.
@@ -23,10 +23,27 @@ pub spec fn rows_agree(row: Row, position: Size, other: Row, moved: Size) -> Boo
     and every i in 0..row.parts.size { parts_agree(row.parts[i], position, other.parts[i], moved) }
 }
 
+pub spec fn repeats_agree(
+  placed: PlacedRepeat,
+  position: Size,
+  other: PlacedRepeat,
+  moved: Size,
+) -> Bool {
+  (placed.start, placed.end) == (other.start, other.end)
+    and more_for(placed, position) == more_for(other, moved)
+    and number_for(placed.repeat.stated, position) == number_for(other.repeat.stated, moved)
+    and placed.repeat.note == other.repeat.note
+}
+
 pub spec fn designs_agree(design: Design, position: Size, other: Design, moved: Size) -> Bool {
-  design.rows.size == other.rows.size and every i in 0..design.rows.size {
-    rows_agree(design.rows[i].row, position, other.rows[i].row, moved)
-  }
+  design.rows.size == other.rows.size
+    and (every i in 0..design.rows.size {
+      rows_agree(design.rows[i].row, position, other.rows[i].row, moved)
+    })
+    and design.repeats.size == other.repeats.size
+    and every i in 0..design.repeats.size {
+      repeats_agree(design.repeats[i], position, other.repeats[i], moved)
+    }
 }
 
 // So a size keeps its rows when another's numbers change, or another is added, moved or removed.
@@ -34,10 +51,19 @@ pub proof fn other_numbers_are_ignored(design: Design, position: Size, other: De
   require designs_agree(design, position, other, moved)
 
   claim if design.instructions_at(position) returns before {
-    if other.instructions_at(moved) returns after { after.lines == before.lines }
+    if other.instructions_at(moved) returns after {
+      after.lines == before.lines and after.line_repeats == before.line_repeats
+    }
   }
 
   same_rows(design.rows, position, other.rows, moved)
+}
+
+// Whether `other` is this repeat once a row has been added at `at`, inside it or not.
+spec fn makes_room(placed: PlacedRepeat, other: PlacedRepeat, at: Size) -> Bool {
+  other.repeat == placed.repeat
+    and placed.start == (if other.start > at { other.start - 1 } else { other.start })
+    and placed.end == (if other.end > at { other.end - 1 } else { other.end })
 }
 
 // `other` has one more row than `design`, at `at`, which this size skips.
@@ -45,6 +71,8 @@ pub proof fn skipped_row_is_ignored(design: Design, other: Design, at: Size, pos
   require other.sizes == design.sizes, at < other.rows.size
   require design.rows == other.rows[..at] + other.rows[at + 1..]
   require not is_worked_by(other.rows[at].row, position)
+  require other.repeats.size == design.repeats.size
+  require every i in 0..design.repeats.size { makes_room(design.repeats[i], other.repeats[i], at) }
 
   claim if design.instructions_at(position) returns before {
     if other.instructions_at(position) returns after { after == before }

@@ -1,7 +1,7 @@
 // What a pattern asks of one size, in words that only claims use. design.stet is proved to agree
 // with these, so don't have either call the other's functions.
-import ./design { Design, Part, PlacedRow, Row, Step }
-import ./instructions { Count, Line, Repeat, Run }
+import ./design { Design, Part, PlacedRepeat, PlacedRow, Row, Step }
+import ./instructions { Count, Line, LineRepeat, Repeat, Run }
 import ./stitches { Stitch, taken_by }
 import ./working
 
@@ -97,4 +97,28 @@ pub spec fn has_no_zeros(repeat: Repeat) -> Bool {
   repeat.times > 0
     and (repeat.runs.size > 0 or repeat.until is not none)
     and every run in repeat.runs { run.count > 0 }
+}
+
+// A repeat goes by the size's own rows. It's left out if the size skips them all, or if it's worked
+// 0 more times and states no count.
+pub spec fn repeat_for(design: Design, placed: PlacedRepeat, position: Size) -> LineRepeat? {
+  if placed.start > design.rows.size or placed.end > design.rows.size { return none }
+  (start, end) =
+    (lines_above(design, position, placed.start), lines_above(design, position, placed.end))
+  (more, stated) = (more_for(placed, position), number_for(placed.repeat.stated, position))
+  if start != end and (more > 0 or stated is not none) {
+    LineRepeat { start, end, more, stated, note: placed.repeat.note }
+  } else {
+    none
+  }
+}
+
+pub spec fn more_for(placed: PlacedRepeat, position: Size) -> Count {
+  placed.repeat.more.get(position) else 0
+}
+
+pub spec fn repeats_for(design: Design, position: Size) -> [LineRepeat] {
+  opaque
+
+  design.repeats.filter_map(placed => repeat_for(design, placed, position))
 }

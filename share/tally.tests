@@ -1,5 +1,7 @@
-import ./design { PlacedRow }
+import ./design { PlacedRepeat, PlacedRow, RowRepeat }
 import ./failures { shortfall }
+import ./instructions { Count }
+import ./notation
 import ./reading
 
 // Both sizes cast on 10. Only the second works row 2, and row 4 is wrong for both.
@@ -49,3 +51,57 @@ test "a failure below skipped rows has the pattern's number, and names the row t
   expect Tally(design, 0).failure?.sentence()
     == "Row 5 uses 20 stitches, but the cast-on leaves 10."
 }
+
+// Both sizes cast on 12. Only the second works row 2, and rows 1 and 2 are repeated.
+fn halving(more: List<Count>, stated: List<Count>? = none) -> Design {
+  var rows = List<PlacedRow>()
+  for index, row in reading.read_rows("k2tog to end. 6 sts\nPurl\nk3", 2) {
+    rows.push(PlacedRow { id: "{index}", row })
+  }
+
+  rows[1].row.is_worked = [false, true]
+  Design {
+    sizes: sample().sizes.map(size => GarmentSize { ..size, cast_on: 12 }),
+    rows,
+    repeats: [PlacedRepeat { id: "r", start: 0, end: 2, repeat: RowRepeat { more, stated } }],
+  }
+}
+
+fn sentences(design: Design) -> List<Text> {
+  for_each_size(design).map(tally => tally.failure?.sentence() else "")
+}
+
+test "a repeated row is counted every time, skipped every time, and held to its count once" {
+  [small, large] = for_each_size(halving([1, 1], stated: [3, 3])) else panic("there are two")
+  expect small.counts == [12, 6, 3, 3] and large.counts == [12, 6, 6, 3, 3, 3]
+  expect small.rows_in_all == 3 and large.rows_in_all == 5
+  expect small.cells == [:worked(12, 6), :skipped, :worked(3, 3)]
+  expect small.repeat_cells == [:worked(3, 3)]
+}
+
+test "a failure says which time it is, or names the repeat" {
+  expect sentences(halving([0, 2])) == [
+    "Row 3 uses 3 stitches, but row 1 leaves 6.",
+    "Row 1, the 3rd time, can't work “k2tog to end”: a repeat of 2 goes into 3 stitches with 1 over.",
+  ]
+  expect sentences(halving([0, 0], stated: [6, 3])) == [
+    "Row 3 uses 3 stitches, but the repeat of rows 1-2 leaves 6.",
+    "The repeat of rows 1-2 leaves 6 stitches, but the pattern says 3.",
+  ]
+  expect for_each_size(halving([0, 2])).map(tally => tally.repeat_cells[0])
+    == [:worked(6, 6), :not_reached]
+}
+
+test "a new row in a repeat is checked on its first time, and one below it after the last" {
+  expect [1, 2].map(index => available_at(halving([1, 0]), index)) == [[6, 6], [3, 6]]
+}
+
+test "sizes keep their repeats when they change places" {
+  before = halving([0, 2], stated: [6, 3])
+  size_id = each(0, 1)
+  expect before.with_sizes(before.sizes.reversed()).instructions(size_id)
+    == before.instructions(size_id)
+}
+
+expect [1, 2, 3, 4, 11, 12, 21, 113].map(notation.ordinal).join(" ")
+  == "1st 2nd 3rd 4th 11th 12th 21st 113th"

@@ -17,7 +17,7 @@ spec fn is_still(shown: SizeOnScreen, pattern: Pattern) -> Bool {
 }
 
 spec fn adds_up(instructions: Instructions) -> Bool {
-  instructions.lines.size > 0 and instructions.reaches(instructions.lines.size)
+  instructions.lines.size > 0 and instructions.reaches_the_end()
 }
 
 // Whether this verdict now stands on what was shown, and no other size's has changed.

@@ -1,6 +1,8 @@
 // A pattern in all of its sizes.
 import icons { Icon }
 import widgets/tabs
+import ../../share/design { Design }
+import ../../share/failures { Place }
 import ../../share/tally { Tally }
 import ../../src/sheets { Sheet }
 import ./count_table { CountTable }
@@ -73,12 +75,14 @@ view Failures(sheet: Sheet, tallies: List<Tally>, on.build: Building) {
         <li>
           <Icon name={icons.triangle_alert}/>
           <span><strong>"Size {tally.size.name}. "</strong>{failure.sentence()}</span>
-          <a href="#row-{failure.number}">"Go to row {failure.number}"</a>
-          if sheet.may_change and sheet.design.rows.get(failure.number - 1) is some(placed) {
+          if failure.place is :row(number, _) {
+            <a href="#row-{number}">"Go to row {number}"</a>
+          }
+          if sheet.may_change and form_for(failure.place, sheet.design) is some(building) {
             <button
               class="small"
               aria-label="Correct size {tally.size.name}"
-              on.click={on.build(:saved_row(placed.id))}
+              on.click={on.build(building)}
             >
               "Correct it"
             </button>
@@ -87,4 +91,9 @@ view Failures(sheet: Sheet, tallies: List<Tally>, on.build: Building) {
       }
     </ul>
   }
+}
+
+fn form_for(place: Place, design: Design) -> Building? {
+  :row(number, _) = place else return none
+  :saved_row(try design.rows.get(number - 1)?.id)
 }

@@ -28,7 +28,7 @@ pub view ShapeCard(tally: Tally, all_sizes: List<Tally>) {
 fn caption(tally: Tally) -> Text {
   start: Text = "From {stitches(tally.size.cast_on)} at the bottom"
   if tally.failure is some(failure) {
-    return "{start}, as far as row {failure.number}, which fails."
+    return "{start}, as far as {failure.place.label()}, which fails."
   }
 
   "{start} to {(tally.counts.last() else tally.size.cast_on).with_commas()} at the top."

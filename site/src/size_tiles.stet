@@ -37,7 +37,7 @@ pub view SizeTiles(sheet: Sheet, tallies: List<Tally>, current: Int? = none) {
 }
 
 fn summary(tally: Tally) -> Text {
-  if tally.failure is some(failure) { return "Fails at row {failure.number}" }
+  if tally.failure is some(failure) { return "Fails at {failure.place.label()}" }
   "{tally.size.cast_on} → {tally.counts.last() else tally.size.cast_on} sts"
 }
 
