@@ -2,7 +2,8 @@
 // changed since the page was drawn.
 import calls { Edit, Seen }
 import server/backend { Tx, User }
-import ../share/design { Design, PlacedRow, Row, max_rows, sizes_have_changed }
+import ../share/arranging
+import ../share/design { Design, PlacedRow, Row, sizes_have_changed }
 import ./access
 import ./patterns { correct }
 import ./state { State }
@@ -20,16 +21,9 @@ export mutation add(
 ) {
   found = access.pattern(db, user, id, :change)
   design = found.pattern.design
-  check_sizes(design, size_ids, new_rows)
-  if design.rows.size + new_rows.size > max_rows {
-    fail calls.invalid("A pattern can have up to {max_rows} rows.")
-  }
-
-  at = place_before(design.rows, before)
-  rows = design.rows[..at] + with_ids(tx.new_id(), new_rows) + design.rows[at..]
-
-  // allow(slow-guard): it's one pass over at most 300 rows.
-  correct(edit db, edit tx, found, Design { ..design, rows })
+  check_sizes(design, size_ids)
+  (at, added) = (place_before(design.rows, before), with_ids(tx.new_id(), new_rows))
+  correct(edit db, edit tx, found, arranging.with_rows(design, at, added))
 }
 
 export mutation change(
@@ -45,10 +39,8 @@ export mutation change(
   design = found.pattern.design
   at = index_of(design.rows, row_id)
   row = edited.over(design.rows[at].row)
-  check_sizes(design, size_ids, [row])
-  var rows = copy design.rows
-  rows[at].row = row
-  correct(edit db, edit tx, found, Design { ..design, rows })
+  check_sizes(design, size_ids)
+  correct(edit db, edit tx, found, arranging.with_row_changed(design, at, row))
   row
 }
 
@@ -62,18 +54,17 @@ export mutation move(
 ) {
   found = access.pattern(db, user, id, :change)
   if before == row_id { return }
-  var rows = copy found.pattern.design.rows
-  moved = rows.remove(index_of(rows, row_id))
-  rows.insert(place_before(rows, before), moved)
-  correct(edit db, edit tx, found, Design { ..found.pattern.design, rows })
+  design = found.pattern.design
+  (index, below) = (index_of(design.rows, row_id), place_before(design.rows, before))
+  correct(edit db, edit tx, found, arranging.with_row_moved(design, index, below))
 }
 
 export mutation delete(user: User, edit db: State, edit tx: Tx, id: Text, seen: Seen<PlacedRow>) {
   found = access.pattern(db, user, id, :change)
-  var rows = copy found.pattern.design.rows
-  removed = rows.remove(index_of(rows, seen.value.id))
-  seen.check_unchanged(removed)
-  correct(edit db, edit tx, found, Design { ..found.pattern.design, rows })
+  design = found.pattern.design
+  index = index_of(design.rows, seen.value.id)
+  seen.check_unchanged(design.rows[index])
+  correct(edit db, edit tx, found, arranging.without_row(design, index))
 }
 
 pub fn with_ids(batch_id: Str, rows: [Row]) -> List<PlacedRow> {
@@ -82,11 +73,8 @@ pub fn with_ids(batch_id: Str, rows: [Row]) -> List<PlacedRow> {
 
 // Numbers that were written for other sizes, or for the same ones in another order, would land in
 // the wrong columns.
-fn check_sizes(design: Design, size_ids: Seen<List<Int>>, rows: [Row]) {
+fn check_sizes(design: Design, size_ids: Seen<List<Int>>) {
   size_ids.check_unchanged(design.size_ids(), message: sizes_have_changed)
-  if not rows.all(row => row.fits(design.sizes.size)) {
-    fail calls.invalid("Give a number for each of the pattern's sizes.")
-  }
 }
 
 fn index_of(rows: [PlacedRow], row_id: Str) -> Size {

@@ -4,7 +4,9 @@ import editing { Draft }
 import icons { Icon }
 import widgets/dialog
 import widgets/menus
-import ../../share/design { Design, Part, PlacedRow, Row, Step, max_rows }
+import ../../share/arranging { can_move }
+import ../../share/design { Design, Part, PlacedRow, Row, Step }
+import ../../share/notation
 import ../../share/tally
 import ../../src/rows
 import ../../src/sheets { Sheet }
@@ -48,13 +50,13 @@ fn index_above(design: Design, before: Text?) -> Size? {
   if before is none { design.rows.size } else { design.rows.find_where(it => it.id == before) }
 }
 
-// The design as it would be with `row` in place of the rows from `start` up to `end`.
-fn with_row(design: Design, start: Size, end: Size, row: Row?) -> Design? {
-  var rows = copy design.rows
-  rows.remove_range(start, end)
-  rows.insert(start, PlacedRow { id: "", row: try row })
-  if rows.size > max_rows or not rows[start].row.fits(design.sizes.size) { return none }
-  Design { ..design, rows }
+// These give the design that a form would save, or none if it would be refused.
+fn with_new_row(design: Design, index: Size, row: Row?) -> Design? {
+  arranging.with_rows(design, index, [PlacedRow { id: "", row: try row }]) catch _ { return none }
+}
+
+fn with_saved_row(design: Design, index: Size, row: Row?) -> Design? {
+  arranging.with_row_changed(design, index, try row) catch _ { return none }
 }
 
 // A new row starts by knitting every stitch, which adds up.
@@ -87,8 +89,11 @@ view NewRowForm(sheet: Sheet, before: Text?, on.close) {
     }
   >
     <h2>"New row {@index + 1}"</h2>
+    if sheet.design.repeat_around(@index) is some(around) and around.start < @index {
+      <p class="muted">"It joins the repeat of {notation.rows_of(around)}."</p>
+    }
     <RowFields row={edit @draft} sizes={sheet.design.sizes} available={@available}/>
-    <CancelWarning sheet={sheet} design={with_row(sheet.design, @index, @index, @draft.value())}/>
+    <CancelWarning sheet={sheet} design={with_new_row(sheet.design, @index, @draft.value())}/>
     <DialogButtons save="Add the row" on.cancel={on.close()}/>
   </form>
 }
@@ -111,7 +116,7 @@ view SavedRowForm(sheet: Sheet, index: Size, placed: PlacedRow, on.close) {
       sizes={sheet.design.sizes}
       available={tally.available_at(sheet.design, index)}
     />
-    <CancelWarning sheet={sheet} design={with_row(sheet.design, index, index + 1, @draft.value())}/>
+    <CancelWarning sheet={sheet} design={with_saved_row(sheet.design, index, @draft.value())}/>
     <DialogButtons save="Save the row" on.cancel={on.close()}/>
   </form>
 }
@@ -120,18 +125,18 @@ pub view RowButtons(sheet: Sheet, index: Size, placed: PlacedRow, on.build: Buil
   live decision = calls.deciding_on(placed)
   live number = index + 1
 
-  fn swap_with(neighbor: Size) {
-    var rows = copy sheet.design.rows
-    rows.swap(index, neighbor)
-    cost = cost_of(sheet, Design { ..sheet.design, rows })
+  fn move_above(below: Size) {
+    before = copy sheet.design.rows.get(below)?.id
+    cost = cost_of(sheet, arranging.with_row_moved(sheet.design, index, below))
     if cost.is_empty() or await dialog.confirm("Move row {@number}?", cost, accept: "Move") {
-      await Server.rows.move(sheet.id, placed.id, rows.get(neighbor + 1)?.id)
+      await Server.rows.move(sheet.id, placed.id, before)
     }
   }
 
   fn delete() {
-    rows = sheet.design.rows.filter(other => other.id != placed.id)
-    cost = cost_of(sheet, Design { ..sheet.design, rows })
+    after = arranging.without_row(sheet.design, index)
+    var cost = cost_of(sheet, after)
+    if after.repeats.size < sheet.design.repeats.size { cost = "Its repeat goes with it. {cost}" }
     if await dialog.confirm("Delete row {@number}?", cost, accept: "Delete", is_destructive: true) {
       await Server.rows.delete(sheet.id, @decision.seen)
     }
@@ -148,12 +153,15 @@ pub view RowButtons(sheet: Sheet, index: Size, placed: PlacedRow, on.build: Buil
     <menus.Menu class="ghost icon small" aria-label="More for row {@number}">
       view label() { <Icon name={icons.ellipsis}/> }
       <menus.MenuItem on.click={on.build(:new_row(placed.id))}>"Add a row above"</menus.MenuItem>
-      <menus.MenuItem disabled={index == 0} on.click={await swap_with(index - 1)}>
+      <menus.MenuItem
+        disabled={not can_move(sheet.design, index, index - 1)}
+        on.click={await move_above(index - 1)}
+      >
         "Move up"
       </menus.MenuItem>
       <menus.MenuItem
-        disabled={@number == sheet.design.rows.size}
-        on.click={await swap_with(index + 1)}
+        disabled={not can_move(sheet.design, index, index + 2)}
+        on.click={await move_above(index + 2)}
       >
         "Move down"
       </menus.MenuItem>

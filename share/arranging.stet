@@ -1,0 +1,103 @@
+// Changes to a pattern's rows and their repeats. The server saves what these return, and the page
+// calls them first, to say which approvals that would cancel.
+import calls
+import ./design {
+  Design, PlacedRepeat, PlacedRow, Row, Sizes, max_rows, max_worked_rows, repeats_fit, rows_worked,
+}
+import ./notation { rows_of }
+
+// Rows that go between two of a repeat's rows join it.
+pub fn with_rows(design: Design, at: Size, added: [PlacedRow]) -> Design {
+  repeats = design.repeats.map(placed => PlacedRepeat {
+    ..placed,
+    start: if at <= placed.start { placed.start + added.size } else { placed.start },
+    end: if at < placed.end { placed.end + added.size } else { placed.end },
+  })
+
+  checked(design.sizes, design.rows[..at] + added + design.rows[at..], repeats)
+}
+
+pub fn with_row_changed(design: Design, index: Size, row: Row) -> Design {
+  var rows = copy design.rows
+  rows[index].row = row
+  checked(design.sizes, rows, design.repeats)
+}
+
+pub fn without_row(design: Design, index: Size) -> Design {
+  repeats = design.repeats.map(placed => PlacedRepeat {
+    ..placed,
+    start: if index < placed.start { placed.start - 1 } else { placed.start },
+    end: if index < placed.end { placed.end - 1 } else { placed.end },
+  })
+
+  rows = design.rows[..index] + design.rows[index + 1..]
+  Design { ..design, rows, repeats: repeats.filter(placed => placed.start < placed.end) }
+}
+
+// Whether the row at `index` can go just above the one that's now at `before`, or at the end.
+pub fn can_move(design: Design, index: Size, before: Int) -> Bool {
+  own = design.repeat_around(index) else return 0 <= before <= design.rows.size
+  own.start <= before <= own.end
+}
+
+pub fn with_row_moved(design: Design, index: Size, before: Size) -> Design {
+  if not can_move(design, index, before) {
+    fail calls.invalid("A row can't be moved out of its repeat.")
+  }
+
+  if design.repeat_around(index) is not none {
+    var rows = copy design.rows
+    moved = rows.remove(index)
+    rows.insert(if before > index { before - 1 } else { before }, moved)
+    return Design { ..design, rows }
+  }
+
+  // A row that would land in a repeat goes on past it.
+  in_the_way = design.repeats.first_where(placed => placed.start < before < placed.end)
+  at = if before > index {
+    (in_the_way?.end else before) - 1
+  } else {
+    in_the_way?.start else before
+  }
+
+  with_rows(without_row(design, index), at, [design.rows[index]])
+}
+
+pub fn with_repeats(design: Design, added: [PlacedRepeat]) -> Design {
+  if not added.all(placed => placed.start < placed.end <= design.rows.size) {
+    fail calls.invalid(
+      "A repeat has to run from one of the pattern's rows to the same or a later one."
+    )
+  }
+
+  checked(design.sizes, design.rows, (design.repeats + added).sorted_by(placed => placed.start))
+}
+
+// Refuses whatever a Design can't be, with the reason.
+fn checked(sizes: Sizes, take rows: List<PlacedRow>, take repeats: List<PlacedRepeat>) -> Design {
+  if not (rows.all(it => it.row.fits(sizes.size)) and repeats_fit(repeats, rows.size, sizes.size)) {
+    fail calls.invalid("Give a number for each of the pattern's sizes.")
+  }
+
+  if rows.size > max_rows {
+    fail calls.invalid("A pattern can have up to {max_rows} rows.")
+  }
+
+  for i in 1..repeats.size {
+    if repeats[i - 1].end > repeats[i].start {
+      fail calls.invalid(
+        "Repeats can't overlap or nest, as those of {rows_of(repeats[i - 1])} and {rows_of(repeats[i])} would."
+      )
+    }
+  }
+
+  for position, count in rows_worked(rows, repeats, sizes.size) {
+    if count > max_worked_rows {
+      fail calls.invalid(
+        "Size {sizes[position].name} would work {count.with_commas()} rows. A size can work up to {max_worked_rows.with_commas()}, repeats included."
+      )
+    }
+  }
+
+  Design { sizes, rows, repeats }
+}
