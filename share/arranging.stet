@@ -53,7 +53,8 @@ pub fn with_row_moved(design: Design, index: Size, before: Size) -> Design {
   }
 
   // A row that would land in a repeat goes on past it.
-  in_the_way = design.repeats.first_where(placed => placed.start < before < placed.end)
+  in_the_way: read PlacedRepeat? =
+    design.repeats.first_where(placed => placed.start < before < placed.end)
   at = if before > index {
     (in_the_way?.end else before) - 1
   } else {

@@ -3,7 +3,7 @@ import ./instructions { Count }
 import ./reading
 
 fn knit(id: Str) -> PlacedRow {
-  PlacedRow { id, row: reading.read_row("Knit", 2) catch _ { panic("it's readable") } }
+  PlacedRow { id, row: reading.read_lines("Knit", 2).rows[0] catch _ { panic("it's readable") } }
 }
 
 fn repeat(start: Size, end: Size, more: List<Count> = [1, 1]) -> PlacedRepeat {

@@ -123,6 +123,8 @@ pub const sizes_have_changed =
 
 pub fn Design.size_ids(self) -> List<Int> { @sizes.map(size => size.id) }
 
+pub fn Design.row_ids(self) -> List<Text> { @rows.map(placed => placed.id) }
+
 pub fn Design.position_of(self, size_id: Int) -> Size? {
   @sizes.find_where(size => size.id == size_id)
 }

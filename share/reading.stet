@@ -1,51 +1,61 @@
 // Reads rows that a designer has typed or pasted, such as
 //
 //     Row 3: k1, ssk, k30 (34, 38), [yo, k2tog] 4 times. 40 (44, 48) sts. Note: Place a marker.
+//     Repeat rows 2-3 14 (16, 18) more times.
 //
 // It never guesses. Whatever it can't read is refused, with a reason that the designer can act on.
-import ./design { Part, Row, RowNote, Step, max_steps }
+import ./design { Part, PlacedRepeat, Row, RowNote, RowRepeat, Step, max_steps }
 import ./instructions { Count }
 import ./stitches { Stitch }
 
 pub data Unreadable { reason: Text }
 
-// Reads a row from each line that isn't blank.
-pub fn read_rows(text: Str, size_count: Size) -> List<Row> fails Unreadable {
-  var rows = List<Row>()
+// Rows for the end of a pattern, and repeats of those or earlier rows, which have no ids yet.
+pub data Pasted { rows: List<Row> = [], repeats: List<PlacedRepeat> = [] }
+
+// Reads a row or a repeat from each line that isn't blank. The pattern has `rows_above` already.
+pub fn read_lines(text: Str, size_count: Size, rows_above: Size = 0) -> Pasted fails Unreadable {
+  var pasted = Pasted {}
   lines = text.lines()
   for index, line in lines {
     if line.is_blank() { continue }
-    row = read_row(line, size_count) catch problem {
+    pasted.add_line(line, size_count, rows_above) catch problem {
       place: Text = if lines.size > 1 { "Line {index + 1}: " } else { "" }
       fail Unreadable { reason: "{place}{problem.reason}" }
     }
-
-    rows.push(row)
   }
 
-  rows
+  pasted
 }
 
-pub fn read_row(line: Str, size_count: Size) -> Row fails Unreadable {
-  (written, remark) = line.cut_text("Note:")
-  note = RowNote.of((remark else "").trim()) else refuse("Keep the note to 200 characters.")
-
-  // Text that's copied from a laid-out page often has no-break spaces.
-  var reader = Reader { rest: written.replace("\u{a0}", " ").lower_ascii().trim(), size_count }
-  reader.skip_label()
-  parts = reader.parts()
-  stated = reader.ending("a comma")
-  if parts.sum(part => part.steps.size) > max_steps {
-    refuse("A row can have up to {max_steps} instructions.")
+fn Pasted.add_line(edit self, line: Str, size_count: Size, rows_above: Size) {
+  var reader = Reader(line, size_count)
+  if reader.accept_word(["repeat", "rep"]) {
+    @repeats.push(reader.repeat(rows_above + @rows.size))
+  } else {
+    @rows.push(reader.row())
   }
-
-  Row { parts, is_worked: List.filled(size_count, true), note, stated }
 }
 
 fn refuse(reason: Str) -> never fails Unreadable { fail Unreadable { reason } }
 
 // `rest` is what's still to be read, and never starts with a space.
-type Reader { rest: Text, size_count: Size }
+type Reader { rest: Text, size_count: Size, note: RowNote }
+
+fn Reader.new(line: Str, size_count: Size) -> Reader {
+  (written, remark) = line.cut_text("Note:")
+  note = RowNote.of((remark else "").trim()) else refuse("Keep the note to 200 characters.")
+
+  // Text that's copied from a laid-out page often has no-break spaces.
+  var reader = Reader {
+    rest: written.replace("\u{a0}", " ").lower_ascii().trim(),
+    size_count,
+    note,
+  }
+
+  reader.skip_label()
+  reader
+}
 
 fn Reader.expected(self, what: Str) -> never fails Unreadable {
   if @rest.is_empty() { refuse("Expected {what} at the end.") }
@@ -78,6 +88,77 @@ fn Reader.skip_label(edit self) {
   _ = ahead.number() catch _ { return }
   _ = ahead.accept("(rs)") or ahead.accept("(ws)")
   if ahead.accept(":") { @rest = ahead.rest }
+}
+
+fn Reader.row(edit self) -> Row {
+  parts = @parts()
+  stated = @ending("a comma")
+  if parts.sum(part => part.steps.size) > max_steps {
+    refuse("A row can have up to {max_steps} instructions.")
+  }
+
+  Row { parts, is_worked: List.filled(@size_count, true), note: @note, stated }
+}
+
+// Reads what follows the word "Repeat", on a line that has `end` rows above it.
+fn Reader.repeat(edit self, end: Size) -> PlacedRepeat {
+  if end == 0 { refuse("There's no row above this to repeat.") }
+  start = if @accept_word(["last"]) { @last_rows(end) } else { @numbered_rows(end) }
+  more = @more_times()
+  stated = @ending("a full stop")
+  PlacedRepeat { id: "", start, end, repeat: RowRepeat { more, stated, note: @note } }
+}
+
+fn Reader.expect_rows(edit self) {
+  if not @accept_word(["rows", "row"]) {
+    @expected("which rows, such as “rows 1-6” or “last 6 rows”,")
+  }
+}
+
+// Reads "6 rows" or "row", and gives the index of the first.
+fn Reader.last_rows(edit self, end: Size) -> Size {
+  count: Int = if @is_at_digit() {
+    @number()
+  } else if @rest.starts_with("rows") {
+    @expected("a number")
+  } else {
+    1
+  }
+
+  @expect_rows()
+  if count == 0 { refuse("A repeat needs at least one row.") }
+  if count > end {
+    refuse("The last {count} rows can't be repeated, with only {end} above this.")
+  }
+
+  end - count
+}
+
+// Reads "rows 1-6" or "row 6", and gives the index of the first.
+fn Reader.numbered_rows(edit self, end: Size) -> Size {
+  @expect_rows()
+  first = @number()
+  last = if @accept("-") or @accept("–") { @number() } else { first }
+  if last != end {
+    refuse("A repeat has to end at the row just above it, which is row {end}.")
+  }
+
+  if not (1 <= first <= last) {
+    refuse("This repeat has to start at a row from 1 to {last}.")
+  }
+
+  first - 1
+}
+
+// Reads "twice more" or "14 (16, 18) more times".
+fn Reader.more_times(edit self) -> List<Count> {
+  more = @how_often() else @expected("how often, such as “3 more times”,")
+  if not @accept_word(["more"]) {
+    refuse("Without “more”, it isn't clear whether the first time counts. Say how many more times.")
+  }
+
+  _ = @accept_word(["times", "time"])
+  more
 }
 
 fn Reader.parts(edit self) -> List<Part> {

@@ -1,10 +1,12 @@
 import ./notation
 import ./working { Attempt }
 
+fn read_row(line: Str, size_count: Size) -> Row { read_lines(line, size_count).rows[0] }
+
 fn tidied(line: Str) -> Text { notation.row_text(read_row(line, 3)) }
 
 fn reason_for(text: Str) -> Text {
-  _ = read_rows(text, 3) catch problem { return problem.reason }
+  _ = read_lines(text, 3) catch problem { return problem.reason }
   "It was read."
 }
 
@@ -83,6 +85,51 @@ test "a stated count that's unclear is refused" {
     == "Expected “Note:” or the end of the line at “increased”."
 }
 
+test "a repeat goes by the pattern's row numbers, and takes none itself" {
+  written = each("Repeat rows 3-6", "rep Rows 3 – 6", "Repeat last 4 rows")
+  pasted = read_lines(
+    "Row 1: Knit\n{written} 14 (16, 18) more times. (7 sts) Note: Ends.\nPurl\nRep row 7 once more",
+    3,
+    rows_above: 5,
+  )
+  expect pasted.rows.size == 2
+    and pasted.repeats == [
+      PlacedRepeat {
+        id: "",
+        start: 2,
+        end: 6,
+        repeat: RowRepeat { more: [14, 16, 18], stated: [7, 7, 7], note: "Ends." },
+      },
+      PlacedRepeat { id: "", start: 6, end: 7, repeat: RowRepeat { more: [1, 1, 1] } },
+    ]
+}
+
+test "a repeat of one row is read" {
+  written =
+    each("Rep last row twice more.", "Repeat row 2 2 more times", "Rep last 1 row 2 times more")
+  expect read_lines(written, 1, rows_above: 2).repeats
+    == [PlacedRepeat { id: "", start: 1, end: 2, repeat: RowRepeat { more: [2] } }]
+}
+
+test "a repeat that's unclear, or of other rows than those just above it, is refused" {
+  expect reason_for("Repeat last row once more") == "There's no row above this to repeat."
+  (line, reason): (Str, Str) = each(
+    ("rows 1-4 once more", "A repeat has to end at the row just above it, which is row 3."),
+    ("rows 0-3 once more", "This repeat has to start at a row from 1 to 3."),
+    ("rows 4-3 once more", "This repeat has to start at a row from 1 to 3."),
+    ("last 0 rows once more", "A repeat needs at least one row."),
+    ("last rows once more", "Expected a number at “rows once more”."),
+    ("rows 1-3", "Expected how often, such as “3 more times”, at the end."),
+    (
+      "row 3 twice",
+      "Without “more”, it isn't clear whether the first time counts. Say how many more times.",
+    ),
+    ("row 3 once more, k1", "Expected a full stop at “, k1”."),
+  )
+
+  expect reason_for("Knit\nPurl\nKnit\nRepeat {line}") == "Line 4: {reason}"
+}
+
 type Pair = (Count, Count)
 
 fn step_of(stitch: Stitch, counts: Pair) -> Step { Step { stitch, counts: [counts.0, counts.1] } }
@@ -108,11 +155,14 @@ test "a row that's written is read back the same" (
 
 const pieces: List<Text> = [
   "k", "2", "tog", "m1", "(", ")", "[", "]", ",", " ", "x", "é", "times", "Row", ":", "Note:",
-  " to ", "end", "last", "sts", "*", "; rep from *", "Knit", ".",
+  " to ", "end", "last", "sts", "*", "; rep from *", "Knit", ".", "-", " once more",
 ]
 
 test "any text is either refused, or read as a row that fits" (picks: List<u8>) {
   text = picks.map(pick => pieces[Int(pick) % pieces.size]).join("")
-  rows = read_rows(text, 2) catch _ { return }
-  expect rows.all(row => row.fits(2))
+  pasted = read_lines(each("", "Rep last ", "Rep rows ") + text, 2, rows_above: 2) catch _ {
+    return
+  }
+
+  expect pasted.rows.all(row => row.fits(2)) and design.repeats_fit(pasted.repeats, 2, 2)
 }

@@ -7,7 +7,7 @@ import ./reading
 // Both sizes cast on 10. Only the second works row 2, and row 4 is wrong for both.
 fn sample() -> Design {
   var rows = List<PlacedRow>()
-  for index, row in reading.read_rows("k8, k2tog\nm1, k9\nk9\nk20\nk20", 2) {
+  for index, row in reading.read_lines("k8, k2tog\nm1, k9\nk9\nk20\nk20", 2).rows {
     rows.push(PlacedRow { id: "{index}", row })
   }
 
@@ -55,7 +55,7 @@ test "a failure below skipped rows has the pattern's number, and names the row t
 // Both sizes cast on 12. Only the second works row 2, and rows 1 and 2 are repeated.
 fn halving(more: List<Count>, stated: List<Count>? = none) -> Design {
   var rows = List<PlacedRow>()
-  for index, row in reading.read_rows("k2tog to end. 6 sts\nPurl\nk3", 2) {
+  for index, row in reading.read_lines("k2tog to end. 6 sts\nPurl\nk3", 2).rows {
     rows.push(PlacedRow { id: "{index}", row })
   }
 

@@ -4,13 +4,14 @@ import server/access_test { Customer }
 import server/scenarios { TestClient, anonymous, checkpoint }
 import server/two_worlds
 import ../share/design { Row }
+import ../share/reading { Pasted }
 import ./account { joined, mailed_code, signed_in }
 import ./main { play }
 import ./pattern { Details }
 import ./patterns { editor, sent, sheet_of }
 import ./people { invited }
 import ./reviews { SizeOnScreen, deciding }
-import ./rows { adding, rewriting, rows_of, written }
+import ./rows { adding, rewriting, rows_of, typing, written }
 import ./sample
 import ./sheets { Sheet }
 import ./history
@@ -61,6 +62,7 @@ fn probe(outsider: TestClient, sheet: Sheet) {
     outsider.post_call(Server.reviews.decide(id, Seen.of(shown), :approved)),
     outsider.post_call(Server.reviews.decide(id, Seen.of(shown), :returned, "No.")),
     outsider.post_call(Server.rows.add(id, Seen.of(size_ids), first.id, [row])),
+    outsider.post_call(Server.rows.paste(id, Seen.of(size_ids), [], Pasted { rows: [row] })),
     outsider.post_call(
       Server.rows.change(id, Seen.of(size_ids), first.id, Edit.of(first.row, row))
     ),
@@ -167,18 +169,20 @@ fn set_up_users(name: Str) -> Customer {
   }
 }
 
+const every_kind = "[k2, p2] twice, sl1, m1, yo, kfb, k2tog, p2tog, ssk to end. 9 sts"
+
 // The test can't make up calls whose arguments have to agree, so these show it how.
 fn use_a_pattern(designer: TestClient, reviewer: TestClient, name: Str) {
   id = written(designer, title: "{name}'s hat")
   rows = rows_of(designer, id)
-  designer.send(
-    adding(id, "[k2, p2] twice, sl1, m1, yo, kfb, p2tog, ssk to end. 9 sts", before: rows[0].id)
-  )
+  designer.send(adding(id, every_kind, before: rows[0].id))
   skipped_by_some = Row { ..rows[0].row, is_worked: [false, true, false] }
   designer.send(Server.rows.add(id, Seen.of([0, 1, 2]), none, [skipped_by_some]))
   designer.send(Server.rows.move(id, rows[1].id, rows[0].id))
   designer.send(Server.rows.delete(id, Seen.of(rows[2])))
   _ = designer.send(rewriting(designer, id, 1, "k16 (20, 24)"))
+  designer.send(typing(designer, id, "{every_kind}\nRep last row once more. 9 sts"))
+  designer.send(Server.rows.paste(id, Seen.of([0, 1, 2]), [], Pasted { rows: [skipped_by_some] }))
   designer.send(Server.patterns.set_sent(id, true))
   reviewer.send(deciding(reviewer, id, 0, :returned, "Check row 2."))
 }

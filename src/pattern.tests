@@ -21,7 +21,7 @@ pub const hat_rows: Str = """
 
 pub fn design_of(text: Str) -> Design {
   var rows = List<PlacedRow>()
-  for index, row in reading.read_rows(text, 3) { rows.push(PlacedRow { id: "{index}", row }) }
+  for index, row in reading.read_lines(text, 3).rows { rows.push(PlacedRow { id: "{index}", row }) }
   Design { sizes: three_sizes(), rows }
 }
 

@@ -4,7 +4,7 @@ import ./account { joined, signed_in }
 import ./main { play }
 import ./pattern { hat_rows, three_sizes }
 import ./people { invited }
-import ./rows { adding, rewriting, row_texts, rows_of, written }
+import ./rows { adding, rewriting, row_texts, rows_of, typing, written }
 import ./sheets { Sheet }
 
 with scenarios
@@ -138,6 +138,7 @@ test "nobody but its designer can change a pattern, whatever they call" {
         other.post_call(Server.patterns.set_sent(id, false)),
         other.post_call(Server.patterns.delete(id, Seen.of(before.edited_at))),
         other.post_call(adding(id, "k1")),
+        other.post_call(typing(ann, id, "k1")),
         other.post_call(rewriting(ann, id, 1, "k1")),
         other.post_call(Server.rows.move(id, row.id, none)),
         other.post_call(Server.rows.delete(id, Seen.of(row))),

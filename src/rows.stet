@@ -3,7 +3,8 @@
 import calls { Edit, Seen }
 import server/backend { Tx, User }
 import ../share/arranging
-import ../share/design { Design, PlacedRow, Row, sizes_have_changed }
+import ../share/design { Design, PlacedRepeat, PlacedRow, Row, sizes_have_changed }
+import ../share/reading { Pasted }
 import ./access
 import ./patterns { correct }
 import ./state { State }
@@ -24,6 +25,30 @@ export mutation add(
   check_sizes(design, size_ids)
   (at, added) = (place_before(design.rows, before), with_ids(tx.new_id(), new_rows))
   correct(edit db, edit tx, found, arranging.with_rows(design, at, added))
+}
+
+// Adds typed rows and repeats at the end, or else none of them. A repeat goes by row numbers, so
+// `row_ids` are the rows that were on the screen.
+export mutation paste(
+  user: User,
+  edit db: State,
+  edit tx: Tx,
+  id: Text,
+  size_ids: Seen<List<Int>>,
+  row_ids: List<Text>,
+  pasted: Pasted,
+) {
+  found = access.pattern(db, user, id, :change)
+  design = found.pattern.design
+  check_sizes(design, size_ids)
+  if not pasted.repeats.is_empty() and row_ids != design.row_ids() {
+    fail calls.invalid("The pattern's rows have changed. Check your repeat, and save again.")
+  }
+
+  batch_id = tx.new_id()
+  longer = arranging.with_rows(design, design.rows.size, with_ids(batch_id, pasted.rows))
+  repeats = pasted.repeats.map(placed => PlacedRepeat { ..placed, id: "{batch_id}-r{placed.end}" })
+  correct(edit db, edit tx, found, arranging.with_repeats(longer, repeats))
 }
 
 export mutation change(

@@ -14,11 +14,18 @@ import ./sheets { counts_in }
 with scenarios
 
 fn parsed(text: Str) -> List<Row> {
-  reading.read_rows(text, 3) catch e { panic("{e.reason}") }
+  reading.read_lines(text, 3).rows catch e { panic("{e.reason}") }
 }
 
 pub fn adding(id: Str, text: Str, before: Text? = none) -> ExportCall<()> {
   Server.rows.add(id, Seen.of([0, 1, 2]), before, parsed(text))
+}
+
+// The call that types these lines under the rows that `reader` sees now.
+pub fn typing(reader: TestClient, id: Str, text: Str) -> ExportCall<()> {
+  row_ids = sheet_of(reader, id).design.row_ids()
+  pasted = reading.read_lines(text, 3, row_ids.size) catch e { panic("{e.reason}") }
+  Server.rows.paste(id, Seen.of([0, 1, 2]), row_ids, pasted)
 }
 
 // Starts a pattern that has these rows, and returns its id.
@@ -74,7 +81,7 @@ test "numbers that were written for other sizes are refused" {
   play(() => {
     ann = joined("ann")
     id = written(ann, "k1")
-    too_few = Server.rows.add(id, Seen.of([0, 1, 2]), none, reading.read_rows("k1", 2))
+    too_few = Server.rows.add(id, Seen.of([0, 1, 2]), none, reading.read_lines("k1", 2).rows)
     expect ann.send(too_few) fails e and e.message.starts_with("Give a number for each")
 
     (late, sizes) = (rewriting(ann, id, 1, "k1 (2, 3)"), sheet_of(ann, id).design.sizes)
@@ -91,6 +98,30 @@ test "of two tabs that add the 300th row at once, one is told that the pattern i
     replies = tasks.map_index(2, _ => ann.post_call(adding(id, "p1")))
     expect replies.count(reply => reply.contains("A pattern can have up to 300 rows.")) == 1
     expect rows_of(ann, id).size == 300
+  })
+}
+
+test "a typed repeat is refused if the rows above it have changed, and a typed row isn't" {
+  play(() => {
+    ann = joined("ann")
+    id = written(ann, "k1\nk2")
+    (repeat, row) = (typing(ann, id, "Rep last row once more"), typing(ann, id, "k3"))
+    ann.send(Server.rows.move(id, rows_of(ann, id)[0].id, none))
+    expect ann.send(repeat) fails e and e.message.contains("rows have changed")
+    ann.send(row)
+    expect row_texts(ann, id) == ["k2", "k1", "k3"]
+  })
+}
+
+test "tabs that act at once can't repeat a row twice, or go over 2,000 rows" {
+  play(() => {
+    ann = joined("ann")
+    id = written(ann, "Knit")
+    repeat = typing(ann, id, "Rep last row 1998 more times")
+    repeated = tasks.map_index(2, _ => ann.post_call(repeat))
+    expect repeated.count(reply => reply.contains("can't overlap")) == 1
+    added = tasks.map_index(2, _ => ann.post_call(adding(id, "Purl")))
+    expect added.count(reply => reply.contains("would work 2,001 rows")) == 1
   })
 }
 

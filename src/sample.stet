@@ -45,7 +45,7 @@ export mutation add(user: User, edit db: State, edit tx: Tx) -> Text {
 }
 
 fn sample_design() -> Design {
-  parsed = reading.read_rows(written, sizes.size) catch _ { panic("the sample is readable") }
+  parsed = reading.read_lines(written, sizes.size).rows catch _ { panic("the sample is readable") }
   Design {
     sizes: Sizes.of(sizes) else panic("the sample's sizes are distinct"),
     rows: with_ids("sample", parsed),

@@ -150,3 +150,52 @@ test "a size fails at a stated count that isn't its own, and the others stay app
     expect on_each_size(eve, id, ".changes ins") == [[], ["90", "88"], []]
   })
 }
+
+// ## Repeats of rows
+
+test "a repeat that's refused says why, and adds nothing that was pasted with it" {
+  (lines, reason): (Str, Str) = each(
+    ("Repeat rows 1-2 once more", "has to end at the row just above it, which is row 3."),
+    ("Repeat last 4 rows once more", "The last 4 rows can't be repeated, with only 3 above this."),
+    ("Repeat last 2 rows 3 times", "Without “more”"),
+    ("Knit\nRepeat last 2 rows 3 times\nPurl", "Line 2: Without “more”"),
+    (
+      "Rep rows 2-3 once more\nPurl\nRepeat rows 3-4 once more",
+      "as those of rows 2-3 and rows 3-4 would.",
+    ),
+    ("Purl\nRep last 2 rows 1 (1, 999) more times", "Size L would work 2,002 rows."),
+  )
+
+  play(() => {
+    ann = joined("ann")
+    (id, tab) = pasted(ann, [16, 20, 24], "Knit\nPurl\nKnit")
+    before = sheet_of(ann, id)
+    paste(tab, lines)
+    expect tab.has_text(css(".typed-rows"), reason) and sheet_of(ann, id) == before
+    expect tab.value("Or type or paste rows") == lines
+  })
+}
+
+test "a typed repeat can't overlap one that's saved" {
+  play(() => {
+    ann = joined("ann")
+    (id, tab) = pasted(ann, [16, 20, 24], "Knit\nPurl\nKnit\nRepeat rows 2-3 once more\nPurl")
+    paste(tab, "Repeat rows 3-4 once more")
+    expect tab.has_text(css(".typed-rows"), "Repeats can't overlap or nest")
+    expect sheet_of(ann, id).design.repeats.size == 1
+  })
+}
+
+test "a row that doubles can be repeated up to 2,000 rows, and fails when it passes 9,999" {
+  play(() => {
+    (_, tab) = pasted(joined("ann"), [16, 20, 24], "kfb to end")
+    paste(tab, "Repeat row 1 2000 more times")
+    expect tab.has_text(css(".typed-rows"), "Size S would work 2,001 rows.")
+    paste(tab, "Repeat row 1 1999 more times")
+    expect failures_in(tab) == [
+      "Size S. Row 1, the 10th time, would leave 16,384 stitches, which is over 9,999.",
+      "Size M. Row 1, the 9th time, would leave 10,240 stitches, which is over 9,999.",
+      "Size L. Row 1, the 9th time, would leave 12,288 stitches, which is over 9,999.",
+    ]
+  })
+}

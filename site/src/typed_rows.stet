@@ -1,24 +1,29 @@
 // Adds rows that are typed or pasted in knitting notation.
 import calls
-import ../../share/design { sizes_have_changed }
+import ../../share/arranging
+import ../../share/design { Design, PlacedRow, sizes_have_changed }
 import ../../share/notation
 import ../../share/reading
 import ../../share/stitches { Stitch }
 import ../../src/rows
 import ../../src/sheets { Sheet }
+import ./changes { CancelWarning }
 
 pub view TypedRowsForm(sheet: Sheet) {
   // The text stays when another tab changes the sizes, and its numbers may then be for the old
   // ones.
   live sizes = calls.deciding_on(sheet.design.size_ids())
+  var typed = ""
 
   fn add(text: Str) {
-    new_rows = reading.read_rows(text, sheet.design.sizes.size) catch problem {
+    pasted = reading.read_lines(
+      text, sheet.design.sizes.size, sheet.design.rows.size,
+    ) catch problem {
       fail calls.invalid(problem.reason, field: "text")
     }
 
-    if new_rows.is_empty() { fail calls.invalid("Type at least one row.", field: "text") }
-    await Server.rows.add(sheet.id, @sizes.seen, none, new_rows) catch error {
+    if text.is_blank() { fail calls.invalid("Type at least one row.", field: "text") }
+    await Server.rows.paste(sheet.id, @sizes.seen, sheet.design.row_ids(), pasted) catch error {
       if error.code == "changed_elsewhere" { fail calls.invalid(sizes_have_changed) }
       fail error
     }
@@ -29,6 +34,7 @@ pub view TypedRowsForm(sheet: Sheet) {
     on.submit={
       await add(form)
       form.reset()
+      @typed = ""
     }
   >
     <div>
@@ -40,19 +46,34 @@ pub view TypedRowsForm(sheet: Sheet) {
           spellcheck="false"
           autocapitalize="off"
           placeholder={example(sheet.design.sizes.size)}
+          on.input={@typed = value}
         ></textarea>
       </label>
     </div>
     if sheet.sizes.any(size => size.status is :approved) {
       <p class="muted">
-        "Typed rows are worked in every size, so adding one cancels every approval."
+        "Typed rows are worked in every size, so adding one cancels every approval. "
+        "A repeat cancels those of the sizes that work it again, or whose count it states."
       </p>
+      <CancelWarning sheet={sheet} design={with_typed(sheet.design, @typed)}/>
     }
     <div class="row typed-footer">
       <NotationHelp size_count={sheet.design.sizes.size}/>
       <button class="end">"Add these rows"</button>
     </div>
   </form>
+}
+
+// The design that the form would save, or none if it would be refused.
+fn with_typed(design: Design, text: Str) -> Design? {
+  if text.is_blank() { return none }
+  {
+    pasted = reading.read_lines(text, design.sizes.size, design.rows.size)
+    added = pasted.rows.map(row => PlacedRow { id: "", row })
+    arranging.with_repeats(arranging.with_rows(design, design.rows.size, added), pasted.repeats)
+  } catch _ {
+    return none
+  }
 }
 
 fn example(size_count: Size) -> Text {
@@ -83,9 +104,16 @@ view NotationHelp(size_count: Size) {
       <dd>"another way to write [p2, k2] to end"</dd>
       <dt>"Knit, or Purl"</dt>
       <dd>"alone in a row, that stitch to the end"</dd>
+      <dt>"Repeat rows 1-6 {graded(14, size_count, step: 2)} more times"</dt>
+      <dd>
+        "a repeat of rows, on a line of its own just under the last of them. It has to say “more”"
+      </dd>
+      <dt>"Rep last 2 rows once more"</dt>
+      <dd>"the same. Repeats can't overlap, and a size can work up to 2,000 rows in all"</dd>
       <dt>"k2tog to end. {graded(16, size_count, step: 2)} sts"</dt>
       <dd>
-        "a stated count, after a full stop and before any note. A size with another count fails"
+        "a stated count, after a full stop and before any note. A size with another count fails. "
+        "A row's is checked the first time that it's worked, and a repeat's after the last"
       </dd>
       <dt>"k32. Note: Change color."</dt>
       <dd>"a note for the knitter"</dd>
