@@ -1,6 +1,6 @@
 // Writes instructions the way a knitting magazine prints them. reading.stet reads them back.
 import ./design { Part, PlacedRepeat, Row, Step }
-import ./instructions { Count, Instructions, Line, Repeat }
+import ./instructions { Count, Instructions, Line, LineRepeat, Repeat }
 import ./stitches { Stitch }
 
 // Gives "30 (34, 38)", or just "30" if that's right for every size.
@@ -58,6 +58,20 @@ pub fn rows(first: Int, last: Int) -> Text {
 
 pub fn rows_of(placed: PlacedRepeat) -> Text { rows(placed.start + 1, placed.end) }
 
+// Gives "Repeat rows 1-6 twice more. 70 sts", where `which` is "rows 1-6".
+fn repeating(which: Str, more: [Count], stated: List<Count>?) -> Text {
+  again: Text = match numbers(more) {
+    "1" | "2" => "{how_often(more)} more"
+    else => "{numbers(more)} more times"
+  }
+
+  "Repeat {which} {again}{stating(stated)}"
+}
+
+pub fn row_repeat_text(placed: PlacedRepeat) -> Text {
+  repeating(rows_of(placed), placed.repeat.more, placed.repeat.stated)
+}
+
 // ## For one size
 
 pub fn repeat_text(repeat: Repeat) -> Text {
@@ -85,6 +99,10 @@ pub fn line_text(line: Line) -> Text {
 
 pub fn line_with_note(line: Line) -> Text {
   if line.note.is_empty() { line_text(line) } else { "{line_text(line)}. Note: {line.note}" }
+}
+
+pub fn line_repeat_text(which: Str, repeat: LineRepeat) -> Text {
+  repeating(which, [repeat.more], repeat.stated.map(count => List.filled(1, count)))
 }
 
 pub fn stitches(count: Int) -> Text { count.with_noun("stitch", "stitches") }

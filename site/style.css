@@ -48,11 +48,15 @@ fieldset[name=code] { display: contents }
 .count { font-variant-numeric: tabular-nums; white-space: nowrap }
 .count .change { display: inline; color: var(--primary-text); font-size: .75rem; margin-inline-end: .15rem }
 .count.unknown { color: var(--muted-foreground) }
-.count.failed {
+.count.failed, .later-failure {
   padding: .15rem .45rem; border-radius: .35rem; font-size: .8rem;
   background: var(--destructive); color: var(--background);
 }
-tr:has(.count.failed) { --row-background: color-mix(in oklab, var(--destructive) 8%, var(--background)) }
+.later-failure { display: block; width: fit-content; margin-inline-start: auto; white-space: nowrap }
+tr:has(.count.failed, .later-failure) { --row-background: color-mix(in oklab, var(--destructive) 8%, var(--background)) }
+/* A bar runs down the side of a repeat and its rows. */
+.count-table td:has(.repeated) { box-shadow: inset 3px 0 0 var(--primary) }
+.repeat-mark { color: var(--primary-text) }
 .count-table td.wrap { width: 100%; min-width: 16rem }
 .count-table .count-cell { min-width: 4.25rem }
 /* Where the table needn't scroll sideways, the sizes' names stay in view as the page scrolls. */
@@ -118,7 +122,7 @@ tr:has(.count.failed) { --row-background: color-mix(in oklab, var(--destructive)
 
 .shape { width: 100%; height: auto }
 .shape .fabric { fill: var(--primary); opacity: .85 }
-.shape .failed-row { fill: var(--destructive) }
+.shape .failed-row { fill: var(--destructive); stroke: var(--destructive); stroke-width: 1.5px; vector-effect: non-scaling-stroke }
 .shape pattern path { fill: none; stroke: var(--card); stroke-width: 5; stroke-linecap: round; opacity: .45 }
 .shape-card { margin: 0 }
 
@@ -181,7 +185,7 @@ blockquote { margin: 0; padding: 0; border: 0; color: inherit; white-space: pre-
   .all-sizes td.count-cell { flex: none; width: auto; min-width: 3.2rem }
   .all-sizes td.count-cell::before { display: block; position: static; float: none; width: auto; margin: 0 }
   .all-sizes td.wrap::before { display: none }
-  .all-sizes .number-cell [id]::before { content: "Row " }
+  .all-sizes .number-cell [id^=row]::before { content: "Row " }
 
   .row-dialog { width: 100%; max-width: calc(100vw - .5rem); padding-inline: .5rem }
   .builder .line { gap: .2rem }

@@ -153,6 +153,99 @@ test "a size fails at a stated count that isn't its own, and the others stay app
 
 // ## Repeats of rows
 
+pub const sleeve: Str = """
+  k1, m1, k to last st, m1, k1. 42 (46, 50) sts
+  Purl
+  Knit
+  Purl
+  Knit
+  Purl
+  Repeat rows 1-6 14 (16, 18) more times. 70 (78, 86) sts
+  Knit
+  """
+
+test "a sleeve's shaping is written once, and counted every time" {
+  play(() => {
+    ann = joined("ann")
+    (id, tab) = pasted(ann, [40, 44, 48], sleeve)
+    expect statuses_of(ann, id) == [:adds_up, :adds_up, :adds_up]
+    expect tab.texts(css("td.number-cell"))[6..] == ["6", "", "7"]
+    expect tab.texts(css("td .notation"))[7]
+      == "Repeat rows 1-6 14 (16, 18) more times. 70 (78, 86) sts"
+    expect counts_in(tab)[1] == "+2 42 | +2 46 | +2 50"
+    expect counts_in(tab)[6..] == ["42 | 46 | 50", "70 | 78 | 86", "70 | 78 | 86"]
+    expect on_each_size(ann, id, ".rows-in-all").map(texts => texts[0])
+      == [91, 103, 115].map(rows => "This size works {rows} rows in all.")
+    expect on_each_size(ann, id, "td .notation")[1][7..]
+      == ["Repeat rows 1-6 16 more times. 78 sts", "k to end"]
+    expect on_each_size(ann, id, ".open-parts")[1][0] == "k to last st: 42 times"
+  })
+}
+
+test "a size fails at a repeat that states another count, and goes no further" {
+  play(() => {
+    (_, tab) = pasted(joined("ann"), [40, 44, 48], sleeve.replace("78", "80"))
+    expect failures_in(tab)
+      == ["Size M. The repeat of rows 1-6 leaves 78 stitches, but the pattern says 80."]
+    expect counts_in(tab)[7..] == ["70 | 78, not 80 | 86", "70 | ? | 86"]
+    expect tab.is_visible("Fails at the repeat of rows 1-6")
+    expect tab.attribute("Go to the repeat", "href") == "#repeat-6"
+      and tab.count(css("#repeat-6")) == 1
+  })
+}
+
+test "a row that fails on a later time keeps its first count, and says which time" {
+  play(() => {
+    ann = joined("ann")
+    (_, halved) = pasted(ann, [16, 20, 24], "k2tog to end\nRep last row twice more")
+    expect counts_in(halved)[1..] == ["−8 8 | −10 10 | −12 12", "2 | ? | 3"]
+    expect halved.texts(css(".later-failure")) == ["fails 3rd time"]
+    expect failures_in(halved) == [
+      "Size M. Row 1, the 3rd time, can't work “k2tog to end”: a repeat of 2 goes into 5 stitches with 1 over.",
+    ]
+
+    (_, tab) =
+      pasted(ann, [16, 20, 24], "k16 (20, 24)\nk2tog, k to end\nRepeat last 2 rows once more")
+    expect failures_in(tab) == [
+      "Size S. Row 1, the 2nd time, uses 16 stitches, but row 2 leaves 15.",
+      "Size M. Row 1, the 2nd time, uses 20 stitches, but row 2 leaves 19.",
+      "Size L. Row 1, the 2nd time, uses 24 stitches, but row 2 leaves 23.",
+    ]
+  })
+}
+
+test "a repeat that a size works 0 more times only changes it by stating a count" {
+  play(() => {
+    (ann, eve) = (joined("ann"), editor("eve"))
+    (id, tab) = pasted(ann, [16, 20, 24], "k1, m1, k to end\nPurl")
+    make_ready(ann, eve, id)
+    tab.type("Or type or paste rows", "Repeat last 2 rows 0 (1, 2) more times")
+    expect tab.texts(css(".at-stake")) == ["This cancels the approval of sizes M and L."]
+    tab.click("Add these rows")
+    expect statuses_of(ann, id) == [:approved, :corrected, :corrected]
+    expect counts_in(tab)[3] == "17 | 22 | 27" and tab.count(css(".at-stake")) == 0
+    expect on_each_size(ann, id, "td .notation").map(texts => texts.size) == [3, 4, 4]
+    tab.click("History and comments")
+    expect tab.is_visible("That canceled the approval of sizes M and L.")
+  })
+}
+
+// The cast-on and each row have two corners on each side.
+test "a drawing has a band for every row that's worked" {
+  play(() => {
+    ann = joined("ann")
+    (id, _) = pasted(ann, [2, 2, 2], "m1, k to end\nRepeat row 1 1 (1, 1999) more times")
+    points = List.filled_by(3, size => {
+      ann.open_tab("/patterns/{id}/sizes/{size}").attribute(css(".shape-card .fabric"), "points")
+        else ""
+    })
+
+    expect points.map(text => text.words().list().size) == [4 * 3, 4 * 3, 4 * 2_001]
+    expect Set.of(points[2].words().list().map(point => Text(point.cut(',').1 else ""))).size
+      == 2_002
+  })
+}
+
 test "a repeat that's refused says why, and adds nothing that was pasted with it" {
   (lines, reason): (Str, Str) = each(
     ("Repeat rows 1-2 once more", "has to end at the row just above it, which is row 3."),

@@ -1,5 +1,6 @@
 // The pattern's rows, with the stitches that each leaves in every size.
 import fields
+import icons { Icon }
 import extra/data_table { Column, Query }
 import ../../share/design { Design, max_rows }
 import ../../share/failures
@@ -8,16 +9,20 @@ import ../../share/tally { Cell, Tally }
 import ../../src/sheets { Sheet }
 import ./row_dialogs { Building, RowButtons }
 
-// The first entry is the cast-on, whose number is 0.
-pub data Entry { id: Text, number: Int, text: Text, note: Text = "" }
+// The first entry is the cast-on, whose number is 0. A repeat has the number of its last row, and
+// `repeat` is its index among the repeats.
+pub data Entry { id: Text, number: Int, text: Text, note: Text = "", repeat: Int? = none }
 
 pub Entry is fields.Fields
+
+// The cast-on, and each row with a repeat under it.
+pub const max_entries = 1 + 2 * max_rows
 
 pub view CountTable(sheet: Sheet, tallies: List<Tally>, on.build: Building) {
   live entries = entries_of(sheet.design)
   live columns = columns_for(sheet.design, has_actions: sheet.may_change)
   live table =
-    data_table.table(@entries, entry => entry.id, @columns, Query { page_size: max_rows + 1 })
+    data_table.table(@entries, entry => entry.id, @columns, Query { page_size: max_entries })
 
   <data_table.Table
     table={@table}
@@ -27,11 +32,22 @@ pub view CountTable(sheet: Sheet, tallies: List<Tally>, on.build: Building) {
   >
     view cell(entry, field) {
       match field {
-        "number" => if entry.number > 0 {
-          <span id="row-{entry.number}" class="muted">"{entry.number}"</span>
+        "number" => if entry.repeat is not none {
+          <span id="repeat-{entry.number}" class="repeated repeat-mark">
+            <Icon name={icons.repeat}/>
+          </span>
+        } else if entry.number > 0 {
+          <span
+            id="row-{entry.number}"
+            class="muted"
+            class.repeated={sheet.design.repeat_around(entry.number - 1) is not none}
+          >
+            "{entry.number}"
+          </span>
         }
         "text" => <Written text={entry.text} note={entry.note}/>
-        "actions" => if entry.number > 0
+        "actions" => if entry.repeat is none
+            and entry.number > 0
             and sheet.design.rows.get(entry.number - 1) is some(placed) {
           <RowButtons
             sheet={sheet}
@@ -41,7 +57,7 @@ pub view CountTable(sheet: Sheet, tallies: List<Tally>, on.build: Building) {
           />
         }
         else => if tallies.first_where(tally => "{tally.size.id}" == field) is some(tally) {
-          <CountAfter tally={tally} number={entry.number}/>
+          <CountAfter tally={tally} number={entry.number} repeat={entry.repeat}/>
         }
       }
     }
@@ -54,6 +70,15 @@ fn entries_of(design: Design) -> List<Entry> {
   for index, placed in design.rows {
     text = notation.row_text(placed.row)
     entries.push(Entry { id: placed.id, number: index + 1, text, note: placed.row.note })
+    repeat = design.repeats.find_where(it => it.end == index + 1) else continue
+    under = design.repeats[repeat]
+    entries.push(Entry {
+      id: under.id,
+      number: index + 1,
+      text: notation.row_repeat_text(under),
+      note: under.repeat.note,
+      repeat,
+    })
   }
 
   entries
@@ -89,11 +114,19 @@ pub view Written(text: Str, note: Str) {
   if not note.is_empty() { <small class="row-note">{note}</small> }
 }
 
-pub view CountAfter(tally: Tally, number: Int) {
-  if number == 0 {
+pub view CountAfter(tally: Tally, number: Int, repeat: Int?) {
+  if repeat is some(index) {
+    if tally.repeat_cells.get(index) is some(cell) { <CountCell cell={cell}/> }
+  } else if number == 0 {
     <span class="count">"{tally.size.cast_on}"</span>
   } else if tally.cells.get(number - 1) is some(cell) {
     <CountCell cell={cell}/>
+    if tally.failure is some(failure)
+        and failure.place is :row(failed, some(time))
+        and failed == number
+        and time > 1 {
+      <strong class="later-failure">"fails {notation.ordinal(time)} time"</strong>
+    }
   }
 }
 

@@ -75,8 +75,9 @@ view Failures(sheet: Sheet, tallies: List<Tally>, on.build: Building) {
         <li>
           <Icon name={icons.triangle_alert}/>
           <span><strong>"Size {tally.size.name}. "</strong>{failure.sentence()}</span>
-          if failure.place is :row(number, _) {
-            <a href="#row-{number}">"Go to row {number}"</a>
+          match failure.place {
+            :row(number, _) => <a href="#row-{number}">"Go to row {number}"</a>
+            :repeat(placed) => <a href="#repeat-{placed.end}">"Go to the repeat"</a>
           }
           if sheet.may_change and form_for(failure.place, sheet.design) is some(building) {
             <button

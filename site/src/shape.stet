@@ -6,10 +6,20 @@ import ../../share/tally { Tally }
 pub view Shape(tally: Tally, all_sizes: List<Tally>, is_textured: Bool = false) {
   live outline = Outline(tally, all_sizes)
 
-  <svg class="shape" viewBox="0 0 {width} {height}" aria-hidden="true">
+  <svg
+    class="shape"
+    viewBox="0 0 {width * @outline.zoom} {height * @outline.zoom}"
+    aria-hidden="true"
+  >
     <polygon class="fabric" points={points(@outline.bands)}/>
     if is_textured {
-      <pattern id="stockinette" width="40" height="30" patternUnits="userSpaceOnUse">
+      <pattern
+        id="stockinette"
+        width="40"
+        height="30"
+        patternUnits="userSpaceOnUse"
+        patternTransform="scale({@outline.zoom})"
+      >
         <path d="M5 4 L20 26 L35 4"/>
       </pattern>
       <polygon fill="url(#stockinette)" points={points(@outline.bands)}/>

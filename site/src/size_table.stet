@@ -1,20 +1,24 @@
 // The rows that one size works, with the stitches that each uses and leaves.
 import fields
+import icons { Icon }
 import extra/data_table { Query }
-import ../../share/design { Design, max_rows }
+import ../../share/design { Design }
 import ../../share/instructions { Line }
 import ../../share/notation
 import ../../share/tally { Tally }
 import ../../share/working
-import ./count_table { CountAfter, Written }
+import ./count_table { CountAfter, Written, max_entries }
 
-// The first is the cast-on, whose number is 0.
+// The first is the cast-on, whose number is 0. A repeat has the number of its last row, and
+// `repeat` is its index among the repeats.
 pub data SizeRow {
   number: Int,
   text: Text,
   note: Text = "",
   uses: Int? = none,
   open_parts: Text = "",
+  repeat: Int? = none,
+  is_repeated: Bool = false,
 }
 
 pub SizeRow is fields.Fields
@@ -28,8 +32,9 @@ pub view SizeTable(design: Design, position: Size, tally: Tally) {
     data_table.column("leaves", "Leaves", numeric: true, cell_class: "count-cell", has_data: false),
   ]
 
-  live table =
-    data_table.table(@rows, row => "{row.number}", @columns, Query { page_size: max_rows + 1 })
+  live table = data_table.table(@rows, row => "{row.number} {row.repeat is none}", @columns, Query {
+    page_size: max_entries,
+  })
 
   <data_table.Table
     table={@table}
@@ -39,16 +44,21 @@ pub view SizeTable(design: Design, position: Size, tally: Tally) {
   >
     view cell(row, field) {
       match field {
-        "number" => if row.number > 0 { <span class="muted row-number">"{row.number}"</span> }
+        "number" => if row.repeat is not none {
+          <span class="repeated repeat-mark"><Icon name={icons.repeat}/></span>
+        } else if row.number > 0 {
+          <span class="muted row-number" class.repeated={row.is_repeated}>"{row.number}"</span>
+        }
         "text" => {
           <Written text={row.text} note={row.note}/>
           if not row.open_parts.is_empty() { <small class="open-parts">{row.open_parts}</small> }
         }
         "uses" => if row.uses is some(uses) { <span class="muted used">"{uses}"</span> }
-        else => <CountAfter tally={tally} number={row.number}/>
+        else => <CountAfter tally={tally} number={row.number} repeat={row.repeat}/>
       }
     }
   </data_table.Table>
+  <p class="rows-in-all">"This size works {tally.rows_in_all.with_noun("row", "rows")} in all."</p>
 }
 
 fn rows_of(design: Design, position: Size, tally: Tally) -> List<SizeRow> {
@@ -67,7 +77,17 @@ fn rows_of(design: Design, position: Size, tally: Tally) -> List<SizeRow> {
     })
   }
 
-  rows
+  for index, placed in design.repeats {
+    own = design.repeat_at(placed, position) else continue
+    for edit row in rows {
+      if placed.start < row.number <= placed.end { row.is_repeated = true }
+    }
+
+    text = notation.line_repeat_text(notation.rows_of(placed), own)
+    rows.push(SizeRow { number: placed.end, text, note: own.note, repeat: index })
+  }
+
+  rows.sorted_by(row => row.number)
 }
 
 // `times` is how often each of the line's open parts is worked, as far as that's known.
