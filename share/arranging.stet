@@ -2,7 +2,8 @@
 // calls them first, to say which approvals that would cancel.
 import calls
 import ./design {
-  Design, PlacedRepeat, PlacedRow, Row, Sizes, max_rows, max_worked_rows, repeats_fit, rows_worked,
+  Design, PlacedRepeat, PlacedRow, Row, RowRepeat, Sizes, max_rows, max_worked_rows, repeats_fit,
+  rows_worked,
 }
 import ./notation { rows_of }
 
@@ -72,6 +73,33 @@ pub fn with_repeats(design: Design, added: [PlacedRepeat]) -> Design {
   }
 
   checked(design.sizes, design.rows, (design.repeats + added).sorted_by(placed => placed.start))
+}
+
+// A repeat as a form has it. Its rows go by their ids, since their numbers may change meanwhile.
+pub data ChosenRepeat { first_id: Text, last_id: Text, repeat: RowRepeat }
+
+pub fn ChosenRepeat.new(design: Design, placed: PlacedRepeat) -> ChosenRepeat {
+  ChosenRepeat {
+    first_id: design.rows[placed.start].id,
+    last_id: design.rows[placed.end - 1].id,
+    repeat: placed.repeat,
+  }
+}
+
+// Adds a repeat, in place of any that has this id.
+pub fn with_chosen(design: Design, id: Str, chosen: ChosenRepeat) -> Design {
+  (first, last) = (index_of(design.rows, chosen.first_id), index_of(design.rows, chosen.last_id))
+  placed = PlacedRepeat { id, start: first, end: last + 1, repeat: chosen.repeat }
+  with_repeats(without_repeat(design, id), [placed])
+}
+
+pub fn without_repeat(design: Design, id: Str) -> Design {
+  Design { ..design, repeats: design.repeats.filter(placed => placed.id != id) }
+}
+
+pub fn index_of(rows: [PlacedRow], row_id: Str) -> Size {
+  rows.find_where(placed => placed.id == row_id)
+    else fail calls.not_found("That row has been deleted.")
 }
 
 // Refuses whatever a Design can't be, with the reason.

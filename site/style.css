@@ -100,6 +100,10 @@ tr:has(.count.failed, .later-failure) { --row-background: color-mix(in oklab, va
 .builder .totals .line { align-items: baseline }
 .builder .totals .lead { color: var(--muted-foreground) }
 .builder .totals small { display: block; font-size: .7rem; color: inherit }
+.builder .totals .count.failed { display: block; padding-inline: .15rem; white-space: normal }
+.repeated-rows { display: grid; grid-template-columns: repeat(2, minmax(0, 1fr)); gap: .75rem; contain: inline-size }
+.repeated-rows select { width: 100%; text-overflow: ellipsis }
+.repeated-rows + .builder { --handle: 0rem }
 /* A long row wraps, and doesn't widen the dialog. */
 .row-dialog .preview, .row-dialog .alert { contain: inline-size }
 .preview { max-width: none; padding: .6rem .75rem; border-radius: var(--radius); background: var(--muted) }

@@ -3,13 +3,15 @@ import json
 import server/access_test { Customer }
 import server/scenarios { TestClient, anonymous, checkpoint }
 import server/two_worlds
-import ../share/design { Row }
+import ../share/arranging { ChosenRepeat }
+import ../share/design { Row, RowRepeat }
 import ../share/reading { Pasted }
 import ./account { joined, mailed_code, signed_in }
 import ./main { play }
 import ./pattern { Details }
 import ./patterns { editor, sent, sheet_of }
 import ./people { invited }
+import ./repeats { recounting, removing, repeating }
 import ./reviews { SizeOnScreen, deciding }
 import ./rows { adding, rewriting, rows_of, typing, written }
 import ./sample
@@ -55,6 +57,13 @@ fn probe(outsider: TestClient, sheet: Sheet) {
     last_decided_at: sheet.reviews.first_where(it => it.size_id == sizes[0].id)?.decided_at,
   }
 
+  chosen = ChosenRepeat {
+    first_id: first.id,
+    last_id: first.id,
+    repeat: RowRepeat { more: List.filled(sizes.size, 1) },
+  }
+
+  repeat_id = sheet.design.repeats.first()?.id else ""
   replies = [
     outsider.post_call(Server.sheets.one(id)),
     outsider.post_call(Server.history.page(id, "")),
@@ -68,6 +77,11 @@ fn probe(outsider: TestClient, sheet: Sheet) {
     ),
     outsider.post_call(Server.rows.move(id, first.id, none)),
     outsider.post_call(Server.rows.delete(id, Seen.of(first))),
+    outsider.post_call(Server.repeats.add(id, Seen.of(size_ids), chosen)),
+    outsider.post_call(
+      Server.repeats.change(id, Seen.of(size_ids), repeat_id, Edit.of(chosen, chosen))
+    ),
+    outsider.post_call(Server.repeats.delete(id, repeat_id, Seen.of(chosen))),
     outsider.post_call(Server.patterns.change_details(id, Edit.of(sheet.details, sheet.details))),
     outsider.post_call(Server.patterns.change_sizes(id, Edit.of(sizes, sizes.reversed()))),
     outsider.post_call(Server.patterns.set_sent(id, true)),
@@ -128,6 +142,7 @@ test "an editor learns nothing more of a pattern once it's taken back" with scen
   two_worlds.run(play, worlds => {
     (ann, eve) = (joined("ann"), editor("eve"))
     id = sent(ann)
+    ann.send(repeating(ann, id, 1))
     eve.send(deciding(eve, id, 0, :approved))
     (seen, rewrite) = (sheet_of(eve, id), rewriting(eve, id, 1, "k1"))
     sizes = seen.design.sizes
@@ -183,6 +198,9 @@ fn use_a_pattern(designer: TestClient, reviewer: TestClient, name: Str) {
   _ = designer.send(rewriting(designer, id, 1, "k16 (20, 24)"))
   designer.send(typing(designer, id, "{every_kind}\nRep last row once more. 9 sts"))
   designer.send(Server.rows.paste(id, Seen.of([0, 1, 2]), [], Pasted { rows: [skipped_by_some] }))
+  designer.send(repeating(designer, id, 1))
+  designer.send(removing(designer, id))
+  _ = designer.send(recounting(designer, id, [2, 2, 2]))
   designer.send(Server.patterns.set_sent(id, true))
   reviewer.send(deciding(reviewer, id, 0, :returned, "Check row 2."))
 }

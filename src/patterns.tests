@@ -4,6 +4,7 @@ import ./account { joined, signed_in }
 import ./main { play }
 import ./pattern { hat_rows, three_sizes }
 import ./people { invited }
+import ./repeats { recounting, removing, repeating }
 import ./rows { adding, rewriting, row_texts, rows_of, typing, written }
 import ./sheets { Sheet }
 
@@ -122,6 +123,7 @@ test "nobody but its designer can change a pattern, whatever they call" {
   play(() => {
     ann = joined("ann")
     id = sent(ann)
+    ann.send(repeating(ann, id, 3))
     before = sheet_of(ann, id)
     (sizes, row) = (before.design.sizes, before.design.rows[0])
     renaming = Edit.of(before.details, Details { title: "Mine" })
@@ -138,6 +140,9 @@ test "nobody but its designer can change a pattern, whatever they call" {
         other.post_call(Server.patterns.set_sent(id, false)),
         other.post_call(Server.patterns.delete(id, Seen.of(before.edited_at))),
         other.post_call(adding(id, "k1")),
+        other.post_call(repeating(ann, id, 1)),
+        other.post_call(recounting(ann, id, [2, 2, 2])),
+        other.post_call(removing(ann, id)),
         other.post_call(typing(ann, id, "k1")),
         other.post_call(rewriting(ann, id, 1, "k1")),
         other.post_call(Server.rows.move(id, row.id, none)),

@@ -7,6 +7,7 @@ import ./chart
 import ./history
 import ./patterns
 import ./people
+import ./repeats
 import ./reset
 import ./reviews
 import ./rows
@@ -28,6 +29,7 @@ pub fn add(edit router: backend.Router) {
   history.add_routes(edit router)
   patterns.add_routes(edit router)
   people.add_routes(edit router)
+  repeats.add_routes(edit router)
   reset.add_routes(edit router)
   reviews.add_routes(edit router)
   rows.add_routes(edit router)

@@ -2,7 +2,7 @@
 // changed since the page was drawn.
 import calls { Edit, Seen }
 import server/backend { Tx, User }
-import ../share/arranging
+import ../share/arranging { index_of }
 import ../share/design { Design, PlacedRepeat, PlacedRow, Row, sizes_have_changed }
 import ../share/reading { Pasted }
 import ./access
@@ -98,13 +98,8 @@ pub fn with_ids(batch_id: Str, rows: [Row]) -> List<PlacedRow> {
 
 // Numbers that were written for other sizes, or for the same ones in another order, would land in
 // the wrong columns.
-fn check_sizes(design: Design, size_ids: Seen<List<Int>>) {
+pub fn check_sizes(design: Design, size_ids: Seen<List<Int>>) {
   size_ids.check_unchanged(design.size_ids(), message: sizes_have_changed)
-}
-
-fn index_of(rows: [PlacedRow], row_id: Str) -> Size {
-  rows.find_where(placed => placed.id == row_id)
-    else fail calls.not_found("That row has been deleted.")
 }
 
 fn place_before(rows: [PlacedRow], row_id: Text?) -> Size {

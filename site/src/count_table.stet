@@ -7,6 +7,7 @@ import ../../share/failures
 import ../../share/notation
 import ../../share/tally { Cell, Tally }
 import ../../src/sheets { Sheet }
+import ./repeat_forms { RepeatButtons }
 import ./row_dialogs { Building, RowButtons }
 
 // The first entry is the cast-on, whose number is 0. A repeat has the number of its last row, and
@@ -46,9 +47,15 @@ pub view CountTable(sheet: Sheet, tallies: List<Tally>, on.build: Building) {
           </span>
         }
         "text" => <Written text={entry.text} note={entry.note}/>
-        "actions" => if entry.repeat is none
-            and entry.number > 0
-            and sheet.design.rows.get(entry.number - 1) is some(placed) {
+        "actions" => if entry.repeat is not none {
+          if sheet.design.repeats.first_where(it => it.id == entry.id) is some(placed) {
+            <RepeatButtons
+              sheet={sheet}
+              placed={placed}
+              on.open={on.build(:saved_repeat(placed.id))}
+            />
+          }
+        } else if entry.number > 0 and sheet.design.rows.get(entry.number - 1) is some(placed) {
           <RowButtons
             sheet={sheet}
             index={entry.number - 1}
@@ -130,7 +137,7 @@ pub view CountAfter(tally: Tally, number: Int, repeat: Int?) {
   }
 }
 
-view CountCell(cell: Cell) {
+pub view CountCell(cell: Cell) {
   match cell {
     :worked(takes, makes) => <span class="count">
       if makes > takes { <small class="change">"+{makes - takes} "</small> }

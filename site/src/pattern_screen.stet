@@ -61,6 +61,11 @@ view RowsPanel(sheet: Sheet, tallies: List<Tally>, on.build: Building) {
   if sheet.may_change {
     <div class="row">
       <button on.click={on.build(:new_row(none))}><Icon name={icons.plus}/>"Build a row"</button>
+      if sheet.design.rows.last() is some(last) {
+        <button on.click={on.build(:new_repeat(last.id))}>
+          <Icon name={icons.repeat}/>"Repeat rows"
+        </button>
+      }
     </div>
     <TypedRowsForm sheet={sheet}/>
   }
@@ -95,6 +100,8 @@ view Failures(sheet: Sheet, tallies: List<Tally>, on.build: Building) {
 }
 
 fn form_for(place: Place, design: Design) -> Building? {
-  :row(number, _) = place else return none
-  :saved_row(try design.rows.get(number - 1)?.id)
+  match place {
+    :row(number, _) => :saved_row(try design.rows.get(number - 1)?.id)
+    :repeat(placed) => :saved_repeat(placed.id)
+  }
 }

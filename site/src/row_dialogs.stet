@@ -12,16 +12,23 @@ import ../../src/rows
 import ../../src/sheets { Sheet }
 import ./changes { CancelWarning, cost_of }
 import ./layout { DialogButtons }
+import ./repeat_forms { NewRepeatForm, SavedRepeatForm }
 import ./row_fields { RowFields, unused }
 
-// Which row is being built. A new one goes above the row with this id, or else at the end.
-pub type Building = new_row(Text?) | saved_row(Text)
+// What's being built. A new row goes above the one with this id, or else at the end.
+pub type Building = new_row(Text?) | saved_row(Text) | new_repeat(row_id: Text) | saved_repeat(Text)
 
 // The form starts again if the sizes change, since its columns would be the wrong ones.
 pub view RowDialog(sheet: Sheet, building: Building, on.close) {
   live design = sheet.design
 
-  <dialog.AlertDialog class="row-dialog" aria-label="Build a row" on.close={on.close()}>
+  <dialog.AlertDialog
+    class="row-dialog"
+    aria-label={
+      if building is :new_row(_) | :saved_row(_) { "Build a row" } else { "Build a repeat" }
+    }
+    on.close={on.close()}
+  >
     match building {
       :new_row(before) => <NewRowForm
         key={@design.size_ids()}
@@ -39,6 +46,23 @@ pub view RowDialog(sheet: Sheet, building: Building, on.close) {
         />
       } else {
         <p>"That row has been deleted."</p>
+        <button on.click={on.close()}>"Close"</button>
+      }
+      :new_repeat(row_id) => <NewRepeatForm
+        key={@design.size_ids()}
+        sheet={sheet}
+        row_id={row_id}
+        on.close={on.close()}
+      />
+      :saved_repeat(id) => if @design.repeats.first_where(it => it.id == id) is some(placed) {
+        <SavedRepeatForm
+          key={@design.size_ids()}
+          sheet={sheet}
+          placed={placed}
+          on.close={on.close()}
+        />
+      } else {
+        <p>"That repeat has been removed."</p>
         <button on.click={on.close()}>"Close"</button>
       }
     }

@@ -225,13 +225,13 @@ view CountFields(edit counts: Draft<List<Count>?>, name: Str, sizes: List<Garmen
   />
 }
 
-view CountField(edit count: Draft<Count>, label: Str) {
+pub view CountField(edit count: Draft<Count>, label: Str) {
   <div class="slot">
     <input aria-label={label} inputmode="numeric" value={edit @count} required/>
   </div>
 }
 
-view Spreader(name: Str, counts: List<Count?>, on.spread: List<Count>) {
+pub view Spreader(name: Str, counts: List<Count?>, on.spread: List<Count>) {
   <button
     type="button"
     class="ghost icon"

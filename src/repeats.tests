@@ -1,0 +1,159 @@
+import calls { ExportCall }
+import test_tabs { BrowserTab, css }
+import server/scenarios { TestClient }
+import ../share/design { RowRepeat }
+import ../share/instructions { Count }
+import ../share/notation
+import ./account { joined }
+import ./main { play }
+import ./patterns { editor, sheet_of }
+import ./reviews { statuses_of }
+import ./rows { row_texts, rows_of }
+import ./shaping { make_ready, pasted }
+import ./sheets { counts_in }
+
+with scenarios, test_tabs
+
+fn repeat_texts(reader: TestClient, id: Str) -> List<Text> {
+  sheet_of(reader, id).design.repeats.map(notation.row_repeat_text)
+}
+
+// The call that changes how often the first repeat is worked, as `reader` sees it now.
+pub fn recounting(reader: TestClient, id: Str, more: List<Count>) -> ExportCall<ChosenRepeat> {
+  design = sheet_of(reader, id).design
+  was = ChosenRepeat(design, design.repeats[0])
+  now = ChosenRepeat { ..was, repeat: RowRepeat { ..was.repeat, more } }
+  Server.repeats.change(id, Seen.of([0, 1, 2]), design.repeats[0].id, Edit.of(was, now))
+}
+
+// The call that removes the first repeat, as `reader` sees it now.
+pub fn removing(reader: TestClient, id: Str) -> ExportCall<()> {
+  design = sheet_of(reader, id).design
+  Server.repeats.delete(id, design.repeats[0].id, Seen.of(ChosenRepeat(design, design.repeats[0])))
+}
+
+// The call that repeats the row with this number once more.
+pub fn repeating(reader: TestClient, id: Str, number: Int) -> ExportCall<()> {
+  row_id = copy rows_of(reader, id)[number - 1].id
+  repeat = RowRepeat { more: [1, 1, 1], stated: [16, 20, 24] }
+  Server.repeats.add(id, Seen.of([0, 1, 2]), ChosenRepeat {
+    first_id: row_id,
+    last_id: row_id,
+    repeat,
+  })
+}
+
+test "a designer repeats any run of rows, changes the repeat and removes it" {
+  play(() => {
+    ann = joined("ann")
+    (id, tab) = pasted(ann, [16, 20, 24], "Knit\nm1, k to end\nPurl")
+    tab.click("Repeat rows")
+    tab.type("To", "Row 2: m1, k to end")
+    expect tab.has_text(css(".refusal"), "the same or a later one")
+    tab.type("From", "Row 1: k to end")
+    tab.type("Size L, more times", "999")
+    expect tab.has_text(css(".refusal"), "Size L would work 2,001 rows.")
+    tab.click("Add the repeat")
+    expect repeat_texts(ann, id) == []
+
+    tab.type("Size L, more times", "3")
+    expect tab.texts(css(".in-all .slot, .leaves .slot")) == ["5", "5", "9", "18", "22", "28"]
+    tab.click("State the count")
+    tab.click("Add the repeat")
+    expect repeat_texts(ann, id) == ["Repeat rows 1-2 1 (1, 3) more times. 18 (22, 28) sts"]
+
+    tab.click("Edit the repeat of rows 1-2")
+    tab.type("From", "Row 2: m1, k to end")
+    tab.type("Note for the knitter", "Loosely.")
+    tab.click("Save the repeat")
+    expect counts_in(tab)[2..] == ["+1 17 | +1 21 | +1 25", "18 | 22 | 28", "18 | 22 | 28"]
+    expect tab.texts(css(".row-note")) == ["Loosely."]
+
+    tab.click("Remove the repeat of row 2")
+    tab.click("Remove")
+    expect repeat_texts(ann, id) == [] and rows_of(ann, id).size == 3
+  })
+}
+
+test "a stated count puts a repeat into a size that works it 0 more times" {
+  play(() => {
+    (ann, eve) = (joined("ann"), editor("eve"))
+    (id, tab) =
+      pasted(ann, [16, 20, 24], "k1, m1, k to end\nPurl\nRepeat last 2 rows 0 (1, 2) more times")
+    make_ready(ann, eve, id)
+    tab.click("Remove the repeat of rows 1-2")
+    expect tab.is_visible("Its rows stay. This cancels the approval of sizes M and L.")
+    for label in ["Cancel", "Edit the repeat of rows 1-2", "State the count"] { tab.click(label) }
+    tab.type("Size S, stated count", "18")
+    expect tab.is_visible("This cancels the approval of sizes S, M and L.")
+    tab.click("Save the repeat")
+    expect statuses_of(ann, id) == [:miscounted, :corrected, :corrected]
+    expect tab.texts(css(".failures span"))
+      == ["Size S. The repeat of rows 1-2 leaves 17 stitches, but the pattern says 18."]
+    tab.click("Correct size S")
+    expect tab.value("Size L, stated count") == "27"
+  })
+}
+
+fn choose(tab: BrowserTab, number: Int, choice: Str) {
+  tab.click("More for row {number}")
+  tab.click(choice)
+}
+
+test "a repeat's rows move only within it, and it goes when the last is deleted" {
+  play(() => {
+    ann = joined("ann")
+    (id, tab) = pasted(ann, [16, 20, 24], "k1\nk2\nk3\nRep rows 2-3 once more\nk4")
+    tab.click("More for row 2")
+    expect tab.is_disabled("Move up")
+    tab.click("Move down")
+    choose(tab, 1, "Move down")
+    expect row_texts(ann, id) == ["k3", "k2", "k1", "k4"]
+    expect repeat_texts(ann, id) == ["Repeat rows 1-2 once more"]
+    expect ann.send(Server.rows.move(id, rows_of(ann, id)[1].id, none)) fails e
+      and e.message == "A row can't be moved out of its repeat."
+
+    choose(tab, 1, "Delete row")
+    tab.click("Delete")
+    expect repeat_texts(ann, id) == ["Repeat row 1 once more"]
+    choose(tab, 1, "Delete row")
+    expect tab.is_visible("Its repeat goes with it.")
+    tab.click("Delete")
+    expect repeat_texts(ann, id) == [] and row_texts(ann, id) == ["k1", "k4"]
+  })
+}
+
+test "a screen that's out of date can't overwrite or remove a repeat, or misplace its numbers" {
+  play(() => {
+    ann = joined("ann")
+    (id, _) = pasted(ann, [16, 20, 24], "Knit\nPurl\nRep row 2 once more")
+    (late, removal) = (recounting(ann, id, [3, 3, 3]), removing(ann, id))
+    _ = ann.send(recounting(ann, id, [2, 2, 2]))
+    expect ann.send(late) fails e and e.code == "changed_elsewhere"
+    expect ann.send(removal) fails e and e.code == "changed_elsewhere"
+
+    (graded, sizes) = (recounting(ann, id, [1, 2, 3]), sheet_of(ann, id).design.sizes)
+    _ = ann.send(Server.patterns.change_sizes(id, Edit.of(sizes, sizes.reversed())))
+    expect ann.send(graded) fails e and e.message.contains("sizes have changed")
+    expect ann.send(repeating(ann, id, 1)) fails e and e.message.contains("sizes have changed")
+    ann.send(removing(ann, id))
+    expect ann.send(late) fails e and e.message == "That repeat has been removed."
+  })
+}
+
+test "an open repeat keeps to its rows and sizes while another tab moves them" {
+  play(() => {
+    ann = joined("ann")
+    (id, tab) = pasted(ann, [16, 20, 24], "Knit\nPurl\nRep row 2 1 (2, 3) more times")
+    tab.click("Edit the repeat of row 2")
+    tab.type("Size S, more times", "9")
+    sizes = sheet_of(ann, id).design.sizes
+    _ = ann.send(Server.patterns.change_sizes(id, Edit.of(sizes, sizes.reversed())))
+    scenarios.wait(15s)
+    tab.type("Size M, more times", "7")
+    ann.send(Server.rows.delete(id, Seen.of(rows_of(ann, id)[0])))
+    scenarios.wait(15s)
+    tab.click("Save the repeat")
+    expect repeat_texts(ann, id) == ["Repeat row 1 3 (7, 1) more times"]
+  })
+}
