@@ -97,8 +97,10 @@ pub fn line_text(line: Line) -> Text {
   worked + stating(line.stated.map(count => List.filled(1, count)))
 }
 
-pub fn line_with_note(line: Line) -> Text {
-  if line.note.is_empty() { line_text(line) } else { "{line_text(line)}. Note: {line.note}" }
+pub fn line_with_note(line: Line) -> Text { with_note(line_text(line), line.note) }
+
+pub fn with_note(text: Str, note: Str) -> Text {
+  if note.is_empty() { text } else { "{text}. Note: {note}" }
 }
 
 pub fn line_repeat_text(which: Str, repeat: LineRepeat) -> Text {

@@ -1,4 +1,4 @@
-import ./design { GarmentSize, Part, PlacedRow, Row, Step }
+import ./design { GarmentSize, Part, PlacedRepeat, PlacedRow, Row, RowRepeat, Step }
 import ./instructions { Repeat, Run }
 
 // There are few kinds of row, so that many are identical.
@@ -20,7 +20,8 @@ fn design_of(rows: [Int?]) -> Design {
 }
 
 fn changes(before: [Int], today: [Int?]) -> List<RowChange> {
-  since(before.map(line_of), design_of(today), 0)
+  decided = Instructions { size_name: "S", cast_on: 1, lines: before.map(line_of) }
+  since(decided, design_of(today), 0).rows
 }
 
 // Undoes the changes as a reader would, going only by the numbers in today's table.
@@ -89,4 +90,73 @@ test "rows that are removed together all go by the last row that's still there" 
     :removed(2, line_of(4)),
     :removed(2, line_of(5)),
   ]
+}
+
+// ## Repeats
+
+// A digit is a row that knits that many, "-" is one that's skipped, and brackets are a repeat.
+fn sketched(sketch: Str) -> Design {
+  var rows = List<Int?>(), repeats = List<PlacedRepeat>(), start: Size = 0
+  for mark in sketch.chars {
+    match mark {
+      '[' => start = rows.size
+      ']' => repeats.push(PlacedRepeat {
+        id: "",
+        start,
+        end: rows.size,
+        repeat: RowRepeat { more: [1] },
+      })
+      else => rows.push("{mark}".to_int())
+    }
+  }
+
+  Design { ..design_of(rows), repeats }
+}
+
+fn between(before: Str, after: Str) -> Changes {
+  since(sketched(before).instructions_at(0), sketched(after), 0)
+}
+
+test "a repeat that's added, removed or given other rows goes by today's numbers" {
+  expect between("123", "-[12]3").repeats == [:added("rows 2-3", "Repeat rows 2-3 once more")]
+  expect between("[12]3", "-123").repeats == [:removed("rows 2-3", "Repeat rows 2-3 once more")]
+  expect between("[12]3", "3").repeats == [:removed(none, "Repeat 2 rows once more")]
+  expect between("[12]3", "-1[23]") == Changes {
+    rows: [],
+    repeats: [:changed("rows 3-4", "Repeat rows 2-3 once more", "Repeat rows 3-4 once more")],
+  }
+
+  expect between("[123]", "[13]").repeats == [
+    :changed(
+      "rows 1-2",
+      "Repeat rows 1-2 (3 rows) once more",
+      "Repeat rows 1-2 (2 rows) once more",
+    ),
+  ]
+}
+
+test "a repeat isn't shown for being renumbered, even among identical rows" {
+  shown = between("1[11]1", each("11[11]1", "1[11]11", "[11]1", "1[11]", "-1[1-2]1"))
+  expect shown.rows.size == 1 and shown.repeats == []
+}
+
+// Each run of rows is a repeat if it says so.
+type Runs = List<(Knits, Knits?, Bool)> where it.size <= 3
+
+fn sketch_of(runs: Runs) -> Text {
+  runs
+    .map(((first, second, is_repeat)) => {
+      rows = "{first}{second.map(it => "{it}") else "-"}"
+      if is_repeat { "[{rows}]" } else { rows }
+    })
+    .join("")
+}
+
+test "something is shown just if the instructions differ" (before: Runs, other: Runs) {
+  // Unrelated rows nearly always differ, so this also tries the same rows with other repeats.
+  var alike = copy before
+  for i in 0..min(before.size, other.size) { alike[i].2 = other[i].2 }
+  (was, now) = (sketch_of(before), sketch_of(each(other, alike)))
+  expect (between(was, now) == Changes { rows: [], repeats: [] })
+    == (sketched(was).instructions_at(0) == sketched(now).instructions_at(0))
 }

@@ -67,7 +67,7 @@ test "an editor is shown what has changed in a size since it was approved" {
 }
 
 // Gives what each change says, and then the texts that go with them.
-fn changes_shown(tab: BrowserTab) -> (List<Text>, List<Text>) {
+pub fn changes_shown(tab: BrowserTab) -> (List<Text>, List<Text>) {
   (tab.texts(css(".changes strong")), tab.texts(css(".changes dd, .changes p")))
 }
 

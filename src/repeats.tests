@@ -5,11 +5,12 @@ import ../share/design { RowRepeat }
 import ../share/instructions { Count }
 import ../share/notation
 import ./account { joined }
+import ./corrections { changes_shown }
 import ./main { play }
 import ./patterns { editor, sheet_of }
 import ./reviews { statuses_of }
 import ./rows { row_texts, rows_of }
-import ./shaping { make_ready, pasted }
+import ./shaping { make_ready, on_each_size, pasted, sleeve }
 import ./sheets { counts_in }
 
 with scenarios, test_tabs
@@ -98,6 +99,52 @@ test "a stated count puts a repeat into a size that works it 0 more times" {
 fn choose(tab: BrowserTab, number: Int, choice: Str) {
   tab.click("More for row {number}")
   tab.click(choice)
+}
+
+// Builds a row that works this stitch to the end in just one size.
+fn add_above(tab: BrowserTab, number: Int, stitch: Str, size_name: Str) {
+  choose(tab, number, "Add a row above")
+  tab.type("Stitch 1", stitch)
+  tab.click("Work instruction 1 to end")
+  for name in ["S", "M", "L"] {
+    if name != size_name { tab.click("Worked in {name}") }
+  }
+
+  tab.click("Add the row")
+}
+
+test "corrections to a sleeve cancel just the sizes that they change" {
+  play(() => {
+    (ann, eve) = (joined("ann"), editor("eve"))
+    (id, tab) = pasted(ann, [40, 44, 48], sleeve)
+    make_ready(ann, eve, id)
+    tab.click("Edit the repeat of rows 1-6")
+    tab.type("Size L, more times", "19")
+    tab.type("Size L, stated count", "88")
+    expect tab.is_visible("This cancels the approval of size L.")
+    tab.click("Save the repeat")
+    expect statuses_of(ann, id) == [:approved, :approved, :corrected]
+    shown: (List<Text>, List<Text>) = (
+      ["The repeat of rows 1-6 was changed"],
+      ["Repeat rows 1-6 18 more times. 86 sts", "Repeat rows 1-6 19 more times. 88 sts"],
+    )
+    expect changes_shown(eve.open_tab("/patterns/{id}/sizes/2")) == shown
+
+    add_above(tab, 1, "p", "L")
+    expect tab.is_visible("Repeat rows 2-7 14 (16, 19) more times. 70 (78, 88) sts")
+    expect statuses_of(ann, id) == [:approved, :approved, :corrected]
+
+    add_above(tab, 4, "k", "M")
+    expect repeat_texts(ann, id)[0].starts_with("Repeat rows 2-8 ")
+    expect statuses_of(ann, id) == [:approved, :corrected, :corrected]
+    expect on_each_size(eve, id, ".rows-in-all")[1] == ["This size works 120 rows in all."]
+
+    ninth = copy rows_of(ann, id)[8]
+    choose(tab, 9, "Move up")
+    expect tab.is_visible("This cancels the approval of size S.")
+    tab.click("Move")
+    expect rows_of(ann, id)[1] == ninth and repeat_texts(ann, id)[0].starts_with("Repeat rows 3-9 ")
+  })
 }
 
 test "a repeat's rows move only within it, and it goes when the last is deleted" {

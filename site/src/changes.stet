@@ -3,7 +3,7 @@ import diff
 import ../../share/design { Design }
 import ../../share/instructions { Instructions }
 import ../../share/notation { line_with_note }
-import ../../share/row_changes { RowChange }
+import ../../share/row_changes { RepeatChange, RowChange }
 import ../../src/sheets { Sheet }
 
 // The approved sizes whose instructions would be different, or gone, in `design`.
@@ -32,7 +32,7 @@ pub view CancelWarning(sheet: Sheet, design: Design?) {
 // `before` is what an editor decided on, for the size that's now at `position`.
 pub view ChangesSince(before: Instructions, design: Design, position: Size) {
   live size = design.sizes[position]
-  live rows = row_changes.since(before.lines, design, position)
+  live changes = row_changes.since(before, design, position)
 
   <div class="card stack changes">
     <h3>"What has changed since"</h3>
@@ -45,7 +45,8 @@ pub view ChangesSince(before: Instructions, design: Design, position: Size) {
     if before.cast_on != @size.cast_on {
       <Change heading="The cast-on was changed" was="{before.cast_on}" now="{@size.cast_on}"/>
     }
-    for i, change in @rows key i { <ChangedRow change={change}/> }
+    for i, change in @changes.rows key i { <ChangedRow change={change}/> }
+    for i, change in @changes.repeats key i { <ChangedRepeat change={change}/> }
   </div>
 }
 
@@ -64,6 +65,25 @@ view ChangedRow(change: RowChange) {
       place: Text = if after is some(number) { "row {number}" } else { "the cast-on" }
       <strong>"A row was removed after {place}"</strong>
       <p><del>{line_with_note(line)}</del></p>
+    </div>
+  }
+}
+
+view ChangedRepeat(change: RepeatChange) {
+  match change {
+    :changed(rows, was, now) => <Change
+      heading="The repeat of {rows} was changed"
+      was={was}
+      now={now}
+    />
+    :added(rows, text) => <div class="text-change">
+      <strong>"A repeat of {rows} was added"</strong>
+      <p><ins>{text}</ins></p>
+    </div>
+    :removed(rows, text) => <div class="text-change">
+      which: Text = if rows is some(named) { "The repeat of {named}" } else { "A repeat" }
+      <strong>"{which} was removed"</strong>
+      <p><del>{text}</del></p>
     </div>
   }
 }
