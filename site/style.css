@@ -73,7 +73,7 @@ tr:has(.count.failed, .later-failure) { --row-background: color-mix(in oklab, va
 .typed-rows { max-width: none }
 .typed-footer { align-items: start }
 .notation-help { border: 0 }
-.notation-help dl { display: grid; grid-template-columns: auto 1fr; gap: .2rem 1.25rem; margin-top: .75rem }
+.notation-help dl { display: grid; grid-template-columns: fit-content(45%) 1fr; gap: .2rem 1.25rem; margin-top: .75rem }
 .notation-help dt { font-weight: 600; color: var(--foreground) }
 .notation-help dd { margin: 0; color: var(--muted-foreground) }
 
@@ -94,6 +94,7 @@ tr:has(.count.failed, .later-failure) { --row-background: color-mix(in oklab, va
 .builder li { display: grid; grid-template-columns: var(--handle) auto; gap: 0; padding: 0; border: 0; background: none; box-shadow: none }
 .builder .part { --handle: 0rem; display: grid; gap: .35rem }
 .builder .repeat { padding-block: .4rem; border-radius: var(--radius); background: var(--muted); box-shadow: -.35rem 0 0 var(--muted), -.5rem 0 0 var(--primary) }
+.builder .part > small { contain: inline-size }
 .builder [aria-pressed=true] { background: var(--primary); color: var(--primary-foreground) }
 .builder .adders { padding-inline-start: var(--handle); --gap: .4rem }
 .builder .totals { display: grid; gap: .25rem; padding-top: .75rem; border-top: 1px solid var(--border) }
@@ -188,6 +189,7 @@ blockquote { margin: 0; padding: 0; border: 0; color: inherit; white-space: pre-
   .all-sizes td.wrap { flex: 1 1 100% }
   .all-sizes td.count-cell { flex: none; width: auto; min-width: 3.2rem }
   .all-sizes td.count-cell::before { display: block; position: static; float: none; width: auto; margin: 0 }
+  .all-sizes .repeated { margin-inline-start: .6rem }
   .all-sizes td.wrap::before { display: none }
   .all-sizes .number-cell [id^=row]::before { content: "Row " }
 
@@ -195,5 +197,6 @@ blockquote { margin: 0; padding: 0; border: 0; color: inherit; white-space: pre-
   .builder .line { gap: .2rem }
   .builder .lead { width: 5.5rem; font-size: .8rem; --gap: .2rem }
   .builder .slot { width: 2.75rem; font-size: .85rem }
-  .builder .adders { max-width: 88vw }
+  .builder .adders { max-width: 82vw }
+  .builder .line > .icon { width: 1.75rem; min-width: 0; padding-inline: 0 }
 }
