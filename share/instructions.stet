@@ -39,10 +39,13 @@ pub type Turn = line(index: Int, time: Int) | repeat_end(LineRepeat)
 pub spec fn Instructions.knitted_out(self) -> [Turn] {
   opaque
 
-  range_list(0, @lines.size).flat_map(index => {
-    [Turn.line(index, 1)]
-      + @line_repeats.filter(it => it.end == index + 1).flat_map(it => it.knitted_out())
-  })
+  range_list(0, @lines.size).flat_map(index => @turns_from(index))
+}
+
+// The first time through the line at `index`, and then the rest of any repeat that ends there.
+spec fn Instructions.turns_from(self, index: Int) -> [Turn] {
+  [Turn.line(index, 1)]
+    + @line_repeats.filter(it => it.end == index + 1).flat_map(it => it.knitted_out())
 }
 
 // The turns that follow the first time through its lines.
@@ -114,6 +117,8 @@ pub fn Instructions.turns(self) -> List<Turn> {
 
   var turns = List<Turn>()
   for index in 0..@lines.size {
+    invariant turns == range_list(0, index).flat_map(done => @turns_from(done))
+
     turns.push(:line(index, 1))
     turns.append(@line_repeats.filter(it => it.end == index + 1).flat_map(it => it.turns()))
   }

@@ -1,7 +1,9 @@
 // Proves that work on one size leaves the others' instructions alone, so it cancels none of their
 // decisions. Nothing calls these.
 import ./design { Design, Part, PlacedRepeat, PlacedRow, Row, Step }
-import ./printed { count_for, is_worked_by, more_for, number_for, times_for, until_for }
+import ./printed {
+  count_for, is_worked_by, lines_above, more_for, repeat_for, number_for, times_for, until_for,
+}
 
 // Whether two parts have the same numbers for a size, which is at `position` in one and at `moved`
 // in the other.
@@ -57,6 +59,13 @@ pub proof fn other_numbers_are_ignored(design: Design, position: Size, other: De
   }
 
   same_rows(design.rows, position, other.rows, moved)
+  prove every index in 0..=design.rows.size {
+    lines_above(design, position, index) == lines_above(other, moved, index)
+  } by {
+    same_rows(design.rows[..index], position, other.rows[..index], moved)
+  }
+
+  same_repeats(design, position, other, moved, design.repeats.size)
 }
 
 // Whether `other` is this repeat once a row has been added at `at`, inside it or not.
@@ -80,6 +89,14 @@ pub proof fn skipped_row_is_ignored(design: Design, other: Design, at: Size, pos
 
   prove other.rows == other.rows[..at] + [other.rows[at]] + other.rows[at + 1..]
   prove printed.rows_for(design, position) == printed.rows_for(other, position)
+  prove every index in 0..=other.rows.size {
+    lines_above(other, position, index)
+      == lines_above(design, position, if index > at { index - 1 } else { index })
+  } by {
+    skipped_row_has_no_line(design, other, at, position, index)
+  }
+
+  same_repeats(design, position, other, position, design.repeats.size)
 }
 
 // `other` has one more part than `row`, at `at`. It isn't open, and this size works none of it.
@@ -97,6 +114,65 @@ pub proof fn unworked_part_is_ignored(row: Row, other: Row, at: Size, position: 
   prove other.parts == other.parts[..at] + [other.parts[at]] + other.parts[at + 1..]
   prove printed.part_for(other.parts[at], position).size == 0
   prove printed.row_for(row, position) == printed.row_for(other, position)
+}
+
+// `other` has one more repeat than `design`, at `at`. This size skips all its rows, or else works
+// it 0 more times and it states no count.
+pub proof fn unworked_repeat_is_ignored(design: Design, other: Design, at: Size, position: Size) {
+  require at < other.repeats.size
+  require identical(other.sizes, design.sizes), identical(other.rows, design.rows)
+  require identical(design.repeats[..], other.repeats[..at] + other.repeats[at + 1..])
+
+  spec added = other.repeats[at]
+
+  require (more_for(added, position) == 0 and added.repeat.stated is none)
+    or every placed in other.rows[added.start..added.end] { not is_worked_by(placed.row, position) }
+
+  claim if design.instructions_at(position) returns before {
+    if other.instructions_at(position) returns after { after == before }
+  }
+
+  prove identical(
+    other.rows[..added.end],
+    other.rows[..added.start] + other.rows[added.start..added.end],
+  )
+  prove repeat_for(other, added, position) is none
+  prove identical(other.repeats[..], other.repeats[..at] + [added] + other.repeats[at + 1..])
+  prove design.repeats.filter_map(it => repeat_for(design, it, position))
+    == design.repeats.filter_map(it => repeat_for(other, it, position))
+  prove printed.repeats_for(design, position) == printed.repeats_for(other, position)
+  prove printed.rows_for(design, position) == printed.rows_for(other, position)
+}
+
+proof fn skipped_row_has_no_line(
+  design: Design,
+  other: Design,
+  at: Size,
+  position: Size,
+  index: Int,
+) {
+  require at < other.rows.size, 0 <= index <= other.rows.size
+  require design.rows == other.rows[..at] + other.rows[at + 1..]
+  require not is_worked_by(other.rows[at].row, position)
+
+  claim lines_above(other, position, index)
+    == lines_above(design, position, if index > at { index - 1 } else { index })
+
+  if index > 0 {
+    skipped_row_has_no_line(design, other, at, position, index - 1)
+  }
+}
+
+proof fn same_repeats(design: Design, position: Size, other: Design, moved: Size, count: Int) {
+  require design.repeats.size == other.repeats.size, 0 <= count <= design.repeats.size
+  require every i in 0..count {
+    repeat_for(design, design.repeats[i], position) == repeat_for(other, other.repeats[i], moved)
+  }
+
+  claim design.repeats[..count].filter_map(placed => repeat_for(design, placed, position))
+    == other.repeats[..count].filter_map(placed => repeat_for(other, placed, moved))
+
+  if count > 0 { same_repeats(design, position, other, moved, count - 1) }
 }
 
 proof fn same_steps(steps: [Step], position: Size, others: [Step], moved: Size) {

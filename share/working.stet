@@ -117,6 +117,11 @@ pub fn Attempt.new(line: Line, available: Int) -> Attempt {
 
   var takes = 0, makes = 0, open_times = List<Int>()
   for index, part in line.repeats {
+    invariant takes == uses(line.repeats[..index], available)
+    invariant makes == leaves(line.repeats[..index], available)
+    invariant every i in 0..index { stops_right(line.repeats, available, i) }
+
+    proof part_adds_its_stitches(line.repeats, available, index)
     each_time = takes_each_time(part)
     var times: Int = part.times
     if part.until is some(until) {

@@ -114,7 +114,9 @@ pub fn Pattern.corrected(self, design: Design, now: Moment) -> Pattern {
 
   // So saving the result keeps the store's rules.
   claim rules.cancels_just_changed_sizes(self, result)
-  claim if rules.approved_sizes_add_up(self) { rules.approved_sizes_add_up(result) }
+  claim if rules.approved_sizes_add_up(self) returns true {
+    if rules.approved_sizes_add_up(result) returns still_add_up { still_add_up }
+  }
 
   var reviews = Map<Int, Review>()
   for size_id, review in @reviews {
@@ -140,7 +142,9 @@ pub fn Pattern.decide(edit self, size_id: Int, decision: Decision) {
 
   // So saving the result keeps the store's rules.
   claim rules.cancels_just_changed_sizes(old self, self)
-  claim if rules.approved_sizes_add_up(old self) { rules.approved_sizes_add_up(self) }
+  claim if rules.approved_sizes_add_up(old self) returns true {
+    if rules.approved_sizes_add_up(self) returns still_add_up { still_add_up }
+  }
 
   if decision.verdict is :approved and not decision.instructions.adds_up() {
     why: Str = if decision.instructions.lines.is_empty() {

@@ -63,6 +63,14 @@ pub fn cancels_just_changed_sizes(before: Pattern, after: Pattern) -> Bool {
 
 // Whether each approved size has the instructions that its editor saw, and those add up.
 pub fn approved_sizes_add_up(pattern: Pattern) -> Bool {
+  claim result == (every size_id, review in pattern.reviews {
+    if pattern.is_approved(size_id) {
+      pattern.design.instructions(size_id) == review.decision.instructions
+        and review.decision.instructions.lines.size > 0
+        and review.decision.instructions.reaches_the_end()
+    }
+  })
+
   pattern.reviews.all((size_id, review) => {
     not pattern.is_approved(size_id)
       or (pattern.design.instructions(size_id) == review.decision.instructions

@@ -23,6 +23,17 @@ proof fn part_keeps_its_stitches(part: Part, position: Size, available: Int) {
   brackets_add_no_stitches(printed.runs_for(part.steps, position), available)
 }
 
+proof fn later_parts_get_the_rest(first: [Repeat], later: [Repeat], available: Int) {
+  claim working.knitted(first + later, available)
+    == working.knitted(first, available)
+      + working.knitted(later, available - working.uses(first, available))
+
+  if later.size > 0 {
+    later_parts_get_the_rest(first, later[..later.size - 1], available)
+    prove identical((first + later)[..first.size + later.size - 1], first + later[..later.size - 1])
+  }
+}
+
 proof fn parts_keep_their_stitches(parts: [Part], position: Size, available: Int) {
   claim working.knitted(parts.flat_map(part => printed.part_for(part, position)), available)
     == printed.row_stitches(parts, position, available)
@@ -32,6 +43,12 @@ proof fn parts_keep_their_stitches(parts: [Part], position: Size, available: Int
     parts_keep_their_stitches(before, position, available)
     remaining = available - stitches.taken_by(printed.row_stitches(before, position, available))
     part_keeps_its_stitches(last, position, remaining)
+    first = before.flat_map(part => printed.part_for(part, position))
+    later_parts_get_the_rest(first, printed.part_for(last, position), available)
+    prove identical(
+      parts.flat_map(part => printed.part_for(part, position)),
+      first + printed.part_for(last, position),
+    )
   }
 }
 

@@ -18,3 +18,19 @@ proof fn runs_add_up(runs: [Run], weight: fn(Stitch) -> Int) {
     repeating_multiplies([last.stitch], last.count, weight)
   }
 }
+
+proof fn part_adds_its_stitches(parts: [Repeat], available: Int, index: Int) {
+  require 0 <= index < parts.size
+
+  spec used = uses(parts[..index], available)
+  spec times = times_worked(parts[index], available - used)
+  claim uses(parts[..index + 1], available) == used + times * taken_by(once(parts[index]))
+  claim leaves(parts[..index + 1], available)
+    == leaves(parts[..index], available) + times * made_by(once(parts[index]))
+
+  prove identical(parts[..index + 1][..index], parts[..index])
+  prove knitted(parts[..index + 1], available)
+    == knitted(parts[..index], available) + once(parts[index]).repeat(times)
+  repeating_multiplies(once(parts[index]), times, stitch => stitch.takes)
+  repeating_multiplies(once(parts[index]), times, stitch => stitch.makes)
+}
