@@ -1,4 +1,6 @@
-import ../share/design { GarmentSize, Part, PlacedRow, Row, Step, max_steps }
+import ../share/design {
+  GarmentSize, Part, PlacedRepeat, PlacedRow, Row, RowRepeat, Step, max_steps,
+}
 import ../share/instructions { Count }
 import ../share/reading
 import ../share/stitches { Stitch }
@@ -162,9 +164,12 @@ type Slip =
   | add_step(row: Third, counts: Graded)
   | repeat(row: Third, size: Third, times: Third)
   | annotate(row: Third)
+  | open(row: Third, until: Graded)
+  | state(row: Third, counts: Graded?)
+  | repeat_rows(row: Third, other: Third, more: Graded, stated: Graded?)
 
 fn slipped(design: Design, slip: Slip) -> Design {
-  var rows = copy design.rows
+  var rows = copy design.rows, repeats = copy design.repeats
   match slip {
     :renumber(row, size) => rows[row].row.parts[0].steps[0].counts[size] += 1
     :skip(row, size) => rows[row].row.is_worked[size] = false
@@ -180,12 +185,22 @@ fn slipped(design: Design, slip: Slip) -> Design {
     :repeat(row, size, times) => {
       var each_size: List<Count> = rows[row].row.parts[0].times else [1, 1, 1]
       each_size[size] = times
-      rows[row].row.parts[0].times = each_size
+      rows[row].row.parts[0] = Part { ..rows[row].row.parts[0], times: each_size, until: none }
     }
     :annotate(row) => rows[row].row.note = "Change color."
+    :open(row, until) => {
+      rows[row].row.parts[0] = Part { ..rows[row].row.parts[0], times: none, until: graded(until) }
+    }
+    :state(row, counts) => rows[row].row.stated = counts.map(graded)
+    :repeat_rows(row, other, more, stated) => {
+      (start, end) = (min(row, other), max(row, other) + 1)
+      repeat = RowRepeat { more: graded(more), stated: stated.map(graded) }
+      repeats.retain(it => it.end <= start or end <= it.start)
+      repeats.push(PlacedRepeat { id: "", start, end, repeat })
+    }
   }
 
-  Design { ..design, rows }
+  Design { ..design, rows, repeats: repeats.sorted_by(it => it.start) }
 }
 
 fn has_room(row: Row) -> Bool { row.parts.sum(part => part.steps.size) < max_steps }
@@ -194,7 +209,7 @@ fn has_room(row: Row) -> Bool { row.parts.sum(part => part.steps.size) < max_ste
 // of the code that picks out or writes a size's instructions.
 fn printed(design: Design, size: Size) -> List<Text> {
   var page = List<Text>()
-  for placed in design.rows {
+  for index, placed in design.rows {
     if not placed.row.is_worked[size] { continue }
     var phrases = List<Text>()
     for part in placed.row.parts {
@@ -203,15 +218,31 @@ fn printed(design: Design, size: Size) -> List<Text> {
         if step.counts[size] != 0 { inside.push("{step.stitch.name} x{step.counts[size]}") }
       }
 
+      if part.until is some(until) {
+        phrases.push("[{inside.join(", ")}] to last {until[size]}")
+        continue
+      }
+
       times: Int = if part.times is some(each_size) { each_size[size] } else { 1 }
       if times == 1 { phrases.extend(inside) }
       if times > 1 and inside.size > 0 { phrases.push("[{inside.join(", ")}] x{times}") }
     }
 
-    page.push("{phrases.join(", ")}. {placed.row.note}")
+    page.push("{phrases.join(", ")}. {count_in(placed.row.stated, size)} {placed.row.note}")
+
+    // A repeat is printed under the last of its rows that this size works.
+    around = design.repeats.first_where(it => it.start <= index < it.end) else continue
+    if design.rows[index + 1..around.end].any(it => it.row.is_worked[size]) { continue }
+    if around.repeat.more[size] == 0 and around.repeat.stated is none { continue }
+    length = design.rows[around.start..around.end].count(it => it.row.is_worked[size])
+    page.push("Last {length} x{around.repeat.more[size]}. {count_in(around.repeat.stated, size)}")
   }
 
   page
+}
+
+fn count_in(stated: List<Count>?, size: Size) -> Text {
+  if stated is some(counts) { "{counts[size]} sts" } else { "" }
 }
 
 // This goes by the printed page, and not by how the code compares instructions.
