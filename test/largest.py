@@ -121,12 +121,46 @@ def check_back_catalog(designer, editor):
         assert sum(row["sizes"][0]["status"] == "approved" for row in chart) == 126
 
 
+def check_largest_shaping(designer, editor):
+    """Every part is open, every row has a repeat, every count is stated, and each size works 2,000 rows."""
+    note, count = "🧶" * 200, 9_999
+    stops = [200 * (STEPS - 1 - part) for part in range(STEPS)]
+    mores = [5] * (ROWS - 1) + [205]
+    sizes = [dict(id=size, name=f"Size {size}", cast_on=count) for size in SIZE_IDS]
+    pattern = designer.call("patterns/create", new=dict(details=dict(title="Throw"), sizes=sizes))
+    parts = [dict(id=stop, steps=[dict(stitch="k", counts=[1] * SIZES)], until=[stop] * SIZES) for stop in stops]
+    row = dict(parts=parts, is_worked=[True] * SIZES, note=note, stated=[count] * SIZES)
+    repeats = [dict(id="", start=at, end=at + 1, repeat=dict(more=[more] * SIZES, stated=[count] * SIZES, note=note)) for at, more in enumerate(mores)]
+    in_sizes = dict(id=pattern, size_ids=SIZE_IDS)
+    timed("paste shaping", lambda: designer.call("rows/paste", row_ids=[], pasted=dict(rows=[row] * ROWS, repeats=repeats), **in_sizes))
+    designer.call("patterns/set_sent", id=pattern, is_sent=True)
+
+    line = dict(repeats=[dict(runs=[dict(stitch="k", count=1)], times=1, until=stop) for stop in stops], note=note, stated=count)
+    line_repeats = [dict(start=at, end=at + 1, more=more, stated=count, note=note) for at, more in enumerate(mores)]
+    for size in SIZE_IDS:
+        instructions = dict(size_name=f"Size {size}", cast_on=count, lines=[line] * ROWS, line_repeats=line_repeats)
+        timed("approve shaping", lambda: editor.call("reviews/decide", id=pattern, seen=dict(size_id=size, instructions=instructions), verdict="approved"))
+
+    design = timed("read shaping", lambda: designer.call("sheets/one", id=pattern))["design"]
+    last, row_id = design["repeats"][-1], design["rows"][-1]["id"]
+    was = dict(first_id=row_id, last_id=row_id, repeat=last["repeat"])
+    now = dict(was, repeat=dict(last["repeat"], more=[205] * (SIZES - 1) + [204]))
+    timed("change a repeat", lambda: designer.call("repeats/change", repeat_id=last["id"], edited=dict(was=was, now=now), **in_sizes))
+    statuses = [size["status"] for size in editor.call("sheets/one", id=pattern)["sizes"]]
+    assert statuses == ["approved"] * (SIZES - 1) + ["corrected"], statuses
+    timed("remove a repeat", lambda: designer.call("repeats/delete", id=pattern, repeat_id=last["id"], seen=now))
+    timed("move over repeats", lambda: designer.call("rows/move", id=pattern, row_id=row_id, before=design["rows"][0]["id"]))
+    timed("add a repeat", lambda: designer.call("repeats/add", chosen=was, **in_sizes))
+    timed("delete a repeated row", lambda: designer.call("rows/delete", id=pattern, seen=design["rows"][0]))
+    timed("reverse the sizes", lambda: designer.call("patterns/change_sizes", id=pattern, change=dict(was=sizes, now=sizes[::-1])))
+
+
 def check_disabled_designer(editor):
     """None of the designer's patterns is ready, so they're all left off."""
     ann = next(person for person in editor.call("people/list") if person["name"] == "Ann")
     editor.call("people/set_disabled", id=ann["id"], is_disabled=True)
     assert timed("left off", lambda: editor.call("chart/rows")) == []
-    assert len(timed("brought back", lambda: editor.call("chart/rows", show_disabled=True))) == 326
+    assert len(timed("brought back", lambda: editor.call("chart/rows", show_disabled=True))) == 327
 
 
 settings = dict(os.environ, SMTP="log", ADMIN_EMAIL="admin@example.com", ADMIN_PASSWORD="a-password")
@@ -137,6 +171,7 @@ try:
     check_largest_pattern(*people)
     check_large_chart(*people)
     check_back_catalog(*people)
+    check_largest_shaping(*people)
     check_disabled_designer(people[1])
 finally:
     server.terminate()
