@@ -183,6 +183,12 @@ pub fn Cell.available(self) -> Int? {
 pub fn available_at(design: Design, index: Size) -> List<Int?> {
   require index <= design.rows.size
 
+  claim result.size == design.sizes.size
+  claim every position in 0..result.size {
+    own = design.above(index).instructions_at(position)
+    result[position] == own.carried_to(own.knitted_out().size)
+  }
+
   above = design.above(index)
   List.filled_by(design.sizes.size, position => above.instructions_at(position).carried_to_end())
 }
