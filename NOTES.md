@@ -43,11 +43,11 @@
 - If a size's instructions change while an editor has its screen open, their next Approve or Return is stopped once, with a warning. That includes a change made while the pattern was taken back, or their session had ended. Reopening the screen stops nothing, and an untouched one is reloaded when its session ends, which counts as reopening it. If an approved size is corrected while it's in view, the Approve button that then first appears isn't stopped.
 - A size that's changed and then changed back can still be decided on from the screen that showed it before.
 - Returning a size takes a note. Once its instructions change, it's back with the editors.
-- "What has changed since" gives each changed or added row the number that it has today. A removed row goes by the row that it came after, or the cast-on. A row that was only renumbered isn't a change, and where identical rows leave it unclear which was added or removed, any of them may be named. It also shows a new name, cast-on or note.
+- "What has changed since" gives each changed or added row the number that it has today. A removed row goes by the row that it came after, or the cast-on. A row that was only renumbered isn't a change, and where identical rows leave it unclear which was added or removed, any of them may be named. It also shows a new name, cast-on or note. After the rows it lists each repeat that was added, removed or changed, which includes gaining or losing a row, but not being renumbered.
 - Any editor can replace an earlier decision on a size, including someone else's.
 - A pattern is ready when it has been sent and all its sizes are approved.
 - A pattern that's taken back is a draft again, and keeps its decisions. Only a draft can be deleted, and its history goes with it. A designer may take back and delete even a ready pattern.
-- In each row, a new size copies the size before it, or the old first size if it's put at the front.
+- In each row and repeat, a new size copies the size before it, or the old first size if it's put at the front.
 - A row's note is only text. A repeat that's written there, such as "Repeat 5 times", isn't counted.
 - If another tab deletes the row that a new one is being built above, the new one takes its place.
 - Numbers are typed without thousands commas.

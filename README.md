@@ -1,6 +1,6 @@
 # Stitch Check
 
-A knitting magazine's pattern checker. A designer enters the cast-on for each size and builds the rows, in a form or by pasting notation such as `[k6, k2tog] 10 (11, 12) times`. Numbers are typed without thousands commas, as in `k1000`, since a comma separates the sizes' numbers. The app follows the stitch count in every size, and points to the first row that fails. Editors approve or return each size, and a chart shows which are ready. A correction cancels approval for just the sizes that it changes, and the editor is shown which rows changed.
+A knitting magazine's pattern checker. A designer enters the cast-on for each size and builds the rows, in a form or by pasting notation such as `[k6, k2tog] 10 (11, 12) times`. A row can have open parts, such as `k to last 3 sts`, and a run of rows can be repeated, as in `Repeat rows 1-6 14 (16, 18) more times`. Either can state its count, as in `Purl. 78 (86, 94) sts`. "How to write a row", on a pattern's screen, explains them all. Numbers are typed without thousands commas, as in `k1000`, since a comma separates the sizes' numbers. The app follows the stitch count in every size, through every repeat, and points to the first failure that a knitter would meet. Editors approve or return each size, and a chart shows which are ready. A correction cancels approval for just the sizes that it changes, and the editor is shown which rows and repeats changed.
 
 ## Starting it
 It's written in Stet. The tests and `stet run --watch` need Node 22.15 or later, and the scripts in test/ also need Python 3.
@@ -16,7 +16,7 @@ Open http://127.0.0.1:8081. Anyone can join as a designer, with a code that's ma
 The proofs cover calls that end without a panic or running out of memory or time, and take Stet's store and sign-in on trust.
 
 **For every change that the server can make** (src/state.stet, src/rules.stet). These are also checked as each change is saved. Of data that another release saved, only the first is checked, at the start.
-- An approved size has at least one row, each row uses exactly the stitches left by the one before, and its instructions are the ones recorded with the approval.
+- An approved size has at least one row, and its instructions are the ones recorded with the approval. Knitted out with every repeat, each row uses exactly the stitches left by the one before, each open part stops where it says, and each stated count is true.
 - An approval or a return ends when its own size's instructions change. Otherwise it lasts, unless an editor replaces it or the pattern is deleted.
 - Only a pattern's designer can change its details, sizes or rows, send it, take it back or delete it. Only a draft is deleted.
 - Only an editor can approve or return a size, in their own name, on someone else's pattern that has been sent, and on the instructions that it has then.
@@ -24,13 +24,15 @@ The proofs cover calls that end without a panic or running out of memory or time
 - While a pattern is sent or has a decision on it, each change to its title, issue or description adds an entry with the whole old and new text of just the details that changed.
 
 **Of a size's instructions** (share/design.stet, share/other_sizes.stet). share/printed.stet says what they should be.
-- They're its name, its cast-on, and the rows that it works, in order and with their notes. No stitch is lost, added or moved, and nothing is there that it works 0 times.
-- Its rows stay the same when another size's numbers change, when other sizes are added, moved or removed, and when a row that it skips or a part that it doesn't work is added or removed.
+- They're its name, its cast-on, and the rows that it works, in order and with their notes, its own stated counts and their open parts as written. No stitch is lost, added or moved, and no stitch or bracketed repeat is there whose number is 0.
+- They have each repeat of rows, with the size's own rows and numbers, unless it skips all those rows, or works it 0 more times with no stated count.
+- Its rows and repeats stay the same when another size's numbers change, when other sizes are added, moved or removed, and when a row that it skips, a counted part that it doesn't work or a repeat that's left out for it is added or removed. That takes it that each repeat keeps its other rows, which is only tested.
 
-**Of the count** (share/instructions.stet, share/tally.stet).
+**Of the count** (share/working.stet, share/instructions.stet, share/tally.stet).
 - What a row uses and leaves is the sum of its stitches, worked one at a time.
-- The failure that's worked out for a size is its first, by the pattern's own row numbers, even if it skips rows. It has the right two counts, and names the last row that the size worked. There's none if every row fits, and a size that has rows adds up just then.
-- Each cell that's worked out for the count table is right, and so is the count that a new row is checked against.
+- A size that has rows adds up just when, knitted out with every repeat, each open part uses a stitch and stops with just its number remaining, each row uses exactly what's left, no row with an open part leaves over 9,999, and each stated count is true: a row's the first time, and a repeat's after the last.
+- The failure that's worked out for a size is the first that its knitter meets. It names the right repeat, or the right row and time by the pattern's own numbers, even if the size skips rows. It has the right counts, and names what the size worked last. There's none just if nothing goes wrong.
+- The count table's cells are right for each row's first time, and for the end of each repeat that's in the size's instructions. So is the count that a new row is checked against.
 
 **Of a decision** (src/fair_decisions.stet).
 - It's accepted just when an editor makes it on someone else's sent pattern, the size still has the instructions and the time of last decision that their page sent, and it's an approval that adds up or a return with a note.
@@ -44,6 +46,7 @@ The proofs cover calls that end without a panic or running out of memory or time
 - A pattern's reply has each size's latest verdict and note, and says whether a correction has ended it.
 
 ## What's only checked as it runs
+- No repeats overlap, and no size works over 2,000 rows. Those are conditions of the type `Design`.
 - Only an editor can set someone else's name.
 - The server keeps a list of who is disabled, and each change to it agrees with that person's account. The compiler checks that only one mutation disables or enables anyone. It's only tested that this mutation updates the list, and that each start brings it up to date.
 
@@ -51,7 +54,10 @@ The proofs cover calls that end without a panic or running out of memory or time
 - Everything that the page draws or sends. That includes putting the proved counts and row numbers in the right places, the wording of a failure, the drawings, and that a decision is sent with the instructions that were on the screen.
 - That an editor is stopped once if a size changes while its screen is open. src/warnings.tests also tries that when the pattern is taken back, the size is removed, or the editor is demoted, signed out or offline in between.
 - Which stitches are increases or decreases, and how many each increase uses. It's proved that an increase adds one, and that a decrease turns two into one.
-- Which rows are shown as changed, added or removed, and their numbers. share/row_changes.tests undoes the changes by those numbers, and compares them with a search for the fewest.
+- How many times each open part is first worked, how many rows a size works in all, the counts that are drawn, and the count shown for a repeat that isn't in a size's instructions. share/knitter.tests compares those, and each failure's place, with knitting generated patterns a stitch at a time.
+- Which of its reasons is given for an open part that fails.
+- What adding, moving or deleting a row does to a repeat.
+- Which rows and repeats are shown as changed, added or removed, and their numbers. share/row_changes.tests undoes the rows' changes by those numbers, and compares them with a search for the fewest.
 - Reading and writing notation, and what a new size copies.
 - That a correction saves the rows that it was asked to, and the statuses other than approved and returned. src/model.tests compares those with a plain model, on the real server.
 - That the history records each other event, that it has one entry for a save of the details and none if nothing changed, and that its pages leave none out.
@@ -60,10 +66,10 @@ The proofs cover calls that end without a panic or running out of memory or time
 - What happens when people act at once, a reply is lost or the server crashes.
 - Accounts, roles and mail.
 
-test/largest.py takes the largest allowed pattern through the built server, and then a chart with 125 more of them, before and after their designer is disabled.
+test/largest.py takes the largest allowed pattern through the built server, and then a chart with 125 more of them, before and after their designer is disabled. It also takes one in which every part is open and each size works 2,000 rows. That patterns from before open parts keep their counts and approvals was checked by hand, on data that the earlier build wrote.
 
 ## Where things are
-- share/ has the knitting, which the page and the server both use. Start at instructions.stet and design.stet. share/proofs/ has lemmas, which a reader can skip.
+- share/ has the knitting, which the page and the server both use. Start at instructions.stet and design.stet. working.stet counts one row, and arranging.stet has the changes to rows and repeats. share/proofs/ has lemmas, which a reader can skip.
 - src/ is the server. pattern.stet has corrections and decisions, and access.stet says who may do what.
 - site/ is the page, which starts in site/src/app.stet.
 - NOTES.md has the rules, and any open question about SPEC.md.
@@ -72,7 +78,7 @@ The page uses Stet's look, data_table, sortable, dialog, menus, tabs, toasts, to
 - Changes are drawn from the diff library's words and not by diff_view, which speaks of paragraphs or lines and can't say which row a removed one came after.
 - A pattern's rows move by a menu, since sortable doesn't suit a table.
 - The row builder is a form and not data_table's grid, since a row has nested repeats and is saved as a whole.
-- A stitch is picked with a plain select, since nine choices don't need a combobox.
+- A stitch is picked with a plain select, since nine choices don't need a combobox. So are a repeat's first and last rows, which are in the order of their numbers.
 - The drawings are small enough to see whole, so they aren't zoomable. No screen needs panes or shortcuts.
 
 ## Putting it online
