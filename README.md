@@ -66,7 +66,7 @@ The proofs cover calls that end without a panic or running out of memory or time
 - What happens when people act at once, a reply is lost or the server crashes.
 - Accounts, roles and mail.
 
-test/largest.py takes the largest allowed pattern through the built server, and then a chart with 125 more of them, before and after their designer is disabled. It also takes one in which every part is open and each size works 2,000 rows. That patterns from before open parts keep their counts and approvals was checked by hand, on data that the earlier build wrote.
+test/largest.py takes the largest allowed pattern through the built server, and one in which every part is open and each size works 2,000 rows. slow/back_catalog.sh, which has to be run by hand, takes a chart with 126 of the largest, before and after their designer is disabled. That patterns from before open parts keep their counts and approvals was checked by hand, on data that the earlier build wrote.
 
 ## Where things are
 - share/ has the knitting, which the page and the server both use. Start at instructions.stet and design.stet. working.stet counts one row, and arranging.stet has the changes to rows and repeats. share/proofs/ has lemmas, which a reader can skip.

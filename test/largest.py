@@ -5,6 +5,7 @@ import json
 import os
 import re
 import subprocess
+import sys
 import time
 import urllib.error
 import urllib.request
@@ -155,12 +156,12 @@ def check_largest_shaping(designer, editor):
     timed("reverse the sizes", lambda: designer.call("patterns/change_sizes", id=pattern, change=dict(was=sizes, now=sizes[::-1])))
 
 
-def check_disabled_designer(editor):
+def check_disabled_designer(editor, pattern_count):
     """None of the designer's patterns is ready, so they're all left off."""
     ann = next(person for person in editor.call("people/list") if person["name"] == "Ann")
     editor.call("people/set_disabled", id=ann["id"], is_disabled=True)
     assert timed("left off", lambda: editor.call("chart/rows")) == []
-    assert len(timed("brought back", lambda: editor.call("chart/rows", show_disabled=True))) == 327
+    assert len(timed("brought back", lambda: editor.call("chart/rows", show_disabled=True))) == pattern_count
 
 
 settings = dict(os.environ, SMTP="log", ADMIN_EMAIL="admin@example.com", ADMIN_PASSWORD="a-password")
@@ -170,9 +171,12 @@ try:
     people = sign_in()
     check_largest_pattern(*people)
     check_large_chart(*people)
-    check_back_catalog(*people)
-    check_largest_shaping(*people)
-    check_disabled_designer(people[1])
+    if "--back-catalog" in sys.argv:  # slow/back_catalog.sh passes this.
+        check_back_catalog(*people)
+        check_disabled_designer(people[1], 326)
+    else:
+        check_largest_shaping(*people)
+        check_disabled_designer(people[1], 202)
 finally:
     server.terminate()
     server.wait()
