@@ -1,8 +1,7 @@
 # Notes
 
 ## Open questions about the spec
-- Should the limit of 9,999 stitches also fail a row that has no open part? For now it doesn't, since a saved pattern may have such a row, and has to keep its count and its approvals.
-- Should moving a repeat's first row up, or its last row down, move the whole repeat? For now that move is refused, so two repeats can't change places unless one is removed first.
+None.
 
 ## Rules that must always hold
 1. A size adds up just when, knitted out with every repeat, each row uses exactly the stitches left by the row before it and each stated count is true. The first row uses the stitches that were cast on. Only a size that adds up is approved.
@@ -19,6 +18,7 @@
 12. Repeats of rows never overlap or nest, and moving a row never takes it into or out of one.
 13. No size works over 2,000 rows, repeats included.
 14. Patterns that an earlier release saved keep their counts and approvals.
+15. The button that approves the waiting sizes never approves a size that doesn't add up, and never replaces a return. Each approval that it gives is like any other.
 
 ## Other rules
 - Anyone who joins is a designer. An admin makes people editors. Editors and admins can design too, and an admin is also an editor.
@@ -28,12 +28,13 @@
 - A stitch or a bracketed repeat whose number is 0 isn't in that size's instructions. An open part always is, and if all its stitches have the number 0, it uses no stitch and fails.
 - A repeat of rows isn't in the instructions, or on the screen, of a size that skips all its rows, or that works it 0 more times with no stated count. Nor then is its note.
 - An open part is worked until just its number of stitches remain, which may be 0 times. "To last 0 sts" is "to end", and "[k1] to end" is "k to end".
-- A row is checked in this order: each open part in turn (too few remain, it uses no stitch, it doesn't go in evenly), that the row uses what's left, that a row with an open part leaves at most 9,999, and its stated count.
+- A row is checked in this order: each open part in turn (too few remain, it uses no stitch, it doesn't go in evenly), that the row uses what's left, that a row with an open part leaves at most 9,999, and its stated count. A row with no open part may leave more.
 - "Knit" and "Purl" are read as a whole row, or before "to end" or "to last". "k2 to end" and "rep from * 3 times" are ambiguous, and are refused.
 - A row's stated count is checked the first time that it's worked, and a repeat's after the last, even with 0 more times. It has a number for every size, which is ignored in a size that skips the row, or all of the repeat's rows.
 - A typed repeat of rows needs the word "more", goes by the pattern's own row numbers and not by pasted labels, and ends at the row just above it. It's stopped if another tab has added, moved or deleted a row that the screen hasn't shown yet.
-- A row that's added between two of a repeat's rows joins it, and one that's added just above or below the repeat doesn't. Deleting a row shortens its repeat, and deleting the only row removes it. A repeat's rows move only within it, and other rows step over it whole.
-- A row that fails on a later time through shows its first count in the table, and the failure under that. The row builder checks a row's first time only.
+- A row that's added between two of a repeat's rows joins it, and one that's added just above or below the repeat doesn't. Deleting a row shortens its repeat, and deleting the only row removes it. A repeat's rows move only within it, so its first can't move up nor its last down. Other rows step over it whole.
+- A row that fails on a later time through shows its first count in the table, and the failure under that. The row builder says which time it fails, in place of that size's tick, and follows what's typed. It keeps the tick if another row or a repeat fails first.
+- Each repeat of rows has a bar of its own. On a size's screen, that begins at the first of its rows that the size works.
 - The row builder counts on from the row above, even past a mistake. It shows "?" if that depends on an open part that can't be worked.
 - A size can skip a row, and its count then carries over. That has to be said outright: a row of zeros isn't skipped, and fails.
 - A size with no rows can't be approved.
@@ -41,6 +42,9 @@
 - A pattern that doesn't add up can still be saved and sent.
 - Undoing a correction doesn't bring an approval back.
 - If a size's instructions change while an editor has its screen open, their next Approve or Return is stopped once, with a warning. That includes a change made while the pattern was taken back, or their session had ended. Reopening the screen stops nothing, and an untouched one is reloaded when its session ends, which counts as reopening it. If an approved size is corrected while it's in view, the Approve button that then first appears isn't stopped.
+- On "All sizes", an editor has one button that approves each size that's "To review" or "Corrected", with no note and no confirmation. Each gets its own approval and history entry, in the order of the sizes. The editor stays there, and is told which were approved.
+- That button is stopped once, with the same warning, if a size that it would approve has been changed or added since the screen was opened, even if that's what brought the button. A change to any other size stops nothing.
+- A press approves all the sizes that its button counted, or none. It's refused if the screen hasn't yet shown that one of them was changed, moved, removed or decided on. A size that the button didn't count is left waiting.
 - A size that's changed and then changed back can still be decided on from the screen that showed it before.
 - Returning a size takes a note. Once its instructions change, it's back with the editors.
 - "What has changed since" gives each changed or added row the number that it has today. A removed row goes by the row that it came after, or the cast-on. A row that was only renumbered isn't a change, and where identical rows leave it unclear which was added or removed, any of them may be named. It also shows a new name, cast-on or note. After the rows it lists each repeat that was added, removed or changed, which includes gaining or losing a row, but not being renumbered.
