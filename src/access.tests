@@ -16,6 +16,7 @@ import ./reviews { SizeOnScreen, deciding }
 import ./rows { adding, rewriting, rows_of, typing, written }
 import ./sample
 import ./sheets { Sheet }
+import ./waiting { pressing, pressing_on }
 import ./history
 import ./reset
 
@@ -43,6 +44,9 @@ test "only an editor can tell what a member's email address is" with scenarios {
       () => admin.post_call(Server.people.invite("Ann", "ann@example.com", :designer)),
       () => admin.post_call(Server.people.invite("Ann", "amy@example.com", :designer)),
     )
+
+    seen = sheet_of(admin, sent(admin))
+    for outsider in [bo, anonymous()] { probe(outsider, seen) }
   })
 }
 
@@ -70,6 +74,7 @@ fn probe(outsider: TestClient, sheet: Sheet) {
     outsider.post_call(Server.history.comment(id, "Hello.")),
     outsider.post_call(Server.reviews.decide(id, Seen.of(shown), :approved)),
     outsider.post_call(Server.reviews.decide(id, Seen.of(shown), :returned, "No.")),
+    outsider.post_call(pressing_on(sheet)),
     outsider.post_call(Server.rows.add(id, Seen.of(size_ids), first.id, [row])),
     outsider.post_call(Server.rows.paste(id, Seen.of(size_ids), [], Pasted { rows: [row] })),
     outsider.post_call(
@@ -178,7 +183,7 @@ fn set_up_users(name: Str) -> Customer {
   Customer {
     people: [user],
     staff: [copy admin, copy clerk],  // They may see every user's data.
-    staff_only: ["/_calls/people/*", "/_calls/reviews/decide"],
+    staff_only: ["/_calls/people/*", "/_calls/reviews/decide", "/_calls/reviews/approve_waiting"],
     refused: [(signed_out, "/_calls/account/my_name"), (clerk, only_for_admins)],
     leavers: [(leaver, admin.new_call(Server.people.set_disabled(leaver_id, true)))],
   }
@@ -203,4 +208,5 @@ fn use_a_pattern(designer: TestClient, reviewer: TestClient, name: Str) {
   _ = designer.send(recounting(designer, id, [2, 2, 2]))
   designer.send(Server.patterns.set_sent(id, true))
   reviewer.send(deciding(reviewer, id, 0, :returned, "Check row 2."))
+  _ = reviewer.send(pressing(reviewer, sent(designer, title: "{name}'s cowl")))
 }

@@ -30,8 +30,8 @@ claim never uses private_rows.read_as except [
   state.State.invariants,
 ]
 
-// Only this decides on a size, and fair_decisions.stet proves that it goes by the editor's screen.
-claim never uses pattern.Pattern.decide except [reviews.decide]
+// Only these decide on a size, and fair_decisions.stet proves that they go by the editor's screen.
+claim never uses pattern.Pattern.decide except [reviews.decide, reviews.approve_waiting]
 
 // Only this disables or enables an account, and it keeps `State.disabled` in step.
 claim never uses members.disable except [people.set_disabled]

@@ -10,6 +10,7 @@ import ./main { play }
 import ./patterns { editor, sent }
 import ./reviews { deciding, statuses_of }
 import ./rows { rows_of }
+import ./waiting { pressing }
 import ./chart
 
 type Third = Int where 0 <= it <= 2
@@ -23,10 +24,11 @@ type Correction =
   | move_to_end(row: Third)
   | delete(row: Third)
 
-// Eve opens a size, and Ann may make a correction before Eve presses the button.
+// Eve opens a screen, and Ann may make a correction before Eve presses the button.
 type Action =
   | correct(Correction)
   | decide(size: Third, verdict: Verdict, meanwhile: Correction?)
+  | approve_waiting(meanwhile: Correction?)
   | send_or_take_back
   | crash
 
@@ -120,6 +122,19 @@ test "the server agrees with a plain model" (actions: Actions) with scenarios {
           expect if is_fair { status == 200 } else { 400 <= status < 500 }
           if is_fair {
             (model.verdicts[size], model.was_decided[size]) = (verdict, true)
+          }
+        }
+        :approve_waiting(meanwhile) => {
+          (press, on_screen) = (pressing(ann, id), copy model)
+          counted = [0, 1, 2].filter(size => model.status(size) is :waiting | :corrected)
+          if meanwhile is some(correction) { correct(edit model, ann, id, correction) }
+          is_fair = model.is_sent and counted.all(size => model.page(size) == on_screen.page(size))
+          status = eve.post_call(press).status()
+          expect if is_fair { status == 200 } else { 400 <= status < 500 }
+          for size in counted {
+            if is_fair {
+              (model.verdicts[size], model.was_decided[size]) = (:approved, true)
+            }
           }
         }
         :send_or_take_back => {

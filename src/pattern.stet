@@ -158,3 +158,20 @@ pub fn Pattern.decide(edit self, size_id: Int, decision: Decision) {
 
   @reviews[size_id] = Review { decision }
 }
+
+// Returns the pattern with each of these sizes approved, with no note.
+pub fn Pattern.with_approvals(self, size_ids: [Int], editor_id: Text, now: Moment) -> Pattern {
+  var approved = copy self
+  for size_id in size_ids {
+    instructions = @design.instructions(size_id) else panic("only a size that's there is approved")
+    approved.decide(size_id, Decision {
+      verdict: :approved,
+      note: "",
+      editor_id,
+      decided_at: now,
+      instructions,
+    })
+  }
+
+  approved
+}

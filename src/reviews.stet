@@ -1,12 +1,13 @@
-// An editor approves or returns one size.
+// An editor approves or returns one size, or approves all those that are waiting.
 import calls { Seen }
 import server/backend { Tx, User }
+import ../share/design { Design }
 import ../share/instructions { Instructions }
 import ../share/status { Verdict }
 import ./access
 import ./events { Decided }
 import ./history
-import ./pattern { Decision }
+import ./pattern { Decision, Pattern }
 import ./state { State }
 
 pub type Remark = events.Remark
@@ -47,4 +48,47 @@ export mutation decide(
   found.save(edit db, decided)
   event = Decided { size_name: instructions.size_name, verdict, note: note.trim() }
   history.record(edit db, edit tx, found, :decided(event))
+}
+
+// A size that's "To review" or "Corrected".
+pub data WaitingSize { size_id: Int, last_decided_at: Moment? }
+
+// Approves all the sizes that were waiting on the editor's screen, or else none, and returns their
+// names. It takes the design that was `shown`, since twelve sizes' instructions are far larger.
+export mutation approve_waiting(
+  user: User,
+  edit db: State,
+  edit tx: Tx,
+  id: Text,
+  shown: Design,
+  seen: Seen<List<WaitingSize>>,
+) -> List<Text> {
+  found = access.pattern(db, user, id, :decide)
+  seen.check_unchanged(still_waiting(found.pattern, shown, seen.value))
+  size_ids = seen.value.map(size => size.size_id)
+  found.save(edit db, found.pattern.with_approvals(size_ids, user.id, tx.now))
+
+  names = found.pattern.design.sizes.filter(it => size_ids.has(it.id)).map(it => Text(it.name))
+  for size_name in names {
+    event = Decided { size_name, verdict: :approved, note: "" }
+    history.record(edit db, edit tx, found, :decided(event))
+  }
+
+  names
+}
+
+// Those of `seen` that are waiting just as they were shown, in the order of the sizes.
+fn still_waiting(pattern: Pattern, shown: Design, seen: [WaitingSize]) -> List<WaitingSize> {
+  var still = List<WaitingSize>()
+  for position, size in pattern.design.sizes {
+    last_decided_at = pattern.reviews.get(size.id)?.decision.decided_at
+    waiting = WaitingSize { size_id: size.id, last_decided_at }
+    if seen.has(waiting)
+        and pattern.status_at(position).needs_editor()
+        and pattern.design.instructions(size.id) == shown.instructions(size.id) {
+      still.push(waiting)
+    }
+  }
+
+  still
 }

@@ -31,10 +31,13 @@ pub fn add(edit router: backend.Router) {
   people.add_routes(edit router)
   repeats.add_routes(edit router)
   reset.add_routes(edit router)
-  reviews.add_routes(edit router)
 
-  // The largest paste that's allowed comes to over 3 MB.
-  router.with(http.Options { max_body: 4_000_000 }, group => rows.add_routes(edit group))
+  // The largest paste that's allowed comes to over 3 MB, as does the design in an approval.
+  router.with(http.Options { max_body: 4_000_000 }, group => {
+    reviews.add_routes(edit group)
+    rows.add_routes(edit group)
+  })
+
   sample.add_routes(edit router)
   sheets.add_routes(edit router)
   backend.add_sign_out(edit router, database)

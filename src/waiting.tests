@@ -1,0 +1,152 @@
+// Approving all the waiting sizes with one press.
+import calls { Edit, ExportCall, Seen }
+import tasks
+import server/scenarios { TestClient, anonymous }
+import ../share/status { Status, Verdict }
+import ./account { joined }
+import ./main { play }
+import ./patterns { editor, sent, sheet_of }
+import ./reviews { WaitingSize, deciding, statuses_of }
+import ./rows { rewriting }
+import ./sheets { Sheet }
+import ./history
+
+with scenarios
+
+// The call that the button makes on this sheet.
+pub fn pressing_on(sheet: Sheet) -> ExportCall<List<Text>> {
+  approving(sheet, sheet.sizes.filter(size => size.status.needs_editor()).map(size => size.id))
+}
+
+pub fn pressing(reader: TestClient, id: Str) -> ExportCall<List<Text>> {
+  pressing_on(sheet_of(reader, id))
+}
+
+// This asks for these sizes, whether or not they're waiting.
+fn approving(sheet: Sheet, size_ids: [Int]) -> ExportCall<List<Text>> {
+  sizes = size_ids.map(size_id => WaitingSize {
+    size_id,
+    last_decided_at: sheet.reviews.first_where(it => it.size_id == size_id)?.decided_at,
+  })
+
+  Server.reviews.approve_waiting(sheet.id, sheet.design, Seen.of(sizes))
+}
+
+// The decisions in a pattern's history, oldest first.
+fn decisions_in(reader: TestClient, id: Str) -> List<Text> {
+  reader.send(Server.history.page(id, "")).entries.reversed().filter_map(entry => {
+    :decided(decided) = entry.event else return none
+    some(Text("{entry.author} {decided.verdict.name} {decided.size_name}"))
+  })
+}
+
+test "the approvals and their entries go in the order of the sizes, and not of their ids" {
+  play(() => {
+    (ann, eve) = (joined("ann"), editor("eve"))
+    id = sent(ann)
+    sizes = sheet_of(ann, id).design.sizes
+    _ = ann.send(Server.patterns.change_sizes(id, Edit.of(sizes, [sizes[2], sizes[0], sizes[1]])))
+    expect eve.send(pressing(eve, id)) == ["L", "S", "M"]
+    expect decisions_in(ann, id) == ["eve approved L", "eve approved S", "eve approved M"]
+    expect sheet_of(ann, id).reviews.all(it => it.editor == "eve" and it.note == "")
+  })
+}
+
+test "a call that names a size which isn't waiting, or names one twice, approves nothing" {
+  (rows, verdict, size_ids): (Str, Verdict?, List<Int>) = each(
+    ("k16 (21, 24)", none, [0, 1, 2]),
+    ("", none, [0]),
+    ("Knit", :returned, [0, 1, 2]),
+    ("Knit", :approved, [0, 1, 2]),
+    ("Knit", none, [0, 7]),
+    ("Knit", none, [0, 0]),
+  )
+
+  play(() => {
+    (ann, eve) = (joined("ann"), editor("eve"))
+    id = sent(ann, rows)
+    if verdict is some(given) { eve.send(deciding(eve, id, 1, given, "Noted.")) }
+    (before, decisions) = (sheet_of(eve, id), decisions_in(eve, id))
+    expect eve.send(approving(before, size_ids)) fails e and e.code == "changed_elsewhere"
+    expect sheet_of(eve, id) == before and decisions_in(eve, id) == decisions
+  })
+}
+
+test "a late press is refused if one of its own sizes has changed, and leaves any other waiting" {
+  play(() => {
+    (ann, eve) = (joined("ann"), editor("eve"))
+    id = sent(ann, "k16 (21, 24)")
+    late = pressing(eve, id)
+    _ = ann.send(rewriting(ann, id, 1, "k16 (20, 24), m1 0 (0, 1) times"))
+    expect eve.send(late) fails e and e.code == "changed_elsewhere"
+    expect statuses_of(ann, id) == [:waiting, :waiting, :waiting]
+
+    _ = ann.send(rewriting(ann, id, 1, "k16 (20, 24)"))
+    expect eve.send(late) == ["S", "L"]
+    expect statuses_of(ann, id) == [:approved, :waiting, :approved]
+  })
+}
+
+test "a late press doesn't pass over a return that it never showed, even once that has ended" {
+  play(() => {
+    (ann, eve, fay) = (joined("ann"), editor("eve"), editor("fay"))
+    id = sent(ann, "k16 (20, 24)")
+    late = pressing(eve, id)
+    fay.send(deciding(fay, id, 1, :returned, "Too tight."))
+    for row in ["k16 (21, 24)", "k16 (20, 24)"] { _ = ann.send(rewriting(ann, id, 1, row)) }
+    expect eve.send(late) fails e and e.code == "changed_elsewhere"
+    expect statuses_of(ann, id) == [:waiting, :corrected, :waiting]
+  })
+}
+
+test "only an editor approves the waiting sizes, of someone else's pattern that's sent" {
+  play(() => {
+    (ann, eve) = (joined("ann"), editor("eve"))
+    id = sent(ann)
+    press = pressing(ann, id)
+    expect ann.send(press) fails e and e.message == "Only an editor can approve or return a size."
+    expect joined("bo").send(press) fails e and e.kind is :not_found
+    expect anonymous().send(press) fails e and e.kind is :signed_out
+    expect eve.send(pressing(eve, sent(eve))) fails e
+      and e.message == "Another editor has to check your own pattern."
+    ann.send(Server.patterns.set_sent(id, false))
+    expect eve.send(press) fails e and e.kind is :not_found
+  })
+}
+
+test "of a press and another editor's press or return at the same time, just one is saved" {
+  is_return = each(true, false)
+  play(() => {
+    (ann, eve, fay) = (joined("ann"), editor("eve"), editor("fay"))
+    simulate(only: [], () => {
+      id = sent(ann)
+      (press, returning) = (pressing(ann, id), deciding(ann, id, 1, :returned, "Too tight."))
+      replies = tasks.map_index(2, i => match (i, is_return) {
+        (0, _) => eve.post_call(press)
+        (_, true) => fay.post_call(returning)
+        (_, false) => fay.post_call(press)
+      })
+
+      winner = replies.find_where(reply => reply.status() == 200) else panic("neither was saved")
+      expect replies[1 - winner].contains("changed_elsewhere")
+      expected: List<Text> = if winner == 1 and is_return {
+        ["fay returned M"]
+      } else {
+        ["S", "M", "L"].map(size => "{["eve", "fay"][winner]} approved {size}")
+      }
+
+      expect decisions_in(ann, id) == expected
+    })
+  })
+}
+
+test "a press's approvals and entries are saved together, even if the server crashes" {
+  play(() => {
+    (ann, eve) = (joined("ann"), editor("eve"))
+    id = sent(ann)
+    press = pressing(eve, id)
+    _ = simulate(() => eve.post_call(press))
+    saved = (statuses_of(ann, id).count(it => it is :approved), decisions_in(ann, id).size)
+    expect saved == (0, 0) or saved == (3, 3)
+  })
+}
