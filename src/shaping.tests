@@ -11,7 +11,7 @@ import ./sheets { counts_in }
 
 with scenarios, test_tabs
 
-fn cast_on(designer: TestClient, id: Str, counts: [Int]) {
+pub fn cast_on(designer: TestClient, id: Str, counts: [Int]) {
   before = copy sheet_of(designer, id).design.sizes
   var sizes = copy before
   for i, count in counts { sizes[i].cast_on = count }

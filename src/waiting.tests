@@ -1,17 +1,19 @@
 // Approving all the waiting sizes with one press.
 import calls { Edit, ExportCall, Seen }
 import tasks
-import server/scenarios { TestClient, anonymous }
+import test_tabs { BrowserTab, css }
+import server/scenarios { TestClient, anonymous, wait }
 import ../share/status { Status, Verdict }
 import ./account { joined }
 import ./main { play }
 import ./patterns { editor, sent, sheet_of }
 import ./reviews { WaitingSize, deciding, statuses_of }
 import ./rows { rewriting }
+import ./shaping { cast_on }
 import ./sheets { Sheet }
 import ./history
 
-with scenarios
+with scenarios, test_tabs
 
 // The call that the button makes on this sheet.
 pub fn pressing_on(sheet: Sheet) -> ExportCall<List<Text>> {
@@ -148,5 +150,103 @@ test "a press's approvals and entries are saved together, even if the server cra
     _ = simulate(() => eve.post_call(press))
     saved = (statuses_of(ann, id).count(it => it is :approved), decisions_in(ann, id).size)
     expect saved == (0, 0) or saved == (3, 3)
+  })
+}
+
+// ## Through the page
+
+pub fn approve_buttons(tab: BrowserTab) -> List<Text> {
+  tab.texts(css("button")).filter(label => label.starts_with("Approve"))
+}
+
+fn badges(tab: BrowserTab) -> List<Text> { tab.texts(css(".pattern-header .badge, .tile .badge")) }
+
+test "one press approves every size, and makes the pattern ready" {
+  play(() => {
+    (ann, eve) = (joined("ann"), editor("eve"))
+    id = sent(ann, "Knit\nPurl")
+    expect approve_buttons(ann.open_tab("/patterns/{id}")) == []
+    expect approve_buttons(eve.open_tab("/patterns/{id}/sizes/0")) == ["Approve S"]
+    tab = eve.open_tab("/patterns/{id}")
+    expect tab.texts(css(".pattern-header .row > *")) == ["Approve 3 sizes", "Review size S"]
+
+    tab.click("Approve 3 sizes")
+    expect tab.is_visible("Approved sizes S, M and L.") and tab.address() == "/patterns/{id}"
+    expect badges(tab) == ["Ready", "Approved", "Approved", "Approved"]
+    expect approve_buttons(tab) == []
+    tab.click("History and comments")
+    expect tab.texts(css(".deed")) == [
+      "eve approved size L",
+      "eve approved size M",
+      "eve approved size S",
+      "ann sent it to the editors",
+    ]
+
+    tab.click("Chart")
+    expect tab.texts(css(".stage")) == ["Ready"]
+  })
+}
+
+test "an editor has no button on their own pattern, or on one with no rows" {
+  play(() => {
+    (ann, eve) = (joined("ann"), editor("eve"))
+    for id in [sent(eve), sent(ann, "")] {
+      tab = eve.open_tab("/patterns/{id}")
+      expect tab.is_visible("0 of 3 approved") and approve_buttons(tab) == []
+    }
+  })
+}
+
+test "the button leaves a size that fails" {
+  play(() => {
+    (ann, eve) = (joined("ann"), editor("eve"))
+    id = sent(ann, "[k2, p2] to end")
+    cast_on(ann, id, [16, 18, 24])
+    tab = eve.open_tab("/patterns/{id}")
+    tab.click("Approve 2 sizes")
+    expect tab.is_visible("Approved sizes S and L.") and approve_buttons(tab) == []
+    expect badges(tab) == ["With designer", "Approved", "Count fails", "Approved"]
+  })
+}
+
+test "the button leaves another editor's approval and return" {
+  play(() => {
+    (ann, eve, fay) = (joined("ann"), editor("eve"), editor("fay"))
+    id = sent(ann, "Knit\nPurl")
+    eve.send(deciding(eve, id, 0, :approved, "Lovely"))
+    eve.send(deciding(eve, id, 1, :returned, "Too tight."))
+    before = sheet_of(ann, id).reviews
+    tab = fay.open_tab("/patterns/{id}")
+    tab.click("Approve 1 size")
+    expect tab.is_visible("Approved size L.")
+    expect badges(tab) == ["With designer", "Approved", "Returned", "Approved"]
+    expect sheet_of(ann, id).reviews[..2] == before and before[0].note == "Lovely"
+    expect decisions_in(ann, id) == ["eve approved S", "eve returned M", "fay approved L"]
+  })
+}
+
+test "a correction cancels the button's approval of just the size that it changes" {
+  play(() => {
+    (ann, eve) = (joined("ann"), editor("eve"))
+    id = sent(ann, "Knit\nPurl")
+    eve.open_tab("/patterns/{id}").click("Approve 3 sizes")
+    cast_on(ann, id, [16, 20, 28])
+    expect eve.open_tab("/patterns/{id}/sizes/2").texts(css(".changes dd")) == ["24", "28"]
+    tab = eve.open_tab("/patterns/{id}")
+    expect badges(tab) == ["With editors", "Approved", "Approved", "Corrected"]
+    tab.click("Approve 1 size")
+    expect badges(tab) == ["Ready", "Approved", "Approved", "Approved"]
+  })
+}
+
+test "a press whose reply is lost approves each size once, and says so" {
+  play(() => {
+    (ann, eve) = (joined("ann"), editor("eve"))
+    id = sent(ann)
+    tab = eve.open_tab("/patterns/{id}")
+    tab.set_network(:lost_reply(1))
+    tab.click("Approve 3 sizes")
+    expect scenarios.becomes_true(45s, () => tab.is_visible("Approved sizes S, M and L."))
+    expect decisions_in(ann, id).size == 3 and not tab.has_text(css("body"), "changed since")
   })
 }

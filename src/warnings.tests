@@ -10,8 +10,9 @@ import ./main { play }
 import ./pattern { three_sizes }
 import ./patterns { editor, sent, sheet_of }
 import ./people { invited }
-import ./reviews { approve, statuses_of }
+import ./reviews { approve, deciding, statuses_of }
 import ./rows { rewriting, rows_of }
+import ./waiting { approve_buttons }
 
 with scenarios, test_tabs
 
@@ -53,41 +54,48 @@ type Gap = taken_back | size_removed | demoted | signed_out | tab_hidden | offli
 // When the instructions change. `undone` is a change that's made and unmade within the gap.
 type Timing = not_at_all | undone | before | during | after | throughout
 
+// Opens this screen of a new pattern, and takes it through the gap. Returns Eve's tab, Ann and the
+// pattern's id.
+fn after_gap(screen: Str, field: Str, gap: Gap, timing: Timing) -> (BrowserTab, TestClient, Text) {
+  (ann, (eve, eve_id), admin) = (joined("ann"), invited("eve", :editor), signed_in("admin"))
+
+  // These are all alike, so S gets the same numbers back if it's removed and added again.
+  sizes = three_sizes().map(size => GarmentSize { ..size, cast_on: 16 })
+  id = sent(ann, "k16")
+  set_sizes(ann, id, sizes)
+  tab = eve.open_tab("/patterns/{id}{screen}")
+
+  // A page that nobody has touched is reloaded when its session ends, which reopens the screen.
+  if gap is :signed_out { tab.type(field, "So far, so good.") }
+  if timing is :before | :throughout { set_stitch(ann, id, :p) }
+  for is_away in [true, false] {
+    match gap {
+      :taken_back => ann.send(Server.patterns.set_sent(id, not is_away))
+      :size_removed => set_sizes(ann, id, if is_away { sizes[1..] } else { sizes })
+      :demoted =>
+        admin.send(Server.people.set_role(eve_id, if is_away { :designer } else { :editor }))
+      :signed_out => {
+        admin.send(Server.people.set_disabled(eve_id, is_away))
+        if not is_away { sign_in_again(tab) }
+      }
+      :tab_hidden => if is_away { tab.hide() } else { tab.show() }
+      :offline => tab.set_network(if is_away { :offline } else { :ok })
+    }
+
+    wait(1m)
+    if is_away and timing is :during | :undone | :throughout { set_stitch(ann, id, :sl) }
+    if is_away and timing is :undone { set_stitch(ann, id, :k) }
+  }
+
+  if timing is :after | :throughout { set_stitch(ann, id, :p) }
+  (tab, ann, id)
+}
+
 test "a size that leaves the screen and comes back is stopped once, just if it has changed" {
   set_time_limit(5m)
   (gap, timing) = (each(Gap.all), each(Timing.all))
   play(() => {
-    (ann, (eve, eve_id), admin) = (joined("ann"), invited("eve", :editor), signed_in("admin"))
-
-    // These are all alike, so S gets the same numbers back if it's removed and added again.
-    sizes = three_sizes().map(size => GarmentSize { ..size, cast_on: 16 })
-    id = sent(ann, "k16")
-    set_sizes(ann, id, sizes)
-    tab = eve.open_tab("/patterns/{id}/sizes/0")
-
-    // A page that nobody has touched is reloaded when its session ends, which reopens the screen.
-    if gap is :signed_out { tab.type("Note for the designer", "So far, so good.") }
-    if timing is :before | :throughout { set_stitch(ann, id, :p) }
-    for is_away in [true, false] {
-      match gap {
-        :taken_back => ann.send(Server.patterns.set_sent(id, not is_away))
-        :size_removed => set_sizes(ann, id, if is_away { sizes[1..] } else { sizes })
-        :demoted =>
-          admin.send(Server.people.set_role(eve_id, if is_away { :designer } else { :editor }))
-        :signed_out => {
-          admin.send(Server.people.set_disabled(eve_id, is_away))
-          if not is_away { sign_in_again(tab) }
-        }
-        :tab_hidden => if is_away { tab.hide() } else { tab.show() }
-        :offline => tab.set_network(if is_away { :offline } else { :ok })
-      }
-
-      wait(1m)
-      if is_away and timing is :during | :undone | :throughout { set_stitch(ann, id, :sl) }
-      if is_away and timing is :undone { set_stitch(ann, id, :k) }
-    }
-
-    if timing is :after | :throughout { set_stitch(ann, id, :p) }
+    (tab, ann, id) = after_gap("/sizes/0", "Note for the designer", gap, timing)
     expect_stops(if timing is :not_at_all | :undone { 0 } else { 1 }, tab, ann, id)
 
     // Their own decision isn't taken for a change.
@@ -197,5 +205,110 @@ test "a size's screen says when its pattern isn't open, and stops nothing that i
     tab.reload()
     resend_with(ann, id, "p16 (20, 24)")
     expect_stops(0, tab, ann, id)
+  })
+}
+
+// ## The button that approves the waiting sizes
+
+// Presses it until it works, and expects to be stopped and warned this many times.
+fn expect_button_stops(stops: Int, tab: BrowserTab, ann: TestClient, id: Str) {
+  before = statuses_of(ann, id)
+  for _ in 0..stops {
+    tab.click(approve_buttons(tab)[0])
+    expect statuses_of(ann, id) == before and tab.has_text(css("body"), warning)
+  }
+
+  tab.click(approve_buttons(tab)[0])
+  expect statuses_of(ann, id) == before.map(it => if it.needs_editor() { :approved } else { it })
+  expect not tab.has_text(css("body"), warning)
+}
+
+test "after a gap, the button is stopped once, just if its sizes have changed" {
+  set_time_limit(5m)
+  (gap, timing) = (each(Gap.all), each(Timing.all))
+  play(() => {
+    (tab, ann, id) = after_gap("?tab=history", "Comment", gap, timing)
+    expect_button_stops(if timing is :not_at_all | :undone { 0 } else { 1 }, tab, ann, id)
+  })
+}
+
+test "the button is stopped by a change to a size that it would approve, whatever its label" {
+  (was, approved, now, stops): (Str, List<Int>, Str, Int) = each(
+    ("k16 (20, 24)", [], "p16 (20, 24)", 1),
+    ("k16 (21, 24)", [], "p16 (20, 24)", 1),
+    ("k16 (21, 24)", [], "k16 (20, 24)", 1),
+    ("k16 (20, 24)", [], "p16 (21, 24)", 1),
+    ("k16 (20, 24)", [0, 1, 2], "p16 (20, 24)", 1),
+    ("k16 (21, 24)", [], "k16 (22, 24)", 0),
+    ("k16 (20, 24)", [], "k16 (21, 24)", 0),
+  )
+
+  is_resent = each(false, true)
+  play(() => {
+    (ann, eve) = (joined("ann"), editor("eve"))
+    id = sent(ann, was)
+    approve(eve, id, approved)
+    tab = eve.open_tab("/patterns/{id}")
+    if is_resent { resend_with(ann, id, now) } else { _ = ann.send(rewriting(ann, id, 1, now)) }
+    wait(15s)
+    expect_button_stops(stops, tab, ann, id)
+  })
+}
+
+test "a return that the screen has shown doesn't stop the button" {
+  play(() => {
+    (ann, eve, fay) = (joined("ann"), editor("eve"), editor("fay"))
+    id = sent(ann)
+    tab = eve.open_tab("/patterns/{id}")
+    fay.send(deciding(fay, id, 1, :returned, "Too tight."))
+    wait(15s)
+    expect_button_stops(0, tab, ann, id)
+  })
+}
+
+type Overtaker = correction | return_of_one | approval_of_all
+
+test "a press that's overtaken on its way is stopped, and only once" {
+  overtaker = each(Overtaker.all)
+  play(() => {
+    (ann, eve, fay) = (joined("ann"), editor("eve"), editor("fay"))
+    id = sent(ann, "k16 (20, 24)")
+    tab = eve.open_tab("/patterns/{id}")
+    tab.set_network(:late_request(5s))
+    tab.click("Approve 3 sizes")
+    match overtaker {
+      :correction => _ = ann.send(rewriting(ann, id, 1, "p16 (20, 24)"))
+      :return_of_one => fay.send(deciding(fay, id, 1, :returned, "Too tight."))
+      :approval_of_all => approve(fay, id)
+    }
+
+    before = sheet_of(ann, id)
+    tab.set_network(:ok)
+    wait(8s)
+    expect sheet_of(ann, id) == before and tab.has_text(css("body"), warning)
+    if overtaker is not :approval_of_all { expect_button_stops(0, tab, ann, id) }
+  })
+}
+
+test "the button isn't stopped on a screen that has been reopened, or that first showed nothing" {
+  is_away = each(false, true)
+  play(() => {
+    (ann, eve) = (joined("ann"), editor("eve"))
+    id = sent(ann, "k16 (20, 24)")
+    tab = eve.open_tab("/patterns/{id}")
+    if is_away {
+      ann.send(Server.patterns.set_sent(id, false))
+      wait(15s)
+      expect tab.is_visible("There's no such pattern, or it isn't open to you.")
+      expect not tab.has_text(css("body"), "k16") and not tab.title().contains("Hat")
+      tab.reload()
+    }
+
+    resend_with(ann, id, "p16 (20, 24)")
+    if not is_away {
+      for link in ["Size M: To review", "All sizes"] { tab.click(link) }
+    }
+
+    expect_button_stops(0, tab, ann, id)
   })
 }

@@ -9,7 +9,8 @@ import ../../src/sheets { Sheet }
 import ./pattern_forms { DetailsDialog, SizesDialog }
 import ../../src/patterns
 
-pub view PatternHeader(sheet: Sheet, offers_review: Bool = false) {
+// `children` are the screen's own buttons.
+pub view PatternHeader(sheet: Sheet, children: view()) {
   <header class="pattern-header">
     <hgroup>
       <h1>{sheet.details.title}</h1>
@@ -22,18 +23,10 @@ pub view PatternHeader(sheet: Sheet, offers_review: Bool = false) {
       </p>
     </hgroup>
     if sheet.may_change { <DesignerButtons sheet={sheet}/> }
-    if offers_review and sheet.may_decide { <ReviewLink sheet={sheet}/> }
+    children()
   </header>
   if not sheet.details.description.is_blank() {
     <p class="description">{sheet.details.description}</p>
-  }
-}
-
-view ReviewLink(sheet: Sheet) {
-  if sheet.sizes.first_where(size => size.status.needs_editor()) is some(size) {
-    <a class="button primary" href="/patterns/{sheet.id}/sizes/{size.id}">
-      "Review size {size.name}"
-    </a>
   }
 }
 

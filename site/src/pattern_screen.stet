@@ -4,15 +4,16 @@ import widgets/tabs
 import ../../share/design { Design }
 import ../../share/failures { Place }
 import ../../share/tally { Tally }
-import ../../src/sheets { Sheet }
+import ../../src/sheets { Lookup, Sheet }
 import ./count_table { CountTable }
 import ./history_panel { HistoryPanel }
-import ./layout { Shell }
+import ./layout { Lobby, Refusal, Shell }
 import ./pattern_header { PatternHeader }
 import ./review_panel { ReviewNote }
 import ./row_dialogs { Building, RowDialog }
 import ./size_tiles { SizeTiles }
 import ./typed_rows { TypedRowsForm }
+import ./waiting_sizes { ReviewButtons, approving }
 
 table Tab | label: Str {
   rows    | "Rows and counts"
@@ -20,13 +21,28 @@ table Tab | label: Str {
 }
 
 view PatternScreen(id: Text, edit tab: Tab = :rows) at "/patterns/{id}" in Shell {
-  live sheet = await Server.sheets.one(id)
-  live tallies = tally.for_each_size(@sheet.design)
+  live lookup = await Server.sheets.look_up(id)
+  live approver = approving(sheet_in(@lookup))
+
+  match @lookup {
+    :found(sheet) => <AllSizes sheet={sheet} tab={edit @tab} approver={@approver}/>
+    :refused(reason) => <Lobby><Refusal reason={reason}/></Lobby>
+  }
+}
+
+fn sheet_in(lookup: Lookup) -> Sheet? {
+  if lookup is :found(sheet) { sheet } else { none }
+}
+
+view AllSizes(sheet: Sheet, edit tab: Tab, approver: approving) {
+  live tallies = tally.for_each_size(sheet.design)
   var building: Building? = none
 
-  <title>{@sheet.details.title}</title>
-  <PatternHeader sheet={@sheet} offers_review={true}/>
-  <SizeTiles sheet={@sheet} tallies={@tallies}/>
+  <title>{sheet.details.title}</title>
+  <PatternHeader sheet={sheet}>
+    if sheet.may_decide { <ReviewButtons sheet={sheet} approver={approver}/> }
+  </PatternHeader>
+  <SizeTiles sheet={sheet} tallies={@tallies}/>
   <tabs.Tabs
     id="pattern"
     aria-label="Pattern"
@@ -40,14 +56,14 @@ view PatternScreen(id: Text, edit tab: Tab = :rows) at "/patterns/{id}" in Shell
   // Both stay drawn, so that each keeps what has been typed in it.
   <tabs.Panel id="pattern">
     <div class="stack" hidden={@tab is not :rows}>
-      <RowsPanel sheet={@sheet} tallies={@tallies} on.build={@building = value}/>
+      <RowsPanel sheet={sheet} tallies={@tallies} on.build={@building = value}/>
     </div>
-    <div class="stack" hidden={@tab is not :history}><HistoryPanel id={id}/></div>
+    <div class="stack" hidden={@tab is not :history}><HistoryPanel id={sheet.id}/></div>
   </tabs.Panel>
 
   // Back can change the tab while this is open, and a hidden dialog would block the page.
   if @building is some(building) {
-    <RowDialog sheet={@sheet} building={building} on.close={@building = none}/>
+    <RowDialog sheet={sheet} building={building} on.close={@building = none}/>
   }
 }
 

@@ -32,7 +32,7 @@ pub helper watching(pattern_id: Text, shown: SizeOnScreen?) {
 }
 
 // These are deciding_on's words, so that an editor gets the same warning either way.
-const warning =
+pub const warning =
   "That wasn't saved, because this has changed since you opened it. Please check it and try again."
 
 // This is never sent, since there's no form until the size has been shown.

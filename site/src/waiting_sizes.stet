@@ -1,0 +1,78 @@
+// What an editor can do on "All sizes" about the sizes that are waiting for them.
+import calls { Seen }
+import icons { Icon }
+import widgets/toasts
+import ../../share/notation
+import ../../src/reviews { WaitingSize }
+import ../../src/sheets { Sheet }
+import ./size_watch { warning }
+
+pub view ReviewButtons(sheet: Sheet, approver: approving) {
+  live waiting = sheet.sizes.filter(size => size.status.needs_editor())
+
+  if @waiting.first() is some(size) {
+    <div class="row">
+      <button on.click={await approver.approve()}>
+        <Icon name={icons.check_check}/>"Approve {@waiting.size.with_noun("size", "sizes")}"
+      </button>
+      <a class="button primary" href="/patterns/{sheet.id}/sizes/{size.id}">
+        "Review size {size.name}"
+      </a>
+    </div>
+  }
+}
+
+// Approves the waiting sizes, and stops a press if one has changed since the editor could have read
+// it. `calls.deciding_on` would let that through whenever the button's label changed with it.
+// `shown` is none while the pattern is taken back, so declare this in a view that outlasts that.
+pub helper approving(shown: Sheet?) {
+  // The pattern as it was first shown, or as it was at the last warning.
+  var noticed: Sheet? = none
+  var was_just_warned = false
+
+  // `warn` can't do this itself, since `shown` lacks what came with a refusal until that's drawn.
+  task remember {
+    run while @was_just_warned or (@noticed is none and shown is not none)
+
+    if shown is not none { @noticed = shown }
+    @was_just_warned = false
+  }
+
+  fn warn() {
+    @was_just_warned = true
+    fail calls.invalid(warning)
+  }
+
+  pub fn approve() {
+    sheet = shown else panic("there's no button without a sheet")
+    sizes = waiting_in(sheet)
+    if not sizes.all(size => @noticed is some(before) and is_same(size, sheet, before)) { warn() }
+
+    // allow(unchecked-edit): these have just been compared with what the editor could have read.
+    names = await Server.reviews.approve_waiting(
+      sheet.id,
+      sheet.design,
+      Seen.of(sizes),
+    ) catch error {
+      if error.code == "changed_elsewhere" { warn() }
+      fail error
+    }
+
+    toasts.show("Approved {notation.sizes(names)}.", kind: :success)
+  }
+}
+
+fn waiting_in(sheet: Sheet) -> List<WaitingSize> {
+  sheet.sizes
+    .filter(size => size.status.needs_editor())
+    .map(size => WaitingSize { size_id: size.id, last_decided_at: last_decided_at(sheet, size.id) })
+}
+
+fn last_decided_at(sheet: Sheet, size_id: Int) -> Moment? {
+  sheet.reviews.first_where(review => review.size_id == size_id)?.decided_at
+}
+
+fn is_same(size: WaitingSize, sheet: Sheet, before: Sheet) -> Bool {
+  sheet.design.instructions(size.size_id) == before.design.instructions(size.size_id)
+    and size.last_decided_at == last_decided_at(before, size.size_id)
+}
