@@ -171,6 +171,12 @@ pub fn for_each_size(design: Design) -> List<Tally> {
   List.filled_by(design.sizes.size, position => Tally(design, position))
 }
 
+// Which time the row with this number fails, if that's the size's failure and isn't the first time.
+pub fn Tally.later_failure_of(self, number: Int) -> Int? {
+  some(:row(failed, some(time))) = @failure?.place else return none
+  if failed == number and time > 1 { time } else { none }
+}
+
 // What was on the needle, if the count got this far.
 pub fn Cell.available(self) -> Int? {
   match self {

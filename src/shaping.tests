@@ -214,6 +214,39 @@ test "a row that fails on a later time keeps its first count, and says which tim
   })
 }
 
+fn uses_in(tab: BrowserTab) -> List<Text> { tab.texts(css(".totals .uses .slot")) }
+
+test "a row's form says which later time it fails, in place of the tick, and follows what's typed" {
+  play(() => {
+    (_, tab) = pasted(joined("ann"), [16, 20, 24], "k2tog to end\nRep last row twice more")
+    tab.click("Correct size M")
+    expect tab.is_visible("Row 1") and uses_in(tab) == ["16 ✓", "20 fails the 3rd time", "24 ✓"]
+
+    // M then goes from 20 stitches to 12 and 8, and L from 24 to 13, which leaves one over.
+    tab.click("Plain stitches")
+    for (field, count) in [
+      ("M, left after 1", 4), ("M, stitch 2", 4), ("L, left after 1", 2), ("L, stitch 2", 2),
+    ] {
+      tab.type("Size {field}", "{count}")
+    }
+
+    expect uses_in(tab) == ["16 ✓", "20 ✓", "24 fails the 2nd time"]
+  })
+}
+
+test "only the row that fails later loses its tick, even if it's new or leaves too many" {
+  play(() => {
+    (_, tab) =
+      pasted(joined("ann"), [16, 20, 24], "Purl\nkfb to end\nRep last 2 rows 1 (9, 1) more times")
+    tab.click("Correct size M")
+    expect uses_in(tab) == ["16 ✓", "20 fails the 9th time", "24 ✓"]
+    for label in ["Cancel", "Edit row 1"] { tab.click(label) }
+    expect uses_in(tab) == ["16 ✓", "20 ✓", "24 ✓"]
+    for label in ["Cancel", "More for row 2", "Add a row above"] { tab.click(label) }
+    expect uses_in(tab) == [16, 20, 24].map(count => "{count} fails the 2nd time")
+  })
+}
+
 test "a repeat that a size works 0 more times only changes it by stating a count" {
   play(() => {
     (ann, eve) = (joined("ann"), editor("eve"))

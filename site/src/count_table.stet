@@ -128,10 +128,7 @@ pub view CountAfter(tally: Tally, number: Int, repeat: Int?) {
     <span class="count">"{tally.size.cast_on}"</span>
   } else if tally.cells.get(number - 1) is some(cell) {
     <CountCell cell={cell}/>
-    if tally.failure is some(failure)
-        and failure.place is :row(failed, some(time))
-        and failed == number
-        and time > 1 {
+    if tally.later_failure_of(number) is some(time) {
       <strong class="later-failure">"fails {notation.ordinal(time)} time"</strong>
     }
   }

@@ -7,7 +7,7 @@ import widgets/menus
 import ../../share/arranging { can_move }
 import ../../share/design { Design, Part, PlacedRow, Row, Step }
 import ../../share/notation
-import ../../share/tally
+import ../../share/tally { Tally }
 import ../../src/rows
 import ../../src/sheets { Sheet }
 import ./changes { CancelWarning, cost_of }
@@ -83,6 +83,15 @@ fn with_saved_row(design: Design, index: Size, row: Row?) -> Design? {
   arranging.with_row_changed(design, index, try row) catch _ { return none }
 }
 
+// Which later time the row at `index` would fail in each size, if a form saved `design`.
+fn later_failures(design: Design?, index: Size, size_count: Size) -> List<Int?> {
+  List.filled_by(size_count, position => {
+    changed = try design
+    if changed.repeat_around(index) is none { return none }
+    Tally(changed, position).later_failure_of(index + 1)
+  })
+}
+
 // A new row starts by knitting every stitch, which adds up.
 fn plain_row(available: [Int?]) -> Row {
   part = Part { id: 0, steps: [Step { stitch: :k, counts: unused(none, available) }] }
@@ -95,6 +104,7 @@ view NewRowForm(sheet: Sheet, before: Text?, on.close) {
   live index = index_above(sheet.design, before) else min(@opened_at, sheet.design.rows.size)
   live available = tally.available_at(sheet.design, @index)
   var draft = Draft<Row>.blank().preset((edit new) => new.set(plain_row(@available)))
+  live changed = with_new_row(sheet.design, @index, @draft.value())
 
   fn add(row: Row) {
     below = sheet.design.rows.get(@index)?.id
@@ -116,14 +126,15 @@ view NewRowForm(sheet: Sheet, before: Text?, on.close) {
     if sheet.design.repeat_around(@index) is some(around) and around.start < @index {
       <p class="muted">"It joins the repeat of {notation.rows_of(around)}."</p>
     }
-    <RowFields row={edit @draft} sizes={sheet.design.sizes} available={@available}/>
-    <CancelWarning sheet={sheet} design={with_new_row(sheet.design, @index, @draft.value())}/>
+    <RowFields row={edit @draft} sizes={sheet.design.sizes} available={@available} later_failures={later_failures(@changed, @index, sheet.sizes.size)}/>
+    <CancelWarning sheet={sheet} design={@changed}/>
     <DialogButtons save="Add the row" on.cancel={on.close()}/>
   </form>
 }
 
 view SavedRowForm(sheet: Sheet, index: Size, placed: PlacedRow, on.close) {
   var draft = Draft.of(placed.row)
+  live changed = with_saved_row(sheet.design, index, @draft.value())
 
   <form
     edits={edit @draft}
@@ -139,8 +150,9 @@ view SavedRowForm(sheet: Sheet, index: Size, placed: PlacedRow, on.close) {
       row={edit @draft}
       sizes={sheet.design.sizes}
       available={tally.available_at(sheet.design, index)}
+      later_failures={later_failures(@changed, index, sheet.sizes.size)}
     />
-    <CancelWarning sheet={sheet} design={with_saved_row(sheet.design, index, @draft.value())}/>
+    <CancelWarning sheet={sheet} design={@changed}/>
     <DialogButtons save="Save the row" on.cancel={on.close()}/>
   </form>
 }

@@ -12,7 +12,8 @@ import ../../share/working { Attempt, Outcome }
 import ./layout { Field }
 
 // `available` is what each size has on the needle before this row, where that's known.
-pub view RowFields(edit row: Draft<Row>, sizes: List<GarmentSize>, available: List<Int?>) {
+// `later_failures` says which time through its repeat it fails in each size, if that isn't the first.
+pub view RowFields(edit row: Draft<Row>, sizes: List<GarmentSize>, available: List<Int?>, later_failures: List<Int?>) {
   live ids = @row.parts.map(part => part.id.value() else 0)
 
   fn add_part(steps: List<Step>, times: List<Count>? = none, until: List<Count>? = none) {
@@ -72,7 +73,7 @@ pub view RowFields(edit row: Draft<Row>, sizes: List<GarmentSize>, available: Li
         "To end"
       </Adder>
     </div>
-    <Totals row={@row.value()} available={available}/>
+    <Totals row={@row.value()} available={available} later_failures={later_failures}/>
     <StatedFields
       stated={edit @row.stated}
       sizes={sizes}
@@ -259,7 +260,7 @@ fn check(line: Line?, available: Int?) -> Check {
 }
 
 // `row` is none while one of its fields doesn't fit.
-view Totals(row: Row?, available: List<Int?>) {
+view Totals(row: Row?, available: List<Int?>, later_failures: List<Int?>) {
   live checks = List.filled_by(available.size, i => check(row?.line_at(i), available[i]))
 
   <div class="totals">
@@ -280,7 +281,11 @@ view Totals(row: Row?, available: List<Int?>) {
               count={it.takes}
               why={failures.in_brief(fault, count)}
             />
-            (some(_), some(count)) => <strong class="success">"{count} ✓"</strong>
+            (some(_), some(count)) => if later_failures[i] is some(time) {
+              <Wrong count={count} why="fails the {notation.ordinal(time)} time"/>
+            } else {
+              <strong class="success">"{count} ✓"</strong>
+            }
             else => <Figure count={it.takes}/>
           }
         </span>
