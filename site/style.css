@@ -54,8 +54,15 @@ fieldset[name=code] { display: contents }
 }
 .later-failure { display: block; width: fit-content; margin-inline-start: auto; white-space: nowrap }
 tr:has(.count.failed, .later-failure) { --row-background: color-mix(in oklab, var(--destructive) 8%, var(--background)) }
-/* A bar runs down the side of a repeat and its rows. */
-.count-table td:has(.repeated) { box-shadow: inset 3px 0 0 var(--primary) }
+/* A bar runs down the side of a repeat and its rows. It stops short at each end, and turns in, so
+   that it doesn't join the next repeat's. */
+.count-table td:has(.repeated) { position: relative }
+.count-table .repeated::after {
+  content: ""; position: absolute; inset-block: -1px; inset-inline-start: 0; width: .45rem;
+  border: 0 solid var(--primary); border-inline-start-width: 3px;
+}
+.count-table .repeat-start::after { top: .4rem; border-top-width: 3px }
+.count-table .repeat-mark::after { bottom: .4rem; border-bottom-width: 3px }
 .repeat-mark { color: var(--primary-text) }
 .count-table td.wrap { width: 100%; min-width: 16rem }
 .count-table .count-cell { min-width: 4.25rem }
@@ -189,7 +196,8 @@ blockquote { margin: 0; padding: 0; border: 0; color: inherit; white-space: pre-
   .all-sizes td.wrap { flex: 1 1 100% }
   .all-sizes td.count-cell { flex: none; width: auto; min-width: 3.2rem }
   .all-sizes td.count-cell::before { display: block; position: static; float: none; width: auto; margin: 0 }
-  .all-sizes .repeated { margin-inline-start: .6rem }
+  .all-sizes tbody tr:has(.repeated) { padding-inline-start: .9rem }
+  .all-sizes td:has(.repeated) { position: static }
   .all-sizes td.wrap::before { display: none }
   .all-sizes .number-cell [id^=row]::before { content: "Row " }
 

@@ -96,6 +96,31 @@ test "a stated count puts a repeat into a size that works it 0 more times" {
   })
 }
 
+// The rows that each bar runs past, from its start to the repeat at its end.
+fn bars_in(tab: BrowserTab) -> List<Text> {
+  starts = tab.texts(css(".repeat-start"))
+  tab.texts(css(".repeated")).map(number => if starts.has(number) {
+    "[{number}"
+  } else if number == "" {
+    "]"
+  } else {
+    number
+  })
+}
+
+test "each repeat has a bar of its own, which on a size's screen starts at a row that it works" {
+  play(() => {
+    ann = joined("ann")
+    lines = "Knit\nPurl\nRep last 2 rows once more\nKnit\nRep last row once more"
+    (id, tab) = pasted(ann, [16, 20, 24], lines)
+    expect bars_in(tab) == ["[1", "2", "]", "[3", "]"]
+    expect bars_in(ann.open_tab("/patterns/{id}/sizes/1")) == ["[1", "2", "]", "[3", "]"]
+
+    for label in ["Edit row 1", "Worked in M", "Save the row"] { tab.click(label) }
+    expect bars_in(ann.open_tab("/patterns/{id}/sizes/1")) == ["[2", "]", "[3", "]"]
+  })
+}
+
 fn choose(tab: BrowserTab, number: Int, choice: Str) {
   tab.click("More for row {number}")
   tab.click(choice)

@@ -19,6 +19,7 @@ pub data SizeRow {
   open_parts: Text = "",
   repeat: Int? = none,
   is_repeated: Bool = false,
+  starts_repeat: Bool = false,
 }
 
 pub SizeRow is fields.Fields
@@ -47,7 +48,7 @@ pub view SizeTable(design: Design, position: Size, tally: Tally) {
         "number" => if row.repeat is not none {
           <span class="repeated repeat-mark"><Icon name={icons.repeat}/></span>
         } else if row.number > 0 {
-          <span class="muted row-number" class.repeated={row.is_repeated}>"{row.number}"</span>
+          <span class="muted row-number" class.repeated={row.is_repeated} class.repeat-start={row.starts_repeat}>"{row.number}"</span>
         }
         "text" => {
           <Written text={row.text} note={row.note}/>
@@ -83,6 +84,7 @@ fn rows_of(design: Design, position: Size, tally: Tally) -> List<SizeRow> {
       if placed.start < row.number <= placed.end { row.is_repeated = true }
     }
 
+    rows[1 + own.start].starts_repeat = true  // The cast-on comes before the size's lines.
     text = notation.line_repeat_text(notation.rows_of(placed), own)
     rows.push(SizeRow { number: placed.end, text, note: own.note, repeat: index })
   }
