@@ -152,8 +152,19 @@ def check_largest_shaping(designer, editor):
     timed("remove a repeat", lambda: designer.call("repeats/delete", id=pattern, repeat_id=last["id"], seen=now))
     timed("move over repeats", lambda: designer.call("rows/move", id=pattern, row_id=row_id, before=design["rows"][0]["id"]))
     timed("add a repeat", lambda: designer.call("repeats/add", chosen=was, **in_sizes))
+    check_one_press(editor, pattern)
     timed("delete a repeated row", lambda: designer.call("rows/delete", id=pattern, seen=design["rows"][0]))
     timed("reverse the sizes", lambda: designer.call("patterns/change_sizes", id=pattern, change=dict(was=sizes, now=sizes[::-1])))
+
+
+def check_one_press(editor, pattern):
+    """Every size has been corrected since it was approved."""
+    sheet = editor.call("sheets/one", id=pattern)
+    decided_at = {review["size_id"]: review["decided_at"] for review in sheet["reviews"]}
+    seen = [dict(size_id=size["id"], last_decided_at=decided_at[size["id"]]) for size in sheet["sizes"]]
+    names = timed("approve all", lambda: editor.call("reviews/approve_waiting", id=pattern, shown=sheet["design"], seen=seen))
+    assert names == [size["name"] for size in sheet["sizes"]] and len(names) == SIZES, names
+    assert editor.call("sheets/one", id=pattern)["stage"] == "ready"
 
 
 def check_disabled_designer(editor, pattern_count):
