@@ -1,6 +1,7 @@
 // What a knitter follows to make one size, and the count of its stitches from row to row.
+import ./design { max_steps }
 import ./stitches { Stitch }
-import ./working { Fault, Outcome }
+import ./working { Fault, Outcome, most_left }
 
 pub const max_count = 9_999
 
@@ -29,6 +30,11 @@ pub data Instructions {
 }
 
 pub fn Line.is_open(self) -> Bool { @repeats.any(repeat => repeat.until is not none) }
+
+// This is true of each line that comes from a pattern's row, and keeps its sums from overflowing.
+pub fn Line.is_short(self) -> Bool {
+  @repeats.size <= max_steps and @repeats.all(repeat => repeat.runs.size <= max_steps)
+}
 
 // What the knitter does next: works a line for the 1st, 2nd or a later time, or ends a repeat.
 pub type Turn = line(index: Int, time: Int) | repeat_end(LineRepeat)
@@ -114,6 +120,9 @@ pub spec fn Instructions.carried_to(self, at: Int) -> Int? {
 
 pub fn Instructions.turns(self) -> List<Turn> {
   claim result == @knitted_out()
+  claim every turn in result {
+    if turn is :line(index, _) { 0 <= index < @lines.size }
+  }
 
   var turns = List<Turn>()
   for index in 0..@lines.size {
@@ -128,6 +137,9 @@ pub fn Instructions.turns(self) -> List<Turn> {
 
 fn LineRepeat.turns(self) -> List<Turn> {
   claim result == @knitted_out()
+  claim every turn in result {
+    if turn is :line(index, _) { 0 <= index < @end }
+  }
 
   var turns = List<Turn>()
   for time in 2..@more + 2 {
@@ -153,10 +165,15 @@ pub spec fn Instructions.comes_to(self, knitting: Knitting) -> Bool {
 }
 
 pub fn Instructions.knit(self) -> Knitting {
+  require @lines.all(line => line.is_short())
+
+  claim never panics
   claim @comes_to(result)
 
   var counts: List<Int> = [@cast_on]
   for at, turn in @turns() {
+    invariant counts.size == at + 1 and 0 <= counts[at] <= most_left
+
     outcome = match turn {
       :line(index, 1) => working.work(@lines[index], counts[at]).checked(@lines[index].stated)
       :line(index, _) => working.work(@lines[index], counts[at])

@@ -64,9 +64,10 @@ fn one_by_one(row: Line) -> List<Stitch> {
 }
 
 type Few = Int where 0 <= it <= 3
+type Runs = List<(Stitch, Few)> where it.size <= max_steps
 
 // Random rows seldom add up, so most are filled out with plain knitting until they do.
-test "the count agrees with knitting each stitch" (rows: List<(List<(Stitch, Few)>, Few, Few)>) {
+test "the count agrees with knitting each stitch" (rows: List<(Runs, Few, Few)>) {
   var lines = List<Line>(), on_needle = 60
   for (runs, times, luck) in rows {
     var row = line(runs.map(((stitch, count)) => (stitch, Count(count))), times)

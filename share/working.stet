@@ -1,6 +1,7 @@
 // Works one row of one size, from the stitches that are on the needle.
 part proofs/working
 
+import ./design { max_steps }
 import ./instructions { Count, Line, Repeat, Run, max_count }
 import ./stitches { Stitch, made_by, taken_by }
 
@@ -87,9 +88,15 @@ pub spec fn is_first_fault(fault: Fault, line: Line, available: Int) -> Bool {
 
 // ## The same, by multiplying
 
+// Upper bounds on what a part works in one time through and in all, and on what a row leaves.
+const most_each_time = max_steps * max_count * 2
+const most_in_part = most_each_time * max_count
+pub const most_left = most_in_part * max_steps
+
 // How many stitches one time through the part works off the needle.
 pub fn takes_each_time(part: Repeat) -> Int {
   claim result == taken_by(once(part)) and result >= 0
+  claim result <= part.runs.size * max_count * 2
 
   proof runs_add_up(part.runs, stitch => stitch.takes)
   part.runs.sum(run => run.count * run.stitch.takes)
@@ -97,6 +104,7 @@ pub fn takes_each_time(part: Repeat) -> Int {
 
 fn makes_each_time(part: Repeat) -> Int {
   claim result == made_by(once(part))
+  claim 0 <= result <= part.runs.size * max_count * 2
 
   proof runs_add_up(part.runs, stitch => stitch.makes)
   part.runs.sum(run => run.count * run.stitch.makes)
@@ -107,6 +115,10 @@ fn makes_each_time(part: Repeat) -> Int {
 pub data Attempt { takes: Int, makes: Int, open_times: List<Int>, stuck_at: Size? = none }
 
 pub fn Attempt.new(line: Line, available: Int) -> Attempt {
+  require line.is_short(), 0 <= available <= most_left
+
+  claim never panics
+  claim result.makes >= 0 and (line.is_open() or result.makes <= most_left)
   claim match result.stuck_at {
     some(index) => is_first_stuck(line.repeats, available, index)
       and result.takes == uses(line.repeats[..index], available)
@@ -120,6 +132,9 @@ pub fn Attempt.new(line: Line, available: Int) -> Attempt {
     invariant takes == uses(line.repeats[..index], available)
     invariant makes == leaves(line.repeats[..index], available)
     invariant every i in 0..index { stops_right(line.repeats, available, i) }
+    invariant 0 <= takes <= available + index * most_in_part
+    invariant 0 <= makes <= takes * most_each_time + index * most_in_part
+    invariant line.is_open() or makes <= index * most_in_part
 
     proof part_adds_its_stitches(line.repeats, available, index)
     each_time = takes_each_time(part)
@@ -142,6 +157,10 @@ pub fn Attempt.new(line: Line, available: Int) -> Attempt {
 }
 
 pub fn work(line: Line, available: Int) -> Outcome {
+  require line.is_short(), 0 <= available <= most_left
+
+  claim never panics
+  claim if result is :leaves(count) { 0 <= count <= most_left }
   claim match result {
     :leaves(count) => can_be_worked(line, available) and count == leaves(line.repeats, available)
     :failed(fault) => not can_be_worked(line, available) and is_first_fault(fault, line, available)

@@ -37,3 +37,30 @@ pub fn record(edit db: State, edit tx: Tx, found: Found, take event: Event) {
   entry = Entry { author_id: tx.user_id, at: tx.now, event }
   db.history.insert((found.id, tx.new_id()), Private(found.designer_id, entry))
 }
+
+// Adds an entry for each event, in order.
+pub fn record_each(edit db: State, edit tx: Tx, found: Found, happened: [Event]) {
+  claim only_adds(old db, db, found, tx)
+  claim tx.user_id == old tx.user_id and tx.role == old tx.role and tx.now == old tx.now
+
+  for event in happened {
+    invariant only_adds(old db, db, found, tx)
+    invariant tx.user_id == old tx.user_id and tx.role == old tx.role and tx.now == old tx.now
+
+    record(edit db, edit tx, found, event)
+  }
+}
+
+// Whether all that has changed is new entries for this pattern, which this user made just now.
+spec fn only_adds(before: State, after: State, found: Found, tx: Tx) -> Bool {
+  identical(after, State { ..before, history: after.history }) and every key: (Text, Text) {
+    identical(after.history.row(key), before.history.row(key))
+      or (before.history.row(key) is none
+        and key.0 == found.id
+        and after.history.row(key) is some(stored)
+        and stored.owner == found.designer_id
+        and stored.read(private_rows.read_as(stored.owner)) is some(entry)
+        and entry.author_id == tx.user_id
+        and entry.at == tx.now)
+  }
+}

@@ -114,9 +114,7 @@ pub fn Pattern.corrected(self, design: Design, now: Moment) -> Pattern {
 
   // So saving the result keeps the store's rules.
   claim rules.cancels_just_changed_sizes(self, result)
-  claim if rules.approved_sizes_add_up(self) returns true {
-    if rules.approved_sizes_add_up(result) returns still_add_up { still_add_up }
-  }
+  claim if rules.approved_sizes_add_up(self) { rules.approved_sizes_add_up(result) }
 
   var reviews = Map<Int, Review>()
   for size_id, review in @reviews {
@@ -142,9 +140,7 @@ pub fn Pattern.decide(edit self, size_id: Int, decision: Decision) {
 
   // So saving the result keeps the store's rules.
   claim rules.cancels_just_changed_sizes(old self, self)
-  claim if rules.approved_sizes_add_up(old self) returns true {
-    if rules.approved_sizes_add_up(self) returns still_add_up { still_add_up }
-  }
+  claim if rules.approved_sizes_add_up(old self) { rules.approved_sizes_add_up(self) }
 
   if decision.verdict is :approved and not decision.instructions.adds_up() {
     why: Str = if decision.instructions.lines.is_empty() {
@@ -159,10 +155,54 @@ pub fn Pattern.decide(edit self, size_id: Int, decision: Decision) {
   @reviews[size_id] = Review { decision }
 }
 
+// Whether this editor's approval stands, with no note, on the size's instructions, which add up.
+pub spec fn Pattern.is_newly_approved(self, size_id: Int, editor_id: Text, now: Moment) -> Bool {
+  opaque
+
+  @reviews.get(size_id) is some(review)
+    and not review.is_outdated
+    and review.decision.verdict is :approved
+    and review.decision.note == ""
+    and review.decision.editor_id == editor_id
+    and review.decision.decided_at == now
+    and @design.instructions(size_id) == review.decision.instructions
+    and review.decision.instructions.lines.size > 0
+    and review.decision.instructions.reaches_the_end()
+}
+
 // Returns the pattern with each of these sizes approved, with no note.
 pub fn Pattern.with_approvals(self, size_ids: [Int], editor_id: Text, now: Moment) -> Pattern {
+  claim if succeeds {
+    identical(result, Pattern { ..self, reviews: result.reviews })
+  }
+
+  claim if succeeds {
+    every size_id: Int {
+      if size_ids.has(size_id) {
+        result.is_newly_approved(size_id, editor_id, now)
+      } else {
+        identical(result.reviews.get(size_id), @reviews.get(size_id))
+      }
+    }
+  }
+
+  // So saving the result keeps the store's rules.
+  claim if succeeds and @is_sent { rules.is_decided_by(editor_id, self, result) }
+  claim if succeeds { rules.returns_are_current(self, result) }
+  claim if succeeds { rules.cancels_just_changed_sizes(self, result) }
+  claim if succeeds and rules.approved_sizes_add_up(self) { rules.approved_sizes_add_up(result) }
+
   var approved = copy self
-  for size_id in size_ids {
+  for done, size_id in size_ids {
+    invariant identical(approved, Pattern { ..self, reviews: approved.reviews })
+    invariant every other: Int {
+      if size_ids[..done].has(other) {
+        approved.is_newly_approved(other, editor_id, now)
+      } else {
+        identical(approved.reviews.get(other), @reviews.get(other))
+      }
+    }
+
     instructions = @design.instructions(size_id) else panic("only a size that's there is approved")
     approved.decide(size_id, Decision {
       verdict: :approved,

@@ -272,3 +272,18 @@ test "a size's instructions change just when its printed rows do" (slips: List<S
     design = next
   }
 }
+
+// The first row leaves billions of stitches, and the second multiplies those by 389,962.
+test "the check of approved sizes comes to an answer on the largest counts" {
+  increases = List.filled(max_steps - 1, "m1 9999 times").join(", ")
+  first: Text = "k16 (20, 24), [{increases}] 9999 times"
+  approved = hat(first).with_approvals([0, 1, 2], "eve", Moment.epoch())
+  expect rules.approved_sizes_add_up(approved)
+
+  var corrected = approved.corrected(design_of("{first}\n[k1, {increases}] to end"), Moment.epoch())
+  expect rules.approved_sizes_add_up(corrected)
+  left = 16 + 39 * 9_999 * 9_999
+  expect corrected.design.instructions_at(0).knit().fault == :too_many(left * 389_962)
+  corrected.reviews[0] = forged(decision_on(corrected, 0, :approved))
+  expect not rules.approved_sizes_add_up(corrected)
+}

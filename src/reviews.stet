@@ -5,7 +5,7 @@ import ../share/design { Design }
 import ../share/instructions { Instructions }
 import ../share/status { Verdict }
 import ./access
-import ./events { Decided }
+import ./events { Decided, Event }
 import ./history
 import ./pattern { Decision, Pattern }
 import ./state { State }
@@ -69,10 +69,9 @@ export mutation approve_waiting(
   found.save(edit db, found.pattern.with_approvals(size_ids, user.id, tx.now))
 
   names = found.pattern.design.sizes.filter(it => size_ids.has(it.id)).map(it => Text(it.name))
-  for size_name in names {
-    event = Decided { size_name, verdict: :approved, note: "" }
-    history.record(edit db, edit tx, found, :decided(event))
-  }
+  history.record_each(edit db, edit tx, found, names.map(size_name => {
+    Event.decided(Decided { size_name, verdict: :approved, note: "" })
+  }))
 
   names
 }

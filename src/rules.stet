@@ -1,5 +1,6 @@
 // The rules about how a saved pattern may change. `State.rules` holds every mutation to them. They
 // judge only the outcome, so they don't rely on the code that made it.
+import ../share/design
 import ../share/status { Verdict }
 import ./events { Event, Rewording }
 import ./pattern { Details, Pattern, Review }
@@ -63,6 +64,8 @@ pub fn cancels_just_changed_sizes(before: Pattern, after: Pattern) -> Bool {
 
 // Whether each approved size has the instructions that its editor saw, and those add up.
 pub fn approved_sizes_add_up(pattern: Pattern) -> Bool {
+  claim never panics
+  claim terminates
   claim result == (every size_id, review in pattern.reviews {
     if pattern.is_approved(size_id) {
       pattern.design.instructions(size_id) == review.decision.instructions
@@ -72,6 +75,7 @@ pub fn approved_sizes_add_up(pattern: Pattern) -> Bool {
   })
 
   pattern.reviews.all((size_id, review) => {
+    proof design.lines_are_short(pattern.design, size_id)
     not pattern.is_approved(size_id)
       or (pattern.design.instructions(size_id) == review.decision.instructions
         and review.decision.instructions.adds_up())

@@ -72,3 +72,29 @@ proof fn row_has_its_line(design: Design, position: Size, index: Int) {
     design.rows[..index] + [design.rows[index]] + design.rows[index + 1..],
   )
 }
+
+proof fn parts_stay_short(parts: [Part], position: Size) {
+  spec repeats = parts.flat_map(part => printed.part_for(part, position))
+  spec steps = parts.sum(part => part.steps.size)
+
+  require every part in parts { part.steps.size > 0 }
+
+  claim repeats.size <= steps and every repeat in repeats { repeat.runs.size <= steps }
+
+  if parts.size > 0 { parts_stay_short(parts[..parts.size - 1], position) }
+}
+
+// The limit on a row's length holds for each size's lines too.
+pub proof fn lines_are_short(design: Design, size_id: Int) {
+  claim if design.instructions(size_id) is some(own) {
+    every line in own.lines { line.is_short() }
+  }
+
+  if design.position_of(size_id) is some(position) {
+    prove every placed in design.rows {
+      if placed.row.line_at(position) is some(line) { line.is_short() }
+    } by {
+      parts_stay_short(placed.row.parts, position)
+    }
+  }
+}

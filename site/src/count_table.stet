@@ -42,7 +42,9 @@ pub view CountTable(sheet: Sheet, tallies: List<Tally>, on.build: Building) {
             id="row-{entry.number}"
             class="muted"
             class.repeated={sheet.design.repeat_around(entry.number - 1) is not none}
-            class.repeat-start={sheet.design.repeat_around(entry.number - 1)?.start == entry.number - 1}
+            class.repeat-start={
+              sheet.design.repeat_around(entry.number - 1)?.start == entry.number - 1
+            }
           >
             "{entry.number}"
           </span>

@@ -126,7 +126,12 @@ view NewRowForm(sheet: Sheet, before: Text?, on.close) {
     if sheet.design.repeat_around(@index) is some(around) and around.start < @index {
       <p class="muted">"It joins the repeat of {notation.rows_of(around)}."</p>
     }
-    <RowFields row={edit @draft} sizes={sheet.design.sizes} available={@available} later_failures={later_failures(@changed, @index, sheet.sizes.size)}/>
+    <RowFields
+      row={edit @draft}
+      sizes={sheet.design.sizes}
+      available={@available}
+      later_failures={later_failures(@changed, @index, sheet.sizes.size)}
+    />
     <CancelWarning sheet={sheet} design={@changed}/>
     <DialogButtons save="Add the row" on.cancel={on.close()}/>
   </form>

@@ -12,8 +12,14 @@ import ../../share/working { Attempt, Outcome }
 import ./layout { Field }
 
 // `available` is what each size has on the needle before this row, where that's known.
-// `later_failures` says which time through its repeat it fails in each size, if that isn't the first.
-pub view RowFields(edit row: Draft<Row>, sizes: List<GarmentSize>, available: List<Int?>, later_failures: List<Int?>) {
+// `later_failures` says which time through its repeat it fails in each size, if that isn't the
+// first.
+pub view RowFields(
+  edit row: Draft<Row>,
+  sizes: List<GarmentSize>,
+  available: List<Int?>,
+  later_failures: List<Int?>,
+) {
   live ids = @row.parts.map(part => part.id.value() else 0)
 
   fn add_part(steps: List<Step>, times: List<Count>? = none, until: List<Count>? = none) {

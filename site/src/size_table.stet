@@ -48,7 +48,13 @@ pub view SizeTable(design: Design, position: Size, tally: Tally) {
         "number" => if row.repeat is not none {
           <span class="repeated repeat-mark"><Icon name={icons.repeat}/></span>
         } else if row.number > 0 {
-          <span class="muted row-number" class.repeated={row.is_repeated} class.repeat-start={row.starts_repeat}>"{row.number}"</span>
+          <span
+            class="muted row-number"
+            class.repeated={row.is_repeated}
+            class.repeat-start={row.starts_repeat}
+          >
+            "{row.number}"
+          </span>
         }
         "text" => {
           <Written text={row.text} note={row.note}/>
