@@ -1,12 +1,13 @@
-// Proves what `reviews.decide` does. Nothing calls this. As claims of the mutation itself, these
-// would hide its body from the proofs of `State.rules`.
+// Proves what the mutations in reviews.stet do. Nothing calls this. As claims of the mutations
+// themselves, these would hide their bodies from the proofs of `State.rules`.
 import calls { Seen }
 import server/backend { Tx, User }
+import ../share/design { Design }
 import ../share/instructions { Instructions }
 import ../share/status { Verdict }
 import ./access
 import ./pattern { Pattern }
-import ./reviews { Remark, SizeOnScreen }
+import ./reviews { Remark, SizeOnScreen, WaitingSize }
 import ./state { State }
 
 // Whether the size still has the instructions, and the last decision, that were on the screen.
@@ -95,4 +96,62 @@ pub fn saves_what_was_seen(
       and access.saved(db, id) is some(after)
       and is_recorded(seen.value, verdict, before, after)
   )
+}
+
+// Whether every approval and return is as it was, and each new approval is of a size that adds up.
+spec fn does_no_harm(before: Pattern, after: Pattern) -> Bool {
+  every size_id: Int {
+    if before.is_approved(size_id) or before.is_returned(size_id) {
+      after.reviews.get(size_id) == before.reviews.get(size_id)
+    } else if after.is_approved(size_id) {
+      after.design.instructions(size_id) returns _
+        and after.design.instructions(size_id) is some(own)
+        and adds_up(own)
+    } else {
+      true
+    }
+  }
+}
+
+// Whether each size that was counted is approved as it was shown, and no other size has changed.
+spec fn approves_just(
+  counted: [WaitingSize],
+  shown: Design,
+  editor_id: Text,
+  now: Moment,
+  before: Pattern,
+  after: Pattern,
+) -> Bool {
+  after.design == before.design
+    and (every size in counted {
+      size.is_still_open(shown, before) and after.is_newly_approved(size.size_id, editor_id, now)
+    })
+    and every other: Int {
+      (any size in counted { size.size_id == other })
+        or after.reviews.get(other) == before.reviews.get(other)
+    }
+}
+
+pub fn approves_what_was_waiting(
+  user: User,
+  edit db: State,
+  edit tx: Tx,
+  id: Text,
+  shown: Design,
+  seen: Seen<List<WaitingSize>>,
+) {
+  claim if succeeds { db.patterns.differs_only_at((old db).patterns, id) }
+  claim if succeeds {
+    access.saved(old db, id) is some(before)
+      and access.saved(db, id) is some(after)
+      and approves_just(seen.value, shown, user.id, tx.now, before, after)
+  }
+
+  claim if succeeds {
+    access.saved(old db, id) is some(before)
+      and access.saved(db, id) is some(after)
+      and does_no_harm(before, after)
+  }
+
+  _ = reviews.approve_waiting(user, edit db, edit tx, id, shown, seen)
 }

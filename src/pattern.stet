@@ -165,6 +165,7 @@ pub spec fn Pattern.is_newly_approved(self, size_id: Int, editor_id: Text, now: 
     and review.decision.note == ""
     and review.decision.editor_id == editor_id
     and review.decision.decided_at == now
+    and @design.instructions(size_id) returns _
     and @design.instructions(size_id) == review.decision.instructions
     and review.decision.instructions.lines.size > 0
     and review.decision.instructions.reaches_the_end()

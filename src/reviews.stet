@@ -76,8 +76,23 @@ export mutation approve_waiting(
   names
 }
 
+// Whether the size has no approval or return, and has the instructions and the last decision that
+// were shown.
+pub spec fn WaitingSize.is_still_open(self, shown: Design, pattern: Pattern) -> Bool {
+  opaque
+
+  not pattern.is_approved(@size_id)
+    and not pattern.is_returned(@size_id)
+    and pattern.design.instructions(@size_id) returns _
+    and shown.instructions(@size_id) returns _
+    and pattern.design.instructions(@size_id) == shown.instructions(@size_id)
+    and pattern.reviews.get(@size_id)?.decision.decided_at == @last_decided_at
+}
+
 // Those of `seen` that are waiting just as they were shown, in the order of the sizes.
 fn still_waiting(pattern: Pattern, shown: Design, seen: [WaitingSize]) -> List<WaitingSize> {
+  claim every size in result { size.is_still_open(shown, pattern) }
+
   var still = List<WaitingSize>()
   for position, size in pattern.design.sizes {
     last_decided_at = pattern.reviews.get(size.id)?.decision.decided_at
