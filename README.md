@@ -1,6 +1,6 @@
 # Stitch Check
 
-A knitting magazine's pattern checker. A designer enters the cast-on for each size and builds the rows, in a form or by pasting notation such as `[k6, k2tog] 10 (11, 12) times`. A row can have open parts, such as `k to last 3 sts`, and a run of rows can be repeated, as in `Repeat rows 1-6 14 (16, 18) more times`. Either can state its count, as in `Purl. 78 (86, 94) sts`. "How to write a row", on a pattern's screen, explains them all. Numbers are typed without thousands commas, as in `k1000`, since a comma separates the sizes' numbers. The app follows the stitch count in every size, through every repeat, and points to the first failure that a knitter would meet. Editors approve or return each size, and a chart shows which are ready. A correction cancels approval for just the sizes that it changes, and the editor is shown which rows and repeats changed.
+A knitting magazine's pattern checker. A designer enters the cast-on for each size and builds the rows, in a form or by pasting notation such as `[k6, k2tog] 10 (11, 12) times`. A row can have open parts, such as `k to last 3 sts`, and a run of rows can be repeated, as in `Repeat rows 1-6 14 (16, 18) more times`. Either can state its count, as in `Purl. 78 (86, 94) sts`. "How to write a row", on a pattern's screen, explains them all. Numbers are typed without thousands commas, as in `k1000`, since a comma separates the sizes' numbers. The app follows the stitch count in every size, through every repeat, and points to the first failure that a knitter would meet. Editors approve or return each size, or approve all that are waiting with one button on "All sizes", and a chart shows which are ready. A correction cancels approval for just the sizes that it changes, and the editor is shown which rows and repeats changed.
 
 ## Starting it
 It's written in Stet. The tests and `stet run --watch` need Node 22.15 or later, and the scripts in test/ also need Python 3.
@@ -34,9 +34,18 @@ The proofs cover calls that end without a panic or running out of memory or time
 - The failure that's worked out for a size is the first that its knitter meets. It names the right repeat, or the right row and time by the pattern's own numbers, even if the size skips rows. It has the right counts, and names what the size worked last. There's none just if nothing goes wrong.
 - The count table's cells are right for each row's first time, and for the end of each repeat that's in the size's instructions. So is the count that a new row is checked against.
 
-**Of a decision** (src/fair_decisions.stet).
+**Of the check that approved sizes add up** (src/rules.stet, src/pattern.stet).
+- It always comes to an answer. On any pattern, however large its counts, it ends, and doesn't overflow or panic.
+- If it passed before a correction or a decision, it passes afterward.
+
+**Of a decision on a size's own screen** (src/fair_decisions.stet).
 - It's accepted just when an editor makes it on someone else's sent pattern, the size still has the instructions and the time of last decision that their page sent, and it's an approval that adds up or a return with a note.
-- It saves that verdict on those instructions, and changes no other size or pattern. The compiler checks that no other mutation calls `Pattern.decide`, and that only src/pattern.stet builds a review.
+- It saves that verdict on those instructions, and changes no other size or pattern.
+
+**Of a press of "Approve 3 sizes" that's accepted** (src/fair_decisions.stet).
+- It approves no size that doesn't add up, and replaces no approval or return that stands.
+- It approves each size that the page sent, in that editor's name and with no note. Each still had the instructions and the time of last decision that the page sent. No other size or pattern changes.
+- The compiler checks that no mutation but these two calls `Pattern.decide`, and that only src/pattern.stet builds a review.
 
 **Of what's sent to a user** (src/access.stet, src/privacy.stet, src/sheets.stet, src/chart.stet).
 - A pattern opens just for its designer and, while it's sent, for editors. Its history opens for nobody else, and has only its own entries. The compiler checks that nothing else can look inside either, apart from the store's rules.
@@ -51,8 +60,9 @@ The proofs cover calls that end without a panic or running out of memory or time
 - The server keeps a list of who is disabled, and each change to it agrees with that person's account. The compiler checks that only one mutation disables or enables anyone. It's only tested that this mutation updates the list, and that each start brings it up to date.
 
 ## What's only tested
-- Everything that the page draws or sends. That includes putting the proved counts and row numbers in the right places, the wording of a failure, the drawings, and that a decision is sent with the instructions that were on the screen.
-- That an editor is stopped once if a size changes while its screen is open. src/warnings.tests also tries that when the pattern is taken back, the size is removed, or the editor is demoted, signed out or offline in between.
+- Everything that the page draws or sends. That includes putting the proved counts and row numbers in the right places, the wording of a failure, what a row's form says of a later time, the repeats' bars, the drawings, and that a decision is sent with the instructions that were on the screen.
+- That the button counts just the sizes that are "To review" or "Corrected", that a fair press is accepted, and that each size gets one entry in the history, in order.
+- That an editor is stopped once if a size changes while its screen, or "All sizes", is open. src/warnings.tests also tries that when the pattern is taken back, the size is removed, or the editor is demoted, signed out or offline in between.
 - Which stitches are increases or decreases, and how many each increase uses. It's proved that an increase adds one, and that a decrease turns two into one.
 - How many times each open part is first worked, how many rows a size works in all, the counts that are drawn, and the count shown for a repeat that isn't in a size's instructions. share/knitter.tests compares those, and each failure's place, with knitting generated patterns a stitch at a time.
 - Which of its reasons is given for an open part that fails.
@@ -66,7 +76,7 @@ The proofs cover calls that end without a panic or running out of memory or time
 - What happens when people act at once, a reply is lost or the server crashes.
 - Accounts, roles and mail.
 
-test/largest.py takes the largest allowed pattern through the built server, and one in which every part is open and each size works 2,000 rows. slow/back_catalog.sh, which has to be run by hand, takes a chart with 126 of the largest, before and after their designer is disabled. That patterns from before open parts keep their counts and approvals was checked by hand, on data that the earlier build wrote.
+test/largest.py takes the largest allowed pattern through the built server, and one in which every part is open and each size works 2,000 rows, whose twelve sizes it also approves with one press. slow/back_catalog.sh, which has to be run by hand, takes a chart with 126 of the largest, before and after their designer is disabled. That patterns from before open parts keep their counts and approvals was checked by hand, on data that the earlier build wrote.
 
 ## Where things are
 - share/ has the knitting, which the page and the server both use. Start at instructions.stet and design.stet. working.stet counts one row, and arranging.stet has the changes to rows and repeats. share/proofs/ has lemmas, which a reader can skip.
