@@ -13,43 +13,47 @@ Open http://127.0.0.1:8081. Anyone can join as a designer, with a code that's ma
     stet test --thorough --scripts     # runs all the tests, and the built server
 
 ## What's proved
-The proofs cover calls that end without a panic or running out of memory or time, and take Stet's store and sign-in on trust.
+The proofs take Stet's store and sign-in on trust. They don't cover a call that runs out of memory or time, and only rule out a panic where that's said below. Two more gaps run through them.
+- They know people by their accounts. Showing the right name is only tested, and two accounts can have the same name.
+- They hold a decision to the instructions that the editor's page sent. That the editor is warned when those have changed on the screen is only tested, and REVIEWS.md has two cases where the warning is missed.
 
-**For every change that the server can make** (src/state.stet, src/rules.stet). These are also checked as each change is saved. Of data that another release saved, only the first is checked, at the start.
+**For every change that the server can make** (src/state.stet, src/rules.stet). These are also checked as each change is saved. When a new release starts, it checks only the first on what's already saved.
 - An approved size has at least one row, and its instructions are the ones recorded with the approval. Knitted out with every repeat, each row uses exactly the stitches left by the one before, each open part stops where it says, and each stated count is true.
 - An approval or a return ends when its own size's instructions change. Otherwise it lasts, unless an editor replaces it or the pattern is deleted.
 - Only a pattern's designer can change its details, sizes or rows, send it, take it back or delete it. Only a draft is deleted.
-- Only an editor can approve or return a size, in their own name, on someone else's pattern that has been sent, and on the instructions that it has then.
-- A history entry has the name of whoever added it and the time that they did, and they could see its pattern. It's never edited, and goes just when its pattern does.
+- Only an editor can approve or return a size, and only on someone else's pattern that has been sent. The decision is saved under their own account, and is of the instructions that the size has then.
+- Only someone who can see a pattern adds to its history, and the entry has their account and the time. An entry is never edited, and is deleted just when its pattern is.
 - While a pattern is sent or has a decision on it, each change to its title, issue or description adds an entry with the whole old and new text of just the details that changed.
 
 **Of a size's instructions** (share/design.stet, share/other_sizes.stet). share/printed.stet says what they should be.
 - They're its name, its cast-on, and the rows that it works, in order and with their notes, its own stated counts and their open parts as written. No stitch is lost, added or moved, and no stitch or bracketed repeat is there whose number is 0.
 - They have each repeat of rows, with the size's own rows and numbers, unless it skips all those rows, or works it 0 more times with no stated count.
-- Its rows and repeats stay the same when another size's numbers change, when other sizes are added, moved or removed, and when a row that it skips, a counted part that it doesn't work or a repeat that's left out for it is added or removed. That takes it that each repeat keeps its other rows, which is only tested.
+- Its rows and repeats stay the same when another size's numbers change, or other sizes are added, moved or removed.
+- They also stay the same when something that it doesn't work is added or removed: a row that it skips, a counted part whose number is 0, or a repeat that's left out for it. For a row, the proof assumes that each repeat keeps its other rows, which is only tested.
 
 **Of the count** (share/working.stet, share/instructions.stet, share/tally.stet).
 - What a row uses and leaves is the sum of its stitches, worked one at a time.
 - A size that has rows adds up just when, knitted out with every repeat, each open part uses a stitch and stops with just its number remaining, each row uses exactly what's left, no row with an open part leaves over 9,999, and each stated count is true: a row's the first time, and a repeat's after the last.
-- The failure that's worked out for a size is the first that its knitter meets. It names the right repeat, or the right row and time by the pattern's own numbers, even if the size skips rows. It has the right counts, and names what the size worked last. There's none just if nothing goes wrong.
+- The failure that's worked out for a size is the first that its knitter meets. It names the right repeat, or the right row and time by the pattern's own numbers, even if the size skips rows. It has the right counts, and names what the size worked last. A size has a failure just when something goes wrong in it.
 - The count table's cells are right for each row's first time, and for the end of each repeat that's in the size's instructions. So is the count that a new row is checked against.
 
-**Of the check that approved sizes add up** (src/rules.stet, src/pattern.stet).
+**Of the check, at each save, that approved sizes add up** (src/rules.stet, src/pattern.stet).
 - It always comes to an answer. On any pattern, however large its counts, it ends, and doesn't overflow or panic.
 - If it passed before a correction or a decision, it passes afterward.
 
 **Of a decision on a size's own screen** (src/fair_decisions.stet).
-- It's accepted just when an editor makes it on someone else's sent pattern, the size still has the instructions and the time of last decision that their page sent, and it's an approval that adds up or a return with a note.
-- It saves that verdict on those instructions, and changes no other size or pattern.
+- It's accepted just when three things hold. An editor makes it on someone else's sent pattern. The size's instructions, and the time of its last decision, are still those that their page sent. And it approves a size that adds up, or returns one with a note.
+- It saves that verdict on those instructions, and changes no other size or pattern. Saving the note is only tested.
 
 **Of a press of "Approve 3 sizes" that's accepted** (src/fair_decisions.stet).
 - It approves no size that doesn't add up, and replaces no approval or return that stands.
-- It approves each size that the page sent, in that editor's name and with no note. Each still had the instructions and the time of last decision that the page sent. No other size or pattern changes.
-- The compiler checks that no mutation but these two calls `Pattern.decide`, and that only src/pattern.stet builds a review.
+- It approves each size that the page sent, under that editor's account and with no note. Each one's instructions, and the time of its last decision, were still those that the page sent. No other size or pattern changes.
+
+For both kinds of decision, the compiler checks that no other mutation calls `Pattern.decide`, and that only src/pattern.stet builds a review.
 
 **Of what's sent to a user** (src/access.stet, src/privacy.stet, src/sheets.stet, src/chart.stet).
 - A pattern opens just for its designer and, while it's sent, for editors. Its history opens for nobody else, and has only its own entries. The compiler checks that nothing else can look inside either, apart from the store's rules.
-- The chart has just the patterns that open for its reader. Unless they ask for disabled designers' patterns too, it leaves out just those that aren't ready and whose designer is on the server's list of who is disabled. Keeping that list right isn't proved (see below).
+- The chart has every pattern that opens for its reader, and no other. The exception is a disabled designer's pattern that isn't ready, which is left out unless the reader asks for those. Keeping the server's list of who is disabled right isn't proved (see below).
 - Anyone who asks for a pattern or a history that isn't open to them gets the same answer as if it didn't exist.
 - In the replies for a pattern and the chart, a size is approved or returned just while that decision stands, and a pattern is ready just when it's sent and every size is approved.
 - A pattern's reply has each size's latest verdict and note, and says whether a correction has ended it.
