@@ -31,3 +31,30 @@ Each was tried, and NOTES.md allows it or doesn't clearly rule it out.
 - The row's form on a later failure, the repeats' bars (also on a phone), saving a row unchanged, and double-clicks on the designer's and the admin's buttons.
 - Odd notation and numbers, punctuation in the chart's issue filter, huge size ids, clashing saves from two tabs, and inviting an address that's taken or already invited.
 - A pattern of 12 sizes and 300 repeated rows of 40 open parts. With every row corrected, a size's screen listed the changes in under 3 s, and the button approved all twelve.
+
+## 2027-01-09, at feb4350
+No new bug. This review looked where the one above didn't, and the code is the same, so both its bugs are still open.
+
+### More on bug 2 above
+**A slow reply is enough, and no connection has to drop.** Seen in Chromium against the built server, and in a scene.
+- Input: as in bug 2, but the reply to "Return S" is only held up for 3 seconds, and later requests are answered at once (`tab.set_network(:late_reply(3s))`). The designer changes row 1 in the first second.
+- Right answer: the editor's next "Approve S" is stopped once, with the warning.
+- What it did: it approved the changed S on the first press. It was stopped if the reply was 1 second late, or if the page's retries were as slow as the first try.
+
+### For the owner to decide
+Each was tried, and NOTES.md allows it or doesn't clearly rule it out. The first two start as the bugs above do.
+- **A designer can shed a return without correcting anything.** An editor returns L as "Too tight". In "Sizes and cast-on", the designer removes L, adds a size L that casts on 24, and saves. L has the same instructions, but is now "To review". Its own screen shows no return, and "Approve 1 size" approves it. Only the history has the return, and it then says "changed size L, and removed size L". Does rule 4 mean to cover this?
+- **After Back, instructions can change in view with no warning.** An editor reads S, and goes to the chart. The designer changes row 1, and the editor presses Back. With replies taking 3 seconds, the screen shows the old row 1, and then swaps in the new one. "Approve S" isn't stopped, and nor is "Approve 3 sizes" on "All sizes". Should Back count as reopening the screen?
+- **Typed ribbing is read as something else.** `k1, p1 to end` is a common way to write a rib. It's saved as `k1, p to end`, which is one knit stitch and then all purl, and adds up on any count, even 15. `k2, p2 to end` is refused as ambiguous. Should this be refused too?
+- **Anyone who joins can fill the server.** With `STET_MEMORY=512M`, a stranger's script saved 184 large drafts in 9 seconds. Another designer's new row and comment were then refused, with "This site has no room to save that". Disabling the stranger didn't help, and no admin can see or delete those drafts. A restart let the row and the comment through. Should there be a limit for each designer?
+- **Pressing a part's "to end" button twice loses its numbers.** In a row's form, `[k2, p2, sl1] 3 (4, 5) times` comes back as `[k2, p2, sl1] twice`. The form shows that, and Cancel undoes it.
+
+### Tried, with nothing wrong
+- Saved data: a pattern from the build before shaping (b24d321) kept its approvals, return and history, and a later correction canceled just its own size. The server refused to start on a journal that was cut short, on a folder in use, and as the old build on newer data.
+- Accounts: two admins demoting each other at once (60 rounds), joining with an invited address, disabling and withdrawing an invitation, an ADMIN_EMAIL that's already someone's, and a press after the browser's account has changed.
+- The warning: after a hidden tab, an hour's wait, a restart, a second correction, and the correction of a size that failed.
+- The designer's forms: lost replies to a row, a repeat, a move, a deletion, a new size and a comment. Also typing that's left behind while the sizes are reordered, a row that changes under its open form, dragging sizes and parts, a pattern of one size, and German and Arabic settings.
+- A history of 3,000 comments, paged and deleted, and odd pages, sorts and filters in the chart's address.
+- Twelve sizes in a table, and in a row's form on a phone. On the largest pattern, all 601 lines were shown, and saving a row took about 7 seconds in Chromium.
+
+Not tried: `out/backup`, since `stet deploy docker` needs a tool that wasn't installed.
