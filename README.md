@@ -86,6 +86,7 @@ test/largest.py takes the largest allowed pattern through the built server, and 
 - share/ has the knitting, which the page and the server both use. Start at instructions.stet and design.stet. working.stet counts one row, and arranging.stet has the changes to rows and repeats. share/proofs/ has lemmas, which a reader can skip.
 - src/ is the server. pattern.stet has corrections and decisions, and access.stet says who may do what.
 - site/ is the page, which starts in site/src/app.stet.
+- support/chromium.sh starts the browser for test/play.sh.
 - NOTES.md has the rules, and any open question about SPEC.md.
 
 The page uses Stet's look, data_table, sortable, dialog, menus, tabs, toasts, tooltips and icons. It leaves out a few parts that might have fit.
