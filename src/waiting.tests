@@ -250,3 +250,14 @@ test "a press whose reply is lost approves each size once, and says so" {
     expect decisions_in(ann, id).size == 3 and not tab.has_text(css("body"), "changed since")
   })
 }
+
+test "a double click approves each size once, with no warning" {
+  play(() => {
+    (ann, eve) = (joined("ann"), editor("eve"))
+    id = sent(ann, "Knit\nPurl")
+    tab = eve.open_tab("/patterns/{id}")
+    tab.double_click("Approve 3 sizes")
+    expect sheet_of(ann, id).stage is :ready and not tab.has_text(css("body"), "changed since")
+    expect decisions_in(ann, id) == ["eve approved S", "eve approved M", "eve approved L"]
+  })
+}

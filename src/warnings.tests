@@ -12,6 +12,7 @@ import ./patterns { editor, sent, sheet_of }
 import ./people { invited }
 import ./reviews { approve, deciding, statuses_of }
 import ./rows { rewriting, rows_of }
+import ./shaping { cast_on }
 import ./waiting { approve_buttons }
 
 with scenarios, test_tabs
@@ -310,5 +311,28 @@ test "the button isn't stopped on a screen that has been reopened, or that first
     }
 
     expect_button_stops(0, tab, ann, id)
+  })
+}
+
+// ## Double presses
+
+test "a double click on the button approves nothing that has changed, and leaves the warning" {
+  is_resent = each(false, true)
+  play(() => {
+    (ann, eve) = (joined("ann"), editor("eve"))
+    id = sent(ann, "Knit\nPurl")
+    tab = eve.open_tab("/patterns/{id}")
+    if is_resent { ann.send(Server.patterns.set_sent(id, false)) }
+    wait(15s)
+    cast_on(ann, id, [16, 22, 24])
+    if is_resent { ann.send(Server.patterns.set_sent(id, true)) }
+    wait(15s)
+
+    tab.double_click("Approve 3 sizes")
+    wait(5s)
+    expect statuses_of(ann, id) == [:waiting, :waiting, :waiting]
+    expect tab.has_text(css("body"), warning)
+    tab.click("Approve 3 sizes")
+    expect sheet_of(ann, id).stage is :ready
   })
 }
