@@ -336,3 +336,36 @@ test "a double click on the button approves nothing that has changed, and leaves
     expect sheet_of(ann, id).stage is :ready
   })
 }
+
+// The ways to press twice while meaning to press once.
+type Doubling = click | tap | enter
+
+fn press_twice(tab: BrowserTab, button: Str, doubling: Doubling) {
+  if doubling is :click { return tab.double_click(button) }
+  tab.focus(button)
+  for _ in 0..2 {
+    if doubling is :tap { tab.tap(button) } else { tab.press("enter") }
+    wait(200ms)
+  }
+}
+
+test "on every button that decides, a double press gets only as far as the warning" {
+  set_time_limit(5m)
+  (screen, button): (Str, Str) =
+    each(("", "Approve 3 sizes"), ("/sizes/0", "Approve S"), ("/sizes/0", "Return S"))
+  (doubling, is_resent) = (each(Doubling.all), each(false, true))
+  play(() => {
+    (ann, eve) = (joined("ann"), editor("eve"))
+    id = sent(ann, "Knit\nPurl")
+    tab = eve.open_tab("/patterns/{id}{screen}")
+    if is_resent { resend_with(ann, id, "Purl") } else { set_stitch(ann, id, :p) }
+    if button == "Return S" { tab.type("Note for the designer", "Too tight") }
+
+    press_twice(tab, button, doubling)
+    wait(5s)
+    expect statuses_of(ann, id) == [:waiting, :waiting, :waiting]
+    expect tab.has_text(css("body"), warning)
+    tab.click(button)
+    expect statuses_of(ann, id)[0] == if button == "Return S" { Status.returned } else { :approved }
+  })
+}
