@@ -12,7 +12,7 @@ pub view ReviewButtons(sheet: Sheet, approver: approving) {
 
   if @waiting.first() is some(size) {
     <div class="row">
-      <button on.click={await approver.approve()}>
+      <button on.click={await approver.approve(event)}>
         <Icon name={icons.check_check}/>"Approve {@waiting.size.with_noun("size", "sizes")}"
       </button>
       <a class="button primary" href="/patterns/{sheet.id}/sizes/{size.id}">
@@ -29,6 +29,7 @@ pub helper approving(shown: Sheet?) {
   // The pattern as it was first shown, or as it was at the last warning.
   var noticed: Sheet? = none
   var was_just_warned = false
+  var stopped_at: F64? = none  // The time stamp of the last press that wasn't sent.
 
   // `warn` can't do this itself, since `shown` lacks what came with a refusal until that's drawn.
   task remember {
@@ -43,10 +44,14 @@ pub helper approving(shown: Sheet?) {
     fail calls.invalid(warning)
   }
 
-  pub fn approve() {
+  pub fn approve(press: PointerEvent) {
     sheet = shown else panic("there's no button without a sheet")
     sizes = waiting_in(sheet)
-    if not sizes.all(size => @noticed is some(before) and is_same(size, sheet, before)) { warn() }
+    is_noticed = sizes.all(size => @noticed is some(before) and is_same(size, sheet, before))
+    if not is_noticed or (@stopped_at is some(first_at) and is_second_half(press, first_at)) {
+      @stopped_at = press.time_stamp
+      warn()
+    }
 
     // allow(unchecked-edit): these have just been compared with what the editor could have read.
     names = await Server.reviews.approve_waiting(
@@ -60,6 +65,13 @@ pub helper approving(shown: Sheet?) {
 
     toasts.show("Approved {notation.sizes(names)}.", kind: :success)
   }
+}
+
+// Whether this is the rest of a double click, or another tap or key within half a second. The page
+// drops those by itself, but only after a press that calls a mutation.
+fn is_second_half(press: PointerEvent, first_at: F64) -> Bool {
+  is_tap_or_key = press.touch or press.click_count == 0
+  press.click_count > 1 or (is_tap_or_key and press.time_stamp - first_at < 500.0)
 }
 
 fn waiting_in(sheet: Sheet) -> List<WaitingSize> {
