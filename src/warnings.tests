@@ -1,5 +1,6 @@
 // An editor is warned of a correction that came while their screen was open, whatever else did.
 import calls { Edit, Seen }
+import test_server { NetworkMode }
 import test_tabs { BrowserTab, css }
 import server/scenarios { TestClient, wait }
 import ../share/design { GarmentSize }
@@ -367,5 +368,30 @@ test "on every button that decides, a double press gets only as far as the warni
     expect tab.has_text(css("body"), warning)
     tab.click(button)
     expect statuses_of(ann, id)[0] == if button == "Return S" { Status.returned } else { :approved }
+  })
+}
+
+// ## Slow and lost replies
+
+test "a correction that comes before a return's reply stops the next decision once" {
+  fault = each(NetworkMode.late_reply(3s), NetworkMode.lost_reply(1))
+  is_corrected = each(true, false)
+  play(() => {
+    (ann, eve) = (joined("ann"), editor("eve"))
+    id = sent(ann, "Knit\nPurl")
+    tab = eve.open_tab("/patterns/{id}/sizes/0")
+    tab.type("Note for the designer", "Too tight")
+    tab.set_network(fault)
+    tab.click("Return S")
+    if is_corrected { _ = ann.send(rewriting(ann, id, 1, "Purl")) }
+    wait(30s)
+
+    if is_corrected {
+      tab.click("Approve S")
+      expect statuses_of(ann, id)[0] is :corrected and tab.has_text(css("body"), warning)
+    }
+
+    tab.click("Approve S")
+    expect statuses_of(ann, id)[0] is :approved
   })
 }
