@@ -395,3 +395,84 @@ test "a correction that comes before a return's reply stops the next decision on
     expect statuses_of(ann, id)[0] is :approved
   })
 }
+
+// What the designer does while an editor's press is unanswered.
+type Meanwhile = corrects | resends_corrected | corrects_another_size
+
+test "whatever becomes of a press, a correction made meanwhile gets just one warning" {
+  set_time_limit(5m)
+  (button, note): (Str, Str) = each(("Approve S", ""), ("Return S", "Too tight"), ("Return S", ""))
+  fault = each(
+    NetworkMode.ok,
+    :late_reply(1s),
+    :late_reply(3s),
+    :lost_reply(1),
+    :late_request(3s),
+    :lost_request(1),
+  )
+
+  meanwhile = each(Meanwhile.all)
+  play(() => {
+    (ann, eve) = (joined("ann"), editor("eve"))
+    id = sent(ann, "k16 (20, 24)")
+    tab = eve.open_tab("/patterns/{id}/sizes/0")
+    tab.type("Note for the designer", note)
+    tab.set_network(fault)
+    tab.click(button)
+    if meanwhile is :resends_corrected { ann.send(Server.patterns.set_sent(id, false)) }
+    row: Str = if meanwhile is :corrects_another_size { "k16 (20, 25)" } else { "p16 (20, 24)" }
+    _ = ann.send(rewriting(ann, id, 1, row))
+    if meanwhile is :resends_corrected { ann.send(Server.patterns.set_sent(id, true)) }
+    wait(1m)
+    tab.set_network(:ok)
+    wait(1m)
+
+    // A press that the correction overtook has had the warning already.
+    if meanwhile is not :corrects_another_size {
+      if not tab.has_text(css("body"), warning) { tab.click("Approve S") }
+      expect statuses_of(ann, id)[0].needs_editor() and tab.has_text(css("body"), warning)
+    }
+
+    tab.type("Note for the designer", "Still too tight")
+    tab.click("Return S")
+    expect sheet_of(ann, id).reviews.map(it => it.note) == ["Still too tight"]
+  })
+}
+
+test "if no try of a press is ever answered, the editor is told that it was saved, and then warned" {
+  play(() => {
+    (ann, eve) = (joined("ann"), editor("eve"))
+    id = sent(ann, "Knit\nPurl")
+    tab = eve.open_tab("/patterns/{id}/sizes/0")
+    tab.set_network(:lost_reply(test_server.every_time))
+    tab.click("Approve S")
+    _ = ann.send(rewriting(ann, id, 1, "Purl"))
+    wait(1m)
+    tab.set_network(:ok)
+    for message in ["Your earlier try was saved", warning] {
+      tab.click("Approve S")
+      expect statuses_of(ann, id)[0] is :corrected and tab.has_text(css("body"), message)
+    }
+
+    tab.click("Approve S")
+    expect statuses_of(ann, id)[0] is :approved
+  })
+}
+
+test "a double click after a slow or lost reply gets only as far as the warning, on either screen" {
+  (screen, button): (Str, Str) = each(("", "Approve 3 sizes"), ("/sizes/0", "Approve S"))
+  fault = each(NetworkMode.late_reply(3s), NetworkMode.lost_reply(1))
+  play(() => {
+    (ann, eve) = (joined("ann"), editor("eve"))
+    id = sent(ann, "Knit\nPurl")
+    tab = eve.open_tab("/patterns/{id}{screen}")
+    tab.set_network(fault)
+    tab.click(button)
+    set_stitch(ann, id, :p)
+    tab.double_click(button)
+    wait(5s)
+    expect statuses_of(ann, id)[0] is :corrected and tab.has_text(css("body"), warning)
+    tab.click(button)
+    expect statuses_of(ann, id)[0] is :approved
+  })
+}
