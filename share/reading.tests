@@ -54,6 +54,12 @@ test "the usual ways of writing an open part are read" {
   expect tidied("k1, *yo, k2tog; rep from * to last st, k1") == "k1, [yo, k2tog] to last st, k1"
 }
 
+test "without brackets, only the stitch just before “to” is repeated" {
+  expect tidied("k1, p to end") == "k1, p to end"
+  expect tidied("yo, k2tog to end") == "yo, k2tog to end"
+  expect read_row("yo, k2tog to end", 3) == read_row("yo, [k2tog] to end", 3)
+}
+
 test "an open part that's unclear is refused" {
   expect reason_for("k2 to end").starts_with("Before “to”, leave out the number")
   expect reason_for("k to marker") == "Expected “end” or “last” at “marker”."

@@ -6,7 +6,7 @@ import ./account { joined }
 import ./main { play }
 import ./patterns { editor, sent, sheet_of, started }
 import ./reviews { approve, deciding, statuses_of }
-import ./rows { rewriting }
+import ./rows { rewriting, row_texts }
 import ./sheets { counts_in }
 
 with scenarios, test_tabs
@@ -96,6 +96,24 @@ test "an open part is in a size's instructions as it's written" {
     approve(eve, id)
     _ = ann.send(rewriting(ann, id, 1, "[k1, p0 (0, 1)] to last 0 (0, 2) sts, k0 (0, 2)"))
     expect statuses_of(ann, id) == [:approved, :approved, :corrected]
+  })
+}
+
+test "a rib is refused without its brackets, and with them has to go in evenly" {
+  rib = each("k1, p1 to end", "K1, p1 to last st, k1")
+  play(() => {
+    ann = joined("ann")
+    (id, tab) = pasted(ann, [15, 20, 24], "Knit\n{rib}")
+    expect row_texts(ann, id) == []
+    expect tab.texts(css(".field-error")) is [refusal]
+      and refusal.starts_with("Line 2: ")
+      and refusal.contains("“[k1, p1] to end”")
+
+    paste(tab, "[k1, p1] to end")
+    expect statuses_of(ann, id) == [:miscounted, :adds_up, :adds_up]
+    expect failures_in(tab) == [
+      "Size S. Row 1 can't work “[k1, p1] to end”: a repeat of 2 goes into 15 stitches with 1 over.",
+    ]
   })
 }
 
