@@ -159,6 +159,26 @@ test "a row that's written is read back the same" (
   expect read_row(notation.row_text(row), 2) == row
 }
 
+test "after any instruction, a plain stitch is repeated only with no number, or in brackets" (
+  earlier: (Stitch, Pair),
+  drawn: Pair,
+) {
+  step = notation.part_text(Part { id: 0, steps: [step_of(earlier.0, earlier.1)] })
+  for before in [step, "[{step}] twice", "[{step}] to last 9 sts", "*{step}; rep from * to end"] {
+    for stitch in Stitch.all.filter(it => it.effect is :plain) {
+      for number in [Text("1"), " 1", "1 (1)", "{drawn.0}", "{drawn.0} ({drawn.1})"] {
+        for ending in ["to end", "to last st, k1", "to last 3 (4) sts"] {
+          expect read_row("{before}, {stitch.name}{number} {ending}", 2) fails problem
+            and problem.reason.contains("“[k1, p1] to end”")
+          for clear in [Text(stitch.name), "[{stitch.name}{number}]"] {
+            expect read_row("{before}, {clear} {ending}", 2).parts[1].until is not none
+          }
+        }
+      }
+    }
+  }
+}
+
 const pieces: List<Text> = [
   "k", "2", "tog", "m1", "(", ")", "[", "]", ",", " ", "x", "é", "times", "Row", ":", "Note:",
   " to ", "end", "last", "sts", "*", "; rep from *", "Knit", ".", "-", " once more",
