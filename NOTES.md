@@ -31,6 +31,7 @@ None.
 - An open part is worked until just its number of stitches remain, which may be 0 times. "To last 0 sts" is "to end", and "[k1] to end" is "k to end".
 - A row is checked in this order: each open part in turn (too few remain, it uses no stitch, it doesn't go in evenly), that the row uses what's left, that a row with an open part leaves at most 9,999, and its stated count. A row with no open part may leave more.
 - "Knit" and "Purl" are read as a whole row, or before "to end" or "to last". "k2 to end" and "rep from * 3 times" are ambiguous, and are refused.
+- After another instruction, a plain stitch (k, p or sl) with a number can't be typed straight before "to end" or "to last", even if that number is 1. The refusal shows a rib in brackets.
 - A row's stated count is checked the first time that it's worked, and a repeat's after the last, even with 0 more times. It has a number for every size, which is ignored in a size that skips the row, or all of the repeat's rows.
 - A typed repeat of rows needs the word "more", goes by the pattern's own row numbers and not by pasted labels, and ends at the row just above it. It's stopped if another tab has added, moved or deleted a row that the screen hasn't shown yet.
 - A row that's added between two of a repeat's rows joins it, and one that's added just above or below the repeat doesn't. Deleting a row shortens its repeat, and deleting the only row removes it. A repeat's rows move only within it, so its first can't move up nor its last down. Other rows step over it whole.

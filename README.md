@@ -1,6 +1,6 @@
 # Stitch Check
 
-A knitting magazine's pattern checker. A designer enters the cast-on for each size and builds the rows, in a form or by pasting notation such as `[k6, k2tog] 10 (11, 12) times`. A row can have open parts, such as `k to last 3 sts`, and a run of rows can be repeated, as in `Repeat rows 1-6 14 (16, 18) more times`. Either can state its count, as in `Purl. 78 (86, 94) sts`. "How to write a row", on a pattern's screen, explains them all. Numbers are typed without thousands commas, as in `k1000`, since a comma separates the sizes' numbers. The app follows the stitch count in every size, through every repeat, and points to the first failure that a knitter would meet. Editors approve or return each size, or approve all that are waiting with one button on "All sizes", and a chart shows which are ready. A correction cancels approval for just the sizes that it changes, and the editor is shown which rows and repeats changed.
+A knitting magazine's pattern checker. A designer enters the cast-on for each size and builds the rows, in a form or by pasting notation such as `[k6, k2tog] 10 (11, 12) times`. A row can have open parts, such as `k to last 3 sts`, and a run of rows can be repeated, as in `Repeat rows 1-6 14 (16, 18) more times`. Either can state its count, as in `Purl. 78 (86, 94) sts`. Without brackets, only the stitch just before "to" is repeated, so `yo, k2tog to end` repeats only the k2tog. A rib is written `[k1, p1] to end`, and `k1, p1 to end` is refused. "How to write a row", on a pattern's screen, explains them all. Numbers are typed without thousands commas, as in `k1000`, since a comma separates the sizes' numbers. The app follows the stitch count in every size, through every repeat, and points to the first failure that a knitter would meet. Editors approve or return each size, or approve all that are waiting with one button on "All sizes", and a chart shows which are ready. A correction cancels approval for just the sizes that it changes, and the editor is shown which rows and repeats changed.
 
 ## Starting it
 It's written in Stet. The tests and `stet run --watch` need Node 22.15 or later, and the scripts in test/ also need Python 3.

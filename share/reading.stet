@@ -189,6 +189,15 @@ fn Reader.part(edit self, id: Int) -> Part {
   step = @counted(stitch)
   until = @how_far()
 
+  // "k1, p1 to end" is a common way to write a rib, in which both stitches are repeated.
+  is_first = id == 0
+  if until is not none and stitch.effect is :plain and not is_first {
+    refuse(
+      "For a rib, put both stitches in brackets, as in “[k1, p1] to end”. "
+        + "To repeat just the last stitch, leave out its number, as in “k1, p to end”."
+    )
+  }
+
   // "k2 to end" could be a slip for "k2tog to end", or for "k2, k to end".
   if until is not none and step.counts.any(count => count != 1) {
     refuse(

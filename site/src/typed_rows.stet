@@ -100,6 +100,13 @@ view NotationHelp(size_count: Size) {
       <dd>"a stitch or a repeat, worked until none are left. It has to go in evenly"</dd>
       <dt>"[k2, p2] to last 3 sts"</dt>
       <dd>"the same, until just that many are left. “To last st” leaves one"</dd>
+      <dt>"[k1, p1] to end"</dt>
+      <dd>
+        "a rib, which needs its brackets. After another instruction, a plain stitch with a number "
+        "can't come just before “to”, so “k1, p1 to end” is refused"
+      </dd>
+      <dt>"yo, k2tog to end"</dt>
+      <dd>"repeats only the k2tog. To repeat both, write [yo, k2tog] to end"</dd>
       <dt>"*p2, k2; rep from * to end"</dt>
       <dd>"another way to write [p2, k2] to end"</dd>
       <dt>"Knit, or Purl"</dt>
