@@ -261,3 +261,47 @@ test "a double click approves each size once, with no warning" {
     expect decisions_in(ann, id) == ["eve approved S", "eve approved M", "eve approved L"]
   })
 }
+
+// ## A size that's back as it was returned
+
+test "the button leaves a size that's back as it was returned, and the screen says why" {
+  play(() => {
+    (ann, eve, fay) = (joined("ann"), editor("eve"), editor("fay"))
+    id = sent(ann, "Knit\nPurl")
+    eve.send(deciding(eve, id, 1, :returned, "Too tight"))
+    for medium in [21, 20] { cast_on(ann, id, [16, medium, 24]) }
+    tab = fay.open_tab("/patterns/{id}")
+    expect approve_buttons(tab) == ["Approve 2 sizes"]
+    expect tab.texts(css(".review-note blockquote")) == ["Too tight"]
+    expect tab.has_text(css(".review-note"), "Size M is as it was when it was returned")
+
+    // The server leaves it too, whatever a page asks for.
+    expect fay.send(approving(sheet_of(fay, id), [0, 1, 2])) fails e
+      and e.code == "changed_elsewhere"
+
+    tab.click("Approve 2 sizes")
+    expect tab.is_visible("Approved sizes S and L.") and approve_buttons(tab) == []
+    expect badges(tab) == ["With editors", "Approved", "Corrected", "Approved"]
+    tab.click("Review size M")
+    tab.click("Approve M")
+    expect sheet_of(ann, id).stage is :ready
+  })
+}
+
+test "the button counts a returned size that's different, and an approved one that's changed back" {
+  play(() => {
+    (ann, eve, fay) = (joined("ann"), editor("eve"), editor("fay"))
+    id = sent(ann, "Knit\nPurl")
+    eve.send(deciding(eve, id, 1, :returned, "Too tight"))
+    cast_on(ann, id, [16, 21, 24])
+    first = fay.open_tab("/patterns/{id}")
+    expect first.count(css(".review-note")) == 0
+    first.click("Approve 3 sizes")
+    expect sheet_of(ann, id).stage is :ready
+
+    for large in [28, 24] { cast_on(ann, id, [16, 21, large]) }
+    second = fay.open_tab("/patterns/{id}")
+    second.click("Approve 1 size")
+    expect second.is_visible("Approved size L.") and sheet_of(ann, id).stage is :ready
+  })
+}
