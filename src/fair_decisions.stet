@@ -113,6 +113,18 @@ spec fn does_no_harm(before: Pattern, after: Pattern) -> Bool {
   }
 }
 
+// Whether each size whose latest decision returned the instructions that it has now still has that
+// decision, even if a correction has ended it.
+spec fn overrules_no_return(before: Pattern, after: Pattern) -> Bool {
+  every size_id, review in before.reviews {
+    if review.decision.verdict is :returned
+        and before.design.instructions(size_id) returns _
+        and before.design.instructions(size_id) == review.decision.instructions {
+      after.reviews.get(size_id) == review
+    }
+  }
+}
+
 // Whether each size that was counted is approved as it was shown, and no other size has changed.
 spec fn approves_just(
   counted: [WaitingSize],
@@ -151,6 +163,7 @@ pub fn approves_what_was_waiting(
     access.saved(old db, id) is some(before)
       and access.saved(db, id) is some(after)
       and does_no_harm(before, after)
+      and overrules_no_return(before, after)
   }
 
   _ = reviews.approve_waiting(user, edit db, edit tx, id, shown, seen)

@@ -23,6 +23,7 @@ type Correction =
   | rework(row: Third, size: Third, work: Work)
   | move_to_end(row: Third)
   | delete(row: Third)
+  | add_and_delete
 
 // Eve opens a screen, and Ann may make a correction before Eve presses the button.
 type Action =
@@ -39,6 +40,7 @@ type Model {
   is_sent: Bool = true,
   verdicts: List<Verdict?> = [none, none, none],
   was_decided: List<Bool> = [false, false, false],
+  returned_pages: List<List<Work>?> = [none, none, none],  // If the latest decision was a return.
 }
 
 fn Model.page(self, size: Int) -> List<Work> {
@@ -52,6 +54,15 @@ fn Model.status(self, size: Int) -> Status {
   if @page(size).has(:knit_too_few) { return :miscounted }
   if not @is_sent { return :adds_up }
   if @was_decided[size] { :corrected } else { :waiting }
+}
+
+fn Model.decide(edit self, size: Int, verdict: Verdict) {
+  (@verdicts[size], @was_decided[size]) = (verdict, true)
+  @returned_pages[size] = if verdict is :returned { @page(size) } else { none }
+}
+
+fn Model.is_counted(self, size: Int) -> Bool {
+  @status(size) is :waiting | :corrected and @returned_pages[size] != @page(size)
 }
 
 const cast_ons: List<Count> = [16, 20, 24]
@@ -95,6 +106,10 @@ fn correct(edit model: Model, ann: TestClient, id: Str, correction: Correction) 
       _ = model.rows.remove(row)
       ann.send(Server.rows.delete(id, Seen.of(placed)))
     }
+    :add_and_delete => {
+      correct(edit model, ann, id, :add(0, (:purl, :purl, :purl)))
+      correct(edit model, ann, id, :delete(0))
+    }
   }
 
   for size in 0..3 {
@@ -120,21 +135,17 @@ test "the server agrees with a plain model" (actions: Actions) with scenarios {
             model.is_sent and model.page(size) == on_screen and (adds_up or verdict is :returned)
           status = eve.post_call(press).status()
           expect if is_fair { status == 200 } else { 400 <= status < 500 }
-          if is_fair {
-            (model.verdicts[size], model.was_decided[size]) = (verdict, true)
-          }
+          if is_fair { model.decide(size, verdict) }
         }
         :approve_waiting(meanwhile) => {
           (press, on_screen) = (pressing(ann, id), copy model)
-          counted = [0, 1, 2].filter(size => model.status(size) is :waiting | :corrected)
+          counted = [0, 1, 2].filter(size => model.is_counted(size))
           if meanwhile is some(correction) { correct(edit model, ann, id, correction) }
           is_fair = model.is_sent and counted.all(size => model.page(size) == on_screen.page(size))
           status = eve.post_call(press).status()
           expect if is_fair { status == 200 } else { 400 <= status < 500 }
           for size in counted {
-            if is_fair {
-              (model.verdicts[size], model.was_decided[size]) = (:approved, true)
-            }
+            if is_fair { model.decide(size, :approved) }
           }
         }
         :send_or_take_back => {
