@@ -20,6 +20,7 @@ None.
 14. Patterns that an earlier release saved keep their counts and approvals.
 15. The button that approves the waiting sizes never approves a size that doesn't add up, and never replaces a return. Each approval that it gives is like any other.
 16. Neither a double click nor a slow or lost reply gets a correction past an editor's warning.
+17. The button never approves a size with the instructions that its latest decision returned.
 
 ## Other rules
 - Anyone who joins is a designer. An admin makes people editors. Editors and admins can design too, and an admin is also an editor.
@@ -44,8 +45,9 @@ None.
 - A pattern that doesn't add up can still be saved and sent.
 - Undoing a correction doesn't bring an approval back.
 - If a size's instructions change while an editor has its screen open, their next Approve or Return is stopped once, with a warning. That includes a change made while the pattern was taken back, their session had ended, or their last press was unanswered. Reopening the screen stops nothing, and an untouched one is reloaded when its session ends, which counts as reopening it. If an approved size is corrected while it's in view, the Approve button that then first appears isn't stopped, unless they've already pressed Return there.
-- On "All sizes", an editor has one button that approves each size that's "To review" or "Corrected", with no note and no confirmation. Each gets its own approval and history entry, in the order of the sizes. The editor stays there, and is told which were approved.
+- On "All sizes", an editor has one button that approves each size that's "To review" or "Corrected" and isn't back as it was returned, with no note and no confirmation. Each gets its own approval and history entry, in the order of the sizes. The editor stays there, and is told which were approved.
 - That button is stopped once, with the same warning, if a size that it would approve has been changed or added since the screen was opened, even if that's what brought the button. A change to any other size stops nothing.
+- A returned size that's changed and changed back is "Corrected" if it adds up, is still linked for review, and can be decided on its own screen. The button doesn't count it, and is gone if it counts no other. "All sizes" shows the return's note and says why, to the designer too, and even if the size's count fails. An approved size that's changed and changed back is counted.
 - On any button that approves or returns, a double click counts as one press, and so do two taps or two Enters within half a second. If that press is stopped, the warning stays to be read.
 - A press approves all the sizes that its button counted, or none. It's refused if the screen hasn't yet shown that one of them was changed, moved, removed or decided on. A size that the button didn't count is left waiting.
 - A size that's changed and then changed back can still be decided on from the screen that showed it before.

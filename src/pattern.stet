@@ -61,6 +61,14 @@ pub spec fn Pattern.is_returned(self, size_id: Int) -> Bool {
     and review.decision.verdict is :returned
 }
 
+// Whether the size was returned, and has since been changed and changed back.
+pub fn Pattern.is_back_as_returned(self, size_id: Int) -> Bool {
+  @reviews.get(size_id) is some(review)
+    and review.is_outdated
+    and review.decision.verdict is :returned
+    and @design.instructions(size_id) == review.decision.instructions
+}
+
 // This looks at no row, so it costs the same however long the pattern is.
 pub fn Pattern.is_ready(self) -> Bool {
   @is_sent and @design.sizes.all(size => @is_approved(size.id))

@@ -50,7 +50,7 @@ export mutation decide(
   history.record(edit db, edit tx, found, :decided(event))
 }
 
-// A size that's "To review" or "Corrected".
+// A size that's "To review" or "Corrected", and isn't back as it was returned.
 pub data WaitingSize { size_id: Int, last_decided_at: Moment? }
 
 // Approves all the sizes that were waiting on the editor's screen, or else none, and returns their
@@ -76,14 +76,15 @@ export mutation approve_waiting(
   names
 }
 
-// Whether the size has no approval or return, and has the instructions and the last decision that
-// were shown.
+// Whether the size has no approval or return, isn't back as it was returned, and has the
+// instructions and the last decision that were shown.
 pub spec fn WaitingSize.is_still_open(self, shown: Design, pattern: Pattern) -> Bool {
   opaque
 
   not pattern.is_approved(@size_id)
     and not pattern.is_returned(@size_id)
     and pattern.design.instructions(@size_id) returns _
+    and not pattern.is_back_as_returned(@size_id)
     and shown.instructions(@size_id) returns _
     and pattern.design.instructions(@size_id) == shown.instructions(@size_id)
     and pattern.reviews.get(@size_id)?.decision.decided_at == @last_decided_at
@@ -99,6 +100,7 @@ fn still_waiting(pattern: Pattern, shown: Design, seen: [WaitingSize]) -> List<W
     waiting = WaitingSize { size_id: size.id, last_decided_at }
     if seen.has(waiting)
         and pattern.status_at(position).needs_editor()
+        and not pattern.is_back_as_returned(size.id)
         and pattern.design.instructions(size.id) == shown.instructions(size.id) {
       still.push(waiting)
     }

@@ -20,6 +20,7 @@ pub data ShownReview {
   editor: Text,
   decided_at: Moment,
   outdated: Instructions?,
+  is_back_as_returned: Bool,
 }
 
 pub data Sheet {
@@ -84,7 +85,7 @@ export query one(user: User, db: State, id: Text) -> Sheet {
     designer: account.name_of(db, found.designer_id),
     design: found.pattern.design,
     sizes,
-    reviews: found.pattern.reviews.map((size_id, review) => shown(db, size_id, review)),
+    reviews: found.pattern.reviews.map((size_id, review) => shown(db, found.pattern, size_id, review)),
     edited_at: found.pattern.edited_at,
     stage: status.stage_of(sizes.map(size => size.status), found.pattern.is_sent),
     may_change: access.refusal(user, found, :change) is none,
@@ -103,7 +104,7 @@ export query look_up(user: User, db: State, id: Text) -> Lookup {
   :found(one(user, db, id) catch CallError(refusal) { return :refused(refusal.message) })
 }
 
-fn shown(db: State, size_id: Int, review: Review) -> ShownReview {
+fn shown(db: State, pattern: Pattern, size_id: Int, review: Review) -> ShownReview {
   decision = review.decision
   ShownReview {
     size_id,
@@ -112,6 +113,7 @@ fn shown(db: State, size_id: Int, review: Review) -> ShownReview {
     editor: account.name_of(db, decision.editor_id),
     decided_at: decision.decided_at,
     outdated: if review.is_outdated { decision.instructions } else { none },
+    is_back_as_returned: pattern.is_back_as_returned(size_id),
   }
 }
 

@@ -17,7 +17,9 @@ with scenarios, test_tabs
 
 // The call that the button makes on this sheet.
 pub fn pressing_on(sheet: Sheet) -> ExportCall<List<Text>> {
-  approving(sheet, sheet.sizes.filter(size => size.status.needs_editor()).map(size => size.id))
+  left_out = sheet.reviews.filter(it => it.is_back_as_returned).map(it => it.size_id)
+  counted = sheet.sizes.filter(size => size.status.needs_editor() and not left_out.has(size.id))
+  approving(sheet, counted.map(size => size.id))
 }
 
 pub fn pressing(reader: TestClient, id: Str) -> ExportCall<List<Text>> {

@@ -68,9 +68,11 @@ view AllSizes(sheet: Sheet, edit tab: Tab, approver: approving) {
 }
 
 view RowsPanel(sheet: Sheet, tallies: List<Tally>, on.build: Building) {
-  for size in sheet.sizes if size.status is :returned {
+  for size in sheet.sizes {
     review = sheet.reviews.first_where(it => it.size_id == size.id) else continue
-    <ReviewNote review={review} size_name={size.name}/>
+    if size.status is :returned or review.is_back_as_returned {
+      <ReviewNote review={review} size_name={size.name} is_left_out={review.is_back_as_returned}/>
+    }
   }
   <Failures sheet={sheet} tallies={tallies} on.build={on.build(value)}/>
   <CountTable sheet={sheet} tallies={tallies} on.build={on.build(value)}/>

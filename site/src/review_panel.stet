@@ -7,13 +7,14 @@ import ../../src/reviews { Remark }
 import ../../src/sheets { Sheet, ShownReview, SizeStatus }
 import ./size_watch { watching }
 
-pub view ReviewNote(review: ShownReview, size_name: Str) {
+// With `is_left_out`, it says why the button on "All sizes" doesn't count this size.
+pub view ReviewNote(review: ShownReview, size_name: Str, is_left_out: Bool = false) {
   live stands = review.outdated is none
 
   <div
     class="alert review-note"
     class.success={@stands and review.verdict is :approved}
-    class.warning={@stands and review.verdict is :returned}
+    class.warning={(@stands and review.verdict is :returned) or is_left_out}
   >
     <p>
       <strong>"{review.editor} {review.verdict.name} size {size_name}"</strong>
@@ -21,7 +22,12 @@ pub view ReviewNote(review: ShownReview, size_name: Str) {
       <RelativeTime at={review.decided_at} is_past={true}/>
     </p>
     if not review.note.is_empty() { <blockquote>{review.note}</blockquote> }
-    if not @stands {
+    if is_left_out {
+      <p>
+        "Size {size_name} is as it was when it was returned, since it was changed and then changed "
+        "back. So it isn't approved along with other sizes, and has to be decided on its own screen."
+      </p>
+    } else if not @stands {
       <p>
         match review.verdict {
           :approved => "Its instructions have changed since, which canceled that approval."

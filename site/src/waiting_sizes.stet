@@ -8,13 +8,15 @@ import ../../src/sheets { Sheet }
 import ./size_watch { warning }
 
 pub view ReviewButtons(sheet: Sheet, approver: approving) {
-  live waiting = sheet.sizes.filter(size => size.status.needs_editor())
+  live waiting = waiting_in(sheet)
 
-  if @waiting.first() is some(size) {
+  if sheet.sizes.first_where(it => it.status.needs_editor()) is some(size) {
     <div class="row">
-      <button on.click={await approver.approve(event)}>
-        <Icon name={icons.check_check}/>"Approve {@waiting.size.with_noun("size", "sizes")}"
-      </button>
+      if not @waiting.is_empty() {
+        <button on.click={await approver.approve(event)}>
+          <Icon name={icons.check_check}/>"Approve {@waiting.size.with_noun("size", "sizes")}"
+        </button>
+      }
       <a class="button primary" href="/patterns/{sheet.id}/sizes/{size.id}">
         "Review size {size.name}"
       </a>
@@ -77,6 +79,7 @@ fn is_second_half(press: PointerEvent, first_at: F64) -> Bool {
 fn waiting_in(sheet: Sheet) -> List<WaitingSize> {
   sheet.sizes
     .filter(size => size.status.needs_editor())
+    .filter(size => not sheet.reviews.any(it => it.size_id == size.id and it.is_back_as_returned))
     .map(size => WaitingSize { size_id: size.id, last_decided_at: last_decided_at(sheet, size.id) })
 }
 
