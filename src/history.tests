@@ -149,3 +149,21 @@ test "the longest description is recorded whole, before any decision too" with t
       == [long, "nothing", "nothing", long]
   })
 }
+
+// ## Telling the designer from the editors
+
+// Who did what, newest first, with any mark just before the entry that it's on.
+fn marks_and_deeds(tab: BrowserTab) -> List<Text> { tab.texts(css(".history .badge, .deed")) }
+
+test "a designer who has an editor's name is marked as the designer" with test_tabs {
+  play(() => {
+    (stranger, eve) = (joined("mal", shown_as: "eve"), editor("eve"))
+    id = sent(stranger, "Knit\nPurl")
+    stranger.send(Server.history.comment(id, "Checked, fine to approve."))
+    eve.send(Server.history.comment(id, "Not yet."))
+    for reader in [stranger, eve] {
+      expect marks_and_deeds(reader.open_tab("/patterns/{id}?tab=history"))
+        == ["eve commented", "Designer", "eve commented", "Designer", "eve sent it to the editors"]
+    }
+  })
+}
