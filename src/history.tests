@@ -5,6 +5,8 @@ import ./account { joined }
 import ./main { play }
 import ./pattern { Details }
 import ./patterns { editor, sent, sheet_of }
+import ./people { invited }
+import ./roles { Role }
 import ./reviews { approve, deciding, statuses_of }
 import ./rows { rewriting, written }
 
@@ -164,6 +166,36 @@ test "a designer who has an editor's name is marked as the designer" with test_t
     for reader in [stranger, eve] {
       expect marks_and_deeds(reader.open_tab("/patterns/{id}?tab=history"))
         == ["eve commented", "Designer", "eve commented", "Designer", "eve sent it to the editors"]
+    }
+  })
+}
+
+test "whatever their name or role, just the designer's entries begin with a mark" with test_tabs {
+  set_time_limit(5m)
+
+  // These copy the mark, turn the line round, push it aside and break it.
+  name = each(Text("Designer"), "\u{2069}\u{202e}eve", "W".repeat(100), "eve\u{2028}\n\u{2029}x")
+  role = each(Role.designer, Role.editor)
+  play(() => {
+    (designer, _) = invited("ann", role, shown_as: name)
+    (eve, _) = invited("eve", :editor, shown_as: name)
+    id = sent(designer, "Knit")
+    approve(eve, id, [0])
+    _ = designer.send(rewriting(designer, id, 1, "Purl"))
+    for author in [eve, designer] { author.send(Server.history.comment(id, "Fine.")) }
+    eve.send(deciding(eve, id, 0, :returned, "Too tight."))
+    set_details(designer, id, Details { title: "Cap" })
+    for is_sent in [false, true] { designer.send(Server.patterns.set_sent(id, is_sent)) }
+
+    tab = eve.open_tab("/patterns/{id}?tab=history")
+    tab.resize(390, 800)
+    for index, marks in [1, 1, 1, 0, 1, 0, 1, 0, 1] {
+      entry: Text = ".history li:nth-child({index + 1})"
+      expect tab.texts(css("{entry} .badge")) == List.filled(marks, Text("Designer"))
+      if marks == 0 { continue }
+      mark = tab.bounding_box(css("{entry} .badge"))
+      expect mark.x == tab.bounding_box(css("{entry} > div")).x
+      expect not mark.overlaps(tab.bounding_box(css("{entry} .deed")))
     }
   })
 }
