@@ -21,6 +21,7 @@ None.
 15. The button that approves the waiting sizes never approves a size that doesn't add up, and never replaces a return. Each approval that it gives is like any other.
 16. Neither a double click nor a slow or lost reply gets a correction past an editor's warning.
 17. The button never approves a size with the instructions that its latest decision returned.
+18. In a history, a designer's entry never looks like an editor's.
 
 ## Other rules
 - Anyone who joins is a designer. An admin makes people editors. Editors and admins can design too, and an admin is also an editor.
@@ -62,6 +63,7 @@ None.
 - Numbers are typed without thousands commas.
 - Typed rows are added at the end, for every size. If one line is refused, none is added. If another tab has added, moved or removed a size, the first press is stopped, so that the numbers can be checked.
 - Whoever can see a pattern can read its history and comment on it. Changes to a draft aren't recorded there unless it has decisions on it. When a pattern is sent again, editors can read what was recorded while it was taken back.
+- Two people may share a name. Each entry by a pattern's designer begins with the mark "Designer", which goes by their account, even if they're also an editor.
 - A save that changes the title, issue or description makes one entry in the history, with the whole old and new text of each that changed. A save that changes nothing makes none.
 - While someone is disabled, their patterns are left off the editors' chart and out of its totals, unless they're ready. They still open by their address and can be decided on, and their length doesn't slow the chart.
 - The box "Show disabled designers' patterns" brings those back. Editors always have it, it starts unticked, and Back remembers it.

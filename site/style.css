@@ -174,11 +174,15 @@ blockquote { margin: 0; padding: 0; border: 0; color: inherit; white-space: pre-
 
 /* The history */
 .comment, .history { max-width: 48rem }
-.history { display: grid; gap: 1rem; margin: 1rem 0 0; padding: 0; list-style: none }
+.history { display: grid; gap: 1rem; margin: 1rem 0 0; padding: 0; list-style: none; isolation: isolate }
 .history li { display: grid; grid-template-columns: auto minmax(0, 1fr) auto; gap: .75rem; align-items: start }
 .history li p, .history blockquote { margin: 0 }
 .details-change { --gap: .5rem; margin-top: .35rem }
 .history .deed, .history time { padding-top: .35rem }
+.byline { display: flex; align-items: baseline; gap: .5rem }
+.byline .deed { overflow-wrap: anywhere }
+/* It's solid and on top, so that accents which are piled up in a name or a comment can't cover it. */
+.byline .badge { flex: none; z-index: 1; background: var(--primary); color: var(--primary-foreground) }
 
 /* Phones */
 @media (max-width: 40rem) {

@@ -18,6 +18,12 @@ pub spec fn saved(db: State, id: Text) -> Pattern? {
   stored.read(private_rows.read_as(stored.owner))
 }
 
+// The same for an entry in that pattern's history.
+pub spec fn saved_entry(db: State, id: Text, entry_id: Text) -> Entry? {
+  stored = try db.history.row((id, entry_id))
+  stored.read(private_rows.read_as(stored.owner))
+}
+
 // A designer sees their own patterns, and an editor also those that have been sent.
 pub spec fn may_see(db: State, user: User, id: Text) -> Bool {
   db.patterns.row(id)?.owner == user.id
@@ -99,7 +105,7 @@ pub fn history(
 ) -> store.Page<(Text, Entry)> {
   claim if succeeds { may_see(db, user, id) }
   claim if succeeds {
-    every item in result.items { db.history.has((id, item.0)) }
+    every item in result.items { saved_entry(db, id, item.0) == item.1 }
   }
 
   reader = private_rows.read_as(pattern(db, user, id, :read).designer_id)

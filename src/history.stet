@@ -9,7 +9,8 @@ import ./state { State }
 pub type Event = events.Event
 pub type Comment = Remark where not it.is_blank(), "Write a comment first."
 
-pub data ShownEntry { key id: Text, author: Text, at: Moment, event: Event }
+// Two people can have the same name, so `author` doesn't tell the designer from an editor.
+pub data ShownEntry { key id: Text, author: Text, is_by_designer: Bool, at: Moment, event: Event }
 
 // `older` is what to pass as `from` for the next page, if there is one.
 pub data HistoryPage { entries: List<ShownEntry>, older: Text? }
@@ -18,10 +19,19 @@ const page_size = 50
 
 // Gives the newest entries first, if `from` is "".
 export query page(user: User, db: State, id: Text, from: Text) -> HistoryPage {
+  claim if succeeds {
+    every shown in result.entries {
+      access.saved_entry(db, id, shown.id) is some(entry)
+        and shown.is_by_designer == (db.patterns.row(id)?.owner == entry.author_id)
+    }
+  }
+
   found = access.history(db, user, id, from, page_size)
+  designer_id = db.patterns.read(id, stored => stored.owner)
   entries = found.items.map(((entry_id, entry)) => ShownEntry {
     id: entry_id,
     author: account.name_of(db, entry.author_id),
+    is_by_designer: designer_id == entry.author_id,
     at: entry.at,
     event: entry.event,
   })

@@ -44,7 +44,11 @@ view HistoryEntry(entry: ShownEntry) {
   <li>
     <Avatar name={entry.author}/>
     <div>
-      <p class="deed"><strong>{entry.author}</strong>" {deed(entry.event)}"</p>
+      // The mark comes first, and outside the name's paragraph, so that no name can move it.
+      <div class="byline">
+        if entry.is_by_designer { <span class="badge">"Designer"</span> }
+        <p class="deed"><strong>{entry.author}</strong>" {deed(entry.event)}"</p>
+      </div>
       match entry.event {
         :commented(text) => <blockquote>{text}</blockquote>
         :decided(decided) if not decided.note.is_empty() => <blockquote>{decided.note}</blockquote>
