@@ -71,11 +71,14 @@ def send_pattern(designer, row_count, step_count, note):
     return pattern
 
 
-def approve(editor, pattern, size, note):
-    """Approves one size of a pattern that has the most rows and steps."""
+def largest_instructions(size, note):
+    """One size of a pattern that has the most rows and steps."""
     line = dict(repeats=[dict(runs=[dict(stitch="k", count=200)], times=1)] * STEPS, note=note)
-    instructions = dict(size_name=f"Size {size}", cast_on=200 * STEPS, lines=[line] * ROWS)
-    editor.call("reviews/decide", id=pattern, seen=dict(size_id=size, instructions=instructions), verdict="approved")
+    return dict(size_name=f"Size {size}", cast_on=200 * STEPS, lines=[line] * ROWS)
+
+
+def approve(editor, pattern, size, note):
+    editor.call("reviews/decide", id=pattern, seen=dict(size_id=size, instructions=largest_instructions(size, note)), verdict="approved")
 
 
 def check_largest_pattern(designer, editor):
@@ -167,6 +170,24 @@ def check_one_press(editor, pattern):
     assert editor.call("sheets/one", id=pattern)["stage"] == "ready"
 
 
+def check_changed_back(designer, editor):
+    """Every size but the last is returned, and then they're all changed and changed back."""
+    note = "🧶" * 200
+    pattern = send_pattern(designer, ROWS, STEPS, note)
+    for size in SIZE_IDS[:-1]:
+        seen = dict(size_id=size, instructions=largest_instructions(size, note))
+        editor.call("reviews/decide", id=pattern, seen=seen, verdict="returned", note="🐑" * 2000)
+    sizes = designer.call("sheets/one", id=pattern)["design"]["sizes"]
+    wider = [dict(size, cast_on=size["cast_on"] + 1) for size in sizes]
+    for was, now in ((sizes, wider), (wider, sizes)):
+        designer.call("patterns/change_sizes", id=pattern, change=dict(was=was, now=now))
+    sheet = timed("read changed back", lambda: editor.call("sheets/look_up", id=pattern))["found"]
+    assert [review["is_back_as_returned"] for review in sheet["reviews"]] == [True] * (SIZES - 1)
+    last = [dict(size_id=SIZE_IDS[-1])]
+    names = timed("approve the rest", lambda: editor.call("reviews/approve_waiting", id=pattern, shown=sheet["design"], seen=last))
+    assert names == [sizes[-1]["name"]], names
+
+
 def check_disabled_designer(editor, pattern_count):
     """None of the designer's patterns is ready, so they're all left off."""
     ann = next(person for person in editor.call("people/list") if person["name"] == "Ann")
@@ -187,7 +208,8 @@ try:
         check_disabled_designer(people[1], 326)
     else:
         check_largest_shaping(*people)
-        check_disabled_designer(people[1], 202)
+        check_changed_back(*people)
+        check_disabled_designer(people[1], 203)
 finally:
     server.terminate()
     server.wait()
