@@ -15,7 +15,7 @@ Open http://127.0.0.1:8081. Anyone can join as a designer, with a code that's ma
 ## What's proved
 The proofs take Stet's store and sign-in on trust. They don't cover a call that runs out of memory or time, and only rule out a panic where that's said below. Two more gaps run through them.
 - They know people by their accounts. Showing the right name is only tested, and two accounts can have the same name.
-- They hold a decision to the instructions that the editor's page sent. That the editor is warned when those have changed on the screen is only tested, and REVIEWS.md has two cases where the warning is missed.
+- They hold a decision to the instructions that the editor's page sent. That the editor is warned when those have changed on the screen is only tested.
 
 **For every change that the server can make** (src/state.stet, src/rules.stet). These are also checked as each change is saved. When a new release starts, it checks only the first on what's already saved.
 - An approved size has at least one row, and its instructions are the ones recorded with the approval. Knitted out with every repeat, each row uses exactly the stitches left by the one before, each open part stops where it says, and each stated count is true.
@@ -47,6 +47,7 @@ The proofs take Stet's store and sign-in on trust. They don't cover a call that 
 
 **Of a press of "Approve 3 sizes" that's accepted** (src/fair_decisions.stet).
 - It approves no size that doesn't add up, and replaces no approval or return that stands.
+- It approves no size whose latest decision is a return of the instructions that it has now, even if they were changed in between.
 - It approves each size that the page sent, under that editor's account and with no note. Each one's instructions, and the time of its last decision, were still those that the page sent. No other size or pattern changes.
 
 For both kinds of decision, the compiler checks that no other mutation calls `Pattern.decide`, and that only src/pattern.stet builds a review.
@@ -57,6 +58,7 @@ For both kinds of decision, the compiler checks that no other mutation calls `Pa
 - Anyone who asks for a pattern or a history that isn't open to them gets the same answer as if it didn't exist.
 - In the replies for a pattern and the chart, a size is approved or returned just while that decision stands, and a pattern is ready just when it's sent and every size is approved.
 - A pattern's reply has each size's latest verdict and note, and says whether a correction has ended it.
+- A history's reply marks an entry as the designer's just when that pattern's designer made it. Drawing the mark where no name can hide it is only tested.
 
 ## What's only checked as it runs
 - No repeats overlap, and no size works over 2,000 rows. Those are conditions of the type `Design`.
@@ -65,8 +67,8 @@ For both kinds of decision, the compiler checks that no other mutation calls `Pa
 
 ## What's only tested
 - Everything that the page draws or sends. That includes putting the proved counts and row numbers in the right places, the wording of a failure, what a row's form says of a later time, the repeats' bars, the drawings, and that a decision is sent with the instructions that were on the screen.
-- That the button counts just the sizes that are "To review" or "Corrected", that a fair press is accepted, and that each size gets one entry in the history, in order.
-- That an editor is stopped once if a size changes while its screen, or "All sizes", is open. src/warnings.tests also tries that when the pattern is taken back, the size is removed, or the editor is demoted, signed out or offline in between.
+- That the button counts just the sizes that are "To review" or "Corrected" and aren't back as they were returned, that "All sizes" says why those are left out, that a fair press is accepted, and that each size gets one entry in the history, in order.
+- That an editor is stopped once if a size changes while its screen, or "All sizes", is open. src/warnings.tests also tries that when the pattern is taken back, the size is removed, or the editor is demoted, signed out or offline in between, with a double click, tap or Enter, and when a request or its reply is late or lost.
 - Which stitches are increases or decreases, and how many each increase uses. It's proved that an increase adds one, and that a decrease turns two into one.
 - How many times each open part is first worked, how many rows a size works in all, the counts that are drawn, and the count shown for a repeat that isn't in a size's instructions. share/knitter.tests compares those, and each failure's place, with knitting generated patterns a stitch at a time.
 - Which of its reasons is given for an open part that fails.
@@ -80,7 +82,7 @@ For both kinds of decision, the compiler checks that no other mutation calls `Pa
 - What happens when people act at once, a reply is lost or the server crashes.
 - Accounts, roles and mail.
 
-test/largest.py takes the largest allowed pattern through the built server, and one in which every part is open and each size works 2,000 rows, whose twelve sizes it also approves with one press. slow/back_catalog.sh, which has to be run by hand, takes a chart with 126 of the largest, before and after their designer is disabled. That patterns from before open parts keep their counts and approvals was checked by hand, on data that the earlier build wrote.
+test/largest.py takes the largest allowed pattern through the built server, and one in which every part is open and each size works 2,000 rows, whose twelve sizes it also approves with one press. It takes another whose returned sizes are changed and changed back. slow/back_catalog.sh, which has to be run by hand, takes a chart with 126 of the largest, before and after their designer is disabled. That patterns from before open parts keep their counts and approvals was checked by hand, on data that the earlier build wrote.
 
 ## Where things are
 - share/ has the knitting, which the page and the server both use. Start at instructions.stet and design.stet. working.stet counts one row, and arranging.stet has the changes to rows and repeats. share/proofs/ has lemmas, which a reader can skip.
@@ -98,6 +100,8 @@ The page uses Stet's look, data_table, sortable, dialog, menus, tabs, toasts, to
 
 ## Putting it online
 Stet's pages are experimental, and `stet doc KNOWN.pages` lists their known bugs.
+
+**Anyone who joins can fill the server.** There's no limit on what one designer saves, and once it's full, other people's saves are refused too. Disabling that designer frees nothing, and no admin can see or delete their drafts. To allow invitations only, set `anyone_may_join` to `false` in share/joining.stet, and make a new release. Editors then invite each designer under People, and those who have already joined keep their accounts.
 
 For a hosting service, run `stet release --verify --target x86_64-linux-gnu` and then `stet deploy docker`, which adds a Dockerfile and out/backup. Ship everything in out/, and give it these settings. `stet doc DEPLOY BACKUPS` has the rest.
 - HOST=0.0.0.0 serves other machines, and PORT is 8080 by default. HOSTS lists the names that people call it by, separated by commas, such as notes.example.com or a router's nas.lan or nas.fritz.box. The server refuses any other, apart from an address or a local name such as localhost.
