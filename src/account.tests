@@ -17,7 +17,8 @@ pub fn joined(name: Str, shown_as: Str? = none) -> TestClient {
 }
 
 fn post_join(name: Str, code: Text?, shown_as: Str? = none) -> Reply {
-  anonymous().post_call(Server.account.join(shown_as else name, "{name}@example.com", "a-password", code))
+  anonymous()
+    .post_call(Server.account.join(shown_as else name, "{name}@example.com", "a-password", code))
 }
 
 // Returns the code in the newest mail to them, which starts with that or with a link that ends in

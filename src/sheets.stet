@@ -85,7 +85,9 @@ export query one(user: User, db: State, id: Text) -> Sheet {
     designer: account.name_of(db, found.designer_id),
     design: found.pattern.design,
     sizes,
-    reviews: found.pattern.reviews.map((size_id, review) => shown(db, found.pattern, size_id, review)),
+    reviews: found.pattern.reviews.map(
+      (size_id, review) => shown(db, found.pattern, size_id, review)
+    ),
     edited_at: found.pattern.edited_at,
     stage: status.stage_of(sizes.map(size => size.status), found.pattern.is_sent),
     may_change: access.refusal(user, found, :change) is none,
