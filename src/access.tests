@@ -6,19 +6,19 @@ import server/two_worlds
 import ../share/arranging { ChosenRepeat }
 import ../share/design { Row, RowRepeat }
 import ../share/reading { Pasted }
-import ./account { joined, mailed_code, signed_in }
+import ./helpers/users { editor, invited, joined, mailed_code, signed_in }
+import ./history
 import ./main { play }
 import ./pattern { Details }
-import ./patterns { editor, sent, sheet_of }
-import ./people { invited }
+import ./patterns { sent, sheet_of }
+import ./people
 import ./repeats { recounting, removing, repeating }
+import ./reset
 import ./reviews { SizeOnScreen, deciding }
 import ./rows { adding, rewriting, rows_of, typing, written }
 import ./sample
 import ./sheets { Sheet }
 import ./waiting { pressing, pressing_on }
-import ./history
-import ./reset
 
 // This fails if a user can see or change what's another's, or use what's only for staff. It finds
 // each export by itself, so keep it when you replace the example. If the app is meant to share

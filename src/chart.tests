@@ -5,11 +5,11 @@ import server/backend { fake_user }
 import server/private_rows { Private }
 import server/scenarios { TestClient, kill, start, wait }
 import ../share/status { Verdict }
-import ./account { joined }
+import ./helpers/users { editor, invited, joined }
 import ./main { play }
 import ./pattern { Pattern, decision_on, design_of, hat }
-import ./patterns { editor, sent, sheet_of }
-import ./people { invited }
+import ./patterns { sent, sheet_of }
+import ./people
 import ./reviews { approve, deciding }
 import ./rows { rewriting, written }
 

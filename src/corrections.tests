@@ -3,9 +3,9 @@ import calls { Edit, Seen }
 import test_tabs { BrowserTab, css }
 import server/scenarios
 import ../share/design { Row }
-import ./account { joined }
+import ./helpers/users { editor, joined }
 import ./main { play }
-import ./patterns { editor, sent, sheet_of }
+import ./patterns { sent, sheet_of }
 import ./reviews { approve, statuses_of }
 import ./rows { adding, rewriting, rows_of }
 

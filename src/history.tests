@@ -1,13 +1,12 @@
-import calls { Edit, Seen }
+import calls { Edit }
 import test_tabs { BrowserTab, css }
-import server/scenarios { TestClient, kill, start, wait }
-import ./account { joined }
+import server/scenarios { TestClient, kill, start }
+import ./helpers/users { editor, invited, joined }
 import ./main { play }
 import ./pattern { Details }
-import ./patterns { editor, sent, sheet_of }
-import ./people { invited }
-import ./roles { Role }
+import ./patterns { sent, sheet_of }
 import ./reviews { approve, deciding, statuses_of }
+import ./roles { Role }
 import ./rows { rewriting, written }
 
 with scenarios

@@ -1,17 +1,17 @@
 // Plays generated corrections and decisions on the real server, and on a model that follows
 // NOTES.md and calls none of the server's code.
-import calls { Edit, ExportCall, Seen }
-import server/scenarios { TestClient, kill, start, wait }
+import calls { Edit, Seen }
+import server/scenarios { TestClient, kill, start }
 import ../share/design { Part, Row, Step }
 import ../share/instructions { Count }
 import ../share/status { Status, Verdict }
-import ./account { joined }
+import ./chart
+import ./helpers/users { editor, joined }
 import ./main { play }
-import ./patterns { editor, sent }
+import ./patterns { sent }
 import ./reviews { deciding, statuses_of }
 import ./rows { rows_of }
 import ./waiting { pressing }
-import ./chart
 
 type Third = Int where 0 <= it <= 2
 

@@ -1,11 +1,10 @@
 import test_tabs { css }
 import server/scenarios { TestClient }
-import ./account { joined, signed_in }
+import ./helpers/users { editor, joined, signed_in }
 import ./main { play }
 import ./pattern { hat_rows, three_sizes }
-import ./people { invited }
 import ./repeats { recounting, removing, repeating }
-import ./rows { adding, rewriting, row_texts, rows_of, typing, written }
+import ./rows { adding, rewriting, typing, written }
 import ./sheets { Sheet }
 
 with scenarios
@@ -22,8 +21,6 @@ pub fn sent(designer: TestClient, rows: Str = hat_rows, title: Str = "Hat") -> T
   designer.send(Server.patterns.set_sent(id, true))
   id
 }
-
-pub fn editor(name: Str) -> TestClient { invited(name, :editor).0 }
 
 pub fn sheet_of(reader: TestClient, id: Str) -> Sheet { reader.send(Server.sheets.one(id)) }
 

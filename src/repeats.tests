@@ -4,10 +4,10 @@ import server/scenarios { TestClient }
 import ../share/design { RowRepeat }
 import ../share/instructions { Count }
 import ../share/notation
-import ./account { joined }
 import ./corrections { changes_shown }
+import ./helpers/users { editor, joined }
 import ./main { play }
-import ./patterns { editor, sheet_of }
+import ./patterns { sheet_of }
 import ./reviews { statuses_of }
 import ./rows { row_texts, rows_of }
 import ./shaping { make_ready, on_each_size, pasted, sleeve }

@@ -4,11 +4,11 @@ import test_tabs { css }
 import server/scenarios { TestClient, anonymous, kill, start, wait }
 import ../share/design { Row }
 import ../share/status { Status }
-import ./account { joined, signed_in }
+import ./helpers/users { editor, invited, joined, signed_in }
 import ./main { play }
 import ./pattern { Details }
-import ./patterns { editor, sent, sheet_of }
-import ./people { invited }
+import ./patterns { sent, sheet_of }
+import ./people
 import ./rows { adding, rewriting, rows_of }
 
 with scenarios

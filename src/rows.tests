@@ -5,7 +5,7 @@ import server/scenarios { TestClient }
 import ../share/design { GarmentSize }
 import ../share/notation
 import ../share/reading
-import ./account { joined }
+import ./helpers/users { joined }
 import ./main { play }
 import ./pattern { hat_rows }
 import ./patterns { sheet_of, started }

@@ -1,6 +1,6 @@
 import test_tabs { css }
 import server/scenarios
-import ./account { joined }
+import ./helpers/users { joined }
 import ./main { play }
 
 test "the sample has one mistake, and adds up once that's corrected" with scenarios, test_tabs {

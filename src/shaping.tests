@@ -2,9 +2,9 @@
 import calls { Edit }
 import test_tabs { BrowserTab, css }
 import server/scenarios { TestClient }
-import ./account { joined }
+import ./helpers/users { editor, joined }
 import ./main { play }
-import ./patterns { editor, sent, sheet_of, started }
+import ./patterns { sent, sheet_of, started }
 import ./reviews { approve, deciding, statuses_of }
 import ./rows { rewriting, row_texts }
 import ./sheets { counts_in }

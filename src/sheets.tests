@@ -2,7 +2,7 @@
 import calls { Edit }
 import test_tabs { BrowserTab, css }
 import server/scenarios
-import ./account { joined }
+import ./helpers/users { joined }
 import ./main { play }
 import ./patterns { sheet_of, started }
 import ./rows { row_texts, written }

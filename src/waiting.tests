@@ -2,16 +2,16 @@
 import calls { Edit, ExportCall, Seen }
 import tasks
 import test_tabs { BrowserTab, css }
-import server/scenarios { TestClient, anonymous, wait }
-import ../share/status { Status, Verdict }
-import ./account { joined }
+import server/scenarios { TestClient, anonymous }
+import ../share/status { Verdict }
+import ./helpers/users { editor, joined }
+import ./history
 import ./main { play }
-import ./patterns { editor, sent, sheet_of }
+import ./patterns { sent, sheet_of }
 import ./reviews { WaitingSize, deciding, statuses_of }
 import ./rows { rewriting }
 import ./shaping { cast_on }
 import ./sheets { Sheet }
-import ./history
 
 with scenarios, test_tabs
 

@@ -6,11 +6,11 @@ import server/scenarios { TestClient, wait }
 import ../share/design { GarmentSize }
 import ../share/status { Status }
 import ../share/stitches { Stitch }
-import ./account { joined, signed_in }
+import ./helpers/users { editor, invited, joined, signed_in }
 import ./main { play }
 import ./pattern { three_sizes }
-import ./patterns { editor, sent, sheet_of }
-import ./people { invited }
+import ./patterns { sent, sheet_of }
+import ./people
 import ./reviews { approve, deciding, statuses_of }
 import ./rows { rewriting, rows_of }
 import ./shaping { cast_on }
