@@ -6,19 +6,22 @@ import server/two_worlds
 import ../share/arranging { ChosenRepeat }
 import ../share/design { Row, RowRepeat }
 import ../share/reading { Pasted }
+import ./helpers/designing {
+  adding, recounting, removing, repeating, rewriting, rows_of, sent, sheet_of, typing, written,
+}
+import ./helpers/reviewing { deciding, pressing, pressing_on }
 import ./helpers/users { editor, invited, joined, mailed_code, signed_in }
 import ./history
 import ./main { play }
 import ./pattern { Details }
-import ./patterns { sent, sheet_of }
+import ./patterns
 import ./people
-import ./repeats { recounting, removing, repeating }
+import ./repeats
 import ./reset
-import ./reviews { SizeOnScreen, deciding }
-import ./rows { adding, rewriting, rows_of, typing, written }
+import ./reviews { SizeOnScreen }
+import ./rows
 import ./sample
 import ./sheets { Sheet }
-import ./waiting { pressing, pressing_on }
 
 // This fails if a user can see or change what's another's, or use what's only for staff. It finds
 // each export by itself, so keep it when you replace the example. If the app is meant to share

@@ -5,13 +5,14 @@ import server/backend { fake_user }
 import server/private_rows { Private }
 import server/scenarios { TestClient, kill, start, wait }
 import ../share/status { Verdict }
+import ./helpers/designing { rewriting, sent, sheet_of, written }
+import ./helpers/reviewing { approve, deciding }
+import ./helpers/samples { decision_on, design_of, hat }
 import ./helpers/users { editor, invited, joined }
 import ./main { play }
-import ./pattern { Pattern, decision_on, design_of, hat }
-import ./patterns { sent, sheet_of }
+import ./pattern { Pattern }
+import ./patterns
 import ./people
-import ./reviews { approve, deciding }
-import ./rows { rewriting, written }
 
 with scenarios, test_tabs
 

@@ -1,13 +1,15 @@
 // What the designer is told before a correction, and what the editor is shown after it.
 import calls { Edit, Seen }
-import test_tabs { BrowserTab, css }
+import test_tabs { css }
 import server/scenarios
 import ../share/design { Row }
+import ./helpers/designing { adding, rewriting, rows_of, sent, sheet_of }
+import ./helpers/reviewing { approve, statuses_of }
+import ./helpers/screens { changes_shown }
 import ./helpers/users { editor, joined }
 import ./main { play }
-import ./patterns { sent, sheet_of }
-import ./reviews { approve, statuses_of }
-import ./rows { adding, rewriting, rows_of }
+import ./patterns
+import ./rows
 
 with scenarios, test_tabs
 
@@ -64,11 +66,6 @@ test "an editor is shown what has changed in a size since it was approved" {
     tab.click("Size M: Approved")
     expect tab.count(css(".changes")) == 0
   })
-}
-
-// Gives what each change says, and then the texts that go with them.
-pub fn changes_shown(tab: BrowserTab) -> (List<Text>, List<Text>) {
-  (tab.texts(css(".changes strong")), tab.texts(css(".changes dd, .changes p")))
 }
 
 test "a changed row is shown with its number, and no other is marked" {

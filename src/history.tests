@@ -1,13 +1,13 @@
 import calls { Edit }
 import test_tabs { BrowserTab, css }
 import server/scenarios { TestClient, kill, start }
+import ./helpers/designing { rewriting, sent, sheet_of, written }
+import ./helpers/reviewing { approve, deciding, statuses_of }
 import ./helpers/users { editor, invited, joined }
 import ./main { play }
 import ./pattern { Details }
-import ./patterns { sent, sheet_of }
-import ./reviews { approve, deciding, statuses_of }
+import ./patterns
 import ./roles { Role }
-import ./rows { rewriting, written }
 
 with scenarios
 

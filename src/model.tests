@@ -6,12 +6,12 @@ import ../share/design { Part, Row, Step }
 import ../share/instructions { Count }
 import ../share/status { Status, Verdict }
 import ./chart
+import ./helpers/designing { rows_of, sent }
+import ./helpers/reviewing { deciding, pressing, statuses_of }
 import ./helpers/users { editor, joined }
 import ./main { play }
-import ./patterns { sent }
-import ./reviews { deciding, statuses_of }
-import ./rows { rows_of }
-import ./waiting { pressing }
+import ./patterns
+import ./rows
 
 type Third = Int where 0 <= it <= 2
 

@@ -1,58 +1,13 @@
-import ../share/design {
-  GarmentSize, Part, PlacedRepeat, PlacedRow, Row, RowRepeat, Step, max_steps,
-}
+import ../share/design { GarmentSize, Part, PlacedRepeat, Row, RowRepeat, Step, max_steps }
 import ../share/instructions { Count }
-import ../share/reading
 import ../share/stitches { Stitch }
-
-// The sizes S, M and L have the ids 0, 1 and 2.
-pub fn three_sizes() -> List<GarmentSize> {
-  [
-    GarmentSize { id: 0, name: "S", cast_on: 16 },
-    GarmentSize { id: 1, name: "M", cast_on: 20 },
-    GarmentSize { id: 2, name: "L", cast_on: 24 },
-  ]
+import ./helpers/samples {
+  approved_hat, decision_on, design_of, hat, hat_rows, returned_hat, three_sizes,
 }
 
-// S goes from 16 stitches to 12, M from 20 to 15, and L from 24 to 18.
-pub const hat_rows: Str = """
-  [k2, p2] 4 (5, 6) times
-  [k2, k2tog] 4 (5, 6) times
-  k12 (15, 18)
-  """
-
-pub fn design_of(text: Str) -> Design {
-  var rows = List<PlacedRow>()
-  for index, row in reading.read_lines(text, 3).rows { rows.push(PlacedRow { id: "{index}", row }) }
-  Design { sizes: three_sizes(), rows }
-}
-
-pub fn hat(rows: Str = hat_rows) -> Pattern {
-  Pattern {
-    details: Details { title: "Hat" },
-    design: design_of(rows),
-    edited_at: Moment.epoch(),
-    is_sent: true,
-  }
-}
-
-pub fn decision_on(pattern: Pattern, size_id: Int, verdict: Verdict, by: Str = "eve") -> Decision {
-  instructions = pattern.design.instructions(size_id) else panic("no such size")
-  Decision { verdict, note: "", editor_id: by, decided_at: Moment.epoch(), instructions }
-}
-
-// For the tests that break a rule on purpose.
+// For the tests that break a rule on purpose. It's here since only this module can build a Review.
 pub fn forged(decision: Decision, is_outdated: Bool = false) -> Review {
   Review { decision, is_outdated }
-}
-
-pub fn approved_hat() -> Pattern {
-  var pattern = hat()
-  for size_id in 0..3 {
-    pattern.decide(size_id, decision_on(pattern, size_id, :approved))
-  }
-
-  pattern
 }
 
 fn statuses(pattern: Pattern) -> List<Status> {
@@ -107,16 +62,6 @@ test "undoing a correction doesn't bring the approval back" {
   broken = approved_hat().corrected(design_of(hat_rows.replace("15", "16")), Moment.epoch())
   expect statuses(broken.corrected(design_of(hat_rows), Moment.epoch()))
     == [:approved, :corrected, :approved]
-}
-
-// S and L are returned, and M is approved.
-pub fn returned_hat() -> Pattern {
-  var pattern = approved_hat()
-  for size_id in [0, 2] {
-    pattern.decide(size_id, decision_on(pattern, size_id, :returned))
-  }
-
-  pattern
 }
 
 test "a returned size stays returned until its own instructions change" {

@@ -1,28 +1,14 @@
 import test_tabs { css }
 import server/scenarios { TestClient }
+import ./helpers/designing {
+  adding, recounting, removing, repeating, rewriting, sent, sheet_of, started, typing, written,
+}
 import ./helpers/users { editor, joined, signed_in }
 import ./main { play }
-import ./pattern { hat_rows, three_sizes }
-import ./repeats { recounting, removing, repeating }
-import ./rows { adding, rewriting, typing, written }
-import ./sheets { Sheet }
+import ./rows
+import ./sheets
 
 with scenarios
-
-// Starts a pattern in the sizes S, M and L, which cast on 16, 20 and 24, and returns its id.
-pub fn started(designer: TestClient, title: Str = "Hat") -> Text {
-  new = NewPattern { details: Details { title }, sizes: three_sizes() }
-  designer.send(Server.patterns.create(new))
-}
-
-// Writes a pattern and sends it to the editors.
-pub fn sent(designer: TestClient, rows: Str = hat_rows, title: Str = "Hat") -> Text {
-  id = written(designer, rows, title)
-  designer.send(Server.patterns.set_sent(id, true))
-  id
-}
-
-pub fn sheet_of(reader: TestClient, id: Str) -> Sheet { reader.send(Server.sheets.one(id)) }
 
 fn cast_ons(designer: TestClient, id: Str) -> List<Text> {
   sheet_of(designer, id).design.sizes.map(size => "{size.name} {size.cast_on}")

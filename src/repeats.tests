@@ -1,47 +1,18 @@
-import calls { ExportCall }
 import test_tabs { BrowserTab, css }
 import server/scenarios { TestClient }
-import ../share/design { RowRepeat }
 import ../share/instructions { Count }
 import ../share/notation
-import ./corrections { changes_shown }
+import ./helpers/designing { recounting, removing, repeating, row_texts, rows_of, sheet_of }
+import ./helpers/reviewing { make_ready, statuses_of }
+import ./helpers/samples { sleeve }
+import ./helpers/screens { changes_shown, counts_in, on_each_size, pasted }
 import ./helpers/users { editor, joined }
 import ./main { play }
-import ./patterns { sheet_of }
-import ./reviews { statuses_of }
-import ./rows { row_texts, rows_of }
-import ./shaping { make_ready, on_each_size, pasted, sleeve }
-import ./sheets { counts_in }
 
 with scenarios, test_tabs
 
 fn repeat_texts(reader: TestClient, id: Str) -> List<Text> {
   sheet_of(reader, id).design.repeats.map(notation.row_repeat_text)
-}
-
-// The call that changes how often the first repeat is worked, as `reader` sees it now.
-pub fn recounting(reader: TestClient, id: Str, more: List<Count>) -> ExportCall<ChosenRepeat> {
-  design = sheet_of(reader, id).design
-  was = ChosenRepeat(design, design.repeats[0])
-  now = ChosenRepeat { ..was, repeat: RowRepeat { ..was.repeat, more } }
-  Server.repeats.change(id, Seen.of([0, 1, 2]), design.repeats[0].id, Edit.of(was, now))
-}
-
-// The call that removes the first repeat, as `reader` sees it now.
-pub fn removing(reader: TestClient, id: Str) -> ExportCall<()> {
-  design = sheet_of(reader, id).design
-  Server.repeats.delete(id, design.repeats[0].id, Seen.of(ChosenRepeat(design, design.repeats[0])))
-}
-
-// The call that repeats the row with this number once more.
-pub fn repeating(reader: TestClient, id: Str, number: Int) -> ExportCall<()> {
-  row_id = copy rows_of(reader, id)[number - 1].id
-  repeat = RowRepeat { more: [1, 1, 1], stated: [16, 20, 24] }
-  Server.repeats.add(id, Seen.of([0, 1, 2]), ChosenRepeat {
-    first_id: row_id,
-    last_id: row_id,
-    repeat,
-  })
 }
 
 test "a designer repeats any run of rows, changes the repeat and removes it" {

@@ -1,43 +1,19 @@
-import calls { Edit, ExportCall }
+import calls { Edit }
 import tasks
 import test_tabs { css }
-import server/scenarios { TestClient, anonymous, kill, start, wait }
+import server/scenarios { anonymous, kill, start, wait }
 import ../share/design { Row }
 import ../share/status { Status }
+import ./helpers/designing { adding, rewriting, rows_of, sent, sheet_of }
+import ./helpers/reviewing { approve, deciding, statuses_of }
 import ./helpers/users { editor, invited, joined, signed_in }
 import ./main { play }
 import ./pattern { Details }
-import ./patterns { sent, sheet_of }
+import ./patterns
 import ./people
-import ./rows { adding, rewriting, rows_of }
+import ./rows
 
 with scenarios
-
-// The call that decides on a size as `reader` sees it now.
-pub fn deciding(
-  reader: TestClient,
-  id: Str,
-  size_id: Int,
-  verdict: Verdict,
-  note: Str = "",
-) -> ExportCall<()> {
-  sheet = sheet_of(reader, id)
-  seen = SizeOnScreen {
-    size_id,
-    instructions: sheet.design.instructions(size_id) else panic("no such size"),
-    last_decided_at: sheet.reviews.first_where(review => review.size_id == size_id)?.decided_at,
-  }
-
-  Server.reviews.decide(id, Seen.of(seen), verdict, note)
-}
-
-pub fn approve(reviewer: TestClient, id: Str, size_ids: [Int] = [0, 1, 2]) {
-  for size_id in size_ids { reviewer.send(deciding(reviewer, id, size_id, :approved)) }
-}
-
-pub fn statuses_of(reader: TestClient, id: Str) -> List<Status> {
-  sheet_of(reader, id).sizes.map(size => size.status)
-}
 
 test "a size that fails is refused, returned, corrected and then approved" {
   play(() => {

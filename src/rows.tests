@@ -1,51 +1,16 @@
-import calls { ExportCall }
 import tasks
 import test_tabs { BrowserTab, css }
-import server/scenarios { TestClient }
+import server/scenarios
 import ../share/design { GarmentSize }
-import ../share/notation
 import ../share/reading
+import ./helpers/designing {
+  adding, rewriting, row_texts, rows_of, sheet_of, started, typing, written,
+}
+import ./helpers/screens { counts_in }
 import ./helpers/users { joined }
 import ./main { play }
-import ./pattern { hat_rows }
-import ./patterns { sheet_of, started }
-import ./sheets { counts_in }
 
 with scenarios
-
-fn parsed(text: Str) -> List<Row> {
-  reading.read_lines(text, 3).rows catch e { panic("{e.reason}") }
-}
-
-pub fn adding(id: Str, text: Str, before: Text? = none) -> ExportCall<()> {
-  Server.rows.add(id, Seen.of([0, 1, 2]), before, parsed(text))
-}
-
-// The call that types these lines under the rows that `reader` sees now.
-pub fn typing(reader: TestClient, id: Str, text: Str) -> ExportCall<()> {
-  row_ids = sheet_of(reader, id).design.row_ids()
-  pasted = reading.read_lines(text, 3, row_ids.size) catch e { panic("{e.reason}") }
-  Server.rows.paste(id, Seen.of([0, 1, 2]), row_ids, pasted)
-}
-
-// Starts a pattern that has these rows, and returns its id.
-pub fn written(designer: TestClient, text: Str = hat_rows, title: Str = "Hat") -> Text {
-  id = started(designer, title)
-  designer.send(adding(id, text))
-  id
-}
-
-// The call that replaces the row with this number, as `reader` sees it now.
-pub fn rewriting(reader: TestClient, id: Str, number: Int, text: Str) -> ExportCall<Row> {
-  placed = copy rows_of(reader, id)[number - 1]
-  Server.rows.change(id, Seen.of([0, 1, 2]), placed.id, Edit.of(placed.row, parsed(text)[0]))
-}
-
-pub fn rows_of(reader: TestClient, id: Str) -> List<PlacedRow> { sheet_of(reader, id).design.rows }
-
-pub fn row_texts(reader: TestClient, id: Str) -> List<Text> {
-  rows_of(reader, id).map(placed => notation.row_text(placed.row))
-}
 
 test "rows are added, changed, moved and deleted" {
   play(() => {

@@ -1,43 +1,16 @@
 // Open parts, stated counts and repeats of rows, from what's typed to what the screens show.
-import calls { Edit }
 import test_tabs { BrowserTab, css }
-import server/scenarios { TestClient }
+import server/scenarios
+import ./helpers/designing { cast_on, rewriting, row_texts, sent, sheet_of }
+import ./helpers/reviewing { approve, deciding, make_ready, statuses_of }
+import ./helpers/samples { sleeve }
+import ./helpers/screens { counts_in, on_each_size, paste, pasted }
 import ./helpers/users { editor, joined }
 import ./main { play }
-import ./patterns { sent, sheet_of, started }
-import ./reviews { approve, deciding, statuses_of }
-import ./rows { rewriting, row_texts }
-import ./sheets { counts_in }
 
 with scenarios, test_tabs
 
-pub fn cast_on(designer: TestClient, id: Str, counts: [Int]) {
-  before = copy sheet_of(designer, id).design.sizes
-  var sizes = copy before
-  for i, count in counts { sizes[i].cast_on = count }
-  _ = designer.send(Server.patterns.change_sizes(id, Edit.of(before, sizes)))
-}
-
-pub fn paste(tab: BrowserTab, text: Str) {
-  tab.type("Or type or paste rows", text)
-  tab.click("Add these rows")
-}
-
-// Starts a pattern and pastes its rows. Returns its id, and the designer's tab.
-pub fn pasted(designer: TestClient, cast_ons: [Int], text: Str) -> (Text, BrowserTab) {
-  id = started(designer)
-  cast_on(designer, id, cast_ons)
-  tab = designer.open_tab("/patterns/{id}")
-  paste(tab, text)
-  (id, tab)
-}
-
 fn failures_in(tab: BrowserTab) -> List<Text> { tab.texts(css(".failures span")) }
-
-// What each size's screen shows in the elements that match.
-pub fn on_each_size(reader: TestClient, id: Str, selector: Str) -> List<List<Text>> {
-  List.filled_by(3, size => reader.open_tab("/patterns/{id}/sizes/{size}").texts(css(selector)))
-}
 
 test "an open part fails where too few stitches remain, and may be worked 0 times" {
   play(() => {
@@ -125,13 +98,6 @@ const yoke: Str = """
   Row 3: K2, *p2, k2; rep from * to end.
   """
 
-pub fn make_ready(designer: TestClient, reviewer: TestClient, id: Str) {
-  designer.send(Server.patterns.set_sent(id, true))
-  approve(reviewer, id)
-  expect sheet_of(designer, id).stage is :ready
-  scenarios.wait(15s)
-}
-
 test "rows that are pasted as the magazine prints them add up" {
   play(() => {
     ann = joined("ann")
@@ -170,17 +136,6 @@ test "a size fails at a stated count that isn't its own, and the others stay app
 }
 
 // ## Repeats of rows
-
-pub const sleeve: Str = """
-  k1, m1, k to last st, m1, k1. 42 (46, 50) sts
-  Purl
-  Knit
-  Purl
-  Knit
-  Purl
-  Repeat rows 1-6 14 (16, 18) more times. 70 (78, 86) sts
-  Knit
-  """
 
 test "a sleeve's shaping is written once, and counted every time" {
   play(() => {

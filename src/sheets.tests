@@ -1,19 +1,14 @@
 // These read back the counts that a pattern's screen shows.
 import calls { Edit }
-import test_tabs { BrowserTab, css }
+import test_tabs { css }
 import server/scenarios
+import ./helpers/designing { row_texts, sheet_of, started, written }
+import ./helpers/screens { counts_in }
 import ./helpers/users { joined }
 import ./main { play }
-import ./patterns { sheet_of, started }
-import ./rows { row_texts, written }
+import ./patterns
 
 with scenarios, test_tabs
-
-// The table's counts, a row at a time.
-pub fn counts_in(tab: BrowserTab) -> List<Text> {
-  cells = tab.texts(css(".count-table .count"))
-  List.filled_by(cells.size / 3, row => cells[row * 3..row * 3 + 3].join(" | "))
-}
 
 test "the table follows each size's count, and points to its first failure" {
   play(() => {

@@ -2,9 +2,8 @@
 // would notice if a rule were weakened or removed.
 import ../share/status { Verdict }
 import ./events { DetailsChange, Event, Rewording }
-import ./pattern {
-  Details, approved_hat, decision_on, design_of, forged, hat, hat_rows, returned_hat,
-}
+import ./helpers/samples { approved_hat, decision_on, design_of, hat, hat_rows, returned_hat }
+import ./pattern { Details, forged }
 
 fn entry_by(author_id: Str) -> Private<Entry> {
   Private("ann", Entry { author_id, at: Moment.epoch(), event: :sent })

@@ -1,40 +1,18 @@
 // Approving all the waiting sizes with one press.
-import calls { Edit, ExportCall, Seen }
+import calls { Edit }
 import tasks
 import test_tabs { BrowserTab, css }
 import server/scenarios { TestClient, anonymous }
 import ../share/status { Verdict }
+import ./helpers/designing { cast_on, rewriting, sent, sheet_of }
+import ./helpers/reviewing { approving, deciding, pressing, statuses_of }
+import ./helpers/screens { approve_buttons }
 import ./helpers/users { editor, joined }
 import ./history
 import ./main { play }
-import ./patterns { sent, sheet_of }
-import ./reviews { WaitingSize, deciding, statuses_of }
-import ./rows { rewriting }
-import ./shaping { cast_on }
-import ./sheets { Sheet }
+import ./patterns
 
 with scenarios, test_tabs
-
-// The call that the button makes on this sheet.
-pub fn pressing_on(sheet: Sheet) -> ExportCall<List<Text>> {
-  left_out = sheet.reviews.filter(it => it.is_back_as_returned).map(it => it.size_id)
-  counted = sheet.sizes.filter(size => size.status.needs_editor() and not left_out.has(size.id))
-  approving(sheet, counted.map(size => size.id))
-}
-
-pub fn pressing(reader: TestClient, id: Str) -> ExportCall<List<Text>> {
-  pressing_on(sheet_of(reader, id))
-}
-
-// This asks for these sizes, whether or not they're waiting.
-fn approving(sheet: Sheet, size_ids: [Int]) -> ExportCall<List<Text>> {
-  sizes = size_ids.map(size_id => WaitingSize {
-    size_id,
-    last_decided_at: sheet.reviews.first_where(it => it.size_id == size_id)?.decided_at,
-  })
-
-  Server.reviews.approve_waiting(sheet.id, sheet.design, Seen.of(sizes))
-}
 
 // The decisions in a pattern's history, oldest first.
 fn decisions_in(reader: TestClient, id: Str) -> List<Text> {
@@ -156,10 +134,6 @@ test "a press's approvals and entries are saved together, even if the server cra
 }
 
 // ## Through the page
-
-pub fn approve_buttons(tab: BrowserTab) -> List<Text> {
-  tab.texts(css("button")).filter(label => label.starts_with("Approve"))
-}
 
 fn badges(tab: BrowserTab) -> List<Text> { tab.texts(css(".pattern-header .badge, .tile .badge")) }
 

@@ -6,15 +6,15 @@ import server/scenarios { TestClient, wait }
 import ../share/design { GarmentSize }
 import ../share/status { Status }
 import ../share/stitches { Stitch }
+import ./helpers/designing { cast_on, rewriting, rows_of, sent, sheet_of }
+import ./helpers/reviewing { approve, deciding, statuses_of }
+import ./helpers/samples { three_sizes }
+import ./helpers/screens { approve_buttons }
 import ./helpers/users { editor, invited, joined, signed_in }
 import ./main { play }
-import ./pattern { three_sizes }
-import ./patterns { sent, sheet_of }
+import ./patterns
 import ./people
-import ./reviews { approve, deciding, statuses_of }
-import ./rows { rewriting, rows_of }
-import ./shaping { cast_on }
-import ./waiting { approve_buttons }
+import ./rows
 
 with scenarios, test_tabs
 
