@@ -7,7 +7,8 @@ import ../share/arranging { ChosenRepeat }
 import ../share/design { Row, RowRepeat }
 import ../share/reading { Pasted }
 import ./helpers/designing {
-  adding, recounting, removing, repeating, rewriting, rows_of, sent, sheet_of, typing, written,
+  adding, recounting, removing, repeating, resizing, rewriting, rows_of, sent, sheet_of, typing,
+  written,
 }
 import ./helpers/reviewing { deciding, pressing, pressing_on }
 import ./helpers/users { editor, invited, joined, mailed_code, signed_in }
@@ -91,7 +92,7 @@ fn probe(outsider: TestClient, sheet: Sheet) {
     ),
     outsider.post_call(Server.repeats.delete(id, repeat_id, Seen.of(chosen))),
     outsider.post_call(Server.patterns.change_details(id, Edit.of(sheet.details, sheet.details))),
-    outsider.post_call(Server.patterns.change_sizes(id, Edit.of(sizes, sizes.reversed()))),
+    outsider.post_call(resizing(sheet, sizes.reversed())),
     outsider.post_call(Server.patterns.set_sent(id, true)),
     outsider.post_call(Server.patterns.delete(id, Seen.of(sheet.edited_at))),
   ]
@@ -153,11 +154,10 @@ test "an editor learns nothing more of a pattern once it's taken back" with scen
     ann.send(repeating(ann, id, 1))
     eve.send(deciding(eve, id, 0, :approved))
     (seen, rewrite) = (sheet_of(eve, id), rewriting(eve, id, 1, "k1"))
-    sizes = seen.design.sizes
     ann.send(Server.patterns.set_sent(id, false))
     _ = worlds.secretly(owner: ann, outsiders: [eve], () => match afterward {
       :rewritten => ann.post_call(rewrite)
-      :resized => ann.post_call(Server.patterns.change_sizes(id, Edit.of(sizes, sizes[1..])))
+      :resized => ann.post_call(resizing(seen, seen.design.sizes[1..]))
       :retitled => ann.post_call(Server.patterns.change_details(id, Edit.of(seen.details, Details {
         title: "Cap",
       })))

@@ -3,12 +3,11 @@ import calls { Edit, Seen }
 import test_tabs { css }
 import server/scenarios
 import ../share/design { Row }
-import ./helpers/designing { adding, rewriting, rows_of, sent, sheet_of }
+import ./helpers/designing { adding, rewriting, rows_of, sent, set_sizes, sizes_of }
 import ./helpers/reviewing { approve, statuses_of }
 import ./helpers/screens { changes_shown }
 import ./helpers/users { editor, joined }
 import ./main { play }
-import ./patterns
 import ./rows
 
 with scenarios, test_tabs
@@ -106,10 +105,9 @@ test "a new name, cast-on or note is shown, and so is the loss of the first row"
     approve(eve, id)
     _ = ann.send(rewriting(ann, id, 2, "[k2, p2] 4 (5, 6) times. Note: Tightly."))
     ann.send(Server.rows.delete(id, Seen.of(rows_of(ann, id)[0])))
-    var sizes = copy sheet_of(ann, id).design.sizes
-    before = copy sizes
+    var sizes = sizes_of(ann, id)
     (sizes[0].name, sizes[0].cast_on) = ("XS", 12)
-    _ = ann.send(Server.patterns.change_sizes(id, Edit.of(before, sizes)))
+    set_sizes(ann, id, sizes)
 
     (headings, texts) = changes_shown(eve.open_tab("/patterns/{id}/sizes/0"))
     expect headings == [

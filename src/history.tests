@@ -1,7 +1,7 @@
 import calls { Edit }
 import test_tabs { BrowserTab, css }
 import server/scenarios { TestClient, kill, start }
-import ./helpers/designing { rewriting, sent, sheet_of, written }
+import ./helpers/designing { rewriting, sent, set_sizes, sheet_of, sizes_of, written }
 import ./helpers/reviewing { approve, deciding, statuses_of }
 import ./helpers/users { editor, invited, joined }
 import ./main { play }
@@ -18,8 +18,7 @@ test "the history says who did what, and which approvals a correction canceled" 
     approve(eve, id, [0, 2])
     eve.send(deciding(eve, id, 1, :returned, "Too tight."))
     _ = ann.send(rewriting(ann, id, 1, "k16 (20, 24), m1 0 (2, 2) times"))
-    sizes = sheet_of(ann, id).design.sizes
-    _ = ann.send(Server.patterns.change_sizes(id, Edit.of(sizes, sizes[1..])))
+    set_sizes(ann, id, sizes_of(ann, id)[1..])
 
     tab = ann.open_tab("/patterns/{id}")
     tab.click("History and comments")

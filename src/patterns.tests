@@ -1,7 +1,8 @@
 import test_tabs { css }
 import server/scenarios { TestClient }
 import ./helpers/designing {
-  adding, recounting, removing, repeating, rewriting, sent, sheet_of, started, typing, written,
+  adding, recounting, removing, repeating, resizing, rewriting, sent, sheet_of, sizes_of, started,
+  typing, written,
 }
 import ./helpers/users { editor, joined, signed_in }
 import ./main { play }
@@ -11,7 +12,7 @@ import ./sheets
 with scenarios
 
 fn cast_ons(designer: TestClient, id: Str) -> List<Text> {
-  sheet_of(designer, id).design.sizes.map(size => "{size.name} {size.cast_on}")
+  sizes_of(designer, id).map(size => "{size.name} {size.cast_on}")
 }
 
 test "a designer starts a pattern, and is told what's wrong with its sizes" with test_tabs {
@@ -119,7 +120,7 @@ test "nobody but its designer can change a pattern, whatever they call" {
     for (other, reason) in refusals {
       replies = [
         other.post_call(Server.patterns.change_details(id, renaming)),
-        other.post_call(Server.patterns.change_sizes(id, Edit.of(sizes, sizes.reversed()))),
+        other.post_call(resizing(before, sizes.reversed())),
         other.post_call(Server.patterns.set_sent(id, false)),
         other.post_call(Server.patterns.delete(id, Seen.of(before.edited_at))),
         other.post_call(adding(id, "k1")),

@@ -2,7 +2,9 @@ import test_tabs { BrowserTab, css }
 import server/scenarios { TestClient }
 import ../share/instructions { Count }
 import ../share/notation
-import ./helpers/designing { recounting, removing, repeating, row_texts, rows_of, sheet_of }
+import ./helpers/designing {
+  recounting, removing, repeating, row_texts, rows_of, set_sizes, sheet_of, sizes_of,
+}
 import ./helpers/reviewing { make_ready, statuses_of }
 import ./helpers/samples { sleeve }
 import ./helpers/screens { changes_shown, counts_in, on_each_size, pasted }
@@ -175,8 +177,8 @@ test "a screen that's out of date can't overwrite or remove a repeat, or misplac
     expect ann.send(late) fails e and e.code == "changed_elsewhere"
     expect ann.send(removal) fails e and e.code == "changed_elsewhere"
 
-    (graded, sizes) = (recounting(ann, id, [1, 2, 3]), sheet_of(ann, id).design.sizes)
-    _ = ann.send(Server.patterns.change_sizes(id, Edit.of(sizes, sizes.reversed())))
+    graded = recounting(ann, id, [1, 2, 3])
+    set_sizes(ann, id, sizes_of(ann, id).reversed())
     expect ann.send(graded) fails e and e.message.contains("sizes have changed")
     expect ann.send(repeating(ann, id, 1)) fails e and e.message.contains("sizes have changed")
     ann.send(removing(ann, id))
@@ -190,8 +192,7 @@ test "an open repeat keeps to its rows and sizes while another tab moves them" {
     (id, tab) = pasted(ann, [16, 20, 24], "Knit\nPurl\nRep row 2 1 (2, 3) more times")
     tab.click("Edit the repeat of row 2")
     tab.type("Size S, more times", "9")
-    sizes = sheet_of(ann, id).design.sizes
-    _ = ann.send(Server.patterns.change_sizes(id, Edit.of(sizes, sizes.reversed())))
+    set_sizes(ann, id, sizes_of(ann, id).reversed())
     scenarios.wait(15s)
     tab.type("Size M, more times", "7")
     ann.send(Server.rows.delete(id, Seen.of(rows_of(ann, id)[0])))

@@ -4,7 +4,9 @@ import test_tabs { css }
 import server/scenarios { anonymous, kill, start, wait }
 import ../share/design { Row }
 import ../share/status { Status }
-import ./helpers/designing { adding, rewriting, rows_of, sent, sheet_of }
+import ./helpers/designing {
+  adding, cast_on, rewriting, rows_of, sent, set_sizes, sheet_of, sizes_of,
+}
 import ./helpers/reviewing { approve, deciding, statuses_of }
 import ./helpers/users { editor, invited, joined, signed_in }
 import ./main { play }
@@ -45,10 +47,7 @@ test "each kind of correction cancels just the sizes that it changes" {
     ann.send(Server.rows.move(id, rows_of(ann, id)[1].id, none))
     expect statuses_of(ann, id) == [:approved, :approved, :corrected]
 
-    var sizes = copy sheet_of(ann, id).design.sizes
-    before = copy sizes
-    sizes[0].cast_on = 18
-    _ = ann.send(Server.patterns.change_sizes(id, Edit.of(before, sizes)))
+    cast_on(ann, id, [18, 20, 24])
     details = sheet_of(ann, id).details
     _ = ann.send(Server.patterns.change_details(id, Edit.of(details, Details { title: "Cap" })))
     expect statuses_of(ann, id) == [:miscounted, :approved, :corrected]
@@ -93,8 +92,7 @@ test "a size that has been removed, or a pattern that has been taken back, can't
     (ann, eve) = (joined("ann"), editor("eve"))
     id = sent(ann)
     (small, large) = (deciding(eve, id, 0, :approved), deciding(eve, id, 2, :approved))
-    sizes = sheet_of(ann, id).design.sizes
-    _ = ann.send(Server.patterns.change_sizes(id, Edit.of(sizes, sizes[..2])))
+    set_sizes(ann, id, sizes_of(ann, id)[..2])
     expect eve.send(large) fails e and e.message == "The designer has removed that size."
     ann.send(Server.patterns.set_sent(id, false))
     expect eve.send(small) fails e and e.kind is :not_found
@@ -277,8 +275,7 @@ test "a size's screen stays with its size when others go, and says so when it go
     id = sent(ann)
     (medium, large) =
       (eve.open_tab("/patterns/{id}/sizes/1"), eve.open_tab("/patterns/{id}/sizes/2"))
-    sizes = sheet_of(ann, id).design.sizes
-    _ = ann.send(Server.patterns.change_sizes(id, Edit.of(sizes, sizes[2..])))
+    set_sizes(ann, id, sizes_of(ann, id)[2..])
     wait(15s)
     expect medium.is_visible("This pattern no longer has that size.")
     expect large.is_visible("Cast on 24")

@@ -4,7 +4,7 @@ import server/scenarios
 import ../share/design { GarmentSize }
 import ../share/reading
 import ./helpers/designing {
-  adding, rewriting, row_texts, rows_of, sheet_of, started, typing, written,
+  adding, rewriting, row_texts, rows_of, set_sizes, sizes_of, started, typing, written,
 }
 import ./helpers/screens { counts_in }
 import ./helpers/users { joined }
@@ -49,8 +49,8 @@ test "numbers that were written for other sizes are refused" {
     too_few = Server.rows.add(id, Seen.of([0, 1, 2]), none, reading.read_lines("k1", 2).rows)
     expect ann.send(too_few) fails e and e.message.starts_with("Give a number for each")
 
-    (late, sizes) = (rewriting(ann, id, 1, "k1 (2, 3)"), sheet_of(ann, id).design.sizes)
-    _ = ann.send(Server.patterns.change_sizes(id, Edit.of(sizes, sizes.reversed())))
+    late = rewriting(ann, id, 1, "k1 (2, 3)")
+    set_sizes(ann, id, sizes_of(ann, id).reversed())
     expect ann.send(adding(id, "k1 (2, 3)")) fails e and e.message.contains("sizes have changed")
     expect ann.send(late) fails e and e.message.contains("sizes have changed")
   })
@@ -219,8 +219,7 @@ test "an open row follows its sizes when another tab reorders them" with test_ta
     tab = ann.open_tab("/patterns/{id}")
     tab.click("Edit row 1")
     tab.type("Size S, stitch 1", "15")
-    sizes = sheet_of(ann, id).design.sizes
-    _ = ann.send(Server.patterns.change_sizes(id, Edit.of(sizes, sizes[1..].reversed())))
+    set_sizes(ann, id, sizes_of(ann, id)[1..].reversed())
     scenarios.wait(15s)
     expect tab.value("Size L, stitch 1") == "24" and tab.value("Size M, stitch 1") == "20"
   })
@@ -248,14 +247,13 @@ test "a number is only saved in the size that it was entered for" with test_tabs
       for i, name in ["S", "M", "L"] { tab.type("Size {name}, stitch 1", "{100 + i}") }
     }
 
-    sizes = sheet_of(ann, id).design.sizes
-    choices = sizes + [GarmentSize { id: 3, name: "XL", cast_on: 28 }]
+    choices = sizes_of(ann, id) + [GarmentSize { id: 3, name: "XL", cast_on: 28 }]
     if meanwhile is :not_heard_yet {
       tab.set_network(:late_request(5s))
       press_save(tab)
     }
 
-    _ = ann.send(Server.patterns.change_sizes(id, Edit.of(sizes, order.map(i => choices[i]))))
+    set_sizes(ann, id, order.map(i => choices[i]))
     tab.set_network(:ok)
     scenarios.wait(15s)
     if meanwhile is :heard_and_reloaded { tab.reload() }

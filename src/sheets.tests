@@ -1,12 +1,10 @@
 // These read back the counts that a pattern's screen shows.
-import calls { Edit }
 import test_tabs { css }
 import server/scenarios
-import ./helpers/designing { row_texts, sheet_of, started, written }
+import ./helpers/designing { row_texts, set_sizes, sizes_of, started, written }
 import ./helpers/screens { counts_in }
 import ./helpers/users { joined }
 import ./main { play }
-import ./patterns
 
 with scenarios, test_tabs
 
@@ -78,8 +76,7 @@ test "rows that were typed before another tab reordered the sizes aren't added u
     id = started(ann)
     tab = ann.open_tab("/patterns/{id}")
     tab.type("Or type or paste rows", "k16 (20, 24)")
-    sizes = sheet_of(ann, id).design.sizes
-    _ = ann.send(Server.patterns.change_sizes(id, Edit.of(sizes, sizes.reversed())))
+    set_sizes(ann, id, sizes_of(ann, id).reversed())
     scenarios.wait(15s)
     tab.click("Add these rows")
     expect row_texts(ann, id).is_empty()
@@ -150,8 +147,7 @@ test "typed rows are stopped once if the sizes changed while the comments were s
     tab = ann.open_tab("/patterns/{id}")
     tab.type("Or type or paste rows", "k16 (20, 24)")
     tab.click("History and comments")
-    sizes = sheet_of(ann, id).design.sizes
-    _ = ann.send(Server.patterns.change_sizes(id, Edit.of(sizes, sizes.reversed())))
+    set_sizes(ann, id, sizes_of(ann, id).reversed())
     scenarios.wait(15s)
     tab.click("Rows and counts")
     tab.click("Add these rows")

@@ -1,10 +1,9 @@
 // Approving all the waiting sizes with one press.
-import calls { Edit }
 import tasks
 import test_tabs { BrowserTab, css }
 import server/scenarios { TestClient, anonymous }
 import ../share/status { Verdict }
-import ./helpers/designing { cast_on, rewriting, sent, sheet_of }
+import ./helpers/designing { cast_on, rewriting, sent, set_sizes, sheet_of, sizes_of }
 import ./helpers/reviewing { approving, deciding, pressing, statuses_of }
 import ./helpers/screens { approve_buttons }
 import ./helpers/users { editor, joined }
@@ -26,8 +25,8 @@ test "the approvals and their entries go in the order of the sizes, and not of t
   play(() => {
     (ann, eve) = (joined("ann"), editor("eve"))
     id = sent(ann)
-    sizes = sheet_of(ann, id).design.sizes
-    _ = ann.send(Server.patterns.change_sizes(id, Edit.of(sizes, [sizes[2], sizes[0], sizes[1]])))
+    sizes = sizes_of(ann, id)
+    set_sizes(ann, id, [sizes[2], sizes[0], sizes[1]])
     expect eve.send(pressing(eve, id)) == ["L", "S", "M"]
     expect decisions_in(ann, id) == ["eve approved L", "eve approved S", "eve approved M"]
     expect sheet_of(ann, id).reviews.all(it => it.editor == "eve" and it.note == "")

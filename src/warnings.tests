@@ -6,7 +6,7 @@ import server/scenarios { TestClient, wait }
 import ../share/design { GarmentSize }
 import ../share/status { Status }
 import ../share/stitches { Stitch }
-import ./helpers/designing { cast_on, rewriting, rows_of, sent, sheet_of }
+import ./helpers/designing { cast_on, rewriting, rows_of, sent, set_sizes, sheet_of }
 import ./helpers/reviewing { approve, deciding, statuses_of }
 import ./helpers/samples { three_sizes }
 import ./helpers/screens { approve_buttons }
@@ -29,10 +29,6 @@ fn expect_stops(stops: Int, tab: BrowserTab, ann: TestClient, id: Str) {
 
   tab.click("Approve S")
   expect statuses_of(ann, id)[0] is :approved and not tab.has_text(css("body"), warning)
-}
-
-fn set_sizes(ann: TestClient, id: Str, sizes: List<GarmentSize>) {
-  _ = ann.send(Server.patterns.change_sizes(id, Edit.of(sheet_of(ann, id).design.sizes, sizes)))
 }
 
 // Changes the first row's stitch, in whichever sizes the pattern has.

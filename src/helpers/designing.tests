@@ -3,7 +3,7 @@
 import calls { Edit, ExportCall, Seen }
 import server/scenarios { TestClient }
 import ../../share/arranging { ChosenRepeat }
-import ../../share/design { PlacedRow, Row, RowRepeat }
+import ../../share/design { GarmentSize, PlacedRow, Row, RowRepeat, Sizes }
 import ../../share/instructions { Count }
 import ../../share/notation
 import ../../share/reading
@@ -38,11 +38,23 @@ pub fn sheet_of(reader: TestClient, id: Str) -> Sheet { reader.send(Server.sheet
 
 // ## Sizes
 
+pub fn sizes_of(reader: TestClient, id: Str) -> List<GarmentSize> {
+  sheet_of(reader, id).design.sizes
+}
+
+// The call that replaces the sizes that this sheet has.
+pub fn resizing(sheet: Sheet, sizes: List<GarmentSize>) -> ExportCall<Sizes> {
+  Server.patterns.change_sizes(sheet.id, Edit.of(sheet.design.sizes, sizes))
+}
+
+pub fn set_sizes(designer: TestClient, id: Str, sizes: List<GarmentSize>) {
+  _ = designer.send(resizing(sheet_of(designer, id), sizes))
+}
+
 pub fn cast_on(designer: TestClient, id: Str, counts: [Int]) {
-  before = copy sheet_of(designer, id).design.sizes
-  var sizes = copy before
+  var sizes = sizes_of(designer, id)
   for i, count in counts { sizes[i].cast_on = count }
-  _ = designer.send(Server.patterns.change_sizes(id, Edit.of(before, sizes)))
+  set_sizes(designer, id, sizes)
 }
 
 // ## Rows
