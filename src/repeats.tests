@@ -1,6 +1,5 @@
 import test_tabs { BrowserTab, css }
 import server/scenarios { TestClient }
-import ../share/instructions { Count }
 import ../share/notation
 import ./helpers/designing {
   recounting, removing, repeating, row_texts, rows_of, set_sizes, sheet_of, sizes_of,
@@ -199,21 +198,5 @@ test "an open repeat keeps to its rows and sizes while another tab moves them" {
     scenarios.wait(15s)
     tab.click("Save the repeat")
     expect repeat_texts(ann, id) == ["Repeat row 1 3 (7, 1) more times"]
-  })
-}
-
-test "an editor is stopped once if their size's repeat changes, and not for another's" {
-  (more, is_stopped): (List<Count>, Bool) = each(([2, 1, 1], true), ([1, 2, 2], false))
-  play(() => {
-    (ann, eve) = (joined("ann"), editor("eve"))
-    (id, _) = pasted(ann, [16, 20, 24], "Knit\nRep row 1 once more")
-    ann.send(Server.patterns.set_sent(id, true))
-    tab = eve.open_tab("/patterns/{id}/sizes/0")
-    _ = ann.send(recounting(ann, id, more))
-    scenarios.wait(15s)
-    tab.click("Approve S")
-    expect tab.has_text(css("body"), "this has changed since you opened it") == is_stopped
-    if is_stopped { tab.click("Approve S") }
-    expect statuses_of(ann, id)[0] is :approved
   })
 }

@@ -8,6 +8,7 @@ import ./helpers/designing {
   adding, cast_on, rewriting, rows_of, sent, set_sizes, sheet_of, sizes_of,
 }
 import ./helpers/reviewing { approve, deciding, statuses_of }
+import ./helpers/screens { errors_in }
 import ./helpers/users { editor, invited, joined, signed_in }
 import ./main { play }
 import ./pattern { Details }
@@ -222,42 +223,6 @@ test "an editor goes through the sizes, and the designer sees what they say" wit
   })
 }
 
-test "Approve is stopped once if the size changes while it's on the screen" with test_tabs {
-  play(() => {
-    (ann, eve) = (joined("ann"), editor("eve"))
-    id = sent(ann, "k16 (20, 24)")
-    tab = eve.open_tab("/patterns/{id}/sizes/0")
-    _ = ann.send(rewriting(ann, id, 1, "p16 (20, 24)"))
-    wait(15s)
-    tab.click("Approve S")
-    expect tab.has_text(css("body"), "changed since") and statuses_of(ann, id)[0] is :waiting
-    tab.click("Approve S")
-    expect statuses_of(ann, id)[0] is :approved
-  })
-}
-
-test "Approve or Return is stopped once if the size changed while it was taken back"
-    with test_tabs {
-  play(() => {
-    (ann, eve) = (joined("ann"), editor("eve"))
-    id = sent(ann, "k16 (20, 24)")
-    tab = eve.open_tab("/patterns/{id}/sizes/0")
-    ann.send(Server.patterns.set_sent(id, false))
-    wait(1m)
-    _ = ann.send(rewriting(ann, id, 1, "p16 (20, 24)"))
-    ann.send(Server.patterns.set_sent(id, true))
-    wait(15s)
-    expect tab.is_visible("p16")
-
-    (button, outcome) = each(("Approve S", Status.approved), ("Return S", Status.returned))
-    tab.type("Note for the designer", "Noted.")
-    tab.click(button)
-    expect statuses_of(ann, id)[0] is :waiting and tab.has_text(css("body"), "changed since")
-    tab.click(button)
-    expect statuses_of(ann, id)[0] == outcome
-  })
-}
-
 test "an approval whose reply is lost isn't reported as a clash with itself" with test_tabs {
   play(() => {
     (ann, eve) = (joined("ann"), editor("eve"))
@@ -265,7 +230,8 @@ test "an approval whose reply is lost isn't reported as a clash with itself" wit
     tab.set_network(:lost_reply(1))
     tab.click("Approve S")
     wait(45s)
-    expect tab.is_visible("eve approved size S") and not tab.has_text(css("body"), "changed since")
+    expect tab.is_visible("eve approved size S") and errors_in(tab) == []
+    expect tab.count(css(".review-note.success")) == 1 and tab.count(css(".changes")) == 0
   })
 }
 

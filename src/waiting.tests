@@ -5,7 +5,7 @@ import server/scenarios { TestClient, anonymous }
 import ../share/status { Verdict }
 import ./helpers/designing { cast_on, rewriting, sent, set_sizes, sheet_of, sizes_of }
 import ./helpers/reviewing { approving, deciding, pressing, statuses_of }
-import ./helpers/screens { approve_buttons }
+import ./helpers/screens { approve_buttons, errors_in }
 import ./helpers/users { editor, joined }
 import ./history
 import ./main { play }
@@ -222,7 +222,7 @@ test "a press whose reply is lost approves each size once, and says so" {
     tab.set_network(:lost_reply(1))
     tab.click("Approve 3 sizes")
     expect scenarios.becomes_true(45s, () => tab.is_visible("Approved sizes S, M and L."))
-    expect decisions_in(ann, id).size == 3 and not tab.has_text(css("body"), "changed since")
+    expect decisions_in(ann, id).size == 3 and errors_in(tab) == []
   })
 }
 
@@ -232,7 +232,7 @@ test "a double click approves each size once, with no warning" {
     id = sent(ann, "Knit\nPurl")
     tab = eve.open_tab("/patterns/{id}")
     tab.double_click("Approve 3 sizes")
-    expect sheet_of(ann, id).stage is :ready and not tab.has_text(css("body"), "changed since")
+    expect sheet_of(ann, id).stage is :ready and errors_in(tab) == []
     expect decisions_in(ann, id) == ["eve approved S", "eve approved M", "eve approved L"]
   })
 }

@@ -4,12 +4,13 @@ import test_server { NetworkMode }
 import test_tabs { BrowserTab, css }
 import server/scenarios { TestClient, wait }
 import ../share/design { GarmentSize }
+import ../share/instructions { Count }
 import ../share/status { Status }
 import ../share/stitches { Stitch }
-import ./helpers/designing { cast_on, rewriting, rows_of, sent, set_sizes, sheet_of }
+import ./helpers/designing { cast_on, recounting, rewriting, rows_of, sent, set_sizes, sheet_of }
 import ./helpers/reviewing { approve, deciding, statuses_of }
 import ./helpers/samples { three_sizes }
-import ./helpers/screens { approve_buttons }
+import ./helpers/screens { approve_buttons, is_warned, pasted }
 import ./helpers/users { editor, invited, joined, signed_in }
 import ./main { play }
 import ./patterns
@@ -18,17 +19,28 @@ import ./rows
 
 with scenarios, test_tabs
 
-const warning = "That wasn't saved, because this has changed since you opened it."
+type Screen = size_s | all_sizes
 
-// Presses Approve S until it works, and expects to be stopped and warned this many times.
-fn expect_stops(stops: Int, tab: BrowserTab, ann: TestClient, id: Str) {
-  for _ in 0..stops {
-    tab.click("Approve S")
-    expect statuses_of(ann, id)[0] is :waiting and tab.has_text(css("body"), warning)
+// Presses this screen's Approve button until it works, and expects to be stopped and warned this
+// many times.
+fn expect_stops(stops: Int, screen: Screen, tab: BrowserTab, ann: TestClient, id: Str) {
+  before = statuses_of(ann, id)
+  if screen is :size_s {
+    expect before[0] is :waiting and approve_buttons(tab) == ["Approve S"]
   }
 
-  tab.click("Approve S")
-  expect statuses_of(ann, id)[0] is :approved and not tab.has_text(css("body"), warning)
+  for _ in 0..stops {
+    tab.click(approve_buttons(tab)[0])
+    expect statuses_of(ann, id) == before and is_warned(tab)
+  }
+
+  tab.click(approve_buttons(tab)[0])
+  approved: List<Status> = match screen {
+    :size_s => [Status.approved] + before[1..]
+    :all_sizes => before.map(it => if it.needs_editor() { :approved } else { it })
+  }
+
+  expect statuses_of(ann, id) == approved and not is_warned(tab)
 }
 
 // Changes the first row's stitch, in whichever sizes the pattern has.
@@ -89,12 +101,65 @@ fn after_gap(screen: Str, field: Str, gap: Gap, timing: Timing) -> (BrowserTab, 
   (tab, ann, id)
 }
 
+// ## On a size's own screen
+
+test "Approve is stopped once if the size changes while it's on the screen" {
+  play(() => {
+    (ann, eve) = (joined("ann"), editor("eve"))
+    id = sent(ann, "k16 (20, 24)")
+    tab = eve.open_tab("/patterns/{id}/sizes/0")
+    _ = ann.send(rewriting(ann, id, 1, "p16 (20, 24)"))
+    wait(15s)
+    tab.click("Approve S")
+    expect is_warned(tab) and statuses_of(ann, id)[0] is :waiting
+    tab.click("Approve S")
+    expect statuses_of(ann, id)[0] is :approved
+  })
+}
+
+test "Approve or Return is stopped once if the size changed while it was taken back" {
+  play(() => {
+    (ann, eve) = (joined("ann"), editor("eve"))
+    id = sent(ann, "k16 (20, 24)")
+    tab = eve.open_tab("/patterns/{id}/sizes/0")
+    ann.send(Server.patterns.set_sent(id, false))
+    wait(1m)
+    _ = ann.send(rewriting(ann, id, 1, "p16 (20, 24)"))
+    ann.send(Server.patterns.set_sent(id, true))
+    wait(15s)
+    expect tab.is_visible("p16")
+
+    (button, outcome) = each(("Approve S", Status.approved), ("Return S", Status.returned))
+    tab.type("Note for the designer", "Noted.")
+    tab.click(button)
+    expect statuses_of(ann, id)[0] is :waiting and is_warned(tab)
+    tab.click(button)
+    expect statuses_of(ann, id)[0] == outcome
+  })
+}
+
+test "an editor is stopped once if their size's repeat changes, and not for another's" {
+  (more, is_stopped): (List<Count>, Bool) = each(([2, 1, 1], true), ([1, 2, 2], false))
+  play(() => {
+    (ann, eve) = (joined("ann"), editor("eve"))
+    (id, _) = pasted(ann, [16, 20, 24], "Knit\nRep row 1 once more")
+    ann.send(Server.patterns.set_sent(id, true))
+    tab = eve.open_tab("/patterns/{id}/sizes/0")
+    _ = ann.send(recounting(ann, id, more))
+    wait(15s)
+    tab.click("Approve S")
+    expect is_warned(tab) == is_stopped
+    if is_stopped { tab.click("Approve S") }
+    expect statuses_of(ann, id)[0] is :approved
+  })
+}
+
 test "a size that leaves the screen and comes back is stopped once, just if it has changed" {
   set_time_limit(5m)
   (gap, timing) = (each(Gap.all), each(Timing.all))
   play(() => {
     (tab, ann, id) = after_gap("/sizes/0", "Note for the designer", gap, timing)
-    expect_stops(if timing is :not_at_all | :undone { 0 } else { 1 }, tab, ann, id)
+    expect_stops(if timing is :not_at_all | :undone { 0 } else { 1 }, :size_s, tab, ann, id)
 
     // Their own decision isn't taken for a change.
     tab.type("Note for the designer", "On second thought, no.")
@@ -117,7 +182,7 @@ test "sending a pattern again with a change to another size stops nothing" {
     id = sent(ann, "k16 (20, 24)")
     tab = eve.open_tab("/patterns/{id}/sizes/0")
     resend_with(ann, id, "k16 (20, 24), m1 0 (0, 1) times")
-    expect_stops(0, tab, ann, id)
+    expect_stops(0, :size_s, tab, ann, id)
   })
 }
 
@@ -127,7 +192,7 @@ test "sending it yet again, unchanged, doesn't lose the warning" {
     id = sent(ann, "k16 (20, 24)")
     tab = eve.open_tab("/patterns/{id}/sizes/0")
     for _ in 0..2 { resend_with(ann, id, "p16 (20, 24)") }
-    expect_stops(1, tab, ann, id)
+    expect_stops(1, :size_s, tab, ann, id)
   })
 }
 
@@ -150,7 +215,7 @@ test "a correction is stopped even if the buttons come back with other labels" {
 
     tab.type("Note for the designer", "Noted.")
     tab.click("{verb} {name}")
-    expect statuses_of(ann, id)[0].needs_editor() and tab.has_text(css("body"), warning)
+    expect statuses_of(ann, id)[0].needs_editor() and is_warned(tab)
     tab.click("{verb} {name}")
     expect not statuses_of(ann, id)[0].needs_editor()
   })
@@ -186,7 +251,7 @@ test "an editor who has reopened the screen isn't stopped" {
     if reopening is :links { tab.click("Size S: To review") }
     if reopening is :back { tab.back() }
     wait(15s)
-    expect_stops(0, tab, ann, id)
+    expect_stops(0, :size_s, tab, ann, id)
   })
 }
 
@@ -202,31 +267,18 @@ test "a size's screen says when its pattern isn't open, and stops nothing that i
 
     tab.reload()
     resend_with(ann, id, "p16 (20, 24)")
-    expect_stops(0, tab, ann, id)
+    expect_stops(0, :size_s, tab, ann, id)
   })
 }
 
 // ## The button that approves the waiting sizes
-
-// Presses it until it works, and expects to be stopped and warned this many times.
-fn expect_button_stops(stops: Int, tab: BrowserTab, ann: TestClient, id: Str) {
-  before = statuses_of(ann, id)
-  for _ in 0..stops {
-    tab.click(approve_buttons(tab)[0])
-    expect statuses_of(ann, id) == before and tab.has_text(css("body"), warning)
-  }
-
-  tab.click(approve_buttons(tab)[0])
-  expect statuses_of(ann, id) == before.map(it => if it.needs_editor() { :approved } else { it })
-  expect not tab.has_text(css("body"), warning)
-}
 
 test "after a gap, the button is stopped once, just if its sizes have changed" {
   set_time_limit(5m)
   (gap, timing) = (each(Gap.all), each(Timing.all))
   play(() => {
     (tab, ann, id) = after_gap("?tab=history", "Comment", gap, timing)
-    expect_button_stops(if timing is :not_at_all | :undone { 0 } else { 1 }, tab, ann, id)
+    expect_stops(if timing is :not_at_all | :undone { 0 } else { 1 }, :all_sizes, tab, ann, id)
   })
 }
 
@@ -249,7 +301,7 @@ test "the button is stopped by a change to a size that it would approve, whateve
     tab = eve.open_tab("/patterns/{id}")
     if is_resent { resend_with(ann, id, now) } else { _ = ann.send(rewriting(ann, id, 1, now)) }
     wait(15s)
-    expect_button_stops(stops, tab, ann, id)
+    expect_stops(stops, :all_sizes, tab, ann, id)
   })
 }
 
@@ -260,7 +312,7 @@ test "a return that the screen has shown doesn't stop the button" {
     tab = eve.open_tab("/patterns/{id}")
     fay.send(deciding(fay, id, 1, :returned, "Too tight."))
     wait(15s)
-    expect_button_stops(0, tab, ann, id)
+    expect_stops(0, :all_sizes, tab, ann, id)
   })
 }
 
@@ -283,8 +335,8 @@ test "a press that's overtaken on its way is stopped, and only once" {
     before = sheet_of(ann, id)
     tab.set_network(:ok)
     wait(8s)
-    expect sheet_of(ann, id) == before and tab.has_text(css("body"), warning)
-    if overtaker is not :approval_of_all { expect_button_stops(0, tab, ann, id) }
+    expect sheet_of(ann, id) == before and is_warned(tab)
+    if overtaker is not :approval_of_all { expect_stops(0, :all_sizes, tab, ann, id) }
   })
 }
 
@@ -307,7 +359,7 @@ test "the button isn't stopped on a screen that has been reopened, or that first
       for link in ["Size M: To review", "All sizes"] { tab.click(link) }
     }
 
-    expect_button_stops(0, tab, ann, id)
+    expect_stops(0, :all_sizes, tab, ann, id)
   })
 }
 
@@ -328,7 +380,7 @@ test "a double click on the button approves nothing that has changed, and leaves
     tab.double_click("Approve 3 sizes")
     wait(5s)
     expect statuses_of(ann, id) == [:waiting, :waiting, :waiting]
-    expect tab.has_text(css("body"), warning)
+    expect is_warned(tab)
     tab.click("Approve 3 sizes")
     expect sheet_of(ann, id).stage is :ready
   })
@@ -361,7 +413,7 @@ test "on every button that decides, a double press gets only as far as the warni
     press_twice(tab, button, doubling)
     wait(5s)
     expect statuses_of(ann, id) == [:waiting, :waiting, :waiting]
-    expect tab.has_text(css("body"), warning)
+    expect is_warned(tab)
     tab.click(button)
     expect statuses_of(ann, id)[0] == if button == "Return S" { Status.returned } else { :approved }
   })
@@ -384,7 +436,7 @@ test "a correction that comes before a return's reply stops the next decision on
 
     if is_corrected {
       tab.click("Approve S")
-      expect statuses_of(ann, id)[0] is :corrected and tab.has_text(css("body"), warning)
+      expect statuses_of(ann, id)[0] is :corrected and is_warned(tab)
     }
 
     tab.click("Approve S")
@@ -425,8 +477,8 @@ test "whatever becomes of a press, a correction made meanwhile gets just one war
 
     // A press that the correction overtook has had the warning already.
     if meanwhile is not :corrects_another_size {
-      if not tab.has_text(css("body"), warning) { tab.click("Approve S") }
-      expect statuses_of(ann, id)[0].needs_editor() and tab.has_text(css("body"), warning)
+      if not is_warned(tab) { tab.click("Approve S") }
+      expect statuses_of(ann, id)[0].needs_editor() and is_warned(tab)
     }
 
     tab.type("Note for the designer", "Still too tight")
@@ -445,11 +497,11 @@ test "if no try of a press is ever answered, the editor is told that it was save
     _ = ann.send(rewriting(ann, id, 1, "Purl"))
     wait(1m)
     tab.set_network(:ok)
-    for message in ["Your earlier try was saved", warning] {
-      tab.click("Approve S")
-      expect statuses_of(ann, id)[0] is :corrected and tab.has_text(css("body"), message)
-    }
-
+    tab.click("Approve S")
+    expect statuses_of(ann, id)[0] is :corrected
+    expect tab.has_text(css("body"), "Your earlier try was saved")
+    tab.click("Approve S")
+    expect statuses_of(ann, id)[0] is :corrected and is_warned(tab)
     tab.click("Approve S")
     expect statuses_of(ann, id)[0] is :approved
   })
@@ -467,7 +519,7 @@ test "a double click after a slow or lost reply gets only as far as the warning,
     set_stitch(ann, id, :p)
     tab.double_click(button)
     wait(5s)
-    expect statuses_of(ann, id)[0] is :corrected and tab.has_text(css("body"), warning)
+    expect statuses_of(ann, id)[0] is :corrected and is_warned(tab)
     tab.click(button)
     expect statuses_of(ann, id)[0] is :approved
   })

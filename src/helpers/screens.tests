@@ -36,3 +36,10 @@ pub fn changes_shown(tab: BrowserTab) -> (List<Text>, List<Text>) {
 pub fn approve_buttons(tab: BrowserTab) -> List<Text> {
   tab.texts(css("button")).filter(label => label.starts_with("Approve"))
 }
+
+pub fn is_warned(tab: BrowserTab) -> Bool {
+  tab.has_text(css("body"), "That wasn't saved, because this has changed since you opened it.")
+}
+
+// Every error that's showing, whether it's the warning or any other.
+pub fn errors_in(tab: BrowserTab) -> List<Text> { tab.texts(css("[role=alert]")) }
