@@ -37,10 +37,10 @@ None.
 - What's typed on one of a pattern's tabs stays while the other is shown.
 
 ### Deciding
-- Any editor can replace an earlier decision on a size, including someone else's.
+- Any editor can replace an earlier decision on a size, including someone else's. A size that's changed and changed back can still be decided on from the screen that showed it before.
 - **The warning.** If a size changes while an editor's screen is open, their next press that would decide on it is stopped once. That includes a change made while the pattern was taken back, their session had ended or their last press was unanswered. A double click counts as one press, as do two taps or two Enters within half a second. Reopening a screen stops nothing. Back counts as reopening it, and so does the reload of an untouched screen whose session has ended.
-- **The two screens differ in one thing.** On "All sizes", the button is stopped even if the change is what brought it, or added the size. On a size's own screen, the Approve button that first appears when an approved size is corrected in view isn't stopped, unless the editor had already pressed Return there.
-- **The button** counts the sizes that are "To review" or "Corrected", apart from any that's back as it was returned, and is gone if there are none. A press needs no confirmation, and approves them all or none, in the order of the sizes. The editor stays there, and is told which. It's refused if the screen hasn't yet shown that one of them was changed, moved, removed or decided on. If one was changed and changed back, the screen that showed it before can still decide on it.
+- **The two screens differ.** On "All sizes", the button is stopped even if the change is what brought it, or added the size, and isn't stopped by a change that has been undone. On a size's own screen, a change that's made and undone in view does stop a press. But the Approve button that first appears there, when an approved size is corrected in view, isn't stopped unless the editor had already pressed Return.
+- **The button** counts the sizes that are "To review" or "Corrected", apart from any that's back as it was returned, and is gone if there are none. A press needs no confirmation, and approves them all or none, in the order of the sizes. The editor stays there, and is told which. It's refused if the screen hasn't yet shown that one of them was changed, moved, removed or decided on.
 - A size that's back as it was returned is "Corrected" if it adds up, and is decided on its own screen. "All sizes" shows the return's note and says why it's left out, to the designer too, and even if its count fails.
 - "What has changed since" shows a new name or cast-on, and then each row that was changed, added or removed, by today's numbers. A removed row goes by the one that it came after, and among identical rows any may be named. Then come the repeats, where gaining or losing a row is a change. Renumbering isn't one.
 

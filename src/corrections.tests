@@ -52,6 +52,29 @@ test "they're also told before they add, move or delete a row, or change a size"
   })
 }
 
+test "they're told as they type rows, unless what they've typed would be refused" {
+  play(() => {
+    (ann, eve) = (joined("ann"), editor("eve"))
+    id = sent(ann, "Knit\nPurl")
+    approve(eve, id)
+    tab = ann.open_tab("/patterns/{id}")
+    tab.click("Add these rows")
+    expect tab.is_visible("Type at least one row.")
+
+    first = "Rep last row 0 (1, 0) more times"
+    tab.type("Or type or paste rows", first)
+    expect tab.texts(css(".at-stake")) == ["This cancels the approval of size M."]
+    tab.type("Or type or paste rows", "{first}\nk1, p1 to end")
+    expect tab.texts(css(".at-stake")) == []
+    tab.type("Or type or paste rows", "{first}\nKnit\nRep last row twice more")
+    expect tab.texts(css(".at-stake")) == ["This cancels the approval of sizes S, M and L."]
+
+    for label in ["Add these rows", "Remove the repeat of row 2", "Remove"] { tab.click(label) }
+    expect tab.texts(css("td .notation"))[1..]
+      == ["k to end", "p to end", "k to end", "Repeat row 3 twice more"]
+  })
+}
+
 test "an editor is shown what has changed in a size since it was approved" {
   play(() => {
     (ann, eve) = (joined("ann"), editor("eve"))

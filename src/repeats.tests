@@ -200,3 +200,51 @@ test "an open repeat keeps to its rows and sizes while another tab moves them" {
     expect repeat_texts(ann, id) == ["Repeat row 1 3 (7, 1) more times"]
   })
 }
+
+test "a new row says that it joins a repeat, just if it goes between two of its rows" {
+  (number, is_joining) = each((1, false), (2, true))
+  play(() => {
+    (_, tab) = pasted(joined("ann"), [16, 20, 24], "Knit\nPurl\nRepeat rows 1-2 once more")
+    choose(tab, number, "Add a row above")
+    expect tab.is_visible("New row {number}")
+    expect tab.is_visible("It joins the repeat of rows 1-2.") == is_joining
+  })
+}
+
+test "an open form says so when another tab removes its repeat, or deletes its row" {
+  (button, notice): (Str, Str) = each(
+    ("Edit the repeat of rows 1-2", "That repeat has been removed."),
+    ("Edit row 2", "That row has been deleted."),
+  )
+
+  play(() => {
+    ann = joined("ann")
+    (id, tab) = pasted(ann, [16, 20, 24], "Knit\nPurl\nRepeat rows 1-2 once more")
+    tab.click(button)
+    deleting = Server.rows.delete(id, Seen.of(rows_of(ann, id)[1]))
+    ann.send(if button == "Edit row 2" { deleting } else { removing(ann, id) })
+    scenarios.wait(15s)
+    expect tab.texts(css(".row-dialog p, .row-dialog button")) == [Text(notice), "Close"]
+    tab.click("Close")
+    expect tab.count(css(".row-dialog")) == 0
+  })
+}
+
+test "a size that skips all of a repeat's rows skips the repeat, and here has nothing to approve" {
+  play(() => {
+    (ann, eve) = (joined("ann"), editor("eve"))
+    (id, tab) = pasted(ann, [16, 20, 24], "Knit\nPurl\nRepeat rows 1-2 once more")
+    for number in [1, 2] {
+      for label in [Text("Edit row {number}"), "Worked in M", "Save the row"] { tab.click(label) }
+    }
+
+    tab.click("Send to the editors")
+    expect counts_in(tab)[1..] == List.filled(3, Text("16 | skip | 24"))
+    medium = eve.open_tab("/patterns/{id}/sizes/1")
+    expect medium.texts(css("td .notation")) == ["Cast on 20"]
+    expect medium.texts(css(".problem, .rows-in-all"))
+      == ["This size has no rows yet.", "This size works 0 rows in all."]
+    expect medium.value("Note for the designer") == "This size has no rows yet."
+    expect medium.is_disabled("Approve M")
+  })
+}

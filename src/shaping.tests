@@ -24,6 +24,17 @@ test "an open part fails where too few stitches remain, and may be worked 0 time
   })
 }
 
+test "a failure says so in words when no stitch remains, or only one" {
+  play(() => {
+    (_, tab) = pasted(joined("ann"), [2, 3, 4], "k2, k to last 2 sts, k2tog")
+    expect counts_in(tab)[1] == "2 short | 1 short | −1 3"
+    expect failures_in(tab) == [
+      "Size S. Row 1 can't work “k to last 2 sts”: no stitches remain for the last 2.",
+      "Size M. Row 1 can't work “k to last 2 sts”: only 1 stitch remains for the last 2.",
+    ]
+  })
+}
+
 test "a row may have several open parts" {
   play(() => {
     ann = joined("ann")

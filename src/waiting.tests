@@ -1,11 +1,11 @@
 // Approving all the waiting sizes with one press.
 import tasks
 import test_tabs { BrowserTab, css }
-import server/scenarios { TestClient, anonymous }
+import server/scenarios { TestClient, anonymous, wait }
 import ../share/status { Verdict }
 import ./helpers/designing { cast_on, rewriting, sent, set_sizes, sheet_of, sizes_of }
 import ./helpers/reviewing { approving, deciding, pressing, statuses_of }
-import ./helpers/screens { approve_buttons, errors_in }
+import ./helpers/screens { approve_buttons, changes_shown, errors_in }
 import ./helpers/users { editor, joined }
 import ./history
 import ./main { play }
@@ -278,5 +278,56 @@ test "the button counts a returned size that's different, and an approved one th
     second = fay.open_tab("/patterns/{id}")
     second.click("Approve 1 size")
     expect second.is_visible("Approved size L.") and sheet_of(ann, id).stage is :ready
+  })
+}
+
+test "an open screen leaves it out without a warning, and its own screen says it was changed back" {
+  play(() => {
+    (ann, eve, fay) = (joined("ann"), editor("eve"), editor("fay"))
+    id = sent(ann, "Knit\nPurl")
+    tab = eve.open_tab("/patterns/{id}")
+    fay.send(deciding(fay, id, 1, :returned, "Too tight"))
+    for medium in [21, 20] { cast_on(ann, id, [16, medium, 24]) }
+    wait(15s)
+    tab.click("Approve 2 sizes")
+    expect statuses_of(ann, id) == [:approved, :corrected, :approved] and errors_in(tab) == []
+
+    tab.click("Review size M")
+    expect tab.texts(css(".review-note p"))[1..] == ["Its instructions have been corrected since."]
+    expect tab.count(css(".review-note.warning")) == 0
+    expect changes_shown(tab) == ([], ["The instructions were changed, and then changed back."])
+  })
+}
+
+test "both people are shown the note, even if the size's count fails" {
+  play(() => {
+    (ann, eve) = (joined("ann"), editor("eve"))
+    id = sent(ann, "k16 (21, 24)")
+    eve.send(deciding(eve, id, 1, :returned, "One too many"))
+    for medium in [21, 20] { cast_on(ann, id, [16, medium, 24]) }
+    for reader in [ann, eve] {
+      tab = reader.open_tab("/patterns/{id}")
+      expect tab.is_visible("Size M: Count fails")
+      expect tab.texts(css(".review-note.warning blockquote")) == ["One too many"]
+      expect tab.has_text(css(".review-note"), "Size M is as it was when it was returned")
+    }
+  })
+}
+
+test "a returned size that's removed and added again is a new size" {
+  play(() => {
+    (ann, eve) = (joined("ann"), editor("eve"))
+    id = sent(ann, "Knit\nPurl")
+    eve.send(deciding(eve, id, 2, :returned, "Too tight"))
+    anns = ann.open_tab("/patterns/{id}")
+    for label in ["Sizes and cast-on", "Remove size 3", "Add a size"] { anns.click(label) }
+    anns.type("Name of size 3", "L")
+    anns.type("Cast-on for size 3", "24")
+    anns.click("Save sizes")
+
+    tab = eve.open_tab("/patterns/{id}?tab=history")
+    expect tab.is_visible("Size L: To review") and approve_buttons(tab) == ["Approve 3 sizes"]
+    expect tab.texts(css(".deed"))[..2]
+      == ["ann changed size L, and removed size L", "eve returned size L"]
   })
 }

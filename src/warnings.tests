@@ -10,7 +10,7 @@ import ../share/stitches { Stitch }
 import ./helpers/designing { cast_on, recounting, rewriting, rows_of, sent, set_sizes, sheet_of }
 import ./helpers/reviewing { approve, deciding, statuses_of }
 import ./helpers/samples { three_sizes }
-import ./helpers/screens { approve_buttons, is_warned, pasted }
+import ./helpers/screens { approve_buttons, errors_in, is_warned, pasted }
 import ./helpers/users { editor, invited, joined, signed_in }
 import ./main { play }
 import ./patterns
@@ -360,6 +360,46 @@ test "the button isn't stopped on a screen that has been reopened, or that first
     }
 
     expect_stops(0, :all_sizes, tab, ann, id)
+  })
+}
+
+// ## Where the two screens differ
+
+test "a button that a correction brings is stopped on All sizes, and on a size's screen only after a press" {
+  has_pressed = each(false, true)
+  play(() => {
+    (ann, eve, fay) = (joined("ann"), editor("eve"), editor("fay"))
+    id = sent(ann, "Knit\nPurl")
+    approve(eve, id)
+    (own, all) = (eve.open_tab("/patterns/{id}/sizes/0"), fay.open_tab("/patterns/{id}"))
+    if has_pressed {
+      own.click("Return S")
+      expect errors_in(own) == ["Tell the designer what to correct."]
+    }
+
+    cast_on(ann, id, [18, 20, 24])
+    wait(15s)
+    expect own.is_visible("Cast on 18") and all.is_visible("Cast on 18 (20, 24)")
+    all.click("Approve 1 size")
+    expect statuses_of(ann, id)[0] is :corrected and is_warned(all)
+    if has_pressed {
+      own.click("Approve S")
+      expect statuses_of(ann, id)[0] is :corrected and is_warned(own)
+    }
+
+    own.click("Approve S")
+    expect sheet_of(ann, id).stage is :ready and not is_warned(own)
+  })
+}
+
+test "a change that's undone in view stops a press on a size's screen, and not on All sizes" {
+  (screen, path, stops): (Screen, Str, Int) = each((:size_s, "/sizes/0", 1), (:all_sizes, "", 0))
+  play(() => {
+    (ann, eve) = (joined("ann"), editor("eve"))
+    id = sent(ann, "Knit\nPurl")
+    tab = eve.open_tab("/patterns/{id}{path}")
+    for stitch in [Stitch.p, Stitch.k] { set_stitch(ann, id, stitch) }
+    expect_stops(stops, screen, tab, ann, id)
   })
 }
 
