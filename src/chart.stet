@@ -1,10 +1,11 @@
 // The chart of which sizes are ready, in every pattern that a user can see.
 import server/backend { User }
+import ../share/standings { SizeStatus }
 import ../share/status { Stage }
 import ./access
 import ./account
 import ./pattern { Pattern }
-import ./sheets { SizeStatus }
+import ./sheets
 import ./state { State }
 
 pub data ChartRow {

@@ -4,10 +4,11 @@ import calls { Seen }
 import server/backend { Tx, User }
 import ../share/design { Design }
 import ../share/instructions { Instructions }
+import ../share/standings { WaitingSize }
 import ../share/status { Verdict }
 import ./access
 import ./pattern { Pattern }
-import ./reviews { Remark, SizeOnScreen, WaitingSize }
+import ./reviews { Remark, SizeOnScreen, is_still_open }
 import ./state { State }
 
 // Whether the size still has the instructions, and the last decision, that were on the screen.
@@ -136,7 +137,7 @@ spec fn approves_just(
 ) -> Bool {
   after.design == before.design
     and (every size in counted {
-      size.is_still_open(shown, before) and after.is_newly_approved(size.size_id, editor_id, now)
+      is_still_open(size, shown, before) and after.is_newly_approved(size.size_id, editor_id, now)
     })
     and every other: Int {
       (any size in counted { size.size_id == other })

@@ -3,6 +3,7 @@ import calls { Seen }
 import server/backend { Tx, User }
 import ../share/design { Design }
 import ../share/instructions { Instructions }
+import ../share/standings { WaitingSize, is_counted }
 import ../share/status { Verdict }
 import ./access
 import ./events { Decided, Event }
@@ -50,9 +51,6 @@ export mutation decide(
   history.record(edit db, edit tx, found, :decided(event))
 }
 
-// A size that's "To review" or "Corrected", and isn't back as it was returned.
-pub data WaitingSize { size_id: Int, last_decided_at: Moment? }
-
 // Approves all the sizes that were waiting on the editor's screen, or else none, and returns their
 // names. It takes the design that was `shown`, since twelve sizes' instructions are far larger.
 export mutation approve_waiting(
@@ -78,29 +76,28 @@ export mutation approve_waiting(
 
 // Whether the size has no approval or return, isn't back as it was returned, and has the
 // instructions and the last decision that were shown.
-pub spec fn WaitingSize.is_still_open(self, shown: Design, pattern: Pattern) -> Bool {
+pub spec fn is_still_open(size: WaitingSize, shown: Design, pattern: Pattern) -> Bool {
   opaque
 
-  not pattern.is_approved(@size_id)
-    and not pattern.is_returned(@size_id)
-    and pattern.design.instructions(@size_id) returns _
-    and not pattern.is_back_as_returned(@size_id)
-    and shown.instructions(@size_id) returns _
-    and pattern.design.instructions(@size_id) == shown.instructions(@size_id)
-    and pattern.reviews.get(@size_id)?.decision.decided_at == @last_decided_at
+  not pattern.is_approved(size.size_id)
+    and not pattern.is_returned(size.size_id)
+    and pattern.design.instructions(size.size_id) returns _
+    and not pattern.is_back_as_returned(size.size_id)
+    and shown.instructions(size.size_id) returns _
+    and pattern.design.instructions(size.size_id) == shown.instructions(size.size_id)
+    and pattern.reviews.get(size.size_id)?.decision.decided_at == size.last_decided_at
 }
 
 // Those of `seen` that are waiting just as they were shown, in the order of the sizes.
 fn still_waiting(pattern: Pattern, shown: Design, seen: [WaitingSize]) -> List<WaitingSize> {
-  claim every size in result { size.is_still_open(shown, pattern) }
+  claim every size in result { is_still_open(size, shown, pattern) }
 
   var still = List<WaitingSize>()
   for position, size in pattern.design.sizes {
     last_decided_at = pattern.reviews.get(size.id)?.decision.decided_at
     waiting = WaitingSize { size_id: size.id, last_decided_at }
     if seen.has(waiting)
-        and pattern.status_at(position).needs_editor()
-        and not pattern.is_back_as_returned(size.id)
+        and is_counted(pattern.status_at(position), pattern.is_back_as_returned(size.id))
         and pattern.design.instructions(size.id) == shown.instructions(size.id) {
       still.push(waiting)
     }

@@ -3,25 +3,12 @@
 import calls { CallError }
 import server/backend { User }
 import ../share/design { Design }
-import ../share/instructions { Instructions }
-import ../share/status { Stage, Status, Verdict }
+import ../share/standings { ShownReview, SizeStatus }
+import ../share/status { Stage }
 import ./access
 import ./account
 import ./pattern { Details, Pattern, Review }
 import ./state { State }
-
-pub data SizeStatus { key id: Int, name: Text, status: Status }
-
-// `outdated` has the instructions that were decided on, if they've been corrected since.
-pub data ShownReview {
-  size_id: Int,
-  verdict: Verdict,
-  note: Text,
-  editor: Text,
-  decided_at: Moment,
-  outdated: Instructions?,
-  is_back_as_returned: Bool,
-}
 
 pub data Sheet {
   id: Text,

@@ -9,7 +9,7 @@ import ./count_table { CountTable }
 import ./history_panel { HistoryPanel }
 import ./layout { Lobby, Refusal, Shell }
 import ./pattern_header { PatternHeader }
-import ./review_panel { ReviewNote }
+import ./review_panel { ReturnNotes }
 import ./row_dialogs { Building, RowDialog }
 import ./size_tiles { SizeTiles }
 import ./typed_rows { TypedRowsForm }
@@ -68,12 +68,7 @@ view AllSizes(sheet: Sheet, edit tab: Tab, approver: approving) {
 }
 
 view RowsPanel(sheet: Sheet, tallies: List<Tally>, on.build: Building) {
-  for size in sheet.sizes {
-    review = sheet.reviews.first_where(it => it.size_id == size.id) else continue
-    if size.status is :returned or review.is_back_as_returned {
-      <ReviewNote review={review} size_name={size.name} is_left_out={review.is_back_as_returned}/>
-    }
-  }
+  <ReturnNotes sheet={sheet}/>
   <Failures sheet={sheet} tallies={tallies} on.build={on.build(value)}/>
   <CountTable sheet={sheet} tallies={tallies} on.build={on.build(value)}/>
   if sheet.may_change {

@@ -2,32 +2,23 @@
 import icons { Icon }
 import widgets/relative_time { RelativeTime }
 import widgets/toasts
+import ../../share/standings { ShownReview, SizeStatus, review_of }
 import ../../share/status { Verdict }
 import ../../src/reviews { Remark }
-import ../../src/sheets { Sheet, ShownReview, SizeStatus }
+import ../../src/sheets { Sheet }
 import ./size_watch { watching }
 
-// With `is_left_out`, it says why the button on "All sizes" doesn't count this size.
-pub view ReviewNote(review: ShownReview, size_name: Str, is_left_out: Bool = false) {
+// The latest decision on a size, and whether a correction has ended it.
+pub view ReviewNote(review: ShownReview, size_name: Str) {
   live stands = review.outdated is none
 
   <div
     class="alert review-note"
     class.success={@stands and review.verdict is :approved}
-    class.warning={(@stands and review.verdict is :returned) or is_left_out}
+    class.warning={@stands and review.verdict is :returned}
   >
-    <p>
-      <strong>"{review.editor} {review.verdict.name} size {size_name}"</strong>
-      " "
-      <RelativeTime at={review.decided_at} is_past={true}/>
-    </p>
-    if not review.note.is_empty() { <blockquote>{review.note}</blockquote> }
-    if is_left_out {
-      <p>
-        "Size {size_name} is as it was when it was returned, since it was changed and then changed "
-        "back. So it isn't approved along with other sizes, and has to be decided on its own screen."
-      </p>
-    } else if not @stands {
+    <WhatWasSaid review={review} size_name={size_name}/>
+    if not @stands {
       <p>
         match review.verdict {
           :approved => "Its instructions have changed since, which canceled that approval."
@@ -36,6 +27,37 @@ pub view ReviewNote(review: ShownReview, size_name: Str, is_left_out: Bool = fal
       </p>
     }
   </div>
+}
+
+// The returns that "All sizes" shows: those that stand, and those that keep a size from the button.
+pub view ReturnNotes(sheet: Sheet) {
+  for size in sheet.sizes {
+    review = review_of(sheet.reviews, size.id) else continue
+    if size.status is :returned {
+      <ReviewNote review={review} size_name={size.name}/>
+    } else if review.is_back_as_returned {
+      <LeftOutNote review={review} size_name={size.name}/>
+    }
+  }
+}
+
+view LeftOutNote(review: ShownReview, size_name: Str) {
+  <div class="alert review-note warning">
+    <WhatWasSaid review={review} size_name={size_name}/>
+    <p>
+      "Size {size_name} is as it was when it was returned, since it was changed and then changed "
+      "back. So it isn't approved along with other sizes, and has to be decided on its own screen."
+    </p>
+  </div>
+}
+
+view WhatWasSaid(review: ShownReview, size_name: Str) {
+  <p>
+    <strong>"{review.editor} {review.verdict.name} size {size_name}"</strong>
+    " "
+    <RelativeTime at={review.decided_at} is_past={true}/>
+  </p>
+  if not review.note.is_empty() { <blockquote>{review.note}</blockquote> }
 }
 
 // `problem` says why the size can't be approved, and is offered as the note for returning it.

@@ -1,5 +1,6 @@
 // One size, written out with only its own numbers. This is where an editor decides on it.
 import icons { Icon }
+import ../../share/standings { review_of }
 import ../../share/tally { Tally }
 import ../../src/reviews { SizeOnScreen }
 import ../../src/sheets { Lookup, Sheet }
@@ -27,7 +28,7 @@ fn on_screen(lookup: Lookup, size_id: Int) -> SizeOnScreen? {
   SizeOnScreen {
     size_id,
     instructions: try sheet.design.instructions(size_id),
-    last_decided_at: sheet.reviews.first_where(it => it.size_id == size_id)?.decided_at,
+    last_decided_at: review_of(sheet.reviews, size_id)?.decided_at,
   }
 }
 
@@ -52,7 +53,7 @@ view OneSize(sheet: Sheet, position: Size, tallies: List<Tally>, watch: watching
   <div class="size-columns">
     <div class="stack">
       <h2>"Size {@size.name}"</h2>
-      if sheet.reviews.first_where(it => it.size_id == @size.id) is some(review) {
+      if review_of(sheet.reviews, @size.id) is some(review) {
         <ReviewNote review={review} size_name={@size.name}/>
         if review.outdated is some(before) {
           <ChangesSince before={before} design={sheet.design} position={position}/>

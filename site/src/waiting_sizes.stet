@@ -3,12 +3,13 @@ import calls { Seen }
 import icons { Icon }
 import widgets/toasts
 import ../../share/notation
-import ../../src/reviews { WaitingSize }
+import ../../share/standings { WaitingSize, review_of }
+import ../../src/reviews
 import ../../src/sheets { Sheet }
 import ./size_watch { warning }
 
 pub view ReviewButtons(sheet: Sheet, approver: approving) {
-  live waiting = waiting_in(sheet)
+  live waiting = standings.counted(sheet.sizes, sheet.reviews)
 
   if sheet.sizes.first_where(it => it.status.needs_editor()) is some(size) {
     <div class="row">
@@ -48,7 +49,7 @@ pub helper approving(shown: Sheet?) {
 
   pub fn approve(press: PointerEvent) {
     sheet = shown else panic("there's no button without a sheet")
-    sizes = waiting_in(sheet)
+    sizes = standings.counted(sheet.sizes, sheet.reviews)
     is_noticed = sizes.all(size => @noticed is some(before) and is_same(size, sheet, before))
     if not is_noticed or (@stopped_at is some(first_at) and is_second_half(press, first_at)) {
       @stopped_at = press.time_stamp
@@ -76,18 +77,7 @@ fn is_second_half(press: PointerEvent, first_at: F64) -> Bool {
   press.click_count > 1 or (is_tap_or_key and press.time_stamp - first_at < 500.0)
 }
 
-fn waiting_in(sheet: Sheet) -> List<WaitingSize> {
-  sheet.sizes
-    .filter(size => size.status.needs_editor())
-    .filter(size => not sheet.reviews.any(it => it.size_id == size.id and it.is_back_as_returned))
-    .map(size => WaitingSize { size_id: size.id, last_decided_at: last_decided_at(sheet, size.id) })
-}
-
-fn last_decided_at(sheet: Sheet, size_id: Int) -> Moment? {
-  sheet.reviews.first_where(review => review.size_id == size_id)?.decided_at
-}
-
 fn is_same(size: WaitingSize, sheet: Sheet, before: Sheet) -> Bool {
   sheet.design.instructions(size.size_id) == before.design.instructions(size.size_id)
-    and size.last_decided_at == last_decided_at(before, size.size_id)
+    and size.last_decided_at == review_of(before.reviews, size.size_id)?.decided_at
 }

@@ -1,9 +1,10 @@
 // What an editor does in a scene.
 import calls { ExportCall, Seen }
 import server/scenarios { TestClient }
+import ../../share/standings { WaitingSize, review_of }
 import ../../share/status { Status, Verdict }
 import ../patterns
-import ../reviews { SizeOnScreen, WaitingSize }
+import ../reviews { SizeOnScreen }
 import ../sheets { Sheet }
 import ./designing { sheet_of }
 
@@ -23,7 +24,7 @@ pub fn deciding(
   seen = SizeOnScreen {
     size_id,
     instructions: sheet.design.instructions(size_id) else panic("no such size"),
-    last_decided_at: sheet.reviews.first_where(review => review.size_id == size_id)?.decided_at,
+    last_decided_at: review_of(sheet.reviews, size_id)?.decided_at,
   }
 
   Server.reviews.decide(id, Seen.of(seen), verdict, note)
@@ -42,9 +43,7 @@ pub fn make_ready(designer: TestClient, reviewer: TestClient, id: Str) {
 
 // The call that the button makes on this sheet.
 pub fn pressing_on(sheet: Sheet) -> ExportCall<List<Text>> {
-  left_out = sheet.reviews.filter(it => it.is_back_as_returned).map(it => it.size_id)
-  counted = sheet.sizes.filter(size => size.status.needs_editor() and not left_out.has(size.id))
-  approving(sheet, counted.map(size => size.id))
+  approving(sheet, standings.counted(sheet.sizes, sheet.reviews).map(size => size.size_id))
 }
 
 pub fn pressing(reader: TestClient, id: Str) -> ExportCall<List<Text>> {
@@ -55,7 +54,7 @@ pub fn pressing(reader: TestClient, id: Str) -> ExportCall<List<Text>> {
 pub fn approving(sheet: Sheet, size_ids: [Int]) -> ExportCall<List<Text>> {
   sizes = size_ids.map(size_id => WaitingSize {
     size_id,
-    last_decided_at: sheet.reviews.first_where(it => it.size_id == size_id)?.decided_at,
+    last_decided_at: review_of(sheet.reviews, size_id)?.decided_at,
   })
 
   Server.reviews.approve_waiting(sheet.id, sheet.design, Seen.of(sizes))
