@@ -4,7 +4,7 @@ import widgets/tabs
 import ../../share/design { Design }
 import ../../share/failures { Place }
 import ../../share/tally { Tally }
-import ../../src/sheets { Lookup, Sheet }
+import ../../src/sheets { Sheet }
 import ./count_table { CountTable }
 import ./history_panel { HistoryPanel }
 import ./layout { Lobby, Refusal, Shell }
@@ -13,7 +13,8 @@ import ./review_panel { ReturnNotes }
 import ./row_dialogs { Building, RowDialog }
 import ./size_tiles { SizeTiles }
 import ./typed_rows { TypedRowsForm }
-import ./waiting_sizes { ReviewButtons, approving }
+import ./waiting_sizes { ReviewButtons }
+import ./warning { all_sizes_watch }
 
 table Tab | label: Str {
   rows    | "Rows and counts"
@@ -22,25 +23,21 @@ table Tab | label: Str {
 
 view PatternScreen(id: Text, edit tab: Tab = :rows) at "/patterns/{id}" in Shell {
   live lookup = await Server.sheets.look_up(id)
-  live approver = approving(sheet_in(@lookup))
+  live watch = all_sizes_watch(@lookup)
 
   match @lookup {
-    :found(sheet) => <AllSizes sheet={sheet} tab={edit @tab} approver={@approver}/>
+    :found(sheet) => <AllSizes sheet={sheet} tab={edit @tab} watch={@watch}/>
     :refused(reason) => <Lobby><Refusal reason={reason}/></Lobby>
   }
 }
 
-fn sheet_in(lookup: Lookup) -> Sheet? {
-  if lookup is :found(sheet) { sheet } else { none }
-}
-
-view AllSizes(sheet: Sheet, edit tab: Tab, approver: approving) {
+view AllSizes(sheet: Sheet, edit tab: Tab, watch: all_sizes_watch) {
   live tallies = tally.for_each_size(sheet.design)
   var building: Building? = none
 
   <title>{sheet.details.title}</title>
   <PatternHeader sheet={sheet}>
-    if sheet.may_decide { <ReviewButtons sheet={sheet} approver={approver}/> }
+    if sheet.may_decide { <ReviewButtons sheet={sheet} watch={watch}/> }
   </PatternHeader>
   <SizeTiles sheet={sheet} tallies={@tallies}/>
   <tabs.Tabs

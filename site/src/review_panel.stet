@@ -6,7 +6,7 @@ import ../../share/standings { ShownReview, SizeStatus, review_of }
 import ../../share/status { Verdict }
 import ../../src/reviews { Remark }
 import ../../src/sheets { Sheet }
-import ./size_watch { watching }
+import ./warning { size_watch }
 
 // The latest decision on a size, and whether a correction has ended it.
 pub view ReviewNote(review: ShownReview, size_name: Str) {
@@ -61,7 +61,7 @@ view WhatWasSaid(review: ShownReview, size_name: Str) {
 }
 
 // `problem` says why the size can't be approved, and is offered as the note for returning it.
-pub view DecisionForm(sheet: Sheet, size: SizeStatus, watch: watching, problem: Text?) {
+pub view DecisionForm(sheet: Sheet, size: SizeStatus, watch: size_watch, problem: Text?) {
   live next = sheet.sizes.first_where(other => other.id != size.id and other.status.needs_editor())
 
   fn decide(verdict: Verdict, note: Remark) {

@@ -2,8 +2,7 @@
 import icons { Icon }
 import ../../share/standings { review_of }
 import ../../share/tally { Tally }
-import ../../src/reviews { SizeOnScreen }
-import ../../src/sheets { Lookup, Sheet }
+import ../../src/sheets { Sheet }
 import ./changes { ChangesSince }
 import ./layout { Lobby, Refusal, Shell }
 import ./pattern_header { PatternHeader }
@@ -11,11 +10,11 @@ import ./review_panel { DecisionForm, ReviewNote }
 import ./shape { ShapeCard }
 import ./size_table { SizeTable }
 import ./size_tiles { SizeTiles }
-import ./size_watch { watching }
+import ./warning { size_watch }
 
 view SizeScreen(id: Text, size_id: Int) at "/patterns/{id}/sizes/{size_id}" in Shell {
   live lookup = await Server.sheets.look_up(id)
-  live watch = watching(id, on_screen(@lookup, size_id))
+  live watch = size_watch(id, @lookup, size_id)
 
   match @lookup {
     :found(sheet) => <OpenPattern sheet={sheet} size_id={size_id} watch={@watch}/>
@@ -23,16 +22,7 @@ view SizeScreen(id: Text, size_id: Int) at "/patterns/{id}/sizes/{size_id}" in S
   }
 }
 
-fn on_screen(lookup: Lookup, size_id: Int) -> SizeOnScreen? {
-  :found(sheet) = lookup else return none
-  SizeOnScreen {
-    size_id,
-    instructions: try sheet.design.instructions(size_id),
-    last_decided_at: review_of(sheet.reviews, size_id)?.decided_at,
-  }
-}
-
-view OpenPattern(sheet: Sheet, size_id: Int, watch: watching) {
+view OpenPattern(sheet: Sheet, size_id: Int, watch: size_watch) {
   live tallies = tally.for_each_size(sheet.design)
 
   <title>{sheet.details.title}</title>
@@ -45,7 +35,7 @@ view OpenPattern(sheet: Sheet, size_id: Int, watch: watching) {
   }
 }
 
-view OneSize(sheet: Sheet, position: Size, tallies: List<Tally>, watch: watching) {
+view OneSize(sheet: Sheet, position: Size, tallies: List<Tally>, watch: size_watch) {
   live size = sheet.sizes[position]
   live problem = problem_with(tallies[position])
 
