@@ -10,7 +10,7 @@ import ../../share/tally { Cell }
 import ../../src/repeats
 import ../../src/sheets { Sheet }
 import ./changes { CancelWarning, cost_of }
-import ./count_table { CountCell }
+import ./count_cell { CountCell }
 import ./layout { DialogButtons, Field }
 import ./row_fields { CountField, Spreader, StatedFields }
 
