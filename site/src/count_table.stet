@@ -4,9 +4,10 @@ import ../../share/design { Design }
 import ../../share/notation
 import ../../share/tally { Tally }
 import ../../src/sheets { Sheet }
+import ./builder_dialog { Building }
 import ./entries { CountAfter, Entry, Margin, Written, max_entries }
 import ./repeat_forms { RepeatButtons }
-import ./row_dialogs { Building, RowButtons }
+import ./row_forms { RowButtons }
 
 pub view CountTable(sheet: Sheet, tallies: List<Tally>, on.build: Building) {
   live listed = entries_of(sheet.design)
@@ -27,7 +28,13 @@ pub view CountTable(sheet: Sheet, tallies: List<Tally>, on.build: Building) {
         "actions" => match entry.kind {
           :cast_on => {}
           :row(index, _) => if sheet.design.rows.get(index) is some(placed) {
-            <RowButtons sheet={sheet} index={index} placed={placed} on.build={on.build(value)}/>
+            <RowButtons
+              sheet={sheet}
+              index={index}
+              placed={placed}
+              on.open={on.build(:saved_row(placed.id))}
+              on.add_above={on.build(:new_row(placed.id))}
+            />
           }
           :repeat(_, _) => if sheet.design.repeats.first_where(it => it.id == entry.id)
               is some(placed) {

@@ -5,12 +5,12 @@ import ../../share/design { Design }
 import ../../share/failures { Place }
 import ../../share/tally { Tally }
 import ../../src/sheets { Sheet }
+import ./builder_dialog { BuilderDialog, Building }
 import ./count_table { CountTable }
 import ./history_panel { HistoryPanel }
 import ./layout { Lobby, Refusal, Shell }
 import ./pattern_header { PatternHeader }
 import ./review_panel { ReturnNotes }
-import ./row_dialogs { Building, RowDialog }
 import ./size_tiles { SizeTiles }
 import ./typed_rows { TypedRowsForm }
 import ./waiting_sizes { ReviewButtons }
@@ -60,7 +60,7 @@ view AllSizes(sheet: Sheet, edit tab: Tab, watch: all_sizes_watch) {
 
   // Back can change the tab while this is open, and a hidden dialog would block the page.
   if @building is some(building) {
-    <RowDialog sheet={sheet} building={building} on.close={@building = none}/>
+    <BuilderDialog sheet={sheet} building={building} on.close={@building = none}/>
   }
 }
 

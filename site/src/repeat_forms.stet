@@ -11,8 +11,8 @@ import ../../src/repeats
 import ../../src/sheets { Sheet }
 import ./changes { CancelWarning, cost_of }
 import ./count_cell { CountCell }
+import ./count_fields { CountFields, StatedFields }
 import ./layout { DialogButtons, Field }
-import ./row_fields { CountField, Spreader, StatedFields }
 
 // It starts as a repeat of the row with this id, once more.
 pub view NewRepeatForm(sheet: Sheet, row_id: Text, on.close) {
@@ -98,18 +98,7 @@ view RepeatFields(edit chosen: Draft<ChosenRepeat>, sheet: Sheet, repeat_id: Tex
     </div>
     <div class="line">
       <strong class="lead">"More times"</strong>
-      for position, size in @sizes {
-        // allow(old-index): the form starts again if the sizes move.
-        <CountField
-          count={edit @chosen.repeat.more[position]}
-          label="Size {size.name}, more times"
-        />
-      }
-      <Spreader
-        name="more times"
-        counts={@chosen.repeat.more.map(count => count.value())}
-        on.spread={@chosen.repeat.more.set(value)}
-      />
+      <CountFields counts={edit @chosen.repeat.more} name="more times" sizes={@sizes}/>
     </div>
     <div class="totals">
       <div class="line in-all">

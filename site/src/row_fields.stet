@@ -1,15 +1,15 @@
-// The fields that build one row: a line for each stitch, and a column for each size. The count is
-// checked underneath as the numbers are typed.
+// The fields that build one row: a line for each stitch, and a column for each size.
 import editing { Draft }
 import icons { Icon }
 import extra/sortable { Sortable }
 import ../../share/design { GarmentSize, Part, Row, Step }
-import ../../share/failures
-import ../../share/instructions { Count, Line }
+import ../../share/instructions { Count }
 import ../../share/notation
 import ../../share/stitches { Stitch }
-import ../../share/working { Attempt, Outcome }
+import ../../share/working { Attempt }
+import ./count_fields { CountFields, OptionalCountFields, StatedFields }
 import ./layout { Field }
+import ./row_totals { Totals, left_by }
 
 // `available` is what each size has on the needle before this row, where that's known.
 // `later_failures` says which time through its repeat it fails in each size, if that isn't the
@@ -83,7 +83,7 @@ pub view RowFields(
     <StatedFields
       stated={edit @row.stated}
       sizes={sizes}
-      counted={List.filled_by(sizes.size, i => check(@row.value()?.line_at(i), available[i]).makes)}
+      counted={left_by(@row.value(), available)}
     />
   </div>
   if @row.value() is some(built) { <p class="notation preview">{notation.row_text(built)}</p> }
@@ -137,18 +137,7 @@ view PartFields(edit part: Draft<Part>, number: Int, sizes: List<GarmentSize>, o
             }
           </select>
         </div>
-        for position, size in sizes {
-          // allow(old-index): the form starts again if the sizes move.
-          <CountField
-            count={edit @part.steps[i].counts[position]}
-            label="Size {size.name}, stitch {name}"
-          />
-        }
-        <Spreader
-          name="stitch {name}"
-          counts={@part.steps[i].counts.map(count => count.value())}
-          on.spread={@part.steps[i].counts.set(value)}
-        />
+        <CountFields counts={edit @part.steps[i].counts} name="stitch {name}" sizes={sizes}/>
         <Remover
           aria-label="Remove stitch {name}"
           on.click={if @part.steps.size == 1 { on.remove() } else { _ = @part.steps.remove(i) }}
@@ -181,9 +170,9 @@ view PartFields(edit part: Draft<Part>, number: Int, sizes: List<GarmentSize>, o
           </strong>
         </div>
         if @is_open {
-          <CountFields counts={edit @part.until} name="left after {number}" sizes={sizes}/>
+          <OptionalCountFields counts={edit @part.until} name="left after {number}" sizes={sizes}/>
         } else {
-          <CountFields counts={edit @part.times} name="repeat {number}" sizes={sizes}/>
+          <OptionalCountFields counts={edit @part.times} name="repeat {number}" sizes={sizes}/>
         }
         <Remover aria-label="Remove repeat {number}" on.click={on.remove()}/>
       </div>
@@ -194,134 +183,6 @@ view PartFields(edit part: Draft<Part>, number: Int, sizes: List<GarmentSize>, o
   </div>
 }
 
-// A stated count starts as `counted`, which is what the app makes it, or 0 where that's unknown.
-pub view StatedFields(
-  edit stated: Draft<List<Count>?>,
-  sizes: List<GarmentSize>,
-  counted: List<Int?>,
-) {
-  <div class="line">
-    <label class="lead">
-      <input
-        type="checkbox"
-        checked={edit @stated}
-        on.change={
-          if checked {
-            @stated.set(counted.map(count => Count.of(count else 0) else 0))
-          }
-        }
-      />
-      "State the count"
-    </label>
-    if @stated.is_on() {
-      <CountFields counts={edit @stated} name="stated count" sizes={sizes}/>
-    }
-  </div>
-}
-
-// A number for each size. Only draw this while they're switched on.
-view CountFields(edit counts: Draft<List<Count>?>, name: Str, sizes: List<GarmentSize>) {
-  for position, size in sizes {
-    // allow(old-index): the form starts again if the sizes move.
-    <CountField count={edit @counts[position]} label="Size {size.name}, {name}"/>
-  }
-  <Spreader
-    name={name}
-    counts={@counts.map(count => count.value())}
-    on.spread={@counts.set(value)}
-  />
-}
-
-pub view CountField(edit count: Draft<Count>, label: Str) {
-  <div class="slot">
-    <input aria-label={label} inputmode="numeric" value={edit @count} required/>
-  </div>
-}
-
-pub view Spreader(name: Str, counts: List<Count?>, on.spread: List<Count>) {
-  <button
-    type="button"
-    class="ghost icon"
-    aria-label="Same in every size for {name}"
-    data-tip="Use the first number in every size"
-    on.click={if counts[0] is some(first) { on.spread(List.filled(counts.size, first)) }}
-  >
-    <Icon name={icons.equal}/>
-  </button>
-}
-
 view Remover(...button) {
   <button type="button" class="ghost icon" ...><Icon name={icons.x}/></button>
-}
-
-// How the row comes out in one size. Each is none where it can't be told.
-data Check { takes: Int? = none, makes: Int? = none, outcome: Outcome? = none }
-
-fn check(line: Line?, available: Int?) -> Check {
-  worked = line else return Check {}
-  outcome = available.map(count => working.work(worked, count).checked(worked.stated))
-  attempt = working.attempt_if_known(worked, available)
-  if attempt?.stuck_at is not none { return Check { outcome } }
-  Check { takes: attempt?.takes, makes: attempt?.makes, outcome }
-}
-
-// `row` is none while one of its fields doesn't fit.
-view Totals(row: Row?, available: List<Int?>, later_failures: List<Int?>) {
-  live checks = List.filled_by(available.size, i => check(row?.line_at(i), available[i]))
-
-  <div class="totals">
-    <div class="line on-needle">
-      <span class="lead">"On the needle"</span>
-      for i, count in available key i {
-        <span class="slot">
-          if count is some(known) { "{known}" } else { "?" }
-        </span>
-      }
-    </div>
-    <div class="line uses">
-      <span class="lead">"This row uses"</span>
-      for i, it in @checks key i {
-        <span class="slot">
-          match (it.outcome, available[i]) {
-            (some(:failed(fault)), some(count)) if fault is :stuck(_, _) | :miscounted(_) => <Wrong
-              count={it.takes}
-              why={failures.in_brief(fault, count)}
-            />
-            (some(_), some(count)) => if later_failures[i] is some(time) {
-              <Wrong count={count} why="fails the {notation.ordinal(time)} time"/>
-            } else {
-              <strong class="success">"{count} ✓"</strong>
-            }
-            else => <Figure count={it.takes}/>
-          }
-        </span>
-      }
-    </div>
-    <div class="line leaves">
-      <span class="lead">"And leaves"</span>
-      for i, it in @checks key i {
-        <span class="slot">
-          match (it.outcome, available[i]) {
-            (some(:failed(:misstated(makes, stated))), _) => <Wrong
-              count={makes}
-              why="not {stated}"
-            />
-            (some(:failed(fault)), some(count)) if it.takes == count => <Wrong
-              count={it.makes}
-              why={failures.in_brief(fault, count)}
-            />
-            else => <Figure count={it.makes}/>
-          }
-        </span>
-      }
-    </div>
-  </div>
-}
-
-view Figure(count: Int?) {
-  if count is some(known) { "{known}" } else { "–" }
-}
-
-view Wrong(count: Int?, why: Str) {
-  <strong class="danger"><Figure count={count}/>" "<small>{why}</small></strong>
 }

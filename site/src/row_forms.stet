@@ -12,62 +12,7 @@ import ../../src/rows
 import ../../src/sheets { Sheet }
 import ./changes { CancelWarning, cost_of }
 import ./layout { DialogButtons }
-import ./repeat_forms { NewRepeatForm, SavedRepeatForm }
 import ./row_fields { RowFields, unused }
-
-// What's being built. A new row goes above the one with this id, or else at the end.
-pub type Building = new_row(Text?) | saved_row(Text) | new_repeat(row_id: Text) | saved_repeat(Text)
-
-// The form starts again if the sizes change, since its columns would be the wrong ones.
-pub view RowDialog(sheet: Sheet, building: Building, on.close) {
-  live design = sheet.design
-
-  <dialog.AlertDialog
-    class="row-dialog"
-    aria-label={
-      if building is :new_row(_) | :saved_row(_) { "Build a row" } else { "Build a repeat" }
-    }
-    on.close={on.close()}
-  >
-    match building {
-      :new_row(before) => <NewRowForm
-        key={@design.size_ids()}
-        sheet={sheet}
-        before={before}
-        on.close={on.close()}
-      />
-      :saved_row(id) => if @design.rows.find_where(placed => placed.id == id) is some(index) {
-        <SavedRowForm
-          key={@design.size_ids()}
-          sheet={sheet}
-          index={index}
-          placed={@design.rows[index]}
-          on.close={on.close()}
-        />
-      } else {
-        <p>"That row has been deleted."</p>
-        <button on.click={on.close()}>"Close"</button>
-      }
-      :new_repeat(row_id) => <NewRepeatForm
-        key={@design.size_ids()}
-        sheet={sheet}
-        row_id={row_id}
-        on.close={on.close()}
-      />
-      :saved_repeat(id) => if @design.repeats.first_where(it => it.id == id) is some(placed) {
-        <SavedRepeatForm
-          key={@design.size_ids()}
-          sheet={sheet}
-          placed={placed}
-          on.close={on.close()}
-        />
-      } else {
-        <p>"That repeat has been removed."</p>
-        <button on.click={on.close()}>"Close"</button>
-      }
-    }
-  </dialog.AlertDialog>
-}
 
 // Where a new row goes. Returns none if the row that it was to go above has been deleted.
 fn index_above(design: Design, before: Text?) -> Size? {
@@ -98,7 +43,7 @@ fn plain_row(available: [Int?]) -> Row {
   Row { parts: [part], is_worked: List.filled(available.size, true) }
 }
 
-view NewRowForm(sheet: Sheet, before: Text?, on.close) {
+pub view NewRowForm(sheet: Sheet, before: Text?, on.close) {
   // If another tab deletes the row below this one, this takes its place.
   var opened_at = index_above(sheet.design, before) else sheet.design.rows.size
   live index = index_above(sheet.design, before) else min(@opened_at, sheet.design.rows.size)
@@ -137,7 +82,7 @@ view NewRowForm(sheet: Sheet, before: Text?, on.close) {
   </form>
 }
 
-view SavedRowForm(sheet: Sheet, index: Size, placed: PlacedRow, on.close) {
+pub view SavedRowForm(sheet: Sheet, index: Size, placed: PlacedRow, on.close) {
   var draft = Draft.of(placed.row)
   live changed = with_saved_row(sheet.design, index, @draft.value())
 
@@ -162,7 +107,7 @@ view SavedRowForm(sheet: Sheet, index: Size, placed: PlacedRow, on.close) {
   </form>
 }
 
-pub view RowButtons(sheet: Sheet, index: Size, placed: PlacedRow, on.build: Building) {
+pub view RowButtons(sheet: Sheet, index: Size, placed: PlacedRow, on.open, on.add_above) {
   live decision = calls.deciding_on(placed)
   live number = index + 1
 
@@ -184,16 +129,12 @@ pub view RowButtons(sheet: Sheet, index: Size, placed: PlacedRow, on.build: Buil
   }
 
   <div class="row-buttons">
-    <button
-      class="ghost icon small"
-      aria-label="Edit row {@number}"
-      on.click={on.build(:saved_row(placed.id))}
-    >
+    <button class="ghost icon small" aria-label="Edit row {@number}" on.click={on.open()}>
       <Icon name={icons.pencil}/>
     </button>
     <menus.Menu class="ghost icon small" aria-label="More for row {@number}">
       view label() { <Icon name={icons.ellipsis}/> }
-      <menus.MenuItem on.click={on.build(:new_row(placed.id))}>"Add a row above"</menus.MenuItem>
+      <menus.MenuItem on.click={on.add_above()}>"Add a row above"</menus.MenuItem>
       <menus.MenuItem
         disabled={not can_move(sheet.design, index, index - 1)}
         on.click={await move_above(index - 1)}
