@@ -6,6 +6,7 @@ import ./design {
   rows_worked,
 }
 import ./notation { rows_of }
+import ./reading { Pasted }
 
 // Rows that go between two of a repeat's rows join it.
 pub fn with_rows(design: Design, at: Size, added: [PlacedRow]) -> Design {
@@ -73,6 +74,17 @@ pub fn with_repeats(design: Design, added: [PlacedRepeat]) -> Design {
   }
 
   checked(design.sizes, design.rows, (design.repeats + added).sorted_by(placed => placed.start))
+}
+
+// Adds typed rows and repeats at the end. Their ids begin with `batch_id`.
+pub fn with_pasted(design: Design, batch_id: Str, pasted: Pasted) -> Design {
+  longer = with_rows(design, design.rows.size, with_ids(batch_id, pasted.rows))
+  repeats = pasted.repeats.map(placed => PlacedRepeat { ..placed, id: "{batch_id}-r{placed.end}" })
+  with_repeats(longer, repeats)
+}
+
+pub fn with_ids(batch_id: Str, rows: [Row]) -> List<PlacedRow> {
+  List.filled_by(rows.size, index => PlacedRow { id: "{batch_id}-{index}", row: rows[index] })
 }
 
 // A repeat as a form has it. Its rows go by their ids, since their numbers may change meanwhile.

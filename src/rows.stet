@@ -2,8 +2,8 @@
 // changed since the page was drawn.
 import calls { Edit, Seen }
 import server/backend { Tx, User }
-import ../share/arranging { index_of }
-import ../share/design { Design, PlacedRepeat, PlacedRow, Row, sizes_have_changed }
+import ../share/arranging { index_of, with_ids }
+import ../share/design { Design, PlacedRow, Row, sizes_have_changed }
 import ../share/reading { Pasted }
 import ./access
 import ./patterns { correct }
@@ -45,10 +45,8 @@ export mutation paste(
     fail calls.invalid("The pattern's rows have changed. Check your repeat, and save again.")
   }
 
-  batch_id = tx.new_id()
-  longer = arranging.with_rows(design, design.rows.size, with_ids(batch_id, pasted.rows))
-  repeats = pasted.repeats.map(placed => PlacedRepeat { ..placed, id: "{batch_id}-r{placed.end}" })
-  correct(edit db, edit tx, found, arranging.with_repeats(longer, repeats))
+  longer = arranging.with_pasted(design, tx.new_id(), pasted)
+  correct(edit db, edit tx, found, longer)
 }
 
 export mutation change(
@@ -90,10 +88,6 @@ export mutation delete(user: User, edit db: State, edit tx: Tx, id: Text, seen: 
   index = index_of(design.rows, seen.value.id)
   seen.check_unchanged(design.rows[index])
   correct(edit db, edit tx, found, arranging.without_row(design, index))
-}
-
-pub fn with_ids(batch_id: Str, rows: [Row]) -> List<PlacedRow> {
-  List.filled_by(rows.size, index => PlacedRow { id: "{batch_id}-{index}", row: rows[index] })
 }
 
 // Numbers that were written for other sizes, or for the same ones in another order, would land in

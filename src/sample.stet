@@ -1,10 +1,10 @@
 // A pattern for a newcomer to try the app with.
 import server/backend { Tx, User }
+import ../share/arranging { with_ids }
 import ../share/design { Design, GarmentSize, Sizes }
 import ../share/reading
 import ./pattern { Details }
 import ./patterns
-import ./rows { with_ids }
 import ./state { State }
 
 const details = Details {

@@ -13,6 +13,7 @@ import ./changes { CancelWarning, cost_of }
 import ./count_cell { CountCell }
 import ./count_fields { CountFields, StatedFields }
 import ./layout { DialogButtons, Field }
+import ./preview { Preview }
 
 // It starts as a repeat of the row with this id, once more.
 pub view NewRepeatForm(sheet: Sheet, row_id: Text, on.close) {
@@ -60,18 +61,6 @@ pub view SavedRepeatForm(sheet: Sheet, placed: PlacedRepeat, on.close) {
   </form>
 }
 
-// The design that the form would save, or why it would be refused.
-data Preview { design: Design? = none, refusal: Text? = none }
-
-fn preview_of(design: Design, repeat_id: Str, chosen: ChosenRepeat?) -> Preview {
-  filled_in = chosen else return Preview {}
-  changed = arranging.with_chosen(design, repeat_id, filled_in) catch error {
-    return Preview { refusal: error.message }
-  }
-
-  Preview { design: changed }
-}
-
 // How the repeat ends in one size.
 data Ending { cell: Cell, rows_in_all: Int }
 
@@ -84,7 +73,7 @@ fn endings_of(design: Design?, repeat_id: Str) -> List<Ending> {
 
 view RepeatFields(edit chosen: Draft<ChosenRepeat>, sheet: Sheet, repeat_id: Text) {
   live sizes = sheet.design.sizes
-  live preview = preview_of(sheet.design, repeat_id, @chosen.value())
+  live preview = Preview(@chosen.value(), it => arranging.with_chosen(sheet.design, repeat_id, it))
   live endings = endings_of(@preview.design, repeat_id)
 
   <div class="repeated-rows">

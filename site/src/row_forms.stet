@@ -12,20 +12,12 @@ import ../../src/rows
 import ../../src/sheets { Sheet }
 import ./changes { CancelWarning, cost_of }
 import ./layout { DialogButtons }
+import ./preview { Preview }
 import ./row_fields { RowFields, unused }
 
 // Where a new row goes. Returns none if the row that it was to go above has been deleted.
 fn index_above(design: Design, before: Text?) -> Size? {
   if before is none { design.rows.size } else { design.rows.find_where(it => it.id == before) }
-}
-
-// These give the design that a form would save, or none if it would be refused.
-fn with_new_row(design: Design, index: Size, row: Row?) -> Design? {
-  arranging.with_rows(design, index, [PlacedRow { id: "", row: try row }]) catch _ { return none }
-}
-
-fn with_saved_row(design: Design, index: Size, row: Row?) -> Design? {
-  arranging.with_row_changed(design, index, try row) catch _ { return none }
 }
 
 // Which later time the row at `index` would fail in each size, if a form saved `design`.
@@ -49,7 +41,9 @@ pub view NewRowForm(sheet: Sheet, before: Text?, on.close) {
   live index = index_above(sheet.design, before) else min(@opened_at, sheet.design.rows.size)
   live available = tally.available_at(sheet.design, @index)
   var draft = Draft<Row>.blank().preset((edit new) => new.set(plain_row(@available)))
-  live changed = with_new_row(sheet.design, @index, @draft.value())
+  live preview = Preview(@draft.value(), row => {
+    arranging.with_rows(sheet.design, @index, [PlacedRow { id: "", row }])
+  })
 
   fn add(row: Row) {
     below = sheet.design.rows.get(@index)?.id
@@ -75,16 +69,17 @@ pub view NewRowForm(sheet: Sheet, before: Text?, on.close) {
       row={edit @draft}
       sizes={sheet.design.sizes}
       available={@available}
-      later_failures={later_failures(@changed, @index, sheet.sizes.size)}
+      later_failures={later_failures(@preview.design, @index, sheet.sizes.size)}
     />
-    <CancelWarning sheet={sheet} design={@changed}/>
+    <CancelWarning sheet={sheet} design={@preview.design}/>
     <DialogButtons save="Add the row" on.cancel={on.close()}/>
   </form>
 }
 
 pub view SavedRowForm(sheet: Sheet, index: Size, placed: PlacedRow, on.close) {
   var draft = Draft.of(placed.row)
-  live changed = with_saved_row(sheet.design, index, @draft.value())
+  live preview =
+    Preview(@draft.value(), row => arranging.with_row_changed(sheet.design, index, row))
 
   <form
     edits={edit @draft}
@@ -100,9 +95,9 @@ pub view SavedRowForm(sheet: Sheet, index: Size, placed: PlacedRow, on.close) {
       row={edit @draft}
       sizes={sheet.design.sizes}
       available={tally.available_at(sheet.design, index)}
-      later_failures={later_failures(@changed, index, sheet.sizes.size)}
+      later_failures={later_failures(@preview.design, index, sheet.sizes.size)}
     />
-    <CancelWarning sheet={sheet} design={@changed}/>
+    <CancelWarning sheet={sheet} design={@preview.design}/>
     <DialogButtons save="Save the row" on.cancel={on.close()}/>
   </form>
 }

@@ -1,13 +1,14 @@
 // Adds rows that are typed or pasted in knitting notation.
 import calls
 import ../../share/arranging
-import ../../share/design { Design, PlacedRow, sizes_have_changed }
+import ../../share/design { Design, sizes_have_changed }
 import ../../share/notation
-import ../../share/reading
+import ../../share/reading { Pasted }
 import ../../share/stitches { Stitch }
 import ../../src/rows
 import ../../src/sheets { Sheet }
 import ./changes { CancelWarning }
+import ./preview { Preview }
 
 pub view TypedRowsForm(sheet: Sheet) {
   // The text stays when another tab changes the sizes, and its numbers may then be for the old
@@ -16,19 +17,14 @@ pub view TypedRowsForm(sheet: Sheet) {
   var typed = ""
 
   fn add(text: Str) {
-    pasted = reading.read_lines(
-      text, sheet.design.sizes.size, sheet.design.rows.size,
-    ) catch problem {
-      fail calls.invalid(problem.reason, field: "text")
-    }
-
-    if text.is_blank() { fail calls.invalid("Type at least one row.", field: "text") }
+    pasted = read_under(sheet.design, text)
     await Server.rows.paste(sheet.id, @sizes.seen, sheet.design.row_ids(), pasted) catch error {
       if error.code == "changed_elsewhere" { fail calls.invalid(sizes_have_changed) }
       fail error
     }
   }
 
+  // allow(unchecked-edit): the box starts empty, and what's typed is only added.
   <form
     class="card typed-rows"
     on.submit={
@@ -51,11 +47,7 @@ pub view TypedRowsForm(sheet: Sheet) {
       </label>
     </div>
     if sheet.sizes.any(size => size.status is :approved) {
-      <p class="muted">
-        "Typed rows are worked in every size, so adding one cancels every approval. "
-        "A repeat cancels those of the sizes that work it again, or whose count it states."
-      </p>
-      <CancelWarning sheet={sheet} design={with_typed(sheet.design, @typed)}/>
+      <AtStake sheet={sheet} typed={@typed}/>
     }
     <div class="row typed-footer">
       <NotationHelp size_count={sheet.design.sizes.size}/>
@@ -64,15 +56,24 @@ pub view TypedRowsForm(sheet: Sheet) {
   </form>
 }
 
-// The design that the form would save, or none if it would be refused.
-fn with_typed(design: Design, text: Str) -> Design? {
-  if text.is_blank() { return none }
-  {
-    pasted = reading.read_lines(text, design.sizes.size, design.rows.size)
-    added = pasted.rows.map(row => PlacedRow { id: "", row })
-    arranging.with_repeats(arranging.with_rows(design, design.rows.size, added), pasted.repeats)
-  } catch _ {
-    return none
+// Says which approvals the typed lines would cancel.
+view AtStake(sheet: Sheet, typed: Text) {
+  live preview = Preview(some(typed), text => {
+    arranging.with_pasted(sheet.design, "", read_under(sheet.design, text))
+  })
+
+  <p class="muted">
+    "Typed rows are worked in every size, so adding one cancels every approval. "
+    "A repeat cancels those of the sizes that work it again, or whose count it states."
+  </p>
+  <CancelWarning sheet={sheet} design={@preview.design}/>
+}
+
+// Reads lines that are to go under this design's rows.
+fn read_under(design: Design, text: Str) -> Pasted {
+  if text.is_blank() { fail calls.invalid("Type at least one row.", field: "text") }
+  reading.read_lines(text, design.sizes.size, design.rows.size) catch problem {
+    fail calls.invalid(problem.reason, field: "text")
   }
 }
 
