@@ -5,7 +5,7 @@ import ./design {
   Design, PlacedRepeat, PlacedRow, Row, RowRepeat, Sizes, max_rows, max_worked_rows, repeats_fit,
   rows_worked,
 }
-import ./notation { rows_of }
+import ./notation { repeated_rows }
 import ./reading { Pasted }
 
 // Rows that go between two of a repeat's rows join it.
@@ -127,7 +127,7 @@ fn checked(sizes: Sizes, take rows: List<PlacedRow>, take repeats: List<PlacedRe
   for i in 1..repeats.size {
     if repeats[i - 1].end > repeats[i].start {
       fail calls.invalid(
-        "Repeats can't overlap or nest, as those of {rows_of(repeats[i - 1])} and {rows_of(repeats[i])} would."
+        "Repeats can't overlap or nest, as those of {repeated_rows(repeats[i - 1])} and {repeated_rows(repeats[i])} would."
       )
     }
   }

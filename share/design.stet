@@ -3,7 +3,7 @@
 part proofs/design
 
 import unicode
-import ./instructions { Count, Instructions, Line, LineRepeat, Repeat, Run, max_count }
+import ./instructions { Count, Instructions, Line, LinePart, LineRepeat, Run, max_count }
 import ./other_sizes
 import ./printed
 import ./stitches { Stitch }
@@ -36,7 +36,7 @@ fn are_distinct(sizes: [GarmentSize]) -> Bool {
 // As in k30 (34, 38).
 pub data Step { stitch: Stitch, counts: List<Count> }
 
-// Steps that are worked in order. With `times` they're a repeat, as in [k2, p2] 8 (9, 10) times.
+// Steps that are worked in order. With `times` they're in brackets, as in [k2, p2] 8 (9, 10) times.
 // With `until` they're an open part, which is worked until that many stitches remain, as in
 // [k2, p2] to last 3 sts. The id only tells a row's parts apart while it's being edited.
 pub data Part {
@@ -221,7 +221,7 @@ pub fn Row.line_at(self, position: Size) -> Line? {
   // No stitch is lost, added or moved, and nothing is there that the size works 0 times.
   claim if result is some(line) {
     printed.has_stitches_of(line, self, position)
-      and every repeat in line.repeats { printed.has_no_zeros(repeat) }
+      and every part in line.parts { printed.has_no_zeros(part) }
   }
 
   prove every available: Int {
@@ -233,7 +233,7 @@ pub fn Row.line_at(self, position: Size) -> Line? {
 
   if not @is_worked[position] { return none }
   Line {
-    repeats: @parts.flat_map(part => part.repeats_at(position)),
+    parts: @parts.flat_map(part => part.line_parts_at(position)),
     note: @note,
     stated: @stated.map(each_size => each_size[position]),
   }
@@ -241,7 +241,7 @@ pub fn Row.line_at(self, position: Size) -> Line? {
 
 // This leaves out what the size works 0 times, and the brackets round what it works once. So a
 // part that's added or repeated for another size makes no difference to this one.
-fn Part.repeats_at(self, position: Size) -> List<Repeat> {
+fn Part.line_parts_at(self, position: Size) -> List<LinePart> {
   claim result == printed.part_for(self, position)
 
   times: Count = if @times is some(each_size) { each_size[position] } else { 1 }
@@ -251,11 +251,15 @@ fn Part.repeats_at(self, position: Size) -> List<Repeat> {
   prove times == printed.times_for(self, position)
   prove runs == printed.runs_for(@steps, position)
   if @until is some(each_size) {
-    return [Repeat { runs, times: 1, until: each_size[position] }]
+    return [LinePart { runs, times: 1, until: each_size[position] }]
   }
 
   if times == 0 or runs.is_empty() { return [] }
-  if times == 1 { runs.map(run => Repeat { runs: [run], times }) } else { [Repeat { runs, times }] }
+  if times == 1 {
+    runs.map(run => LinePart { runs: [run], times })
+  } else {
+    [LinePart { runs, times }]
+  }
 }
 
 // Each size keeps its numbers wherever it moves. A new one starts with those of the size before it.

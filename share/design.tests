@@ -28,9 +28,9 @@ fn ribbing() -> Design {
 test "each size gets its own numbers, without what it works 0 times" {
   (k2, p2) = (run(:k, 2), run(:p, 2))
   expect ribbing().instructions_at(0).lines
-    == [Line { repeats: [Repeat { runs: [k2], times: 1 }, Repeat { runs: [p2], times: 1 }] }]
+    == [Line { parts: [LinePart { runs: [k2], times: 1 }, LinePart { runs: [p2], times: 1 }] }]
   expect ribbing().instructions_at(1).lines
-    == [Line { repeats: [Repeat { runs: [k2, p2], times: 2 }] }]
+    == [Line { parts: [LinePart { runs: [k2, p2], times: 2 }] }]
   expect ribbing().instructions_at(2).lines.map(line => working.Attempt(line, 10).takes) == [10, 10]
   expect ribbing().instructions_at(each(0, 1, 2)).adds_up()
   expect ribbing().instructions(4) is none

@@ -1,6 +1,6 @@
 // Puts a size's failure into words.
 import ./design { PlacedRepeat }
-import ./instructions { Repeat, max_count }
+import ./instructions { LinePart, max_count }
 import ./notation { stitches }
 import ./working { Fault }
 
@@ -15,14 +15,14 @@ pub fn Place.label(self) -> Text {
   match self {
     :row(number, none) => "row {number}"
     :row(number, some(time)) => "row {number} ({notation.ordinal(time)} time)"
-    :repeat(placed) => "the repeat of {notation.rows_of(placed)}"
+    :repeat(placed) => "the repeat of {notation.repeated_rows(placed)}"
   }
 }
 
 // Why an open part can't stop where it should.
 type Snag = too_few(until: Int) | uses_no_stitch | uneven(each_time: Int, span: Int)
 
-fn snag_of(part: Repeat, remaining: Int) -> Snag {
+fn snag_of(part: LinePart, remaining: Int) -> Snag {
   until = part.until else panic("only an open part gets stuck")
   if remaining < until { return :too_few(until) }
   each_time = working.takes_each_time(part)
@@ -33,7 +33,7 @@ pub fn Failure.sentence(self) -> Text {
   subject: Text = match @place {
     :row(number, none) => "Row {number}"
     :row(number, some(time)) => "Row {number}, the {notation.ordinal(time)} time,"
-    :repeat(placed) => "The repeat of {notation.rows_of(placed)}"
+    :repeat(placed) => "The repeat of {notation.repeated_rows(placed)}"
   }
 
   source: Text = match @previous {
@@ -58,7 +58,7 @@ pub fn Failure.sentence(self) -> Text {
         :uneven(each_time, span) => "a repeat of {each_time.with_commas()} goes into {stitches(span)} with {(span % each_time).with_commas()} over"
       }
 
-      "{subject} can't work “{notation.repeat_text(part)}”: {why}."
+      "{subject} can't work “{notation.line_part_text(part)}”: {why}."
     }
   }
 }

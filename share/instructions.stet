@@ -1,4 +1,14 @@
 // What a knitter follows to make one size, and the count of its stitches from row to row.
+//
+// Its types have counterparts in design.stet, which hold a number for every size.
+//
+//                         | For all sizes | For one size
+//     A row               | Row           | Line
+//     A part of a row     | Part          | LinePart
+//     Stitches in a part  | Step          | Run
+//     A repeat of rows    | RowRepeat     | LineRepeat
+import bytes { Bytes }
+import json { Json }
 import ./design { max_steps }
 import ./stitches { Stitch }
 import ./working { Fault, Outcome, most_left }
@@ -10,13 +20,17 @@ pub type Count = Int where 0 <= it <= max_count, "Enter a number from 0 to 9,999
 // One stitch, worked several times running, as in k12.
 pub data Run { stitch: Stitch, count: Count }
 
-// As in [k2, p2] 8 times. A run that stands alone is a repeat of itself, once.
+// As in [k2, p2] 8 times. A run that stands alone, such as k2, is a part that's worked once.
 // With `until` it's an open part, which is written once and worked until that many stitches remain.
-pub data Repeat { runs: List<Run>, times: Count, until: Count? = none }
+pub data LinePart { runs: List<Run>, times: Count, until: Count? = none }
 
 // A row as one size works it. It has no number, since a row that's added for another size would
 // change that. `stated` is how many stitches the pattern says that it leaves.
-pub data Line { repeats: List<Repeat>, note: Text = "", stated: Count? = none }
+pub data Line { parts: List<LinePart>, note: Text = "", stated: Count? = none }
+
+// Earlier releases saved and sent a line's parts under this name.
+pub Line is Bytes { parts as "repeats" }
+pub Line is Json { parts as "repeats" }
 
 // The lines from `start` up to `end` are worked `more` times after the first.
 pub data LineRepeat { start: Size, end: Size, more: Count, stated: Count? = none, note: Text = "" }
@@ -29,11 +43,11 @@ pub data Instructions {
   line_repeats: List<LineRepeat> = [],
 }
 
-pub fn Line.is_open(self) -> Bool { @repeats.any(repeat => repeat.until is not none) }
+pub fn Line.is_open(self) -> Bool { @parts.any(part => part.until is not none) }
 
 // This is true of each line that comes from a pattern's row, and keeps its sums from overflowing.
 pub fn Line.is_short(self) -> Bool {
-  @repeats.size <= max_steps and @repeats.all(repeat => repeat.runs.size <= max_steps)
+  @parts.size <= max_steps and @parts.all(part => part.runs.size <= max_steps)
 }
 
 // What the knitter does next: works a line for the 1st, 2nd or a later time, or ends a repeat.
@@ -80,7 +94,7 @@ pub spec fn Instructions.stated_after(self, at: Int) -> Count? {
 pub spec fn Instructions.left_before(self, at: Int) -> Int {
   if at <= 0 { return @cast_on }
   before = @left_before(at - 1)
-  if @line_in(at - 1) is some(line) { working.leaves(line.repeats, before) } else { before }
+  if @line_in(at - 1) is some(line) { working.leaves(line.parts, before) } else { before }
 }
 
 pub spec fn Instructions.uses_what_is_left(self, at: Int) -> Bool {

@@ -1,7 +1,7 @@
 import ./working { Attempt }
 
 fn line(runs: [(Stitch, Count)], times: Count = 1) -> Line {
-  Line { repeats: [Repeat { runs: runs.map(((stitch, count)) => Run { stitch, count }), times }] }
+  Line { parts: [LinePart { runs: runs.map(((stitch, count)) => Run { stitch, count }), times }] }
 }
 
 fn from(cast_on: Count, lines: List<Line>) -> Instructions {
@@ -54,9 +54,9 @@ fn knit(cast_on: Int, lines: [Line]) -> Int? {
 
 fn one_by_one(row: Line) -> List<Stitch> {
   var all = List<Stitch>()
-  for repeat in row.repeats {
-    for _ in 0..repeat.times {
-      for run in repeat.runs { all.grow_by(run.count, run.stitch) }
+  for part in row.parts {
+    for _ in 0..part.times {
+      for run in part.runs { all.grow_by(run.count, run.stitch) }
     }
   }
 
@@ -72,7 +72,7 @@ test "the count agrees with knitting each stitch" (rows: List<(Runs, Few, Few)>)
   for (runs, times, luck) in rows {
     var row = line(runs.map(((stitch, count)) => (stitch, Count(count))), times)
     if luck > 0 and Count.of(on_needle - Attempt(row, on_needle).takes) is some(rest) {
-      row.repeats.append(line([(:k, rest)]).repeats)
+      row.parts.append(line([(:k, rest)]).parts)
     }
 
     on_needle = Attempt(row, on_needle).makes

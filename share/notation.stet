@@ -1,6 +1,6 @@
 // Writes instructions the way a knitting magazine prints them. reading.stet reads them back.
-import ./design { Part, PlacedRepeat, Row, Step }
-import ./instructions { Count, Instructions, Line, LineRepeat, Repeat }
+import ./design { Part, PlacedRepeat, Row }
+import ./instructions { Count, Line, LinePart, LineRepeat }
 import ./stitches { Stitch }
 
 // Gives "30 (34, 38)", or just "30" if that's right for every size.
@@ -36,9 +36,9 @@ fn stating(stated: List<Count>?) -> Text {
   if counts == "1" { ". 1 st" } else { ". {counts} sts" }
 }
 
-// ## For all sizes
+// ## For all sizes: a row, a part of one, and a repeat of rows
 
-pub fn part_text(part: Part) -> Text {
+pub fn row_part_text(part: Part) -> Text {
   steps = part.steps.map(step => stitch_text(step.stitch, step.counts)).join(", ")
   if part.until is some(until) {
     is_one_stitch = part.steps is [step] and step.counts.all(count => count == 1)
@@ -49,14 +49,16 @@ pub fn part_text(part: Part) -> Text {
   if part.times is some(times) { "[{steps}] {how_often(times)}" } else { steps }
 }
 
-pub fn row_text(row: Row) -> Text { row.parts.map(part_text).join(", ") + stating(row.stated) }
+pub fn row_text(row: Row) -> Text {
+  row.parts.map(row_part_text).join(", ") + stating(row.stated)
+}
 
 // Gives "row 3" or "rows 1-6".
 pub fn rows(first: Int, last: Int) -> Text {
   if first == last { "row {first}" } else { "rows {first}-{last}" }
 }
 
-pub fn rows_of(placed: PlacedRepeat) -> Text { rows(placed.start + 1, placed.end) }
+pub fn repeated_rows(placed: PlacedRepeat) -> Text { rows(placed.start + 1, placed.end) }
 
 // Gives "Repeat rows 1-6 twice more. 70 sts", where `which` is "rows 1-6".
 fn repeating(which: Str, more: [Count], stated: List<Count>?) -> Text {
@@ -69,29 +71,29 @@ fn repeating(which: Str, more: [Count], stated: List<Count>?) -> Text {
 }
 
 pub fn row_repeat_text(placed: PlacedRepeat) -> Text {
-  repeating(rows_of(placed), placed.repeat.more, placed.repeat.stated)
+  repeating(repeated_rows(placed), placed.repeat.more, placed.repeat.stated)
 }
 
-// ## For one size
+// ## The same for one size, whose rows are called lines
 
-pub fn repeat_text(repeat: Repeat) -> Text {
-  runs = repeat.runs.map(run => stitch_text(run.stitch, [run.count])).join(", ")
-  if repeat.until is some(until) {
-    return match repeat.runs {
+pub fn line_part_text(part: LinePart) -> Text {
+  runs = part.runs.map(run => stitch_text(run.stitch, [run.count])).join(", ")
+  if part.until is some(until) {
+    return match part.runs {
       [] => "[no stitches] {how_far([until])}"
       [run] if run.count == 1 => "{run.stitch.name} {how_far([until])}"
       else => "[{runs}] {how_far([until])}"
     }
   }
 
-  if repeat.times == 1 { runs } else { "[{runs}] {how_often([repeat.times])}" }
+  if part.times == 1 { runs } else { "[{runs}] {how_often([part.times])}" }
 }
 
 pub fn line_text(line: Line) -> Text {
-  worked: Text = if line.repeats.is_empty() {
+  worked: Text = if line.parts.is_empty() {
     "no stitches"
   } else {
-    line.repeats.map(repeat_text).join(", ")
+    line.parts.map(line_part_text).join(", ")
   }
 
   worked + stating(line.stated.map(count => List.filled(1, count)))

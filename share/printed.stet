@@ -1,7 +1,7 @@
 // What a pattern asks of one size, in words that only claims use. design.stet is proved to agree
 // with these, so don't have either call the other's functions.
 import ./design { Design, Part, PlacedRepeat, PlacedRow, Row, Step }
-import ./instructions { Count, Line, LineRepeat, Repeat, Run }
+import ./instructions { Count, Line, LinePart, LineRepeat, Run }
 import ./stitches { Stitch, taken_by }
 import ./working
 
@@ -57,7 +57,7 @@ pub spec fn has_stitches_of(line: Line, row: Row, position: Size) -> Bool {
   opaque
 
   every available: Int {
-    working.knitted(line.repeats, available) == row_stitches(row.parts, position, available)
+    working.knitted(line.parts, available) == row_stitches(row.parts, position, available)
   }
 }
 
@@ -69,17 +69,17 @@ pub spec fn runs_for(steps: [Step], position: Size) -> [Run] {
     .map(step => Run { stitch: step.stitch, count: count_for(step, position) })
 }
 
-pub spec fn part_for(part: Part, position: Size) -> [Repeat] {
+pub spec fn part_for(part: Part, position: Size) -> [LinePart] {
   runs = runs_for(part.steps, position)
-  if until_for(part, position) is some(until) { return [Repeat { runs, times: 1, until }] }
+  if until_for(part, position) is some(until) { return [LinePart { runs, times: 1, until }] }
   match times_for(part, position) {
     0 => []
-    1 => runs.map(run => Repeat { runs: [run], times: 1 })
-    times => if runs.size == 0 { [] } else { [Repeat { runs, times }] }
+    1 => runs.map(run => LinePart { runs: [run], times: 1 })
+    times => if runs.size == 0 { [] } else { [LinePart { runs, times }] }
   }
 }
 
-pub spec fn row_for(row: Row, position: Size) -> [Repeat] {
+pub spec fn row_for(row: Row, position: Size) -> [LinePart] {
   row.parts.flat_map(part => part_for(part, position))
 }
 
@@ -87,16 +87,16 @@ pub spec fn row_for(row: Row, position: Size) -> [Repeat] {
 pub spec fn is_line_of(line: Line, row: Row, position: Size) -> Bool {
   opaque
 
-  line.repeats == row_for(row, position)
+  line.parts == row_for(row, position)
     and line.note == row.note
     and line.stated == number_for(row.stated, position)
 }
 
 // An open part stays even if it has no stitches in this size, since that's a mistake.
-pub spec fn has_no_zeros(repeat: Repeat) -> Bool {
-  repeat.times > 0
-    and (repeat.runs.size > 0 or repeat.until is not none)
-    and every run in repeat.runs { run.count > 0 }
+pub spec fn has_no_zeros(part: LinePart) -> Bool {
+  part.times > 0
+    and (part.runs.size > 0 or part.until is not none)
+    and every run in part.runs { run.count > 0 }
 }
 
 // A repeat goes by the size's own rows. It's left out if the size skips them all, or if it's worked

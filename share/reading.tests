@@ -163,7 +163,7 @@ test "after any instruction, a plain stitch is repeated only with no number, or 
   earlier: (Stitch, Pair),
   drawn: Pair,
 ) {
-  step = notation.part_text(Part { id: 0, steps: [step_of(earlier.0, earlier.1)] })
+  step = notation.row_part_text(Part { id: 0, steps: [step_of(earlier.0, earlier.1)] })
   for before in [step, "[{step}] twice", "[{step}] to last 9 sts", "*{step}; rep from * to end"] {
     for stitch in Stitch.all.filter(it => it.effect is :plain) {
       for number in [Text("1"), " 1", "1 (1)", "{drawn.0}", "{drawn.0} ({drawn.1})"] {

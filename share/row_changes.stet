@@ -77,7 +77,8 @@ fn of_repeats(
   var changes = List<RepeatChange>()
   for placed in design.repeats {
     now = design.repeat_at(placed, position) else continue
-    (rows, inside) = (notation.rows_of(placed), kept.filter(it => placed.start < it <= placed.end))
+    (rows, inside) =
+      (notation.repeated_rows(placed), kept.filter(it => placed.start < it <= placed.end))
     index = olds.find_where(it => it.kept.any(number => inside.has(number))) else {
       changes.push(:added(rows, written(rows, now)))
       continue

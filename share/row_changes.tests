@@ -1,12 +1,12 @@
 import ./design { GarmentSize, Part, PlacedRepeat, PlacedRow, Row, RowRepeat, Step }
-import ./instructions { Repeat, Run }
+import ./instructions { LinePart, Run }
 
 // There are few kinds of row, so that many are identical.
 type Knits = Int where 1 <= it <= 3
 type Few<T> = List<T> where it.size <= 7
 
 fn line_of(knits: Int) -> Line {
-  Line { repeats: [Repeat { runs: [Run { stitch: :k, count: knits }], times: 1 }] }
+  Line { parts: [LinePart { runs: [Run { stitch: :k, count: knits }], times: 1 }] }
 }
 
 // A pattern in one size, which skips each row that's none.

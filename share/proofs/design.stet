@@ -9,7 +9,7 @@ proof fn zeros_add_no_stitches(steps: [Step], position: Size) {
 }
 
 proof fn brackets_add_no_stitches(runs: [Run], available: Int) {
-  claim working.knitted(runs.map(run => Repeat { runs: [run], times: 1 }), available)
+  claim working.knitted(runs.map(run => LinePart { runs: [run], times: 1 }), available)
     == runs.flat_map(run => [run.stitch].repeat(run.count))
 
   if runs.size > 0 { brackets_add_no_stitches(runs[..runs.size - 1], available) }
@@ -23,7 +23,7 @@ proof fn part_keeps_its_stitches(part: Part, position: Size, available: Int) {
   brackets_add_no_stitches(printed.runs_for(part.steps, position), available)
 }
 
-proof fn later_parts_get_the_rest(first: [Repeat], later: [Repeat], available: Int) {
+proof fn later_parts_get_the_rest(first: [LinePart], later: [LinePart], available: Int) {
   claim working.knitted(first + later, available)
     == working.knitted(first, available)
       + working.knitted(later, available - working.uses(first, available))
@@ -74,12 +74,12 @@ proof fn row_has_its_line(design: Design, position: Size, index: Int) {
 }
 
 proof fn parts_stay_short(parts: [Part], position: Size) {
-  spec repeats = parts.flat_map(part => printed.part_for(part, position))
+  spec own = parts.flat_map(part => printed.part_for(part, position))
   spec steps = parts.sum(part => part.steps.size)
 
   require every part in parts { part.steps.size > 0 }
 
-  claim repeats.size <= steps and every repeat in repeats { repeat.runs.size <= steps }
+  claim own.size <= steps and every part in own { part.runs.size <= steps }
 
   if parts.size > 0 { parts_stay_short(parts[..parts.size - 1], position) }
 }

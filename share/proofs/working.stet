@@ -19,7 +19,7 @@ proof fn runs_add_up(runs: [Run], weight: fn(Stitch) -> Int) {
   }
 }
 
-proof fn part_adds_its_stitches(parts: [Repeat], available: Int, index: Int) {
+proof fn part_adds_its_stitches(parts: [LinePart], available: Int, index: Int) {
   require 0 <= index < parts.size
 
   spec used = uses(parts[..index], available)

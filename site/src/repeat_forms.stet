@@ -55,7 +55,7 @@ pub view SavedRepeatForm(sheet: Sheet, placed: PlacedRepeat, on.close) {
       on.close()
     }
   >
-    <h2>"Repeat of {notation.rows_of(placed)}"</h2>
+    <h2>"Repeat of {notation.repeated_rows(placed)}"</h2>
     <RepeatFields chosen={edit @draft} sheet={sheet} repeat_id={placed.id}/>
     <DialogButtons save="Save the repeat" on.cancel={on.close()}/>
   </form>
@@ -133,7 +133,7 @@ view RowChoice(label: Str, edit row_id: Draft<Text>, design: Design) {
 
 pub view RepeatButtons(sheet: Sheet, placed: PlacedRepeat, on.open) {
   live decision = calls.deciding_on(ChosenRepeat(sheet.design, placed))
-  live name: Text = "the repeat of {notation.rows_of(placed)}"
+  live name: Text = "the repeat of {notation.repeated_rows(placed)}"
 
   fn remove() {
     cost = cost_of(sheet, arranging.without_repeat(sheet.design, placed.id))

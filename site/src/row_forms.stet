@@ -63,7 +63,7 @@ pub view NewRowForm(sheet: Sheet, before: Text?, on.close) {
   >
     <h2>"New row {@index + 1}"</h2>
     if sheet.design.repeat_around(@index) is some(around) and around.start < @index {
-      <p class="muted">"It joins the repeat of {notation.rows_of(around)}."</p>
+      <p class="muted">"It joins the repeat of {notation.repeated_rows(around)}."</p>
     }
     <RowFields
       row={edit @draft}

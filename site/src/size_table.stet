@@ -54,7 +54,7 @@ fn entries_of(design: Design, position: Size, tally: Tally) -> List<Entry> {
     :repeat(index, _) => {
       placed = design.repeats[index]
       own = design.repeat_at(placed, position) else panic("a repeat that's left out isn't listed")
-      text = notation.line_repeat_text(notation.rows_of(placed), own)
+      text = notation.line_repeat_text(notation.repeated_rows(placed), own)
       Entry { id: placed.id, kind, text, note: own.note }
     }
   })
@@ -62,11 +62,11 @@ fn entries_of(design: Design, position: Size, tally: Tally) -> List<Entry> {
 
 // `times` is how often each of the line's open parts is worked, as far as that's known.
 fn open_parts_of(line: Line, times: [Int]) -> Text {
-  parts = line.repeats.filter(part => part.until is not none)
+  parts = line.parts.filter(part => part.until is not none)
   List
     .filled_by(
       times.size,
-      i => "{notation.repeat_text(parts[i])}: {times[i].with_noun("time", "times")}",
+      i => "{notation.line_part_text(parts[i])}: {times[i].with_noun("time", "times")}",
     )
     .join("; ")
 }
