@@ -1,95 +1,114 @@
 # Stitch Check
 
-A knitting magazine's pattern checker. A designer enters the cast-on for each size and builds the rows, in a form or by pasting notation such as `[k6, k2tog] 10 (11, 12) times`. A row can have open parts, such as `k to last 3 sts`, and a run of rows can be repeated, as in `Repeat rows 1-6 14 (16, 18) more times`. Either can state its count, as in `Purl. 78 (86, 94) sts`. Without brackets, only the stitch just before "to" is repeated, so `yo, k2tog to end` repeats only the k2tog. A rib is written `[k1, p1] to end`, and `k1, p1 to end` is refused. "How to write a row", on a pattern's screen, explains them all. Numbers are typed without thousands commas, as in `k1000`, since a comma separates the sizes' numbers. The app follows the stitch count in every size, through every repeat, and points to the first failure that a knitter would meet. Editors approve or return each size, or approve all that are waiting with one button on "All sizes", and a chart shows which are ready. A correction cancels approval for just the sizes that it changes, and the editor is shown which rows and repeats changed.
+Stitch Check is a web app that helps a knitting magazine check its patterns before they're printed. A pattern gives different numbers for each garment size, and any of them can be wrong. A designer enters the rows, and the app follows the stitch count in every size and points to the first row that fails. An editor then approves or returns each size, and a chart shows which patterns are ready. If the designer makes a correction, only the sizes that it changes lose their approval.
 
-## Starting it
-It's written in Stet. The tests and `stet run --watch` need Node 22.15 or later, and the scripts in test/ also need Python 3.
+## Trying it
+The app is written in Stet, and this example also needs Node 22.15 or later. Start the server from this folder, and then open http://127.0.0.1:8081.
 
     ADMIN_EMAIL=you@example.com ADMIN_PASSWORD=a-long-password stet run --watch
 
-Open http://127.0.0.1:8081. Anyone can join as a designer, with a code that's mailed to them, which `stet run` prints. "Try a sample" gives them a hat with one wrong number in it. The admin is an editor, and makes others editors under People. Editors can invite and disable designers, and admins can demote or disable each other. Disabling someone takes their patterns off the chart, apart from the ready ones, and a box there shows them again.
+1. **Join as a designer.** Press "Create an account", fill in the form with the address ann@example.com, and press "Join". No mail is sent on your own machine, so copy the code that the server prints into the form, and press "Join" again.
+2. **Start a pattern.** Press "New pattern", and call it Hat. Have the sizes S, M and L cast on 16, 20 and 24 stitches, and press "Start the pattern".
+3. **Add its rows.** Paste these lines into "Or type or paste rows", and press "Add these rows". The numbers `4 (5, 5)` are for S, M and L, in that order.
 
-    stet prove --thorough              # proves the claims
-    stet test --thorough --scripts     # runs all the tests, and the built server
+       [k2, p2] to end
+       [k2, k2tog] 4 (5, 5) times
+       Knit. 12 (15, 18) sts
 
-## What's proved
-The proofs take Stet's store and sign-in on trust. They don't cover a call that runs out of memory or time, and only rule out a panic where that's said below. Two more gaps run through them.
-- They know people by their accounts. Showing the right name is only tested, and two accounts can have the same name.
-- They hold a decision to the instructions that the editor's page sent. That the editor is warned when those have changed on the screen is only tested.
+4. **Correct the failure.** S and M add up, but the app says, "Size L. Row 2 uses 20 stitches, but row 1 leaves 24." Press "Correct it", change L's number beside "Times" from 5 to 6, and press "Save the row". Now that all three add up, press "Send to the editors".
+5. **Approve it as an editor.** Sign out, and sign in as you@example.com with the password a-long-password. Open Hat from the chart, and press "Approve 3 sizes". The pattern is now "Ready".
 
-**For every change that the server can make** (src/state.stet, src/rules.stet). These are also checked as each change is saved. When a new release starts, it checks only the first on what's already saved.
-- An approved size has at least one row, and its instructions are the ones recorded with the approval. Knitted out with every repeat, each row uses exactly the stitches left by the one before, each open part stops where it says, and each stated count is true.
-- An approval or a return ends when its own size's instructions change. Otherwise it lasts, unless an editor replaces it or the pattern is deleted.
-- Only a pattern's designer can change its details, sizes or rows, send it, take it back or delete it. Only a draft is deleted.
-- Only an editor can approve or return a size, and only on someone else's pattern that has been sent. The decision is saved under their own account, and is of the instructions that the size has then.
-- Only someone who can see a pattern adds to its history, and the entry has their account and the time. An entry is never edited, and is deleted just when its pattern is.
-- While a pattern is sent or has a decision on it, each change to its title, issue or description adds an entry with the whole old and new text of just the details that changed.
+An editor can also open one size, to approve just that size or to return it with a note. For a longer pattern, a designer who has none yet can press "Try a sample", which gives them a hat with one wrong number in it.
 
-**Of a size's instructions** (share/design.stet, share/other_sizes.stet). share/printed.stet says what they should be.
-- They're its name, its cast-on, and the rows that it works, in order and with their notes, its own stated counts and their open parts as written. No stitch is lost, added or moved, and no stitch or bracketed repeat is there whose number is 0.
-- They have each repeat of rows, with the size's own rows and numbers, unless it skips all those rows, or works it 0 more times with no stated count.
-- Its rows and repeats stay the same when another size's numbers change, or other sizes are added, moved or removed.
-- They also stay the same when something that it doesn't work is added or removed: a row that it skips, a counted part whose number is 0, or a repeat that's left out for it. For a row, the proof assumes that each repeat keeps its other rows, which is only tested.
+Anyone who joins is a designer. The admin is also an editor, and makes other people editors under People. Editors can design too, but another editor has to check their patterns. Editors can invite and disable designers, and admins can demote or disable each other.
 
-**Of the count** (share/working.stet, share/instructions.stet, share/tally.stet).
-- What a row uses and leaves is the sum of its stitches, worked one at a time.
-- A size that has rows adds up just when, knitted out with every repeat, each open part uses a stitch and stops with just its number remaining, each row uses exactly what's left, no row with an open part leaves over 9,999, and each stated count is true: a row's the first time, and a repeat's after the last.
-- The failure that's worked out for a size is the first that its knitter meets. It names the right repeat, or the right row and time by the pattern's own numbers, even if the size skips rows. It has the right counts, and names what the size worked last. A size has a failure just when something goes wrong in it.
-- The count table's cells are right for each row's first time, and for the end of each repeat that's in the size's instructions. So is the count that a new row is checked against.
+## Writing rows
+A designer can build each row in a form, or type it as the magazine would print it. "How to write a row", on a pattern's screen, explains all of the notation.
 
-**Of the check, at each save, that approved sizes add up** (src/rules.stet, src/pattern.stet).
-- It always comes to an answer. On any pattern, however large its counts, it ends, and doesn't overflow or panic.
-- If it passed before a correction or a decision, it passes afterward.
+| To write | Type |
+|-|-|
+| Plain stitches | `k30 (34, 38)`, `p2` or `sl1`, or `Knit` or `Purl` for a whole row |
+| An increase or a decrease | `m1` or `yo`, which use no stitch, `kfb`, which uses one, or `k2tog`, `p2tog` or `ssk` |
+| Stitches that are repeated | `[k6, k2tog] 10 (11, 12) times` |
+| An open part, which goes on until it's told to stop | `k to end` or `[k2, p2] to last 3 sts` |
+| A repeat of rows | `Repeat rows 1-6 14 (16, 18) more times` |
+| The count after a row or a repeat | `Purl. 78 (86, 94) sts` |
 
-**Of a decision on a size's own screen** (src/fair_decisions.stet).
-- It's accepted just when three things hold. An editor makes it on someone else's sent pattern. The size's instructions, and the time of its last decision, are still those that their page sent. And it approves a size that adds up, or returns one with a note.
-- It saves that verdict on those instructions, and changes no other size or pattern. Saving the note is only tested.
+The notation has these limits.
+- Without brackets, only the stitch just before "to" is repeated, so `yo, k2tog to end` repeats only the k2tog.
+- A rib is written `[k1, p1] to end`. After another instruction, a plain stitch with a number can't come just before "to", so `k1, p1 to end` is refused.
+- `k2 to end` and `rep from * 3 times` could each mean two things, and are refused too.
+- A repeat of rows has to say "more", and has to end at the row just above it. A repeat that's written in a row's note is only text, and isn't counted.
+- Numbers are typed without thousands commas, as in `k1000`, since a comma separates the sizes' numbers.
+- A pattern is one piece of knitting, with up to 12 sizes and 300 rows. A row has up to 40 instructions, and no number is over 9,999.
 
-**Of a press of "Approve 3 sizes" that's accepted** (src/fair_decisions.stet).
-- It approves no size that doesn't add up, and replaces no approval or return that stands.
-- It approves no size whose latest decision is a return of the instructions that it has now, even if they were changed in between.
-- It approves each size that the page sent, under that editor's account and with no note. Each one's instructions, and the time of its last decision, were still those that the page sent. No other size or pattern changes.
+A pattern that doesn't add up can still be saved and sent.
 
-For both kinds of decision, the compiler checks that no other mutation calls `Pattern.decide`, and that only src/pattern.stet builds a review.
+## What's proved, and what's only tested
+Something that's proved holds for every pattern and every request, and the compiler has checked the reasoning. Something that's tested has only been tried on examples. These commands check both, and the second also needs Python 3.
 
-**Of what's sent to a user** (src/access.stet, src/privacy.stet, src/sheets.stet, src/chart.stet).
-- A pattern opens just for its designer and, while it's sent, for editors. Its history opens for nobody else, and has only its own entries. The compiler checks that nothing else can look inside either, apart from the store's rules.
-- The chart has every pattern that opens for its reader, and no other. The exception is a disabled designer's pattern that isn't ready, which is left out unless the reader asks for those. Keeping the server's list of who is disabled right isn't proved (see below).
-- Anyone who asks for a pattern or a history that isn't open to them gets the same answer as if it didn't exist.
-- In the replies for a pattern and the chart, a size is approved or returned just while that decision stands, and a pattern is ready just when it's sent and every size is approved.
-- A pattern's reply has each size's latest verdict and note, and says whether a correction has ended it.
-- A history's reply marks an entry as the designer's just when that pattern's designer made it. Drawing the mark where no name can hide it is only tested.
+    stet prove --thorough
+    stet test --thorough --scripts
 
-## What's only checked as it runs
-- No repeats overlap, and no size works over 2,000 rows. Those are conditions of the type `Design`.
+Below, a size's *instructions* are all that its knitter would be handed: its name, its cast-on, and the rows and repeats that it works, with their notes and stated counts. A *decision* is an editor's approval or return of one size.
+
+### Proved
+The proofs trust Stet's own storage and sign-in. They say that an answer is right, but not that a request can't crash or run out of memory or time. They know people by their accounts, and not by their names, which two people can share. They hold an editor to the instructions that their browser sent, and don't cover what it drew.
+
+**The count is right.**
+- A size adds up just when it has a row, and could be knitted a stitch at a time through every repeat. That means that each row uses exactly the stitches that are left, each open part uses a stitch and stops where it says, and each stated count is true. A row's count is for its first time, and a repeat's is for after its last. A row with an open part also can't leave over 9,999 stitches.
+- The failure that's worked out for a size is the first that its knitter would meet. It has the right row or repeat, the right time through, and the right counts.
+- The counts that are worked out for the table are right for each row's first time, and for the end of each repeat that's in the size's instructions. So is the count that a new row is checked against.
+
+**Each size gets its own instructions.**
+- They have just the stitches, repeats, notes and stated counts that the pattern gives that size, in order. They leave out the rows that it skips, and the stitches whose number is 0. They also leave out a repeat if the size skips all its rows, or if it's worked 0 more times and states no count.
+- A size's rows and repeats stay the same when another size's numbers change, or when other sizes are added, moved or removed. They also stay the same when the designer adds or removes a row or a repeat that it leaves out, or a part of a row that isn't open and whose number is 0 for it. For a row, this assumes that each repeat keeps its other rows, which is only tested.
+
+**An approval can be relied on.**
+- An approved size adds up, and still has the instructions that were approved. The server's own check of this always comes to an answer, however large the counts.
+- A decision ends when its own size's instructions change. Otherwise it lasts, unless an editor replaces it or the pattern is deleted.
+- Only an editor can decide, under their own account, and only on someone else's pattern that has been sent.
+- On a size's own screen, such a decision is accepted just when the editor's page was up to date, and it either approves a size that adds up or returns one with a note. Up to date means that the page had the size's present instructions and its latest decision. The verdict is saved on those instructions, and no other size or pattern changes.
+- If a press of "Approve 3 sizes" is accepted, the page was up to date for each size that it named, and just those sizes are approved. It replaces no decision that stands. It never approves a size that's back as it was returned, even if that was changed in between.
+- The server reports a size as approved or returned just while that decision stands, and a pattern as ready just when it's sent and every size is approved. With a pattern, it sends each size's latest decision and note, and says whether a correction has ended it.
+
+**Patterns are private, and their histories are honest.**
+- Only a pattern's designer can change it, send it, take it back or delete it. Only a draft can be deleted.
+- A pattern opens just for its designer and, while it's sent, for editors. Anyone else who asks for it, or for its history, gets the same answer as if it didn't exist.
+- A person's chart has just the patterns that open for them. It leaves out those of a disabled designer that aren't ready, unless they ask for those too.
+- Only someone who can see a pattern adds to its history, under their own account and at the present time. An entry is never edited, and is deleted just when its pattern is. The server marks an entry as the designer's just when that pattern's designer made it.
+- While a pattern is sent or has a decision on it, each change to its title, issue or description is recorded, with the whole old and new text of just what changed.
+
+When a new release starts, it checks that the approved sizes which are already saved add up. It takes the rest of the saved data on trust.
+
+### Checked as the server runs
+These aren't proved, but the server refuses any change that would break them.
+- Repeats of rows don't overlap, and no size works over 2,000 rows.
 - Only an editor can set someone else's name.
-- The server keeps a list of who is disabled, and each change to it agrees with that person's account. The compiler checks that only one mutation disables or enables anyone. It's only tested that this mutation updates the list, and that each start brings it up to date.
+- Each change to the server's list of disabled people agrees with that person's account.
 
-## What's only tested
-- Everything that the page draws or sends. That includes putting the proved counts and row numbers in the right places, the wording of a failure, what a row's form says of a later time, the repeats' bars, the drawings, and that a decision is sent with the instructions that were on the screen.
-- That the button counts just the sizes that are "To review" or "Corrected" and aren't back as they were returned, that "All sizes" says why those are left out, that a fair press is accepted, and that each size gets one entry in the history, in order.
-- That an editor is stopped once if a size changes while its screen, or "All sizes", is open. src/warnings.tests also tries that when the pattern is taken back, the size is removed, or the editor is demoted, signed out or offline in between, with a double click, tap or Enter, and when a request or its reply is late or lost.
-- Which stitches are increases or decreases, and how many each increase uses. It's proved that an increase adds one, and that a decrease turns two into one.
-- How many times each open part is first worked, how many rows a size works in all, the counts that are drawn, and the count shown for a repeat that isn't in a size's instructions. share/knitter.tests compares those, and each failure's place, with knitting generated patterns a stitch at a time.
-- Which of its reasons is given for an open part that fails.
-- What adding, moving or deleting a row does to a repeat.
-- Which rows and repeats are shown as changed, added or removed, and their numbers. share/row_changes.tests undoes the rows' changes by those numbers, and compares them with a search for the fewest.
-- Reading and writing notation, and what a new size copies.
-- That a correction saves the rows that it was asked to, and the statuses other than approved and returned. src/model.tests compares those with a plain model, on the real server.
-- That the history records each other event, that it has one entry for a save of the details and none if nothing changed, and that its pages leave none out.
-- What the chart costs. It never holds more than a few patterns' rows at once, and only counts the sizes on which no decision stands, in the patterns that it lists.
-- That a hidden pattern doesn't show in a mutation's reply or the chart's order. src/access.tests plays scenes with and without a draft, a change to someone else's pattern, and a change to one that was taken back. It doesn't compare how long replies take.
-- What happens when people act at once, a reply is lost or the server crashes.
-- Accounts, roles and mail.
+### Only tested
+- Everything on the screen is only tested. That includes showing the proved counts in the right places, the wording and the reason given for a failure, the drawings, people's names, and the "Designer" mark in a history.
+- An editor is stopped once, with a warning, if a size changes while they have it open. The tests also try that when the pattern is taken back, the size is removed, or the editor is demoted, signed out or offline. They try double presses, and late or lost replies.
+- The button "Approve 3 sizes" counts the right sizes, works when it should, and gives each size one entry in the history.
+- Typed rows are read as they were meant, and are written back the same way. The table of which stitches increase or decrease is right.
+- A correction saves the rows that it was asked to, a new size copies the right numbers, and a repeat keeps its rows when others are added, moved or deleted. An editor's note is saved as they wrote it.
+- The editor is shown the right rows and repeats as changed, added or removed.
+- The other figures and labels are right, such as how often an open part is worked, how many rows a size works in all, and whether a size is "To review" or "Corrected". The tests compare those with knitting made-up patterns a stitch at a time, and with a simple model of the server.
+- The history records every other event, has one entry for each save that changes the details, and loses none between its pages.
+- Nothing else that the server sends gives away a hidden pattern. How long its replies take isn't compared.
+- The list of disabled people is kept up to date, and long patterns that are hidden or decided on don't slow the chart.
+- Nothing is lost or half saved when people act at once, a reply is lost or the server crashes.
+- Accounts, roles and mail work, and so do steps 1 to 5 of the example above.
 
-test/largest.py takes the largest allowed pattern through the built server, and one in which every part is open and each size works 2,000 rows, whose twelve sizes it also approves with one press. It takes another whose returned sizes are changed and changed back. slow/back_catalog.sh, which has to be run by hand, takes a chart with 126 of the largest, before and after their designer is disabled. That patterns from before open parts keep their counts and approvals was checked by hand, on data that the earlier build wrote.
+test/largest.py takes the largest patterns that are allowed through the built server. slow/back_catalog.sh does the same for a chart with 126 of them, and has to be run by hand. That an earlier release's patterns keep their counts and approvals was checked by hand.
 
 ## Where things are
-- share/ has the knitting, which the page and the server both use. Start at instructions.stet and design.stet. working.stet counts one row, and arranging.stet has the changes to rows and repeats. share/proofs/ has lemmas, which a reader can skip.
-- src/ is the server. pattern.stet has corrections and decisions, and access.stet says who may do what.
+- share/ has the knitting, which the page and the server both use. Start at instructions.stet and design.stet. share/proofs/ has steps of proofs, which a reader can skip.
+- src/ is the server. pattern.stet has corrections and decisions, and access.stet says who may do what. Most of the tests are here too, with their helpers in src/helpers/.
 - site/ is the page, which starts in site/src/app.stet.
 - support/chromium.sh starts the browser for test/play.sh.
-- NOTES.md has the rules, and any open question about SPEC.md.
+- NOTES.md has the rules that always hold, and the smaller ones that this page leaves out. AGENTS.md has advice for whoever changes the code.
 
 The page uses Stet's look, data_table, sortable, dialog, menus, tabs, toasts, tooltips and icons. It leaves out a few parts that might have fit.
 - Changes are drawn from the diff library's words and not by diff_view, which speaks of paragraphs or lines and can't say which row a removed one came after.
